@@ -1,0 +1,3 @@
+// A floppy file system that spreads large files over a labeled set of disks.
+
+pub module

@@ -1,0 +1,37 @@
+// The name of a file or the label of a disk, stored without the heap.
+
+must not panic
+
+pub const name_size = 16
+
+// One to 16 printable ASCII characters, padded with zeros. Labels from strange disks are shown to
+// the operator, so a name can't hold control characters.
+pub type Name { bytes: [u8; name_size] }
+
+pub Name is Equal
+
+pub Name is Shown {
+  fn text(self) -> Text { unpadded(@bytes).utf8_lossy() }
+}
+
+// Returns none if the text is empty, too long or not printable ASCII.
+pub fn Name.parse(text: [u8]) -> Name? {
+  if not 1 <= text.size <= name_size or text.any(c => c < ' ' or c > '~') { return none }
+  var bytes = [u8(0); name_size]
+  bytes[..text.size].copy_from(text)
+  Name { bytes }
+}
+
+internal fn Name.load(bytes: [u8], at: Size) -> Name? {
+  require at + name_size <= bytes.size
+
+  Name.parse(unpadded(bytes[at..at + name_size]))
+}
+
+internal fn Name.store(self, edit bytes: [u8], at: Size) {
+  require at + name_size <= bytes.size
+
+  bytes[at..at + name_size].copy_from(@bytes)
+}
+
+fn unpadded(bytes: [u8]) -> [u8] { bytes[..bytes.find_or_end(0)] }

@@ -1,0 +1,131 @@
+// A simulated drive, a box of floppies and an operator who fetches them.
+
+pub module
+
+import ./drive { Block, Drive, Insertion, Operator, Reason, Request, block_size }
+
+// The byte that a freshly formatted floppy is filled with.
+const filler: u8 = 0xe5
+
+// The sticker is what the operator goes by. It needn't match what's recorded on the disk.
+pub data Floppy {
+  sticker: Text,
+  bytes: List<u8>,
+  is_protected: Bool = false,
+  bad_blocks: List<Block> = [],
+}
+
+pub fn Floppy.blank(sticker: Str, blocks: Block) -> Floppy {
+  Floppy { sticker, bytes: List.filled(blocks * block_size, filler) }
+}
+
+fn Floppy.can_transfer(self, block: Block) -> Bool {
+  (block + 1) * block_size <= @bytes.size and not @bad_blocks.has(block)
+}
+
+// A power cut tears the block that's being written, and leaves the drive dead until a restart. A
+// swap puts in the floppy that has that position in the box.
+pub type Mishap = power_cut | swap(Size)
+
+// Provides both Drive and Operator. The operator tries each floppy with the right sticker in turn,
+// and then gives up.
+pub type Desk {
+  pub floppies: List<Floppy>,
+  pub readonly inserted: Size? = none,
+  pub readonly requests: List<Text> = [],
+  pub readonly rejections: List<Reason> = [],
+  pub readonly transfers: Size = 0,
+  door_count: u64 = 0,
+  is_dead: Bool = false,
+  planned: (Size, Mishap)? = none,
+}
+
+pub fn Desk.new(take floppies: List<Floppy>) -> Desk { Desk { floppies } }
+
+// Puts in the floppy that has this position in the box.
+pub fn Desk.insert(edit self, floppy: Size) {
+  require floppy < @floppies.size
+
+  @inserted = floppy
+  @door_count += 1
+}
+
+// Plans a mishap for when this many more blocks have been read or written.
+pub fn Desk.plan(edit self, mishap: Mishap, after: Size) { @planned = (@transfers + after, mishap) }
+
+// Brings the power back, and calls off any mishap that's still to come.
+pub fn Desk.restart(edit self) {
+  @is_dead = false
+  @planned = none
+  @door_count += 1
+}
+
+pub fn Desk.clear_history(edit self) {
+  @requests.clear()
+  @rejections.clear()
+}
+
+pub Desk is Drive {
+  fn insertion(self) -> Insertion? { @inserted.map(_ => Insertion(@door_count)) }
+
+  fn read(edit self, insertion: Insertion, block: Block, edit bytes: [u8]) -> Drive.read {
+    @begin_transfer()
+    floppy = @floppies[@inserted_during(insertion) else return :swapped]
+    if @is_dead or not floppy.can_transfer(block) { return :failed }
+    bytes.copy_from(floppy.bytes[block * block_size..(block + 1) * block_size])
+    :done
+  }
+
+  fn write(edit self, insertion: Insertion, block: Block, bytes: [u8]) -> Drive.write {
+    if @is_dead { return :failed }
+    @begin_transfer()
+    position = @inserted_during(insertion) else return :swapped
+    size = if @is_dead { block_size / 2 } else { block_size }
+    edit floppy = @floppies[position]
+    if floppy.is_protected { return :protected }
+    if not floppy.can_transfer(block) { return :failed }
+    floppy.bytes[block * block_size..block * block_size + size].copy_from(bytes[..size])
+    if size == block_size { :done } else { :failed }
+  }
+}
+
+pub Desk is Operator {
+  fn ask_for(edit self, request: Request) -> Operator.ask_for {
+    @requests.push(request.label().text())
+    if @fetch(request, from: 0) { :inserted } else { :gave_up }
+  }
+
+  fn reject(edit self, request: Request, reason: Reason) -> Operator.reject {
+    @rejections.push(reason)
+    next = @inserted.map(floppy => floppy + 1) else 0
+    if @fetch(request, from: next) { :inserted } else { :gave_up }
+  }
+}
+
+// Puts in the first floppy with the right sticker, looking from this position in the box.
+fn Desk.fetch(edit self, request: Request, from: Int) -> Bool {
+  sticker = request.label().text()
+  for position in from..@floppies.size {
+    if @floppies[position].sticker == sticker {
+      @insert(position)
+      return true
+    }
+  }
+
+  false
+}
+
+fn Desk.inserted_during(self, insertion: Insertion) -> Size? {
+  if insertion == Insertion(@door_count) { @inserted } else { none }
+}
+
+fn Desk.begin_transfer(edit self) {
+  if @planned is some((due, mishap)) and due == @transfers {
+    match mishap {
+      :power_cut => @is_dead = true
+      :swap(floppy) => @insert(floppy)
+    }
+  }
+
+  @transfers += 1
+}

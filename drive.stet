@@ -58,17 +58,37 @@ pub Request is Shown {
 }
 
 // Why a disk can't be used.
-pub type Reason = unavailable | no_disk | swapped | protected | drive_error | interrupted
+pub type Reason =
+  | unavailable
+  | no_disk
+  | unlabeled
+  | other_set(Name)
+  | other_disk(Name)
+  | not_blank
+  | swapped
+  | protected
+  | drive_error
+  | interrupted
 
 pub Reason is Shown {
   fn text(self) -> Text {
     match self {
       :unavailable => "the operator couldn't find it"
       :no_disk => "the drive is empty"
+      :unlabeled => "the disk in the drive has no label"
+      :other_set(label) => "the disk in the drive is {label} of another set"
+      :other_disk(label) => "the disk in the drive is {label}"
+      :not_blank => "the disk in the drive isn't blank"
       :swapped => "it was taken out while it was in use"
       :protected => "it's write-protected"
       :drive_error => "the drive couldn't read or write it"
       :interrupted => "the wait for the drive or the operator was interrupted"
     }
   }
+}
+
+pub data DiskError { label: Name, reason: Reason }
+
+pub DiskError is Shown {
+  fn text(self) -> Text { "can't use disk {@label}: {@reason}" }
 }

@@ -1,0 +1,127 @@
+// Gets a disk into the drive and checks its label. This is the only module that calls the ports,
+// and it writes only to a disk whose label it has read, or that it has found to be blank.
+
+must not panic
+
+import ./drive { Block, DiskError, Drive, Insertion, Operator, Reason, Request, block_size }
+import ./label { Label }
+import ./name { Name }
+
+// A disk that had this label when it was put in. Once it's taken out, every transfer fails.
+pub type Mounted { pub readonly label: Label, pub readonly insertion: Insertion }
+
+// Reads the label of whatever is in the drive.
+pub fn identify() -> Mounted fails Reason {
+  insertion = Drive.insertion() else fail :no_disk
+  var bytes = [u8(0); block_size]
+  read_block(insertion, 0, edit bytes)
+  Mounted { label: Label.decode(bytes) else fail :unlabeled, insertion }
+}
+
+// Fails unless the disk in the drive is the wanted one.
+pub fn mount(wanted: Label) -> Mounted fails Reason {
+  disk = identify()
+  found = disk.label
+  if found.serial != wanted.serial { fail :other_set(found.name) }
+  if found != wanted { fail :other_disk(found.name) }
+  disk
+}
+
+pub fn Mounted.read(self, block: Block, edit bytes: [u8]) fails Reason {
+  require bytes.size == block_size
+
+  read_block(@insertion, block, edit bytes)
+}
+
+pub fn Mounted.write(self, block: Block, bytes: [u8]) fails Reason {
+  require bytes.size == block_size
+
+  write_block(@insertion, block, bytes)
+}
+
+// Returns once `inspect` accepts the disk in the drive. If that's already there, the operator isn't
+// troubled.
+pub fn obtain<T: Owned>(name: Name, inspect: fn() -> T fails Reason) -> T fails DiskError {
+  inspect() catch _ {
+    ask_for(:disk(name))
+    insist(:disk(name), inspect)
+  }
+}
+
+// Asks for a blank disk and labels it. It asks even if there's a blank one in the drive, since that
+// one may have another sticker.
+pub fn format(label: Label) -> Mounted fails DiskError {
+  ask_for(:blank(label.name))
+  insist(:blank(label.name), () => {
+    insertion = find_blank(label)
+    write_block(insertion, 0, label.encode())
+    Mounted { label, insertion }
+  })
+}
+
+// Checks every block, so that another system's disk is never overwritten. A disk that has this
+// label and nothing else counts as blank, since an earlier try may have been cut short.
+fn find_blank(label: Label) -> Insertion fails Reason {
+  insertion = Drive.insertion() else fail :no_disk
+  var bytes = [u8(0); block_size]
+  for block in 0..label.blocks {
+    read_block(insertion, block, edit bytes)
+    if not is_blank(bytes) and not (block == 0 and bytes == label.encode()) { fail :not_blank }
+  }
+
+  insertion
+}
+
+// Formatting fills a block with one byte, and which byte that is depends on the controller.
+pub fn is_blank(bytes: [u8]) -> Bool { bytes.all(byte => byte == bytes[0]) }
+
+// Rejects disks until `inspect` accepts one, or the operator gives up.
+fn insist<T: Owned>(request: Request, inspect: fn() -> T fails Reason) -> T fails DiskError {
+  loop {
+    return inspect() catch reason {
+      reject(request, reason)
+      continue
+    }
+  }
+}
+
+fn ask_for(request: Request) fails DiskError {
+  label = request.label()
+  match Operator.ask_for(request) {
+    :inserted => {}
+    :gave_up => fail DiskError { label, reason: :unavailable }
+    :timed_out | :canceled | :malformed => fail DiskError { label, reason: :interrupted }
+  }
+}
+
+fn reject(request: Request, reason: Reason) fails DiskError {
+  label = request.label()
+  match Operator.reject(request, reason) {
+    :inserted => {}
+    :gave_up => fail DiskError { label, reason }
+    :timed_out | :canceled | :malformed => fail DiskError { label, reason: :interrupted }
+  }
+}
+
+fn read_block(insertion: Insertion, block: Block, edit bytes: [u8]) fails Reason {
+  require bytes.size == block_size
+
+  match Drive.read(insertion, block, edit bytes) {
+    :done => {}
+    :swapped => fail :swapped
+    :failed => fail :drive_error
+    :timed_out | :canceled | :malformed => fail :interrupted
+  }
+}
+
+fn write_block(insertion: Insertion, block: Block, bytes: [u8]) fails Reason {
+  require bytes.size == block_size
+
+  match Drive.write(insertion, block, bytes) {
+    :done => {}
+    :swapped => fail :swapped
+    :protected => fail :protected
+    :failed => fail :drive_error
+    :timed_out | :canceled | :malformed => fail :interrupted
+  }
+}

@@ -1,0 +1,120 @@
+// Says which disk holds each piece of each file. A piece that isn't in the map was never written,
+// and that's the only thing that makes a range empty.
+
+must not panic
+
+pub const max_disks = 16
+pub const max_files = 64
+pub const max_runs = 200
+
+pub type DiskId = u8 where it < max_disks
+pub type FileId = u8 where it < max_files
+
+// The pieces of a file from `first` to `last`, which are all on one disk. Large files mostly fill
+// one disk after another, so a run stands for many pieces.
+pub data Run { file: FileId, disk: DiskId, first: u16, last: u16 }
+
+// The runs are in order of file and piece, and don't overlap.
+pub type PieceMap { slots: [Run; max_runs], count: Size } where count <= max_runs
+
+pub data MapFull {}
+
+pub fn PieceMap.new() -> PieceMap {
+  PieceMap { slots: [Run { file: 0, disk: 0, first: 0, last: 0 }; max_runs], count: 0 }
+}
+
+pub fn PieceMap.runs(self) -> [Run] { @slots[..@count] }
+
+pub fn PieceMap.disk_of(self, file: FileId, piece: u16) -> DiskId? {
+  run = try @runs().get(@position_of(file, piece))
+  if run.holds(file, piece) { run.disk } else { none }
+}
+
+pub fn PieceMap.pieces_on(self, disk: DiskId) -> Int {
+  @runs().sum(run => if run.disk == disk { Int(run.last) - run.first + 1 } else { 0 })
+}
+
+// Records that a piece is on this disk, wherever it was before. If that fails, the piece may have
+// been forgotten, so only call it on a draft.
+pub fn PieceMap.place(edit self, file: FileId, piece: u16, disk: DiskId) fails MapFull {
+  @forget_piece(file, piece)
+  at = @position_of(file, piece)
+  run = Run { file, disk, first: piece, last: piece }
+  joins_previous = at > 0 and @slots[at - 1].is_continued_by(run)
+  joins_next = at < @count and run.is_continued_by(@slots[at])
+
+  if joins_previous and joins_next {
+    @slots[at - 1].last = @slots[at].last
+    @remove(at, at + 1)
+  } else if joins_previous {
+    @slots[at - 1].last = piece
+  } else if joins_next {
+    @slots[at].first = piece
+  } else {
+    @insert(at, run)
+  }
+}
+
+pub fn PieceMap.forget_file(edit self, file: FileId) {
+  start = @position_of(file, 0)
+  @remove(start, start + @runs()[start..].partition_point(run => run.file == file))
+}
+
+// Adds a run that was read from a disk. Returns false unless it belongs after all the others.
+pub fn PieceMap.restore(edit self, run: Run) -> Bool {
+  is_in_order = @runs().last() is not some(previous) or previous.is_before(run.file, run.first)
+  if not is_in_order or run.first > run.last or @count == max_runs { return false }
+  @slots[@count] = run
+  @count += 1
+  true
+}
+
+fn PieceMap.forget_piece(edit self, file: FileId, piece: u16) fails MapFull {
+  at = @position_of(file, piece)
+  if at == @count or not @slots[at].holds(file, piece) { return }
+  run = @slots[at]
+
+  if run.first == run.last {
+    @remove(at, at + 1)
+  } else if piece == run.first {
+    @slots[at].first += 1
+  } else if piece == run.last {
+    @slots[at].last -= 1
+  } else {
+    @insert(at, Run { ..run, last: piece - 1 })
+    @slots[at + 1].first = piece + 1
+  }
+}
+
+// Returns the position of the run that holds a piece, or where such a run would go.
+fn PieceMap.position_of(self, file: FileId, piece: u16) -> Size {
+  claim result <= @count
+
+  @runs().partition_point(run => run.is_before(file, piece))
+}
+
+fn PieceMap.insert(edit self, at: Size, run: Run) fails MapFull {
+  require at <= @count
+
+  if @count == max_runs { fail MapFull {} }
+  @slots.copy_items(at, at + 1, @count - at)
+  @slots[at] = run
+  @count += 1
+}
+
+fn PieceMap.remove(edit self, start: Size, end: Size) {
+  require start <= end <= @count
+
+  @slots.copy_items(end, start, @count - end)
+  @count -= end - start
+}
+
+fn Run.holds(self, file: FileId, piece: u16) -> Bool { @file == file and @first <= piece <= @last }
+
+fn Run.is_before(self, file: FileId, piece: u16) -> Bool {
+  @file < file or (@file == file and @last < piece)
+}
+
+fn Run.is_continued_by(self, next: Run) -> Bool {
+  @file == next.file and @disk == next.disk and Int(@last) + 1 == next.first
+}

@@ -65,6 +65,10 @@ pub type Reason =
   | other_set(Name)
   | other_disk(Name)
   | not_blank
+  | outdated
+  | newer
+  | damaged
+  | too_many_rewrites
   | swapped
   | protected
   | drive_error
@@ -79,6 +83,10 @@ pub Reason is Shown {
       :other_set(label) => "the disk in the drive is {label} of another set"
       :other_disk(label) => "the disk in the drive is {label}"
       :not_blank => "the disk in the drive isn't blank"
+      :outdated => "it's an old copy"
+      :newer => "it has later changes than the index disk had when the set was opened"
+      :damaged => "it's damaged"
+      :too_many_rewrites => "it has too few free blocks to rewrite so much in one batch"
       :swapped => "it was taken out while it was in use"
       :protected => "it's write-protected"
       :drive_error => "the drive couldn't read or write it"

@@ -15,7 +15,7 @@ pub data Floppy {
   bad_blocks: List<Block> = [],
 }
 
-pub fn Floppy.blank(sticker: Str, blocks: Block) -> Floppy {
+pub fn Floppy.blank(sticker: Str, blocks: Size) -> Floppy {
   Floppy { sticker, bytes: List.filled(blocks * block_size, filler) }
 }
 

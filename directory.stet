@@ -1,0 +1,194 @@
+// The directory of the inserted disk. Each entry lists the blocks of one piece of a file, and a
+// block that no entry lists is free.
+
+must not panic
+
+import crc
+import ./drive { Block, Reason, block_size }
+import ./free_space { FreeSpace }
+import ./layout { Slot, blocks_per_piece, data_start, directory_blocks, directory_start }
+import ./mount { Mounted, is_blank }
+import ./piece_map { FileId }
+
+const header_size = 16
+const entry_size = 4 + 4 * blocks_per_piece
+const directory_size = directory_blocks * block_size
+const max_entries = (directory_size - header_size) / entry_size
+
+// Block 0 holds the label, so in an entry it can stand for a block that was never written.
+const unwritten = 0
+
+pub const no_attempt: u32 = 0
+
+type EntryCount = Int where 0 <= it <= max_entries
+pub type Entry = Int where 0 <= it < max_entries
+pub type BlockOfPiece = Int where 0 <= it < blocks_per_piece
+
+// What the catalog knows of a disk's current directory. The stamp is the catalog's revision when
+// that was written, or 0 if none has been. The attempt marks the directories of batches that have
+// begun on this disk since then and haven't finished.
+pub data Version {
+  stamp: u32 = 0,
+  slot: Slot = :second,
+  checksum: u32 = 0,
+  attempt: u32 = no_attempt,
+}
+
+data Header { stamp: u32, attempt: u32, count: EntryCount }
+
+// The entries stay in the form that they have on the disk, so that no second buffer is needed.
+pub type Directory { bytes: [u8; directory_size], count: EntryCount, space: FreeSpace }
+
+pub fn Directory.new() -> Directory {
+  Directory { bytes: [0; directory_size], count: 0, space: FreeSpace.new(0, 0) }
+}
+
+// Reads the version that the catalog names, and works out the free space. Entries that aren't live
+// are left out, which is how a removed file's blocks are freed without a swap.
+pub fn Directory.load(edit self, disk: Mounted, version: Version, is_live: fn(FileId, u16) -> Bool)
+    fails Reason {
+  stored = @read_version(disk, version)
+  @count = 0
+  @space = FreeSpace.new(data_start(disk.label), disk.label.blocks)
+
+  for entry in 0..stored {
+    at = entry_start(entry)
+    file = FileId.of(@bytes[at]) else fail :damaged
+    if not is_live(file, @bytes.load_le16(at + 2)) { continue }
+    for index in 0..blocks_per_piece {
+      block = @block_at(entry, index)
+      if block != unwritten and not @space.reserve(block) { fail :damaged }
+    }
+
+    @bytes.copy_items(at, entry_start(@add_entry()), entry_size)
+  }
+}
+
+// Writes the directory beside the version that it was loaded from, which stays current until the
+// catalog names the one that's returned.
+pub fn Directory.save(edit self, disk: Mounted, loaded: Version, stamp: u32) -> Version
+    fails Reason {
+  @bytes.store_le32(0, stamp)
+  @bytes.store_le32(4, loaded.attempt)
+  @bytes.store_le32(8, u32(@count))
+  @bytes.store_le32(12, crc.crc32(0, @bytes[..12]))
+  end = entry_start(@count)
+  @bytes[end..].fill(0)
+
+  slot = loaded.slot.other()
+  for index in 0..end.ceil_div(block_size) {
+    disk.write(directory_start(slot) + index, @bytes[index * block_size..(index + 1) * block_size])
+  }
+
+  Version { stamp, slot, checksum: crc.crc32(0, @bytes[..end]) }
+}
+
+pub fn Directory.find(self, file: FileId, piece: u16) -> Entry? {
+  // Files grow at their ends, so the entry that's wanted is usually a recent one.
+  for entry in reverse 0..@count {
+    if @bytes.load_le32(entry_start(entry)) == key_of(file, piece) { return entry }
+  }
+
+  none
+}
+
+// Returns an entry with no blocks, which replaces any that this piece had.
+pub fn Directory.start_piece(edit self, file: FileId, piece: u16) -> Entry fails Reason {
+  entry = @find(file, piece) else { @add_entry() }
+  at = entry_start(entry)
+  @bytes[at..at + entry_size].fill(0)
+  @bytes.store_le32(at, key_of(file, piece))
+  entry
+}
+
+// Returns false, and leaves the bytes alone, if that block of the piece was never written.
+pub fn Directory.read_block(
+  self,
+  disk: Mounted,
+  entry: Entry,
+  index: BlockOfPiece,
+  edit bytes: [u8; block_size],
+) -> Bool fails Reason {
+  block = @block_at(entry, index)
+  if block == unwritten { return false }
+  disk.read(block, edit bytes)
+  if checksum_of(bytes) != @bytes.load_le16(pointer_start(entry, index) + 2) { fail :damaged }
+  true
+}
+
+// Never writes over a block that the loaded version lists.
+pub fn Directory.write_block(
+  edit self,
+  disk: Mounted,
+  entry: Entry,
+  index: BlockOfPiece,
+  bytes: [u8],
+) fails Reason {
+  require bytes.size == block_size
+
+  var block = @block_at(entry, index)
+  if block == unwritten or @space.is_reserved(block) {
+    block = @space.allocate() else fail :too_many_rewrites
+  }
+
+  disk.write(block, bytes)
+  @bytes.store_le16(pointer_start(entry, index), u16(block))
+  @bytes.store_le16(pointer_start(entry, index) + 2, checksum_of(bytes))
+}
+
+// Reads a version into the buffer, and returns how many entries it has.
+fn Directory.read_version(edit self, disk: Mounted, version: Version) -> EntryCount fails Reason {
+  if not disk.label.is_index and @has_unknown_batch(disk, version) { fail :newer }
+
+  start = directory_start(version.slot)
+  disk.read(start, edit @bytes[..block_size])
+  found = @header()
+  if found is some(later) and later.stamp > version.stamp { fail :newer }
+  if version.stamp == 0 { return 0 }
+  header = found else fail if is_blank(@bytes[..block_size]) { Reason.outdated } else { :damaged }
+  if header.stamp < version.stamp { fail :outdated }
+
+  end = entry_start(header.count)
+  for index in 1..end.ceil_div(block_size) {
+    disk.read(start + index, edit @bytes[index * block_size..(index + 1) * block_size])
+  }
+
+  if crc.crc32(0, @bytes[..end]) != version.checksum { fail :damaged }
+  header.count
+}
+
+// The other slot may hold what's left of a batch that was cut short. But if the catalog has no note
+// of that batch, it's the catalog that is out of date.
+fn Directory.has_unknown_batch(edit self, disk: Mounted, version: Version) -> Bool fails Reason {
+  // A torn write can leave this block unreadable, which does the current version no harm.
+  disk.read(directory_start(version.slot.other()), edit @bytes[..block_size]) catch :drive_error {
+    return false
+  }
+
+  @header() is some(other) and other.stamp > version.stamp and other.attempt != version.attempt
+}
+
+fn Directory.header(self) -> Header? {
+  if @bytes.load_le32(12) != crc.crc32(0, @bytes[..12]) { return none }
+  count = try EntryCount.of(@bytes.load_le32(8))
+  Header { stamp: @bytes.load_le32(0), attempt: @bytes.load_le32(4), count }
+}
+
+// There's room for more entries than a disk has pieces, unless some are listed twice.
+fn Directory.add_entry(edit self) -> Entry fails Reason {
+  entry = Entry.of(@count) else fail :damaged
+  @count += 1
+  entry
+}
+
+fn Directory.block_at(self, entry: Entry, index: BlockOfPiece) -> Block fails Reason {
+  Block.of(@bytes.load_le16(pointer_start(entry, index))) else fail :damaged
+}
+
+fn entry_start(entry: EntryCount) -> Size { header_size + entry * entry_size }
+
+fn pointer_start(entry: Entry, index: BlockOfPiece) -> Size { entry_start(entry) + 4 + 4 * index }
+
+fn key_of(file: FileId, piece: u16) -> u32 { u32(file) | (u32(piece) << 16) }
+
+fn checksum_of(block: [u8]) -> u16 { u16.wrap(crc.crc32(0, block)) }

@@ -1,0 +1,44 @@
+// Which blocks of the inserted disk are free. This is never stored, so it can't disagree with the
+// directory that it's worked out from.
+
+must not panic
+
+import ./drive { Block, max_blocks }
+
+type Boundary = Int where 0 <= it <= max_blocks
+
+// Blocks are handed out in rising order, and none is given back before the disk's next insertion.
+// So what was there before a batch is still there if the batch is cut short.
+pub type FreeSpace { reserved: [u8; max_blocks / 8], next: Boundary, end: Boundary }
+
+pub fn FreeSpace.new(start: Boundary, end: Boundary) -> FreeSpace {
+  FreeSpace { reserved: [0; max_blocks / 8], next: start, end }
+}
+
+pub fn FreeSpace.is_reserved(self, block: Block) -> Bool {
+  @reserved[block / 8] & bit_of(block) != 0
+}
+
+pub fn FreeSpace.is_free(self, block: Block) -> Bool {
+  @next <= block < @end and not @is_reserved(block)
+}
+
+// Notes that the directory lists a block. Returns false if it wasn't free.
+pub fn FreeSpace.reserve(edit self, block: Block) -> Bool {
+  if not @is_free(block) { return false }
+  @reserved[block / 8] |= bit_of(block)
+  true
+}
+
+pub fn FreeSpace.allocate(edit self) -> Block? {
+  for block in @next..@end {
+    if not @is_reserved(block) {
+      @next = block + 1
+      return block
+    }
+  }
+
+  none
+}
+
+fn bit_of(block: Block) -> u8 { u8(1) << (block % 8) }

@@ -1,0 +1,36 @@
+// Where things are on a disk.
+
+must not panic
+
+import ./drive { Block, block_size }
+import ./label { Label }
+
+pub const blocks_per_piece = 8
+pub const piece_size = blocks_per_piece * block_size
+pub const directory_blocks = 4
+pub const catalog_blocks = 3
+
+// A block that's rewritten goes to a new place, so even a full disk needs some that are free. These
+// are enough for the two ends of any write.
+const spare_blocks = 2 * blocks_per_piece
+
+// A disk has two places for its directory and, if it's the index disk, two for the catalog.
+pub type Slot = first | second
+
+pub fn Slot.other(self) -> Slot {
+  if self is :first { :second } else { :first }
+}
+
+pub fn directory_start(slot: Slot) -> Block { 1 + Int(slot) * directory_blocks }
+
+pub fn catalog_start(slot: Slot) -> Block { 1 + 2 * directory_blocks + Int(slot) * catalog_blocks }
+
+pub fn data_start(label: Label) -> Block {
+  catalog_start(:first) + if label.is_index { 2 * catalog_blocks } else { 0 }
+}
+
+// How many pieces a disk can hold. Each counts as whole, so that a file can always finish its last
+// piece on the disk where it began it.
+pub fn capacity(label: Label) -> Int {
+  (label.blocks - data_start(label) - spare_blocks) / blocks_per_piece
+}

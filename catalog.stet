@@ -1,0 +1,179 @@
+// All that's kept in memory about a set: its disks, its files, and where their pieces are.
+
+must not panic
+
+import crc
+import ./directory { Version }
+import ./drive { block_size }
+import ./label { BlockCount, Label }
+import ./layout { capacity, catalog_blocks, piece_size }
+import ./name { Name }
+import ./piece_map { DiskId, FileId, PieceMap, Run, max_disks, max_files, max_runs }
+
+pub const index_disk: DiskId = 0
+pub const catalog_size = catalog_blocks * block_size
+
+// Pieces have 16-bit numbers.
+pub const max_file_size = piece_size << 16
+
+const disks_at = 8
+const disk_size = 32
+const files_at = disks_at + max_disks * disk_size
+const file_size = 20
+const runs_at = files_at + max_files * file_size
+const run_size = 6
+
+// The checksum is written last, so a copy that was cut short is never taken for a whole one.
+const checksum_at = catalog_size - 4
+
+pub type FileSize = u32 where it <= max_file_size
+type DiskCount = Int where 1 <= it <= max_disks
+
+// A retired disk is given no new pieces.
+pub data Disk {
+  name: Name,
+  blocks: BlockCount,
+  version: Version = Version {},
+  is_retired: Bool = false,
+}
+
+pub data File { name: Name, size: FileSize }
+
+// The revision goes up each time that the catalog is saved. Only the first `disk_count` disks
+// exist.
+pub data Catalog {
+  serial: u64,
+  revision: u32,
+  disks: [Disk; max_disks],
+  disk_count: DiskCount,
+  files: [File?; max_files],
+  pieces: PieceMap,
+}
+
+pub fn Catalog.new(index: Label) -> Catalog {
+  Catalog {
+    serial: index.serial,
+    revision: 0,
+    disks: [Disk { name: index.name, blocks: index.blocks }; max_disks],
+    disk_count: 1,
+    files: [none; max_files],
+    pieces: PieceMap.new(),
+  }
+}
+
+pub fn Catalog.label_of(self, id: DiskId) -> Label {
+  disk = @disks[id]
+  Label { serial: @serial, name: disk.name, blocks: disk.blocks, is_index: id == index_disk }
+}
+
+pub fn Catalog.find_disk(self, name: Name) -> DiskId? {
+  DiskId(try @disks[..@disk_count].find_where(disk => disk.name == name))
+}
+
+pub fn Catalog.find_file(self, name: Name) -> (FileId, FileSize)? {
+  for id, slot in @files {
+    if slot is some(file) and file.name == name { return (FileId(id), file.size) }
+  }
+
+  none
+}
+
+// How many more pieces a disk may be given.
+pub fn Catalog.room_on(self, id: DiskId) -> Int {
+  if id >= @disk_count or @disks[id].is_retired { return 0 }
+  capacity(@label_of(id)) - @pieces.pieces_on(id)
+}
+
+pub fn Catalog.encode(self, edit bytes: [u8; catalog_size]) {
+  bytes.fill(0)
+  bytes.store_le32(0, @revision)
+  bytes.store_le16(4, u16(@disk_count))
+  bytes.store_le16(6, u16(@pieces.runs().size))
+
+  for id, disk in @disks[..@disk_count] {
+    at = disks_at + id * disk_size
+    disk.name.store(edit bytes, at)
+    bytes.store_le16(at + 16, u16(disk.blocks))
+    bytes[at + 18] = u8(Int(disk.is_retired))
+    bytes[at + 19] = u8(Int(disk.version.slot))
+    bytes.store_le32(at + 20, disk.version.stamp)
+    bytes.store_le32(at + 24, disk.version.checksum)
+    bytes.store_le32(at + 28, disk.version.attempt)
+  }
+
+  for id, slot in @files {
+    file = slot else continue
+    file.name.store(edit bytes, files_at + id * file_size)
+    bytes.store_le32(files_at + id * file_size + 16, file.size)
+  }
+
+  for position, run in @pieces.runs() {
+    at = runs_at + position * run_size
+    bytes[at] = run.file
+    bytes[at + 1] = run.disk
+    bytes.store_le16(at + 2, run.first)
+    bytes.store_le16(at + 4, run.last)
+  }
+
+  bytes.store_le32(checksum_at, crc.crc32(0, bytes[..checksum_at]))
+}
+
+// Returns none unless the bytes are a whole catalog.
+pub fn revision_of(bytes: [u8; catalog_size]) -> u32? {
+  if checksum_of(bytes) == crc.crc32(0, bytes[..checksum_at]) { bytes.load_le32(0) } else { none }
+}
+
+pub fn checksum_of(bytes: [u8; catalog_size]) -> u32 { bytes.load_le32(checksum_at) }
+
+// Returns none if the bytes are damaged, make no sense or belong to another index disk.
+pub fn Catalog.decode(bytes: [u8; catalog_size], index: Label) -> Catalog? {
+  var catalog = Catalog.new(index)
+  catalog.revision = try revision_of(bytes)
+  catalog.disk_count = try DiskCount.of(bytes.load_le16(4))
+  run_count = bytes.load_le16(6)
+  if run_count > max_runs { return none }
+
+  for id in 0..catalog.disk_count { catalog.disks[id] = try decode_disk(bytes, DiskId(id)) }
+
+  for id in 0..max_files {
+    at = files_at + id * file_size
+    if bytes[at] == 0 { continue }
+    size = try FileSize.of(bytes.load_le32(at + 16))
+    catalog.files[id] = File { name: try Name.load(bytes, at), size }
+  }
+
+  for position in 0..Int(run_count) {
+    at = runs_at + position * run_size
+    run = Run {
+      file: try FileId.of(bytes[at]),
+      disk: try DiskId.of(bytes[at + 1]),
+      first: bytes.load_le16(at + 2),
+      last: bytes.load_le16(at + 4),
+    }
+
+    file = try catalog.files[run.file]
+    if run.disk >= catalog.disk_count or Int(run.last) * piece_size >= file.size { return none }
+    if not catalog.pieces.restore(run) { return none }
+  }
+
+  for id in 0..catalog.disk_count {
+    if catalog.pieces.pieces_on(DiskId(id)) > capacity(catalog.label_of(DiskId(id))) { return none }
+  }
+
+  if catalog.label_of(index_disk) == index { catalog } else { none }
+}
+
+fn decode_disk(bytes: [u8; catalog_size], id: DiskId) -> Disk? {
+  at = disks_at + Int(id) * disk_size
+  Disk {
+    name: try Name.load(bytes, at),
+    blocks: try BlockCount.of(bytes.load_le16(at + 16)),
+    is_retired: bytes[at + 18] != 0,
+    version: Version {
+      slot: if bytes[at + 19] == 0 { :first } else { :second },
+      stamp: bytes.load_le32(at + 20),
+      checksum: bytes.load_le32(at + 24),
+      attempt: bytes.load_le32(at + 28),
+    },
+  }
+}

@@ -64,6 +64,7 @@ pub type Reason =
   | unlabeled
   | other_set(Name)
   | other_disk(Name)
+  | not_index
   | not_blank
   | outdated
   | newer
@@ -73,6 +74,8 @@ pub type Reason =
   | protected
   | drive_error
   | interrupted
+  | in_doubt
+  | worn_out
 
 pub Reason is Shown {
   fn text(self) -> Text {
@@ -82,6 +85,7 @@ pub Reason is Shown {
       :unlabeled => "the disk in the drive has no label"
       :other_set(label) => "the disk in the drive is {label} of another set"
       :other_disk(label) => "the disk in the drive is {label}"
+      :not_index => "it isn't the index disk of its set"
       :not_blank => "the disk in the drive isn't blank"
       :outdated => "it's an old copy"
       :newer => "it has later changes than the index disk had when the set was opened"
@@ -91,6 +95,8 @@ pub Reason is Shown {
       :protected => "it's write-protected"
       :drive_error => "the drive couldn't read or write it"
       :interrupted => "the wait for the drive or the operator was interrupted"
+      :in_doubt => "saving the catalog broke off, so open the set again to see what was saved"
+      :worn_out => "its catalog has been saved as often as the format can count"
     }
   }
 }

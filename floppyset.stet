@@ -1,3 +1,62 @@
 // A floppy file system that spreads large files over a labeled set of disks.
+//
+// Calls that touch a disk need providers for the ports in floppyset/drive.
 
 pub module
+
+must not panic
+
+import ./catalog { Catalog, Disk }
+import ./drive { DiskError }
+import ./index
+import ./label { Label }
+import ./layout
+import ./mount
+import ./piece_map { max_disks }
+import ./refusal { checked_name }
+
+pub type BlockCount = label.BlockCount
+pub type Refusal = refusal.Refusal
+
+// An open set. Each call leaves the disks complete, so there's nothing to close or flush.
+pub unique type DiskSet { catalog: Catalog }
+
+// Starts a set on a blank disk, which becomes its index disk. The serial number is all that tells
+// this set's disks from another's with the same labels, so make it a random one.
+pub fn DiskSet.create(label: Str, blocks: BlockCount, serial: u64) -> DiskSet
+    fails Refusal | DiskError uses drive.Drive, drive.Operator {
+  name = checked_name(label)
+  DiskSet { catalog: index.create(Label { serial, name, blocks, is_index: true }) }
+}
+
+// Opens a set by the label of its index disk, and needs no other disk. Without a serial number, it
+// takes any set whose index disk has that label.
+pub fn DiskSet.open(label: Str, serial: u64? = none) -> DiskSet fails Refusal | DiskError
+    uses drive.Drive, drive.Operator {
+  name = checked_name(label)
+  DiskSet { catalog: mount.obtain(name, () => index.load(name, serial)) }
+}
+
+pub fn DiskSet.serial(self) -> u64 { @catalog.serial }
+
+// Labels a blank disk, and then records it on the index disk.
+pub fn DiskSet.add_disk(edit self, label: Str, blocks: BlockCount) fails Refusal | DiskError
+    uses drive.Drive, drive.Operator {
+  name = checked_name(label)
+  if @catalog.find_disk(name) is not none { fail Refusal.label_in_use(name) }
+  if @catalog.disk_count == max_disks { fail Refusal.too_many_disks }
+  _ = mount.format(Label { serial: @catalog.serial, name, blocks, is_index: false })
+
+  var draft = @catalog
+  draft.disks[draft.disk_count] = Disk { name, blocks }
+  draft.disk_count += 1
+  index.obtain(@catalog).save(edit draft)
+  @catalog = draft
+}
+
+// Calls visit with each disk's label, and how many bytes of new pieces it has room for.
+pub fn DiskSet.each_disk<E>(self, visit: fn(drive.Name, Int) fails E) fails E {
+  for id, disk in @catalog.disks[..@catalog.disk_count] {
+    visit(disk.name, @catalog.room_on(u8(id)) * layout.piece_size)
+  }
+}

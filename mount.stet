@@ -42,8 +42,11 @@ pub fn Mounted.write(self, block: Block, bytes: [u8]) fails Reason {
 // Returns once `inspect` accepts the disk in the drive. If that's already there, the operator isn't
 // troubled.
 pub fn obtain<T: Owned>(name: Name, inspect: fn() -> T fails Reason) -> T fails DiskError {
-  inspect() catch _ {
-    ask_for(:disk(name))
+  inspect() catch reason {
+    // These reasons are only found on a disk with the right label, so to ask for it would puzzle
+    // the operator.
+    is_named = reason is :not_index | :outdated | :newer | :damaged
+    if is_named { reject(:disk(name), reason) } else { ask_for(:disk(name)) }
     insist(:disk(name), inspect)
   }
 }

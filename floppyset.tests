@@ -1,0 +1,94 @@
+import ./drive { Drive, Operator, block_size }
+import ./helpers { named, new_set }
+import ./simulator { Desk, Floppy }
+
+with Drive, Operator = Desk.new([])
+
+fn reopened() -> DiskSet { DiskSet.open("D0") }
+
+fn DiskSet.disks(self) -> List<Text> {
+  var disks = List<Text>()
+  @each_disk((label, room) => disks.push("{label} {room / 1024}K"))
+  disks
+}
+
+test "a set opens from its index disk alone, and its disks may differ in size" {
+  Drive.floppies = [Floppy.blank("D0", 40), Floppy.blank("D1", 800)]
+  var set = DiskSet.create("D0", 40, serial: 73)
+  set.add_disk("D1", 800)
+  expect Drive.requests == ["D0", "D1", "D0"]
+
+  Drive.insert(1)
+  Drive.clear_history()
+  expect reopened().disks() == ["D0 8K", "D1 768K"] and reopened().serial() == 73
+  expect Drive.requests == ["D0"]
+}
+
+test "a label has to be valid and new, and a set has at most 16 disks" {
+  Drive.floppies = List.filled_by(17, n => Floppy.blank("D{n}", 40))
+  expect DiskSet.create("", 40, 73) fails Refusal.bad_name
+  var set = DiskSet.create("D0", 40, 73)
+  expect set.add_disk("D0", 40) fails Refusal.label_in_use(_)
+  for n in 1..16 { set.add_disk("D{n}", 40) }
+  expect set.add_disk("D16", 40) fails Refusal.too_many_disks
+  expect Drive.floppies[16] == Floppy.blank("D16", 40)
+}
+
+test "only the right index disk opens a set" {
+  Drive.floppies = new_set(2).1.floppies
+  expect DiskSet.open("D1") fails DiskError { reason: :not_index, .. }
+  expect DiskSet.open("D0", serial: 88) fails DiskError { reason: :other_set(_), .. }
+  Drive.floppies[0].sticker = "D9"
+  expect DiskSet.open("D9") fails DiskError { reason: :other_disk(_), .. }
+}
+
+test "either copy of the catalog is enough" {
+  Drive.floppies = new_set(2).1.floppies
+  block = each(9..15)
+  if each(true, false) {
+    Drive.floppies[0].bad_blocks.push(block)
+  } else {
+    Drive.floppies[0].bytes[block * block_size + 700] ^= 1
+  }
+
+  expect reopened().disks() == ["D0 32K", "D1 32K"]
+  Drive.floppies[0].bad_blocks = [9, 12]
+  expect reopened() fails DiskError { reason: :damaged, .. }
+}
+
+test "an old copy of the index disk is rejected while the set is open" {
+  Drive.floppies = new_set(1).1.floppies + [Floppy.blank("D1", 64), Floppy.blank("D2", 64)]
+  backup = Drive.floppies[0]
+  var set = reopened()
+  set.add_disk("D1", 64)
+  Drive.floppies.insert(0, backup)
+  set.add_disk("D2", 64)
+  expect Drive.rejections == [:outdated] and Drive.floppies[0] == backup
+}
+
+test "a set that was opened twice can't undo the other's changes" {
+  Drive.floppies = new_set(1).1.floppies + [Floppy.blank("D1", 64), Floppy.blank("D2", 64)]
+  var first = reopened(), second = reopened()
+  first.add_disk("D1", 64)
+  expect second.add_disk("D2", 64) fails DiskError { reason: :newer, .. }
+  expect reopened().disks() == ["D0 32K", "D1 32K"]
+}
+
+test "if the power fails twice as a disk is added, the set still opens and the disk can be added" {
+  Drive.floppies = new_set(1).1.floppies + [Floppy.blank("D1", 40), Floppy.blank("D2", 40)]
+
+  // Each call checks 40 blocks and writes a label, and then reads the index disk and writes to it.
+  for (label, after) in [("D1", each(41..55)), ("D2", each(47..58))] {
+    var set = reopened()
+    Drive.plan(:power_cut, after)
+    set.add_disk(label, 40) catch _ {}
+    Drive.restart()
+  }
+
+  var set = reopened()
+  for label in ["D1", "D2"] {
+    if not set.disks().has("{label} 8K") { set.add_disk(label, 40) }
+  }
+
+  expect reopened().disks().sorted() == ["D0 32K", "D1 8K", "D2 8K"]
+}

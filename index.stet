@@ -1,0 +1,103 @@
+// Keeps the catalog on the index disk. There are two copies, so that neither a power cut nor one
+// bad block can lose it.
+
+must not panic
+
+import ./catalog { Catalog, catalog_size, checksum_of, index_disk, revision_of }
+import ./drive { DiskError, Reason, block_size }
+import ./label { Label }
+import ./layout { Slot, catalog_blocks, catalog_start }
+import ./mount { Mounted }
+import ./name { Name }
+
+// The index disk, while it's in the drive. `current` is a slot that has the current catalog.
+pub type Index { pub readonly disk: Mounted, current: Slot }
+
+// Turns a blank disk into the index disk of a new set.
+pub fn create(label: Label) -> Catalog fails DiskError {
+  index = Index { disk: mount.format(label), current: :second }
+  var catalog = Catalog.new(label)
+  index.save(edit catalog)
+  catalog
+}
+
+// Reads the catalog from the disk in the drive, which has to be the index disk with this name.
+pub fn load(name: Name, serial: u64?) -> Catalog fails Reason {
+  disk = mount.identify()
+  label = disk.label
+  if serial is some(wanted) and label.serial != wanted { fail :other_set(label.name) }
+  if label.name != name { fail :other_disk(label.name) }
+  if not label.is_index { fail :not_index }
+
+  var bytes = [u8(0); catalog_size]
+  _ = read_newest(disk, edit bytes)
+  Catalog.decode(bytes, label) else fail :damaged
+}
+
+// Fails unless the disk in the drive is the index disk, and holds this very catalog.
+pub fn verify(catalog: Catalog) -> Index fails Reason {
+  disk = mount.mount(catalog.label_of(index_disk))
+  var bytes = [u8(0); catalog_size]
+  (current, revision) = read_newest(disk, edit bytes)
+  if revision > catalog.revision { fail :newer }
+
+  found = checksum_of(bytes)
+  catalog.encode(edit bytes)
+  if found != checksum_of(bytes) { fail :outdated }
+  Index { disk, current }
+}
+
+pub fn obtain(catalog: Catalog) -> Index fails DiskError {
+  mount.obtain(catalog.disks[index_disk].name, () => verify(catalog))
+}
+
+pub fn next_revision(catalog: Catalog) -> u32 fails Reason {
+  catalog.revision.checked_add(1) else fail :worn_out
+}
+
+// Saves a draft as the next revision. The copy that's known to be good is overwritten last.
+pub fn Index.save(self, edit draft: Catalog) fails DiskError {
+  {
+    draft.revision = next_revision(draft)
+    var bytes = [u8(0); catalog_size]
+    draft.encode(edit bytes)
+
+    // A write that the drive refused has changed nothing, but one that broke off may have landed.
+    write_copy(@disk, @current.other(), bytes) catch reason {
+      fail if reason is :swapped | :protected { reason } else { Reason.in_doubt }
+    }
+
+    write_copy(@disk, @current, bytes) catch _ { fail Reason.in_doubt }
+  } catch reason {
+    fail DiskError { label: @disk.label.name, reason }
+  }
+}
+
+// Leaves the newest whole copy in the buffer, and returns its slot and revision.
+fn read_newest(disk: Mounted, edit bytes: [u8; catalog_size]) -> (Slot, u32) fails Reason {
+  first = read_copy(disk, :first, edit bytes)
+  second = read_copy(disk, :second, edit bytes)
+  if second is some(revision) and (first is not some(rival) or revision >= rival) {
+    return (:second, revision)
+  }
+
+  (:first, read_copy(disk, :first, edit bytes) else fail :damaged)
+}
+
+// Returns the copy's revision, or none if it's torn or can't be read.
+fn read_copy(disk: Mounted, slot: Slot, edit bytes: [u8; catalog_size]) -> u32? fails Reason {
+  for part in 0..catalog_blocks {
+    at = part * block_size
+    disk.read(catalog_start(slot) + part, edit bytes[at..at + block_size]) catch :drive_error {
+      return none
+    }
+  }
+
+  revision_of(bytes)
+}
+
+fn write_copy(disk: Mounted, slot: Slot, bytes: [u8; catalog_size]) fails Reason {
+  for part in 0..catalog_blocks {
+    disk.write(catalog_start(slot) + part, bytes[part * block_size..(part + 1) * block_size])
+  }
+}

@@ -9,6 +9,7 @@ import ./label { BlockCount, Label }
 import ./layout { capacity, catalog_blocks, piece_size }
 import ./name { Name }
 import ./piece_map { DiskId, FileId, PieceMap, Run, max_disks, max_files, max_runs }
+import ./refusal { Refusal, checked_name }
 
 pub const index_disk: DiskId = 0
 pub const catalog_size = catalog_blocks * block_size
@@ -76,6 +77,11 @@ pub fn Catalog.find_file(self, name: Name) -> (FileId, FileSize)? {
   }
 
   none
+}
+
+pub fn Catalog.existing_file(self, text: Str) -> (FileId, FileSize) fails Refusal {
+  name = checked_name(text)
+  @find_file(name) else fail :no_such_file(name)
 }
 
 // How many more pieces a disk may be given.

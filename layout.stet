@@ -12,7 +12,7 @@ pub const catalog_blocks = 3
 
 // A block that's rewritten goes to a new place, so even a full disk needs some that are free. These
 // are enough for the two ends of any write.
-const spare_blocks = 2 * blocks_per_piece
+pub const spare_blocks = 2 * blocks_per_piece
 
 // A disk has two places for its directory and, if it's the index disk, two for the catalog.
 pub type Slot = first | second
@@ -33,4 +33,15 @@ pub fn data_start(label: Label) -> Block {
 // piece on the disk where it began it.
 pub fn capacity(label: Label) -> Int {
   (label.blocks - data_start(label) - spare_blocks) / blocks_per_piece
+}
+
+// The part of a range of bytes that falls in one piece or one block. It begins `before` bytes into
+// the range, and `start` bytes into the piece or the block.
+pub data Cut { before: Size, start: Size, size: Size }
+
+// The unit that has this number has to overlap the range.
+pub inline fn Cut.of(offset: Size, end: Size, number: Size, unit: Size) -> Cut {
+  from = max(offset, number * unit)
+  to = min(end, (number + 1) * unit)
+  Cut { before: from - offset, start: from - number * unit, size: to - from }
 }

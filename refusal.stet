@@ -1,9 +1,17 @@
 // What can be wrong with a request itself. It's found before any disk is asked for.
 
 import ./name { Name, name_size }
-import ./piece_map { max_disks }
+import ./piece_map { max_disks, max_files, max_runs }
 
-pub type Refusal = bad_name | label_in_use(Name) | too_many_disks
+pub type Refusal =
+  | bad_name
+  | label_in_use(Name)
+  | too_many_disks
+  | no_such_file(Name)
+  | too_many_files
+  | file_too_large
+  | set_full
+  | too_scattered
 
 pub Refusal is Shown {
   fn text(self) -> Text {
@@ -11,6 +19,11 @@ pub Refusal is Shown {
       :bad_name => "a name has to be 1 to {name_size} printable ASCII characters"
       :label_in_use(label) => "the set already has a disk {label}"
       :too_many_disks => "a set can have only {max_disks} disks"
+      :no_such_file(name) => "there's no file {name}"
+      :too_many_files => "a set can have only {max_files} files"
+      :file_too_large => "a file can't be longer than 512 MB"
+      :set_full => "the set needs another disk"
+      :too_scattered => "a set's files can be in only {max_runs} separate runs of pieces"
     }
   }
 }

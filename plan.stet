@@ -1,0 +1,132 @@
+// Works out what a batch of changes does to the catalog, and what it writes on which disk. It
+// touches no disk and stores no steps. It gives the same answers each time, so it's run again for
+// each disk.
+
+must not panic
+
+import ./catalog { Catalog, File, FileSize, index_disk, max_file_size }
+import ./drive { block_size }
+import ./layout { Cut, piece_size, spare_blocks }
+import ./name { Name }
+import ./piece_map { DiskId, FileId, max_disks }
+import ./refusal { Refusal, checked_name }
+
+// Each case starts with a file's name, and `write` then has an offset. Writing or appending creates
+// the file if there isn't one.
+pub type Change = write(Str, Size, [u8]) | append(Str, [u8]) | remove(Str)
+
+// The bytes go at `start` within the piece. A piece that's new to its disk starts with no blocks.
+pub data PieceWrite {
+  disk: DiskId,
+  file: FileId,
+  piece: u16,
+  is_new: Bool,
+  start: Size,
+  bytes: [u8],
+} where start + bytes.size <= piece_size
+
+// Room is only ever used up, since what a batch removes has to stay on the disk until it's
+// finished.
+type Placement { room: [Int; max_disks], is_visited: [Bool; max_disks] }
+
+// Makes the changes to a draft in order, and passes on each write.
+pub fn run<E>(edit draft: Catalog, changes: [Change], emit: fn(PieceWrite) fails E)
+    fails Refusal | E {
+  var placement = Placement { room: [0; max_disks], is_visited: [false; max_disks] }
+  placement.is_visited[index_disk] = true
+  for disk in 0..draft.disk_count { placement.room[disk] = draft.room_on(DiskId(disk)) }
+
+  for change in changes {
+    match change {
+      :write(name, offset, bytes) => {
+        (file, _) = find_or_create(edit draft, checked_name(name))
+        write(edit draft, edit placement, file, offset, bytes, emit)
+      }
+      :append(name, bytes) => {
+        (file, size) = find_or_create(edit draft, checked_name(name))
+        write(edit draft, edit placement, file, size, bytes, emit)
+      }
+      :remove(name) => {
+        (file, _) = draft.existing_file(name)
+        draft.files[file] = none
+        draft.pieces.forget_file(file)
+      }
+    }
+  }
+}
+
+fn find_or_create(edit draft: Catalog, name: Name) -> (FileId, FileSize) fails Refusal {
+  if draft.find_file(name) is some(found) { return found }
+  id = draft.files.find_where(slot => slot is none) else fail :too_many_files
+  draft.files[id] = File { name, size: 0 }
+  (FileId(id), 0)
+}
+
+fn write<E>(
+  edit draft: Catalog,
+  edit placement: Placement,
+  file: FileId,
+  offset: Size,
+  bytes: [u8],
+  emit: fn(PieceWrite) fails E,
+) fails Refusal | E {
+  if bytes.is_empty() { return }
+  end = offset + bytes.size
+  if end > max_file_size { fail Refusal.file_too_large }
+  if edit draft.files[file] is some(record) { record.size = max(record.size, u32(end)) }
+
+  // A full disk's spare blocks can't take a large rewrite. But a piece that's replaced whole needs
+  // nothing from its old disk, so it can move to one that has room.
+  is_large = end.ceil_div(block_size) - offset / block_size > spare_blocks
+
+  for piece in offset / piece_size..end.ceil_div(piece_size) {
+    part = Cut.of(offset, end, piece, piece_size)
+    home = draft.pieces.disk_of(file, u16(piece))
+    disk = if home is some(same) and not (is_large and part.size == piece_size) {
+      same
+    } else {
+      previous = if piece > 0 { draft.pieces.disk_of(file, u16(piece - 1)) } else { none }
+      pieces_left = end.ceil_div(piece_size) - piece
+      placement.take_room(home, previous, pieces_left) else home else fail Refusal.set_full
+    }
+
+    if disk != home {
+      draft.pieces.place(file, u16(piece), disk) catch _ { fail Refusal.too_scattered }
+    }
+
+    placement.is_visited[disk] = true
+    emit(PieceWrite {
+      disk,
+      file,
+      piece: u16(piece),
+      is_new: disk != home,
+      start: part.start,
+      bytes: bytes[part.before..part.before + part.size],
+    })
+  }
+}
+
+fn Placement.take_room(edit self, home: DiskId?, previous: DiskId?, pieces_left: Int) -> DiskId? {
+  disk = try @choose(home, previous, pieces_left)
+  @room[disk] -= 1
+  disk
+}
+
+// Chooses the disk for a piece, so as to save swaps both now and when the file is read.
+fn Placement.choose(self, home: DiskId?, previous: DiskId?, pieces_left: Int) -> DiskId? {
+  if home is some(disk) and @room[disk] > 0 { return disk }
+  if previous is some(disk) and @room[disk] > 0 { return disk }
+
+  for disk, room in @room {
+    if room > 0 and @is_visited[disk] { return DiskId(disk) }
+  }
+
+  // This costs a swap, so take the first disk that holds all the rest, or else the one that holds
+  // most.
+  var best: DiskId? = none, most = 0
+  for disk, room in @room {
+    if min(room, pieces_left) > most { (best, most) = (DiskId(disk), min(room, pieces_left)) }
+  }
+
+  best
+}

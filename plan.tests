@@ -1,0 +1,85 @@
+import ./catalog { Disk }
+import ./helpers { named, small_label }
+import ./label { Label }
+
+// Each disk has room for the given number of pieces.
+fn set_with(rooms: [Int]) -> Catalog {
+  var catalog =
+    Catalog.new(Label { ..small_label("D0"), blocks: 32 + 8 * rooms[0], is_index: true })
+  catalog.disk_count = rooms.size
+  for id in 1..rooms.size {
+    catalog.disks[id] = Disk { name: named("D{id}"), blocks: 32 + 8 * rooms[id] }
+  }
+
+  catalog
+}
+
+fn pieces(count: Size) -> List<u8> { List.filled(count * piece_size, u8(1)) }
+
+// Returns the disk of each write.
+fn disks_for(edit catalog: Catalog, changes: [Change]) -> List<u8> {
+  var disks = List<u8>()
+  run(edit catalog, changes, write => disks.push(write.disk))
+  disks
+}
+
+test "a write is cut at the edges of pieces, and an append follows it" {
+  var catalog = set_with([9]), writes = List<Text>()
+  run(edit catalog, [:write("LOG", 2 * piece_size - 2, "abcde"), :append("LOG", "f")], write => {
+    writes.push("{write.piece} {write.is_new} {write.start} {write.bytes.utf8_lossy()}")
+  })
+
+  expect writes == ["1 true 8190 ab", "2 true 0 cde", "2 false 3 f"]
+  expect catalog.existing_file("LOG") == (0, 16_388) and catalog.pieces.disk_of(0, 0) is none
+}
+
+test "a file fills the index disk, and then as few others as it can" {
+  var catalog = set_with([1, 1, 2, 4, 3])
+  expect disks_for(edit catalog, [:append("LOG", pieces(7))]) == [0, 3, 3, 3, 3, 2, 2]
+}
+
+test "a file goes on where it ended, and a new one on a disk that's needed anyway" {
+  var catalog = set_with([1, 1, 5])
+  expect disks_for(edit catalog, [:append("A", pieces(3))]) == [0, 2, 2]
+  expect disks_for(edit catalog, [:append("A", "x"), :append("B", "x")]) == [2, 2]
+}
+
+test "a small rewrite stays on a full disk, and a large one moves its whole pieces" {
+  var catalog = set_with([4, 4])
+  _ = disks_for(edit catalog, [:append("LOG", pieces(4))])
+  expect disks_for(edit catalog, [:write("LOG", 0, pieces(2))]) == [0, 0]
+  expect disks_for(edit catalog, [:write("LOG", 1, pieces(3))]) == [0, 1, 1, 0]
+}
+
+test "a removed file's room can be used in the next batch, and not in the same one" {
+  var catalog = set_with([2])
+  _ = disks_for(edit catalog, [:append("A", pieces(2))])
+  var draft = copy catalog
+  expect disks_for(edit draft, [:remove("A"), :append("B", "x")]) fails Refusal.set_full
+  expect disks_for(edit catalog, [:remove("A")]) == []
+  expect disks_for(edit catalog, [:append("B", pieces(2))]) == [0, 0]
+}
+
+test "writing nothing creates a file, and never lengthens one" {
+  var catalog = set_with([1])
+  expect disks_for(edit catalog, [:write("A", 99_999, "")]) == []
+  expect catalog.existing_file("A") == (0, 0)
+}
+
+test "the format's limits are refused" {
+  var catalog = set_with([90, 90, 90])
+  expect disks_for(edit catalog, [:remove("A")]) fails Refusal.no_such_file(_)
+  expect disks_for(edit catalog, [:append("", "x")]) fails Refusal.bad_name
+  expect disks_for(edit catalog, [:write("A", max_file_size - 1, "x")]) == [0]
+  expect disks_for(edit catalog, [:append("A", "x")]) fails Refusal.file_too_large
+  expect disks_for(edit catalog, [:write("A", 1 << 56, "x")]) fails Refusal.file_too_large
+
+  for n in 1..64 { _ = disks_for(edit catalog, [:append("F{n}", "")]) }
+  expect disks_for(edit catalog, [:append("F64", "")]) fails Refusal.too_many_files
+
+  for n in 1..200 {
+    _ = disks_for(edit catalog, [:write("A", 2 * n * piece_size, "x")])
+  }
+
+  expect disks_for(edit catalog, [:write("A", 0, "x")]) fails Refusal.too_scattered
+}

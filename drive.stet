@@ -69,6 +69,7 @@ pub type Reason =
   | outdated
   | newer
   | damaged
+  | no_entry
   | too_many_rewrites
   | swapped
   | protected
@@ -90,6 +91,7 @@ pub Reason is Shown {
       :outdated => "it's an old copy"
       :newer => "it has later changes than the index disk had when the set was opened"
       :damaged => "it's damaged"
+      :no_entry => "its directory lacks a piece that it should have"
       :too_many_rewrites => "it has too few free blocks to rewrite so much in one batch"
       :swapped => "it was taken out while it was in use"
       :protected => "it's write-protected"

@@ -13,9 +13,12 @@ import ./label { Label }
 import ./layout
 import ./mount
 import ./piece_map { max_disks }
+import ./plan
 import ./refusal { checked_name }
+import ./writing
 
 pub type BlockCount = label.BlockCount
+pub type Change = plan.Change
 pub type Refusal = refusal.Refusal
 
 // An open set. Each call leaves the disks complete, so there's nothing to close or flush.
@@ -59,4 +62,24 @@ pub fn DiskSet.each_disk<E>(self, visit: fn(drive.Name, Int) fails E) fails E {
   for id, disk in @catalog.disks[..@catalog.disk_count] {
     visit(disk.name, @catalog.room_on(u8(id)) * layout.piece_size)
   }
+}
+
+// Calls visit with each file's name and size.
+pub fn DiskSet.each_file<E>(self, visit: fn(drive.Name, Size) fails E) fails E {
+  for slot in @catalog.files {
+    if slot is some(file) { visit(file.name, file.size) }
+  }
+}
+
+// Returns none if there's no such file.
+pub fn DiskSet.size_of(self, name: Str) -> Size? {
+  (_, size) = try @catalog.find_file(try drive.Name.parse(name))
+  size
+}
+
+// Makes the changes as if in order, but visits each disk once, with the index disk first and last.
+// If it fails, none of them was made, unless the reason is `:in_doubt`. Then it's all or none.
+pub fn DiskSet.apply(edit self, changes: [Change]) fails Refusal | DiskError
+    uses drive.Drive, drive.Operator {
+  writing.apply(edit @catalog, changes)
 }

@@ -25,3 +25,8 @@ pub fn new_set(disks: Size, blocks: BlockCount = 64, serial: u64 = 73) -> (DiskS
   desk.clear_history()
   (set, desk)
 }
+
+// Returns bytes that have no zeros, and differ from one block and one seed to the next.
+pub fn pattern(size: Size, seed: Int = 0) -> List<u8> {
+  List.filled_by(size, at => u8(1 + (at + seed * 7) % 251))
+}

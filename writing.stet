@@ -1,0 +1,144 @@
+// Carries out a batch of changes, in three stages:
+//
+//   1. The index disk notes which other disks the batch is about to change.
+//   2. Each of those is visited once. New blocks and a new directory go beside the old ones.
+//   3. The index disk takes its own pieces, and then a catalog that names the new directories.
+//
+// Nothing has changed until that catalog is saved. Without the first stage, what a power cut left
+// on a disk would look just like a finished batch that an old copy of the index disk had missed.
+
+must not panic
+
+import crc
+import ./catalog { Catalog, index_disk }
+import ./directory { BlockOfPiece, Directory, Entry, Version, no_attempt }
+import ./drive { DiskError, Reason, block_size }
+import ./index
+import ./layout { Cut }
+import ./mount { Mounted }
+import ./piece_map { DiskId, max_disks }
+import ./plan { Change, PieceWrite }
+import ./refusal { Refusal }
+import ./visit
+
+pub fn apply(edit catalog: Catalog, changes: [Change]) fails Refusal | DiskError {
+  if changes.is_empty() { return }
+  is_needed = disks_needed(catalog, changes)
+  if is_needed[1..].has(true) { note_attempt(edit catalog, is_needed, changes) }
+
+  // Going backward ends on the index disk.
+  var written: [Version?; max_disks] = [none; max_disks]
+  for id in reverse 0..catalog.disk_count {
+    if is_needed[id] { written[id] = write_disk(catalog, DiskId(id), changes) }
+  }
+
+  commit(edit catalog, changes, written)
+}
+
+// This is a rehearsal, so a batch that can't be done is refused before any disk is asked for.
+fn disks_needed(catalog: Catalog, changes: [Change]) -> [Bool; max_disks] fails Refusal {
+  var draft = copy catalog, is_needed = [false; max_disks]
+  plan.run(edit draft, changes, write => { is_needed[write.disk] = true })
+  is_needed
+}
+
+fn note_attempt(edit catalog: Catalog, is_needed: [Bool; max_disks], changes: [Change])
+    fails DiskError {
+  attempt = fingerprint(catalog, changes)
+  var draft = catalog
+  for id in 1..draft.disk_count {
+    // A disk keeps its mark until a batch finishes, since it may hold what an earlier one left.
+    edit version = draft.disks[id].version
+    if is_needed[id] and version.attempt == no_attempt { version.attempt = attempt }
+  }
+
+  index.obtain(catalog).save(edit draft)
+  catalog = draft
+}
+
+// A counter wouldn't do as the mark, since an old copy of the index disk would count the same way.
+fn fingerprint(catalog: Catalog, changes: [Change]) -> u32 {
+  var sum = catalog.revision
+  for change in changes {
+    sum = match change {
+      :write(name, offset, bytes) =>
+        crc.crc32(crc.crc32(crc.crc32(sum, name), u64(offset).le_bytes()), bytes)
+      :append(name, bytes) => crc.crc32(crc.crc32(sum, name), bytes)
+      :remove(name) => ~crc.crc32(sum, name)
+    }
+  }
+
+  sum | 1  // That keeps it from being no_attempt.
+}
+
+// Writes one disk's share of the batch, and returns the version that the catalog should name.
+fn write_disk(catalog: Catalog, id: DiskId, changes: [Change]) -> Version
+    fails Refusal | DiskError {
+  var directory = Directory.new(), draft = copy catalog
+  var writer = Writer { disk: visit.begin(catalog, id, edit directory) }
+  {
+    stamp = index.next_revision(catalog)
+    plan.run(edit draft, changes, write => if write.disk == id {
+      writer.put(edit directory, write)
+    })
+
+    writer.flush(edit directory)
+    directory.save(writer.disk, catalog.disks[id].version, stamp)
+  } catch Reason(reason) {
+    fail DiskError { label: catalog.disks[id].name, reason }
+  }
+}
+
+fn commit(edit catalog: Catalog, changes: [Change], written: [Version?; max_disks])
+    fails Refusal | DiskError {
+  var draft = catalog
+  plan.run(edit draft, changes, _ => {})
+  for id in 0..max_disks {
+    if written[id] is some(version) { draft.disks[id].version = version }
+  }
+
+  index.obtain(catalog).save(edit draft)
+  catalog = draft
+}
+
+// Holds back a block that's been partly written, so that a run of short appends takes one transfer.
+type Writer {
+  disk: Mounted,
+  held: (Entry, BlockOfPiece)? = none,
+  buffer: [u8; block_size] = [0; block_size],
+}
+
+fn Writer.put(edit self, edit directory: Directory, write: PieceWrite) fails Reason {
+  entry = if write.is_new {
+    // The held block may belong to a removed file, whose entry is about to be used again.
+    @flush(edit directory)
+    directory.start_piece(write.file, write.piece)
+  } else {
+    directory.find(write.file, write.piece) else fail :no_entry
+  }
+
+  end = write.start + write.bytes.size
+  for block in write.start / block_size..end.ceil_div(block_size) {
+    part = Cut.of(write.start, end, block, block_size)
+    bytes = write.bytes[part.before..part.before + part.size]
+    if part.size == block_size {
+      if @held == (entry, block) { @held = none }
+      directory.write_block(@disk, entry, block, bytes)
+    } else {
+      @hold(edit directory, entry, block)
+      @buffer[part.start..part.start + part.size].copy_from(bytes)
+    }
+  }
+}
+
+fn Writer.hold(edit self, edit directory: Directory, entry: Entry, block: BlockOfPiece)
+    fails Reason {
+  if @held == (entry, block) { return }
+  @flush(edit directory)
+  if not directory.read_block(@disk, entry, block, edit @buffer) { @buffer.fill(0) }
+  @held = (entry, block)
+}
+
+fn Writer.flush(edit self, edit directory: Directory) fails Reason {
+  if @held.take() is some((entry, block)) { directory.write_block(@disk, entry, block, @buffer) }
+}

@@ -14,11 +14,16 @@ import ./layout
 import ./mount
 import ./piece_map { max_disks }
 import ./plan
+import ./reading
 import ./refusal { checked_name }
 import ./writing
 
 pub type BlockCount = label.BlockCount
 pub type Change = plan.Change
+pub type Content = reading.Content
+pub type MissingPiece = reading.MissingPiece
+pub type Part = reading.Part
+pub type Read = reading.Read
 pub type Refusal = refusal.Refusal
 
 // An open set. Each call leaves the disks complete, so there's nothing to close or flush.
@@ -82,4 +87,22 @@ pub fn DiskSet.size_of(self, name: Str) -> Size? {
 pub fn DiskSet.apply(edit self, changes: [Change]) fails Refusal | DiskError
     uses drive.Drive, drive.Operator {
   writing.apply(edit @catalog, changes)
+}
+
+// Asks for each disk at most once, starting with the one that's in the drive. Each byte of each
+// read is in exactly one part, and the parts come in the order of the disks. A disk that can't be
+// had makes its parts `:missing`, and the other reads go on.
+pub fn DiskSet.read_batch<E>(self, reads: [Read], deliver: fn(Part) fails E) fails Refusal | E
+    uses drive.Drive, drive.Operator {
+  reading.read_batch(@catalog, reads, deliver)
+}
+
+// Fills the whole buffer from this offset in a file. If it fails, the buffer may be partly filled.
+pub fn DiskSet.read(self, name: Str, offset: Size, edit buffer: [u8]) fails Refusal | MissingPiece
+    uses drive.Drive, drive.Operator {
+  @read_batch([Read { name, offset, size: buffer.size }], part => match part.content {
+    :bytes(bytes) => buffer[part.at..part.at + bytes.size].copy_from(bytes)
+    :empty(size) => buffer[part.at..part.at + size].fill(0)
+    :missing(_, piece) => fail piece
+  })
 }

@@ -8,6 +8,7 @@ pub type Refusal =
   | label_in_use(Name)
   | too_many_disks
   | no_such_file(Name)
+  | past_the_end(Name)
   | too_many_files
   | file_too_large
   | set_full
@@ -20,6 +21,7 @@ pub Refusal is Shown {
       :label_in_use(label) => "the set already has a disk {label}"
       :too_many_disks => "a set can have only {max_disks} disks"
       :no_such_file(name) => "there's no file {name}"
+      :past_the_end(name) => "a read goes past the end of {name}"
       :too_many_files => "a set can have only {max_files} files"
       :file_too_large => "a file can't be longer than 512 MB"
       :set_full => "the set needs another disk"

@@ -1,0 +1,137 @@
+import ./drive { Drive, Operator }
+import ./floppyset { DiskSet }
+import ./helpers { named, new_set, pattern }
+import ./index
+import ./simulator { Desk, Floppy }
+
+with Drive, Operator = Desk.new([])
+
+const log_size = 16 * piece_size
+
+// LOG fills four disks in order, with four pieces on each.
+fn floppies_with_log() -> List<Floppy> {
+  var (set, desk) = new_set(4)
+  with Drive, Operator = edit desk { set.apply([:append("LOG", pattern(log_size))]) }
+  desk.floppies
+}
+
+fn piece(number: Size) -> Read { Read { name: "LOG", offset: number * piece_size, size: 10 } }
+
+// Describes each part of the answers, in the order that they came.
+fn parts(set: DiskSet, reads: [Read]) -> List<Text> {
+  var lines = List<Text>()
+  set.read_batch(reads, part => {
+    content = match part.content {
+      :bytes(bytes) => "{bytes.size} bytes"
+      :empty(size) => "{size} empty"
+      :missing(size, missing) => "{size} missing from {missing.disk}: {missing.reason}"
+    }
+
+    lines.push("{part.read}+{part.at}: {content}")
+  })
+
+  lines
+}
+
+test "a file that spans four disks reads back" {
+  Drive.floppies = floppies_with_log()
+  var buffer = List.filled(log_size - 3, u8(0))
+  DiskSet.open("D0").read("LOG", 3, edit buffer)
+  expect buffer == pattern(log_size)[3..]
+}
+
+test "a batch starts with the inserted disk, and asks for each other that it needs once" {
+  Drive.floppies = floppies_with_log()
+  set = DiskSet.open("D0")
+  inserted = each(0..4)
+  wanted = each(0..16)
+  Drive.insert(inserted)
+  Drive.clear_history()
+
+  disks = [0, 1, 2, 3].filter(disk => (wanted >> disk) & 1 == 1)
+  reads = disks.map(disk => piece(4 * disk)) + disks.map(disk => piece(4 * disk + 3))
+  expect parts(set, reads).count(line => line.ends_with("10 bytes")) == reads.size
+  expect Drive.requests == disks.reversed().filter(disk => disk != inserted).map(disk => "D{disk}")
+}
+
+test "a disk that's lost, outdated or swapped is missing, and the other reads go on" {
+  Drive.floppies = floppies_with_log()
+  backup = Drive.floppies[2]
+  var set = DiskSet.open("D0")
+  set.apply([:write("LOG", 8 * piece_size, "x")])
+  Drive.floppies[2] = backup
+  Drive.floppies[3].sticker = "lost"
+  Drive.insert(1)
+  Drive.clear_history()
+
+  // That's two reads of the label, two of the directory, and one block.
+  Drive.plan(:swap(0), after: 5)
+  expect parts(set, [piece(0), piece(4), piece(5), piece(8), piece(12)]) == [
+    "1+0: 10 bytes",
+    "2+0: 10 missing from D1: it was taken out while it was in use",
+    "4+0: 10 missing from D3: the operator couldn't find it",
+    "3+0: 10 missing from D2: it's an old copy",
+    "0+0: 10 bytes",
+  ]
+
+  expect Drive.requests == ["D3", "D2", "D0"]
+}
+
+test "a range that was never written is empty, and a whole empty piece needs no disk" {
+  Drive.floppies = new_set(1).1.floppies
+  var set = DiskSet.open("D0")
+  set.apply([:write("LOG", piece_size + block_size + 1, "x")])
+  var buffer = [u8(9); piece_size + block_size + 2]
+  set.read("LOG", 0, edit buffer)
+  expect buffer.count(byte => byte == 0) == buffer.size - 1 and buffer.last() == 'x'
+
+  all = Read { name: "LOG", offset: 0, size: buffer.size }
+  expect parts(set, [all]) == ["0+8192: 1024 empty", "0+9216: 2 bytes", "0+0: 8192 empty"]
+
+  Drive.floppies[0] = Floppy.blank("D0", 64)
+  expect parts(set, [piece(0)]) == ["0+0: 10 empty"]
+  expect set.read("LOG", piece_size, edit buffer[..1]) fails MissingPiece { piece: 1, .. }
+}
+
+test "a piece that has no entry is missing, for reading and for writing" {
+  Drive.floppies = new_set(1).1.floppies
+  var set = DiskSet.open("D0")
+  set.apply([:write("LOG", piece_size, "x")])
+
+  // No batch leaves a disk like this, so the catalog is changed by hand.
+  var catalog = index.load(named("D0"), none)
+  disk = index.obtain(catalog)
+  catalog.pieces.place(0, 0, 0)
+  disk.save(edit catalog)
+
+  set = DiskSet.open("D0")
+  expect parts(set, [piece(0)])
+    == ["0+0: 10 missing from D0: its directory lacks a piece that it should have"]
+  expect set.apply([:write("LOG", 0, "x")]) fails drive.DiskError { reason: :no_entry, .. }
+}
+
+test "a bad block costs only its own bytes" {
+  Drive.floppies = floppies_with_log()
+  Drive.floppies[1].bytes[10 * block_size] ^= 1
+  Drive.floppies[1].bad_blocks = [11]
+  read = Read { name: "LOG", offset: 4 * piece_size + 24, size: 4000 }
+  expect parts(DiskSet.open("D0"), [read]) == [
+    "0+0: 1000 bytes",
+    "0+1000: 1024 missing from D1: it's damaged",
+    "0+2024: 1024 missing from D1: the drive couldn't read or write it",
+    "0+3048: 952 bytes",
+  ]
+}
+
+test "a read of no such file, or past the end, is refused before any disk is asked for" {
+  Drive.floppies = floppies_with_log()
+  set = DiskSet.open("D0")
+  Drive.clear_history()
+  expect parts(set, [piece(4), Read { ..piece(0), name: "GOL" }]) fails Refusal.no_such_file(_)
+  expect parts(set, [piece(4), piece(16)]) fails Refusal.past_the_end(_)
+  expect parts(set, [
+    Read { name: "LOG", offset: 1 << 56, size: 1 << 56 },
+  ]) fails Refusal.past_the_end(_)
+  expect parts(set, [Read { name: "LOG", offset: log_size - 1, size: 0 }]) == []
+  expect Drive.requests == []
+}

@@ -1,0 +1,173 @@
+// Compares a set with a Map of plain lists, while the power fails and disks are swapped.
+
+import random { Rng }
+import ../drive { DiskError, Drive, Operator }
+import ../floppyset { Change, DiskSet, Read, Refusal }
+import ../helpers { new_set, pattern }
+import ../simulator { Desk, Mishap }
+
+with Drive, Operator = Desk.new([])
+
+// A byte that was never written is 0, and no other is.
+type Model = Map<Text, List<u8>>
+
+// Often lands on or beside the edge of a block or a piece, where mistakes are likely.
+fn amount(edit rng: Rng) -> Size {
+  unit = rng.choice([1, 100, 1024, 8192]) else panic("there's a choice")
+  max(unit * rng.below(min(30, 32_768 / unit)) + rng.below(3) - 1, 0)
+}
+
+fn random_change(edit rng: Rng, data: [u8]) -> Change {
+  name = "abc"[rng.below(3)..][..1]
+  bytes = data[rng.below(251)..][..amount(edit rng)]
+  match rng.below(8) {
+    0 => :remove(name)
+    1 | 2 => :append(name, bytes)
+    else => :write(name, amount(edit rng), bytes)
+  }
+}
+
+// Returns none if the batch removes a file that isn't there.
+fn after(before: Model, changes: [Change]) -> Model? {
+  var model = before
+  for change in changes {
+    match change {
+      :remove(name) => _ = try model.swap_remove(name)
+      :append(name, bytes) => model.get_or_insert(name, []).extend(bytes)
+      :write(name, offset, bytes) => {
+        edit file = model.get_or_insert(name, [])
+        if not bytes.is_empty() {
+          file.grow_to(offset + bytes.size, 0)
+          file[offset..offset + bytes.size].copy_from(bytes)
+        }
+      }
+    }
+  }
+
+  model
+}
+
+// Reads every file in one batch, and checks that each byte arrives just once.
+fn contents(set: DiskSet) -> Model {
+  var model = Model()
+  set.each_file((name, size) => { model[name.text()] = List.filled(size, u8(0xff)) })
+  names = model.keys()
+  reads =
+    List.filled_by(names.size, n => Read { name: names[n], offset: 0, size: model[names[n]].size })
+  set.read_batch(reads, part => {
+    bytes = match part.content {
+      :bytes(found) => copy found
+      :empty(size) => List.filled(size, u8(0))
+      :missing(_, piece) => fail piece
+    }
+
+    edit range = model[names[part.read]][part.at..part.at + bytes.size]
+    expect range.all(byte => byte == 0xff)
+    range.copy_from(bytes)
+  })
+
+  model
+}
+
+// Counts the units of this size that a batch could touch, wherever its writes fall.
+fn most_touched(changes: [Change], unit: Size) -> Int {
+  changes.sum(change => match change {
+    :write(_, _, bytes) | :append(_, bytes) => bytes.size.ceil_div(unit) + 1
+    :remove(_) => 0
+  })
+}
+
+fn pieces_in(model: Model) -> Int {
+  model.values().sum(file => file.chunks(8192).list().count(piece => piece.any(byte => byte != 0)))
+}
+
+// This takes a seed and not a list of steps, since generated lists are too short to fill a disk.
+test "a set agrees with plain lists, and each batch is all or nothing" (seed: u32) {
+  set_time_limit(120s)
+  Drive.floppies = new_set(5).1.floppies
+  data = pattern(32 * 1024)
+  var set = DiskSet.open("D0"), model = Model(), rng = random.new(seed)
+  for _ in 0..25 {
+    var changes = List<Change>()
+    for _ in 0..=rng.below(5) { changes.push(random_change(edit rng, data)) }
+    has_mishap = rng.chance(0.3)
+    mishap: Mishap = if rng.chance(0.5) { :power_cut } else { :swap(rng.below(5)) }
+    if has_mishap { Drive.plan(mishap, after: rng.below(80)) }
+
+    wanted = after(model, changes)
+    var allowed: List<Model?> = [wanted]
+    set.apply(changes) catch error {
+      allowed = [some(model)]
+      match error {
+        Refusal(:no_such_file(_)) => expect wanted is none
+        Refusal(:set_full) => expect pieces_in(model) + most_touched(changes, 8192) > 20
+        Refusal(other) => panic("{other}")
+        DiskError { reason: :too_many_rewrites, .. } => expect most_touched(changes, 1024) > 16
+        DiskError { reason, .. } => {
+          expect has_mishap
+          if reason is :in_doubt { allowed = [some(model), wanted] }
+        }
+      }
+    }
+
+    Drive.restart()
+    if has_mishap { set = DiskSet.open("D0") }
+    inserted = rng.below(5)
+    Drive.insert(inserted)
+    Drive.clear_history()
+    model = contents(set)
+    expect allowed.has(model)
+    expect Set.of(Drive.requests).size == Drive.requests.size and Drive.rejections == []
+    expect not Drive.requests.has("D{inserted}")
+  }
+}
+
+// Generated steps would seldom hit each moment of one large batch.
+test "a batch is all or nothing, whenever the power fails or the disk is swapped" {
+  set_time_limit(120s)
+  Drive.floppies = new_set(4).1.floppies + new_set(1, serial: 88).1.floppies
+  data = pattern(48 * 1024)
+  var set = DiskSet.open("D0")
+  set.apply([:append("a", data[..9000]), :append("b", data[..30_000]), :append("c", "73")])
+  before = contents(set)
+  floppies = copy Drive.floppies
+
+  changes: List<Change> = [
+    :write("b", 500, data[1..25_000]),
+    :remove("c"),
+    :append("a", data[2..20_000]),
+    :append("c", "88"),
+  ]
+
+  // The fifth floppy belongs to another set.
+  mishap: Mishap = each(:power_cut, :swap(4))
+  for transfers in 0..1000 {
+    Drive.floppies = copy floppies
+    Drive.insert(0)
+    set = DiskSet.open("D0")
+    start = Drive.transfers
+    Drive.plan(mishap, after: transfers)
+    var allowed: List<Model?> = [after(before, changes)]
+    set.apply(changes) catch DiskError(error) {
+      allowed = if error.reason is :in_doubt { allowed + [some(before)] } else { [some(before)] }
+    }
+
+    was_disturbed = Drive.transfers - start > transfers
+    Drive.restart()
+    expect Drive.floppies[4] == floppies[4]
+    Drive.insert(0)
+    set = DiskSet.open("D0")
+    found = contents(set)
+    expect allowed.has(found)
+
+    // Whatever was left behind, the set still takes changes.
+    set.apply([:write("b", 29_000, "next")])
+    expect some(contents(set)) == after(found, [:write("b", 29_000, "next")])
+    if not was_disturbed {
+      expect transfers > 90 and found != before
+      return
+    }
+  }
+
+  panic("the batch never finished")
+}

@@ -1,0 +1,75 @@
+// Times the file system on the largest set that there can be, and checks what it reads back. The
+// simulated drive takes almost no time, so on a real one it's the swaps and transfers that matter.
+
+import floppyset { Change, DiskSet, Read }
+import random
+import floppyset/drive { Drive, Operator }
+import floppyset/simulator { Desk, Floppy }
+
+const disks = 16
+const blocks = 800
+const record_size = 64
+
+// That fills every piece of every disk.
+const log_size = disks * 96 * 8192
+const records = log_size / record_size
+
+data Start { time: MonotonicTime, transfers: Size }
+
+fn start(edit desk: Desk) -> Start {
+  desk.clear_history()
+  Start { time: Clock.monotonic(), transfers: desk.transfers }
+}
+
+fn report(job: Str, desk: Desk, since: Start) {
+  time = Clock.monotonic() - since.time
+  transfers = desk.transfers - since.transfers
+  Console.print("{job}: {time.ms()} ms, {desk.requests.size} swaps, {transfers} transfers")
+  if Set.of(desk.requests).size != desk.requests.size { panic("a disk was asked for twice") }
+}
+
+fn main() {
+  var rng = random.new(73)
+  log = rng.bytes(log_size)
+  names = List.filled_by(63, n => "NOTES-{n}")
+  var desk = Desk.new(List.filled_by(disks, n => Floppy.blank("LOG-{n}", blocks)))
+  var set = with Drive, Operator = edit desk {
+    var created = DiskSet.create("LOG-0", blocks, serial: 73)
+    for n in 1..disks { created.add_disk("LOG-{n}", blocks) }
+
+    // The log comes last in the catalog, where it takes longest to find.
+    created.apply(names.map(name => Change.append(name, "")))
+    created
+  }
+
+  var since = start(edit desk)
+  with Drive, Operator = edit desk { set.apply([:append("LOG", log)]) }
+  report("write 12 MB", desk, since)
+
+  with Drive, Operator = edit desk { set.apply([:remove("LOG")]) }
+  appends =
+    List.filled_by(records, n => Change.append("LOG", log[n * record_size..][..record_size]))
+  since = start(edit desk)
+  with Drive, Operator = edit desk { set.apply(appends) }
+  report("append {records} records in one batch", desk, since)
+
+  var buffer = List.filled(log_size, u8(0))
+  since = start(edit desk)
+  with Drive, Operator = edit desk { set.read("LOG", 0, edit buffer) }
+  report("read 12 MB", desk, since)
+  if buffer != log { panic("the log didn't read back") }
+
+  reads = List.filled_by(100_000, _ => {
+    Read { name: "LOG", offset: rng.below(records) * record_size, size: record_size }
+  })
+
+  since = start(edit desk)
+  with Drive, Operator = edit desk {
+    set.read_batch(reads, part => {
+      expected = log[reads[part.read].offset..][..record_size]
+      if part.content != :bytes(expected) { panic("a record didn't read back") }
+    })
+  }
+
+  report("read {reads.size} scattered records in one batch", desk, since)
+}

@@ -3,19 +3,16 @@
 must not panic
 
 import crc
-import ./directory { Version }
 import ./drive { block_size }
 import ./label { BlockCount, Label }
-import ./layout { capacity, catalog_blocks, piece_size }
+import ./layout { Slot, capacity, catalog_blocks, max_file_size, piece_size }
 import ./name { Name }
 import ./piece_map { DiskId, FileId, PieceMap, Run, max_disks, max_files, max_runs }
 import ./refusal { Refusal, checked_name }
 
 pub const index_disk: DiskId = 0
+pub const no_attempt: u32 = 0
 pub const catalog_size = catalog_blocks * block_size
-
-// Pieces have 16-bit numbers.
-pub const max_file_size = piece_size << 16
 
 const disks_at = 8
 const disk_size = 32
@@ -29,6 +26,16 @@ const checksum_at = catalog_size - 4
 
 pub type FileSize = u32 where it <= max_file_size
 type DiskCount = Int where 1 <= it <= max_disks
+
+// Names a disk's current directory. The stamp is the catalog's revision when
+// that was written, or 0 if none has been. The attempt marks the directories of batches that have
+// begun on this disk since then and haven't finished.
+pub data Version {
+  stamp: u32 = 0,
+  slot: Slot = :second,
+  checksum: u32 = 0,
+  attempt: u32 = no_attempt,
+}
 
 // A retired disk is given no new pieces.
 pub data Disk {

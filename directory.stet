@@ -1,12 +1,13 @@
 // The directory of the inserted disk. Each entry lists the blocks of one piece of a file, and a
 // block that no entry lists is free.
 
-must not panic
+must only panic explicitly
 
 import crc
+import ./catalog { Version }
 import ./drive { Block, Reason, block_size }
 import ./free_space { FreeSpace }
-import ./layout { Slot, blocks_per_piece, data_start, directory_blocks, directory_start }
+import ./layout { blocks_per_piece, data_start, directory_blocks, directory_start }
 import ./mount { Mounted, is_blank }
 import ./piece_map { FileId }
 
@@ -18,21 +19,9 @@ const max_entries = (directory_size - header_size) / entry_size
 // Block 0 holds the label, so in an entry it can stand for a block that was never written.
 const unwritten = 0
 
-pub const no_attempt: u32 = 0
-
 type EntryCount = Int where 0 <= it <= max_entries
 pub type Entry = Int where 0 <= it < max_entries
 pub type BlockOfPiece = Int where 0 <= it < blocks_per_piece
-
-// What the catalog knows of a disk's current directory. The stamp is the catalog's revision when
-// that was written, or 0 if none has been. The attempt marks the directories of batches that have
-// begun on this disk since then and haven't finished.
-pub data Version {
-  stamp: u32 = 0,
-  slot: Slot = :second,
-  checksum: u32 = 0,
-  attempt: u32 = no_attempt,
-}
 
 data Header { stamp: u32, attempt: u32, count: EntryCount }
 

@@ -4,7 +4,7 @@
 
 pub module
 
-must not panic
+must only panic explicitly
 
 import ./catalog { Catalog, Disk }
 import ./drive { DiskError }

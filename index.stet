@@ -1,7 +1,7 @@
 // Keeps the catalog on the index disk. There are two copies, so that neither a power cut nor one
 // bad block can lose it.
 
-must not panic
+must only panic explicitly
 
 import ./catalog { Catalog, catalog_size, checksum_of, index_disk, revision_of }
 import ./drive { DiskError, Reason, block_size }

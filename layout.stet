@@ -7,6 +7,12 @@ import ./label { Label }
 
 pub const blocks_per_piece = 8
 pub const piece_size = blocks_per_piece * block_size
+
+// Pieces have 16-bit numbers.
+pub const max_file_size = piece_size << 16
+
+pub type Offset = Int where 0 <= it <= max_file_size
+
 pub const directory_blocks = 4
 pub const catalog_blocks = 3
 
@@ -37,11 +43,12 @@ pub fn capacity(label: Label) -> Int {
 
 // The part of a range of bytes that falls in one piece or one block. It begins `before` bytes into
 // the range, and `start` bytes into the piece or the block.
-pub data Cut { before: Size, start: Size, size: Size }
+pub data Cut { before: Offset, start: Offset, size: Offset }
 
-// The unit that has this number has to overlap the range.
-pub inline fn Cut.of(offset: Size, end: Size, number: Size, unit: Size) -> Cut {
-  from = max(offset, number * unit)
-  to = min(end, (number + 1) * unit)
-  Cut { before: from - offset, start: from - number * unit, size: to - from }
+// Cuts the range from `offset` to `end` down to the piece or the block that begins at `base`.
+pub fn Cut.of(offset: Offset, end: Offset, base: Offset, unit: Offset) -> Cut {
+  require offset <= end, base <= end, offset <= base + unit
+
+  from = max(offset, base)
+  Cut { before: from - offset, start: from - base, size: min(end, base + unit) - from }
 }

@@ -1,7 +1,7 @@
 // Gets a disk into the drive and checks its label. This is the only module that calls the ports,
 // and it writes only to a disk whose label it has read, or that it has found to be blank.
 
-must not panic
+must only panic explicitly
 
 import ./drive { Block, DiskError, Drive, Insertion, Operator, Reason, Request, block_size }
 import ./label { Label }

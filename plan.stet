@@ -2,11 +2,11 @@
 // touches no disk and stores no steps. It gives the same answers each time, so it's run again for
 // each disk.
 
-must not panic
+must only panic explicitly
 
-import ./catalog { Catalog, File, FileSize, index_disk, max_file_size }
+import ./catalog { Catalog, File, FileSize, index_disk }
 import ./drive { block_size }
-import ./layout { Cut, piece_size, spare_blocks }
+import ./layout { Cut, max_file_size, piece_size, spare_blocks }
 import ./name { Name }
 import ./piece_map { DiskId, FileId, max_disks }
 import ./refusal { Refusal, checked_name }
@@ -80,7 +80,7 @@ fn write<E>(
   is_large = end.ceil_div(block_size) - offset / block_size > spare_blocks
 
   for piece in offset / piece_size..end.ceil_div(piece_size) {
-    part = Cut.of(offset, end, piece, piece_size)
+    part = Cut.of(offset, end, piece * piece_size, piece_size)
     home = draft.pieces.disk_of(file, u16(piece))
     disk = if home is some(same) and not (is_large and part.size == piece_size) {
       same

@@ -1,12 +1,12 @@
 // Carries out a batch of reads, one disk at a time. It goes through the batch again for each disk,
 // and hands over each block as it arrives, so it needs no queue.
 
-must not panic
+must only panic explicitly
 
 import ./catalog { Catalog }
 import ./directory { BlockOfPiece, Directory, Entry }
 import ./drive { Reason, block_size }
-import ./layout { Cut, piece_size }
+import ./layout { Cut, Offset, piece_size }
 import ./mount { Mounted }
 import ./name { Name }
 import ./piece_map { DiskId, FileId, max_disks }
@@ -87,7 +87,7 @@ fn each_span<E>(catalog: Catalog, reads: [Read], use_span: fn(Span) fails E) fai
 
     for number in read.offset / piece_size..end.ceil_div(piece_size) {
       piece = u16(number)
-      cut = Cut.of(read.offset, end, number, piece_size)
+      cut = Cut.of(read.offset, end, number * piece_size, piece_size)
       use_span(Span {
         read: position,
         name,
@@ -100,7 +100,7 @@ fn each_span<E>(catalog: Catalog, reads: [Read], use_span: fn(Span) fails E) fai
   }
 }
 
-fn Span.part(self, skipped: Size, content: Content) -> Part {
+fn Span.part(self, skipped: Offset, content: Content) -> Part {
   Part { read: @read, at: @cut.before + skipped, content }
 }
 
@@ -124,7 +124,7 @@ fn Reader.read<E>(edit self, directory: Directory, span: Span, deliver: fn(Part)
 
   end = span.cut.start + span.cut.size
   for block in span.cut.start / block_size..end.ceil_div(block_size) {
-    cut = Cut.of(span.cut.start, end, block, block_size)
+    cut = Cut.of(span.cut.start, end, block * block_size, block_size)
     is_written = @hold(directory, entry, block) catch reason {
       deliver(span.part(cut.before, span.missing(cut.size, label, reason)))
       continue

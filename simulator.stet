@@ -34,18 +34,16 @@ pub type Desk {
   pub readonly inserted: Size? = none,
   pub readonly requests: List<Text> = [],
   pub readonly rejections: List<Reason> = [],
-  pub readonly transfers: Size = 0,
+  pub readonly transfers: Int = 0,
   door_count: u64 = 0,
   is_dead: Bool = false,
-  planned: (Size, Mishap)? = none,
+  planned: (Int, Mishap)? = none,
 }
 
 pub fn Desk.new(take floppies: List<Floppy>) -> Desk { Desk { floppies } }
 
-// Puts in the floppy that has this position in the box.
+// Puts in the floppy that has this position in the box. If there's none, the drive is left empty.
 pub fn Desk.insert(edit self, floppy: Size) {
-  require floppy < @floppies.size
-
   @inserted = floppy
   @door_count += 1
 }
@@ -66,7 +64,7 @@ pub fn Desk.clear_history(edit self) {
 }
 
 pub Desk is Drive {
-  fn insertion(self) -> Insertion? { @inserted.map(_ => Insertion(@door_count)) }
+  fn insertion(self) -> Insertion? { @loaded().map(_ => Insertion(@door_count)) }
 
   fn read(edit self, insertion: Insertion, block: Block, edit bytes: [u8]) -> Drive.read {
     @begin_transfer()
@@ -105,8 +103,8 @@ pub Desk is Operator {
 // Puts in the first floppy with the right sticker, looking from this position in the box.
 fn Desk.fetch(edit self, request: Request, from: Int) -> Bool {
   sticker = request.label().text()
-  for position in from..@floppies.size {
-    if @floppies[position].sticker == sticker {
+  for position, floppy in @floppies {
+    if position >= from and floppy.sticker == sticker {
       @insert(position)
       return true
     }
@@ -115,8 +113,12 @@ fn Desk.fetch(edit self, request: Request, from: Int) -> Bool {
   false
 }
 
+fn Desk.loaded(self) -> Size? {
+  if @inserted is some(position) and position < @floppies.size { position } else { none }
+}
+
 fn Desk.inserted_during(self, insertion: Insertion) -> Size? {
-  if insertion == Insertion(@door_count) { @inserted } else { none }
+  if insertion == Insertion(@door_count) { @loaded() } else { none }
 }
 
 fn Desk.begin_transfer(edit self) {

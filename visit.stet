@@ -1,6 +1,6 @@
 // Gets the current version of one of a set's disks into the drive, and loads its directory.
 
-must not panic
+must only panic explicitly
 
 import ./catalog { Catalog, index_disk }
 import ./directory { Directory }

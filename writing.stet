@@ -7,11 +7,11 @@
 // Nothing has changed until that catalog is saved. Without the first stage, what a power cut left
 // on a disk would look just like a finished batch that an old copy of the index disk had missed.
 
-must not panic
+must only panic explicitly
 
 import crc
-import ./catalog { Catalog, index_disk }
-import ./directory { BlockOfPiece, Directory, Entry, Version, no_attempt }
+import ./catalog { Catalog, Version, no_attempt }
+import ./directory { BlockOfPiece, Directory, Entry }
 import ./drive { DiskError, Reason, block_size }
 import ./index
 import ./layout { Cut }
@@ -119,7 +119,7 @@ fn Writer.put(edit self, edit directory: Directory, write: PieceWrite) fails Rea
 
   end = write.start + write.bytes.size
   for block in write.start / block_size..end.ceil_div(block_size) {
-    part = Cut.of(write.start, end, block, block_size)
+    part = Cut.of(write.start, end, block * block_size, block_size)
     bytes = write.bytes[part.before..part.before + part.size]
     if part.size == block_size {
       if @held == (entry, block) { @held = none }

@@ -66,8 +66,10 @@ fn main() {
   since = start(edit desk)
   with Drive, Operator = edit desk {
     set.read_batch(reads, part => {
-      expected = log[reads[part.read].offset..][..record_size]
-      if part.content != :bytes(expected) { panic("a record didn't read back") }
+      read = reads.get(part.read) else panic("there's no such read")
+      is_right =
+        part.content is :bytes(found) and log.slice(read.offset, read.offset + read.size) == found
+      if not is_right { panic("a record didn't read back") }
     })
   }
 

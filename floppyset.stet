@@ -7,7 +7,7 @@ pub module
 must only panic explicitly
 
 import ./catalog { Catalog, Disk }
-import ./drive { DiskError }
+import ./drive { DiskError, Drive }
 import ./index
 import ./label { Label }
 import ./layout
@@ -17,6 +17,14 @@ import ./plan
 import ./reading
 import ./refusal { checked_name }
 import ./writing
+
+// Each of these has a claim that it writes only to the disk that it asked for.
+claim never uses Drive.write except [
+  mount.format,
+  index.create,
+  index.replace_catalog,
+  writing.write_disk,
+]
 
 pub type BlockCount = label.BlockCount
 pub type Change = plan.Change
@@ -58,8 +66,7 @@ pub fn DiskSet.add_disk(edit self, label: Str, blocks: BlockCount) fails Refusal
   var draft = @catalog
   draft.disks[draft.disk_count] = Disk { name, blocks }
   draft.disk_count += 1
-  index.obtain(@catalog).save(edit draft)
-  @catalog = draft
+  index.replace_catalog(edit @catalog, draft)
 }
 
 // Calls visit with each disk's label, and how many bytes of new pieces it has room for.

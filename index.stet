@@ -4,7 +4,7 @@
 must only panic explicitly
 
 import ./catalog { Catalog, catalog_size, checksum_of, index_disk, revision_of }
-import ./drive { DiskError, Reason, block_size }
+import ./drive { DiskError, Drive, Reason, block_size }
 import ./label { Label }
 import ./layout { Slot, catalog_blocks, catalog_start }
 import ./mount { Mounted }
@@ -15,6 +15,8 @@ pub type Index { pub readonly disk: Mounted, current: Slot }
 
 // Turns a blank disk into the index disk of a new set.
 pub fn create(label: Label) -> Catalog fails DiskError {
+  claim before Drive.write(insertion, _, _) { mount.find_blank(label) returned insertion }
+
   index = Index { disk: mount.format(label), current: :second }
   var catalog = Catalog.new(label)
   index.save(edit catalog)
@@ -47,8 +49,17 @@ pub fn verify(catalog: Catalog) -> Index fails Reason {
   Index { disk, current }
 }
 
-pub fn obtain(catalog: Catalog) -> Index fails DiskError {
-  mount.obtain(catalog.disks[index_disk].name, () => verify(catalog))
+// Makes a draft the current catalog, on the index disk and then in memory.
+pub fn replace_catalog(edit catalog: Catalog, take draft: Catalog) fails DiskError {
+  claim before Drive.write(insertion, block, _) {
+    block > 0 and mount.was_identified(insertion, (old catalog).label_of(index_disk))
+  }
+
+  claim if fails { identical(catalog, old catalog) }
+
+  index = mount.obtain(catalog.disks[index_disk].name, () => verify(catalog))
+  index.save(edit draft)
+  catalog = draft
 }
 
 pub fn next_revision(catalog: Catalog) -> u32 fails Reason {
@@ -56,7 +67,7 @@ pub fn next_revision(catalog: Catalog) -> u32 fails Reason {
 }
 
 // Saves a draft as the next revision. The copy that's known to be good is overwritten last.
-pub fn Index.save(self, edit draft: Catalog) fails DiskError {
+fn Index.save(self, edit draft: Catalog) fails DiskError {
   {
     draft.revision = next_revision(draft)
     var bytes = [u8(0); catalog_size]

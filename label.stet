@@ -28,7 +28,8 @@ pub fn Label.encode(self) -> [u8; block_size] {
   bytes
 }
 
-pub fn Label.decode(bytes: [u8; block_size]) -> Label? {
+pub fn Label.decode(bytes: [u8]) -> Label? {
+  if bytes.size != block_size { return none }
   is_intact = bytes.load_le32(checksum_at) == crc.crc32(0, bytes[..checksum_at])
   if not bytes.starts_with(magic) or not is_intact { return none }
 

@@ -7,11 +7,22 @@ import ./drive { Block, DiskError, Drive, Insertion, Operator, Reason, Request, 
 import ./label { Label }
 import ./name { Name }
 
+// Whether the disk that's in the drive during this insertion was found to have this label.
+pub spec fn was_identified(insertion: Insertion, label: Label) -> Bool {
+  any identify returned disk { disk.insertion == insertion and disk.label == label }
+}
+
 // A disk that had this label when it was put in. Once it's taken out, every transfer fails.
 pub type Mounted { pub readonly label: Label, pub readonly insertion: Insertion }
 
 // Reads the label of whatever is in the drive.
 pub fn identify() -> Mounted fails Reason {
+  claim if succeeds {
+    any Drive.read(insertion, block, bytes) returned :done {
+      insertion == result.insertion and block == 0 and Label.decode(bytes) == result.label
+    }
+  }
+
   insertion = Drive.insertion() else fail :no_disk
   var bytes = [u8(0); block_size]
   read_block(insertion, 0, edit bytes)
@@ -20,6 +31,8 @@ pub fn identify() -> Mounted fails Reason {
 
 // Fails unless the disk in the drive is the wanted one.
 pub fn mount(wanted: Label) -> Mounted fails Reason {
+  claim if succeeds { result.label == wanted and identify returned result }
+
   disk = identify()
   found = disk.label
   if found.serial != wanted.serial { fail :other_set(found.name) }
@@ -54,6 +67,12 @@ pub fn obtain<T: Owned>(name: Name, inspect: fn() -> T fails Reason) -> T fails 
 // Asks for a blank disk and labels it. It asks even if there's a blank one in the drive, since that
 // one may have another sticker.
 pub fn format(label: Label) -> Mounted fails DiskError {
+  claim before Drive.write(insertion, block, _) {
+    block == 0
+      and Operator.ask_for(Request.blank(label.name)) returned :inserted
+      and last find_blank(label) returned insertion
+  }
+
   ask_for(:blank(label.name))
   insist(:blank(label.name), () => {
     insertion = find_blank(label)

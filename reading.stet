@@ -5,7 +5,7 @@ must only panic explicitly
 
 import ./catalog { Catalog }
 import ./directory { BlockOfPiece, Directory, Entry }
-import ./drive { Reason, block_size }
+import ./drive { Drive, Operator, Reason, block_size }
 import ./layout { Cut, Offset, piece_size }
 import ./mount { Mounted }
 import ./name { Name }
@@ -35,6 +35,15 @@ pub MissingPiece is Shown {
 data Span { read: Size, name: Name, file: FileId, piece: u16, cut: Cut, disk: DiskId? }
 
 pub fn read_batch<E>(catalog: Catalog, reads: [Read], deliver: fn(Part) fails E) fails Refusal | E {
+  // No disk has a second turn, and the one that was in the drive never has to wait for its turn.
+  claim before read_disk(_, id, _, _) { read_disk(id: id) never called }
+  claim before read_disk(_, id, _, _) {
+    inserted_disk called and (read_disk never called or inserted_disk never returned some(id))
+  }
+
+  claim never uses Operator except [read_disk, deliver]
+  claim never uses Drive.write except [deliver]
+
   // This also checks every read, before anything is delivered.
   var is_needed = [false; max_disks]
   each_span(catalog, reads, span => if span.disk is some(id) { is_needed[id] = true })
@@ -63,6 +72,11 @@ fn inserted_disk(catalog: Catalog) -> DiskId? {
 
 fn read_disk<E>(catalog: Catalog, id: DiskId, reads: [Read], deliver: fn(Part) fails E)
     fails Refusal | E {
+  claim Operator.ask_for.calls.size <= 1 except [deliver]
+  claim before Operator.ask_for(request) { request == :disk(catalog.disks[id].name) } except [
+    deliver,
+  ]
+
   label = catalog.disks[id].name
   var directory = Directory.new()
   disk = visit.begin(catalog, id, edit directory) catch error {

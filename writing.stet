@@ -12,7 +12,7 @@ must only panic explicitly
 import crc
 import ./catalog { Catalog, Version, no_attempt }
 import ./directory { BlockOfPiece, Directory, Entry }
-import ./drive { DiskError, Reason, block_size }
+import ./drive { DiskError, Drive, Reason, block_size }
 import ./index
 import ./layout { Cut }
 import ./mount { Mounted }
@@ -52,8 +52,7 @@ fn note_attempt(edit catalog: Catalog, is_needed: [Bool; max_disks], changes: [C
     if is_needed[id] and version.attempt == no_attempt { version.attempt = attempt }
   }
 
-  index.obtain(catalog).save(edit draft)
-  catalog = draft
+  index.replace_catalog(edit catalog, draft)
 }
 
 // A counter wouldn't do as the mark, since an old copy of the index disk would count the same way.
@@ -74,6 +73,10 @@ fn fingerprint(catalog: Catalog, changes: [Change]) -> u32 {
 // Writes one disk's share of the batch, and returns the version that the catalog should name.
 fn write_disk(catalog: Catalog, id: DiskId, changes: [Change]) -> Version
     fails Refusal | DiskError {
+  claim before Drive.write(insertion, block, _) {
+    block > 0 and mount.was_identified(insertion, catalog.label_of(id))
+  }
+
   var directory = Directory.new(), draft = copy catalog
   var writer = Writer { disk: visit.begin(catalog, id, edit directory) }
   {
@@ -97,8 +100,7 @@ fn commit(edit catalog: Catalog, changes: [Change], written: [Version?; max_disk
     if written[id] is some(version) { draft.disks[id].version = version }
   }
 
-  index.obtain(catalog).save(edit draft)
-  catalog = draft
+  index.replace_catalog(edit catalog, draft)
 }
 
 // Holds back a block that's been partly written, so that a run of short appends takes one transfer.

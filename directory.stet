@@ -5,7 +5,7 @@ must only panic explicitly
 
 import crc
 import ./catalog { Version }
-import ./drive { Block, Reason, block_size }
+import ./drive { Block, Drive, Reason, block_size }
 import ./free_space { FreeSpace }
 import ./layout { blocks_per_piece, data_start, directory_blocks, directory_start }
 import ./mount { Mounted, is_blank }
@@ -29,7 +29,7 @@ data Header { stamp: u32, attempt: u32, count: EntryCount }
 pub type Directory { bytes: [u8; directory_size], count: EntryCount, space: FreeSpace }
 
 pub fn Directory.new() -> Directory {
-  Directory { bytes: [0; directory_size], count: 0, space: FreeSpace.new(0, 0) }
+  Directory { bytes: [0; directory_size], count: 0, space: FreeSpace.new(1, 1) }
 }
 
 // Reads the version that the catalog names, and works out the free space. Entries that aren't live
@@ -98,6 +98,10 @@ pub fn Directory.read_block(
   index: BlockOfPiece,
   edit bytes: [u8; block_size],
 ) -> Bool fails Reason {
+  claim if succeeds {
+    result == (@bytes.load_le16(pointer_start(entry, index)) != 0)
+  }
+
   block = @block_at(entry, index)
   if block == unwritten { return false }
   disk.read(block, edit bytes)
@@ -114,6 +118,9 @@ pub fn Directory.write_block(
   bytes: [u8],
 ) fails Reason {
   require bytes.size == block_size
+  claim before Drive.write(insertion, target, _) {
+    insertion == disk.insertion and target > 0 and not (old @space).is_reserved(target)
+  }
 
   var block = @block_at(entry, index)
   if block == unwritten or @space.is_reserved(block) {

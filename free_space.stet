@@ -5,7 +5,8 @@ must not panic
 
 import ./drive { Block, max_blocks }
 
-type Boundary = Int where 0 <= it <= max_blocks
+// Block 0 holds the label, so it's never free.
+type Boundary = Int where 1 <= it <= max_blocks
 
 // Blocks are handed out in rising order, and none is given back before the disk's next insertion.
 // So what was there before a batch is still there if the batch is cut short.
@@ -31,6 +32,15 @@ pub fn FreeSpace.reserve(edit self, block: Block) -> Bool {
 }
 
 pub fn FreeSpace.allocate(edit self) -> Block? {
+  claim if result is some(block) { (old self).is_free(block) and not @is_free(block) }
+  claim every block: Block {
+    if (old self).is_free(block) { result is not none }
+  }
+
+  claim every block: Block {
+    if @is_free(block) { (old self).is_free(block) }
+  }
+
   for block in @next..@end {
     if not @is_reserved(block) {
       @next = block + 1

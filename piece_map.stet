@@ -14,8 +14,12 @@ pub type FileId = u8 where it < max_files
 // one disk after another, so a run stands for many pieces.
 pub data Run { file: FileId, disk: DiskId, first: u16, last: u16 }
 
-// The runs are in order of file and piece, and don't overlap.
 pub type PieceMap { slots: [Run; max_runs], count: Size } where count <= max_runs
+  // The runs are in order of file and piece, and don't overlap.
+  claim every i in 0..@count { @slots[i].first <= @slots[i].last }
+  claim every i in 0..@count {
+    every j in 0..i { @slots[j].is_before(@slots[i].file, @slots[i].first) }
+  }
 
 pub data MapFull {}
 
@@ -26,6 +30,14 @@ pub fn PieceMap.new() -> PieceMap {
 pub fn PieceMap.runs(self) -> [Run] { @slots[..@count] }
 
 pub fn PieceMap.disk_of(self, file: FileId, piece: u16) -> DiskId? {
+  claim every i in 0..@count {
+    if @slots[i].holds(file, piece) { result == @slots[i].disk }
+  }
+
+  claim if result is some(disk) {
+    any i in 0..@count { @slots[i].holds(file, piece) and @slots[i].disk == disk }
+  }
+
   run = try @runs().get(@position_of(file, piece))
   if run.holds(file, piece) { run.disk } else { none }
 }
@@ -34,28 +46,25 @@ pub fn PieceMap.pieces_on(self, disk: DiskId) -> Int {
   @runs().sum(run => if run.disk == disk { Int(run.last) - run.first + 1 } else { 0 })
 }
 
-// Records that a piece is on this disk, wherever it was before. If that fails, the piece may have
+// Records that a piece is on this disk, wherever it was before. If that fails, some pieces may have
 // been forgotten, so only call it on a draft.
 pub fn PieceMap.place(edit self, file: FileId, piece: u16, disk: DiskId) fails MapFull {
-  @forget_piece(file, piece)
-  at = @position_of(file, piece)
-  run = Run { file, disk, first: piece, last: piece }
-  joins_previous = at > 0 and @slots[at - 1].is_continued_by(run)
-  joins_next = at < @count and run.is_continued_by(@slots[at])
-
-  if joins_previous and joins_next {
-    @slots[at - 1].last = @slots[at].last
-    @remove(at, at + 1)
-  } else if joins_previous {
-    @slots[at - 1].last = piece
-  } else if joins_next {
-    @slots[at].first = piece
-  } else {
-    @insert(at, run)
+  claim if succeeds { @disk_of(file, piece) == disk }
+  claim if succeeds {
+    every f: FileId, p: u16 {
+      (f == file and p == piece) or @disk_of(f, p) == (old self).disk_of(f, p)
+    }
   }
+
+  @forget_piece(file, piece)
+  @add_piece(file, piece, disk)
 }
 
 pub fn PieceMap.forget_file(edit self, file: FileId) {
+  claim every f: FileId, p: u16 {
+    @disk_of(f, p) == if f == file { none } else { (old self).disk_of(f, p) }
+  }
+
   start = @position_of(file, 0)
   @remove(start, start + @runs()[start..].partition_point(run => run.file == file))
 }
@@ -69,7 +78,39 @@ pub fn PieceMap.restore(edit self, run: Run) -> Bool {
   true
 }
 
+fn PieceMap.add_piece(edit self, file: FileId, piece: u16, disk: DiskId) fails MapFull {
+  proved require @disk_of(file, piece) is none
+  claim if succeeds {
+    every f: FileId, p: u16 {
+      @disk_of(f, p) == if f == file and p == piece { some(disk) } else { (old self).disk_of(f, p) }
+    }
+  }
+
+  at = @position_of(file, piece)
+  run = Run { file, disk, first: piece, last: piece }
+  joins_previous = at > 0 and @slots[at - 1].is_continued_by(run)
+  joins_next = at < @count and run.is_continued_by(@slots[at])
+
+  if joins_previous and joins_next {
+    last = @slots[at].last
+    @remove(at, at + 1)
+    @slots[at - 1].last = last
+  } else if joins_previous {
+    @slots[at - 1].last = piece
+  } else if joins_next {
+    @slots[at].first = piece
+  } else {
+    @insert(at, run)
+  }
+}
+
 fn PieceMap.forget_piece(edit self, file: FileId, piece: u16) fails MapFull {
+  claim if succeeds {
+    every f: FileId, p: u16 {
+      @disk_of(f, p) == if f == file and p == piece { none } else { (old self).disk_of(f, p) }
+    }
+  }
+
   at = @position_of(file, piece)
   if at == @count or not @slots[at].holds(file, piece) { return }
   run = @slots[at]
@@ -81,20 +122,24 @@ fn PieceMap.forget_piece(edit self, file: FileId, piece: u16) fails MapFull {
   } else if piece == run.last {
     @slots[at].last -= 1
   } else {
-    @insert(at, Run { ..run, last: piece - 1 })
-    @slots[at + 1].first = piece + 1
+    @slots[at].last = piece - 1
+    @insert(at + 1, Run { ..run, first: piece + 1 })
   }
 }
 
 // Returns the position of the run that holds a piece, or where such a run would go.
 fn PieceMap.position_of(self, file: FileId, piece: u16) -> Size {
   claim result <= @count
+  claim every i in 0..@count { @slots[i].is_before(file, piece) == (i < result) }
 
   @runs().partition_point(run => run.is_before(file, piece))
 }
 
 fn PieceMap.insert(edit self, at: Size, run: Run) fails MapFull {
   require at <= @count
+  proved require run.first <= run.last
+  proved require at == 0 or @slots[at - 1].is_before(run.file, run.first)
+  proved require at == @count or run.is_before(@slots[at].file, @slots[at].first)
 
   if @count == max_runs { fail MapFull {} }
   @slots.copy_items(at, at + 1, @count - at)

@@ -41,6 +41,16 @@ pub fn read_batch<E>(catalog: Catalog, reads: [Read], deliver: fn(Part) fails E)
     inserted_disk called and (read_disk never called or inserted_disk never returned some(id))
   }
 
+  // A range is called empty only if the catalog has no such piece, or if the piece's entry was
+  // found and lists no such block.
+  claim before Span.part(span, _, content) {
+    if content is :empty(_) {
+      catalog.pieces.disk_of(span.file, span.piece) is none
+        or (last Directory.find(_, span.file, span.piece) returned some(entry)
+          and last Directory.read_block(entry: entry) returned false)
+    }
+  }
+
   claim never uses Operator except [read_disk, deliver]
   claim never uses Drive.write except [deliver]
 

@@ -69,6 +69,17 @@ pub fn DiskSet.add_disk(edit self, label: Str, blocks: BlockCount) fails Refusal
   index.replace_catalog(edit @catalog, draft)
 }
 
+// Stops giving new pieces to a disk that's lost or failing. It needs only the index disk. The
+// pieces that are on that disk stay there, until their files are removed.
+pub fn DiskSet.retire_disk(edit self, label: Str) fails Refusal | DiskError
+    uses drive.Drive, drive.Operator {
+  name = checked_name(label)
+  id = @catalog.find_disk(name) else fail Refusal.no_such_disk(name)
+  var draft = @catalog
+  draft.disks[id].is_retired = true
+  index.replace_catalog(edit @catalog, draft)
+}
+
 // Calls visit with each disk's label, and how many bytes of new pieces it has room for.
 pub fn DiskSet.each_disk<E>(self, visit: fn(drive.Name, Int) fails E) fails E {
   for id, disk in @catalog.disks[..@catalog.disk_count] {

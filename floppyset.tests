@@ -1,5 +1,5 @@
 import ./drive { Drive, Operator, block_size }
-import ./helpers { named, new_set }
+import ./helpers { new_set, pattern }
 import ./simulator { Desk, Floppy }
 
 with Drive, Operator = Desk.new([])
@@ -91,4 +91,20 @@ test "if the power fails twice as a disk is added, the set still opens and the d
   }
 
   expect reopened().disks().sorted() == ["D0 32K", "D1 8K", "D2 8K"]
+}
+
+test "once a lost disk is retired, new pieces go to the others" {
+  Drive.floppies = new_set(3).1.floppies
+  var set = reopened()
+  set.apply([:append("OLD", pattern(40 * 1024))])
+  Drive.floppies[1].sticker = "lost"
+  expect set.apply([:append("NEW", "73")]) fails DiskError { reason: :unavailable, .. }
+
+  expect set.retire_disk("D3") fails Refusal.no_such_disk(_)
+  set.retire_disk("D1")
+  set.apply([:append("NEW", "73")])
+  expect reopened().disks() == ["D0 0K", "D1 0K", "D2 24K"] and set.size_of("NEW") == 2
+
+  var buffer = [u8(0); 1]
+  expect set.read("OLD", 32 * 1024, edit buffer) fails MissingPiece { piece: 4, .. }
 }

@@ -6,6 +6,7 @@ import ./piece_map { max_disks, max_files, max_runs }
 pub type Refusal =
   | bad_name
   | label_in_use(Name)
+  | no_such_disk(Name)
   | too_many_disks
   | no_such_file(Name)
   | past_the_end(Name)
@@ -19,6 +20,7 @@ pub Refusal is Shown {
     match self {
       :bad_name => "a name has to be 1 to {name_size} printable ASCII characters"
       :label_in_use(label) => "the set already has a disk {label}"
+      :no_such_disk(label) => "the set has no disk {label}"
       :too_many_disks => "a set can have only {max_disks} disks"
       :no_such_file(name) => "there's no file {name}"
       :past_the_end(name) => "a read goes past the end of {name}"

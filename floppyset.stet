@@ -63,10 +63,10 @@ pub fn DiskSet.add_disk(edit self, label: Str, blocks: BlockCount) fails Refusal
   if @catalog.disk_count == max_disks { fail Refusal.too_many_disks }
   _ = mount.format(Label { serial: @catalog.serial, name, blocks, is_index: false })
 
-  var draft = @catalog
+  var draft = copy @catalog
   draft.disks[draft.disk_count] = Disk { name, blocks }
   draft.disk_count += 1
-  index.replace_catalog(edit @catalog, draft)
+  index.replace_catalog(edit @catalog, edit draft)
 }
 
 // Stops giving new pieces to a disk that's lost or failing. It needs only the index disk. The
@@ -75,9 +75,9 @@ pub fn DiskSet.retire_disk(edit self, label: Str) fails Refusal | DiskError
     uses drive.Drive, drive.Operator {
   name = checked_name(label)
   id = @catalog.find_disk(name) else fail Refusal.no_such_disk(name)
-  var draft = @catalog
+  var draft = copy @catalog
   draft.disks[id].is_retired = true
-  index.replace_catalog(edit @catalog, draft)
+  index.replace_catalog(edit @catalog, edit draft)
 }
 
 // Calls visit with each disk's label, and how many bytes of new pieces it has room for.

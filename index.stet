@@ -50,7 +50,7 @@ pub fn verify(catalog: Catalog) -> Index fails Reason {
 }
 
 // Makes a draft the current catalog, on the index disk and then in memory.
-pub fn replace_catalog(edit catalog: Catalog, take draft: Catalog) fails DiskError {
+pub fn replace_catalog(edit catalog: Catalog, edit draft: Catalog) fails DiskError {
   claim before Drive.write(insertion, block, _) {
     block > 0 and mount.was_identified(insertion, (old catalog).label_of(index_disk))
   }

@@ -100,9 +100,9 @@ test "a piece that has no entry is missing, for reading and for writing" {
 
   // No batch leaves a disk like this, so the catalog is changed by hand.
   var catalog = index.load(named("D0"), none)
-  var draft = catalog
+  var draft = copy catalog
   draft.pieces.place(0, 0, 0)
-  index.replace_catalog(edit catalog, draft)
+  index.replace_catalog(edit catalog, edit draft)
 
   set = DiskSet.open("D0")
   expect parts(set, [piece(0)])

@@ -10,6 +10,7 @@
 must only panic explicitly
 
 import crc
+import hint
 import ./catalog { Catalog, Version, no_attempt }
 import ./directory { BlockOfPiece, Directory, Entry }
 import ./drive { DiskError, Drive, Reason, block_size }
@@ -37,6 +38,9 @@ pub fn apply(edit catalog: Catalog, changes: [Change]) fails Refusal | DiskError
 
 // This is a rehearsal, so a batch that can't be done is refused before any disk is asked for.
 fn disks_needed(catalog: Catalog, changes: [Change]) -> [Bool; max_disks] fails Refusal {
+  claim never allocates
+  claim terminates
+
   var draft = copy catalog, is_needed = [false; max_disks]
   plan.run(edit draft, changes, write => { is_needed[write.disk] = true })
   is_needed
@@ -45,14 +49,14 @@ fn disks_needed(catalog: Catalog, changes: [Change]) -> [Bool; max_disks] fails 
 fn note_attempt(edit catalog: Catalog, is_needed: [Bool; max_disks], changes: [Change])
     fails DiskError {
   attempt = fingerprint(catalog, changes)
-  var draft = catalog
+  var draft = copy catalog
   for id in 1..draft.disk_count {
     // A disk keeps its mark until a batch finishes, since it may hold what an earlier one left.
     edit version = draft.disks[id].version
     if is_needed[id] and version.attempt == no_attempt { version.attempt = attempt }
   }
 
-  index.replace_catalog(edit catalog, draft)
+  index.replace_catalog(edit catalog, edit draft)
 }
 
 // A counter wouldn't do as the mark, since an old copy of the index disk would count the same way.
@@ -77,6 +81,9 @@ fn write_disk(catalog: Catalog, id: DiskId, changes: [Change]) -> Version
     block > 0 and mount.was_identified(insertion, catalog.label_of(id))
   }
 
+  // If this were inlined, its buffers would stay on the stack through the other stages.
+  hint.no_inline()
+
   var directory = Directory.new(), draft = copy catalog
   var writer = Writer { disk: visit.begin(catalog, id, edit directory) }
   {
@@ -94,13 +101,13 @@ fn write_disk(catalog: Catalog, id: DiskId, changes: [Change]) -> Version
 
 fn commit(edit catalog: Catalog, changes: [Change], written: [Version?; max_disks])
     fails Refusal | DiskError {
-  var draft = catalog
+  var draft = copy catalog
   plan.run(edit draft, changes, _ => {})
   for id in 0..max_disks {
     if written[id] is some(version) { draft.disks[id].version = version }
   }
 
-  index.replace_catalog(edit catalog, draft)
+  index.replace_catalog(edit catalog, edit draft)
 }
 
 // Holds back a block that's been partly written, so that a run of short appends takes one transfer.

@@ -1,0 +1,34 @@
+# The format
+A disk has 40 to 800 blocks of 1,024 bytes. Numbers are little-endian, names are 16 bytes padded with zeros, and checksums are CRC-32.
+
+| Blocks | What they hold |
+|-|-|
+| 0 | The label |
+| 1–4 and 5–8 | Two slots for the directory. The catalog says which is current |
+| 9–11 and 12–14 | On the index disk only, two copies of the catalog |
+| The rest | Data. A block is free unless a live entry lists it |
+
+Piece n of a file is its 8 blocks from byte n × 8,192. A disk takes as many pieces as would fit whole, with 16 blocks to spare for rewrites.
+
+## The label
+`FLOPSET1` (8 bytes), the set's serial number (8), the disk's name (16), its number of blocks (2), whether it's the index disk (1), and a checksum of all those (4).
+
+## A directory
+The header has a stamp (4), an attempt (4), the number of entries (4), and a checksum of those (4).
+
+Each entry has a file number (1), a zero (1) and a piece number (2). Then, for each of the piece's 8 blocks, it has the block's number (2) and the low half of its checksum (2). Block number 0 means that it was never written.
+
+An entry is live only if the catalog puts that piece on this disk.
+
+## The catalog
+| At byte | What |
+|-|-|
+| 0 | The revision (4), the number of disks (2) and the number of runs (2) |
+| 8 | 16 disks, the index disk first. Each has a name (16), its number of blocks (2), whether it's retired (1), and its current directory's slot (1), stamp (4) and checksum (4). Then comes its attempt (4) |
+| 520 | 64 files, each a name (16) and a size (4). An unused one is all zeros |
+| 1800 | 200 runs of pieces, in order. Each has a file number (1), a disk number (1), and a first (2) and last (2) piece |
+| 3068 | A checksum of all that comes before (4) |
+
+The whole copy with the higher revision counts. A directory's stamp is the revision that made it current, and a stamp of 0 in the catalog means that the disk has no directory yet.
+
+A disk is outdated if its current slot has a lower stamp than the catalog says. If either slot has a higher one, it's the catalog that is outdated, with one exception. Before a batch writes to other disks, it gives each an attempt in the catalog, and its directories carry that number. So a later directory with the catalog's attempt, in the slot that isn't current, is what an unfinished batch left, and is ignored.

@@ -135,3 +135,28 @@ test "a read of no such file, or past the end, is refused before any disk is ask
   expect parts(set, [Read { name: "LOG", offset: log_size - 1, size: 0 }]) == []
   expect Drive.requests == []
 }
+
+test "another set's disk in the drive is never read as this one's" {
+  var foreign = new_set(2, serial: 88).1.floppies[1]
+  foreign.sticker = "other"
+  Drive.floppies = floppies_with_log() + [foreign]
+  set = DiskSet.open("D0")
+  Drive.insert(4)
+  Drive.clear_history()
+  expect parts(set, [piece(4), piece(8)]) == ["1+0: 10 bytes", "0+0: 10 bytes"]
+  expect Drive.requests == ["D2", "D1"]
+}
+
+test "short reads of one block take one transfer" {
+  Drive.floppies = floppies_with_log()
+  set = DiskSet.open("D0")
+  var transfers = List<Int>()
+  for count in [1, 50] {
+    before = Drive.transfers
+    expect parts(set, List.filled(count, piece(0))).count(line => line.ends_with("10 bytes"))
+      == count
+    transfers.push(Drive.transfers - before)
+  }
+
+  expect transfers[0] == transfers[1]
+}

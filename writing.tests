@@ -127,3 +127,27 @@ test "a batch that was given up leaves nothing in the way of the next" {
   again.apply([:append("B", pattern(12 * piece_size))])
   expect files(again) == ["B 98304"] and Drive.rejections == []
 }
+
+test "a write that's interrupted is in doubt only if it was the catalog's" {
+  Drive.floppies = new_set(1).1.floppies
+  var set = reopened()
+  set.apply([:append("LOG", "x")])
+  interruption: Drive.write = each(:timed_out, :canceled, :malformed)
+  Drive.write.answer_next(interruption)
+  expect set.apply([:append("LOG", "y")]) fails DiskError { reason: :interrupted, .. }
+  Drive.write.answer_next(interruption)
+  expect set.apply([:remove("LOG")]) fails DiskError { reason: :in_doubt, .. }
+  expect files(reopened()) == ["LOG 1"]
+}
+
+test "a write-protected disk stops a batch, which changes nothing" {
+  Drive.floppies = new_set(2).1.floppies
+  var set = reopened()
+  Drive.floppies[each(0, 1)].is_protected = true
+  expect set.apply([:append("LOG", pattern(5 * piece_size))]) fails DiskError {
+    reason: :protected,
+    ..,
+  }
+
+  expect files(set) == [] and files(reopened()) == []
+}

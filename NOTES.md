@@ -2,6 +2,7 @@
 
 ## Open questions
 - **Where is the list of a set's files kept?** The spec doesn't say. It's a catalog on the set's first disk, the index disk, so opening a set takes one disk and not all of them. The price is that each batch of changes ends on that disk, and that a set can't be opened without it. Nothing rebuilds a lost index disk. Should something?
+- **Can an old index disk always be noticed?** Not until it meets a disk that has changed since, so it can be opened and changed before then. And a copy that was made while a disk had an unfinished batch takes the next batch on that disk for the unfinished one, so it shows the files as they were before that batch. The same goes for repeating on an old copy the very batch that it missed. Ruling these out would take more swaps, or a clock.
 - **Does asking again count as asking twice?** It's taken not to. A batch asks for a disk once, and if the operator puts in a wrong or outdated one, it rejects that one and says why, until they find the right one or give up.
 - **What is an empty range?** It's taken to be a part of a file that was never written, because a write began past the file's end. It reads as zeros.
 
@@ -9,7 +10,20 @@
 1. Nothing is written to a disk other than the one requested, even if someone changes disks partway through.
 2. A missing piece is reported, and never mistaken for an empty range.
 3. A batch of reads asks for each disk at most once, starting with the one already inserted.
-4. An old copy of a disk is never taken for the current one, when any disk that's been seen shows otherwise.
+4. An old copy of a disk is never taken for the current one. An old index disk is noticed as soon as a disk that has changed since is needed.
 5. I read back what I wrote. Writing to one file never harms another.
 6. If the power fails or I give up on a batch of changes, I have all of it or none of it.
 7. The memory that's used doesn't grow with my files, my disks or my batches.
+
+## Other rules
+- Names and labels are compared exactly, so `LOG` and `log` are two files.
+- A read has to lie wholly inside its file. One read that doesn't, or that names no file, refuses the whole batch.
+- Writing no bytes creates the file, and never lengthens it. With empty ranges, a file can be up to 512 MB long.
+- A piece takes up 8 KB of a disk's room, however little of it is written.
+- Room that a batch frees can be used only by later batches, so replacing a file in one batch needs room for both.
+- A new piece goes on the disk of the piece before it, or else on one that the batch needs anyway, or else on the first that holds the rest of the write, or else on the one with most room.
+- A full disk has 16 blocks for rewrites. A batch that needs more fails with `:too_many_rewrites`, and has to be split. A write of more than 16 blocks moves the pieces that it replaces whole to another disk, if their own has no room and another has.
+- A batch that changes part of a missing piece or a damaged block fails.
+- A blank disk is one whose every block is filled with a single byte. It's always asked for, even if one is in the drive, and a used disk is never erased. So if creating a set is cut short, that disk has to be wiped before the next try.
+- If a set is opened twice and one of the two changes it, the other is refused the disks that changed, and the index disk, until it's opened again.
+- Retiring a disk can't be undone.

@@ -47,7 +47,7 @@ For real hardware, provide the two ports in drive.stet: `Drive` moves blocks and
 ## Limits, memory and speed
 A set has up to 16 disks of 40 to 800 KB, which hold 12 MB of data, and up to 64 files. Their pieces can be in up to 200 separate runs, and a new run begins at each change of disk and after each empty piece. A name or a label is 1 to 16 printable ASCII characters.
 
-An open set takes about 3.3 KB, and a call about 19 KB of stack on x86-64, whatever the size of the files or the batch. The package keeps nothing on the heap.
+An open set takes about 3.3 KB, and a call about 24 KB of stack on x86-64, whatever the size of the files or the batch. The package keeps nothing on the heap.
 
 test/largest.stet times a full set on the simulator:
 

@@ -10,7 +10,6 @@
 must only panic explicitly
 
 import crc
-import hint
 import ./catalog { Catalog, Version, no_attempt }
 import ./directory { BlockOfPiece, Directory, Entry }
 import ./drive { DiskError, Drive, Reason, block_size }
@@ -80,9 +79,6 @@ fn write_disk(catalog: Catalog, id: DiskId, changes: [Change]) -> Version
   claim before Drive.write(insertion, block, _) {
     block > 0 and mount.was_identified(insertion, catalog.label_of(id))
   }
-
-  // If this were inlined, its buffers would stay on the stack through the other stages.
-  hint.no_inline()
 
   var directory = Directory.new(), draft = copy catalog
   var writer = Writer { disk: visit.begin(catalog, id, edit directory) }

@@ -27,8 +27,11 @@ An entry is live only if the catalog puts that piece on this disk.
 | 8 | 16 disks, the index disk first. Each has a name (16), its number of blocks (2), whether it's retired (1), and its current directory's slot (1), stamp (4) and checksum (4). Then comes its attempt (4) |
 | 520 | 64 files, each a name (16) and a size (4). An unused one is all zeros |
 | 1800 | 200 runs of pieces, in order. Each has a file number (1), a disk number (1), and a first (2) and last (2) piece |
+| 3000 | Each of the 16 disks' earlier attempt (4) |
 | 3068 | A checksum of all that comes before (4) |
 
 The whole copy with the higher revision counts. A directory's stamp is the revision that made it current, and a stamp of 0 in the catalog means that the disk has no directory yet.
 
-A disk is outdated if its current slot has a lower stamp than the catalog says. If either slot has a higher one, it's the catalog that is outdated, with one exception. Before a batch writes to other disks, it gives each an attempt in the catalog, and its directories carry that number. So a later directory with the catalog's attempt, in the slot that isn't current, is what an unfinished batch left, and is ignored.
+A disk is outdated if its current slot has a lower stamp than the catalog says. If either slot has a higher one, it's the catalog that is outdated, with one exception. Before a batch writes to other disks, it gives each a new attempt in the catalog, and its directories carry that number. The attempt that was there becomes the earlier attempt. So a later directory with either number, in the slot that isn't current, is what an unfinished batch left, and is ignored. An attempt of 0 means that there's none, and a batch that finishes sets both to 0.
+
+If a disk has both already, the batch first fills the first block of its other slot with zeros, and then drops both. A number is never used again, since a copy of the index disk may still have it.

@@ -20,6 +20,7 @@ const files_at = disks_at + max_disks * disk_size
 const file_size = 20
 const runs_at = files_at + max_files * file_size
 const run_size = 6
+const earlier_attempts_at = runs_at + max_runs * run_size
 
 // The checksum is written last, so a copy that was cut short is never taken for a whole one.
 const checksum_at = catalog_size - 4
@@ -27,15 +28,22 @@ const checksum_at = catalog_size - 4
 pub type FileSize = u32 where it <= max_file_size
 type DiskCount = Int where 1 <= it <= max_disks
 
-// Names a disk's current directory. The stamp is the catalog's revision when
-// that was written, or 0 if none has been. The attempt marks the directories of batches that have
-// begun on this disk since then and haven't finished.
+// Names a disk's current directory. The stamp is the catalog's revision when that was written, or 0
+// if none has been. The attempts are the marks of batches that have begun since then and haven't
+// finished, either of which may have left a directory on the disk.
 pub data Version {
   stamp: u32 = 0,
   slot: Slot = :second,
   checksum: u32 = 0,
   attempt: u32 = no_attempt,
+  earlier_attempt: u32 = no_attempt,
 }
+
+pub fn Version.has_attempt(self, mark: u32) -> Bool {
+  mark != no_attempt and (mark == @attempt or mark == @earlier_attempt)
+}
+
+pub fn Version.has_room_for_attempt(self) -> Bool { @earlier_attempt == no_attempt }
 
 // A retired disk is given no new pieces.
 pub data Disk {
@@ -112,6 +120,7 @@ pub fn Catalog.encode(self, edit bytes: [u8; catalog_size]) {
     bytes.store_le32(at + 20, disk.version.stamp)
     bytes.store_le32(at + 24, disk.version.checksum)
     bytes.store_le32(at + 28, disk.version.attempt)
+    bytes.store_le32(earlier_attempts_at + 4 * id, disk.version.earlier_attempt)
   }
 
   for id, slot in @files {
@@ -187,6 +196,7 @@ fn decode_disk(bytes: [u8; catalog_size], id: DiskId) -> Disk? {
       stamp: bytes.load_le32(at + 20),
       checksum: bytes.load_le32(at + 24),
       attempt: bytes.load_le32(at + 28),
+      earlier_attempt: bytes.load_le32(earlier_attempts_at + 4 * Int(id)),
     },
   }
 }

@@ -8,7 +8,14 @@ fn index_label() -> Label {
 fn fullest() -> Catalog {
   var catalog = Catalog { ..Catalog.new(index_label()), revision: 99, disk_count: max_disks }
   for id in 1..max_disks {
-    version = Version { stamp: u32(id), slot: :first, checksum: 0xfedc_ba98, attempt: 0x8765_4321 }
+    version = Version {
+      stamp: u32(id),
+      slot: :first,
+      checksum: 0xfedc_ba98,
+      attempt: 0x8765_4321,
+      earlier_attempt: 0x9abc_def0 + u32(id),
+    }
+
     name = named("DISK{id.zero_pad(12)}")
     catalog.disks[id] = Disk { name, blocks: 800 - id, version, is_retired: id == 3 }
   }

@@ -72,6 +72,11 @@ pub fn Directory.save(edit self, disk: Mounted, loaded: Version, stamp: u32) -> 
   Version { stamp, slot, checksum: crc.crc32(0, @bytes[..end]) }
 }
 
+// Erases the header of whatever an unfinished batch left beside the current version.
+pub fn erase_unfinished(disk: Mounted, current: Version) fails Reason {
+  disk.write(directory_start(current.slot.other()), [u8(0); block_size])
+}
+
 pub fn Directory.find(self, file: FileId, piece: u16) -> Entry? {
   // Files grow at their ends, so the entry that's wanted is usually a recent one.
   for entry in reverse 0..@count {
@@ -161,7 +166,9 @@ fn Directory.has_unknown_batch(edit self, disk: Mounted, version: Version) -> Bo
     return false
   }
 
-  @header() is some(other) and other.stamp > version.stamp and other.attempt != version.attempt
+  @header() is some(other)
+    and other.stamp > version.stamp
+    and not version.has_attempt(other.attempt)
 }
 
 fn Directory.header(self) -> Header? {

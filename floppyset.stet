@@ -23,6 +23,7 @@ claim never uses Drive.write except [
   mount.format,
   index.create,
   index.replace_catalog,
+  writing.clear_disk,
   writing.write_disk,
 ]
 

@@ -49,6 +49,11 @@ pub fn verify(catalog: Catalog) -> Index fails Reason {
   Index { disk, current }
 }
 
+// Gets the index disk that holds this very catalog into the drive.
+pub fn obtain(catalog: Catalog) -> Index fails DiskError {
+  mount.obtain(catalog.disks[index_disk].name, () => verify(catalog))
+}
+
 // Makes a draft the current catalog, on the index disk and then in memory.
 pub fn replace_catalog(edit catalog: Catalog, edit draft: Catalog) fails DiskError {
   claim before Drive.write(insertion, block, _) {
@@ -57,8 +62,7 @@ pub fn replace_catalog(edit catalog: Catalog, edit draft: Catalog) fails DiskErr
 
   claim if fails { identical(catalog, old catalog) }
 
-  index = mount.obtain(catalog.disks[index_disk].name, () => verify(catalog))
-  index.save(edit draft)
+  obtain(catalog).save(edit draft)
   catalog = draft
 }
 

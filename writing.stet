@@ -6,12 +6,15 @@
 //
 // Nothing has changed until that catalog is saved. Without the first stage, what a power cut left
 // on a disk would look just like a finished batch that an old copy of the index disk had missed.
+//
+// The catalog has room for two notes about each disk. To make room for a third, the disk gets an
+// extra visit before the first stage, which erases what the other two batches left.
 
 must only panic explicitly
 
 import crc
 import ./catalog { Catalog, Version, no_attempt }
-import ./directory { BlockOfPiece, Directory, Entry }
+import ./directory { BlockOfPiece, Directory, Entry, erase_unfinished }
 import ./drive { DiskError, Drive, Reason, block_size }
 import ./index
 import ./layout { Cut }
@@ -24,7 +27,10 @@ import ./visit
 pub fn apply(edit catalog: Catalog, changes: [Change]) fails Refusal | DiskError {
   if changes.is_empty() { return }
   is_needed = disks_needed(catalog, changes)
-  if is_needed[1..].has(true) { note_attempt(edit catalog, is_needed, changes) }
+  if is_needed[1..].has(true) {
+    make_room_for_attempt(catalog, is_needed)
+    note_attempt(edit catalog, is_needed, changes)
+  }
 
   // Going backward ends on the index disk.
   var written: [Version?; max_disks] = [none; max_disks]
@@ -45,14 +51,42 @@ fn disks_needed(catalog: Catalog, changes: [Change]) -> [Bool; max_disks] fails 
   is_needed
 }
 
+fn make_room_for_attempt(catalog: Catalog, is_needed: [Bool; max_disks]) fails DiskError {
+  var is_index_checked = false
+  for id in 1..catalog.disk_count {
+    if not is_needed[id] or catalog.disks[id].version.has_room_for_attempt() { continue }
+
+    // A batch that was in doubt may have finished, and only the index disk can say so.
+    if not is_index_checked { _ = index.obtain(catalog) }
+    is_index_checked = true
+    clear_disk(catalog, DiskId(id))
+  }
+}
+
+fn clear_disk(catalog: Catalog, id: DiskId) fails DiskError {
+  claim before Drive.write(insertion, block, _) {
+    block > 0 and mount.was_identified(insertion, catalog.label_of(id))
+  }
+
+  var directory = Directory.new()
+  disk = visit.begin(catalog, id, edit directory)
+  erase_unfinished(disk, catalog.disks[id].version) catch reason {
+    fail DiskError { label: catalog.disks[id].name, reason }
+  }
+}
+
 fn note_attempt(edit catalog: Catalog, is_needed: [Bool; max_disks], changes: [Change])
     fails DiskError {
   attempt = fingerprint(catalog, changes)
   var draft = copy catalog
   for id in 1..draft.disk_count {
-    // A disk keeps its mark until a batch finishes, since it may hold what an earlier one left.
+    if not is_needed[id] { continue }
+
+    // Each batch needs a mark of its own, since a copy of the index disk may have the last one.
     edit version = draft.disks[id].version
-    if is_needed[id] and version.attempt == no_attempt { version.attempt = attempt }
+    was_cleared = not version.has_room_for_attempt()
+    version.earlier_attempt = if was_cleared { no_attempt } else { version.attempt }
+    version.attempt = attempt
   }
 
   index.replace_catalog(edit catalog, edit draft)

@@ -1,0 +1,137 @@
+// What an old copy of the index disk may do, whatever was unfinished when it was made.
+
+import random
+import ../drive { DiskError, Drive, Operator }
+import ../floppyset { DiskSet, MissingPiece }
+import ../helpers { new_set, pattern }
+import ../simulator { Desk, Floppy }
+
+// LOG fills D0, and its last ten bytes are on D1.
+const tail_at = 39_990
+
+type Station { set: DiskSet, desk: Desk }
+
+fn Station.new() -> Station {
+  var (set, desk) = new_set(3)
+  with Drive, Operator = edit desk { set.apply([:append("LOG", pattern(tail_at + 10))]) }
+  Station { set, desk }
+}
+
+fn Station.open_from(edit self, index_disk: Floppy) {
+  @desk.floppies[0] = index_disk
+  @desk.insert(0)
+  @set = with Drive, Operator = edit @desk { DiskSet.open("D0") }
+}
+
+fn Station.read_tail(edit self) -> List<u8> {
+  var bytes = List.filled(10, u8(0))
+  with Drive, Operator = edit @desk { @set.read("LOG", tail_at, edit bytes) }
+  bytes
+}
+
+fn Station.write_tail(edit self, bytes: [u8]) {
+  with Drive, Operator = edit @desk { @set.apply([:write("LOG", tail_at, bytes)]) }
+}
+
+// The operator can't find this disk. If it's D0, the batch has written to D1 by then.
+fn Station.give_up_at(edit self, disk: Size, bytes: [u8] = "unfinished") {
+  @desk.insert(0)
+  @desk.floppies[disk].sticker = "lost"
+  expect @write_tail(bytes) fails DiskError { reason: :unavailable, .. }
+  @desk.floppies[disk].sticker = "D{disk}"
+}
+
+test "a copy that was made after a batch was given up doesn't take a later batch for that one" {
+  var station = Station.new()
+  lost = each(0, 1)
+  for _ in 0..each(1..=3) { station.give_up_at(lost) }
+  backup = station.desk.floppies[0]
+  for _ in 0..each(0..=2) { station.give_up_at(lost) }
+
+  // The second of these is the batch that was given up, tried again.
+  text = each("0123456789", "unfinished")
+  station.write_tail(text)
+  latest = copy station.desk.floppies
+
+  station.open_from(backup)
+  for _ in 0..4 {
+    expect station.read_tail() fails MissingPiece { reason: :newer, .. }
+    expect station.write_tail("stale") fails DiskError { reason: :newer, .. }
+  }
+
+  expect station.desk.floppies[1..] == latest[1..]
+  station.open_from(latest[0])
+  expect station.read_tail() == text.bytes
+}
+
+test "a disk gets an extra visit only after two unfinished batches in a row" {
+  var station = Station.new()
+  unfinished = each(0..=2)
+  for _ in 0..unfinished { station.give_up_at(each(0, 1)) }
+
+  for round in 0..2 {
+    station.desk.insert(0)
+    station.desk.clear_history()
+    station.write_tail("0123456789")
+    expected = if unfinished == 2 and round == 0 { "D1 D0 D1 D0" } else { "D1 D0" }
+    expect station.desk.requests.join(" ") == expected
+    expect station.read_tail() == "0123456789".bytes
+  }
+}
+
+test "a set that's left open after a batch in doubt can't erase that batch as unfinished" {
+  var station = Station.new(), rehearsal = Station.new()
+  station.give_up_at(1)
+  rehearsal.give_up_at(1)
+  rehearsal.write_tail("0123456789")
+
+  // By the last transfer, one copy of the catalog is whole.
+  station.desk.plan(:power_cut, after: rehearsal.desk.transfers - station.desk.transfers - 1)
+  expect station.write_tail("0123456789") fails DiskError { reason: :in_doubt, .. }
+  station.desk.restart()
+  expect station.write_tail("x") fails DiskError { reason: :newer, .. }
+  station.open_from(station.desk.floppies[0])
+  expect station.read_tail() == "0123456789".bytes
+}
+
+// Returns the headers of a disk's two directories, leaving out one that's been erased.
+fn headers(floppy: Floppy) -> Set<List<u8>> {
+  both = [1, 5].map(block => copy floppy.bytes[block * 1024..][..16])
+  Set.of(both.filter(header => header.any(byte => byte != 0)))
+}
+
+// A copy can't know whether a batch that it missed was finished, so any new directory counts.
+test "after any power cuts, a copy may use a disk just if that hasn't changed since" (seed: u32) {
+  set_time_limit(120s)
+  var station = Station.new(), rng = random.new(seed)
+  var backups = List<(List<Floppy>, List<u8>)>()
+  for round in 0..12 {
+    station.desk.plan(:power_cut, after: rng.below(60))
+    station.write_tail(round.zero_pad(10)) catch DiskError(error) {
+      expect error.reason is :drive_error | :damaged | :in_doubt
+    }
+
+    station.desk.restart()
+    station.open_from(station.desk.floppies[0])
+    tail = station.read_tail()
+    backups.push((station.desk.floppies, tail))
+  }
+
+  latest = station.read_tail()
+  data_disk = station.desk.floppies[1]
+  for (backup, tail) in backups {
+    station.desk.floppies[1] = data_disk
+    station.open_from(backup[0])
+    if headers(backup[1]).has_all(headers(data_disk)) {
+      expect tail == latest and station.read_tail() == latest
+      station.write_tail("x")
+    } else {
+      expect station.read_tail() fails MissingPiece { reason: :newer, .. }
+      for _ in 0..3 {
+        expect station.write_tail("x") fails DiskError { reason: :newer, .. }
+      }
+
+      expect station.desk.floppies[1] == data_disk
+    }
+  }
+}

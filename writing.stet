@@ -12,8 +12,8 @@
 
 must only panic explicitly
 
-import crc
-import ./catalog { Catalog, Version, no_attempt }
+import xxh { xxh64 }
+import ./catalog { Catalog, Version, catalog_size, no_attempt }
 import ./directory { BlockOfPiece, Directory, Entry, erase_unfinished }
 import ./drive { DiskError, Drive, Reason, block_size }
 import ./index
@@ -93,18 +93,21 @@ fn note_attempt(edit catalog: Catalog, is_needed: [Bool; max_disks], changes: [C
 }
 
 // A counter wouldn't do as the mark, since an old copy of the index disk would count the same way.
+// Nor would a CRC, which is the same for all records of one length that end in their own.
 fn fingerprint(catalog: Catalog, changes: [Change]) -> u32 {
-  var sum = catalog.revision
+  var encoded = [u8(0); catalog_size]
+  catalog.encode(edit encoded)
+  var hash = xxh64(encoded)
   for change in changes {
-    sum = match change {
+    hash = match change {
       :write(name, offset, bytes) =>
-        crc.crc32(crc.crc32(crc.crc32(sum, name), u64(offset).le_bytes()), bytes)
-      :append(name, bytes) => crc.crc32(crc.crc32(sum, name), bytes)
-      :remove(name) => ~crc.crc32(sum, name)
+        xxh64(bytes, xxh64(u64(offset).le_bytes(), xxh64(name, hash +% 1)))
+      :append(name, bytes) => xxh64(bytes, xxh64(name, hash +% 2))
+      :remove(name) => xxh64(name, hash +% 3)
     }
   }
 
-  sum | 1  // That keeps it from being no_attempt.
+  u32.wrap(hash) | 1  // That keeps it from being no_attempt.
 }
 
 // Writes one disk's share of the batch, and returns the version that the catalog should name.

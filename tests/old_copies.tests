@@ -1,8 +1,9 @@
 // What an old copy of the index disk may do, whatever was unfinished when it was made.
 
+import crc
 import random
 import ../drive { DiskError, Drive, Operator }
-import ../floppyset { DiskSet, MissingPiece }
+import ../floppyset { Change, DiskSet, MissingPiece }
 import ../helpers { new_set, pattern }
 import ../simulator { Desk, Floppy }
 
@@ -29,9 +30,11 @@ fn Station.read_tail(edit self) -> List<u8> {
   bytes
 }
 
-fn Station.write_tail(edit self, bytes: [u8]) {
-  with Drive, Operator = edit @desk { @set.apply([:write("LOG", tail_at, bytes)]) }
+fn Station.apply(edit self, changes: [Change]) {
+  with Drive, Operator = edit @desk { @set.apply(changes) }
 }
+
+fn Station.write_tail(edit self, bytes: [u8]) { @apply([:write("LOG", tail_at, bytes)]) }
 
 // The operator can't find this disk. If it's D0, the batch has written to D1 by then.
 fn Station.give_up_at(edit self, disk: Size, bytes: [u8] = "unfinished") {
@@ -62,6 +65,41 @@ test "a copy that was made after a batch was given up doesn't take a later batch
   expect station.desk.floppies[1..] == latest[1..]
   station.open_from(latest[0])
   expect station.read_tail() == text.bytes
+}
+
+// All packets of one length that end in their own CRC have the same CRC.
+fn packet(call: Str) -> List<u8> { concat([call, crc.crc32(0, call).le_bytes()]) }
+
+test "a copy doesn't take the batch that it missed for a similar one of its own" {
+  (first, second) = (packet("PA3XYZ"), packet("JA7ABC"))
+  pairs: List<(List<Change>, List<Change>)> = [
+    ([:append("LOG", first)], [:append("LOG", second)]),
+    ([:append("LOG", "aLOGb")], [:append("LOG", "a"), :append("LOG", "b")]),
+  ]
+
+  (missed, own) = pairs[each(0, 1)]
+  var station = Station.new()
+  backup = station.desk.floppies[0]
+  station.apply(missed)
+  station.open_from(backup)
+  expect station.apply(own) fails DiskError { reason: :newer, .. }
+}
+
+test "a copy catches up by repeating the batch that it missed, unless it has gone another way" {
+  var station = Station.new()
+  backup = station.desk.floppies[0]
+  station.apply([:append("A", "")])
+  station.write_tail("0123456789")
+  latest = copy station.desk.floppies
+
+  station.open_from(backup)
+  station.apply([:append("B", "")])
+  expect station.write_tail("0123456789") fails DiskError { reason: :newer, .. }
+
+  station.open_from(backup)
+  station.apply([:append("A", "")])
+  station.write_tail("0123456789")
+  expect station.desk.floppies == latest
 }
 
 test "a disk gets an extra visit only after two unfinished batches in a row" {

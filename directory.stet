@@ -5,7 +5,7 @@ must only panic explicitly
 
 import crc
 import ./catalog { Version }
-import ./drive { Block, Drive, Reason, block_size }
+import ./drive { Block, Drive, Insertion, Reason, block_size }
 import ./free_space { FreeSpace }
 import ./layout { blocks_per_piece, data_start, directory_blocks, directory_start }
 import ./mount { Mounted, is_blank }
@@ -24,6 +24,36 @@ pub type Entry = Int where 0 <= it < max_entries
 pub type BlockOfPiece = Int where 0 <= it < blocks_per_piece
 
 data Header { stamp: u32, attempt: u32, count: EntryCount }
+
+// Whether the disk was found, during this insertion, to have this version's stamp. If the stamp is
+// 0, there's no older copy that it could be.
+pub spec fn was_not_outdated(insertion: Insertion, version: Version) -> Bool {
+  version.stamp == 0
+    or any Drive.read(during, block, bytes) returned :done {
+      during == insertion
+        and block == directory_start(version.slot)
+        and bytes.le32(0) == version.stamp
+    }
+}
+
+// Whether the other slot was looked at during this insertion, and showed no later batch but one
+// that this version knows to be unfinished.
+pub spec fn was_not_newer(insertion: Insertion, version: Version) -> Bool {
+  any Drive.read(during, block, bytes) returned answer {
+    during == insertion
+      and block == directory_start(version.slot.other())
+      and (answer is :failed or (answer is :done and not shows_unknown_batch(bytes, version)))
+  }
+}
+
+spec fn shows_unknown_batch(bytes: [u8], version: Version) -> Bool {
+  bytes.size == block_size
+    and bytes.load_le32(12) == crc.crc32_of(0, bytes[..12])
+    and bytes.load_le32(8) <= max_entries
+    and bytes.load_le32(0) > version.stamp
+    and bytes.load_le32(4) != version.attempt
+    and bytes.load_le32(4) != version.earlier_attempt
+}
 
 // The entries stay in the form that they have on the disk, so that no second buffer is needed.
 pub type Directory { bytes: [u8; directory_size], count: EntryCount, space: FreeSpace }
@@ -139,6 +169,9 @@ pub fn Directory.write_block(
 
 // Reads a version into the buffer, and returns how many entries it has.
 fn Directory.read_version(edit self, disk: Mounted, version: Version) -> EntryCount fails Reason {
+  claim if succeeds { was_not_outdated(disk.insertion, version) }
+  claim if succeeds and not disk.label.is_index { was_not_newer(disk.insertion, version) }
+
   if not disk.label.is_index and @has_unknown_batch(disk, version) { fail :newer }
 
   start = directory_start(version.slot)
@@ -161,6 +194,8 @@ fn Directory.read_version(edit self, disk: Mounted, version: Version) -> EntryCo
 // The other slot may hold what's left of a batch that was cut short. But if the catalog has no note
 // of that batch, it's the catalog that is out of date.
 fn Directory.has_unknown_batch(edit self, disk: Mounted, version: Version) -> Bool fails Reason {
+  claim if succeeds and not result { was_not_newer(disk.insertion, version) }
+
   // A torn write can leave this block unreadable, which does the current version no harm.
   disk.read(directory_start(version.slot.other()), edit @bytes[..block_size]) catch :drive_error {
     return false

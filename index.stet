@@ -4,18 +4,27 @@
 must only panic explicitly
 
 import ./catalog { Catalog, catalog_size, checksum_of, index_disk, revision_of }
-import ./drive { DiskError, Drive, Reason, block_size }
+import ./drive { DiskError, Drive, Insertion, Reason, block_size }
 import ./label { Label }
 import ./layout { Slot, catalog_blocks, catalog_start }
 import ./mount { Mounted }
 import ./name { Name }
+
+// Whether a copy of the catalog was read during this insertion, and had this revision.
+pub spec fn had_revision(insertion: Insertion, revision: u32) -> Bool {
+  any Drive.read(during, block, bytes) returned :done {
+    during == insertion
+      and (block == catalog_start(:first) or block == catalog_start(:second))
+      and bytes.le32(0) == revision
+  }
+}
 
 // The index disk, while it's in the drive. `current` is a slot that has the current catalog.
 pub type Index { pub readonly disk: Mounted, current: Slot }
 
 // Turns a blank disk into the index disk of a new set.
 pub fn create(label: Label) -> Catalog fails DiskError {
-  claim before Drive.write(insertion, _, _) { mount.find_blank(label) returned insertion }
+  claim before Drive.write(insertion, _, _) { last mount.find_blank(label) returned insertion }
 
   index = Index { disk: mount.format(label), current: :second }
   var catalog = Catalog.new(label)
@@ -38,10 +47,24 @@ pub fn load(name: Name, serial: u64?) -> Catalog fails Reason {
 
 // Fails unless the disk in the drive is the index disk, and holds this very catalog.
 pub fn verify(catalog: Catalog) -> Index fails Reason {
+  claim if succeeds { had_revision(result.disk.insertion, catalog.revision) }
+
+  // Both copies were read, and neither was a whole one of a later revision.
+  claim if succeeds {
+    every slot: Slot {
+      any read_copy(disk, source, _) returned found {
+        disk.insertion == result.disk.insertion
+          and source == slot
+          and (found else 0) <= catalog.revision
+      }
+    }
+  }
+
   disk = mount.mount(catalog.label_of(index_disk))
   var bytes = [u8(0); catalog_size]
   (current, revision) = read_newest(disk, edit bytes)
   if revision > catalog.revision { fail :newer }
+  if revision < catalog.revision { fail :outdated }
 
   found = checksum_of(bytes)
   catalog.encode(edit bytes)
@@ -60,6 +83,7 @@ pub fn replace_catalog(edit catalog: Catalog, edit draft: Catalog) fails DiskErr
     block > 0 and mount.was_identified(insertion, (old catalog).label_of(index_disk))
   }
 
+  claim before Drive.write(insertion, _, _) { had_revision(insertion, (old catalog).revision) }
   claim if fails { identical(catalog, old catalog) }
 
   obtain(catalog).save(edit draft)
@@ -96,12 +120,18 @@ fn read_newest(disk: Mounted, edit bytes: [u8; catalog_size]) -> (Slot, u32) fai
     return (:second, revision)
   }
 
-  (:first, read_copy(disk, :first, edit bytes) else fail :damaged)
+  reread = read_copy(disk, :first, edit bytes) else fail :damaged
+  if first is some(revision) and reread != revision { fail :damaged }
+  (:first, reread)
 }
 
 // Returns the copy's revision, or none if it's torn or can't be read.
 fn read_copy(disk: Mounted, slot: Slot, edit bytes: [u8; catalog_size]) -> u32? fails Reason {
+  claim if succeeds and result is some(revision) { had_revision(disk.insertion, revision) }
+
   for part in 0..catalog_blocks {
+    invariant part == 0 or had_revision(disk.insertion, bytes.load_le32(0))
+
     at = part * block_size
     disk.read(catalog_start(slot) + part, edit bytes[at..at + block_size]) catch :drive_error {
       return none

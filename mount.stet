@@ -12,6 +12,15 @@ pub spec fn was_identified(insertion: Insertion, label: Label) -> Bool {
   any identify returned disk { disk.insertion == insertion and disk.label == label }
 }
 
+// Whether this block was read during this insertion, and held one byte throughout, or this label.
+spec fn was_unused(insertion: Insertion, block: Int, label: Label) -> Bool {
+  any Drive.read(during, source, bytes) returned :done {
+    during == insertion
+      and source == block
+      and ((every byte in bytes { byte == bytes[0] }) or (block == 0 and bytes == label.encode()))
+  }
+}
+
 // A disk that had this label when it was put in. Once it's taken out, every transfer fails.
 pub type Mounted { pub readonly label: Label, pub readonly insertion: Insertion }
 
@@ -84,9 +93,15 @@ pub fn format(label: Label) -> Mounted fails DiskError {
 // Checks every block, so that another system's disk is never overwritten. A disk that has this
 // label and nothing else counts as blank, since an earlier try may have been cut short.
 fn find_blank(label: Label) -> Insertion fails Reason {
+  claim if succeeds {
+    every block in 0..label.blocks { was_unused(result, block, label) }
+  }
+
   insertion = Drive.insertion() else fail :no_disk
   var bytes = [u8(0); block_size]
   for block in 0..label.blocks {
+    invariant every earlier in 0..block { was_unused(insertion, earlier, label) }
+
     read_block(insertion, block, edit bytes)
     if not is_blank(bytes) and not (block == 0 and bytes == label.encode()) { fail :not_blank }
   }

@@ -68,6 +68,8 @@ fn clear_disk(catalog: Catalog, id: DiskId) fails DiskError {
     block > 0 and mount.was_identified(insertion, catalog.label_of(id))
   }
 
+  claim before Drive.write(insertion, _, _) { visit.was_current(insertion, catalog, id) }
+
   var directory = Directory.new()
   disk = visit.begin(catalog, id, edit directory)
   erase_unfinished(disk, catalog.disks[id].version) catch reason {
@@ -116,6 +118,8 @@ fn write_disk(catalog: Catalog, id: DiskId, changes: [Change]) -> Version
   claim before Drive.write(insertion, block, _) {
     block > 0 and mount.was_identified(insertion, catalog.label_of(id))
   }
+
+  claim before Drive.write(insertion, _, _) { visit.was_current(insertion, catalog, id) }
 
   var directory = Directory.new(), draft = copy catalog
   var writer = Writer { disk: visit.begin(catalog, id, edit directory) }

@@ -56,7 +56,59 @@ spec fn shows_unknown_batch(bytes: [u8], version: Version) -> Bool {
 }
 
 // The entries stay in the form that they have on the disk, so that no second buffer is needed.
-pub type Directory { bytes: [u8; directory_size], count: EntryCount, space: FreeSpace }
+pub type Directory {
+  bytes: [u8; directory_size],
+  pub readonly count: EntryCount,
+  pub readonly space: FreeSpace,
+}
+  // An entry lists only blocks for data, and none that's free.
+  claim every entry in 0..@count {
+    every index in 0..blocks_per_piece {
+      @listed(entry, index) == unwritten or @space.is_taken(@listed(entry, index))
+    }
+  }
+  // No block is listed twice.
+  claim every entry in 0..@count {
+    every index in 0..blocks_per_piece {
+      @listed(entry, index) == unwritten or @is_only_at(@listed(entry, index), entry, index)
+    }
+  }
+
+spec fn Directory.is_only_at(self, block: Int, entry: Entry, index: BlockOfPiece) -> Bool {
+  every e in 0..@count {
+    every i in 0..blocks_per_piece { (e == entry and i == index) or @listed(e, i) != block }
+  }
+}
+
+pub spec fn Directory.listed(self, entry: Entry, index: BlockOfPiece) -> Int {
+  @bytes.load_le16(pointer_start(entry, index))
+}
+
+pub spec fn Directory.file_of(self, entry: Entry) -> FileId? {
+  FileId.of(@bytes[entry_start(entry)])
+}
+
+pub spec fn Directory.piece_of(self, entry: Entry) -> u16 {
+  @bytes.load_le16(entry_start(entry) + 2)
+}
+
+// Whether the first blocks that this entry lists differ from each other, and from all that are in
+// the entries that have been kept.
+spec fn Directory.shares_no_block(self, entry: Entry, count: Int) -> Bool {
+  every index in 0..min(count, blocks_per_piece) {
+    block = @listed(entry, index)
+    block == unwritten
+      or (@is_only_at(block, entry, index) and every i in 0..index { @listed(entry, i) != block })
+  }
+}
+
+// Whether each block that this entry lists is reserved.
+pub spec fn Directory.is_reserved_in(self, entry: Entry, space: FreeSpace) -> Bool {
+  every index in 0..blocks_per_piece {
+    block = @listed(entry, index)
+    block == unwritten or (space.is_taken(block) and space.is_reserved(block))
+  }
+}
 
 pub fn Directory.new() -> Directory {
   Directory { bytes: [0; directory_size], count: 0, space: FreeSpace.new(1, 1) }
@@ -66,21 +118,80 @@ pub fn Directory.new() -> Directory {
 // are left out, which is how a removed file's blocks are freed without a swap.
 pub fn Directory.load(edit self, disk: Mounted, version: Version, is_live: fn(FileId, u16) -> Bool)
     fails Reason {
-  stored = @read_version(disk, version)
   @count = 0
   @space = FreeSpace.new(data_start(disk.label), disk.label.blocks)
+  stored = @read_version(disk, version)
+  @keep_live(stored, is_live)
+}
+
+// Takes in the live ones among the entries that were read into the buffer.
+fn Directory.keep_live(edit self, stored: EntryCount, is_live: fn(FileId, u16) -> Bool)
+    fails Reason {
+  spec read = old self
+
+  proved require @count == 0
+  claim if succeeds {
+    every entry in 0..stored {
+      if read.file_of(entry) is some(file) and is_live(file, read.piece_of(entry)) {
+        read.is_reserved_in(entry, @space)
+      }
+    }
+  }
 
   for entry in 0..stored {
+    invariant @count <= entry
+    invariant every at in entry_start(entry)..directory_size { @bytes[at] == read.bytes[at] }
+    invariant every earlier in 0..entry {
+      if read.file_of(earlier) is some(file) and is_live(file, read.piece_of(earlier)) {
+        read.is_reserved_in(earlier, @space)
+      }
+    }
+
     at = entry_start(entry)
     file = FileId.of(@bytes[at]) else fail :damaged
     if not is_live(file, @bytes.load_le16(at + 2)) { continue }
-    for index in 0..blocks_per_piece {
-      block = @block_at(entry, index)
-      if block != unwritten and not @space.reserve(block) { fail :damaged }
+    @reserve_blocks(entry)
+    @keep_entry(entry)
+  }
+}
+
+fn Directory.reserve_blocks(edit self, entry: Entry) fails Reason {
+  claim if succeeds {
+    @is_reserved_in(entry, @space) and @shares_no_block(entry, blocks_per_piece)
+  }
+
+  claim every block: Block {
+    if (old @space).is_reserved(block) { @space.is_reserved(block) }
+  }
+
+  for index in 0..blocks_per_piece {
+    invariant every block: Block {
+      if (old @space).is_reserved(block) { @space.is_reserved(block) }
     }
 
-    @bytes.copy_items(at, entry_start(@add_entry()), entry_size)
+    invariant @shares_no_block(entry, index)
+    invariant every earlier in 0..index {
+      block = @listed(entry, earlier)
+      block == unwritten or (@space.is_taken(block) and @space.is_reserved(block))
+    }
+
+    block = @block_at(entry, index)
+    if block != unwritten and not @space.reserve(block) { fail :damaged }
   }
+}
+
+// Moves an entry down, to follow those that have been kept.
+fn Directory.keep_entry(edit self, entry: Entry) {
+  require @count <= entry
+  proved require @is_reserved_in(entry, @space) and @shares_no_block(entry, blocks_per_piece)
+  claim every at in entry_start(entry + 1)..directory_size { @bytes[at] == (old @bytes)[at] }
+
+  @bytes.copy_items(entry_start(entry), entry_start(@count), entry_size)
+  prove every index in 0..blocks_per_piece {
+    @bytes.load_le16(pointer_start(@count, index)) == (old self).listed(entry, index)
+  }
+
+  @count += 1
 }
 
 // Writes the directory beside the version that it was loaded from, which stays current until the
@@ -108,6 +219,8 @@ pub fn erase_unfinished(disk: Mounted, current: Version) fails Reason {
 }
 
 pub fn Directory.find(self, file: FileId, piece: u16) -> Entry? {
+  claim if result is some(entry) { entry < @count }
+
   // Files grow at their ends, so the entry that's wanted is usually a recent one.
   for entry in reverse 0..@count {
     if @bytes.load_le32(entry_start(entry)) == key_of(file, piece) { return entry }
@@ -118,10 +231,14 @@ pub fn Directory.find(self, file: FileId, piece: u16) -> Entry? {
 
 // Returns an entry with no blocks, which replaces any that this piece had.
 pub fn Directory.start_piece(edit self, file: FileId, piece: u16) -> Entry fails Reason {
-  entry = @find(file, piece) else { @add_entry() }
+  claim if succeeds { result < @count }
+
+  // There's room for more entries than a disk has pieces, unless some are listed twice.
+  entry = @find(file, piece) else Entry.of(@count) else fail :damaged
   at = entry_start(entry)
   @bytes[at..at + entry_size].fill(0)
   @bytes.store_le32(at, key_of(file, piece))
+  if entry == @count { @count += 1 }
   entry
 }
 
@@ -153,8 +270,23 @@ pub fn Directory.write_block(
   bytes: [u8],
 ) fails Reason {
   require bytes.size == block_size
+  proved require entry < @count
+  claim before Drive.write(_, target, _) { (old self).is_only_at(target, entry, index) }
   claim before Drive.write(insertion, target, _) {
-    insertion == disk.insertion and target > 0 and not (old @space).is_reserved(target)
+    insertion == disk.insertion
+      and (old @space).start <= target < (old @space).end
+      and not (old @space).is_reserved(target)
+  }
+
+  // The entry then lists the block that has these bytes, and all else is listed as it was.
+  claim if succeeds {
+    any Drive.write(_, target, sent) returned :done {
+      target == @listed(entry, index) and sent == bytes
+    }
+  }
+
+  claim every e: Entry, i: BlockOfPiece {
+    (e == entry and i == index) or @listed(e, i) == (old self).listed(e, i)
   }
 
   var block = @block_at(entry, index)
@@ -169,6 +301,7 @@ pub fn Directory.write_block(
 
 // Reads a version into the buffer, and returns how many entries it has.
 fn Directory.read_version(edit self, disk: Mounted, version: Version) -> EntryCount fails Reason {
+  proved require @count == 0
   claim if succeeds { was_not_outdated(disk.insertion, version) }
   claim if succeeds and not disk.label.is_index { was_not_newer(disk.insertion, version) }
 
@@ -194,6 +327,7 @@ fn Directory.read_version(edit self, disk: Mounted, version: Version) -> EntryCo
 // The other slot may hold what's left of a batch that was cut short. But if the catalog has no note
 // of that batch, it's the catalog that is out of date.
 fn Directory.has_unknown_batch(edit self, disk: Mounted, version: Version) -> Bool fails Reason {
+  proved require @count == 0
   claim if succeeds and not result { was_not_newer(disk.insertion, version) }
 
   // A torn write can leave this block unreadable, which does the current version no harm.
@@ -210,13 +344,6 @@ fn Directory.header(self) -> Header? {
   if @bytes.load_le32(12) != crc.crc32(0, @bytes[..12]) { return none }
   count = try EntryCount.of(@bytes.load_le32(8))
   Header { stamp: @bytes.load_le32(0), attempt: @bytes.load_le32(4), count }
-}
-
-// There's room for more entries than a disk has pieces, unless some are listed twice.
-fn Directory.add_entry(edit self) -> Entry fails Reason {
-  entry = Entry.of(@count) else fail :damaged
-  @count += 1
-  entry
 }
 
 fn Directory.block_at(self, entry: Entry, index: BlockOfPiece) -> Block fails Reason {

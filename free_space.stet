@@ -10,10 +10,16 @@ type Boundary = Int where 1 <= it <= max_blocks
 
 // Blocks are handed out in rising order, and none is given back before the disk's next insertion.
 // So what was there before a batch is still there if the batch is cut short.
-pub type FreeSpace { reserved: [u8; max_blocks / 8], next: Boundary, end: Boundary }
+pub type FreeSpace {
+  pub readonly reserved: [u8; max_blocks / 8],
+  pub readonly start: Boundary,
+  next: Boundary,
+  pub readonly end: Boundary,
+}
+  claim @start <= @next
 
 pub fn FreeSpace.new(start: Boundary, end: Boundary) -> FreeSpace {
-  FreeSpace { reserved: [0; max_blocks / 8], next: start, end }
+  FreeSpace { reserved: [0; max_blocks / 8], start, next: start, end }
 }
 
 pub fn FreeSpace.is_reserved(self, block: Block) -> Bool {
@@ -24,8 +30,18 @@ pub fn FreeSpace.is_free(self, block: Block) -> Bool {
   @next <= block < @end and not @is_reserved(block)
 }
 
+// Whether this is a block for data that's been reserved or handed out.
+pub spec fn FreeSpace.is_taken(self, block: Int) -> Bool {
+  @start <= block < @end and (block < @next or @is_reserved(block))
+}
+
 // Notes that the directory lists a block. Returns false if it wasn't free.
 pub fn FreeSpace.reserve(edit self, block: Block) -> Bool {
+  claim result == (old self).is_free(block)
+  claim every other: Block {
+    @is_reserved(other) == ((old self).is_reserved(other) or (result and other == block))
+  }
+
   if not @is_free(block) { return false }
   @reserved[block / 8] |= bit_of(block)
   true

@@ -6,7 +6,7 @@ must only panic explicitly
 import ./catalog { Catalog, catalog_size, checksum_of, index_disk, revision_of }
 import ./drive { DiskError, Drive, Insertion, Reason, block_size }
 import ./label { Label }
-import ./layout { Slot, catalog_blocks, catalog_start }
+import ./layout { Slot, catalog_blocks, catalog_start, is_in_catalog }
 import ./mount { Mounted }
 import ./name { Name }
 
@@ -84,6 +84,10 @@ pub fn replace_catalog(edit catalog: Catalog, edit draft: Catalog) fails DiskErr
   }
 
   claim before Drive.write(insertion, _, _) { had_revision(insertion, (old catalog).revision) }
+  claim before Drive.write(_, block, _) {
+    is_in_catalog(block, :first) or is_in_catalog(block, :second)
+  }
+
   claim if fails { identical(catalog, old catalog) }
 
   obtain(catalog).save(edit draft)

@@ -24,6 +24,8 @@ pub const spare_blocks = 2 * blocks_per_piece
 pub type Slot = first | second
 
 pub fn Slot.other(self) -> Slot {
+  claim result != self
+
   if self is :first { :second } else { :first }
 }
 
@@ -33,6 +35,33 @@ pub fn catalog_start(slot: Slot) -> Block { 1 + 2 * directory_blocks + Int(slot)
 
 pub fn data_start(label: Label) -> Block {
   catalog_start(:first) + if label.is_index { 2 * catalog_blocks } else { 0 }
+}
+
+pub spec fn is_in_directory(block: Int, slot: Slot) -> Bool {
+  directory_start(slot) <= block < directory_start(slot) + directory_blocks
+}
+
+pub spec fn is_in_catalog(block: Int, slot: Slot) -> Bool {
+  catalog_start(slot) <= block < catalog_start(slot) + catalog_blocks
+}
+
+pub spec fn is_for_data(block: Int, label: Label) -> Bool {
+  data_start(label) <= block < label.blocks
+}
+
+pub proof fn no_block_has_two_uses(block: Block, label: Label) {
+  spec areas = [
+    block == 0,
+    is_in_directory(block, :first),
+    is_in_directory(block, :second),
+    label.is_index and is_in_catalog(block, :first),
+    label.is_index and is_in_catalog(block, :second),
+    is_for_data(block, label),
+  ]
+
+  claim every i in 0..areas.size {
+    every j in 0..i { not (areas[i] and areas[j]) }
+  }
 }
 
 // How many pieces a disk can hold. Each counts as whole, so that a file can always finish its last

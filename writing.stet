@@ -17,7 +17,7 @@ import ./catalog { Catalog, Version, catalog_size, no_attempt }
 import ./directory { BlockOfPiece, Directory, Entry, erase_unfinished }
 import ./drive { DiskError, Drive, Reason, block_size }
 import ./index
-import ./layout { Cut }
+import ./layout { Cut, is_for_data, is_in_directory }
 import ./mount { Mounted }
 import ./piece_map { DiskId, max_disks }
 import ./plan { Change, PieceWrite }
@@ -25,6 +25,13 @@ import ./refusal { Refusal }
 import ./visit
 
 pub fn apply(edit catalog: Catalog, changes: [Change]) fails Refusal | DiskError {
+  // The catalog is saved after the disks, and only if none failed. Until then no file changes.
+  claim before commit { write_disk never failed }
+  claim before write_disk { commit never called }
+  claim if fails {
+    identical(catalog.files, old catalog.files) and identical(catalog.pieces, old catalog.pieces)
+  }
+
   if changes.is_empty() { return }
   is_needed = disks_needed(catalog, changes)
   if is_needed[1..].has(true) {
@@ -69,6 +76,9 @@ fn clear_disk(catalog: Catalog, id: DiskId) fails DiskError {
   }
 
   claim before Drive.write(insertion, _, _) { visit.was_current(insertion, catalog, id) }
+  claim before Drive.write(_, block, _) {
+    is_in_directory(block, catalog.disks[id].version.slot.other())
+  }
 
   var directory = Directory.new()
   disk = visit.begin(catalog, id, edit directory)
@@ -121,12 +131,21 @@ fn write_disk(catalog: Catalog, id: DiskId, changes: [Change]) -> Version
 
   claim before Drive.write(insertion, _, _) { visit.was_current(insertion, catalog, id) }
 
+  // Nothing that the current version needs is written over.
+  claim before Drive.write(_, block, _) {
+    is_in_directory(block, catalog.disks[id].version.slot.other())
+      or (is_for_data(block, catalog.label_of(id))
+        and any visit.begin(_, _, loaded) returned _ { not loaded.space.is_reserved(block) })
+  }
+
   var directory = Directory.new(), draft = copy catalog
   var writer = Writer { disk: visit.begin(catalog, id, edit directory) }
   {
     stamp = index.next_revision(catalog)
-    plan.run(edit draft, changes, write => if write.disk == id {
-      writer.put(edit directory, write)
+    plan.run(edit draft, changes, write => {
+      invariant writer.holds_within(directory)
+
+      if write.disk == id { writer.put(edit directory, write) }
     })
 
     writer.flush(edit directory)
@@ -154,7 +173,21 @@ type Writer {
   buffer: [u8; block_size] = [0; block_size],
 }
 
+spec fn Writer.holds_within(self, directory: Directory) -> Bool {
+  if @held is some((entry, _)) { entry < directory.count } else { true }
+}
+
 fn Writer.put(edit self, edit directory: Directory, write: PieceWrite) fails Reason {
+  proved require @holds_within(directory)
+  claim before Drive.write(insertion, block, _) {
+    space = old directory.space
+    insertion == (old @disk).insertion
+      and space.start <= block < space.end
+      and not space.is_reserved(block)
+  }
+
+  claim @holds_within(directory)
+
   entry = if write.is_new {
     // The held block may belong to a removed file, whose entry is about to be used again.
     @flush(edit directory)
@@ -179,6 +212,9 @@ fn Writer.put(edit self, edit directory: Directory, write: PieceWrite) fails Rea
 
 fn Writer.hold(edit self, edit directory: Directory, entry: Entry, block: BlockOfPiece)
     fails Reason {
+  proved require entry < directory.count
+  proved require @holds_within(directory)
+
   if @held == (entry, block) { return }
   @flush(edit directory)
   if not directory.read_block(@disk, entry, block, edit @buffer) { @buffer.fill(0) }
@@ -186,5 +222,7 @@ fn Writer.hold(edit self, edit directory: Directory, entry: Entry, block: BlockO
 }
 
 fn Writer.flush(edit self, edit directory: Directory) fails Reason {
+  proved require @holds_within(directory)
+
   if @held.take() is some((entry, block)) { directory.write_block(@disk, entry, block, @buffer) }
 }

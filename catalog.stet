@@ -105,11 +105,28 @@ pub fn Catalog.room_on(self, id: DiskId) -> Int {
   capacity(@label_of(id)) - @pieces.pieces_on(id)
 }
 
+// Whether a catalog's bytes list just these runs.
+spec fn lists_runs(bytes: [u8; catalog_size], runs: [Run]) -> Bool {
+  runs.size <= max_runs
+    and bytes.load_le16(6) == runs.size
+    and every position, run in runs { lists_run(bytes, position, run) }
+}
+
+spec fn lists_run(bytes: [u8; catalog_size], position: Int, run: Run) -> Bool {
+  at = runs_at + position * run_size
+  0 <= position < max_runs
+    and bytes[at] == run.file
+    and bytes[at + 1] == run.disk
+    and bytes.load_le16(at + 2) == run.first
+    and bytes.load_le16(at + 4) == run.last
+}
+
 pub fn Catalog.encode(self, edit bytes: [u8; catalog_size]) {
+  claim lists_runs(bytes, @pieces.runs())
+
   bytes.fill(0)
   bytes.store_le32(0, @revision)
   bytes.store_le16(4, u16(@disk_count))
-  bytes.store_le16(6, u16(@pieces.runs().size))
 
   for id, disk in @disks[..@disk_count] {
     at = disks_at + id * disk_size
@@ -129,7 +146,11 @@ pub fn Catalog.encode(self, edit bytes: [u8; catalog_size]) {
     bytes.store_le32(files_at + id * file_size + 16, file.size)
   }
 
+  bytes.store_le16(6, u16(@pieces.runs().size))
   for position, run in @pieces.runs() {
+    invariant bytes.load_le16(6) == @pieces.runs().size
+    invariant every earlier in 0..position { lists_run(bytes, earlier, @pieces.runs()[earlier]) }
+
     at = runs_at + position * run_size
     bytes[at] = run.file
     bytes[at + 1] = run.disk
@@ -149,6 +170,8 @@ pub fn checksum_of(bytes: [u8; catalog_size]) -> u32 { bytes.load_le32(checksum_
 
 // Returns none if the bytes are damaged, make no sense or belong to another index disk.
 pub fn Catalog.decode(bytes: [u8; catalog_size], index: Label) -> Catalog? {
+  claim if result is some(loaded) { lists_runs(bytes, loaded.pieces.runs()) }
+
   var catalog = Catalog.new(index)
   catalog.revision = try revision_of(bytes)
   catalog.disk_count = try DiskCount.of(bytes.load_le16(4))
@@ -165,6 +188,9 @@ pub fn Catalog.decode(bytes: [u8; catalog_size], index: Label) -> Catalog? {
   }
 
   for position in 0..Int(run_count) {
+    invariant catalog.pieces.runs().size == position
+    invariant every earlier, kept in catalog.pieces.runs() { lists_run(bytes, earlier, kept) }
+
     at = runs_at + position * run_size
     run = Run {
       file: try FileId.of(bytes[at]),

@@ -8,7 +8,7 @@ import ./catalog { Version }
 import ./drive { Block, Drive, Insertion, Reason, block_size }
 import ./free_space { FreeSpace }
 import ./layout { blocks_per_piece, data_start, directory_blocks, directory_start }
-import ./mount { Mounted, is_blank }
+import ./mount { Mounted, has_read_failed, is_blank }
 import ./piece_map { FileId }
 
 const header_size = 16
@@ -130,6 +130,7 @@ fn Directory.keep_live(edit self, stored: EntryCount, is_live: fn(FileId, u16) -
   spec read = old self
 
   proved require @count == 0
+  claim if fails { fails :damaged }
   claim if succeeds {
     every entry in 0..stored {
       if read.file_of(entry) is some(file) and is_live(file, read.piece_of(entry)) {
@@ -156,6 +157,7 @@ fn Directory.keep_live(edit self, stored: EntryCount, is_live: fn(FileId, u16) -
 }
 
 fn Directory.reserve_blocks(edit self, entry: Entry) fails Reason {
+  claim if fails { fails :damaged }
   claim if succeeds {
     @is_reserved_in(entry, @space) and @shares_no_block(entry, blocks_per_piece)
   }
@@ -302,6 +304,7 @@ pub fn Directory.write_block(
 // Reads a version into the buffer, and returns how many entries it has.
 fn Directory.read_version(edit self, disk: Mounted, version: Version) -> EntryCount fails Reason {
   proved require @count == 0
+  claim if fails reason { reason is :outdated | :newer | :damaged or has_read_failed() }
   claim if succeeds { was_not_outdated(disk.insertion, version) }
   claim if succeeds and not disk.label.is_index { was_not_newer(disk.insertion, version) }
 

@@ -113,15 +113,32 @@ pub fn DiskSet.apply(edit self, changes: [Change]) fails Refusal | DiskError
 // had makes its parts `:missing`, and the other reads go on.
 pub fn DiskSet.read_batch<E>(self, reads: [Read], deliver: fn(Part) fails E) fails Refusal | E
     uses drive.Drive, drive.Operator {
-  reading.read_batch(@catalog, reads, deliver)
+  _ = reading.read_batch(@catalog, reads, deliver)
 }
 
 // Fills the whole buffer from this offset in a file. If it fails, the buffer may be partly filled.
 pub fn DiskSet.read(self, name: Str, offset: Size, edit buffer: [u8]) fails Refusal | MissingPiece
     uses drive.Drive, drive.Operator {
-  @read_batch([Read { name, offset, size: buffer.size }], part => match part.content {
+  // It fails if any part is missing.
+  claim if succeeds { reading.Span.missing never called and copy_part never failed }
+
+  @read_batch([Read { name, offset, size: buffer.size }], part => copy_part(part, edit buffer))
+}
+
+// Puts a part in its place among the bytes of its read.
+inline fn copy_part(part: Part, edit buffer: [u8]) fails MissingPiece {
+  claim fails == (part.content is :missing(_, _))
+  claim every at in 0..buffer.size {
+    buffer[at] == match part.content {
+      :bytes(bytes) if part.at <= at < part.at + bytes.size => bytes[at - part.at]
+      :empty(size) if part.at <= at < part.at + size => 0
+      else => (old buffer)[at]
+    }
+  }
+
+  match part.content {
     :bytes(bytes) => buffer[part.at..part.at + bytes.size].copy_from(bytes)
     :empty(size) => buffer[part.at..part.at + size].fill(0)
     :missing(_, piece) => fail piece
-  })
+  }
 }

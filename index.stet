@@ -131,6 +131,7 @@ fn read_newest(disk: Mounted, edit bytes: [u8; catalog_size]) -> (Slot, u32) fai
 
 // Returns the copy's revision, or none if it's torn or can't be read.
 fn read_copy(disk: Mounted, slot: Slot, edit bytes: [u8; catalog_size]) -> u32? fails Reason {
+  claim if fails { mount.has_read_failed() }
   claim if succeeds and result is some(revision) { had_revision(disk.insertion, revision) }
 
   for part in 0..catalog_blocks {

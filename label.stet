@@ -40,3 +40,5 @@ pub fn Label.decode(bytes: [u8]) -> Label? {
     is_index: bytes[34] != 0,
   }
 }
+
+pub proof fn label_reads_back(label: Label) { claim Label.decode(label.encode()) == label }

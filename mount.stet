@@ -12,6 +12,10 @@ pub spec fn was_identified(insertion: Insertion, label: Label) -> Bool {
   any identify returned disk { disk.insertion == insertion and disk.label == label }
 }
 
+pub spec fn has_read_failed() -> Bool {
+  any Drive.read returned answer { answer is not :done }
+}
+
 // Whether this block was read during this insertion, and held one byte throughout, or this label.
 spec fn was_unused(insertion: Insertion, block: Int, label: Label) -> Bool {
   any Drive.read(during, source, bytes) returned :done {

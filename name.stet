@@ -7,6 +7,10 @@ pub const name_size = 16
 // One to 16 printable ASCII characters, padded with zeros. Labels from strange disks are shown to
 // the operator, so a name can't hold control characters.
 pub type Name { bytes: [u8; name_size] }
+  claim @bytes[0] != 0
+  claim every at, byte in @bytes {
+    ' ' <= byte <= '~' or every later in at..name_size { @bytes[later] == 0 }
+  }
 
 pub Name is Equal
 
@@ -22,8 +26,17 @@ pub fn Name.parse(text: [u8]) -> Name? {
   Name { bytes }
 }
 
+internal spec fn Name.is_stored(self, bytes: [u8], at: Int) -> Bool {
+  claim if result { bytes[at] != 0 }
+
+  0 <= at <= bytes.size - name_size and every i in 0..name_size { bytes[at + i] == @bytes[i] }
+}
+
 internal fn Name.load(bytes: [u8], at: Size) -> Name? {
   require at + name_size <= bytes.size
+  claim every name: Name {
+    if name.is_stored(bytes, at) { result == name }
+  }
 
   Name.parse(unpadded(bytes[at..at + name_size]))
 }

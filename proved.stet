@@ -1,5 +1,19 @@
-// This file is only here so that the package's public modules are proved together.
+// Has the package's public modules proved together, with the rules that take more than one call.
 
+import ./catalog { Catalog, catalog_size, index_disk }
 import ./drive
 import ./floppyset
+import ./piece_map { FileId }
 import ./simulator
+
+pub fn saved_and_loaded(catalog: Catalog) -> Catalog? {
+  claim if result is some(loaded) {
+    every file: FileId, piece: u16 {
+      loaded.pieces.disk_of(file, piece) == catalog.pieces.disk_of(file, piece)
+    }
+  }
+
+  var bytes = [u8(0); catalog_size]
+  catalog.encode(edit bytes)
+  Catalog.decode(bytes, catalog.label_of(index_disk))
+}

@@ -31,13 +31,51 @@ pub MissingPiece is Shown {
   }
 }
 
-// The part of one read that falls in one piece. It has no disk if that piece was never written.
-data Span { read: Size, name: Name, file: FileId, piece: u16, cut: Cut, disk: DiskId? }
+// The part of one read that falls in one piece.
+data Span { read: Size, name: Name, file: FileId, piece: u16, cut: Cut }
 
-pub fn read_batch<E>(catalog: Catalog, reads: [Read], deliver: fn(Part) fails E) fails Refusal | E {
+// For proofs only, the bytes that each part so far has stood for.
+pub type Answers = ProofOnly<List<Answer>>
+
+pub spec data Answer { read: Int, at: Int, size: Int }
+
+spec fn times_answered(answers: [Answer], read: Int, at: Int) -> Int {
+  answers.count(answer => answer.read == read and answer.at <= at < answer.at + answer.size)
+}
+
+spec fn is_wanted(reads: [Read], read: Int, at: Int) -> Bool {
+  0 <= read < reads.size and 0 <= at < reads[read].size
+}
+
+// Where the catalog puts the byte that's this far into a read.
+spec fn disk_with(catalog: Catalog, read: Read, at: Int) -> DiskId? {
+  (file, _) = try catalog.find_file(try Name.parse(read.name))
+  catalog.pieces.disk_of(file, try u16.of((read.offset + at) / piece_size))
+}
+
+spec fn size_of(content: Content) -> Int {
+  match content {
+    :bytes(bytes) => bytes.size
+    :empty(size) | :missing(size, _) => size
+  }
+}
+
+pub fn read_batch<E>(catalog: Catalog, reads: [Read], deliver: fn(Part) fails E) -> Answers
+    fails Refusal | E {
+  // Each byte of each read is in exactly one part, and no part has any other bytes.
+  claim if succeeds {
+    every read: Size, at: Size {
+      times_answered(result, read, at) == Int(is_wanted(reads, read, at))
+    }
+  }
+
+  claim before hand_over(part, _, _) {
+    part.read < reads.size and part.at + size_of(part.content) <= reads[part.read].size
+  }
+
   // No disk has a second turn, and the one that was in the drive never has to wait for its turn.
-  claim before read_disk(_, id, _, _) { read_disk(id: id) never called }
-  claim before read_disk(_, id, _, _) {
+  claim before read_disk(_, id, _, _, _) { read_disk(id: id) never called }
+  claim before read_disk(_, id, _, _, _) {
     inserted_disk called and (read_disk never called or inserted_disk never returned some(id))
   }
 
@@ -54,74 +92,217 @@ pub fn read_batch<E>(catalog: Catalog, reads: [Read], deliver: fn(Part) fails E)
   claim never uses Operator except [read_disk, deliver]
   claim never uses Drive.write except [deliver]
 
-  // This also checks every read, before anything is delivered.
-  var is_needed = [false; max_disks]
-  each_span(catalog, reads, span => if span.disk is some(id) { is_needed[id] = true })
-
+  is_needed = disks_needed(catalog, reads)
+  var answers: Answers = proof_only([])
   if is_needed.has(true) {
     first = inserted_disk(catalog)
-    if first is some(id) and is_needed[id] { read_disk(catalog, id, reads, deliver) }
+    if first is some(id) and is_needed[id] { read_disk(catalog, id, reads, edit answers, deliver) }
 
     // Going backward ends on the index disk, which is where a batch of changes would begin.
     for id in reverse 0..max_disks {
-      if is_needed[id] and first != DiskId(id) { read_disk(catalog, DiskId(id), reads, deliver) }
+      invariant every read: Size, at: Size {
+        times_answered(answers, read, at) == Int(
+          is_wanted(reads, read, at)
+            and disk_with(catalog, reads[read], at) is some(disk)
+            and (disk >= id or first == disk)
+        )
+      }
+
+      if is_needed[id] and first != DiskId(id) {
+        read_disk(catalog, DiskId(id), reads, edit answers, deliver)
+      }
     }
   }
 
-  each_span(catalog, reads, span => if span.disk is none {
-    deliver(span.part(0, :empty(span.cut.size)))
+  answer_spans(catalog, reads, none, edit answers, (span, edit so_far) => {
+    hand_over(span.part(0, :empty(span.cut.size)), edit so_far, deliver)
   })
+
+  answers
+}
+
+// This also checks every read, before anything is delivered.
+fn disks_needed(catalog: Catalog, reads: [Read]) -> [Bool; max_disks] fails Refusal {
+  claim if succeeds {
+    every read: Size, at: Size {
+      if is_wanted(reads, read, at) and disk_with(catalog, reads[read], at) is some(id) {
+        result[id]
+      }
+    }
+  }
+
+  var is_needed = [false; max_disks]
+  for position, next in reads {
+    invariant every read: Size, at: Size {
+      if read < position
+          and is_wanted(reads, read, at)
+          and disk_with(catalog, reads[read], at) is some(id) {
+        is_needed[id]
+      }
+    }
+
+    note_disks(catalog, next, edit is_needed)
+  }
+
+  is_needed
+}
+
+fn note_disks(catalog: Catalog, read: Read, edit is_needed: [Bool; max_disks]) fails Refusal {
+  claim every id in 0..max_disks {
+    if (old is_needed)[id] { is_needed[id] }
+  }
+
+  claim if succeeds {
+    every at in 0..read.size {
+      if disk_with(catalog, read, at) is some(id) { is_needed[id] }
+    }
+  }
+
+  (_, file, end) = locate(catalog, read)
+  if read.size == 0 { return }
+  for piece in read.offset / piece_size..end.ceil_div(piece_size) {
+    invariant every id in 0..max_disks {
+      if (old is_needed)[id] { is_needed[id] }
+    }
+
+    invariant every at in 0..read.size {
+      if read.offset + at < piece * piece_size and disk_with(catalog, read, at) is some(id) {
+        is_needed[id]
+      }
+    }
+
+    if catalog.pieces.disk_of(file, u16(piece)) is some(id) { is_needed[id] = true }
+  }
+}
+
+// Returns the name and the number of a read's file, and where in it the read ends.
+inline fn locate(catalog: Catalog, read: Read) -> (Name, FileId, Offset) fails Refusal {
+  name = checked_name(read.name)
+  (file, size) = catalog.find_file(name) else fail Refusal.no_such_file(name)
+  end = read.offset + read.size
+  if end > size { fail Refusal.past_the_end(name) }
+  (name, file, end)
 }
 
 // Returns the disk of this set whose label is on the one in the drive. If that can't be read, the
 // trouble comes to light when a disk is asked for.
 fn inserted_disk(catalog: Catalog) -> DiskId? {
+  claim mount.identify called
+  claim every mount.identify returned found {
+    every id in 0..catalog.disk_count {
+      if found.label == catalog.label_of(DiskId(id)) {
+        result is some(chosen) and catalog.disks[chosen].name == found.label.name
+      }
+    }
+  }
+
   label = mount.identify().label catch _ { return none }
   if label.serial == catalog.serial { catalog.find_disk(label.name) } else { none }
 }
 
-fn read_disk<E>(catalog: Catalog, id: DiskId, reads: [Read], deliver: fn(Part) fails E)
-    fails Refusal | E {
+fn read_disk<E>(
+  catalog: Catalog,
+  id: DiskId,
+  reads: [Read],
+  edit answers: Answers,
+  deliver: fn(Part) fails E,
+) fails Refusal | E {
   claim Operator.ask_for.calls.size <= 1 except [deliver]
   claim before Operator.ask_for(request) { request == :disk(catalog.disks[id].name) } except [
     deliver,
   ]
 
+  // It's asked for only if the drive was looked at, and didn't show its label or couldn't be read.
+  claim before Operator.ask_for(_) {
+    mount.identify called
+      and ((every mount.identify returned found { found.label != catalog.label_of(id) })
+        or mount.has_read_failed())
+  } except [deliver]
+
+  claim if succeeds {
+    every read: Size, at: Size {
+      times_answered(answers, read, at)
+        == times_answered(old answers, read, at)
+          + Int(is_wanted(reads, read, at) and disk_with(catalog, reads[read], at) == id)
+    }
+  }
+
   label = catalog.disks[id].name
   var directory = Directory.new()
   disk = visit.begin(catalog, id, edit directory) catch error {
-    each_span(catalog, reads, span => if span.disk == id {
-      deliver(span.part(0, span.missing(span.cut.size, label, error.reason)))
+    answer_spans(catalog, reads, id, edit answers, (span, edit so_far) => {
+      hand_over(
+        span.part(0, span.missing(span.cut.size, label, error.reason)),
+        edit so_far,
+        deliver,
+      )
     })
 
     return
   }
 
   var reader = Reader { disk }
-  each_span(catalog, reads, span => if span.disk == id { reader.read(directory, span, deliver) })
+  answer_spans(catalog, reads, id, edit answers, (span, edit so_far) => {
+    reader.read(directory, span, edit so_far, deliver)
+  })
 }
 
-fn each_span<E>(catalog: Catalog, reads: [Read], use_span: fn(Span) fails E) fails Refusal | E {
-  for position, read in reads {
-    name = checked_name(read.name)
-    (file, size) = catalog.find_file(name) else fail Refusal.no_such_file(name)
-    end = read.offset + read.size
-    if end > size { fail Refusal.past_the_end(name) }
-    if read.size == 0 { continue }
-
-    for number in read.offset / piece_size..end.ceil_div(piece_size) {
-      piece = u16(number)
-      cut = Cut.of(read.offset, end, number * piece_size, piece_size)
-      use_span(Span {
-        read: position,
-        name,
-        file,
-        piece,
-        cut,
-        disk: catalog.pieces.disk_of(file, piece),
-      })
+// Passes on each span that's on this disk, or if that's none, each that was never written.
+fn answer_spans<E>(
+  catalog: Catalog,
+  reads: [Read],
+  disk: DiskId?,
+  edit answers: Answers,
+  answer: fn(Span, edit Answers) fails E,
+) fails Refusal | E {
+  claim if succeeds {
+    every read: Size, at: Size {
+      times_answered(answers, read, at)
+        == times_answered(old answers, read, at)
+          + Int(is_wanted(reads, read, at) and disk_with(catalog, reads[read], at) == disk)
     }
   }
+
+  for position, next in reads {
+    invariant every read: Size, at: Size {
+      times_answered(answers, read, at)
+        == times_answered(old answers, read, at) + Int(
+          read < position
+            and is_wanted(reads, read, at)
+            and disk_with(catalog, reads[read], at) == disk
+        )
+    }
+
+    (name, file, end) = locate(catalog, next)
+    if next.size == 0 { continue }
+    for number in next.offset / piece_size..end.ceil_div(piece_size) {
+      invariant every read: Size, at: Size {
+        is_done = read < position or (read == position and next.offset + at < number * piece_size)
+        times_answered(answers, read, at)
+          == times_answered(old answers, read, at) + Int(
+            is_done and is_wanted(reads, read, at) and disk_with(catalog, reads[read], at) == disk
+          )
+      }
+
+      piece = u16(number)
+      if catalog.pieces.disk_of(file, piece) != disk { continue }
+      cut = Cut.of(next.offset, end, number * piece_size, piece_size)
+      answer(Span { read: position, name, file, piece, cut }, edit answers)
+    }
+  }
+}
+
+// Every part has to go through here, or the claims won't count it.
+fn hand_over<E>(part: Part, edit answers: Answers, deliver: fn(Part) fails E) fails E {
+  claim every read: Size, at: Size {
+    times_answered(answers, read, at)
+      == times_answered(old answers, read, at)
+        + Int(read == part.read and part.at <= at < part.at + size_of(part.content))
+  }
+
+  answers =
+    proof_only(answers + [Answer { read: part.read, at: part.at, size: size_of(part.content) }])
+  deliver(part)
 }
 
 fn Span.part(self, skipped: Offset, content: Content) -> Part {
@@ -139,23 +320,51 @@ type Reader {
   buffer: [u8; block_size] = [0; block_size],
 }
 
-fn Reader.read<E>(edit self, directory: Directory, span: Span, deliver: fn(Part) fails E) fails E {
+fn Reader.read<E>(
+  edit self,
+  directory: Directory,
+  span: Span,
+  edit answers: Answers,
+  deliver: fn(Part) fails E,
+) fails E {
+  claim if succeeds {
+    every read: Size, at: Size {
+      times_answered(answers, read, at)
+        == times_answered(old answers, read, at)
+          + Int(read == span.read and 0 <= at - span.cut.before < span.cut.size)
+    }
+  }
+
   label = @disk.label.name
 
   // The catalog says that this piece was written here, so having no entry doesn't make it empty.
-  entry = directory.find(span.file, span.piece)
-    else return deliver(span.part(0, span.missing(span.cut.size, label, :no_entry)))
+  entry = directory.find(span.file, span.piece) else return hand_over(
+    span.part(0, span.missing(span.cut.size, label, :no_entry)),
+    edit answers,
+    deliver,
+  )
 
   end = span.cut.start + span.cut.size
   for block in span.cut.start / block_size..end.ceil_div(block_size) {
+    invariant every read: Size, at: Size {
+      done = min(span.cut.size, block * block_size - span.cut.start)
+      times_answered(answers, read, at)
+        == times_answered(old answers, read, at)
+          + Int(read == span.read and 0 <= at - span.cut.before < done)
+    }
+
     cut = Cut.of(span.cut.start, end, block * block_size, block_size)
     is_written = @hold(directory, entry, block) catch reason {
-      deliver(span.part(cut.before, span.missing(cut.size, label, reason)))
+      hand_over(span.part(cut.before, span.missing(cut.size, label, reason)), edit answers, deliver)
       continue
     }
 
     bytes = @buffer[cut.start..cut.start + cut.size]
-    deliver(span.part(cut.before, if is_written { :bytes(bytes) } else { :empty(cut.size) }))
+    hand_over(
+      span.part(cut.before, if is_written { :bytes(bytes) } else { :empty(cut.size) }),
+      edit answers,
+      deliver,
+    )
   }
 }
 

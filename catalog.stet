@@ -121,14 +121,41 @@ spec fn lists_run(bytes: [u8; catalog_size], position: Int, run: Run) -> Bool {
     and bytes.load_le16(at + 4) == run.last
 }
 
+// Whether a catalog's bytes have this file under this number.
+spec fn lists_file(bytes: [u8; catalog_size], id: Int, slot: File?) -> Bool {
+  at = files_at + id * file_size
+  0 <= id < max_files
+    and if slot is some(file) {
+      file.name.is_stored(bytes, at) and bytes.load_le32(at + 16) == file.size
+    } else {
+      bytes[at] == 0
+    }
+}
+
 pub fn Catalog.encode(self, edit bytes: [u8; catalog_size]) {
   claim lists_runs(bytes, @pieces.runs())
+  claim every id, slot in @files { lists_file(bytes, id, slot) }
+  claim revision_of(bytes) == @revision
 
   bytes.fill(0)
   bytes.store_le32(0, @revision)
   bytes.store_le16(4, u16(@disk_count))
+  @encode_disks(edit bytes)
+  @encode_files(edit bytes)
+  @encode_runs(edit bytes)
+  bytes.store_le32(checksum_at, crc.crc32(0, bytes[..checksum_at]))
+}
+
+spec fn agree(a: [u8; catalog_size], b: [u8; catalog_size], from: Int, to: Int) -> Bool {
+  every at in max(from, 0)..min(to, catalog_size) { a[at] == b[at] }
+}
+
+fn Catalog.encode_disks(self, edit bytes: [u8; catalog_size]) {
+  claim agree(bytes, old bytes, 0, disks_at) and agree(bytes, old bytes, files_at, runs_at)
 
   for id, disk in @disks[..@disk_count] {
+    invariant agree(bytes, old bytes, 0, disks_at) and agree(bytes, old bytes, files_at, runs_at)
+
     at = disks_at + id * disk_size
     disk.name.store(edit bytes, at)
     bytes.store_le16(at + 16, u16(disk.blocks))
@@ -139,15 +166,31 @@ pub fn Catalog.encode(self, edit bytes: [u8; catalog_size]) {
     bytes.store_le32(at + 28, disk.version.attempt)
     bytes.store_le32(earlier_attempts_at + 4 * id, disk.version.earlier_attempt)
   }
+}
+
+fn Catalog.encode_files(self, edit bytes: [u8; catalog_size]) {
+  proved require every at in files_at..runs_at { bytes[at] == 0 }
+  claim every id, slot in @files { lists_file(bytes, id, slot) }
+  claim agree(bytes, old bytes, 0, files_at)
 
   for id, slot in @files {
+    invariant every earlier in 0..id { lists_file(bytes, earlier, @files[earlier]) }
+    invariant agree(bytes, old bytes, 0, files_at)
+    invariant every at in files_at + id * file_size..runs_at { bytes[at] == 0 }
+
     file = slot else continue
     file.name.store(edit bytes, files_at + id * file_size)
     bytes.store_le32(files_at + id * file_size + 16, file.size)
   }
+}
+
+fn Catalog.encode_runs(self, edit bytes: [u8; catalog_size]) {
+  claim lists_runs(bytes, @pieces.runs())
+  claim agree(bytes, old bytes, 0, 6) and agree(bytes, old bytes, disks_at, runs_at)
 
   bytes.store_le16(6, u16(@pieces.runs().size))
   for position, run in @pieces.runs() {
+    invariant agree(bytes, old bytes, 0, 6) and agree(bytes, old bytes, disks_at, runs_at)
     invariant bytes.load_le16(6) == @pieces.runs().size
     invariant every earlier in 0..position { lists_run(bytes, earlier, @pieces.runs()[earlier]) }
 
@@ -157,8 +200,6 @@ pub fn Catalog.encode(self, edit bytes: [u8; catalog_size]) {
     bytes.store_le16(at + 2, run.first)
     bytes.store_le16(at + 4, run.last)
   }
-
-  bytes.store_le32(checksum_at, crc.crc32(0, bytes[..checksum_at]))
 }
 
 // Returns none unless the bytes are a whole catalog.
@@ -171,6 +212,13 @@ pub fn checksum_of(bytes: [u8; catalog_size]) -> u32 { bytes.load_le32(checksum_
 // Returns none if the bytes are damaged, make no sense or belong to another index disk.
 pub fn Catalog.decode(bytes: [u8; catalog_size], index: Label) -> Catalog? {
   claim if result is some(loaded) { lists_runs(bytes, loaded.pieces.runs()) }
+  claim if result is some(loaded) {
+    every id in 0..max_files {
+      every slot: File? {
+        if lists_file(bytes, id, slot) { loaded.files[id] == slot }
+      }
+    }
+  }
 
   var catalog = Catalog.new(index)
   catalog.revision = try revision_of(bytes)
@@ -181,6 +229,14 @@ pub fn Catalog.decode(bytes: [u8; catalog_size], index: Label) -> Catalog? {
   for id in 0..catalog.disk_count { catalog.disks[id] = try decode_disk(bytes, DiskId(id)) }
 
   for id in 0..max_files {
+    invariant every earlier in 0..id {
+      every slot: File? {
+        if lists_file(bytes, earlier, slot) { catalog.files[earlier] == slot }
+      }
+    }
+
+    invariant every later in id..max_files { catalog.files[later] is none }
+
     at = files_at + id * file_size
     if bytes[at] == 0 { continue }
     size = try FileSize.of(bytes.load_le32(at + 16))

@@ -6,7 +6,13 @@ import ./floppyset
 import ./piece_map { FileId }
 import ./simulator
 
+// A catalog loads with the files and the pieces that it was saved with. That it loads at all is
+// only tested.
 pub fn saved_and_loaded(catalog: Catalog) -> Catalog? {
+  claim if result is some(loaded) {
+    every id, file in catalog.files { loaded.files[id] == file }
+  }
+
   claim if result is some(loaded) {
     every file: FileId, piece: u16 {
       loaded.pieces.disk_of(file, piece) == catalog.pieces.disk_of(file, piece)

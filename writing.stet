@@ -89,6 +89,19 @@ fn clear_disk(catalog: Catalog, id: DiskId) fails DiskError {
 
 fn note_attempt(edit catalog: Catalog, is_needed: [Bool; max_disks], changes: [Change])
     fails DiskError {
+  // Each disk gets this batch's own mark, and keeps the last one's if there's room.
+  claim if succeeds {
+    every id in 1..old catalog.disk_count {
+      (was, now) = ((old catalog).disks[id].version, catalog.disks[id].version)
+      if is_needed[id] {
+        fingerprint returned now.attempt
+          and (not was.has_room_for_attempt() or now.earlier_attempt == was.attempt)
+      } else {
+        now == was
+      }
+    }
+  }
+
   attempt = fingerprint(catalog, changes)
   var draft = copy catalog
   for id in 1..draft.disk_count {

@@ -1,3 +1,4 @@
+import random
 import ./drive { Drive, Operator }
 import ./floppyset { DiskSet }
 import ./helpers { named, new_set, pattern }
@@ -159,4 +160,55 @@ test "short reads of one block take one transfer" {
   }
 
   expect transfers[0] == transfers[1]
+}
+
+const unanswered = -1
+const lost_byte = -2
+
+test "scattered reads get each byte once, as written, empty or missing" (seed: u32) {
+  set_time_limit(120s)
+  Drive.floppies = new_set(3).1.floppies
+  var set = DiskSet.open("D0"), rng = random.new(seed)
+
+  // Every other piece has three blocks written, so each disk has a stretch of eight pieces.
+  var log = List<u8>()
+  for number in 0..24 by 2 {
+    log.grow_to(number * piece_size + block_size, 0)
+    bytes = pattern(3 * block_size, number)
+    set.apply([:write("LOG", log.size, bytes)])
+    log.extend(bytes)
+  }
+
+  (lost, inserted) = (rng.below(4), rng.below(3))
+  if lost < 3 { Drive.floppies[lost] = Floppy.blank("lost", 64) }
+  Drive.insert(inserted)
+  Drive.clear_history()
+  reads = List.filled_by(6, _ => {
+    offset = rng.below(log.size)
+    Read { name: "LOG", offset, size: rng.below(min(20_000, log.size - offset + 1)) }
+  })
+
+  var found = reads.map(read => List.filled(read.size, unanswered))
+  set.read_batch(reads, part => {
+    values = match part.content {
+      :bytes(bytes) => bytes.map(byte => Int(byte))
+      :empty(size) => List.filled(size, 0)
+      :missing(size, _) => List.filled(size, lost_byte)
+    }
+
+    edit range = found[part.read][part.at..part.at + values.size]
+    expect range.all(value => value == unanswered)
+    range.copy_from(values)
+  })
+
+  for position, read in reads {
+    expect found[position] == List.filled_by(read.size, at => {
+      offset = read.offset + at
+      number = offset / piece_size
+      if number % 2 == 0 and number / 8 == lost { lost_byte } else { Int(log[offset]) }
+    })
+  }
+
+  expect Set.of(Drive.requests).size == Drive.requests.size
+  expect inserted == lost or not Drive.requests.has("D{inserted}")
 }

@@ -173,3 +173,35 @@ test "after any power cuts, a copy may use a disk just if that hasn't changed si
     }
   }
 }
+
+test "what a batch left on a disk does no harm, however many later ones never get that far" {
+  var station = Station.new()
+  station.apply([:append("LOG", pattern(40_000))])
+  for _ in 0..each(1..=2) { station.give_up_at(0) }
+
+  // The batch reaches D2 before D1, unless D1 has to be cleared first.
+  station.desk.insert(0)
+  station.desk.floppies[2].sticker = "lost"
+  both: List<Change> = [:write("LOG", tail_at, "0123456789"), :append("LOG", "x")]
+  for _ in 0..each(1..=3) {
+    expect station.apply(both) fails DiskError { reason: :unavailable, .. }
+  }
+
+  expect station.read_tail() == pattern(tail_at + 10)[tail_at..]
+  station.desk.floppies[2].sticker = "D2"
+  station.apply(both)
+  expect station.read_tail() == "0123456789".bytes and station.desk.rejections == []
+}
+
+// NOTES.md has this as an open question.
+test "an old copy can write to a disk that hasn't changed, which the true one then refuses" {
+  var station = Station.new()
+  backup = station.desk.floppies[0]
+  station.apply([:write("LOG", 0, "x")])
+  latest = station.desk.floppies[0]
+
+  station.open_from(backup)
+  if each(true, false) { station.write_tail("stale") } else { station.give_up_at(0) }
+  station.open_from(latest)
+  expect station.read_tail() fails MissingPiece { reason: :newer, .. }
+}

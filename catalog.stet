@@ -154,8 +154,6 @@ fn Catalog.encode_disks(self, edit bytes: [u8; catalog_size]) {
   claim agree(bytes, old bytes, 0, disks_at) and agree(bytes, old bytes, files_at, runs_at)
 
   for id, disk in @disks[..@disk_count] {
-    invariant agree(bytes, old bytes, 0, disks_at) and agree(bytes, old bytes, files_at, runs_at)
-
     at = disks_at + id * disk_size
     disk.name.store(edit bytes, at)
     bytes.store_le16(at + 16, u16(disk.blocks))
@@ -175,7 +173,6 @@ fn Catalog.encode_files(self, edit bytes: [u8; catalog_size]) {
 
   for id, slot in @files {
     invariant every earlier in 0..id { lists_file(bytes, earlier, @files[earlier]) }
-    invariant agree(bytes, old bytes, 0, files_at)
     invariant every at in files_at + id * file_size..runs_at { bytes[at] == 0 }
 
     file = slot else continue
@@ -190,10 +187,6 @@ fn Catalog.encode_runs(self, edit bytes: [u8; catalog_size]) {
 
   bytes.store_le16(6, u16(@pieces.runs().size))
   for position, run in @pieces.runs() {
-    invariant agree(bytes, old bytes, 0, 6) and agree(bytes, old bytes, disks_at, runs_at)
-    invariant bytes.load_le16(6) == @pieces.runs().size
-    invariant every earlier in 0..position { lists_run(bytes, earlier, @pieces.runs()[earlier]) }
-
     at = runs_at + position * run_size
     bytes[at] = run.file
     bytes[at + 1] = run.disk
@@ -234,8 +227,6 @@ pub fn Catalog.decode(bytes: [u8; catalog_size], index: Label) -> Catalog? {
         if lists_file(bytes, earlier, slot) { catalog.files[earlier] == slot }
       }
     }
-
-    invariant every later in id..max_files { catalog.files[later] is none }
 
     at = files_at + id * file_size
     if bytes[at] == 0 { continue }

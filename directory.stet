@@ -140,13 +140,7 @@ fn Directory.keep_live(edit self, stored: EntryCount, is_live: fn(FileId, u16) -
   }
 
   for entry in 0..stored {
-    invariant @count <= entry
     invariant every at in entry_start(entry)..directory_size { @bytes[at] == read.bytes[at] }
-    invariant every earlier in 0..entry {
-      if read.file_of(earlier) is some(file) and is_live(file, read.piece_of(earlier)) {
-        read.is_reserved_in(earlier, @space)
-      }
-    }
 
     at = entry_start(entry)
     file = FileId.of(@bytes[at]) else fail :damaged

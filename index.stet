@@ -135,8 +135,6 @@ fn read_copy(disk: Mounted, slot: Slot, edit bytes: [u8; catalog_size]) -> u32? 
   claim if succeeds and result is some(revision) { had_revision(disk.insertion, revision) }
 
   for part in 0..catalog_blocks {
-    invariant part == 0 or had_revision(disk.insertion, bytes.load_le32(0))
-
     at = part * block_size
     disk.read(catalog_start(slot) + part, edit bytes[at..at + block_size]) catch :drive_error {
       return none

@@ -104,8 +104,6 @@ fn find_blank(label: Label) -> Insertion fails Reason {
   insertion = Drive.insertion() else fail :no_disk
   var bytes = [u8(0); block_size]
   for block in 0..label.blocks {
-    invariant every earlier in 0..block { was_unused(insertion, earlier, label) }
-
     read_block(insertion, block, edit bytes)
     if not is_blank(bytes) and not (block == 0 and bytes == label.encode()) { fail :not_blank }
   }

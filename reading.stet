@@ -132,17 +132,7 @@ fn disks_needed(catalog: Catalog, reads: [Read]) -> [Bool; max_disks] fails Refu
   }
 
   var is_needed = [false; max_disks]
-  for position, next in reads {
-    invariant every read: Size, at: Size {
-      if read < position
-          and is_wanted(reads, read, at)
-          and disk_with(catalog, reads[read], at) is some(id) {
-        is_needed[id]
-      }
-    }
-
-    note_disks(catalog, next, edit is_needed)
-  }
+  for read in reads { note_disks(catalog, read, edit is_needed) }
 
   is_needed
 }
@@ -161,10 +151,6 @@ fn note_disks(catalog: Catalog, read: Read, edit is_needed: [Bool; max_disks]) f
   (_, file, end) = locate(catalog, read)
   if read.size == 0 { return }
   for piece in read.offset / piece_size..end.ceil_div(piece_size) {
-    invariant every id in 0..max_disks {
-      if (old is_needed)[id] { is_needed[id] }
-    }
-
     invariant every at in 0..read.size {
       if read.offset + at < piece * piece_size and disk_with(catalog, read, at) is some(id) {
         is_needed[id]
@@ -264,15 +250,6 @@ fn answer_spans<E>(
   }
 
   for position, next in reads {
-    invariant every read: Size, at: Size {
-      times_answered(answers, read, at)
-        == times_answered(old answers, read, at) + Int(
-          read < position
-            and is_wanted(reads, read, at)
-            and disk_with(catalog, reads[read], at) == disk
-        )
-    }
-
     (name, file, end) = locate(catalog, next)
     if next.size == 0 { continue }
     for number in next.offset / piece_size..end.ceil_div(piece_size) {

@@ -11,7 +11,7 @@ type Boundary = Int where 1 <= it <= max_blocks
 // Blocks are handed out in rising order, and none is given back before the disk's next insertion.
 // So what was there before a batch is still there if the batch is cut short.
 pub type FreeSpace {
-  pub readonly reserved: [u8; max_blocks / 8],
+  reserved: [u8; max_blocks / 8],
   pub readonly start: Boundary,
   next: Boundary,
   pub readonly end: Boundary,

@@ -14,7 +14,10 @@ sed 's/ within forever//' drive.stet > "$copy/drive.stet"
 sed '/^ *:timed_out | :canceled | :malformed =>/d' mount.stet > "$copy/mount.stet"
 awk '
   /^pub fn / { is_signature = 1 }
-  is_signature && sub(/ \{ ?/, " {\n  claim never allocates\n  ") { is_signature = 0; sub(/ }$/, "\n}") }
+  is_signature && sub(/ \{ ?/, " {\n  claim never allocates\n  ") {
+    is_signature = 0
+    sub(/ }$/, "\n}")
+  }
   { print }
 ' floppyset.stet > "$copy/floppyset.stet"
 
@@ -24,5 +27,5 @@ calls=$(sed -n 's/^pub fn \([A-Za-z_.]*\).*/\1/p' floppyset.stet)
 stet prove $calls > report 2>&1 || { cat report; exit 1; }
 
 # The check has to notice a list, even one that's made far down and after a port was called.
-sed -i 's/^    :protected => fail :protected$/    :protected => { _ = List.filled(block, 0) }/' mount.stet
+sed -i 's/=> fail :protected$/=> { _ = List.filled(block, 0) }/' mount.stet
 stet prove $calls 2>&1 | grep -q 'error: may-allocate: `DiskSet.apply`'

@@ -2,7 +2,10 @@
 
 ## Open questions
 - **Where is the list of a set's files kept?** The spec doesn't say. It's a catalog on the set's first disk, the index disk, so opening a set takes one disk and not all of them. The price is that each batch of changes ends on that disk, and that a set can't be opened without it. Nothing rebuilds a lost index disk. Should something?
-- **Can an old index disk always be noticed?** Not until it meets a disk that has changed since, so it can be opened and changed before then. And a copy that was made while a disk had an unfinished batch takes the next batch on that disk for the unfinished one, so it shows the files as they were before that batch. The same goes for repeating on an old copy the very batch that it missed. Ruling these out would take more swaps, or a clock.
+- **Can an old index disk always be noticed?** Not until it meets a disk that has changed since. Until then it shows the files as they were. In two cases it isn't noticed even then, since it looks just like the true one after a power cut, so it reads the old bytes and may write over the new ones. Ruling these out would take a second visit to each disk in every batch. Is that worth it?
+  - The copy was made in the middle of the last batch on that disk, while the index disk was out of the drive. Repeating that very batch on a copy from just before it, and giving up, comes to the same.
+  - The first block of that disk's newer directory is damaged or can't be read.
+- **Which index disk wins, once both have been used?** An old copy can write to a disk that hasn't changed since it was made, even in a batch that then fails. The true one refuses that disk from then on, as `:newer`, and nothing overrides that. Should something?
 - **Does asking again count as asking twice?** It's taken not to. A batch asks for a disk once, and if the operator puts in a wrong or outdated one, it rejects that one and says why, until they find the right one or give up.
 - **What is an empty range?** It's taken to be a part of a file that was never written, because a write began past the file's end. It reads as zeros.
 
@@ -10,7 +13,7 @@
 1. Nothing is written to a disk other than the one requested, even if someone changes disks partway through.
 2. A missing piece is reported, and never mistaken for an empty range.
 3. A batch of reads asks for each disk at most once, starting with the one already inserted.
-4. An old copy of a disk is never taken for the current one. An old index disk is noticed as soon as a disk that has changed since is needed.
+4. An old copy of a disk is never taken for the current one. An old index disk is noticed as soon as a disk that has changed since is needed. The open questions say where this falls short.
 5. I read back what I wrote. Writing to one file never harms another.
 6. If the power fails or I give up on a batch of changes, I have all of it or none of it.
 7. The memory that's used doesn't grow with my files, my disks or my batches.
@@ -26,4 +29,5 @@
 - A batch that changes part of a missing piece or a damaged block fails.
 - A blank disk is one whose every block is filled with a single byte. It's always asked for, even if one is in the drive, and a used disk is never erased. So if creating a set is cut short, that disk has to be wiped before the next try.
 - If a set is opened twice and one of the two changes it, the other is refused the disks that changed, and the index disk, until it's opened again.
+- To a copy of the index disk, a disk has changed once a later batch has saved a directory on it, even if that batch never finished.
 - Retiring a disk can't be undone.

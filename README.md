@@ -40,7 +40,9 @@ demo/main.stet goes further, with prompts, a batch of reads, an old backup and a
 
 A `Refusal` means that the request itself can't be met, and comes before any disk is asked for. A `DiskError` names a disk and the reason. If that's `:in_doubt`, saving the catalog broke off, so open the set again to see whether the batch is there. After any other failure, it isn't.
 
-A batch of changes costs the same swaps however many records it has, so gather them. **Copy the index disk after each session,** since a set can't be opened without it, and an older copy can't read the disks that have changed since.
+A batch of changes costs the same swaps however many records it has, so gather them. If two batches in a row were left unfinished on a disk, the next one starts with an extra visit to that disk, and then to the index disk.
+
+**Copy the index disk after each session, and never during a batch.** A set can't be opened without it, and an older copy can't read the disks that have changed since. An older copy is noticed only when it meets one of those, and if it writes to another, the true index disk refuses that one. NOTES.md has the two cases in which it isn't noticed at all.
 
 For real hardware, provide the two ports in drive.stet: `Drive` moves blocks and notices the door opening, and `Operator` shows prompts. The simulator's `Desk` provides both, and can cut the power, swap disks and fail blocks.
 
@@ -60,17 +62,35 @@ test/largest.stet times a full set on the simulator:
 
 ## What's proved
 These take it that the drive refuses a transfer once the door has opened, and that your own providers and closures don't use the drive or the operator behind the package's back.
-- Each write goes to a disk whose label was read since it was inserted, and was the requested one. The exception is a new disk, which is written only after it was asked for and passed the check for being blank. That check, and the reading of a label's bytes, are only tested.
-- A batch of reads gives each disk at most one turn, and asks for that disk at most once in it. If the disk that it found in the drive has a turn, it's the first. It never writes. That it doesn't ask for the inserted disk, and that every read is answered, are only tested.
-- A range is called empty only if the catalog has no such piece, or if the piece's entry was found and lists no block there. Placing a piece or removing a file never changes where the catalog says that any other piece is. That the catalog and the entries come back from the disk as they were saved is only tested.
-- A block of data is never written over the label, or over a block that's marked as in use. Marking them when a disk is inserted is only tested.
+
+**Writing to the right disk**
+- Each write goes to a disk whose label was read since it was inserted, and was the requested one. A label reads back as it was written.
+- That disk was also found not to be an old copy. A catalog is written only to a disk that has the open set's revision, and data only to one whose directory has the stamp that the catalog names. Telling apart two copies with the same number, by their checksums, isn't proved.
+- A data disk is never written to if its other directory can be read, and is from a later batch that the catalog has no mark for. That different batches get different marks is only tested. They're 31-bit hashes, so two can match by chance.
+- A new disk is the exception. It's written only after it was asked for, and each block that it's to have was read and held a single byte throughout, or for the first block, this very label.
+
+**Reading**
+- A batch of reads gives each disk at most one turn, and asks for that disk at most once in it. If the disk whose label it found in the drive has a turn, it's the first. In its turn, a disk that's in the drive isn't asked for unless a read of it has failed. The batch never writes.
+- If a batch returns, each byte of each read was in exactly one part, and no part lay outside its read. The proof counts the parts in `hand_over`, the one function that passes them to your closure.
+- A range is called empty only if the catalog has no such piece, or if the piece's entry was found and lists no block there. Finding the right entry is only tested.
+- `read` fails if any part is missing, and fills in zeros only for an empty part.
+- Placing a piece or removing a file never changes where the catalog says that any other piece is. If a saved catalog's bytes load, they give the same files and sizes, with each piece on the same disk. That they do load, and give the same list of disks, is only tested.
+
+**Keeping what's there**
+- A batch writes data only to blocks that are for data, so never over the label, a directory or the catalog. It writes a directory only to the slot that isn't current.
+- When a disk is inserted, every block is reserved that its directory lists for a piece which the catalog puts there. No reserved block is written over, and nor is one that's listed for any other part of a file. Reading the directory's bytes off the disk is only tested.
+- A batch's new catalog is saved after its writes to the disks, and not if one of those failed. A batch that fails leaves the open set's files, their sizes and the places of their pieces as they were.
+
+**Any call**
 - No disk's contents and no request can put an index or a sum out of range. The simulator isn't covered.
 - Planning a batch of changes always ends, and uses no heap.
 
-## What's only tested
-- Files read back as they were written, compared with plain lists over random batches.
-- A batch is all or nothing, with a power cut or a swapped disk at every transfer of one large batch, and at random ones of others.
-- Wrong, outdated and damaged disks are noticed, and so is an outdated index disk. Checksums are compared on every read. A data block's has 16 bits, so it misses one damaged block in 65,536.
+## What's only tested or checked
+- Files read back as they were written, compared with plain lists over random batches and scattered reads. So it's tests, and not proofs, that show that a good disk or request is accepted, and that a part is called missing only if it is.
+- A batch is all or nothing on the disks, with a power cut or a swapped disk at every transfer of one large batch, and at random ones of others.
+- An old copy of the index disk, made between batches, is refused a disk that has changed since, even after batches that were given up or cut short.
+- Damage is checked for at run time, by comparing checksums on every read. A data block's has 16 bits, so it misses one damaged block in 65,536.
 - The swaps that a batch of changes takes, and where new pieces go.
+- No call uses the heap, apart from what your providers and closures do. test/no_heap.sh has the compiler check that on every path, in a copy of the package whose ports don't wait.
 
-The memory was measured by hand.
+The size of an open set and the stack were measured by hand.

@@ -212,3 +212,12 @@ test "scattered reads get each byte once, as written, empty or missing" (seed: u
   expect Set.of(Drive.requests).size == Drive.requests.size
   expect inserted == lost or not Drive.requests.has("D{inserted}")
 }
+
+test "an old copy in the drive is replaced by the current disk, from earlier in the box" {
+  Drive.floppies = floppies_with_log()
+  Drive.floppies.push(Drive.floppies[1])
+  var set = DiskSet.open("D0")
+  set.apply([:write("LOG", 4 * piece_size, "x")])
+  Drive.insert(4)
+  expect parts(set, [piece(4)]) == ["0+0: 10 bytes"] and Drive.rejections == [:outdated]
+}

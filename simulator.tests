@@ -17,6 +17,29 @@ test "the operator tries each floppy with the right sticker, and then gives up" 
   expect Drive.requests == ["A", "C"]
 }
 
+test "whatever was in the drive, the operator gives up only after trying each such floppy once" {
+  Drive.floppies = List.filled_by(4, _ => Floppy.blank(each("A", "B"), 2))
+  wanted = [0, 1, 2, 3].filter(position => Drive.floppies[position].sticker == "A")
+  Drive.insert(each(0..4))
+
+  // The second round shows that giving up on one request doesn't spoil the next.
+  for _ in 0..2 {
+    var tried = List<Int>()
+    if each(true, false) and Operator.ask_for(disk("A")) == :gave_up {
+      expect wanted == []
+      continue
+    }
+
+    loop {
+      position = Drive.inserted else panic("a disk is in")
+      if wanted.has(position) { tried.push(position) }
+      if Operator.reject(disk("A"), :outdated) == :gave_up { break }
+    }
+
+    expect tried.sorted() == wanted
+  }
+}
+
 test "a block reads back as it was written, if the floppy has it" {
   Drive.insert(0)
   insertion = current_insertion()

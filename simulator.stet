@@ -35,6 +35,7 @@ pub type Desk {
   pub readonly requests: List<Text> = [],
   pub readonly rejections: List<Reason> = [],
   pub readonly transfers: Int = 0,
+  tried: List<Size> = [],
   door_count: u64 = 0,
   is_dead: Bool = false,
   planned: (Int, Mishap)? = none,
@@ -44,8 +45,8 @@ pub fn Desk.new(take floppies: List<Floppy>) -> Desk { Desk { floppies } }
 
 // Puts in the floppy that has this position in the box. If there's none, the drive is left empty.
 pub fn Desk.insert(edit self, floppy: Size) {
-  @inserted = floppy
-  @door_count += 1
+  @tried.clear()
+  @put_in(floppy)
 }
 
 // Plans a mishap for when this many more blocks have been read or written.
@@ -90,27 +91,34 @@ pub Desk is Drive {
 pub Desk is Operator {
   fn ask_for(edit self, request: Request) -> Operator.ask_for {
     @requests.push(request.label().text())
-    if @fetch(request, from: 0) { :inserted } else { :gave_up }
+    @tried.clear()
+    if @fetch(request) { :inserted } else { :gave_up }
   }
 
   fn reject(edit self, request: Request, reason: Reason) -> Operator.reject {
     @rejections.push(reason)
-    next = @inserted.map(floppy => floppy + 1) else 0
-    if @fetch(request, from: next) { :inserted } else { :gave_up }
+    if @inserted is some(floppy) { @tried.push(floppy) }
+    if @fetch(request) { :inserted } else { :gave_up }
   }
 }
 
-// Puts in the first floppy with the right sticker, looking from this position in the box.
-fn Desk.fetch(edit self, request: Request, from: Int) -> Bool {
+// Puts in the first floppy with the right sticker that hasn't been tried for this request.
+fn Desk.fetch(edit self, request: Request) -> Bool {
   sticker = request.label().text()
   for position, floppy in @floppies {
-    if position >= from and floppy.sticker == sticker {
-      @insert(position)
+    if floppy.sticker == sticker and not @tried.has(position) {
+      @put_in(position)
       return true
     }
   }
 
+  @tried.clear()
   false
+}
+
+fn Desk.put_in(edit self, floppy: Size) {
+  @inserted = floppy
+  @door_count += 1
 }
 
 fn Desk.loaded(self) -> Size? {

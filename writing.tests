@@ -151,3 +151,21 @@ test "a write-protected disk stops a batch, which changes nothing" {
 
   expect files(set) == [] and files(reopened()) == []
 }
+
+test "a batch that began on the index disk doesn't end on its backup" {
+  Drive.floppies = new_set(1).1.floppies
+  var set = reopened()
+  set.apply([:append("LOG", "old")])
+  backup = Drive.floppies[0]
+  Drive.floppies.insert(0, backup)
+  Drive.insert(1)
+
+  // That's eight reads to check the disk, one of the block, and writes of it and the directory.
+  Drive.plan(:swap(0), after: 11)
+  set.apply([:append("LOG", "new")]) catch DiskError(error) { expect error.reason == :swapped }
+  expect Drive.floppies[0] == backup
+
+  var buffer = [u8(0); 3]
+  set.read("LOG", 0, edit buffer)
+  expect buffer == "old".bytes
+}

@@ -13,7 +13,7 @@
 must only panic explicitly
 
 import xxh { xxh64 }
-import ./catalog { Catalog, Version, catalog_size, no_attempt }
+import ./catalog { Catalog, Version, catalog_size, index_disk, no_attempt }
 import ./directory { BlockOfPiece, Directory, Entry, erase_unfinished }
 import ./drive { DiskError, Drive, Reason, block_size }
 import ./index
@@ -30,6 +30,11 @@ pub fn apply(edit catalog: Catalog, changes: [Change]) fails Refusal | DiskError
   claim before write_disk { commit never called }
   claim if fails {
     identical(catalog.files, old catalog.files) and identical(catalog.pieces, old catalog.pieces)
+  }
+
+  // Once the index disk has been visited for its pieces, no other floppy is written to.
+  claim before Drive.write(insertion, _, _) {
+    every visit.begin(_, id, _) returned disk { id != index_disk or disk.insertion == insertion }
   }
 
   if changes.is_empty() { return }

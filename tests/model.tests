@@ -171,3 +171,43 @@ test "a batch is all or nothing, whenever the power fails or the disk is swapped
 
   panic("the batch never finished")
 }
+
+test "a batch is all or nothing, whenever a disk is swapped for its fresh backup" {
+  set_time_limit(120s)
+  Drive.floppies = new_set(2).1.floppies
+  var set = DiskSet.open("D0")
+  set.apply([:append("a", pattern(33 * 1024))])
+  before = contents(set)
+
+  // The backups come first in the box, so they're what the operator fetches.
+  floppies = Drive.floppies + Drive.floppies
+  changes: List<Change> = each(
+    [Change.write("a", 0, "index disk")],
+    [Change.append("a", "other disk")],
+    [Change.write("a", 32 * 1024 - 4, "both disks")],
+  )
+
+  mishap = Mishap.swap(each(0..4))
+  for transfers in 0..1000 {
+    Drive.floppies = copy floppies
+    Drive.insert(2)
+    set = DiskSet.open("D0")
+    start = Drive.transfers
+    Drive.plan(mishap, after: transfers)
+    var allowed: List<Model?> = [after(before, changes)]
+    set.apply(changes) catch DiskError(error) {
+      allowed = if error.reason is :in_doubt { allowed + [some(before)] } else { [some(before)] }
+    }
+
+    was_disturbed = Drive.transfers - start > transfers
+    Drive.restart()
+
+    // Only one of the two index disks may have changed, and that one has the whole set.
+    changed = [0, 2].filter(position => Drive.floppies[position] != floppies[position])
+    Drive.insert(changed.first() else 2)
+    expect allowed.has(contents(DiskSet.open("D0"))) and changed.size <= 1
+    if not was_disturbed { return }
+  }
+
+  panic("the batch never finished")
+}

@@ -79,6 +79,7 @@ These take it that the drive refuses a transfer once the door has opened, and th
 **Keeping what's there**
 - A batch writes data only to blocks that are for data, so never over the label, a directory or the catalog. It writes a directory only to the slot that isn't current.
 - When a disk is inserted, every block is reserved that its directory lists for a piece which the catalog puts there. No reserved block is written over, and nor is one that's listed for any other part of a file. Reading the directory's bytes off the disk is only tested.
+- If a batch puts pieces on the index disk, its catalog goes to that same floppy, without the door having opened, and so never to a backup.
 - A batch's new catalog is saved after its writes to the disks, and not if one of those failed. A batch that fails leaves the open set's files, their sizes and the places of their pieces as they were.
 
 **Any call**
@@ -87,7 +88,7 @@ These take it that the drive refuses a transfer once the door has opened, and th
 
 ## What's only tested or checked
 - Files read back as they were written, compared with plain lists over random batches and scattered reads. So it's tests, and not proofs, that show that a good disk or request is accepted, and that a part is called missing only if it is.
-- A batch is all or nothing on the disks, with a power cut or a swapped disk at every transfer of one large batch, and at random ones of others.
+- A batch is all or nothing on the disks, with a power cut or a swapped disk at every transfer of one large batch, and at random ones of others. Small batches are also tried with a fresh backup swapped in.
 - An old copy of the index disk, made between batches, is refused a disk that has changed since, even after batches that were given up or cut short.
 - Damage is checked for at run time, by comparing checksums on every read. A data block's has 16 bits, so it misses one damaged block in 65,536.
 - The swaps that a batch of changes takes, and where new pieces go.

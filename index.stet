@@ -77,8 +77,19 @@ pub fn obtain(catalog: Catalog) -> Index fails DiskError {
   mount.obtain(catalog.disks[index_disk].name, () => verify(catalog))
 }
 
-// Makes a draft the current catalog, on the index disk and then in memory.
-pub fn replace_catalog(edit catalog: Catalog, edit draft: Catalog) fails DiskError {
+// Fails unless the index disk has stayed in the drive since this insertion began.
+fn resume(catalog: Catalog, insertion: Insertion) -> Index fails DiskError {
+  label = catalog.disks[index_disk].name
+  index = verify(catalog) catch reason { fail DiskError { label, reason } }
+  if index.disk.insertion != insertion { fail DiskError { label, reason: :swapped } }
+  index
+}
+
+// Makes a draft the current catalog, on the index disk and then in memory. If it's given an
+// insertion, no other will do, so it doesn't ask for the disk.
+pub fn replace_catalog(edit catalog: Catalog, edit draft: Catalog, during: Insertion? = none)
+    fails DiskError {
+  claim before Drive.write(insertion, _, _) { during is none or during == insertion }
   claim before Drive.write(insertion, block, _) {
     block > 0 and mount.was_identified(insertion, (old catalog).label_of(index_disk))
   }
@@ -90,7 +101,8 @@ pub fn replace_catalog(edit catalog: Catalog, edit draft: Catalog) fails DiskErr
 
   claim if fails { identical(catalog, old catalog) }
 
-  obtain(catalog).save(edit draft)
+  index = if during is some(insertion) { resume(catalog, insertion) } else { obtain(catalog) }
+  index.save(edit draft)
   catalog = draft
 }
 

@@ -15,7 +15,7 @@ must only panic explicitly
 import xxh { xxh64 }
 import ./catalog { Catalog, Version, catalog_size, index_disk, no_attempt }
 import ./directory { BlockOfPiece, Directory, Entry, erase_unfinished }
-import ./drive { DiskError, Drive, Reason, block_size }
+import ./drive { DiskError, Drive, Insertion, Reason, block_size }
 import ./index
 import ./layout { Cut, is_for_data, is_in_directory }
 import ./mount { Mounted }
@@ -23,6 +23,9 @@ import ./piece_map { DiskId, max_disks }
 import ./plan { Change, PieceWrite }
 import ./refusal { Refusal }
 import ./visit
+
+// The version that a batch left on a disk, and that disk's stay in the drive.
+data Written { version: Version, insertion: Insertion }
 
 pub fn apply(edit catalog: Catalog, changes: [Change]) fails Refusal | DiskError {
   // The catalog is saved after the disks, and only if none failed. Until then no file changes.
@@ -45,8 +48,13 @@ pub fn apply(edit catalog: Catalog, changes: [Change]) fails Refusal | DiskError
   }
 
   // Going backward ends on the index disk.
-  var written: [Version?; max_disks] = [none; max_disks]
+  var written: [Written?; max_disks] = [none; max_disks]
   for id in reverse 0..catalog.disk_count {
+    invariant every visit.begin(_, visited, _) returned disk {
+      visited != index_disk
+        or (id == index_disk and written[index_disk]?.insertion == disk.insertion)
+    }
+
     if is_needed[id] { written[id] = write_disk(catalog, DiskId(id), changes) }
   }
 
@@ -140,14 +148,24 @@ fn fingerprint(catalog: Catalog, changes: [Change]) -> u32 {
   u32.wrap(hash) | 1  // That keeps it from being no_attempt.
 }
 
-// Writes one disk's share of the batch, and returns the version that the catalog should name.
-fn write_disk(catalog: Catalog, id: DiskId, changes: [Change]) -> Version
+// Writes one disk's share of the batch, as a version that the catalog doesn't name yet.
+fn write_disk(catalog: Catalog, id: DiskId, changes: [Change]) -> Written
     fails Refusal | DiskError {
   claim before Drive.write(insertion, block, _) {
     block > 0 and mount.was_identified(insertion, catalog.label_of(id))
   }
 
   claim before Drive.write(insertion, _, _) { visit.was_current(insertion, catalog, id) }
+
+  claim before Drive.write(insertion, _, _) {
+    every visit.begin returned disk { disk.insertion == insertion }
+  }
+
+  claim if succeeds {
+    every visit.begin(_, visited, _) returned disk {
+      visited == id and disk.insertion == result.insertion
+    }
+  }
 
   // Nothing that the current version needs is written over.
   claim before Drive.write(_, block, _) {
@@ -167,21 +185,23 @@ fn write_disk(catalog: Catalog, id: DiskId, changes: [Change]) -> Version
     })
 
     writer.flush(edit directory)
-    directory.save(writer.disk, catalog.disks[id].version, stamp)
+    version = directory.save(writer.disk, catalog.disks[id].version, stamp)
+    Written { version, insertion: writer.disk.insertion }
   } catch Reason(reason) {
     fail DiskError { label: catalog.disks[id].name, reason }
   }
 }
 
-fn commit(edit catalog: Catalog, changes: [Change], written: [Version?; max_disks])
+fn commit(edit catalog: Catalog, changes: [Change], written: [Written?; max_disks])
     fails Refusal | DiskError {
   var draft = copy catalog
   plan.run(edit draft, changes, _ => {})
   for id in 0..max_disks {
-    if written[id] is some(version) { draft.disks[id].version = version }
+    if written[id] is some(share) { draft.disks[id].version = share.version }
   }
 
-  index.replace_catalog(edit catalog, edit draft)
+  // A backup of the index disk has the same catalog, but lacks the pieces that were just written.
+  index.replace_catalog(edit catalog, edit draft, during: written[index_disk]?.insertion)
 }
 
 // Holds back a block that's been partly written, so that a run of short appends takes one transfer.

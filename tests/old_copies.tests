@@ -205,3 +205,29 @@ test "an old copy can write to a disk that hasn't changed, which the true one th
   station.open_from(latest)
   expect station.read_tail() fails MissingPiece { reason: :newer, .. }
 }
+
+test "a copy that has gone another way is refused, even if its records end in their own CRC" {
+  var station = Station.new(), rival = Station.new()
+  station.write_tail(packet("PA3XYZ"))
+  rival.write_tail(packet("JA7ABC"))
+  station.desk.floppies[1] = rival.desk.floppies[1]
+  expect station.read_tail() fails MissingPiece { .. }
+}
+
+test "an old index disk doesn't take a new file's block for that of a removed one" {
+  var station = Station.new()
+  station.apply([:append("OLD", packet("PA3XYZ"))])
+  backup = station.desk.floppies[0]
+  station.apply([:remove("OLD")])
+
+  // The new block is written where the old one was, and then the directory can't be saved.
+  station.desk.floppies[1].bad_blocks = [1]
+  expect station.apply([:append("NEW", packet("JA7ABC"))]) fails DiskError { .. }
+  station.desk.floppies[1].bad_blocks = []
+
+  station.open_from(backup)
+  var bytes = [u8(0); 10]
+  with Drive, Operator = edit station.desk {
+    expect station.set.read("OLD", 0, edit bytes) fails MissingPiece { reason: :damaged, .. }
+  }
+}

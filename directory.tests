@@ -1,3 +1,5 @@
+import random
+import xxh
 import ./drive { Drive, Operator }
 import ./helpers { small_label }
 import ./label { Label }
@@ -93,6 +95,39 @@ test "a changed byte in a header, an entry or a block is noticed" {
   version = rewrite(disk, Version {}, 0, 'a')
   Drive.floppies[0].bytes[each(block_size, block_size + header_size + 2, 9 * block_size + 500)] ^= 1
   expect first_byte(disk, version, 0) fails :damaged
+}
+
+// Each kind of seal would defeat a checksum of the same kind.
+fn sealed(kind: Int, body: [u8]) -> List<u8> {
+  seal = match kind {
+    0 => crc.crc32(0, body)
+    1 => crc.crc32c(0, body)
+    2 => u32.wrap(-body.sum(byte => Int(byte)))
+    else => u32.wrap(xxh.xxh64(body))
+  }
+
+  concat([body, seal.le_bytes()])
+}
+
+// The seed is fixed, since one pair of blocks in 65,536 does match.
+test "a block isn't taken for another, whatever checksums their records have" {
+  disk = formatted()
+  (kind, record_size) = (each(0..4), each(8, 10, 32, 100, block_size))
+  var rng = random.new(73), directory = loaded(disk, Version {})
+  entry = directory.start_piece(1, 0)
+  var block = List<u8>()
+  while block.size < block_size { block.extend(sealed(kind, rng.bytes(record_size - 4))) }
+  block.truncate(block_size)
+  directory.write_block(disk, entry, 0, block)
+
+  var bytes = [u8(0); block_size]
+  expect directory.read_block(disk, entry, 0, edit bytes) and bytes == block
+  for _ in 0..8 {
+    at = rng.below(block_size / record_size) * record_size
+    block[at..at + record_size].copy_from(sealed(kind, rng.bytes(record_size - 4)))
+    disk.write(directory.block_at(entry, 0), block)
+    expect directory.read_block(disk, entry, 0, edit bytes) fails :damaged
+  }
 }
 
 test "an entry can't list the directory, another entry's block or one past the end" {

@@ -1,5 +1,5 @@
 # The format
-A disk has 40 to 800 blocks of 1,024 bytes. Numbers are little-endian, names are 16 bytes padded with zeros, and checksums are CRC-32.
+A disk has 40 to 800 blocks of 1,024 bytes. Numbers are little-endian, names are 16 bytes padded with zeros, and checksums are CRC-32, apart from a data block's.
 
 | Blocks | What they hold |
 |-|-|
@@ -16,7 +16,9 @@ Piece n of a file is its 8 blocks from byte n × 8,192. A disk takes as many pie
 ## A directory
 The header has a stamp (4), an attempt (4), the number of entries (4), and a checksum of those (4).
 
-Each entry has a file number (1), a zero (1) and a piece number (2). Then, for each of the piece's 8 blocks, it has the block's number (2) and the low half of its checksum (2). Block number 0 means that it was never written.
+Each entry has a file number (1), a bit for each of the piece's 8 blocks, from the lowest (1), and a piece number (2). Then, for each block, it has the block's number (2) and the low 16 bits of its checksum (2). Block number 0 means that it was never written.
+
+If a block's bit is set, its checksum is an XXH64 with seed 0. If not, it's a CRC-32, which only earlier versions of the package wrote. Those report a piece as missing if any of its bits is set.
 
 An entry is live only if the catalog puts that piece on this disk.
 

@@ -4,6 +4,7 @@
 must only panic explicitly
 
 import crc
+import xxh { xxh64 }
 import ./catalog { Version }
 import ./drive { Block, Drive, Insertion, Reason, block_size }
 import ./free_space { FreeSpace }
@@ -219,7 +220,8 @@ pub fn Directory.find(self, file: FileId, piece: u16) -> Entry? {
 
   // Files grow at their ends, so the entry that's wanted is usually a recent one.
   for entry in reverse 0..@count {
-    if @bytes.load_le32(entry_start(entry)) == key_of(file, piece) { return entry }
+    at = entry_start(entry)
+    if @bytes[at] == file and @bytes.load_le16(at + 2) == piece { return entry }
   }
 
   none
@@ -233,7 +235,8 @@ pub fn Directory.start_piece(edit self, file: FileId, piece: u16) -> Entry fails
   entry = @find(file, piece) else Entry.of(@count) else fail :damaged
   at = entry_start(entry)
   @bytes[at..at + entry_size].fill(0)
-  @bytes.store_le32(at, key_of(file, piece))
+  @bytes[at] = file
+  @bytes.store_le16(at + 2, piece)
   if entry == @count { @count += 1 }
   entry
 }
@@ -253,7 +256,9 @@ pub fn Directory.read_block(
   block = @block_at(entry, index)
   if block == unwritten { return false }
   disk.read(block, edit bytes)
-  if checksum_of(bytes) != @bytes.load_le16(pointer_start(entry, index) + 2) { fail :damaged }
+  is_hashed = @bytes[hashed_bits_at(entry)] & (u8(1) << index) != 0
+  checksum = if is_hashed { hash_of(bytes) } else { u16.wrap(crc.crc32(0, bytes)) }
+  if checksum != @bytes.load_le16(pointer_start(entry, index) + 2) { fail :damaged }
   true
 }
 
@@ -292,7 +297,8 @@ pub fn Directory.write_block(
 
   disk.write(block, bytes)
   @bytes.store_le16(pointer_start(entry, index), u16(block))
-  @bytes.store_le16(pointer_start(entry, index) + 2, checksum_of(bytes))
+  @bytes.store_le16(pointer_start(entry, index) + 2, hash_of(bytes))
+  @bytes[hashed_bits_at(entry)] |= u8(1) << index
 }
 
 // Reads a version into the buffer, and returns how many entries it has.
@@ -351,6 +357,8 @@ fn entry_start(entry: EntryCount) -> Size { header_size + entry * entry_size }
 
 fn pointer_start(entry: Entry, index: BlockOfPiece) -> Size { entry_start(entry) + 4 + 4 * index }
 
-fn key_of(file: FileId, piece: u16) -> u32 { u32(file) | (u32(piece) << 16) }
+// Each block has a bit here, which is clear if an earlier version gave it a CRC and not a hash.
+fn hashed_bits_at(entry: Entry) -> Size { entry_start(entry) + 1 }
 
-fn checksum_of(block: [u8]) -> u16 { u16.wrap(crc.crc32(0, block)) }
+// A CRC wouldn't do, since it stays the same when a record that ends in its own CRC is replaced.
+fn hash_of(block: [u8]) -> u16 { u16.wrap(xxh64(block)) }

@@ -1,8 +1,9 @@
 // Disks outlive programs, so this checks their bytes against FORMAT.md.
 
 import crc
+import xxh { xxh64 }
 import ../drive { Drive, Operator }
-import ../floppyset { DiskSet }
+import ../floppyset { DiskSet, MissingPiece }
 import ../helpers { new_set }
 import ../simulator { Desk }
 
@@ -27,7 +28,7 @@ test "the format, worked by hand" {
   expect disk[15 * 1024..].starts_with(block)
 
   header: [u8; 12] = [2, 0, 0, 0, 0, 0, 0, 0, 1, 0, 0, 0]
-  entry = concat([[0, 0, 2, 0], [0, 0, 0, 0], [15, 0], checksum(block)[..2], [0; 24]])
+  entry = concat([[0, 0b10, 2, 0], [0, 0, 0, 0], [15, 0], xxh64(block).le_bytes()[..2], [0; 24]])
   directory = concat([header, checksum(header), entry])
   expect disk[1024..].starts_with(directory)
 
@@ -39,4 +40,35 @@ test "the format, worked by hand" {
   expect catalog[520..540] == concat([padded("LOG"), u32(17_410).le_bytes()])
   expect catalog[1800..1806] == [0, 0, 2, 0, 2, 0]
   expect catalog.ends_with(checksum(catalog[..3068]))
+}
+
+// Gives the second block of the first entry a CRC, and mends the checksums that cover that.
+fn as_earlier_version_wrote(edit disk: [u8]) {
+  block = disk[15 * 1024..16 * 1024]
+  entry = concat([[0, 0, 0, 0], [0, 0, 0, 0], [15, 0], checksum(block)[..2], [0; 24]])
+  disk[1040..1076].copy_from(entry)
+  for at in [9 * 1024, 12 * 1024] {
+    disk.store_le32(at + 32, crc.crc32(0, disk[1024..1076]))
+    disk.store_le32(at + 3068, crc.crc32(0, disk[at..at + 3068]))
+  }
+}
+
+test "a block that an earlier version gave a CRC is still checked, read and rewritten" {
+  Drive.floppies = new_set(1).1.floppies
+  var set = DiskSet.open("D0"), bytes = [u8(0); 3]
+  set.apply([:write("LOG", 1024, "73")])
+  as_earlier_version_wrote(edit Drive.floppies[0].bytes)
+
+  set = DiskSet.open("D0")
+  set.apply([:write("LOG", 1023, "a")])
+  set.read("LOG", 1023, edit bytes)
+  expect bytes == "a73".bytes
+
+  Drive.floppies[0].bytes[15 * 1024] ^= 1
+  expect set.read("LOG", 1023, edit bytes) fails MissingPiece { reason: :damaged, .. }
+  Drive.floppies[0].bytes[15 * 1024] ^= 1
+
+  set.apply([:write("LOG", 1024, "8")])
+  set.read("LOG", 1023, edit bytes)
+  expect bytes == "a83".bytes
 }

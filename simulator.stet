@@ -24,8 +24,9 @@ fn Floppy.can_transfer(self, block: Block) -> Bool {
 }
 
 // A power cut tears the block that's being written, and leaves the drive dead until a restart. A
-// swap puts in the floppy that has that position in the box.
-pub type Mishap = power_cut | swap(Size)
+// swap puts in the floppy that has that position in the box. A glitch fails one transfer, and
+// harms nothing.
+pub type Mishap = power_cut | swap(Size) | glitch
 
 // Provides both Drive and Operator. The operator tries each floppy with the right sticker in turn,
 // and then gives up.
@@ -68,7 +69,7 @@ pub Desk is Drive {
   fn insertion(self) -> Insertion? { @loaded().map(_ => Insertion(@door_count)) }
 
   fn read(edit self, insertion: Insertion, block: Block, edit bytes: [u8]) -> Drive.read {
-    @begin_transfer()
+    if not @begin_transfer() { return :failed }
     floppy = @floppies[@inserted_during(insertion) else return :swapped]
     if @is_dead or not floppy.can_transfer(block) { return :failed }
     bytes.copy_from(floppy.bytes[block * block_size..(block + 1) * block_size])
@@ -77,7 +78,7 @@ pub Desk is Drive {
 
   fn write(edit self, insertion: Insertion, block: Block, bytes: [u8]) -> Drive.write {
     if @is_dead { return :failed }
-    @begin_transfer()
+    if not @begin_transfer() { return :failed }
     position = @inserted_during(insertion) else return :swapped
     size = if @is_dead { block_size / 2 } else { block_size }
     edit floppy = @floppies[position]
@@ -129,13 +130,16 @@ fn Desk.inserted_during(self, insertion: Insertion) -> Size? {
   if insertion == Insertion(@door_count) { @loaded() } else { none }
 }
 
-fn Desk.begin_transfer(edit self) {
-  if @planned is some((due, mishap)) and due == @transfers {
+// Returns false if a glitch spoils this one.
+fn Desk.begin_transfer(edit self) -> Bool {
+  @transfers += 1
+  if @planned is some((due, mishap)) and due == @transfers - 1 {
     match mishap {
       :power_cut => @is_dead = true
       :swap(floppy) => @insert(floppy)
+      :glitch => return false
     }
   }
 
-  @transfers += 1
+  true
 }

@@ -65,3 +65,14 @@ test "a power cut tears one block, and nothing more is written" {
   expect Drive.write(insertion, 1, sevens) == :failed
   expect Drive.floppies[0].bytes.count(byte => byte == 7) == block_size / 2
 }
+
+test "a glitch fails one transfer, and changes nothing" {
+  Drive.insert(0)
+  insertion = current_insertion()
+  var bytes = [u8(0); block_size]
+  Drive.plan(:glitch, after: 0)
+  expect Drive.write(insertion, 0, sevens) == :failed
+  Drive.plan(:glitch, after: 0)
+  expect Drive.read(insertion, 0, edit bytes) == :failed
+  expect Drive.read(insertion, 0, edit bytes) == :done and not bytes.has(7)
+}

@@ -231,3 +231,15 @@ test "an old index disk doesn't take a new file's block for that of a removed on
     expect station.set.read("OLD", 0, edit bytes) fails MissingPiece { reason: :damaged, .. }
   }
 }
+
+test "one failed read doesn't let an old index disk return old bytes" {
+  var station = Station.new()
+  backup = station.desk.floppies[0]
+  station.write_tail("0123456789")
+  station.open_from(backup)
+
+  // The label is read twice, and then the first block of the newer directory.
+  station.desk.insert(1)
+  station.desk.plan(:glitch, after: 2)
+  expect station.read_tail() fails MissingPiece { reason: :newer, .. }
+}

@@ -243,3 +243,47 @@ test "one failed read doesn't let an old index disk return old bytes" {
   station.desk.plan(:glitch, after: 2)
   expect station.read_tail() fails MissingPiece { reason: :newer, .. }
 }
+
+// Opens a set, reads from D0 and D1 and writes to D1. Returns what the user and the operator saw,
+// or none if a write failed.
+fn session(edit desk: Desk) -> List<Text>? {
+  var seen = List<Text>(), bytes = [u8(0); 10_000]
+  with Drive, Operator = edit desk {
+    earlier = Drive.write.calls.size
+    var set = DiskSet.open("D0")
+    set.read("LOG", tail_at + 10 - bytes.size, edit bytes) catch error { seen.push("{error}") }
+    set.apply([:write("LOG", tail_at, "again")]) catch error { seen.push("{error}") }
+    if Drive.write.calls[earlier..].any(call => call.result is some(:failed)) { return none }
+  }
+
+  seen + ["{crc.crc32(0, bytes)}"] + desk.requests
+}
+
+test "a read that fails once makes no difference, whichever it is" {
+  set_time_limit(120s)
+  var station = Station.new(), rehearsal = Station.new()
+  backup = station.desk.floppies[0]
+  rehearsal.write_tail("0123456789")
+
+  // The index disk is current, or old, or has a last batch in only one copy of its catalog.
+  state = each("current", "old", "in doubt")
+  if state == "in doubt" {
+    station.desk.plan(:power_cut, after: rehearsal.desk.transfers - station.desk.transfers - 3)
+  }
+
+  station.write_tail("0123456789") catch DiskError(error) { expect error.reason == :in_doubt }
+  if state == "old" { station.desk.floppies[0] = backup }
+
+  var calm = Desk.new(station.desk.floppies)
+  calm.insert(0)
+  expected = session(edit calm) else panic("nothing fails")
+
+  for transfer in 0..calm.transfers {
+    var desk = Desk.new(station.desk.floppies)
+    desk.insert(0)
+    desk.plan(:glitch, after: transfer)
+    if session(edit desk) is some(seen) {
+      expect seen == expected and desk.floppies == calm.floppies
+    }
+  }
+}

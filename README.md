@@ -44,7 +44,7 @@ A batch of changes costs the same swaps however many records it has, so gather t
 
 **Copy the index disk after each session, and never during a batch.** A set can't be opened without it, and an older copy can't read the disks that have changed since. An older copy is noticed only when it meets one of those, and if it writes to another, the true index disk refuses that one. NOTES.md has the two cases in which it isn't noticed at all.
 
-For real hardware, provide the two ports in drive.stet: `Drive` moves blocks and notices the door opening, and `Operator` shows prompts. The simulator's `Desk` provides both, and can cut the power, swap disks and fail blocks.
+For real hardware, provide the two ports in drive.stet: `Drive` moves blocks and notices the door opening, and `Operator` shows prompts. The simulator's `Desk` provides both, and can cut the power, swap disks, and fail blocks or single transfers.
 
 ## Limits, memory and speed
 A set has up to 16 disks of 40 to 800 KB, which hold 12 MB of data, and up to 64 files. Their pieces can be in up to 200 separate runs, and a new run begins at each change of disk and after each empty piece. A name or a label is 1 to 16 printable ASCII characters.
@@ -66,7 +66,7 @@ These take it that the drive refuses a transfer once the door has opened, and th
 **Writing to the right disk**
 - Each write goes to a disk whose label was read since it was inserted, and was the requested one. A label reads back as it was written.
 - That disk was also found not to be an old copy. A catalog is written only to a disk that has the open set's revision, and data only to one whose directory has the stamp that the catalog names. Telling apart two copies with the same number, by their checksums, isn't proved.
-- A data disk is never written to if its other directory can be read, and is from a later batch that the catalog has no mark for. That different batches get different marks is only tested. They're 31-bit hashes, so two can match by chance.
+- A data disk is never written to if its other directory can be read in two tries, and is from a later batch that the catalog has no mark for. That different batches get different marks is only tested. They're 31-bit hashes, so two can match by chance.
 - A new disk is the exception. It's written only after it was asked for, and each block that it's to have was read and held a single byte throughout, or for the first block, this very label.
 
 **Reading**
@@ -88,8 +88,9 @@ These take it that the drive refuses a transfer once the door has opened, and th
 
 ## What's only tested or checked
 - Files read back as they were written, compared with plain lists over random batches and scattered reads. So it's tests, and not proofs, that show that a good disk or request is accepted, and that a part is called missing only if it is.
-- A batch is all or nothing on the disks, with a power cut or a swapped disk at every transfer of one large batch, and at random ones of others. Small batches are also tried with a fresh backup swapped in.
+- A batch is all or nothing on the disks, with a power cut, a swapped disk or a failure at every transfer of one large batch, and a power cut or a swap at random ones of others. Small batches are also tried with a fresh backup swapped in.
 - An old copy of the index disk, made between batches, is refused a disk that has changed since, even after batches that were given up or cut short.
+- A read that fails once makes no difference to what's found or asked for.
 - Damage is checked for at run time, by comparing checksums on every read. A data block's has 16 bits, so it misses one damaged or replaced block in 65,536. A block that an earlier version gave a CRC (FORMAT.md) keeps it until it's rewritten, and that can't tell apart records which end in their own CRC-32.
 - The swaps that a batch of changes takes, and where new pieces go.
 - No call uses the heap, apart from what your providers and closures do. test/no_heap.sh has the compiler check that on every path, in a copy of the package whose ports don't wait.

@@ -333,6 +333,14 @@ fn Directory.has_unknown_batch(edit self, disk: Mounted, version: Version) -> Bo
   proved require @count == 0
   claim if succeeds and not result { was_not_newer(disk.insertion, version) }
 
+  // One failed read isn't enough to let a disk through.
+  claim if succeeds and not result {
+    (Drive.read returned :done or Drive.read.calls.size >= 2)
+      and every Drive.read(_, _, bytes) returned answer {
+        answer is not :done or not shows_unknown_batch(bytes, version)
+      }
+  }
+
   // A torn write can leave this block unreadable, which does the current version no harm.
   disk.read(directory_start(version.slot.other()), edit @bytes[..block_size]) catch :drive_error {
     return false

@@ -142,10 +142,17 @@ fn reject(request: Request, reason: Reason) fails DiskError {
   }
 }
 
+// Callers take a block that can't be read to be torn, and so to hold nothing that counts. One
+// failure is too little to go on, since a drive often reads a block at the next try.
 fn read_block(insertion: Insertion, block: Block, edit bytes: [u8]) fails Reason {
   require bytes.size == block_size
+  claim if fails :drive_error {
+    Drive.read.calls.size == 2 and Drive.read never returned :done
+  }
 
-  match Drive.read(insertion, block, edit bytes) {
+  var answer = Drive.read(insertion, block, edit bytes)
+  if answer is :failed { answer = Drive.read(insertion, block, edit bytes) }
+  match answer {
     :done => {}
     :swapped => fail :swapped
     :failed => fail :drive_error

@@ -123,7 +123,7 @@ test "a set agrees with plain lists, and each batch is all or nothing" (seed: u3
 }
 
 // Generated steps would seldom hit each moment of one large batch.
-test "a batch is all or nothing, whenever the power fails or the disk is swapped" {
+test "a batch is all or nothing, whenever the power or a transfer fails or the disk is swapped" {
   set_time_limit(120s)
   Drive.floppies = new_set(4).1.floppies + new_set(1, serial: 88).1.floppies
   data = pattern(48 * 1024)
@@ -140,7 +140,7 @@ test "a batch is all or nothing, whenever the power fails or the disk is swapped
   ]
 
   // The fifth floppy belongs to another set.
-  mishap: Mishap = each(:power_cut, :swap(4))
+  mishap: Mishap = each(:power_cut, :swap(4), :glitch)
   for transfers in 0..1000 {
     Drive.floppies = copy floppies
     Drive.insert(0)

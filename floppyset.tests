@@ -108,3 +108,13 @@ test "once a lost disk is retired, new pieces go to the others" {
   var buffer = [u8(0); 1]
   expect set.read("OLD", 32 * 1024, edit buffer) fails MissingPiece { piece: 4, .. }
 }
+
+test "a disk can still be added if the power failed as its label was written" {
+  Drive.floppies = new_set(1).1.floppies + [Floppy.blank("D1", 40)]
+  var set = reopened()
+  Drive.plan(:power_cut, after: 40)
+  expect set.add_disk("D1", 40) fails DiskError { reason: :drive_error, .. }
+  Drive.restart()
+  set.add_disk("D1", 40)
+  expect reopened().disks() == ["D0 32K", "D1 8K"]
+}

@@ -78,7 +78,7 @@ test "if the power fails twice as a disk is added, the set still opens and the d
   Drive.floppies = new_set(1).1.floppies + [Floppy.blank("D1", 40), Floppy.blank("D2", 40)]
 
   // Each call checks 40 blocks and writes a label, and then reads the index disk and writes to it.
-  for (label, after) in [("D1", each(41..55)), ("D2", each(47..58))] {
+  for (label, after) in [("D1", each(39..55)), ("D2", each(47..58))] {
     var set = reopened()
     Drive.plan(:power_cut, after)
     set.add_disk(label, 40) catch _ {}

@@ -74,6 +74,24 @@ test "a blank disk that happens to be in the drive isn't formatted" {
   expect Drive.floppies == [Floppy.blank("B", 64)]
 }
 
+test "formatting can be repeated wherever its write broke off, once the label reads as its own" {
+  label = small_label("A")
+  written = each(1..=block_size)
+  Drive.floppies = [Floppy.blank("A", 64)]
+  Drive.floppies[0].bytes[..written].copy_from(label.encode()[..written])
+  before = copy Drive.floppies
+  expect format(Label { ..label, serial: 88 }) fails DiskError { reason: :not_blank, .. }
+
+  // FORMAT.md gives a label 39 bytes. Less than that could be the start of anyone's disk.
+  if written < 39 {
+    expect format(label) fails DiskError { reason: :not_blank, .. }
+    expect Drive.floppies == before
+  } else {
+    _ = format(label)
+    expect Drive.floppies == [labeled("A", label)]
+  }
+}
+
 test "formatting can be repeated, until the disk has been used" {
   Drive.floppies = [labeled("A", small_label("A"))]
   format(small_label("A")).write(1, small_label("A").encode())

@@ -28,7 +28,7 @@
 - A full disk has 16 blocks for rewrites. A batch that needs more fails with `:too_many_rewrites`, and has to be split. A write of more than 16 blocks moves the pieces that it replaces whole to another disk, if their own has no room and another has.
 - A read that fails is tried once more. A write isn't.
 - A batch that changes part of a missing piece or a damaged block fails.
-- A blank disk is one whose every block is filled with a single byte. It's always asked for, even if one is in the drive, and a used disk is never erased. So if creating a set is cut short, that disk has to be wiped before the next try.
+- A blank disk is one whose every block is filled with a single byte. It's always asked for, even if one is in the drive, and a used disk is never erased. So if creating a set is cut short, that disk has to be wiped before the next try. Adding a disk can just be tried again, as long as its label can be read.
 - If a set is opened twice and one of the two changes it, the other is refused the disks that changed, and the index disk, until it's opened again.
 - To a copy of the index disk, a disk has changed once a later batch has saved a directory on it, even if that batch never finished.
 - Retiring a disk can't be undone.

@@ -67,7 +67,7 @@ These take it that the drive refuses a transfer once the door has opened, and th
 - Each write goes to a disk whose label was read since it was inserted, and was the requested one. A label reads back as it was written.
 - That disk was also found not to be an old copy. A catalog is written only to a disk that has the open set's revision, and data only to one whose directory has the stamp that the catalog names. Telling apart two copies with the same number, by their checksums, isn't proved.
 - A data disk is never written to if its other directory can be read in two tries, and is from a later batch that the catalog has no mark for. That different batches get different marks is only tested. They're 31-bit hashes, so two can match by chance.
-- A new disk is the exception. It's written only after it was asked for, and each block that it's to have was read and held a single byte throughout, or for the first block, this very label.
+- A new disk is the exception. It's written only after it was asked for, and each block that it's to have was read and held a single byte throughout, or for the first block, began with this very label.
 
 **Reading**
 - A batch of reads gives each disk at most one turn, and asks for that disk at most once in it. If the disk whose label it found in the drive has a turn, it's the first. In its turn, a disk that's in the drive isn't asked for unless a read of it has failed. The batch never writes.

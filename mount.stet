@@ -21,7 +21,8 @@ spec fn was_unused(insertion: Insertion, block: Int, label: Label) -> Bool {
   any Drive.read(during, source, bytes) returned :done {
     during == insertion
       and source == block
-      and ((every byte in bytes { byte == bytes[0] }) or (block == 0 and bytes == label.encode()))
+      and ((every byte in bytes { byte == bytes[0] })
+        or (block == 0 and Label.decode(bytes) == label))
   }
 }
 
@@ -105,7 +106,7 @@ fn find_blank(label: Label) -> Insertion fails Reason {
   var bytes = [u8(0); block_size]
   for block in 0..label.blocks {
     read_block(insertion, block, edit bytes)
-    if not is_blank(bytes) and not (block == 0 and bytes == label.encode()) { fail :not_blank }
+    if not is_blank(bytes) and not (block == 0 and Label.decode(bytes) == label) { fail :not_blank }
   }
 
   insertion

@@ -72,7 +72,7 @@ These take it that the drive refuses a transfer once the door has opened, and th
 **Reading**
 - A batch of reads gives each disk at most one turn, and asks for that disk at most once in it. If the disk whose label it found in the drive has a turn, it's the first. In its turn, a disk that's in the drive isn't asked for unless a read of it has failed. The batch never writes.
 - If a batch returns, each byte of each read was in exactly one part, and no part lay outside its read. The proof counts the parts in `hand_over`, the one function that passes them to your closure.
-- A range is called empty only if the catalog has no such piece, or if the piece's entry was found and lists no block there. Finding the right entry is only tested.
+- A range is called empty only if the catalog has no such piece, or if the piece's entry was found and lists no block there. That's an entry for this very file and piece.
 - `read` fails if any part is missing, and fills in zeros only for an empty part.
 - Placing a piece or removing a file never changes where the catalog says that any other piece is. If a saved catalog's bytes load, they give the same files and sizes, with each piece on the same disk. That they do load, and give the same list of disks, is only tested.
 
@@ -80,7 +80,7 @@ These take it that the drive refuses a transfer once the door has opened, and th
 - A batch writes data only to blocks that are for data, so never over the label, a directory or the catalog. It writes a directory only to the slot that isn't current.
 - When a disk is inserted, every block is reserved that its directory lists for a piece which the catalog puts there. No reserved block is written over, and nor is one that's listed for any other part of a file. Reading the directory's bytes off the disk is only tested.
 - If a batch puts pieces on the index disk, its catalog goes to that same floppy, without the door having opened, and so never to a backup.
-- A batch's new catalog is saved after its writes to the disks, and not if one of those failed. A batch that fails leaves the open set's files, their sizes and the places of their pieces as they were.
+- A batch's new catalog is saved after each disk's turn, and not if a turn failed. That a failed write always fails its turn is only tested. A catalog counts as saved only if the drive did each write of it. A batch that fails leaves the open set's files, their sizes and the places of their pieces as they were.
 
 **Any call**
 - No disk's contents and no request can put an index or a sum out of range. The simulator isn't covered.

@@ -216,7 +216,13 @@ pub fn erase_unfinished(disk: Mounted, current: Version) fails Reason {
 }
 
 pub fn Directory.find(self, file: FileId, piece: u16) -> Entry? {
-  claim if result is some(entry) { entry < @count }
+  claim if result is some(entry) {
+    entry < @count and @file_of(entry) == file and @piece_of(entry) == piece
+  }
+
+  claim every entry in 0..@count {
+    if @file_of(entry) == file and @piece_of(entry) == piece { result is not none }
+  }
 
   // Files grow at their ends, so the entry that's wanted is usually a recent one.
   for entry in reverse 0..@count {

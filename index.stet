@@ -100,6 +100,9 @@ pub fn replace_catalog(edit catalog: Catalog, edit draft: Catalog, during: Inser
   }
 
   claim if fails { identical(catalog, old catalog) }
+  claim if succeeds {
+    Drive.write called and every Drive.write returned answer { answer is :done }
+  }
 
   index = if during is some(insertion) { resume(catalog, insertion) } else { obtain(catalog) }
   index.save(edit draft)

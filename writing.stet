@@ -194,6 +194,10 @@ fn write_disk(catalog: Catalog, id: DiskId, changes: [Change]) -> Written
 
 fn commit(edit catalog: Catalog, changes: [Change], written: [Written?; max_disks])
     fails Refusal | DiskError {
+  claim before Drive.write(insertion, _, _) {
+    if written[index_disk] is some(share) { insertion == share.insertion }
+  }
+
   var draft = copy catalog
   plan.run(edit draft, changes, _ => {})
   for id in 0..max_disks {

@@ -89,6 +89,7 @@ These take it that the drive refuses a transfer once the door has opened, and th
 ## What's only tested or checked
 - Files read back as they were written, compared with plain lists over random batches and scattered reads. So it's tests, and not proofs, that show that a good disk or request is accepted, and that a part is called missing only if it is.
 - A batch is all or nothing on the disks, with a power cut, a swapped disk or a failure at every transfer of one large batch, and a power cut or a swap at random ones of others. Small batches are also tried with a fresh backup swapped in.
+- Backups of any disk and any age, anywhere in the box, do no harm to a set that stays open.
 - An old copy of the index disk, made between batches, is refused a disk that has changed since, even after batches that were given up or cut short.
 - A read that fails once makes no difference to what's found or asked for.
 - Damage is checked for at run time, by comparing checksums on every read. A data block's has 16 bits, so it misses one damaged or replaced block in 65,536. A block that an earlier version gave a CRC (FORMAT.md) keeps it until it's rewritten, and that can't tell apart records which end in their own CRC-32.

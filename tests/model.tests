@@ -211,3 +211,46 @@ test "a batch is all or nothing, whenever a disk is swapped for its fresh backup
 
   panic("the batch never finished")
 }
+
+// Returns the position of the index disk that has been saved most often.
+fn newest_index() -> Size {
+  position = Drive.floppies.find_max_by(floppy => {
+    revisions = [9, 12].map(block => floppy.bytes.load_le32(block * 1024))
+    if floppy.sticker == "D0" { max(revisions[0], revisions[1]) } else { 0 }
+  })
+
+  position else panic("there's an index disk")
+}
+
+test "backups of any age, anywhere in the box, do no harm to a set that's left open" (seed: u32) {
+  set_time_limit(120s)
+  Drive.floppies = new_set(4).1.floppies
+  data = pattern(32 * 1024)
+  var set = DiskSet.open("D0"), model = Model(), rng = random.new(seed)
+  for _ in 0..20 {
+    backup =
+      Drive.floppies[if rng.chance(0.3) { newest_index() } else { rng.below(Drive.floppies.size) }]
+    Drive.floppies.insert(rng.below(Drive.floppies.size + 1), backup)
+    Drive.insert(rng.below(Drive.floppies.size))
+
+    var changes = List<Change>()
+    for _ in 0..=rng.below(3) { changes.push(random_change(edit rng, data)) }
+    mishaps: List<Mishap> = [:power_cut, :glitch, :swap(rng.below(Drive.floppies.size))]
+    Drive.plan(mishaps[rng.below(3)], after: rng.below(120))
+
+    var allowed: List<Model?> = [after(model, changes)], is_in_doubt = false
+    set.apply(changes) catch error {
+      is_in_doubt = error is DiskError { reason: :in_doubt, .. }
+      allowed = if is_in_doubt { allowed + [some(model)] } else { [some(model)] }
+    }
+
+    Drive.restart()
+    if is_in_doubt {
+      Drive.insert(newest_index())
+      set = DiskSet.open("D0")
+    }
+
+    model = contents(set)
+    expect allowed.has(model)
+  }
+}

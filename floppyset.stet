@@ -71,7 +71,7 @@ pub fn DiskSet.add_disk(edit self, label: Str, blocks: BlockCount) fails Refusal
 }
 
 // Stops giving new pieces to a disk that's lost or failing. It needs only the index disk. The
-// pieces that are on that disk stay there, until their files are removed.
+// pieces that are on that disk stay there, until a large write moves them or they're removed.
 pub fn DiskSet.retire_disk(edit self, label: Str) fails Refusal | DiskError
     uses drive.Drive, drive.Operator {
   name = checked_name(label)

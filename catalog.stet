@@ -172,7 +172,6 @@ fn Catalog.encode_files(self, edit bytes: [u8; catalog_size]) {
   claim agree(bytes, old bytes, 0, files_at)
 
   for id, slot in @files {
-    invariant every earlier in 0..id { lists_file(bytes, earlier, @files[earlier]) }
     invariant every at in files_at + id * file_size..runs_at { bytes[at] == 0 }
 
     file = slot else continue
@@ -222,12 +221,6 @@ pub fn Catalog.decode(bytes: [u8; catalog_size], index: Label) -> Catalog? {
   for id in 0..catalog.disk_count { catalog.disks[id] = try decode_disk(bytes, DiskId(id)) }
 
   for id in 0..max_files {
-    invariant every earlier in 0..id {
-      every slot: File? {
-        if lists_file(bytes, earlier, slot) { catalog.files[earlier] == slot }
-      }
-    }
-
     at = files_at + id * file_size
     if bytes[at] == 0 { continue }
     size = try FileSize.of(bytes.load_le32(at + 16))

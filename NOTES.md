@@ -1,20 +1,16 @@
 # Notes
 
 ## Open questions
-- **Where is the list of a set's files kept?** The spec doesn't say. It's a catalog on the set's first disk, the index disk, so opening a set takes one disk and not all of them. The price is that each batch of changes ends on that disk, and that a set can't be opened without it. Nothing rebuilds a lost index disk. Should something?
-- **Can an old index disk always be noticed?** Not until it meets a disk that has changed since. Until then it shows the files as they were. In two cases it isn't noticed even then, so it reads the old bytes and may write over the new ones. Is either worth the price of ruling it out?
-  - The copy was made in the middle of the last batch on that disk, while the index disk was out of the drive. Repeating that very batch on a copy from just before it, and giving up, comes to the same, and a power cut in that repeat can damage the true one's data. These look just like the true one after a power cut. The price is a second visit to each disk in every batch.
-  - The first block of that disk's newer directory is damaged, or can't be read in two tries. The price is refusing a good disk that has one bad block in its spare directory.
+- **Should something rebuild a lost index disk?** The list of a set's files is a catalog on its first disk, the index disk, so opening a set takes one disk and not all of them. The price is that each batch of changes ends on that disk, and that a set can't be opened without it. Nothing rebuilds it.
 - **Which index disk wins, once both have been used?** An old copy can write to a disk that hasn't changed since it was made, even in a batch that then fails. The true one refuses that disk from then on, as `:newer`, and nothing overrides that. Should something?
-- **Should writes get around a bad block?** They don't. One in the first free block or the spare directory fails every batch that writes to that disk, and one in either copy of the catalog fails every change to the set, as `:in_doubt`. The files can still be read, and the cure is to copy the disk to a good floppy. Skipping such blocks, and making do with one copy of the catalog, would keep a failing disk in use.
-- **Does asking again count as asking twice?** It's taken not to. A batch asks for a disk once, and if the operator puts in a wrong or outdated one, it rejects that one and says why, until they find the right one or give up.
-- **What is an empty range?** It's taken to be a part of a file that was never written, because a write began past the file's end. It reads as zeros.
 
 ## Rules that must always hold
 1. Nothing is written to a disk other than the one requested, even if someone changes disks partway through.
-2. A missing piece is reported, and never mistaken for an empty range.
-3. A batch of reads asks for each disk at most once, starting with the one already inserted.
-4. An old copy of a disk is never taken for the current one. An old index disk is noticed as soon as a disk that has changed since is needed. The open questions say where this falls short.
+2. A missing piece is reported, and never mistaken for an empty range. An empty range is one that was never written, and reads as zeros.
+3. A batch of reads asks for each disk at most once, starting with the one already inserted. Rejecting a wrong or outdated disk, until the operator finds the right one or gives up, isn't asking again.
+4. An old copy of a disk is never taken for the current one. An old index disk is noticed as soon as a disk that has changed since is needed. Until then it shows the files as they were. In two cases it isn't noticed even then, so it reads the old bytes and may write over the new ones. The owner has settled that both stay, since few swaps matter more.
+   - The copy was made in the middle of the last batch on that disk, while the index disk was out of the drive. Repeating that very batch on a copy from just before it, and giving up, comes to the same, and a power cut in that repeat can damage the true one's data.
+   - The first block of that disk's newer directory is damaged, or can't be read in two tries.
 5. I read back what I wrote. Writing to one file never harms another.
 6. If the power fails or I give up on a batch of changes, I have all of it or none of it.
 7. The memory that's used doesn't grow with my files, my disks or my batches.
@@ -28,7 +24,8 @@
 - A new piece goes on the disk of the piece before it, or else on one that the batch needs anyway, or else on the first that holds the rest of the write, or else on the one with most room.
 - A full disk has 16 blocks for rewrites. A batch that needs more fails with `:too_many_rewrites`, and has to be split. A write of more than 16 blocks moves the pieces that it replaces whole to another disk, if their own has no room and another has. It uses up room for them either way, so it can be refused as `:set_full` where two smaller writes would fit. A smaller write always needs the piece's own disk, even a retired one.
 - A read that fails is tried once more. A write isn't.
-- A batch that changes part of a missing piece or a damaged block fails.
+- A bad block where a disk's spare directory has to go fails every batch that writes to that disk, as `:drive_error`. One in either copy of the catalog fails every change to the set, as `:in_doubt`. Neither makes do with one copy, which couldn't survive a power cut. The files can still be read, and the cure is to copy that floppy to a good one.
+- A batch that changes part of a missing piece, or of a block that's damaged or can't be read, fails. So does appending to a log that ends in one. The log can go on at the next multiple of 8,192, as README.md says.
 - A blank disk is one whose every block is filled with a single byte. It's always asked for, even if one is in the drive, and a used disk is never erased. So if creating a set is cut short, that disk has to be wiped before the next try. Adding a disk can just be tried again, as long as its label can be read.
 - If a set is opened twice and one of the two changes it, the other is refused the disks that changed, and the index disk, until it's opened again.
 - To a copy of the index disk, a disk has changed once a later batch has saved a directory on it, even if that batch never finished.

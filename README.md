@@ -42,12 +42,20 @@ A `Refusal` means that the request itself can't be met, and comes before any dis
 
 A batch of changes costs the same swaps however many records it has, so gather them. If two batches in a row were left unfinished on a disk, the next one starts with an extra visit to that disk, and then to the index disk.
 
-**Copy the index disk after each session, and never during a batch.** A set can't be opened without it, and an older copy can't read the disks that have changed since. An older copy is noticed only when it meets one of those, and if it writes to another, the true index disk refuses that one. NOTES.md has the two cases in which it isn't noticed at all.
+**Copy the index disk after each session, and never during a batch.** A set can't be opened without it, and an older copy can't read the disks that have changed since. An older copy is noticed only when it meets one of those, and if it writes to another, the true index disk refuses that one.
 
 For real hardware, provide the two ports in drive.stet: `Drive` moves blocks and notices the door opening, and `Operator` shows prompts. The simulator's `Desk` provides both, and can cut the power, swap disks, and fail blocks or single transfers.
 
 ## Limits, memory and speed
 A set has up to 16 disks of 40 to 800 KB, which hold 12 MB of data, and up to 64 files. Their pieces can be in up to 200 separate runs, and a new run begins at each change of disk and after each empty piece. A name or a label is 1 to 16 printable ASCII characters.
+
+- **A bad block in a disk's spare directory stops changes to that disk, and one in either copy of the catalog stops them all,** since a single copy couldn't survive a power cut. The files can still be read, and the cure is to copy that floppy to a good one.
+- **Appending fails if a log's end is on a lost disk or in a damaged block.** To go on, retire the disk if it's lost, and `:write` the next record at `size.round_up(8192)`, after which appending works again.
+- **The gap that this leaves** is `:missing` as far as the end of the damaged 1,024-byte block, and `:empty` from there. On a lost disk all of it is `:missing`, and it reads as zeros if the disk turns up.
+- **An old index disk goes unnoticed in two cases:** it was copied in the middle of a disk's last batch or repeats that very batch, or the first block of that disk's newer directory is damaged. It then reads the old bytes and may write over the new ones.
+- **A rewrite of more than 16 blocks may be refused as `:set_full` in a nearly full set.** Make it as smaller writes, in separate batches.
+- **"Asked for once" leaves out rejections.** A wrong or outdated disk is rejected, with the reason, until the operator finds the right one or gives up.
+- **An empty range is one that was never written,** because a write began past the file's end. It reads as zeros, and zeros that you wrote come back as `:bytes`.
 
 An open set takes about 3.3 KB, and a call about 24 KB of stack on x86-64, whatever the size of the files or the batch. The package keeps nothing on the heap.
 

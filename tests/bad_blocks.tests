@@ -1,6 +1,6 @@
 // What a bad block or a lost disk does to a log, and how to go on.
 
-import ../drive { DiskError, Drive, Operator, Reason }
+import ../drive { Block, DiskError, Drive, Operator, Reason }
 import ../floppyset { BlockCount, Change, DiskSet, Read }
 import ../helpers { new_set, pattern }
 import ../simulator { Desk, Floppy }
@@ -11,6 +11,10 @@ fn floppies_with_log(size: Size, disks: Size = 1, blocks: BlockCount = 360) -> L
   var (set, desk) = new_set(disks, blocks)
   with Drive, Operator = edit desk { set.apply([:append("LOG", pattern(size))]) }
   desk.floppies
+}
+
+fn blocks_from(first: Block, last: Block) -> List<Block> {
+  List.filled_by(last + 1 - first, n => Block(first + n))
 }
 
 // Returns why a disk failed the batch, or none if it succeeded.
@@ -88,4 +92,51 @@ test "a log whose end is on a lost disk goes on at the next piece, once that dis
 
   Drive.floppies[1].sticker = "D1"
   expect saved_log() == concat([pattern(40_000), List.filled(960, u8(0)), "7388"])
+}
+
+test "appends pass over a free block that has gone bad, and ask for no disk" {
+  Drive.floppies = floppies_with_log(5000)
+  var set = DiskSet.open("D0")
+  Drive.floppies[0].bad_blocks = [20]
+  Drive.clear_history()
+  log = pattern(5192)
+  for record in log[5000..].chunks(64) { set.apply([:append("LOG", record)]) }
+  expect Drive.requests == [] and Drive.rejections == []
+  expect saved_log() == log
+}
+
+test "a log grows across two disks that both have bad blocks" {
+  set_time_limit(120s)
+  Drive.floppies = new_set(2, 360).1.floppies
+  var set = DiskSet.open("D0")
+  Drive.floppies[0].bad_blocks = [100]
+  Drive.floppies[1].bad_blocks = blocks_from(9, 13)
+  log = pattern(640_000)
+  for record in log.chunks(640) { set.apply([:append("LOG", record)]) }
+  expect saved_log() == log
+}
+
+test "a batch passes over 16 bad blocks, and fails at the 17th" {
+  Drive.floppies = floppies_with_log(5000)
+  var set = DiskSet.open("D0")
+  log = pattern(5064)
+  if each(true, false) {
+    Drive.floppies[0].bad_blocks = blocks_from(20, 35)
+    set.apply([:append("LOG", log[5000..])])
+    expect saved_log() == log
+  } else {
+    Drive.floppies[0].bad_blocks = blocks_from(20, 36)
+    expect outcome(edit set, [:append("LOG", log[5000..])]) == :drive_error
+    expect saved_log() == log[..5000]
+  }
+}
+
+test "a batch fails if bad blocks have left it no free one" {
+  Drive.floppies = floppies_with_log(16_384, blocks: 47)
+  var set = DiskSet.open("D0")
+  Drive.floppies[0].bad_blocks = blocks_from(31, 45)
+  expect outcome(edit set, [:write("LOG", 0, pattern(2048, 1))]) == :drive_error
+  expect saved_log() == pattern(16_384)
+  set.apply([:write("LOG", 0, pattern(1024, 1))])
+  expect saved_log() == concat([pattern(1024, 1), pattern(16_384)[1024..]])
 }

@@ -1,5 +1,6 @@
 // What a bad block or a lost disk does to a log, and how to go on.
 
+import random
 import ../drive { Block, DiskError, Drive, Operator, Reason }
 import ../floppyset { BlockCount, Change, DiskSet, Read }
 import ../helpers { new_set, pattern }
@@ -139,4 +140,93 @@ test "a batch fails if bad blocks have left it no free one" {
   expect saved_log() == pattern(16_384)
   set.apply([:write("LOG", 0, pattern(1024, 1))])
   expect saved_log() == concat([pattern(1024, 1), pattern(16_384)[1024..]])
+}
+
+test "a log can fill its disk, whichever of the free blocks is bad" {
+  set_time_limit(120s)
+  floppies = floppies_with_log(5000, blocks: 64)
+  log = pattern(32_768)
+  for block in blocks_from(20, 63) {
+    Drive.floppies = [Floppy { ..floppies[0], bad_blocks: [block] }]
+    Drive.insert(0)
+    var set = DiskSet.open("D0")
+    for records in log[5000..].chunks(1500) { set.apply([:append("LOG", records)]) }
+    expect saved_log() == log
+  }
+}
+
+// Says why a disk would fail a batch that needs this many of its free blocks, if it would.
+fn foreseen(needed: Int, free: [Block], bad: [Block]) -> Reason? {
+  var written = 0, failed = 0
+  for block in free {
+    if written == needed { break }
+    if bad.has(block) { failed += 1 } else { written += 1 }
+    if failed == 17 { return :drive_error }
+  }
+
+  if written == needed { return none }
+  if failed > 0 { Reason.drive_error } else { Reason.too_many_rewrites }
+}
+
+fn rooms(set: DiskSet) -> List<Int> {
+  var all = List<Int>()
+  set.each_disk((_, room) => all.push(room))
+  all
+}
+
+test "a batch fails only if a disk has too many bad blocks, and costs no swap or room" (seed: u32) {
+  set_time_limit(120s)
+
+  // LOG has 32 blocks on D0 and 8 on D1.
+  floppies = floppies_with_log(40 * 1024, disks: 2, blocks: 70)
+  free = [blocks_from(47, 69), blocks_from(17, 69)]
+  (before, fresh) = (pattern(40 * 1024), pattern(1024, 1))
+  var rng = random.new(seed)
+  for _ in 0..20 {
+    Drive.floppies = copy floppies
+    for disk in 0..2 {
+      count = max(rng.between(-4, 19), 0)
+      Drive.floppies[disk].bad_blocks = rng.sample(free[disk][..count + rng.below(5)], count)
+    }
+
+    // Each change takes one block. Those that fill it don't go through the writer's buffer.
+    needed = [1 + rng.below(if rng.chance(0.5) { 4 } else { 26 }), 1 + rng.below(8)]
+    var changes = List<Change>(), after = copy before
+    for block in blocks_from(0, needed[0] - 1) + blocks_from(32, 31 + needed[1]) {
+      bytes = fresh[..if rng.chance(0.5) { 1024 } else { 64 }]
+      changes.push(:write("LOG", block * 1024, bytes))
+      after[block * 1024..][..bytes.size].copy_from(bytes)
+    }
+
+    Drive.insert(0)
+    Drive.clear_history()
+    var set = DiskSet.open("D0")
+    room = rooms(set)
+    on_d0 = foreseen(needed[0], free[0], Drive.floppies[0].bad_blocks)
+    on_d1 = foreseen(needed[1], free[1], Drive.floppies[1].bad_blocks)
+    reason = outcome(edit set, changes)
+    expect reason == (on_d1 else on_d0) and rooms(set) == room
+    expect Drive.requests.join(" ") == if on_d1 is none { "D1 D0" } else { "D1" }
+    expect Drive.rejections == [] and saved_log() == if reason is none { after } else { before }
+  }
+}
+
+test "a swap, write protection or an interruption ends a batch at once, even after bad blocks" {
+  Drive.floppies = floppies_with_log(5000)
+  var set = DiskSet.open("D0")
+  stops: List<(Drive.write, Reason)> = [
+    (:swapped, :swapped),
+    (:protected, :protected),
+    (:timed_out, :interrupted),
+    (:canceled, :interrupted),
+    (:malformed, :interrupted),
+  ]
+
+  (answer, reason) = stops[each(0..5)]
+  failures = each(0, 1, 16)
+  for _ in 0..failures { Drive.write.answer_next(:failed) }
+  Drive.write.answer_next(answer)
+  earlier = Drive.write.calls.size
+  expect outcome(edit set, [:append("LOG", "73")]) == reason
+  expect Drive.write.calls.size - earlier == failures + 1 and saved_log() == pattern(5000)
 }

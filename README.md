@@ -49,6 +49,7 @@ For real hardware, provide the two ports in drive.stet: `Drive` moves blocks and
 ## Limits, memory and speed
 A set has up to 16 disks of 40 to 800 KB, which hold 12 MB of data, and up to 64 files. Their pieces can be in up to 200 separate runs, and a new run begins at each change of disk and after each empty piece. A name or a label is 1 to 16 printable ASCII characters.
 
+- **A batch passes over up to 16 bad blocks on each disk,** and puts their data in other free blocks there. At the 17th, or if they leave it no free block, it fails with `:drive_error`. Bad blocks aren't recorded, so each batch tries them again.
 - **A bad block in a disk's spare directory stops changes to that disk, and one in either copy of the catalog stops them all,** since a single copy couldn't survive a power cut. The files can still be read, and the cure is to copy that floppy to a good one.
 - **Appending fails if a log's end is on a lost disk or in a damaged block.** To go on, retire the disk if it's lost, and `:write` the next record at `size.round_up(8192)`, after which appending works again.
 - **The gap that this leaves** is `:missing` as far as the end of the damaged 1,024-byte block, and `:empty` from there. On a lost disk all of it is `:missing`, and it reads as zeros if the disk turns up.
@@ -87,6 +88,8 @@ These take it that the drive refuses a transfer once the door has opened, and th
 **Keeping what's there**
 - A batch writes data only to blocks that are for data, so never over the label, a directory or the catalog. It writes a directory only to the slot that isn't current.
 - When a disk is inserted, every block is reserved that its directory lists for a piece which the catalog puts there. No reserved block is written over, and nor is one that's listed for any other part of a file. Reading the directory's bytes off the disk is only tested.
+- Passing over a bad block keeps to those rules, and the entry then lists the block that the drive took the bytes for.
+- A block of data is tried elsewhere only if the drive answered `:failed`. It's given up just when 16 blocks have been passed over already, or no free one is left. That the count starts afresh for each batch and each disk is only tested.
 - If a batch puts pieces on the index disk, its catalog goes to that same floppy, without the door having opened, and so never to a backup.
 - A batch's new catalog is saved after each disk's turn, and not if a turn failed. That a failed write always fails its turn is only tested. A catalog counts as saved only if the drive did each write of it. A batch that fails leaves the open set's files, their sizes and the places of their pieces as they were.
 
@@ -97,6 +100,7 @@ These take it that the drive refuses a transfer once the door has opened, and th
 ## What's only tested or checked
 - Files read back as they were written, compared with plain lists over random batches and scattered reads. So it's tests, and not proofs, that show that a good disk or request is accepted, and that a part is called missing only if it is.
 - A batch is all or nothing on the disks, with a power cut, a swapped disk or a failure at every transfer of one large batch, and a power cut or a swap at random ones of others. Small batches are also tried with a fresh backup swapped in.
+- A batch that meets bad blocks succeeds just when the limits allow, with the same swaps and room, for random bad blocks on two disks.
 - Backups of any disk and any age, anywhere in the box, do no harm to a set that stays open.
 - An old copy of the index disk, made between batches, is refused a disk that has changed since, even after batches that were given up or cut short.
 - A read that fails once makes no difference to what's found or asked for.

@@ -297,14 +297,84 @@ pub fn Directory.write_block(
   }
 
   var block = @block_at(entry, index)
-  if block == unwritten or @space.is_reserved(block) {
-    block = @space.allocate() else fail :too_many_rewrites
+  prove block == @listed(entry, index)
+  if block == unwritten or @space.is_reserved(block) { block = allocate(edit @space) }
+  prove @space.is_taken(block) and @is_only_at(block, entry, index)
+  block = write_past_bad_blocks(disk, edit @space, block, bytes)
+  @list_block(entry, index, block, hash_of(bytes))
+}
+
+fn Directory.list_block(edit self, entry: Entry, index: BlockOfPiece, block: Block, hash: u16) {
+  proved require entry < @count and @space.is_taken(block) and @is_only_at(block, entry, index)
+  claim every e: Entry, i: BlockOfPiece {
+    @listed(e, i) == if e == entry and i == index { block } else { (old self).listed(e, i) }
   }
 
-  disk.write(block, bytes)
   @bytes.store_le16(pointer_start(entry, index), u16(block))
-  @bytes.store_le16(pointer_start(entry, index) + 2, hash_of(bytes))
+  @bytes.store_le16(pointer_start(entry, index) + 2, hash)
   @bytes[hashed_bits_at(entry)] |= u8(1) << index
+  prove every e: Entry, i: BlockOfPiece {
+    @bytes.load_le16(pointer_start(e, i))
+      == if e == entry and i == index { block } else { (old self).listed(e, i) }
+  }
+}
+
+// Tries the first block and then each that's free, and returns the one that took the bytes.
+fn write_past_bad_blocks(disk: Mounted, edit space: FreeSpace, first: Block, bytes: [u8]) -> Block
+    fails Reason {
+  spec was = old space
+
+  require bytes.size == block_size
+  claim before Drive.write(insertion, target, _) {
+    insertion == disk.insertion and (target == first or was.is_free(target))
+  }
+
+  claim if succeeds {
+    any Drive.write(_, target, sent) returned :done { target == result and sent == bytes }
+  }
+
+  claim if succeeds {
+    result == first or (was.is_free(result) and space.is_taken(result))
+  }
+
+  claim every block: Block {
+    if was.is_taken(block) { space.is_taken(block) }
+  }
+
+  // Only a failed write is tried again, and the 17th on a disk never is.
+  claim before Drive.write {
+    was.passed_over + Drive.write.calls.size <= 16
+      and every Drive.write returned answer { answer is :failed }
+  }
+
+  claim if succeeds {
+    space.passed_over == was.passed_over + Drive.write.calls.size - 1
+  }
+
+  // It gives up no sooner, unless no free block is left.
+  claim if fails and every Drive.write returned answer { answer is :failed } {
+    fails :drive_error
+      and (was.passed_over + Drive.write.calls.size == 17
+        or every block: Block { not space.is_free(block) })
+  }
+
+  var block = first
+  loop {
+    decreases 16 - space.passed_over
+
+    disk.write(block, bytes) catch :drive_error {
+      if not space.pass_over() { fail :drive_error }
+      block = allocate(edit space)
+      continue
+    }
+
+    return block
+  }
+}
+
+fn allocate(edit space: FreeSpace) -> Block fails Reason {
+  space.allocate()
+    else fail if space.passed_over > 0 { Reason.drive_error } else { :too_many_rewrites }
 }
 
 // Reads a version into the buffer, and returns how many entries it has.

@@ -103,6 +103,7 @@ pub fn DiskSet.size_of(self, name: Str) -> Size? {
 
 // Makes the changes as if in order, but visits each disk once, with the index disk first and last.
 // A disk on which two batches in a row were left unfinished takes an extra visit.
+// On each disk, it passes over up to 16 blocks that the drive fails to write data to.
 // If it fails, none of them was made, unless the reason is `:in_doubt`. Then it's all or none.
 pub fn DiskSet.apply(edit self, changes: [Change]) fails Refusal | DiskError
     uses drive.Drive, drive.Operator {

@@ -8,6 +8,9 @@ import ./drive { Block, max_blocks }
 // Block 0 holds the label, so it's never free.
 type Boundary = Int where 1 <= it <= max_blocks
 
+// How many bad blocks a batch has met on this disk. It may pass over 16.
+type PassedOver = Int where 0 <= it <= 16
+
 // Blocks are handed out in rising order, and none is given back before the disk's next insertion.
 // So what was there before a batch is still there if the batch is cut short.
 pub type FreeSpace {
@@ -15,11 +18,12 @@ pub type FreeSpace {
   pub readonly start: Boundary,
   next: Boundary,
   pub readonly end: Boundary,
+  pub readonly passed_over: PassedOver,
 }
   claim @start <= @next
 
 pub fn FreeSpace.new(start: Boundary, end: Boundary) -> FreeSpace {
-  FreeSpace { reserved: [0; max_blocks / 8], start, next: start, end }
+  FreeSpace { reserved: [0; max_blocks / 8], start, next: start, end, passed_over: 0 }
 }
 
 pub fn FreeSpace.is_reserved(self, block: Block) -> Bool {
@@ -65,6 +69,12 @@ pub fn FreeSpace.allocate(edit self) -> Block? {
   }
 
   none
+}
+
+// Notes that a block which was handed out is bad. Returns false if that's one too many.
+pub fn FreeSpace.pass_over(edit self) -> Bool {
+  @passed_over = PassedOver.of(@passed_over + 1) else return false
+  true
 }
 
 fn bit_of(block: Block) -> u8 { u8(1) << (block % 8) }

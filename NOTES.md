@@ -9,7 +9,7 @@
 2. A missing piece is reported, and never mistaken for an empty range. An empty range is one that was never written, and reads as zeros.
 3. A batch of reads asks for each disk at most once, starting with the one already inserted. Rejecting a wrong or outdated disk, until the operator finds the right one or gives up, isn't asking again.
 4. An old copy of a disk is never taken for the current one. An old index disk is noticed as soon as a disk that has changed since is needed. Until then it shows the files as they were. In two cases it isn't noticed even then, so it reads the old bytes and may write over the new ones. The owner has settled that both stay, since few swaps matter more.
-   - The copy was made in the middle of the last batch on that disk, while the index disk was out of the drive. Repeating that very batch on a copy from just before it, and giving up, comes to the same, and a power cut in that repeat can damage the true one's data.
+   - The copy was made in the middle of the last batch on that disk, while the index disk was out of the drive. Repeating that very batch on a copy from just before it, and giving up, comes to the same, and a power cut in that repeat can damage the true one's data. So can a repeat that passes over other blocks than the batch did, after which the true index disk finds that disk `:damaged`.
    - The first block of that disk's newer directory is damaged, or can't be read in two tries.
 5. I read back what I wrote, whichever transfers of a successful batch failed. Writing to one file never harms another.
 6. If the power or the drive fails, or I give up on a batch of changes, I have all of it or none of it. A failed batch never costs me what I had, and nor does passing over a bad block.

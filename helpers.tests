@@ -1,6 +1,6 @@
 // Helpers that the tests share.
 
-import ./drive { Drive, Operator }
+import ./drive { Block, Drive, Insertion, Operator, block_size }
 import ./floppyset { BlockCount, DiskSet }
 import ./label { Label }
 import ./name { Name }
@@ -29,4 +29,37 @@ pub fn new_set(disks: Size, blocks: BlockCount = 64, serial: u64 = 73) -> (DiskS
 // Returns bytes that have no zeros, and differ from one block and one seed to the next.
 pub fn pattern(size: Size, seed: Int = 0) -> List<u8> {
   List.filled_by(size, at => u8(1 + (at + seed * 7) % 251))
+}
+
+// What a failed write leaves in its block. The port allows any of these.
+pub type Remains = old_bytes | new_bytes | junk
+
+// Stands in front of a drive, and fails the transfers that have these numbers, counting from 0. It
+// takes two in a row to fail a read, which is tried again.
+pub data FlakyDrive { failing: List<Int>, remains: Remains, transfers: Int = 0 }
+
+pub FlakyDrive is Drive {
+  forward insertion
+
+  fn read(edit self, insertion: Insertion, block: Block, edit bytes: [u8]) -> Drive.read {
+    if not @fails_next() { return Drive.read(insertion, block, edit bytes) }
+    bytes.fill(0)
+    :failed
+  }
+
+  fn write(edit self, insertion: Insertion, block: Block, bytes: [u8]) -> Drive.write {
+    if not @fails_next() { return Drive.write(insertion, block, bytes) }
+    match @remains {
+      :old_bytes => {}
+      :new_bytes => _ = Drive.write(insertion, block, bytes)
+      :junk => _ = Drive.write(insertion, block, pattern(block_size, 99))
+    }
+
+    :failed
+  }
+}
+
+fn FlakyDrive.fails_next(edit self) -> Bool {
+  @transfers += 1
+  @failing.has(@transfers - 1)
 }

@@ -1,9 +1,10 @@
-// Compares a set with a Map of plain lists, while the power fails and disks are swapped.
+// Compares a set with a Map of plain lists, while the power or the drive fails and disks are
+// swapped.
 
 import random { Rng }
 import ../drive { DiskError, Drive, Operator }
 import ../floppyset { Change, DiskSet, Read, Refusal }
-import ../helpers { new_set, pattern }
+import ../helpers { FlakyDrive, Remains, new_set, pattern }
 import ../simulator { Desk, Mishap }
 
 with Drive, Operator = Desk.new([])
@@ -250,6 +251,40 @@ test "backups of any age, anywhere in the box, do no harm to a set that's left o
       set = DiskSet.open("D0")
     }
 
+    model = contents(set)
+    expect allowed.has(model)
+  }
+}
+
+test "a batch is all or nothing, whichever of its transfers fail, and whatever they leave" (
+  seed: u32,
+) {
+  set_time_limit(120s)
+  Drive.floppies = new_set(5).1.floppies
+  data = pattern(32 * 1024)
+  var set = DiskSet.open("D0"), model = Model(), rng = random.new(seed)
+  for _ in 0..25 {
+    var changes = List<Change>()
+    for _ in 0..=rng.below(3) { changes.push(random_change(edit rng, data)) }
+
+    // The drive has a few bad spells, most of which are short.
+    var flaky = FlakyDrive { failing: [], remains: Remains.all[rng.below(3)] }
+    for _ in 0..=rng.below(4) {
+      start = rng.below(80)
+      for later in 0..=rng.below(if rng.chance(0.1) { 20 } else { 3 }) {
+        flaky.failing.push(start + later)
+      }
+    }
+
+    var allowed: List<Model?> = [after(model, changes)]
+    with Drive = edit flaky {
+      set.apply(changes) catch error {
+        is_in_doubt = error is DiskError { reason: :in_doubt, .. }
+        allowed = if is_in_doubt { allowed + [some(model)] } else { [some(model)] }
+      }
+    }
+
+    set = DiskSet.open("D0")
     model = contents(set)
     expect allowed.has(model)
   }

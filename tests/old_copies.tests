@@ -102,6 +102,25 @@ test "a copy catches up by repeating the batch that it missed, unless it has gon
   expect station.desk.floppies == latest
 }
 
+test "if a repeated batch passes over other blocks, the true index disk reports damage" {
+  var station = Station.new()
+  backup = station.desk.floppies[0]
+
+  // Block 17 is D1's first free one, and is bad for just one of the two.
+  is_bad_at_first = each(true, false)
+  if is_bad_at_first { station.desk.floppies[1].bad_blocks = [17] }
+  station.write_tail("0123456789")
+  latest = station.desk.floppies[0]
+
+  station.desk.floppies[1].bad_blocks = if is_bad_at_first { [] } else { [17] }
+  station.open_from(backup)
+  station.write_tail("0123456789")
+  expect station.read_tail() == "0123456789".bytes
+
+  station.open_from(latest)
+  expect station.read_tail() fails MissingPiece { reason: :damaged, .. }
+}
+
 test "a disk gets an extra visit only after two unfinished batches in a row" {
   var station = Station.new()
   unfinished = each(0..=2)

@@ -90,6 +90,7 @@ These take it that the drive refuses a transfer once the door has opened, and th
 - When a disk is inserted, every block is reserved that its directory lists for a piece which the catalog puts there. No reserved block is written over, and nor is one that's listed for any other part of a file. Reading the directory's bytes off the disk is only tested.
 - Passing over a bad block keeps to those rules, and the entry then lists the block that the drive took the bytes for.
 - A block of data is tried elsewhere only if the drive answered `:failed`. It's given up just when 16 blocks have been passed over already, or no free one is left. That the count starts afresh for each batch and each disk is only tested.
+- A write that changes part of a block starts from the bytes that the drive read there, or from zeros only if the block was never written. If the block is damaged or can't be read, that write fails. That its batch then fails too is only tested.
 - If a batch puts pieces on the index disk, its catalog goes to that same floppy, without the door having opened, and so never to a backup.
 - A batch's new catalog is saved after each disk's turn, and not if a turn failed. That a failed write always fails its turn is only tested. A catalog counts as saved only if the drive did each write of it. A batch that fails leaves the open set's files, their sizes and the places of their pieces as they were.
 

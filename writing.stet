@@ -230,6 +230,9 @@ fn Writer.put(edit self, edit directory: Directory, write: PieceWrite) fails Rea
 
   claim @holds_within(directory)
 
+  // It fails if a block that it changes part of is damaged or can't be read.
+  claim if succeeds { Directory.read_block never failed }
+
   entry = if write.is_new {
     // The held block may belong to a removed file, whose entry is about to be used again.
     @flush(edit directory)
@@ -257,6 +260,16 @@ fn Writer.hold(edit self, edit directory: Directory, entry: Entry, block: BlockO
   proved require entry < directory.count
   proved require @holds_within(directory)
 
+  // The buffer gets the bytes that the drive read, or zeros only if the block was never written.
+  claim if succeeds and old @held != (entry, block) {
+    listed = directory.listed(entry, block)
+    if listed == 0 {
+      every byte in @buffer { byte == 0 }
+    } else {
+      any Drive.read(_, source, bytes) returned :done { source == listed and bytes == @buffer }
+    }
+  }
+
   if @held == (entry, block) { return }
   @flush(edit directory)
   if not directory.read_block(@disk, entry, block, edit @buffer) { @buffer.fill(0) }
@@ -265,6 +278,11 @@ fn Writer.hold(edit self, edit directory: Directory, entry: Entry, block: BlockO
 
 fn Writer.flush(edit self, edit directory: Directory) fails Reason {
   proved require @holds_within(directory)
+  claim if succeeds and old @held is some((entry, block)) {
+    any Drive.write(_, target, sent) returned :done {
+      target == directory.listed(entry, block) and sent == old @buffer
+    }
+  }
 
   if @held.take() is some((entry, block)) { directory.write_block(@disk, entry, block, @buffer) }
 }

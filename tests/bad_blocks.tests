@@ -230,3 +230,37 @@ test "a swap, write protection or an interruption ends a batch at once, even aft
   expect outcome(edit set, [:append("LOG", "73")]) == reason
   expect Drive.write.calls.size - earlier == failures + 1 and saved_log() == pattern(5000)
 }
+
+test "a batch that changes part of a block that can't be read fails, and the block is kept" {
+  Drive.floppies = floppies_with_log(5000)
+  var set = DiskSet.open("D0")
+  Drive.floppies[0].bad_blocks = [19]
+  expect outcome(edit set, [:append("LOG", pattern(64))]) == :drive_error
+  Drive.floppies[0].bad_blocks = []
+  expect saved_log() == pattern(5000)
+}
+
+test "no write takes a bad or damaged block for an empty one, but one that fills it succeeds" {
+  Drive.floppies = floppies_with_log(3072, blocks: 64)
+  var set = DiskSet.open("D0")
+
+  // Block 16 has the bytes from 1,024 to 2,048.
+  is_bad = each(true, false)
+  if is_bad { Drive.floppies[0].bad_blocks = [16] } else { Drive.floppies[0].bytes[16 * 1024] ^= 1 }
+  edges = [0, 1000, 1024, 1025, 2047, 2048, 2100, 3072]
+  first = each(0..7)
+  (from, to) = (edges[first], edges[each(first + 1..8)])
+  bytes = pattern(to - from, 1)
+  reason = outcome(edit set, [:write("LOG", from, bytes)])
+
+  if is_bad { Drive.floppies[0].bad_blocks = [] } else { Drive.floppies[0].bytes[16 * 1024] ^= 1 }
+  var log = pattern(3072)
+  if 1024 < from < 2048 or 1024 < to < 2048 {
+    expect reason == if is_bad { Reason.drive_error } else { Reason.damaged }
+  } else {
+    expect reason is none
+    log[from..to].copy_from(bytes)
+  }
+
+  expect saved_log() == log
+}

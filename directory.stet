@@ -195,6 +195,24 @@ fn Directory.keep_entry(edit self, entry: Entry) {
 // catalog names the one that's returned.
 pub fn Directory.save(edit self, disk: Mounted, loaded: Version, stamp: u32) -> Version
     fails Reason {
+  // The drive wrote each block that the version's checksum covers, to the version's slot.
+  claim if succeeds {
+    end = entry_start(@count)
+    result.checksum == crc.crc32_of(0, @bytes[..end])
+      and every index in 0..end.ceil_div(block_size) {
+        any Drive.write(insertion, block, sent) returned :done {
+          insertion == disk.insertion
+            and block == directory_start(result.slot) + index
+            and sent == @bytes[index * block_size..(index + 1) * block_size]
+        }
+      }
+  }
+
+  // The entries list the same blocks as before.
+  claim every entry in 0..@count {
+    every index in 0..blocks_per_piece { @listed(entry, index) == (old self).listed(entry, index) }
+  }
+
   @bytes.store_le32(0, stamp)
   @bytes.store_le32(4, loaded.attempt)
   @bytes.store_le32(8, u32(@count))

@@ -35,6 +35,13 @@ pub fn apply(edit catalog: Catalog, changes: [Change]) fails Refusal | DiskError
     identical(catalog.files, old catalog.files) and identical(catalog.pieces, old catalog.pieces)
   }
 
+  // Each new directory that the catalog names is the one that its disk's turn saved.
+  claim before commit(_, _, shares) {
+    every id in 0..max_disks {
+      if shares[id] is some(share) { write_disk(_, DiskId(id), _) returned share }
+    }
+  }
+
   // Once the index disk has been visited for its pieces, no other floppy is written to.
   claim before Drive.write(insertion, _, _) {
     every visit.begin(_, id, _) returned disk { id != index_disk or disk.insertion == insertion }
@@ -167,6 +174,8 @@ fn write_disk(catalog: Catalog, id: DiskId, changes: [Change]) -> Written
     }
   }
 
+  claim if succeeds { Directory.save returned result.version }
+
   // Nothing that the current version needs is written over.
   claim before Drive.write(_, block, _) {
     is_in_directory(block, catalog.disks[id].version.slot.other())
@@ -196,6 +205,12 @@ fn commit(edit catalog: Catalog, changes: [Change], written: [Written?; max_disk
     fails Refusal | DiskError {
   claim before Drive.write(insertion, _, _) {
     if written[index_disk] is some(share) { insertion == share.insertion }
+  }
+
+  claim before index.replace_catalog(_, next, _) {
+    every id in 0..max_disks {
+      next.disks[id].version == (written[id]?.version else (old catalog).disks[id].version)
+    }
   }
 
   var draft = copy catalog

@@ -3,7 +3,7 @@
 import random
 import ../drive { Block, DiskError, Drive, Operator, Reason }
 import ../floppyset { BlockCount, Change, DiskSet, Read }
-import ../helpers { new_set, pattern }
+import ../helpers { FlakyDrive, Remains, new_set, pattern }
 import ../simulator { Desk, Floppy }
 
 with Drive, Operator = Desk.new([])
@@ -263,4 +263,52 @@ test "no write takes a bad or damaged block for an empty one, but one that fills
   }
 
   expect saved_log() == log
+}
+
+test "a bad second block of the spare directory fails a batch, and the log still reads back" {
+  Drive.floppies = floppies_with_log(250_000)
+  var set = DiskSet.open("D0")
+  Drive.floppies[0].bad_blocks = [6]
+  expect outcome(edit set, [:append("LOG", pattern(64))]) == :drive_error
+  expect saved_log() == pattern(250_000)
+}
+
+// Writes to LOG with a bad spell of the drive at each transfer in turn, and checks what's saved.
+fn try_each_failure(floppies: List<Floppy>, before: List<u8>, offset: Size, bytes: [u8]) {
+  (length, remains) = (each(1, 2), each(Remains.all))
+  var after = copy before
+  after.grow_to(offset + bytes.size, 0)
+  after[offset..offset + bytes.size].copy_from(bytes)
+
+  for first in 0..1000 {
+    var desk = Desk.new(floppies)
+    var flaky = FlakyDrive { failing: List.filled_by(length, n => first + n), remains }
+    with Drive, Operator = edit desk {
+      var set = DiskSet.open("D0")
+      reason = with Drive = edit flaky { outcome(edit set, [:write("LOG", offset, bytes)]) }
+      found = saved_log()
+      match reason {
+        none => expect found == after
+        some(:in_doubt) => expect found == after or found == before
+        some(_) => expect found == before
+      }
+
+      if flaky.transfers <= first {
+        expect reason is none
+        return
+      }
+    }
+  }
+
+  panic("the batch never finished")
+}
+
+test "a batch is all or nothing whichever transfer fails, with directories of four blocks" {
+  set_time_limit(120s)
+  Drive.floppies = new_set(2, 800).1.floppies
+  var set = DiskSet.open("D0")
+
+  // D0 takes 96 pieces and D1 the other 90. The write has a byte for each disk.
+  set.apply(List.filled_by(186, piece => Change.write("LOG", piece * 8192, "73")))
+  try_each_failure(Drive.floppies, saved_log(), 96 * 8192 - 1, "88")
 }

@@ -92,6 +92,7 @@ These take it that the drive refuses a transfer once the door has opened, and th
 - A block of data is tried elsewhere only if the drive answered `:failed`. It's given up just when 16 blocks have been passed over already, or no free one is left. That the count starts afresh for each batch and each disk is only tested.
 - A write that changes part of a block starts from the bytes that the drive read there, or from zeros only if the block was never written. If the block is damaged or can't be read, that write fails. That its batch then fails too is only tested.
 - If a batch puts pieces on the index disk, its catalog goes to that same floppy, without the door having opened, and so never to a backup.
+- The catalog forgets a disk's unfinished batches, to make room for another, only after the drive has erased the directory that they left.
 - A batch's new catalog is saved after each disk's turn, and not if a turn failed. Each new directory that it names had every one of its blocks written by the drive. That a turn fails if one of its writes of data is given up is only tested. A catalog counts as saved only if the drive did each write of it. A batch that fails leaves the open set's files, their sizes and the places of their pieces as they were.
 
 **Any call**
@@ -101,7 +102,7 @@ These take it that the drive refuses a transfer once the door has opened, and th
 ## What's only tested or checked
 - Files read back as they were written, compared with plain lists over random batches and scattered reads. So it's tests, and not proofs, that show that a good disk or request is accepted, and that a part is called missing only if it is.
 - A batch is all or nothing on the disks, with a power cut, a swapped disk or a failure at every transfer of one large batch, and a power cut or a swap at random ones of others. Small batches are also tried with a fresh backup swapped in.
-- That also holds, and a batch that succeeds reads back, when random runs of transfers fail, or each transfer in turn with the largest directories, whether a failed write leaves the old bytes, the new ones or junk.
+- That also holds, and a batch that succeeds reads back, when random runs of transfers fail, or each transfer in turn with the largest directories or after batches that were given up, whether a failed write leaves the old bytes, the new ones or junk.
 - A batch that meets bad blocks succeeds just when the limits allow, with the same swaps and room, for random bad blocks on two disks.
 - Backups of any disk and any age, anywhere in the box, do no harm to a set that stays open.
 - An old copy of the index disk, made between batches, is refused a disk that has changed since, even after batches that were given up or cut short.

@@ -17,7 +17,7 @@ import ./catalog { Catalog, Version, catalog_size, index_disk, no_attempt }
 import ./directory { BlockOfPiece, Directory, Entry, erase_unfinished }
 import ./drive { DiskError, Drive, Insertion, Reason, block_size }
 import ./index
-import ./layout { Cut, is_for_data, is_in_directory }
+import ./layout { Cut, directory_start, is_for_data, is_in_directory }
 import ./mount { Mounted }
 import ./piece_map { DiskId, max_disks }
 import ./plan { Change, PieceWrite }
@@ -34,6 +34,9 @@ pub fn apply(edit catalog: Catalog, changes: [Change]) fails Refusal | DiskError
   claim if fails {
     identical(catalog.files, old catalog.files) and identical(catalog.pieces, old catalog.pieces)
   }
+
+  // The catalog drops a disk's marks only once what their batches left there has been erased.
+  claim before note_attempt(noted, needed, _) { was_room_made(noted, needed) }
 
   // Each new directory that the catalog names is the one that its disk's turn saved.
   claim before commit(_, _, shares) {
@@ -78,7 +81,17 @@ fn disks_needed(catalog: Catalog, changes: [Change]) -> [Bool; max_disks] fails 
   is_needed
 }
 
+spec fn was_room_made(catalog: Catalog, is_needed: [Bool; max_disks]) -> Bool {
+  every id in 1..catalog.disk_count {
+    not is_needed[id]
+      or catalog.disks[id].version.has_room_for_attempt()
+      or clear_disk(_, DiskId(id)) returned _
+  }
+}
+
 fn make_room_for_attempt(catalog: Catalog, is_needed: [Bool; max_disks]) fails DiskError {
+  claim if succeeds { was_room_made(catalog, is_needed) }
+
   var is_index_checked = false
   for id in 1..catalog.disk_count {
     if not is_needed[id] or catalog.disks[id].version.has_room_for_attempt() { continue }
@@ -98,6 +111,13 @@ fn clear_disk(catalog: Catalog, id: DiskId) fails DiskError {
   claim before Drive.write(insertion, _, _) { visit.was_current(insertion, catalog, id) }
   claim before Drive.write(_, block, _) {
     is_in_directory(block, catalog.disks[id].version.slot.other())
+  }
+
+  claim if succeeds {
+    any Drive.write(_, block, sent) returned :done {
+      block == directory_start(catalog.disks[id].version.slot.other())
+        and every byte in sent { byte == 0 }
+    }
   }
 
   var directory = Directory.new()

@@ -273,6 +273,16 @@ test "a bad second block of the spare directory fails a batch, and the log still
   expect saved_log() == pattern(250_000)
 }
 
+// Whether the log that's saved agrees with how the batch ended.
+fn is_all_or_nothing(reason: Reason?, before: [u8], after: [u8]) -> Bool {
+  found = saved_log()
+  match reason {
+    none => found == after
+    some(:in_doubt) => found == after or found == before
+    some(_) => found == before
+  }
+}
+
 // Writes to LOG with a bad spell of the drive at each transfer in turn, and checks what's saved.
 fn try_each_failure(floppies: List<Floppy>, before: List<u8>, offset: Size, bytes: [u8]) {
   (length, remains) = (each(1, 2), each(Remains.all))
@@ -286,13 +296,7 @@ fn try_each_failure(floppies: List<Floppy>, before: List<u8>, offset: Size, byte
     with Drive, Operator = edit desk {
       var set = DiskSet.open("D0")
       reason = with Drive = edit flaky { outcome(edit set, [:write("LOG", offset, bytes)]) }
-      found = saved_log()
-      match reason {
-        none => expect found == after
-        some(:in_doubt) => expect found == after or found == before
-        some(_) => expect found == before
-      }
-
+      expect is_all_or_nothing(reason, before, after)
       if flaky.transfers <= first {
         expect reason is none
         return
@@ -311,4 +315,48 @@ test "a batch is all or nothing whichever transfer fails, with directories of fo
   // D0 takes 96 pieces and D1 the other 90. The write has a byte for each disk.
   set.apply(List.filled_by(186, piece => Change.write("LOG", piece * 8192, "73")))
   try_each_failure(Drive.floppies, saved_log(), 96 * 8192 - 1, "88")
+}
+
+// LOG ends on D1. Each batch writes to that disk, and is given up when D0 is asked for.
+fn floppies_after_giving_up(batches: Size) -> List<Floppy> {
+  var desk = Desk.new(floppies_with_log(40_000, disks: 2, blocks: 64))
+  for batch in 0..batches {
+    desk.insert(0)
+    desk.floppies[0].sticker = "lost"
+    with Drive, Operator = edit desk {
+      var set = DiskSet.open("D0")
+      expect outcome(edit set, [:append("LOG", pattern(64 + batch))]) == :unavailable
+    }
+
+    desk.floppies[0].sticker = "D0"
+  }
+
+  desk.floppies
+}
+
+test "after two batches were given up, a glitch in the third never costs the log" {
+  floppies = floppies_after_giving_up(2)
+  log = pattern(40_064)
+  for transfers in 0..1000 {
+    Drive.floppies = copy floppies
+    Drive.insert(0)
+    var set = DiskSet.open("D0")
+    start = Drive.transfers
+    Drive.plan(:glitch, after: transfers)
+    reason = outcome(edit set, [:append("LOG", log[40_000..])])
+    was_disturbed = Drive.transfers - start > transfers
+    Drive.restart()
+    expect is_all_or_nothing(reason, log[..40_000], log)
+    if not was_disturbed {
+      expect reason is none
+      return
+    }
+  }
+
+  panic("the batch never finished")
+}
+
+test "a batch is all or nothing whichever transfer fails, however many before it were given up" {
+  set_time_limit(120s)
+  try_each_failure(floppies_after_giving_up(each(0..=4)), pattern(40_000), 40_000, "73")
 }

@@ -87,7 +87,7 @@ These take it that the drive refuses a transfer once the door has opened, and th
 
 **Keeping what's there**
 - A batch writes data only to blocks that are for data, so never over the label, a directory or the catalog. It writes a directory only to the slot that isn't current.
-- When a disk is inserted, every block is reserved that its directory lists for a piece which the catalog puts there. No reserved block is written over, and nor is one that's listed for any other part of a file. Reading the directory's bytes off the disk is only tested.
+- When a disk is inserted, every block is reserved that its directory lists for a piece which the catalog puts there. No reserved block is written over, and nor is one that's listed for any other part of a file. The directory that's used has the checksum that the catalog names, so a failed read can't shorten it. That those are the bytes on the disk is only tested.
 - Passing over a bad block keeps to those rules, and the entry then lists the block that the drive took the bytes for.
 - A block of data is tried elsewhere only if the drive answered `:failed`. It's given up just when 16 blocks have been passed over already, or no free one is left. That the count starts afresh for each batch and each disk is only tested.
 - A write that changes part of a block starts from the bytes that the drive read there, or from zeros only if the block was never written. If the block is damaged or can't be read, that write fails. That its batch then fails too is only tested.

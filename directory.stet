@@ -402,6 +402,11 @@ fn Directory.read_version(edit self, disk: Mounted, version: Version) -> EntryCo
   claim if succeeds { was_not_outdated(disk.insertion, version) }
   claim if succeeds and not disk.label.is_index { was_not_newer(disk.insertion, version) }
 
+  // A directory that can't be read whole is never taken for a shorter or an empty one.
+  claim if succeeds and version.stamp != 0 {
+    crc.crc32_of(0, @bytes[..entry_start(result)]) == version.checksum
+  }
+
   if not disk.label.is_index and @has_unknown_batch(disk, version) { fail :newer }
 
   start = directory_start(version.slot)

@@ -285,7 +285,8 @@ fn is_all_or_nothing(reason: Reason?, before: [u8], after: [u8]) -> Bool {
 
 // Writes to LOG with a bad spell of the drive at each transfer in turn, and checks what's saved.
 fn try_each_failure(floppies: List<Floppy>, before: List<u8>, offset: Size, bytes: [u8]) {
-  (length, remains) = (each(1, 2), each(Remains.all))
+  // It takes 2 failures in a row to give up a read, and 17 to give up a write of data.
+  (length, remains) = (each(1, 2, 17), each(Remains.all))
   var after = copy before
   after.grow_to(offset + bytes.size, 0)
   after[offset..offset + bytes.size].copy_from(bytes)
@@ -312,9 +313,9 @@ test "a batch is all or nothing whichever transfer fails, with directories of fo
   Drive.floppies = new_set(2, 800).1.floppies
   var set = DiskSet.open("D0")
 
-  // D0 takes 96 pieces and D1 the other 90. The write has a byte for each disk.
+  // D0 takes 96 pieces and D1 the other 90. The write has a byte for each disk, or begins a piece.
   set.apply(List.filled_by(186, piece => Change.write("LOG", piece * 8192, "73")))
-  try_each_failure(Drive.floppies, saved_log(), 96 * 8192 - 1, "88")
+  try_each_failure(Drive.floppies, saved_log(), each(96 * 8192 - 1, 186 * 8192), "88")
 }
 
 // LOG ends on D1. Each batch writes to that disk, and is given up when D0 is asked for.
@@ -358,5 +359,7 @@ test "after two batches were given up, a glitch in the third never costs the log
 
 test "a batch is all or nothing whichever transfer fails, however many before it were given up" {
   set_time_limit(120s)
-  try_each_failure(floppies_after_giving_up(each(0..=4)), pattern(40_000), 40_000, "73")
+
+  // The write finishes a piece's last block, and goes on with a whole block and part of another.
+  try_each_failure(floppies_after_giving_up(each(0..=4)), pattern(40_000), 40_000, pattern(2100, 1))
 }

@@ -74,4 +74,14 @@ fn main() {
   }
 
   report("read {reads.size} scattered records in one batch", desk, since)
+
+  // With the most bad blocks that a batch passes over, every disk still takes all its pieces.
+  with Drive, Operator = edit desk { set.apply([:remove("LOG")]) }
+  for edit floppy in desk.floppies { floppy.bad_blocks = List.filled_by(16, n => 20 + 48 * n) }
+  since = start(edit desk)
+  with Drive, Operator = edit desk { set.apply([:append("LOG", log)]) }
+  report("write 12 MB past 16 bad blocks on each disk", desk, since)
+  buffer.fill(0)
+  with Drive, Operator = edit desk { set.read("LOG", 0, edit buffer) }
+  if buffer != log { panic("the log didn't read back from among the bad blocks") }
 }

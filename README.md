@@ -50,7 +50,7 @@ For real hardware, provide the two ports in drive.stet: `Drive` moves blocks and
 A set has up to 16 disks of 40 to 800 KB, which hold 12 MB of data, and up to 64 files. Their pieces can be in up to 200 separate runs, and a new run begins at each change of disk and after each empty piece. A name or a label is 1 to 16 printable ASCII characters.
 
 - **A batch passes over up to 16 bad blocks on each disk,** and puts their data in other free blocks there. At the 17th, or if they leave it no free block, it fails with `:drive_error`. Bad blocks aren't recorded, so each batch tries them again.
-- **A bad block in a disk's spare directory stops changes to that disk, and one in either copy of the catalog stops them all,** since a single copy couldn't survive a power cut. The files can still be read, and the cure is to copy that floppy to a good one.
+- **A bad block where a disk's spare directory has to go stops changes to that disk, and one in either copy of the catalog stops them all,** since a single copy couldn't survive a power cut. The files can still be read, and the cure is to copy that floppy to a good one.
 - **Appending fails if a log's end is on a lost disk or in a damaged block.** To go on, retire the disk if it's lost, and `:write` the next record at `size.round_up(8192)`, after which appending works again.
 - **The gap that this leaves** is `:missing` as far as the end of the damaged 1,024-byte block, and `:empty` from there. On a lost disk all of it is `:missing`, and it reads as zeros if the disk turns up.
 - **An old index disk goes unnoticed in two cases:** it was copied in the middle of a disk's last batch or repeats that very batch, or the first block of that disk's newer directory is damaged. It then reads the old bytes and may write over the new ones.
@@ -90,10 +90,10 @@ These take it that the drive refuses a transfer once the door has opened, and th
 - When a disk is inserted, every block is reserved that its directory lists for a piece which the catalog puts there. No reserved block is written over, and nor is one that's listed for any other part of a file. The directory that's used has the checksum that the catalog names, so a failed read can't shorten it. That those are the bytes on the disk is only tested.
 - Passing over a bad block keeps to those rules, and the entry then lists the block that the drive took the bytes for.
 - A block of data is tried elsewhere only if the drive answered `:failed`. It's given up just when 16 blocks have been passed over already, or no free one is left. That the count starts afresh for each batch and each disk is only tested.
-- A write that changes part of a block starts from the bytes that the drive read there, or from zeros only if the block was never written. If the block is damaged or can't be read, that write fails. That its batch then fails too is only tested.
+- A block that's loaded to be partly changed has the bytes that the drive read there, or zeros only if it was never written. If it can't be read, or is found to be damaged, that write fails. That the rest of the block is then kept, and that a failed write fails its batch, is only tested.
 - If a batch puts pieces on the index disk, its catalog goes to that same floppy, without the door having opened, and so never to a backup.
-- The catalog forgets a disk's unfinished batches, to make room for another, only after the drive has erased the directory that they left.
-- A batch's new catalog is saved after each disk's turn, and not if a turn failed. Each new directory that it names had every one of its blocks written by the drive. That a turn fails if one of its writes of data is given up is only tested. A catalog counts as saved only if the drive did each write of it. A batch that fails leaves the open set's files, their sizes and the places of their pieces as they were.
+- The catalog forgets a disk's unfinished batches, to make room for another, only after the drive has erased the header of the directory that they left.
+- A batch's new catalog is saved after each disk's turn, and not if a turn failed. Each new directory that it names had every one of its blocks written by the drive. A catalog counts as saved only if the drive did each write of it. A batch that fails leaves the open set's files, their sizes and the places of their pieces as they were.
 
 **Any call**
 - No disk's contents and no request can put an index or a sum out of range. The simulator isn't covered.
@@ -102,7 +102,7 @@ These take it that the drive refuses a transfer once the door has opened, and th
 ## What's only tested or checked
 - Files read back as they were written, compared with plain lists over random batches and scattered reads. So it's tests, and not proofs, that show that a good disk or request is accepted, and that a part is called missing only if it is.
 - A batch is all or nothing on the disks, with a power cut, a swapped disk or a failure at every transfer of one large batch, and a power cut or a swap at random ones of others. Small batches are also tried with a fresh backup swapped in.
-- That also holds, and a batch that succeeds reads back, when random runs of transfers fail, or each transfer in turn with the largest directories or after batches that were given up, whether a failed write leaves the old bytes, the new ones or junk.
+- A batch that succeeds reads back, and one that fails costs nothing, whether a failed write leaves the old bytes, the new ones or junk. That's tried with random runs of failed transfers, and with a run at every transfer, both with the largest directories and after batches that were given up.
 - A batch that meets bad blocks succeeds just when the limits allow, with the same swaps and room, for random bad blocks on two disks.
 - Backups of any disk and any age, anywhere in the box, do no harm to a set that stays open.
 - An old copy of the index disk, made between batches, is refused a disk that has changed since, even after batches that were given up or cut short.

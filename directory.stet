@@ -390,6 +390,7 @@ fn write_past_bad_blocks(disk: Mounted, edit space: FreeSpace, first: Block, byt
   }
 }
 
+// After a bad block, running out is the drive's fault, and not the batch's.
 fn allocate(edit space: FreeSpace) -> Block fails Reason {
   space.allocate()
     else fail if space.passed_over > 0 { Reason.drive_error } else { :too_many_rewrites }

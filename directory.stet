@@ -5,7 +5,7 @@ must only panic explicitly
 
 import crc
 import xxh { xxh64 }
-import ./catalog { Version }
+import ./catalog { Version, no_attempt }
 import ./drive { Block, Drive, Insertion, Reason, block_size }
 import ./free_space { FreeSpace }
 import ./layout { blocks_per_piece, data_start, directory_blocks, directory_start }
@@ -61,6 +61,11 @@ pub type Directory {
   bytes: [u8; directory_size],
   pub readonly count: EntryCount,
   pub readonly space: FreeSpace,
+
+  // The mark of the batch that's about to write to the disk, and whether any floppy that was tried
+  // had it already. Only another index disk can have put it there, by making the same batch.
+  own_mark: u32,
+  pub readonly is_repeat: Bool = false,
 }
   // An entry lists only blocks for data, and none that's free.
   claim every entry in 0..@count {
@@ -111,8 +116,8 @@ pub spec fn Directory.is_reserved_in(self, entry: Entry, space: FreeSpace) -> Bo
   }
 }
 
-pub fn Directory.new() -> Directory {
-  Directory { bytes: [0; directory_size], count: 0, space: FreeSpace.new(1, 1) }
+pub fn Directory.new(own_mark: u32 = no_attempt) -> Directory {
+  Directory { bytes: [0; directory_size], count: 0, space: FreeSpace.new(1, 1), own_mark }
 }
 
 // Reads the version that the catalog names, and works out the free space. Entries that aren't live
@@ -446,9 +451,11 @@ fn Directory.has_unknown_batch(edit self, disk: Mounted, version: Version) -> Bo
     return false
   }
 
-  @header() is some(other)
-    and other.stamp > version.stamp
-    and not version.has_attempt(other.attempt)
+  other = @header() else return false
+  if other.stamp <= version.stamp { return false }
+  if not version.has_attempt(other.attempt) { return true }
+  if other.attempt == @own_mark { @is_repeat = true }
+  other.attempt == @own_mark
 }
 
 fn Directory.header(self) -> Header? {

@@ -43,6 +43,9 @@ pub fn identify() -> Mounted fails Reason {
   Mounted { label: Label.decode(bytes) else fail :unlabeled, insertion }
 }
 
+// The drive's count for the disk that's in it, or 0 if it's empty.
+pub fn door_count() -> u64 { Drive.insertion().map(insertion => u64(insertion)) else 0 }
+
 // Fails unless the disk in the drive is the wanted one.
 pub fn mount(wanted: Label) -> Mounted fails Reason {
   claim if succeeds { result.label == wanted and identify returned result }

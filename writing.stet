@@ -27,6 +27,9 @@ import ./visit
 // The version that a batch left on a disk, and that disk's stay in the drive.
 data Written { version: Version, insertion: Insertion }
 
+// A disk was refused because it has this very batch already, so the index disk is an old copy.
+data Repeat { error: DiskError }
+
 pub fn apply(edit catalog: Catalog, changes: [Change]) fails Refusal | DiskError {
   // The catalog is saved after the disks, and only if none failed. Until then no file changes.
   claim before commit { write_disk never failed }
@@ -41,7 +44,7 @@ pub fn apply(edit catalog: Catalog, changes: [Change]) fails Refusal | DiskError
   // Each new directory that the catalog names is the one that its disk's turn saved.
   claim before commit(_, _, shares) {
     every id in 0..max_disks {
-      if shares[id] is some(share) { write_disk(_, DiskId(id), _) returned share }
+      if shares[id] is some(share) { write_disk(_, DiskId(id), _, _) returned share }
     }
   }
 
@@ -52,9 +55,10 @@ pub fn apply(edit catalog: Catalog, changes: [Change]) fails Refusal | DiskError
 
   if changes.is_empty() { return }
   is_needed = disks_needed(catalog, changes)
+  var mark = no_attempt
   if is_needed[1..].has(true) {
     make_room_for_attempt(catalog, is_needed)
-    note_attempt(edit catalog, is_needed, changes)
+    mark = note_attempt(edit catalog, is_needed, changes)
   }
 
   // Going backward ends on the index disk.
@@ -65,7 +69,12 @@ pub fn apply(edit catalog: Catalog, changes: [Change]) fails Refusal | DiskError
         or (id == index_disk and written[index_disk]?.insertion == disk.insertion)
     }
 
-    if is_needed[id] { written[id] = write_disk(catalog, DiskId(id), changes) }
+    if not is_needed[id] { continue }
+    written[id] = write_disk(catalog, DiskId(id), changes, mark) catch Repeat(repeat) {
+      // The refusal is what the caller has to hear of, even if it can't be saved.
+      withdraw_attempt(edit catalog, DiskId(id), mark) catch _ {}
+      fail repeat.error
+    }
   }
 
   commit(edit catalog, changes, written)
@@ -127,7 +136,8 @@ fn clear_disk(catalog: Catalog, id: DiskId) fails DiskError {
   }
 }
 
-fn note_attempt(edit catalog: Catalog, is_needed: [Bool; max_disks], changes: [Change])
+// Returns the batch's mark.
+fn note_attempt(edit catalog: Catalog, is_needed: [Bool; max_disks], changes: [Change]) -> u32
     fails DiskError {
   // Each disk gets this batch's own mark, and keeps the last one's if there's room.
   claim if succeeds {
@@ -135,6 +145,7 @@ fn note_attempt(edit catalog: Catalog, is_needed: [Bool; max_disks], changes: [C
       (was, now) = ((old catalog).disks[id].version, catalog.disks[id].version)
       if is_needed[id] {
         fingerprint returned now.attempt
+          and now.attempt == result
           and (not was.has_room_for_attempt() or now.earlier_attempt == was.attempt)
       } else {
         now == was
@@ -155,14 +166,31 @@ fn note_attempt(edit catalog: Catalog, is_needed: [Bool; max_disks], changes: [C
   }
 
   index.replace_catalog(edit catalog, edit draft)
+  attempt
+}
+
+// Takes a repeated batch's mark off the disk that refused it, and those that it had yet to reach.
+// Otherwise the next batch would take what's there for this one's remains, and write over it.
+fn withdraw_attempt(edit catalog: Catalog, refused: DiskId, mark: u32) fails DiskError {
+  var draft = copy catalog
+  for id in 1..=Int(refused) {
+    edit version = draft.disks[id].version
+    if version.attempt != mark { continue }
+    version.attempt = version.earlier_attempt
+    version.earlier_attempt = no_attempt
+  }
+
+  index.replace_catalog(edit catalog, edit draft)
 }
 
 // A counter wouldn't do as the mark, since an old copy of the index disk would count the same way.
-// Nor would a CRC, which is the same for all records of one length that end in their own.
+// Nor would a CRC, which is the same for all records of one length that end in their own. The
+// door's count usually tells a batch from its repeat as well, but it may start afresh with the
+// computer.
 fn fingerprint(catalog: Catalog, changes: [Change]) -> u32 {
   var encoded = [u8(0); catalog_size]
   catalog.encode(edit encoded)
-  var hash = xxh64(encoded)
+  var hash = xxh64(encoded, mount.door_count())
   for change in changes {
     hash = match change {
       :write(name, offset, bytes) =>
@@ -176,8 +204,8 @@ fn fingerprint(catalog: Catalog, changes: [Change]) -> u32 {
 }
 
 // Writes one disk's share of the batch, as a version that the catalog doesn't name yet.
-fn write_disk(catalog: Catalog, id: DiskId, changes: [Change]) -> Written
-    fails Refusal | DiskError {
+fn write_disk(catalog: Catalog, id: DiskId, changes: [Change], mark: u32) -> Written
+    fails Refusal | DiskError | Repeat {
   claim before Drive.write(insertion, block, _) {
     block > 0 and mount.was_identified(insertion, catalog.label_of(id))
   }
@@ -203,8 +231,13 @@ fn write_disk(catalog: Catalog, id: DiskId, changes: [Change]) -> Written
         and any visit.begin(_, _, loaded) returned _ { not loaded.space.is_reserved(block) })
   }
 
-  var directory = Directory.new(), draft = copy catalog
-  var writer = Writer { disk: visit.begin(catalog, id, edit directory) }
+  var directory = Directory.new(mark), draft = copy catalog
+  disk = visit.begin(catalog, id, edit directory) catch error {
+    if directory.is_repeat { fail Repeat { error } }
+    fail error
+  }
+
+  var writer = Writer { disk }
   {
     stamp = index.next_revision(catalog)
     plan.run(edit draft, changes, write => {

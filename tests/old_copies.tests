@@ -2,7 +2,7 @@
 
 import crc
 import random
-import ../drive { DiskError, Drive, Operator }
+import ../drive { Block, DiskError, Drive, Operator }
 import ../floppyset { Change, DiskSet, MissingPiece }
 import ../helpers { new_set, pattern }
 import ../simulator { Desk, Floppy }
@@ -80,45 +80,90 @@ test "a copy doesn't take the batch that it missed for a similar one of its own"
   (missed, own) = pairs[each(0, 1)]
   var station = Station.new()
   backup = station.desk.floppies[0]
+  station.reboot(backup)
   station.apply(missed)
-  station.open_from(backup)
+  station.reboot(backup)
   expect station.apply(own) fails DiskError { reason: :newer, .. }
+
+  // If it had the same mark, it would go back to D0 to withdraw it.
+  expect station.desk.requests == ["D1"]
 }
 
-test "a copy catches up by repeating the batch that it missed, unless it has gone another way" {
+// Switches the computer off and on, so that the drive counts its door's openings afresh.
+fn Station.reboot(edit self, index_disk: Floppy) {
+  @desk = Desk.new(@desk.floppies)
+  @open_from(index_disk)
+}
+
+test "a copy that has gone another way can't repeat the batch that it missed" {
   var station = Station.new()
   backup = station.desk.floppies[0]
+  station.reboot(backup)
   station.apply([:append("A", "")])
   station.write_tail("0123456789")
-  latest = copy station.desk.floppies
 
-  station.open_from(backup)
+  station.reboot(backup)
   station.apply([:append("B", "")])
   expect station.write_tail("0123456789") fails DiskError { reason: :newer, .. }
-
-  station.open_from(backup)
-  station.apply([:append("A", "")])
-  station.write_tail("0123456789")
-  expect station.desk.floppies == latest
+  expect station.desk.requests == ["D1"]
 }
 
-test "if a repeated batch passes over other blocks, the true index disk reports damage" {
+test "a copy is refused the very batch that it missed, however often it tries" {
+  var station = Station.new()
+  station.apply([:append("LOG", pattern(40_000))])
+  for _ in 0..each(0, 1) { station.give_up_at(0) }
+  backup = station.desk.floppies[0]
+  station.reboot(backup)
+
+  // The batch writes to D1, or to D2 and then D1.
+  both: List<Change> = [:write("LOG", tail_at, "0123456789"), :append("LOG", "x")]
+  changes = both[..each(1, 2)]
+  station.apply(changes)
+
+  // A repeat would pass over D1's first free block, and so leave another directory.
+  station.desk.floppies[1].bad_blocks = each(List<Block>(), [41])
+  latest = copy station.desk.floppies
+  if each(true, false) { station.reboot(backup) } else { station.open_from(backup) }
+  for _ in 0..4 {
+    expect station.apply(changes) fails DiskError { reason: :newer, .. }
+    expect station.read_tail() fails MissingPiece { reason: :newer, .. }
+    expect station.write_tail("stale") fails DiskError { reason: :newer, .. }
+    station.reboot(station.desk.floppies[0])
+  }
+
+  expect station.desk.floppies[1..] == latest[1..]
+  station.desk.floppies[1].bad_blocks = []
+  station.open_from(latest[0])
+  expect station.read_tail() == "0123456789".bytes
+}
+
+test "a repeat stays refused if the operator tried another floppy before giving up" {
+  var station = Station.new()
+  stale = station.desk.floppies[1]
+  station.write_tail("first")
+  station.desk.floppies.push(stale)
+  backup = station.desk.floppies[0]
+  station.reboot(backup)
+  station.write_tail("0123456789")
+
+  station.reboot(backup)
+  expect station.write_tail("0123456789") fails DiskError { reason: :outdated, .. }
+  expect station.desk.requests == ["D1", "D0"] and station.desk.rejections == [:newer, :outdated]
+  station.desk.floppies.truncate(3)
+  expect station.read_tail() fails MissingPiece { reason: :newer, .. }
+}
+
+test "a repeat at another count of the door does no harm, even if it's given up" {
   var station = Station.new()
   backup = station.desk.floppies[0]
-
-  // Block 17 is D1's first free one, and is bad for just one of the two.
-  is_bad_at_first = each(true, false)
-  if is_bad_at_first { station.desk.floppies[1].bad_blocks = [17] }
-  station.write_tail("0123456789")
-  latest = station.desk.floppies[0]
-
-  station.desk.floppies[1].bad_blocks = if is_bad_at_first { [] } else { [17] }
   station.open_from(backup)
-  station.write_tail("0123456789")
-  expect station.read_tail() == "0123456789".bytes
+  station.write_tail("unfinished")
+  latest = station.desk.floppies[1]
 
-  station.open_from(latest)
-  expect station.read_tail() fails MissingPiece { reason: :damaged, .. }
+  station.open_from(backup)
+  station.give_up_at(1)
+  expect station.write_tail("unfinished") fails DiskError { reason: :newer, .. }
+  expect station.desk.floppies[1] == latest
 }
 
 test "a disk gets an extra visit only after two unfinished batches in a row" {

@@ -8,7 +8,7 @@ A disk has 40 to 800 blocks of 1,024 bytes. Numbers are little-endian, names are
 | 9–11 and 12–14 | On the index disk only, two copies of the catalog |
 | The rest | Data. A block is free unless a live entry lists it |
 
-Piece n of a file is its 8 blocks from byte n × 8,192. A disk takes as many pieces as would fit whole, with 16 blocks to spare for rewrites.
+Piece n of a file is its 8 blocks from byte n × 8,192. A disk takes as many pieces as would fit whole, with 16 blocks to spare for rewrites. Records take up to 6 of the blocks that this leaves.
 
 ## The label
 `FLOPSET1` (8 bytes), the set's serial number (8), the disk's name (16), its number of blocks (2), whether it's the index disk (1), and a checksum of all those (4).
@@ -21,6 +21,10 @@ Each entry has a file number (1), a bit for each of the piece's 8 blocks, from t
 If a block's bit is set, its checksum is an XXH64 with seed 0. If not, it's a CRC-32, which only earlier versions of the package wrote. Those report a piece as missing if any of its bits is set.
 
 An entry is live only if the catalog puts that piece on this disk.
+
+If a batch has an attempt number, each of its directories ends in a *seal*, which counts as an entry and is always live. Its file number is 255, and it lists the 3 blocks of the batch's record, without checksums, or none on the index disk. Its last 4 bytes are the attempt, XORed with the checksum of the directory up to there. So the whole directory has the same checksum as the attempt's 4 bytes, which can be worked out before it's written. Earlier versions of the package wrote no seals, and report a disk with one as damaged.
+
+The block with the header is written last.
 
 ## The catalog
 | At byte | What |
@@ -39,3 +43,8 @@ A disk is outdated if its current slot has a lower stamp than the catalog says. 
 A batch refuses a disk that has its own number already, since only another index disk can have put it there. It then takes the number off that disk and off those that it had yet to reach.
 
 If a disk has both already, the batch first fills the first block of its other slot with zeros, and then drops both. A number is never used again, since a copy of the index disk may still have it.
+
+## A record
+Before it saves a directory on any disk but the index disk, a batch puts a record in 3 free blocks there. That has the form of a catalog. Its files and runs are from after the batch, and all else is from just after the batch gave out its attempt number. If the batch writes pieces to the index disk, that has the number too.
+
+To get the catalog that the batch would save, add 1 to the revision. Then give each disk that has the number its other slot, the new revision as its stamp, and the checksum of a sealed directory.

@@ -5,10 +5,10 @@ must only panic explicitly
 
 import crc
 import xxh { xxh64 }
-import ./catalog { Version, no_attempt }
+import ./catalog { Version, catalog_size, no_attempt }
 import ./drive { Block, Drive, Insertion, Reason, block_size }
 import ./free_space { FreeSpace }
-import ./layout { blocks_per_piece, data_start, directory_blocks, directory_start }
+import ./layout { blocks_per_piece, catalog_blocks, data_start, directory_blocks, directory_start }
 import ./mount { Mounted, has_read_failed, is_blank }
 import ./piece_map { FileId }
 
@@ -19,6 +19,10 @@ const max_entries = (directory_size - header_size) / entry_size
 
 // Block 0 holds the label, so in an entry it can stand for a block that was never written.
 const unwritten = 0
+
+// The seal has this in place of a file number. It's the last entry of a directory whose batch had a
+// mark, and lists the blocks of that batch's record.
+const seal_tag = 0xff
 
 type EntryCount = Int where 0 <= it <= max_entries
 pub type Entry = Int where 0 <= it < max_entries
@@ -61,6 +65,7 @@ pub type Directory {
   bytes: [u8; directory_size],
   pub readonly count: EntryCount,
   pub readonly space: FreeSpace,
+  record: [Block; catalog_blocks] = [unwritten; catalog_blocks],
 
   // The mark of the batch that's about to write to the disk, and whether any floppy that was tried
   // had it already. Only another index disk can have put it there, by making the same batch.
@@ -127,7 +132,21 @@ pub fn Directory.load(edit self, disk: Mounted, version: Version, is_live: fn(Fi
   @count = 0
   @space = FreeSpace.new(data_start(disk.label), disk.label.blocks)
   stored = @read_version(disk, version)
-  @keep_live(stored, is_live)
+  @record = [unwritten; catalog_blocks]
+  is_sealed = stored > 0 and @bytes[entry_start(stored - 1)] == seal_tag
+  if is_sealed { @reserve_record(stored - 1) }
+  @keep_live(if is_sealed { stored - 1 } else { stored }, is_live)
+}
+
+// If the next batch fails, a rebuild needs the record of this one.
+fn Directory.reserve_record(edit self, seal: Entry) fails Reason {
+  proved require @count == 0
+
+  for part in 0..catalog_blocks {
+    block = @block_at(seal, part)
+    if block != unwritten and not @space.reserve(block) { fail :damaged }
+    @record[part] = block
+  }
 }
 
 // Takes in the live ones among the entries that were read into the buffer.
@@ -202,7 +221,7 @@ pub fn Directory.save(edit self, disk: Mounted, loaded: Version, stamp: u32) -> 
     fails Reason {
   // The drive wrote each block that the version's checksum covers, to the version's slot.
   claim if succeeds {
-    end = entry_start(@count)
+    end = header_size + (@count + Int(loaded.attempt != no_attempt)) * entry_size
     result.checksum == crc.crc32_of(0, @bytes[..end])
       and every index in 0..end.ceil_div(block_size) {
         any Drive.write(insertion, block, sent) returned :done {
@@ -218,19 +237,54 @@ pub fn Directory.save(edit self, disk: Mounted, loaded: Version, stamp: u32) -> 
     every index in 0..blocks_per_piece { @listed(entry, index) == (old self).listed(entry, index) }
   }
 
+  is_sealed = loaded.attempt != no_attempt
+  stored = EntryCount.of(@count + Int(is_sealed)) else fail :damaged
   @bytes.store_le32(0, stamp)
   @bytes.store_le32(4, loaded.attempt)
-  @bytes.store_le32(8, u32(@count))
+  @bytes.store_le32(8, u32(stored))
   @bytes.store_le32(12, crc.crc32(0, @bytes[..12]))
-  end = entry_start(@count)
-  @bytes[end..].fill(0)
+  @bytes[entry_start(@count)..].fill(0)
+  if is_sealed { @seal(loaded.attempt) }
 
+  // The header goes last, so a rebuild that finds it knows that the other blocks were written.
+  end = entry_start(stored)
   slot = loaded.slot.other()
-  for index in 0..end.ceil_div(block_size) {
+  for index in reverse 0..end.ceil_div(block_size) {
     disk.write(directory_start(slot) + index, @bytes[index * block_size..(index + 1) * block_size])
   }
 
   Version { stamp, slot, checksum: crc.crc32(0, @bytes[..end]) }
+}
+
+// Adds the seal after the entries. Its last four bytes make the whole directory's checksum come to
+// `sealed_checksum(mark)`, since a CRC that's fed its own value forgets all that came before.
+fn Directory.seal(edit self, mark: u32) {
+  require @count < max_entries
+  claim every entry in 0..@count {
+    every index in 0..blocks_per_piece { @listed(entry, index) == (old self).listed(entry, index) }
+  }
+
+  @bytes[entry_start(@count)] = seal_tag
+  for part, block in @record { @bytes.store_le16(pointer_start(@count, part), u16(block)) }
+  at = entry_start(@count + 1) - 4
+  @bytes.store_le32(at, crc.crc32(0, @bytes[..at]) ^ mark)
+}
+
+// The checksum of each directory of the batch with this mark. A record is written before some of
+// those directories are, and this is how it can still name them.
+pub fn sealed_checksum(mark: u32) -> u32 { crc.crc32(0, mark.le_bytes()) }
+
+// Puts a batch's record in free blocks, which the directory that's saved next will list.
+pub fn Directory.write_record(edit self, disk: Mounted, bytes: [u8; catalog_size]) fails Reason {
+  claim before Drive.write(insertion, target, _) {
+    insertion == disk.insertion and (old @space).is_free(target)
+  }
+
+  for part in 0..catalog_blocks {
+    first = allocate(edit @space)
+    @record[part] =
+      write_past_bad_blocks(disk, edit @space, first, bytes[part * block_size..][..block_size])
+  }
 }
 
 // Erases the header of whatever an unfinished batch left beside the current version.

@@ -17,7 +17,8 @@ pub const directory_blocks = 4
 pub const catalog_blocks = 3
 
 // A block that's rewritten goes to a new place, so even a full disk needs some that are free. These
-// are enough for the two ends of any write.
+// are enough for the two ends of any write. On each disk but the index disk, two batches' records
+// take 6 more, which may come out of these unless the disk's size is a multiple of 8.
 pub const spare_blocks = 2 * blocks_per_piece
 
 // A disk has two places for its directory and, if it's the index disk, two for the catalog.

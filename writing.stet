@@ -1,7 +1,8 @@
 // Carries out a batch of changes, in three stages:
 //
 //   1. The index disk notes which other disks the batch is about to change.
-//   2. Each of those is visited once. New blocks and a new directory go beside the old ones.
+//   2. Each of those is visited once. New blocks and a new directory go beside the old ones,
+//      with a record of the batch, from which a lost index disk can be rebuilt.
 //   3. The index disk takes its own pieces, and then a catalog that names the new directories.
 //
 // Nothing has changed until that catalog is saved. Without the first stage, what a power cut left
@@ -237,21 +238,35 @@ fn write_disk(catalog: Catalog, id: DiskId, changes: [Change], mark: u32) -> Wri
     fail error
   }
 
-  var writer = Writer { disk }
+  var writer = Writer { disk }, needs_index = false
   {
     stamp = index.next_revision(catalog)
     plan.run(edit draft, changes, write => {
       invariant writer.holds_within(directory)
 
+      if write.disk == index_disk { needs_index = true }
       if write.disk == id { writer.put(edit directory, write) }
     })
 
     writer.flush(edit directory)
-    version = directory.save(writer.disk, catalog.disks[id].version, stamp)
-    Written { version, insertion: writer.disk.insertion }
+    if id != index_disk {
+      if needs_index { draft.disks[index_disk].version.attempt = mark }
+      write_record(disk, edit directory, draft)
+    }
+
+    version = directory.save(disk, Version { ..catalog.disks[id].version, attempt: mark }, stamp)
+    Written { version, insertion: disk.insertion }
   } catch Reason(reason) {
     fail DiskError { label: catalog.disks[id].name, reason }
   }
+}
+
+// A record is a catalog with the files and pieces from after the batch, and the disks' versions
+// from before it. Those that the batch writes to have its mark.
+fn write_record(disk: Mounted, edit directory: Directory, record: Catalog) fails Reason {
+  var bytes = [u8(0); catalog_size]
+  record.encode(edit bytes)
+  directory.write_record(disk, bytes)
 }
 
 fn commit(edit catalog: Catalog, changes: [Change], written: [Written?; max_disks])

@@ -78,6 +78,23 @@ test "a batch that rewrites more than a full disk has spare is undone" {
   set.apply(rewrites[..16])
 }
 
+test "records leave a full disk 16 blocks for rewrites, or 10 if its size isn't a multiple of 8" {
+  (blocks, spare) = each((64, 16), (360, 16), (57, 10))
+  Drive.floppies = new_set(2, blocks).1.floppies
+  var set = reopened()
+  set.retire_disk("D0")
+  log = pattern((blocks - 25) / 8 * piece_size)
+  set.apply([:append("LOG", log)])
+  expect set.apply([:append("LOG", "x")]) fails Refusal.set_full
+  for seed in 1..5 {
+    set.apply([:write("LOG", 0, pattern(spare * block_size, seed))])
+  }
+
+  var buffer = List.filled(log.size, u8(0))
+  reopened().read("LOG", 0, edit buffer)
+  expect buffer == concat([pattern(spare * block_size, 4), log[spare * block_size..]])
+}
+
 test "wrong and outdated disks are never written to" {
   Drive.floppies = new_set(3).1.floppies
   var set = reopened()

@@ -177,9 +177,9 @@ fn rooms(set: DiskSet) -> List<Int> {
 test "a batch fails only if a disk has too many bad blocks, and costs no swap or room" (seed: u32) {
   set_time_limit(120s)
 
-  // LOG has 32 blocks on D0 and 8 on D1.
+  // LOG has 32 blocks on D0 and 8 on D1, where each batch also takes 3 for its record.
   floppies = floppies_with_log(40 * 1024, disks: 2, blocks: 70)
-  free = [blocks_from(47, 69), blocks_from(17, 69)]
+  free = [blocks_from(47, 69), blocks_from(20, 69)]
   (before, fresh) = (pattern(40 * 1024), pattern(1024, 1))
   var rng = random.new(seed)
   for _ in 0..20 {
@@ -203,7 +203,7 @@ test "a batch fails only if a disk has too many bad blocks, and costs no swap or
     var set = DiskSet.open("D0")
     room = rooms(set)
     on_d0 = foreseen(needed[0], free[0], Drive.floppies[0].bad_blocks)
-    on_d1 = foreseen(needed[1], free[1], Drive.floppies[1].bad_blocks)
+    on_d1 = foreseen(needed[1] + 3, free[1], Drive.floppies[1].bad_blocks)
     reason = outcome(edit set, changes)
     expect reason == (on_d1 else on_d0) and rooms(set) == room
     expect Drive.requests.join(" ") == if on_d1 is none { "D1 D0" } else { "D1" }

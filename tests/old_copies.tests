@@ -121,7 +121,7 @@ test "a copy is refused the very batch that it missed, however often it tries" {
   station.apply(changes)
 
   // A repeat would pass over D1's first free block, and so leave another directory.
-  station.desk.floppies[1].bad_blocks = each(List<Block>(), [41])
+  station.desk.floppies[1].bad_blocks = each(List<Block>(), [16])
   latest = copy station.desk.floppies
   if each(true, false) { station.reboot(backup) } else { station.open_from(backup) }
   for _ in 0..4 {

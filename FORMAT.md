@@ -34,9 +34,12 @@ The block with the header is written last.
 | 520 | 64 files, each a name (16) and a size (4). An unused one is all zeros |
 | 1800 | 200 runs of pieces, in order. Each has a file number (1), a disk number (1), and a first (2) and last (2) piece |
 | 3000 | Each of the 16 disks' earlier attempt (4) |
+| 3064 | The stamp of the index disk's directory when it was last rebuilt on a blank floppy, or else 0 (4) |
 | 3068 | A checksum of all that comes before (4) |
 
 The whole copy with the higher revision counts. A directory's stamp is the revision that made it current, and a stamp of 0 in the catalog means that the disk has no directory yet.
+
+A rebuild onto a blank floppy moves the index disk's stamp to byte 3064, and leaves it with no directory but the lost one's checksum. From then on, a piece that the catalog puts there and that has no entry is a lost one.
 
 A disk is outdated if its current slot has a lower stamp than the catalog says. If either slot has a higher one, it's the catalog that is outdated, with one exception. Before a batch writes to other disks, it gives each a new attempt in the catalog, and its directories carry that number. The attempt that was there becomes the earlier attempt. So a later directory with either number, in the slot that isn't current, is what an unfinished batch left, and is ignored. An attempt of 0 means that there's none, and a batch that finishes sets both to 0.
 

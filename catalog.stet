@@ -3,7 +3,7 @@
 must not panic
 
 import crc
-import ./drive { block_size }
+import ./drive { Reason, block_size }
 import ./label { BlockCount, Label }
 import ./layout { Slot, capacity, catalog_blocks, max_file_size, piece_size }
 import ./name { Name }
@@ -21,6 +21,7 @@ const file_size = 20
 const runs_at = files_at + max_files * file_size
 const run_size = 6
 const earlier_attempts_at = runs_at + max_runs * run_size
+const lost_stamp_at = earlier_attempts_at + max_disks * 4
 
 // The checksum is written last, so a copy that was cut short is never taken for a whole one.
 const checksum_at = catalog_size - 4
@@ -64,6 +65,9 @@ pub data Catalog {
   disk_count: DiskCount,
   files: [File?; max_files],
   pieces: PieceMap,
+
+  // The stamp of the index disk's directory when it was last rebuilt on a blank floppy, or else 0.
+  lost_stamp: u32 = 0,
 }
 
 pub fn Catalog.new(index: Label) -> Catalog {
@@ -105,6 +109,18 @@ pub fn Catalog.room_on(self, id: DiskId) -> Int {
   capacity(@label_of(id)) - @pieces.pieces_on(id)
 }
 
+// Notes that the index disk starts again with no directory. Its pieces keep their places.
+pub fn Catalog.lose_index_pieces(edit self) {
+  version = @disks[index_disk].version
+  if version.stamp != 0 { @lost_stamp = version.stamp }
+  @disks[index_disk].version = Version { checksum: version.checksum }
+}
+
+// Why a piece that's placed on this disk would have no entry there.
+pub fn Catalog.absence_on(self, id: DiskId) -> Reason {
+  if id == index_disk and @lost_stamp != 0 { :lost } else { :no_entry }
+}
+
 // Whether a catalog's bytes list just these runs.
 spec fn lists_runs(bytes: [u8; catalog_size], runs: [Run]) -> Bool {
   runs.size <= max_runs
@@ -140,6 +156,7 @@ pub fn Catalog.encode(self, edit bytes: [u8; catalog_size]) {
   bytes.fill(0)
   bytes.store_le32(0, @revision)
   bytes.store_le16(4, u16(@disk_count))
+  bytes.store_le32(lost_stamp_at, @lost_stamp)
   @encode_disks(edit bytes)
   @encode_files(edit bytes)
   @encode_runs(edit bytes)
@@ -215,6 +232,7 @@ pub fn Catalog.decode(bytes: [u8; catalog_size], index: Label) -> Catalog? {
   var catalog = Catalog.new(index)
   catalog.revision = try revision_of(bytes)
   catalog.disk_count = try DiskCount.of(bytes.load_le16(4))
+  catalog.lost_stamp = bytes.load_le32(lost_stamp_at)
   run_count = bytes.load_le16(6)
   if run_count > max_runs { return none }
 
@@ -249,6 +267,12 @@ pub fn Catalog.decode(bytes: [u8; catalog_size], index: Label) -> Catalog? {
   }
 
   if catalog.label_of(index_disk) == index { catalog } else { none }
+}
+
+// The same, for a catalog that was found on another disk of the set with this serial number.
+pub fn Catalog.decode_record(bytes: [u8; catalog_size], serial: u64) -> Catalog? {
+  index = try decode_disk(bytes, index_disk)
+  Catalog.decode(bytes, Label { serial, name: index.name, blocks: index.blocks, is_index: true })
 }
 
 fn decode_disk(bytes: [u8; catalog_size], id: DiskId) -> Disk? {

@@ -20,6 +20,7 @@ fn fullest() -> Catalog {
     catalog.disks[id] = Disk { name, blocks: 800 - id, version, is_retired: id == 3 }
   }
 
+  catalog.lost_stamp = 0x1234_5678
   for id in 0..max_files {
     catalog.files[id] = File { name: named("FILE{id.zero_pad(12)}"), size: max_file_size }
   }

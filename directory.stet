@@ -24,11 +24,11 @@ const unwritten = 0
 // mark, and lists the blocks of that batch's record.
 const seal_tag = 0xff
 
-type EntryCount = Int where 0 <= it <= max_entries
+pub type EntryCount = Int where 0 <= it <= max_entries
 pub type Entry = Int where 0 <= it < max_entries
 pub type BlockOfPiece = Int where 0 <= it < blocks_per_piece
 
-data Header { stamp: u32, attempt: u32, count: EntryCount }
+pub data Header { stamp: u32, attempt: u32, count: EntryCount }
 
 // Whether the disk was found, during this insertion, to have this version's stamp. If the stamp is
 // 0, there's no older copy that it could be.
@@ -287,6 +287,14 @@ pub fn Directory.write_record(edit self, disk: Mounted, bytes: [u8; catalog_size
   }
 }
 
+// Fails if the directory that was loaded has no record.
+pub fn Directory.read_record(self, disk: Mounted, edit bytes: [u8; catalog_size]) fails Reason {
+  for part, block in @record {
+    if block == unwritten { fail :damaged }
+    disk.read(block, edit bytes[part * block_size..][..block_size])
+  }
+}
+
 // Erases the header of whatever an unfinished batch left beside the current version.
 pub fn erase_unfinished(disk: Mounted, current: Version) fails Reason {
   disk.write(directory_start(current.slot.other()), [u8(0); block_size])
@@ -471,7 +479,7 @@ fn Directory.read_version(edit self, disk: Mounted, version: Version) -> EntryCo
 
   start = directory_start(version.slot)
   disk.read(start, edit @bytes[..block_size])
-  found = @header()
+  found = Header.decode(@bytes[..block_size])
   if found is some(later) and later.stamp > version.stamp { fail :newer }
   if version.stamp == 0 { return 0 }
   header = found else fail if is_blank(@bytes[..block_size]) { Reason.outdated } else { :damaged }
@@ -505,17 +513,19 @@ fn Directory.has_unknown_batch(edit self, disk: Mounted, version: Version) -> Bo
     return false
   }
 
-  other = @header() else return false
+  other = Header.decode(@bytes[..block_size]) else return false
   if other.stamp <= version.stamp { return false }
   if not version.has_attempt(other.attempt) { return true }
   if other.attempt == @own_mark { @is_repeat = true }
   other.attempt == @own_mark
 }
 
-fn Directory.header(self) -> Header? {
-  if @bytes.load_le32(12) != crc.crc32(0, @bytes[..12]) { return none }
-  count = try EntryCount.of(@bytes.load_le32(8))
-  Header { stamp: @bytes.load_le32(0), attempt: @bytes.load_le32(4), count }
+pub fn Header.decode(bytes: [u8]) -> Header? {
+  require bytes.size == block_size
+
+  if bytes.load_le32(12) != crc.crc32(0, bytes[..12]) { return none }
+  count = try EntryCount.of(bytes.load_le32(8))
+  Header { stamp: bytes.load_le32(0), attempt: bytes.load_le32(4), count }
 }
 
 fn Directory.block_at(self, entry: Entry, index: BlockOfPiece) -> Block fails Reason {

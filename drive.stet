@@ -65,11 +65,14 @@ pub type Reason =
   | other_set(Name)
   | other_disk(Name)
   | not_index
+  | is_index
   | not_blank
   | outdated
   | newer
   | damaged
   | no_entry
+  | lost
+  | no_batch
   | too_many_rewrites
   | swapped
   | protected
@@ -87,11 +90,14 @@ pub Reason is Shown {
       :other_set(label) => "the disk in the drive is {label} of another set"
       :other_disk(label) => "the disk in the drive is {label}"
       :not_index => "it isn't the index disk of its set"
+      :is_index => "it's the index disk of its set"
       :not_blank => "the disk in the drive isn't blank"
       :outdated => "it's an old copy"
       :newer => "it has later changes than the index disk had when the set was opened"
       :damaged => "it's damaged"
       :no_entry => "its directory lacks a piece that it should have"
+      :lost => "the piece was lost with the index disk that this one replaced"
+      :no_batch => "no listed disk shows a finished batch that the set could be rebuilt from"
       :too_many_rewrites => "it has too few free blocks to rewrite so much in one batch"
       :swapped => "it was taken out while it was in use"
       :protected => "it's write-protected"

@@ -15,6 +15,7 @@ import ./mount
 import ./piece_map { max_disks }
 import ./plan
 import ./reading
+import ./rebuilding
 import ./refusal { checked_name }
 import ./writing
 
@@ -43,7 +44,9 @@ pub unique type DiskSet { catalog: Catalog }
 pub fn DiskSet.create(label: Str, blocks: BlockCount, serial: u64) -> DiskSet
     fails Refusal | DiskError uses drive.Drive, drive.Operator {
   name = checked_name(label)
-  DiskSet { catalog: index.create(Label { serial, name, blocks, is_index: true }) }
+  var catalog = Catalog.new(Label { serial, name, blocks, is_index: true })
+  index.create(edit catalog)
+  DiskSet { catalog }
 }
 
 // Opens a set by the label of its index disk, and needs no other disk. Without a serial number, it
@@ -52,6 +55,15 @@ pub fn DiskSet.open(label: Str, serial: u64? = none) -> DiskSet fails Refusal | 
     uses drive.Drive, drive.Operator {
   name = checked_name(label)
   DiskSet { catalog: mount.obtain(name, () => index.load(name, serial)) }
+}
+
+// Makes a new index disk from the other disks that have these labels, and opens the set as it stood
+// after the last finished batch that wrote to one of them. It asks for each, and then for the new
+// index disk, which is the only one that it writes to. Without a serial number, the first disk says
+// which set it is.
+pub fn DiskSet.rebuild(labels: [Str], serial: u64? = none) -> DiskSet fails Refusal | DiskError
+    uses drive.Drive, drive.Operator {
+  DiskSet { catalog: rebuilding.rebuild(labels, serial) }
 }
 
 pub fn DiskSet.serial(self) -> u64 { @catalog.serial }

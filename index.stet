@@ -5,7 +5,6 @@ must only panic explicitly
 
 import ./catalog { Catalog, catalog_size, checksum_of, index_disk, revision_of }
 import ./drive { DiskError, Drive, Insertion, Reason, block_size }
-import ./label { Label }
 import ./layout { Slot, catalog_blocks, catalog_start, is_in_catalog }
 import ./mount { Mounted }
 import ./name { Name }
@@ -22,22 +21,20 @@ pub spec fn had_revision(insertion: Insertion, revision: u32) -> Bool {
 // The index disk, while it's in the drive. `current` is a slot that has the current catalog.
 pub type Index { pub readonly disk: Mounted, current: Slot }
 
-// Turns a blank disk into the index disk of a new set.
-pub fn create(label: Label) -> Catalog fails DiskError {
-  claim before Drive.write(insertion, _, _) { last mount.find_blank(label) returned insertion }
+// Turns a blank disk into the index disk of a new or a rebuilt set.
+pub fn create(edit catalog: Catalog) fails DiskError {
+  claim before Drive.write(insertion, _, _) {
+    last mount.find_blank((old catalog).label_of(index_disk)) returned insertion
+  }
 
-  index = Index { disk: mount.format(label), current: :second }
-  var catalog = Catalog.new(label)
+  index = Index { disk: mount.format(catalog.label_of(index_disk)), current: :second }
   index.save(edit catalog)
-  catalog
 }
 
 // Reads the catalog from the disk in the drive, which has to be the index disk with this name.
 pub fn load(name: Name, serial: u64?) -> Catalog fails Reason {
-  disk = mount.identify()
+  disk = mount.mount_named(name, serial)
   label = disk.label
-  if serial is some(wanted) and label.serial != wanted { fail :other_set(label.name) }
-  if label.name != name { fail :other_disk(label.name) }
   if not label.is_index { fail :not_index }
 
   var bytes = [u8(0); catalog_size]

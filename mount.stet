@@ -57,6 +57,15 @@ pub fn mount(wanted: Label) -> Mounted fails Reason {
   disk
 }
 
+// The same, for a disk whose size isn't known. Without a serial number, any set will do.
+pub fn mount_named(name: Name, serial: u64?) -> Mounted fails Reason {
+  disk = identify()
+  found = disk.label
+  if serial is some(wanted) and found.serial != wanted { fail :other_set(found.name) }
+  if found.name != name { fail :other_disk(found.name) }
+  disk
+}
+
 pub fn Mounted.read(self, block: Block, edit bytes: [u8]) fails Reason {
   require bytes.size == block_size
 
@@ -75,7 +84,7 @@ pub fn obtain<T: Owned>(name: Name, inspect: fn() -> T fails Reason) -> T fails 
   inspect() catch reason {
     // These reasons are only found on a disk with the right label, so to ask for it would puzzle
     // the operator.
-    is_named = reason is :not_index | :outdated | :newer | :damaged
+    is_named = reason is :not_index | :is_index | :outdated | :newer | :damaged
     if is_named { reject(:disk(name), reason) } else { ask_for(:disk(name)) }
     insist(:disk(name), inspect)
   }

@@ -227,7 +227,7 @@ fn read_disk<E>(
     return
   }
 
-  var reader = Reader { disk }
+  var reader = Reader { disk, absence: catalog.absence_on(id) }
   answer_spans(catalog, reads, id, edit answers, (span, edit so_far) => {
     reader.read(directory, span, edit so_far, deliver)
   })
@@ -293,6 +293,7 @@ fn Span.missing(self, size: Size, disk: Name, reason: Reason) -> Content {
 // Keeps the last block, so that a run of short reads takes one transfer.
 type Reader {
   disk: Mounted,
+  absence: Reason,
   held: (Entry, BlockOfPiece)? = none,
   buffer: [u8; block_size] = [0; block_size],
 }
@@ -316,7 +317,7 @@ fn Reader.read<E>(
 
   // The catalog says that this piece was written here, so having no entry doesn't make it empty.
   entry = directory.find(span.file, span.piece) else return hand_over(
-    span.part(0, span.missing(span.cut.size, label, :no_entry)),
+    span.part(0, span.missing(span.cut.size, label, @absence)),
     edit answers,
     deliver,
   )

@@ -8,6 +8,8 @@ pub type Refusal =
   | label_in_use(Name)
   | no_such_disk(Name)
   | too_many_disks
+  | no_labels
+  | repeated_label(Name)
   | no_such_file(Name)
   | past_the_end(Name)
   | too_many_files
@@ -22,6 +24,8 @@ pub Refusal is Shown {
       :label_in_use(label) => "the set already has a disk {label}"
       :no_such_disk(label) => "the set has no disk {label}"
       :too_many_disks => "a set can have only {max_disks} disks"
+      :no_labels => "a rebuild needs at least one of the set's other disks"
+      :repeated_label(label) => "disk {label} is listed twice"
       :no_such_file(name) => "there's no file {name}"
       :past_the_end(name) => "a read goes past the end of {name}"
       :too_many_files => "a set can have only {max_files} files"

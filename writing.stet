@@ -22,6 +22,7 @@ import ./layout { Cut, directory_start, is_for_data, is_in_directory }
 import ./mount { Mounted }
 import ./piece_map { DiskId, max_disks }
 import ./plan { Change, PieceWrite }
+import ./record
 import ./refusal { Refusal }
 import ./visit
 
@@ -251,7 +252,7 @@ fn write_disk(catalog: Catalog, id: DiskId, changes: [Change], mark: u32) -> Wri
     writer.flush(edit directory)
     if id != index_disk {
       if needs_index { draft.disks[index_disk].version.attempt = mark }
-      write_record(disk, edit directory, draft)
+      record.write(disk, edit directory, draft)
     }
 
     version = directory.save(disk, Version { ..catalog.disks[id].version, attempt: mark }, stamp)
@@ -259,14 +260,6 @@ fn write_disk(catalog: Catalog, id: DiskId, changes: [Change], mark: u32) -> Wri
   } catch Reason(reason) {
     fail DiskError { label: catalog.disks[id].name, reason }
   }
-}
-
-// A record is a catalog with the files and pieces from after the batch, and the disks' versions
-// from before it. Those that the batch writes to have its mark.
-fn write_record(disk: Mounted, edit directory: Directory, record: Catalog) fails Reason {
-  var bytes = [u8(0); catalog_size]
-  record.encode(edit bytes)
-  directory.write_record(disk, bytes)
 }
 
 fn commit(edit catalog: Catalog, changes: [Change], written: [Written?; max_disks])

@@ -1,0 +1,46 @@
+// What a batch leaves on each disk but the index disk, so that its catalog can be rebuilt.
+
+must only panic explicitly
+
+import ./catalog { Catalog, Version, catalog_size }
+import ./directory { Directory, sealed_checksum }
+import ./drive { Reason }
+import ./mount { Mounted }
+
+// The catalog has the files and the pieces from after the batch, and the disks' versions from
+// before it. The disks that the batch writes to have its mark.
+pub data Record { catalog: Catalog, stamp: u32, mark: u32 }
+
+pub fn write(disk: Mounted, edit directory: Directory, catalog: Catalog) fails Reason {
+  var bytes = [u8(0); catalog_size]
+  catalog.encode(edit bytes)
+  directory.write_record(disk, bytes)
+}
+
+// Reads the record of the directory that's loaded, which has this stamp and this mark.
+pub fn read(disk: Mounted, directory: Directory, stamp: u32, mark: u32) -> Record fails Reason {
+  var bytes = [u8(0); catalog_size]
+  directory.read_record(disk, edit bytes)
+  catalog = Catalog.decode_record(bytes, disk.label.serial) else fail :damaged
+
+  // Once a directory isn't current, a later batch may put its own record in the same blocks.
+  id = catalog.find_disk(disk.label.name) else fail :damaged
+  is_own = Int(catalog.revision) + 1 == stamp and catalog.disks[id].version.attempt == mark
+  if not is_own { fail :damaged }
+  Record { catalog, stamp, mark }
+}
+
+// Returns the catalog that the batch saved, or would have.
+pub fn Record.finished(self) -> Catalog {
+  var saved = Catalog { ..@catalog, revision: @stamp }
+  for edit disk in saved.disks {
+    if disk.version.attempt != @mark { continue }
+    disk.version = Version {
+      stamp: @stamp,
+      slot: disk.version.slot.other(),
+      checksum: sealed_checksum(@mark),
+    }
+  }
+
+  saved
+}

@@ -1,0 +1,122 @@
+// Rebuilding an index disk after batches that all finished.
+
+import ../drive { DiskError, Drive, Operator }
+import ../floppyset { Refusal }
+import ../helpers { named, new_set, pattern }
+import ../simulator { Floppy }
+import ./shack { Shack }
+
+// Returns the set after ten appends, and a copy of D0 from before them.
+fn large_log() -> (Shack, Floppy) {
+  var shack = Shack.new(500_000, blocks: 360)
+  backup = shack.desk.floppies[0]
+  for _ in 0..10 { shack.append(64) }
+  (shack, backup)
+}
+
+test "a bad list is refused before any disk is asked for" {
+  var shack = Shack.new(70_000)
+  shack.desk.clear_history()
+  transfers = shack.desk.transfers
+  expect shack.rebuild([]) fails Refusal.no_labels
+  expect shack.rebuild(["D1", ""]) fails Refusal.bad_name
+  expect shack.rebuild(["D1", "D2", "D1"]) fails Refusal.repeated_label(_)
+  labels = List.filled_by(16, n => "D{n + 1}")
+  expect shack.rebuild(labels.map(label => label[..])) fails Refusal.too_many_disks
+  expect shack.desk.requests == [] and shack.desk.transfers == transfers
+}
+
+test "on a blank floppy, the index disk's own pieces are lost and keep their room" {
+  var (shack, _) = large_log()
+  before = copy shack.desk.floppies
+  shack.rebuild_on_blank(["D1", "D2"])
+  expect shack.desk.requests == ["D1", "D2", "D0"] and shack.desk.floppies[1..] == before[1..]
+
+  shack.maybe_reopen()
+  expect shack.log() == "335872 lost, 164768 good" and shack.set.serial() == 73
+  expect shack.disks() == "D0 0K, D1 160K, D2 328K"
+  shack.append(64)
+  expect shack.log() == "335872 lost, 164832 good"
+}
+
+test "the set comes back as it was after the last batch that wrote to a listed disk" {
+  var shack = Shack.new(65_536, disks: 2)
+  shack.desk.floppies.push(Floppy.blank("D2", 64))
+  with Drive, Operator = edit shack.desk { shack.set.add_disk("D2", 64) }
+  shack.append(100)
+
+  shack.rebuild_on_blank(each(["D1", "D2"], ["D2", "D1"]))
+  shack.maybe_reopen()
+  expect shack.log() == "32768 lost, 32868 good"
+
+  shack.rebuild_on_blank(["D1"])
+  shack.maybe_reopen()
+  expect shack.log() == "32768 lost, 32768 good" and shack.disks() == "D0 0K, D1 0K"
+
+  shack.desk.floppies[1].sticker = "lost"
+  shack.rebuild_on_blank(["D2"])
+  shack.maybe_reopen()
+  expect shack.log() == "32768 lost, 32768 unavailable, 100 good"
+  shack.desk.floppies[1].sticker = "D1"
+  expect shack.log() == "32768 lost, 32868 good"
+}
+
+test "an unlisted disk reads back when it turns up, even if the last batch wrote to it" {
+  var shack = Shack.new(70_000)
+  shack.rebuild_on_blank([each("D1", "D2")])
+  shack.maybe_reopen()
+  expect shack.log() == "32768 lost, 37232 good"
+  log = pattern(70_010)
+  shack.apply([:write("LOG", 40_000, log[40_000..40_010]), :append("LOG", log[70_000..])])
+  expect shack.log() == "32768 lost, 37242 good"
+}
+
+test "a removed file returns, and an empty range stays empty" {
+  var shack = Shack.new(0, disks: 2)
+  gaps = pattern(16_394)
+  shack.apply([:append("OLD", pattern(32_768)), :write("GAPS", 16_384, gaps[16_384..])])
+  shack.apply([:remove("OLD")])
+
+  shack.rebuild_on_blank(["D1"])
+  shack.maybe_reopen()
+  expect shack.describe("OLD", []) == "32768 lost"
+  expect shack.describe("GAPS", gaps) == "16384 empty, 10 good"
+}
+
+test "disks and retirements are as they were after that batch" {
+  var shack = Shack.new(40_000)
+  shack.desk.floppies.push(Floppy.blank("D3", 64))
+  with Drive, Operator = edit shack.desk {
+    shack.set.retire_disk("D2")
+    shack.set.apply([:append("LOG", "73")])
+    shack.set.retire_disk("D1")
+    shack.set.add_disk("D3", 64)
+  }
+
+  shack.rebuild_on_blank(["D3", "D2", "D1"])
+  shack.maybe_reopen()
+  expect shack.disks() == "D0 0K, D1 24K, D2 0K"
+  with Drive, Operator = edit shack.desk { shack.set.add_disk("D3", 64) }
+}
+
+test "wrong disks are rejected, and giving up on any fails the rebuild" {
+  var shack = Shack.new(70_000)
+  before = copy shack.desk.floppies
+  expect shack.rebuild(["D1", "D3", "D2"]) fails DiskError { reason: :unavailable, .. }
+  expect shack.rebuild(["D1"], serial: 88) fails DiskError { reason: :other_set(_), .. }
+  expect shack.rebuild(["D1", "D0"]) fails DiskError { reason: :is_index, .. }
+  expect shack.rebuild(["D1", "D2"]) fails DiskError { reason: :not_blank, .. }
+  expect shack.desk.floppies == before
+
+  shack.desk.floppies.insert(1, Floppy { ..before[1], sticker: "D2" })
+  shack.desk.floppies.insert(1, new_set(3, serial: 88).1.floppies[2])
+  shack.rebuild_on_blank(["D1", "D2"])
+  expect shack.desk.rejections == [:other_set(named("D2")), :other_disk(named("D1"))]
+  expect shack.log() == "32768 lost, 37232 good"
+}
+
+test "if no batch has written to a listed disk, the rebuild says so and writes nothing" {
+  var shack = Shack.new(40_000)
+  expect shack.rebuild_on_blank(["D2"]) fails DiskError { reason: :no_batch, .. }
+  expect shack.desk.requests == ["D2"] and shack.desk.floppies[0] == Floppy.blank("D0", 64)
+}

@@ -16,11 +16,14 @@ import ./refusal { Refusal, checked_name }
 pub type Change = write(Str, Size, [u8]) | append(Str, [u8]) | remove(Str)
 
 // The bytes go at `start` within the piece. A piece that's new to its disk starts with no blocks.
+// A write that's whole leaves nothing of what the piece had, since it runs from the piece's start
+// to its end or the file's.
 pub data PieceWrite {
   disk: DiskId,
   file: FileId,
   piece: u16,
   is_new: Bool,
+  is_whole: Bool,
   start: Size,
   bytes: [u8],
 } where start + bytes.size <= piece_size
@@ -73,6 +76,7 @@ fn write<E>(
   if bytes.is_empty() { return }
   end = offset + bytes.size
   if end > max_file_size { fail Refusal.file_too_large }
+  reaches_end = draft.files[file] is some(before) and end >= before.size
   if edit draft.files[file] is some(record) { record.size = max(record.size, u32(end)) }
 
   // A full disk's spare blocks can't take a large rewrite. But a piece that's replaced whole needs
@@ -100,6 +104,7 @@ fn write<E>(
       file,
       piece: u16(piece),
       is_new: disk != home,
+      is_whole: part.start == 0 and (part.size == piece_size or reaches_end),
       start: part.start,
       bytes: bytes[part.before..part.before + part.size],
     })

@@ -239,7 +239,7 @@ fn write_disk(catalog: Catalog, id: DiskId, changes: [Change], mark: u32) -> Wri
     fail error
   }
 
-  var writer = Writer { disk }, needs_index = false
+  var writer = Writer { disk, absence: catalog.absence_on(id) }, needs_index = false
   {
     stamp = index.next_revision(catalog)
     plan.run(edit draft, changes, write => {
@@ -287,6 +287,7 @@ fn commit(edit catalog: Catalog, changes: [Change], written: [Written?; max_disk
 // Holds back a block that's been partly written, so that a run of short appends takes one transfer.
 type Writer {
   disk: Mounted,
+  absence: Reason,
   held: (Entry, BlockOfPiece)? = none,
   buffer: [u8; block_size] = [0; block_size],
 }
@@ -309,12 +310,14 @@ fn Writer.put(edit self, edit directory: Directory, write: PieceWrite) fails Rea
   // It fails if a block that it changes part of is damaged or can't be read.
   claim if succeeds { Directory.read_block never failed }
 
-  entry = if write.is_new {
+  is_restored =
+    @absence is :lost and write.is_whole and directory.find(write.file, write.piece) is none
+  entry = if write.is_new or is_restored {
     // The held block may belong to a removed file, whose entry is about to be used again.
     @flush(edit directory)
     directory.start_piece(write.file, write.piece)
   } else {
-    directory.find(write.file, write.piece) else fail :no_entry
+    directory.find(write.file, write.piece) else fail @absence
   }
 
   end = write.start + write.bytes.size

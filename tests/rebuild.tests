@@ -120,3 +120,44 @@ test "if no batch has written to a listed disk, the rebuild says so and writes n
   expect shack.rebuild_on_blank(["D2"]) fails DiskError { reason: :no_batch, .. }
   expect shack.desk.requests == ["D2"] and shack.desk.floppies[0] == Floppy.blank("D0", 64)
 }
+
+test "a write that covers a lost piece whole restores it, and changing part of one fails" {
+  var (shack, _) = large_log()
+  shack.rebuild_on_blank(["D1", "D2"])
+  shack.maybe_reopen()
+  log = pattern(500_640)
+  for (from, to) in [(0, 100), (0, 8191), (1, 8192), (1024, 2048), (0, 8193)] {
+    expect shack.apply([:write("LOG", from, log[from..to])]) fails DiskError { reason: :lost, .. }
+    expect shack.log() == "335872 lost, 164768 good"
+  }
+
+  shack.apply([:write("LOG", 0, log[..8192])])
+  shack.maybe_reopen()
+  expect shack.log() == "8192 good, 327680 lost, 164768 good"
+  expect shack.disks() == "D0 0K, D1 160K, D2 328K"
+
+  // The restored piece is like any other, and a large write may move the pieces that it restores.
+  shack.apply([:write("LOG", 5, log[5..105])])
+  shack.apply([:write("LOG", 100, log[100..335_872])])
+  expect shack.log() == "500640 good"
+}
+
+test "a file's last piece is restored by a write that covers all that it had" {
+  var shack = Shack.new(100, disks: 2)
+  shack.apply([:append("OTHER", pattern(30_000))])
+  shack.rebuild_on_blank(["D1"])
+  expect shack.apply([:write("LOG", 0, pattern(99))]) fails DiskError { reason: :lost, .. }
+  expect shack.append(10_000) fails DiskError { reason: :lost, .. }
+
+  size = each(100, 101)
+  shack.apply([:write("LOG", 0, pattern(size))])
+  expect shack.log() == "{size} good"
+}
+
+test "removing a lost file frees its room" {
+  var shack = Shack.new(65_536, disks: 2)
+  shack.rebuild_on_blank(["D1"])
+  shack.apply([:remove("LOG")])
+  shack.apply([:write("LOG", 1024, pattern(65_536)[1024..])])
+  expect shack.log() == "1024 empty, 64512 good"
+}

@@ -116,6 +116,13 @@ pub fn Catalog.lose_index_pieces(edit self) {
   @disks[index_disk].version = Version { checksum: version.checksum }
 }
 
+// The stamp and the checksum that the last batch to write pieces to the index disk left there, even
+// if those pieces have been lost since.
+pub fn Catalog.last_index_write(self) -> (u32, u32) {
+  version = @disks[index_disk].version
+  (if version.stamp == 0 { @lost_stamp } else { version.stamp }, version.checksum)
+}
+
 // Why a piece that's placed on this disk would have no entry there.
 pub fn Catalog.absence_on(self, id: DiskId) -> Reason {
   if id == index_disk and @lost_stamp != 0 { :lost } else { :no_entry }

@@ -73,6 +73,7 @@ pub type Reason =
   | no_entry
   | lost
   | no_batch
+  | other_pieces
   | too_many_rewrites
   | swapped
   | protected
@@ -98,6 +99,7 @@ pub Reason is Shown {
       :no_entry => "its directory lacks a piece that it should have"
       :lost => "the piece was lost with the index disk that this one replaced"
       :no_batch => "no listed disk shows a finished batch that the set could be rebuilt from"
+      :other_pieces => "pieces were written to the index disk between this copy and the last batch"
       :too_many_rewrites => "it has too few free blocks to rewrite so much in one batch"
       :swapped => "it was taken out while it was in use"
       :protected => "it's write-protected"

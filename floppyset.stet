@@ -35,6 +35,7 @@ pub type MissingPiece = reading.MissingPiece
 pub type Part = reading.Part
 pub type Read = reading.Read
 pub type Refusal = refusal.Refusal
+pub type Replacement = rebuilding.Replacement
 
 // An open set. Each call leaves the disks complete, so there's nothing to close or flush.
 pub unique type DiskSet { catalog: Catalog }
@@ -61,9 +62,12 @@ pub fn DiskSet.open(label: Str, serial: u64? = none) -> DiskSet fails Refusal | 
 // after the last finished batch that wrote to one of them. It asks for each, and then for the new
 // index disk, which is the only one that it writes to. Without a serial number, the first disk says
 // which set it is.
-pub fn DiskSet.rebuild(labels: [Str], serial: u64? = none) -> DiskSet fails Refusal | DiskError
-    uses drive.Drive, drive.Operator {
-  DiskSet { catalog: rebuilding.rebuild(labels, serial) }
+//
+// On a `:blank` floppy, the index disk's own pieces are lost. An `:old_copy` keeps them, and is
+// rejected if any were written between the copying and the end of that batch.
+pub fn DiskSet.rebuild(labels: [Str], onto: Replacement, serial: u64? = none) -> DiskSet
+    fails Refusal | DiskError uses drive.Drive, drive.Operator {
+  DiskSet { catalog: rebuilding.rebuild(labels, onto, serial) }
 }
 
 pub fn DiskSet.serial(self) -> u64 { @catalog.serial }

@@ -84,7 +84,7 @@ pub fn obtain<T: Owned>(name: Name, inspect: fn() -> T fails Reason) -> T fails 
   inspect() catch reason {
     // These reasons are only found on a disk with the right label, so to ask for it would puzzle
     // the operator.
-    is_named = reason is :not_index | :is_index | :outdated | :newer | :damaged
+    is_named = reason is :not_index | :is_index | :outdated | :newer | :damaged | :other_pieces
     if is_named { reject(:disk(name), reason) } else { ask_for(:disk(name)) }
     insist(:disk(name), inspect)
   }

@@ -1,7 +1,7 @@
 // Rebuilding an index disk after batches that all finished.
 
 import ../drive { DiskError, Drive, Operator }
-import ../floppyset { Refusal }
+import ../floppyset { Change, Refusal }
 import ../helpers { named, new_set, pattern }
 import ../simulator { Floppy }
 import ./shack { Shack }
@@ -160,4 +160,101 @@ test "removing a lost file frees its room" {
   shack.apply([:remove("LOG")])
   shack.apply([:write("LOG", 1024, pattern(65_536)[1024..])])
   expect shack.log() == "1024 empty, 64512 good"
+}
+
+test "an old copy keeps its pieces, and the log goes on" {
+  var (shack, backup) = large_log()
+  before = copy shack.desk.floppies
+  shack.rebuild_on(backup, ["D1", "D2"])
+  expect shack.desk.requests == ["D1", "D2", "D0"] and shack.desk.floppies[1..] == before[1..]
+
+  shack.maybe_reopen()
+  expect shack.log() == "500640 good"
+  shack.desk.insert(0)
+  shack.desk.clear_history()
+  shack.append(64)
+  expect shack.desk.requests == ["D1", "D0"] and shack.log() == "500704 good"
+}
+
+test "an old copy is rejected, untouched, if a batch has since written to the index disk" {
+  var shack = Shack.new(500_000, blocks: 360)
+  backup = shack.desk.floppies[0]
+  (special, is_alone) = each((0, false), (9, false), (5, true))
+  for batch in 0..10 {
+    // That's the byte which is there already.
+    write = Change.write("LOG", 0, [1])
+    if batch != special {
+      shack.append(64)
+    } else if is_alone {
+      shack.apply([write])
+    } else {
+      shack.apply([write, :append("LOG", pattern(500_064 + 64 * batch).last_items(64))])
+    }
+  }
+
+  fresh = shack.desk.floppies[0]
+  expect shack.rebuild_on(backup, ["D1", "D2"]) fails DiskError { reason: :other_pieces, .. }
+  expect shack.desk.floppies[0] == backup
+
+  // The operator can go on to another copy.
+  shack.desk.floppies.push(fresh)
+  shack.rebuild_on(backup, ["D1", "D2"])
+  expect shack.desk.floppies[0] == backup and shack.desk.rejections == [:other_pieces]
+  expect shack.log() == if is_alone { "500576 good" } else { "500640 good" }
+}
+
+test "a copy from after the batch is accepted too, unless it has later pieces" {
+  var shack = Shack.new(40_000)
+  shack.apply([:append("NEW", "")])
+  shack.apply([:remove("LOG")])
+  later = shack.desk.floppies[0]
+  shack.apply([:append("NEW", "73")])
+  latest = shack.desk.floppies[0]
+  expect shack.rebuild_on(latest, ["D1"]) fails DiskError { reason: :other_pieces, .. }
+
+  shack.rebuild_on(later, ["D1"])
+  shack.maybe_reopen()
+  expect shack.log() == "40000 good" and shack.set.size_of("NEW") is none
+}
+
+test "a copy that turns up after a rebuild on a blank floppy brings the lost pieces back" {
+  var shack = Shack.new(40_000)
+  backup = shack.desk.floppies[0]
+  for _ in 0..each(1, 2) {
+    shack.rebuild_on_blank(["D1"])
+    shack.append(64)
+  }
+
+  size = shack.set.size_of("LOG") else 0
+  shack.rebuild_on(shack.desk.floppies[0], ["D1"])
+  expect shack.log() == "32768 lost, {size - 32_768} good"
+  shack.rebuild_on(backup, ["D1"])
+  shack.maybe_reopen()
+  expect shack.log() == "{size} good"
+}
+
+test "a floppy that isn't a sound copy of this index disk is rejected, untouched" {
+  var shack = Shack.new(40_000)
+  backup = shack.desk.floppies[0]
+  var damaged = copy backup
+  damaged.bytes[1024 + 20] ^= 1
+  unfit = [
+    Floppy.blank("D0", 64),
+    new_set(1, serial: 88).1.floppies[0],
+    new_set(1, blocks: 72).1.floppies[0],
+    damaged,
+  ]
+
+  shack.desk.floppies.extend(unfit)
+  shack.desk.floppies.push(backup)
+  shack.rebuild_on(Floppy { ..shack.desk.floppies[2], sticker: "D0" }, ["D1"])
+  expect shack.desk.rejections == [
+    :other_disk(named("D2")),
+    :unlabeled,
+    :other_set(named("D0")),
+    :other_disk(named("D0")),
+    :damaged,
+  ]
+
+  expect shack.desk.floppies[3..7] == unfit and shack.log() == "40000 good"
 }

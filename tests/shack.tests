@@ -1,7 +1,7 @@
 // An open set and its box of floppies, for the tests of rebuilds.
 
 import ../drive { Drive, Operator, Reason }
-import ../floppyset { BlockCount, Change, DiskSet, Read }
+import ../floppyset { BlockCount, Change, DiskSet, Read, Replacement }
 import ../helpers { new_set, pattern }
 import ../simulator { Desk, Floppy }
 
@@ -37,13 +37,18 @@ pub fn Shack.reopen(edit self) {
   @set = with Drive, Operator = edit @desk { DiskSet.open("D0") }
 }
 
-pub fn Shack.rebuild(edit self, labels: [Str], serial: u64? = none) {
-  @set = with Drive, Operator = edit @desk { DiskSet.rebuild(labels, serial) }
+pub fn Shack.rebuild(edit self, labels: [Str], onto: Replacement = :blank, serial: u64? = none) {
+  @set = with Drive, Operator = edit @desk { DiskSet.rebuild(labels, onto, serial) }
 }
 
 pub fn Shack.rebuild_on_blank(edit self, labels: [Str]) {
   @replace_index(Floppy.blank("D0", @desk.floppies[0].bytes.size / 1024))
   @rebuild(labels)
+}
+
+pub fn Shack.rebuild_on(edit self, take backup: Floppy, labels: [Str]) {
+  @replace_index(backup)
+  @rebuild(labels, :old_copy)
 }
 
 // A rebuild's results have to be the same once the set is opened again, so this tries both.

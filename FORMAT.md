@@ -43,6 +43,8 @@ A rebuild onto a blank floppy moves the index disk's stamp to byte 3064, and lea
 
 A disk is outdated if its current slot has a lower stamp than the catalog says. If either slot has a higher one, it's the catalog that is outdated, with one exception. Before a batch writes to other disks, it gives each a new attempt in the catalog, and its directories carry that number. The attempt that was there becomes the earlier attempt. So a later directory with either number, in the slot that isn't current, is what an unfinished batch left, and is ignored. An attempt of 0 means that there's none, and a batch that finishes sets both to 0.
 
+On a disk with an earlier attempt, a batch fills the first block of the other slot with zeros before it writes anything else, so that no directory outlasts its blocks.
+
 A batch refuses a disk that has its own number already, since only another index disk can have put it there. It then takes the number off that disk and off those that it had yet to reach.
 
 If a disk has both already, the batch first fills the first block of its other slot with zeros, and then drops both. A number is never used again, since a copy of the index disk may still have it.

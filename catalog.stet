@@ -46,6 +46,12 @@ pub fn Version.has_attempt(self, mark: u32) -> Bool {
 
 pub fn Version.has_room_for_attempt(self) -> Bool { @earlier_attempt == no_attempt }
 
+// If there are two already, the earlier one is dropped.
+pub fn Version.add_attempt(edit self, mark: u32) {
+  if mark == no_attempt or @has_attempt(mark) { return }
+  (@attempt, @earlier_attempt) = (mark, @attempt)
+}
+
 // A retired disk is given no new pieces.
 pub data Disk {
   name: Name,

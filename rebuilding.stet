@@ -5,13 +5,11 @@ must only panic explicitly
 import ./catalog { Catalog, index_disk }
 import ./directory { Directory }
 import ./drive { DiskError, Insertion, Reason }
+import ./evidence { max_listed }
 import ./index
 import ./mount
-import ./piece_map { max_disks }
 import ./refusal { Refusal, checked_name }
 import ./survey
-
-const max_listed = max_disks - 1
 
 // The floppy that's to be the new index disk.
 pub type Replacement = blank | old_copy

@@ -1,59 +1,148 @@
-// Looks at the disks that are listed for a rebuild, and finds the batch that comes back. It never
-// writes.
+// Looks at the disks that are listed for a rebuild, and works out the catalog. It never writes.
 
 must only panic explicitly
 
-import ./catalog { Catalog, Version }
+import ./catalog { Catalog, Version, no_attempt }
 import ./directory { Directory, Header, sealed_checksum }
 import ./drive { DiskError, Reason, block_size }
+import ./evidence { Choice, Listed, Share, Trace, Turn, max_listed }
 import ./layout { Slot, directory_start }
-import ./mount { Mounted }
+import ./mount { Mounted, is_blank }
 import ./name { Name }
 import ./record { Record }
 
 // What one visit to a disk found.
-data Findings { serial: u64, newest: Record? }
+data Findings { serial: u64, traces: [Trace; 2], newest: Record? }
 
-// Returns the catalog from after the last batch that wrote to one of these disks.
+// Returns the catalog from after the batch that comes back, in a form that lets later ones go
+// ahead.
 pub fn recover(names: [Name], serial: u64?) -> Catalog fails DiskError {
-  require not names.is_empty()
+  require 1 <= names.size <= max_listed
 
-  var known_serial = serial, newest: Record? = none
-  for name in names {
-    findings = mount.obtain(name, () => inspect(name, known_serial))
+  // There's memory for only one record, and the newest is usually the one that's needed.
+  var listed = [Listed { name: names[0], traces: [:blank; 2] }; max_listed]
+  var known_serial = serial, kept: Record? = none
+  for position, name in names {
+    findings = mount.obtain(name, () => inspect(names, name, known_serial))
     known_serial = findings.serial
-    if findings.newest is some(found) and found.stamp > (newest?.stamp else 0) { newest = found }
+    listed[position] = Listed { name, traces: findings.traces }
+    if findings.newest is some(found) and found.stamp > (kept?.stamp else 0) { kept = found }
   }
 
-  chosen = newest else fail DiskError { label: names[0], reason: :no_batch }
-  chosen.finished()
+  disks = listed[..names.size]
+  best = evidence.choose(disks)
+  if evidence.find_doubt(disks, best?.share.stamp else 0) is some(label) {
+    fail DiskError { label, reason: :drive_error }
+  }
+
+  choice = best else fail DiskError { label: names[0], reason: :no_batch }
+  newest = kept else panic("a batch that counts has a record")
+  is_kept = newest.stamp == choice.share.stamp and newest.mark == choice.share.mark
+  var catalog = if is_kept {
+    newest.finished()
+  } else {
+    revisit(disks[choice.position], choice, known_serial)
+  }
+
+  leave_out_others(edit catalog, disks, newest)
+  catalog
 }
 
-fn inspect(name: Name, serial: u64?) -> Findings fails Reason {
+fn inspect(names: [Name], name: Name, serial: u64?) -> Findings fails Reason {
+  require names.size <= max_listed
+
   disk = mount.mount_named(name, serial)
   if disk.label.is_index { fail :is_index }
 
-  headers = [read_header(disk, :first), read_header(disk, :second)]
-  var findings = Findings { serial: disk.label.serial, newest: none }, directory = Directory.new()
+  listed = Listed { name, traces: [read_trace(disk, :first), read_trace(disk, :second)] }
+  var findings = Findings { serial: disk.label.serial, traces: listed.traces, newest: none }
+  var directory = Directory.new()
   for slot in Slot.all {
-    header = headers[Int(slot)] else continue
-    version = Version {
-      stamp: header.stamp,
-      slot,
-      checksum: sealed_checksum(header.attempt),
-      attempt: headers[Int(slot.other())]?.attempt else 0,
+    :share(share) = edit findings.traces[Int(slot)] else continue
+    found = {
+      directory.load(disk, version_of(listed, slot, share), (_, _) => false)
+      share.is_whole = true
+      record.read(disk, directory, share.stamp, share.mark)
+    } catch reason {
+      if reason is :swapped | :interrupted { fail reason }
+      share.has_read_failed = reason is :drive_error
+      continue
     }
 
-    directory.load(disk, version, (_, _) => false) catch :damaged { continue }
-    found = record.read(disk, directory, header.stamp, header.attempt) catch :damaged { continue }
+    share.turns = turns_of(found, names, name)
     if found.stamp > (findings.newest?.stamp else 0) { findings.newest = found }
   }
 
   findings
 }
 
-fn read_header(disk: Mounted, slot: Slot) -> Header? fails Reason {
+fn read_trace(disk: Mounted, slot: Slot) -> Trace fails Reason {
+  // A torn write can leave this block unreadable, so that mustn't stop a rebuild. But a drive
+  // that's failing mustn't hide a batch either, so it has to read the label and then fail here
+  // again.
   var bytes = [u8(0); block_size]
-  disk.read(directory_start(slot), edit bytes)
-  Header.decode(bytes)
+  disk.read(directory_start(slot), edit bytes) catch :drive_error {
+    disk.read(0, edit bytes)
+    disk.read(directory_start(slot), edit bytes) catch :drive_error { return :unreadable }
+  }
+
+  if Header.decode(bytes) is some(header) {
+    return :share(Share { stamp: header.stamp, mark: header.attempt })
+  }
+
+  if is_blank(bytes) and bytes[0] != 0 { :blank } else { :spoiled }
+}
+
+// How a catalog would name the directory in this slot, whatever is in the other.
+fn version_of(disk: Listed, slot: Slot, share: Share) -> Version {
+  attempt = disk.share_in(slot.other())?.mark else no_attempt
+  Version { stamp: share.stamp, slot, checksum: sealed_checksum(share.mark), attempt }
+}
+
+// A batch visits its disks from the last in the set to the first.
+fn turns_of(found: Record, names: [Name], holder: Name) -> [Turn; max_listed] {
+  require names.size <= max_listed
+
+  var turns = [Turn.unneeded; max_listed], turn = Turn.later
+  for disk in found.catalog.disks[..found.catalog.disk_count] {
+    if disk.version.attempt != found.mark { continue }
+    if names.find(disk.name) is some(position) { turns[position] = turn }
+    if disk.name == holder { turn = :earlier }
+  }
+
+  turns
+}
+
+// Goes back for a record that wasn't kept.
+fn revisit(listed: Listed, choice: Choice, serial: u64?) -> Catalog fails DiskError {
+  mount.obtain(listed.name, () => {
+    disk = mount.mount_named(listed.name, serial)
+    var directory = Directory.new()
+    directory.load(disk, version_of(listed, choice.slot, choice.share), (_, _) => false)
+    record.read(disk, directory, choice.share.stamp, choice.share.mark).finished()
+  })
+}
+
+// Notes each later batch as unfinished, so that it neither blocks its disks nor outranks new ones.
+fn leave_out_others(edit catalog: Catalog, listed: [Listed], newest: Record) {
+  for edit disk in catalog.disks[1..catalog.disk_count] {
+    // The newest record knows of batches that may have reached a disk which isn't listed.
+    if newest.catalog.find_disk(disk.name) is some(id) {
+      known = newest.catalog.disks[id].version
+      if known.stamp == disk.version.stamp and known.checksum == disk.version.checksum {
+        disk.version.add_attempt(known.earlier_attempt)
+        disk.version.add_attempt(known.attempt)
+      }
+    }
+
+    seen = listed.first_where(other => other.name == disk.name) else continue
+    share = seen.share_in(disk.version.slot.other()) else continue
+    if share.stamp > disk.version.stamp { disk.version.add_attempt(share.mark) }
+  }
+
+  for disk in listed {
+    for trace in disk.traces {
+      if trace is :share(share) { catalog.revision = max(catalog.revision, share.stamp) }
+    }
+  }
 }

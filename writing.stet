@@ -242,6 +242,11 @@ fn write_disk(catalog: Catalog, id: DiskId, changes: [Change], mark: u32) -> Wri
   var writer = Writer { disk, absence: catalog.absence_on(id) }, needs_index = false
   {
     stamp = index.next_revision(catalog)
+
+    // A rebuild may count an unfinished batch, so its directory has to go before its blocks do.
+    current = catalog.disks[id].version
+    if current.earlier_attempt != no_attempt { erase_unfinished(disk, current) }
+
     plan.run(edit draft, changes, write => {
       invariant writer.holds_within(directory)
 
@@ -255,7 +260,7 @@ fn write_disk(catalog: Catalog, id: DiskId, changes: [Change], mark: u32) -> Wri
       record.write(disk, edit directory, draft)
     }
 
-    version = directory.save(disk, Version { ..catalog.disks[id].version, attempt: mark }, stamp)
+    version = directory.save(disk, Version { ..current, attempt: mark }, stamp)
     Written { version, insertion: disk.insertion }
   } catch Reason(reason) {
     fail DiskError { label: catalog.disks[id].name, reason }

@@ -16,6 +16,13 @@ pub fn Shack.new(log_size: Size, disks: Size = 3, blocks: BlockCount = 64) -> Sh
   shack
 }
 
+// Returns a copy of the box, with its set opened afresh.
+pub fn Shack.duplicate(self) -> Shack {
+  var desk = Desk.new(@desk.floppies)
+  set = with Drive, Operator = edit desk { DiskSet.open("D0") }
+  Shack { set, desk }
+}
+
 pub fn Shack.apply(edit self, changes: [Change]) {
   with Drive, Operator = edit @desk { @set.apply(changes) }
 }

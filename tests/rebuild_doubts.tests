@@ -1,0 +1,125 @@
+// Rebuilding an index disk when the listed disks disagree about the last batch.
+
+import ../drive { DiskError }
+import ../floppyset { Change, Refusal }
+import ../helpers { pattern }
+import ./shack { Shack }
+
+// LOG has 70,000 bytes at first, so this writes to D2 and then to D1.
+fn Shack.change_both(edit self) {
+  @apply([:write("LOG", 40_000, "0123456789"), :append("LOG", pattern(70_064)[70_000..])])
+}
+
+// What LOG has after that batch.
+fn changed_log() -> List<u8> {
+  var log = pattern(70_064)
+  log[40_000..40_010].copy_from("0123456789")
+  log
+}
+
+// The operator can't find this disk while the work is done.
+fn Shack.give_up_at(edit self, disk: Size, work: fn(edit Shack) fails Refusal | DiskError) {
+  @desk.insert(0)
+  @desk.floppies[disk].sticker = "lost"
+  expect work(edit self) fails DiskError { reason: :unavailable, .. }
+  @desk.floppies[disk].sticker = "D{disk}"
+}
+
+test "a batch that was given up between two listed disks is left out, and blocks nothing" {
+  var shack = Shack.new(70_000)
+  for _ in 0..each(1..=3) { shack.give_up_at(1, (edit it) => it.change_both()) }
+  shack.rebuild_on_blank(each(["D1", "D2"], ["D2", "D1"]))
+  expect shack.desk.requests.size <= 4 and shack.desk.rejections == []
+
+  shack.maybe_reopen()
+  expect shack.log() == "32768 lost, 37232 good"
+  shack.append(64)
+  expect shack.log() == "32768 lost, 37296 good"
+  shack.rebuild_on_blank(["D1", "D2"])
+  expect shack.log() == "32768 lost, 37296 good"
+}
+
+test "a batch that was given up only at the index disk comes back whole" {
+  var shack = Shack.new(70_000)
+  shack.give_up_at(0, (edit it) => it.change_both())
+  shack.rebuild_on_blank(["D1", "D2"])
+  shack.maybe_reopen()
+  expect shack.describe("LOG", changed_log()) == "32768 lost, 37296 good"
+}
+
+test "a batch after a rebuild outranks one that was left out, however late that was" {
+  var shack = Shack.new(70_000)
+  for _ in 0..5 { shack.apply([:append("EMPTY", "")]) }
+  shack.give_up_at(1, (edit it) => it.change_both())
+  shack.rebuild_on_blank(["D1", "D2"])
+  shack.apply([:write("LOG", 40_000, pattern(40_010)[40_000..]), :append("NEW", "")])
+  shack.rebuild_on_blank(["D1", "D2"])
+  expect shack.set.size_of("NEW") == 0 and shack.set.size_of("EMPTY") is none
+  expect shack.log() == "32768 lost, 37232 good"
+}
+
+test "a batch that's left out doesn't block an unlisted disk that it reached" {
+  var shack = Shack.new(100_000, disks: 4)
+  changes: List<Change> = [
+    :write("LOG", 40_000, "x"),
+    :write("LOG", 70_000, "x"),
+    :append("LOG", "x"),
+  ]
+  shack.give_up_at(1, (edit it) => it.apply(changes))
+  shack.rebuild_on_blank(["D1", "D2"])
+  shack.append(64)
+  expect shack.log() == "32768 lost, 67296 good"
+}
+
+test "a failed batch doesn't come back once another has begun to write over it" {
+  set_time_limit(120s)
+  var start = Shack.new(70_000)
+  start.give_up_at(0, (edit it) => it.change_both())
+  offset = each(40_000, 69_000)
+  var overwritten = pattern(70_000)
+  overwritten[offset..offset + 5].copy_from("later")
+
+  for transfers in 0..1000 {
+    var shack = start.duplicate()
+    shack.desk.plan(:power_cut, after: transfers)
+    var is_finished = true
+    shack.apply([:write("LOG", offset, "later")]) catch DiskError(_) { is_finished = false }
+    shack.desk.restart()
+
+    shack.rebuild_on_blank(["D1", "D2"])
+    allowed: List<List<u8>> = if is_finished {
+      [overwritten]
+    } else {
+      [overwritten, pattern(70_000), changed_log()]
+    }
+
+    expect allowed.any(log => shack.describe("LOG", log) == "32768 lost, {log.size - 32_768} good")
+    if is_finished { return }
+  }
+
+  panic("the batch never finished")
+}
+
+test "a last record that can't be read fails the rebuild, and a damaged one looks unfinished" {
+  var shack = Shack.new(70_000)
+  shack.append(64)
+
+  // D2 has five blocks of data and a record, and then one more block and the last batch's record.
+  block = each(18, 19, 20)
+  shack.desk.floppies[2].bad_blocks = [block]
+  expect shack.rebuild_on_blank(["D1", "D2"]) fails DiskError { reason: :drive_error, .. }
+
+  // That's what a copy of the floppy has.
+  shack.desk.floppies[2].bad_blocks = []
+  shack.desk.floppies[2].bytes[block * 1024..][..1024].fill(0xe5)
+  shack.rebuild_on_blank(["D1", "D2"])
+  expect shack.log() == "32768 lost, 37232 good"
+}
+
+test "one sound record of a batch is enough, and an earlier one needn't be readable" {
+  var shack = Shack.new(70_000)
+  shack.change_both()
+  shack.desk.floppies[2].bad_blocks = [each(1, 14, 18)]
+  shack.rebuild_on_blank(["D1", "D2"])
+  expect shack.describe("LOG", changed_log()) == "32768 lost, 37296 good"
+}

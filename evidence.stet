@@ -28,7 +28,8 @@ pub data Share {
 // What's in one of a disk's two slots. One that's spoiled was erased, torn or damaged.
 pub type Trace = blank | spoiled | unreadable | share(Share)
 
-pub data Listed { name: Name, traces: [Trace; 2] }
+// `expected` is the stamp that the newest record says this disk had reached.
+pub data Listed { name: Name, traces: [Trace; 2], expected: u32 = 0 }
 
 pub fn Listed.share_in(self, slot: Slot) -> Share? {
   if @traces[Int(slot)] is :share(share) { share } else { none }
@@ -40,10 +41,29 @@ fn Listed.has(self, wanted: Share) -> Bool {
   })
 }
 
+// Whether the disk shows nothing as late as this stamp.
+fn Listed.predates(self, stamp: u32) -> Bool {
+  stamp > 0 and @traces.all(trace => match trace {
+    :blank | :spoiled => true
+    :unreadable => false
+    :share(share) => share.stamp < stamp
+  })
+}
+
+// Whether the batch left something undone on this disk. An old copy is no sign of that.
+fn Listed.refutes(self, share: Share, turn: Turn) -> Bool {
+  if turn is :unneeded or @has(share) or @predates(@expected) { return false }
+
+  // The batch got past this disk, so this is an old copy, unless a later batch spoiled the share.
+  is_old = turn is :earlier and @predates(share.stamp) and not @traces.has(:spoiled)
+  not is_old
+}
+
 // A share, and the position in the list of the disk that has it.
 pub data Choice { position: Size, slot: Slot, share: Share }
 
-// Returns the latest batch that counts.
+// Returns the latest batch that counts. Two have the same stamp only if they're from two index
+// disks, and then it goes by the labels, so that the order of the list makes no difference.
 pub fn choose(disks: [Listed]) -> Choice? {
   require disks.size <= max_listed
 
@@ -51,7 +71,9 @@ pub fn choose(disks: [Listed]) -> Choice? {
   for position, disk in disks {
     for slot in Slot.all {
       share = disk.share_in(slot) else continue
-      if counts(disks, share) and share.stamp > (best?.share.stamp else 0) {
+      if not counts(disks, share) { continue }
+      if best is not some(rival)
+          or outranks(share.stamp, disk.name, rival.share.stamp, disks[rival.position].name) {
         best = Choice { position, slot, share }
       }
     }
@@ -60,12 +82,16 @@ pub fn choose(disks: [Listed]) -> Choice? {
   best
 }
 
+pub fn outranks(stamp: u32, holder: Name, rival_stamp: u32, rival_holder: Name) -> Bool {
+  stamp > rival_stamp or (stamp == rival_stamp and holder.sorts_before(rival_holder))
+}
+
 fn counts(disks: [Listed], share: Share) -> Bool {
   require disks.size <= max_listed
 
   turns = share.turns else return false
   for position, disk in disks {
-    if turns[position] is not :unneeded and not disk.has(share) { return false }
+    if disk.refutes(share, turns[position]) { return false }
   }
 
   true

@@ -26,6 +26,8 @@ pub fn Name.parse(text: [u8]) -> Name? {
   Name { bytes }
 }
 
+internal fn Name.sorts_before(self, other: Name) -> Bool { @bytes[..] < other.bytes[..] }
+
 internal spec fn Name.is_stored(self, bytes: [u8], at: Int) -> Bool {
   claim if result { bytes[at] != 0 }
 

@@ -6,10 +6,12 @@ import ./catalog { Catalog, Version, catalog_size }
 import ./directory { Directory, sealed_checksum }
 import ./drive { Reason }
 import ./mount { Mounted }
+import ./name { Name }
 
 // The catalog has the files and the pieces from after the batch, and the disks' versions from
-// before it. The disks that the batch writes to have its mark.
-pub data Record { catalog: Catalog, stamp: u32, mark: u32 }
+// before it. The disks that the batch writes to have its mark. The holder is the one that this
+// was read from.
+pub data Record { catalog: Catalog, stamp: u32, mark: u32, holder: Name }
 
 pub fn write(disk: Mounted, edit directory: Directory, catalog: Catalog) fails Reason {
   var bytes = [u8(0); catalog_size]
@@ -27,7 +29,12 @@ pub fn read(disk: Mounted, directory: Directory, stamp: u32, mark: u32) -> Recor
   id = catalog.find_disk(disk.label.name) else fail :damaged
   is_own = Int(catalog.revision) + 1 == stamp and catalog.disks[id].version.attempt == mark
   if not is_own { fail :damaged }
-  Record { catalog, stamp, mark }
+  Record { catalog, stamp, mark, holder: disk.label.name }
+}
+
+// The version that a disk had before the batch, if it was in the set.
+pub fn Record.version_before(self, name: Name) -> Version? {
+  @catalog.disks[try @catalog.find_disk(name)].version
 }
 
 // Returns the catalog that the batch saved, or would have.

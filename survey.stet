@@ -26,7 +26,11 @@ pub fn recover(names: [Name], serial: u64?) -> Catalog fails DiskError {
     findings = mount.obtain(name, () => inspect(names, name, known_serial))
     known_serial = findings.serial
     listed[position] = Listed { name, traces: findings.traces }
-    if findings.newest is some(found) and found.stamp > (kept?.stamp else 0) { kept = found }
+    if findings.newest is some(found) and is_newer(found, kept) { kept = found }
+  }
+
+  for edit disk in listed[..names.size] {
+    disk.expected = kept?.version_before(disk.name)?.stamp else 0
   }
 
   disks = listed[..names.size]
@@ -46,6 +50,10 @@ pub fn recover(names: [Name], serial: u64?) -> Catalog fails DiskError {
 
   leave_out_others(edit catalog, disks, newest)
   catalog
+}
+
+fn is_newer(found: Record, kept: Record?) -> Bool {
+  kept is not some(rival) or evidence.outranks(found.stamp, found.holder, rival.stamp, rival.holder)
 }
 
 fn inspect(names: [Name], name: Name, serial: u64?) -> Findings fails Reason {
@@ -69,8 +77,8 @@ fn inspect(names: [Name], name: Name, serial: u64?) -> Findings fails Reason {
       continue
     }
 
-    share.turns = turns_of(found, names, name)
-    if found.stamp > (findings.newest?.stamp else 0) { findings.newest = found }
+    share.turns = turns_of(found, names)
+    if is_newer(found, findings.newest) { findings.newest = found }
   }
 
   findings
@@ -100,14 +108,14 @@ fn version_of(disk: Listed, slot: Slot, share: Share) -> Version {
 }
 
 // A batch visits its disks from the last in the set to the first.
-fn turns_of(found: Record, names: [Name], holder: Name) -> [Turn; max_listed] {
+fn turns_of(found: Record, names: [Name]) -> [Turn; max_listed] {
   require names.size <= max_listed
 
   var turns = [Turn.unneeded; max_listed], turn = Turn.later
   for disk in found.catalog.disks[..found.catalog.disk_count] {
     if disk.version.attempt != found.mark { continue }
     if names.find(disk.name) is some(position) { turns[position] = turn }
-    if disk.name == holder { turn = :earlier }
+    if disk.name == found.holder { turn = :earlier }
   }
 
   turns
@@ -127,8 +135,7 @@ fn revisit(listed: Listed, choice: Choice, serial: u64?) -> Catalog fails DiskEr
 fn leave_out_others(edit catalog: Catalog, listed: [Listed], newest: Record) {
   for edit disk in catalog.disks[1..catalog.disk_count] {
     // The newest record knows of batches that may have reached a disk which isn't listed.
-    if newest.catalog.find_disk(disk.name) is some(id) {
-      known = newest.catalog.disks[id].version
+    if newest.version_before(disk.name) is some(known) {
       if known.stamp == disk.version.stamp and known.checksum == disk.version.checksum {
         disk.version.add_attempt(known.earlier_attempt)
         disk.version.add_attempt(known.attempt)

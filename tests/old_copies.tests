@@ -257,7 +257,7 @@ test "what a batch left on a disk does no harm, however many later ones never ge
   expect station.read_tail() == "0123456789".bytes and station.desk.rejections == []
 }
 
-// NOTES.md has this as an open question.
+// Only a rebuild mends that.
 test "an old copy can write to a disk that hasn't changed, which the true one then refuses" {
   var station = Station.new()
   backup = station.desk.floppies[0]

@@ -3,6 +3,7 @@
 import ../drive { DiskError }
 import ../floppyset { Change, Refusal }
 import ../helpers { pattern }
+import ../simulator { Floppy }
 import ./shack { Shack }
 
 // LOG has 70,000 bytes at first, so this writes to D2 and then to D1.
@@ -122,4 +123,88 @@ test "one sound record of a batch is enough, and an earlier one needn't be reada
   shack.desk.floppies[2].bad_blocks = [each(1, 14, 18)]
   shack.rebuild_on_blank(["D1", "D2"])
   expect shack.describe("LOG", changed_log()) == "32768 lost, 37296 good"
+}
+
+test "a listed disk that the others show to be an old copy is missing until the true one turns up" {
+  var shack = Shack.new(70_000)
+
+  // The old copy missed the last batch, which reached D1 after it, or else the one before.
+  (old_disk, rounds) = each((2, 1), (2, 2), (1, 2))
+  backup = shack.desk.floppies[old_disk]
+  for _ in 0..rounds { shack.change_both() }
+  var log = changed_log()
+  if rounds == 2 { log.extend(pattern(70_064)[70_000..]) }
+
+  current = replace(edit shack.desk.floppies[old_disk], backup)
+  shack.rebuild_on_blank(each(["D1", "D2"], ["D2", "D1"]))
+  shack.maybe_reopen()
+  (on_d1, on_d2) = if old_disk == 1 { ("outdated", "good") } else { ("good", "outdated") }
+  expect shack.describe("LOG", log) == "32768 lost, 32768 {on_d1}, {log.size - 65_536} {on_d2}"
+
+  shack.desk.floppies.push(current)
+  expect shack.describe("LOG", log) == "32768 lost, {log.size - 32_768} good"
+}
+
+test "a copy from just before the last batch's last disk looks like a batch that was given up" {
+  var shack = Shack.new(70_000)
+  backup = shack.desk.floppies[1]
+  shack.change_both()
+  shack.desk.floppies[1] = backup
+  shack.rebuild_on_blank(["D1", "D2"])
+  expect shack.log() == "32768 lost, 37232 good"
+}
+
+test "a failed batch's record can show that a disk is an old copy" {
+  var shack = Shack.new(100_000, disks: 4)
+  backup = shack.desk.floppies[1]
+  log = pattern(100_064)
+  shack.apply([:write("LOG", 40_000, log[40_000..40_010]), :append("LOG", log[100_000..])])
+  shack.give_up_at(2, (edit it) => it.apply([:write("LOG", 70_000, "x"), :append("LOG", "x")]))
+  shack.desk.floppies[1] = backup
+  shack.rebuild_on_blank(["D1", "D2", "D3"])
+  expect shack.log() == "32768 lost, 32768 outdated, 34528 good"
+}
+
+// Uses the true index disk to append, and then a copy to write on D1. Returns the two.
+fn Shack.use_two_index_disks(edit self, appends: Size, writes: Size) -> [Floppy; 2] {
+  backup = @desk.floppies[0]
+  for _ in 0..appends { @append(64) }
+  original = @desk.floppies[0]
+  @replace_index(backup)
+  @reopen()
+  for _ in 0..writes { @apply([:write("LOG", 40_000, "0123456789")]) }
+  [original, @desk.floppies[0]]
+}
+
+test "of two index disks, a rebuild follows the one saved more often, or else goes by labels" {
+  var shack = Shack.new(70_000)
+  (appends, writes) = each((1, 1), (2, 1), (1, 2))
+  indexes = shack.use_two_index_disks(appends, writes)
+  before = copy shack.desk.floppies
+  shack.rebuild_on(indexes[each(0, 1)], each(["D1", "D2"], ["D2", "D1"]))
+  expect shack.desk.floppies[1..] == before[1..]
+
+  shack.maybe_reopen()
+  log = if appends == 2 { pattern(70_128) } else { copy changed_log()[..70_000] }
+  expect shack.describe("LOG", log) == "{log.size} good"
+  shack.apply([:write("LOG", 40_000, log[40_000..40_010]), :append("LOG", "73")])
+  shack.rebuild_on(shack.desk.floppies[0], ["D1", "D2"])
+  expect shack.describe("LOG", concat([log, "73"])) == "{log.size + 2} good"
+}
+
+test "a disk that the other index disk changed twice is missing, and never mixed in" {
+  var shack = Shack.new(70_000)
+  shack.rebuild_on(shack.use_two_index_disks(3, 2)[each(0, 1)], ["D1", "D2"])
+  expect shack.log() == "32768 good, 32768 newer, 4656 good"
+}
+
+// NOTES.md has this as an open question.
+test "an unlisted disk with a later batch is refused, until a rebuild lists it" {
+  var shack = Shack.new(70_000)
+  shack.append(64)
+  shack.rebuild_on_blank(["D1"])
+  expect shack.log() == "32768 lost, 32768 good, 4464 newer"
+  expect shack.append(1) fails DiskError { reason: :newer, .. }
+  shack.rebuild_on_blank(["D1", "D2"])
+  expect shack.log() == "32768 lost, 37296 good"
 }

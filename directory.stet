@@ -169,9 +169,20 @@ fn Directory.keep_live(edit self, stored: EntryCount, is_live: fn(FileId, u16) -
 
     at = entry_start(entry)
     file = FileId.of(@bytes[at]) else fail :damaged
-    if not is_live(file, @bytes.load_le16(at + 2)) { continue }
-    @reserve_blocks(entry)
-    @keep_entry(entry)
+    if is_live(file, @bytes.load_le16(at + 2)) {
+      @reserve_blocks(entry)
+      @keep_entry(entry)
+    } else {
+      @note_former(entry)
+    }
+  }
+}
+
+fn Directory.note_former(edit self, entry: Entry) {
+  for index in 0..blocks_per_piece {
+    at = pointer_start(entry, index)
+    block = Block.of(@bytes.load_le16(at)) else continue
+    @space.note_former(block, @bytes.load_le16(at + 2))
   }
 }
 
@@ -281,9 +292,9 @@ pub fn Directory.write_record(edit self, disk: Mounted, bytes: [u8; catalog_size
   }
 
   for part in 0..catalog_blocks {
-    first = allocate(edit @space)
-    @record[part] =
-      write_past_bad_blocks(disk, edit @space, first, bytes[part * block_size..][..block_size])
+    block = bytes[part * block_size..][..block_size]
+    first = allocate(edit @space, hash_of(block))
+    @record[part] = write_past_bad_blocks(disk, edit @space, first, block)
   }
 }
 
@@ -381,12 +392,30 @@ pub fn Directory.write_block(
     (e == entry and i == index) or @listed(e, i) == (old self).listed(e, i)
   }
 
+  hash = hash_of(bytes)
   var block = @block_at(entry, index)
   prove block == @listed(entry, index)
-  if block == unwritten or @space.is_reserved(block) { block = allocate(edit @space) }
+  if block == unwritten or @space.is_reserved(block) {
+    block = allocate(edit @space, hash)
+  } else if @space.would_mislead(block, hash) {
+    @give_back(entry, index, block)
+    block = allocate(edit @space, hash)
+  }
+
   prove @space.is_taken(block) and @is_only_at(block, entry, index)
   block = write_past_bad_blocks(disk, edit @space, block, bytes)
-  @list_block(entry, index, block, hash_of(bytes))
+  @list_block(entry, index, block, hash)
+}
+
+// Frees a block that this batch has written to.
+fn Directory.give_back(edit self, entry: Entry, index: BlockOfPiece, block: Block) {
+  proved require entry < @count and block == @listed(entry, index) and block != unwritten
+  claim every e: Entry, i: BlockOfPiece {
+    @listed(e, i) == if e == entry and i == index { unwritten } else { (old self).listed(e, i) }
+  }
+
+  @bytes.store_le16(pointer_start(entry, index), unwritten)
+  @space.give_back(block)
 }
 
 fn Directory.list_block(edit self, entry: Entry, index: BlockOfPiece, block: Block, hash: u16) {
@@ -449,7 +478,7 @@ fn write_past_bad_blocks(disk: Mounted, edit space: FreeSpace, first: Block, byt
 
     disk.write(block, bytes) catch :drive_error {
       if not space.pass_over() { fail :drive_error }
-      block = allocate(edit space)
+      block = allocate(edit space, hash_of(bytes))
       continue
     }
 
@@ -458,8 +487,8 @@ fn write_past_bad_blocks(disk: Mounted, edit space: FreeSpace, first: Block, byt
 }
 
 // After a bad block, running out is the drive's fault, and not the batch's.
-fn allocate(edit space: FreeSpace) -> Block fails Reason {
-  space.allocate()
+fn allocate(edit space: FreeSpace, hash: u16) -> Block fails Reason {
+  space.allocate(hash)
     else fail if space.passed_over > 0 { Reason.drive_error } else { :too_many_rewrites }
 }
 

@@ -186,3 +186,22 @@ test "a batch that began on the index disk doesn't end on its backup" {
   set.read("LOG", 0, edit buffer)
   expect buffer == "old".bytes
 }
+
+test "a removed file's room takes the same bytes again, even as rewrites" {
+  Drive.floppies = new_set(1).1.floppies
+  var set = reopened()
+  other = pattern(4 * piece_size, 1)
+  log = if each(true, false) { pattern(other.size) } else { List.filled(other.size, u8(7)) }
+  set.apply([:append("LOG", log)])
+  set.apply([:remove("LOG")])
+  set.apply(
+    [Change.write("LOG", 0, other[..each(0, other.size)])] + [
+      :write("LOG", 0, log[..2 * piece_size]),
+      :write("LOG", 2 * piece_size, log[2 * piece_size..]),
+    ]
+  )
+
+  var buffer = List.filled(log.size, u8(0))
+  reopened().read("LOG", 0, edit buffer)
+  expect buffer == log
+}

@@ -1,5 +1,6 @@
 // Rebuilding an index disk when the listed disks disagree about the last batch.
 
+import xxh { xxh64 }
 import ../drive { DiskError }
 import ../floppyset { Change, Refusal }
 import ../helpers { pattern }
@@ -207,4 +208,37 @@ test "an unlisted disk with a later batch is refused, until a rebuild lists it" 
   expect shack.append(1) fails DiskError { reason: :newer, .. }
   shack.rebuild_on_blank(["D1", "D2"])
   expect shack.log() == "32768 lost, 37296 good"
+}
+
+// Returns another block with the same 16-bit hash.
+fn lookalike(block: [u8]) -> List<u8> {
+  var other = pattern(1024, 1)
+  for n in u32(0)..10_000_000 {
+    other.store_le32(0, n)
+    if u16.wrap(xxh64(other)) == u16.wrap(xxh64(block)) { return other }
+  }
+
+  panic("one block in 65,536 has it")
+}
+
+test "a removed file that returns never has the bytes of a failed batch, even with the same hash" {
+  var shack = Shack.new(70_000)
+  shack.apply([:append("OLD", pattern(2048, 2))])
+  shack.apply([:remove("OLD")])
+
+  // D2 has three free blocks before OLD's two. So the last bytes would go to OLD's first, at once
+  // or as a rewrite, or else pass over that to its second.
+  (first, second) = (lookalike(pattern(1024, 2)), lookalike(pattern(2048, 2)[1024..]))
+  (zeros, way) = (List.filled(1024, u8(0)), each("at once", "rewrite", "pass over"))
+  filler = pattern(3072)
+  var changes: List<Change> = [:write("LOG", 40_000, "x"), :write("NEW", 1024, filler)]
+  if way == "rewrite" { changes.push(:write("NEW", 0, zeros)) }
+  changes.push(:write("NEW", 0, if way == "pass over" { second } else { first }))
+  if way == "pass over" { shack.desk.floppies[2].bad_blocks = [17] }
+  shack.give_up_at(1, (edit it) => it.apply(changes))
+  shack.desk.floppies[2].bad_blocks = []
+
+  shack.rebuild_on_blank(["D1", "D2"])
+  expected = if way == "pass over" { "1024 good, 1024 damaged" } else { "2048 damaged" }
+  expect shack.describe("OLD", pattern(2048, 2)) == expected
 }

@@ -34,7 +34,7 @@
 - To a copy of the index disk, a disk has changed once a later batch has saved a directory on it, even if that batch never finished.
 - Retiring a disk can't be undone.
 - A copy of the index disk that repeats the batch it missed is refused that disk as `:newer`, before it writes there. It may then ask for the index disk, to save that, so that a second try is refused too.
-- A rebuild brings back the last finished batch that wrote to a listed disk. A failed batch counts as finished, whole, if every listed disk that it needed still has its share. A listed disk that the others show to be an old copy counts as unlisted.
+- A rebuild brings back the last finished batch that wrote to a listed disk. A failed batch counts as finished, whole, if every listed disk that it needed still has its share, and no later batch there shows that it failed. A listed disk that the others show to be an old copy counts as unlisted.
 - Of two index disks that were both used, a rebuild follows the one whose last such batch has the higher revision. In a tie, it's the one that wrote to the listed disk whose label sorts first.
 - A rebuild refuses more than 15 labels, and rejects an index disk that's listed. Without a serial number, the first listed disk says which set it is. A listed disk that joined the set after the batch that comes back isn't in the rebuilt set.
 - A rebuild fails with `:drive_error` if it finds a later batch than the one that would come back, and can't read its record. A batch whose record or directory is damaged looks unfinished.

@@ -16,12 +16,13 @@ pub const max_listed = max_disks - 1
 pub type Turn = unneeded | earlier | later
 
 // What one batch left on one disk. It's whole if its directory is. `turns` is from its record, and
-// is none if that's damaged or can't be read.
+// is none if that's damaged or can't be read. It's abandoned if a later record calls it unfinished.
 pub data Share {
   stamp: u32,
   mark: u32,
   is_whole: Bool = false,
   has_read_failed: Bool = false,
+  is_abandoned: Bool = false,
   turns: [Turn; max_listed]? = none,
 }
 
@@ -89,6 +90,7 @@ pub fn outranks(stamp: u32, holder: Name, rival_stamp: u32, rival_holder: Name) 
 fn counts(disks: [Listed], share: Share) -> Bool {
   require disks.size <= max_listed
 
+  if share.is_abandoned { return false }
   turns = share.turns else return false
   for position, disk in disks {
     if disk.refutes(share, turns[position]) { return false }

@@ -29,8 +29,8 @@ pub fn recover(names: [Name], serial: u64?) -> Catalog fails DiskError {
     if findings.newest is some(found) and is_newer(found, kept) { kept = found }
   }
 
-  for edit disk in listed[..names.size] {
-    disk.expected = kept?.version_before(disk.name)?.stamp else 0
+  if kept is some(newest) {
+    for edit disk in listed[..names.size] { learn_from(newest, edit disk) }
   }
 
   disks = listed[..names.size]
@@ -54,6 +54,16 @@ pub fn recover(names: [Name], serial: u64?) -> Catalog fails DiskError {
 
 fn is_newer(found: Record, kept: Record?) -> Bool {
   kept is not some(rival) or evidence.outranks(found.stamp, found.holder, rival.stamp, rival.holder)
+}
+
+// Notes what the index disk knew of a disk when the newest batch began.
+fn learn_from(newest: Record, edit disk: Listed) {
+  known = newest.version_before(disk.name) else return
+  disk.expected = known.stamp
+  for edit trace in disk.traces {
+    :share(share) = edit trace else continue
+    share.is_abandoned = share.mark != newest.mark and known.has_attempt(share.mark)
+  }
 }
 
 fn inspect(names: [Name], name: Name, serial: u64?) -> Findings fails Reason {

@@ -49,6 +49,14 @@ test "a batch that was given up only at the index disk comes back whole" {
   expect shack.describe("LOG", changed_log()) == "32768 lost, 37296 good"
 }
 
+test "a failed batch is left out if the next one's record shows that it failed" {
+  var shack = Shack.new(100_000, disks: 4)
+  shack.give_up_at(0, (edit it) => it.apply([:write("LOG", 40_000, "x")]))
+  shack.give_up_at(2, (edit it) => it.apply([:write("LOG", 70_000, "x"), :append("LOG", "x")]))
+  shack.rebuild_on_blank(["D1", "D2", "D3"])
+  expect shack.log() == "32768 lost, 67232 good"
+}
+
 test "a batch after a rebuild outranks one that was left out, however late that was" {
   var shack = Shack.new(70_000)
   for _ in 0..5 { shack.apply([:append("EMPTY", "")]) }

@@ -1,0 +1,43 @@
+// The plainest model of a set's files, and random changes to try on both.
+
+import random { Rng }
+import ../floppyset { Change }
+
+// A byte that was never written is 0, and no other is.
+pub type Model = Map<Text, List<u8>>
+
+// Often lands on or beside the edge of a block or a piece, where mistakes are likely.
+fn amount(edit rng: Rng) -> Size {
+  unit = rng.choice([1, 100, 1024, 8192]) else panic("there's a choice")
+  max(unit * rng.below(min(30, 32_768 / unit)) + rng.below(3) - 1, 0)
+}
+
+pub fn random_change(edit rng: Rng, data: [u8]) -> Change {
+  name = "abc"[rng.below(3)..][..1]
+  bytes = data[rng.below(251)..][..amount(edit rng)]
+  match rng.below(8) {
+    0 => :remove(name)
+    1 | 2 => :append(name, bytes)
+    else => :write(name, amount(edit rng), bytes)
+  }
+}
+
+// Returns none if the batch removes a file that isn't there.
+pub fn after(before: Model, changes: [Change]) -> Model? {
+  var model = before
+  for change in changes {
+    match change {
+      :remove(name) => _ = try model.swap_remove(name)
+      :append(name, bytes) => model.get_or_insert(name, []).extend(bytes)
+      :write(name, offset, bytes) => {
+        edit file = model.get_or_insert(name, [])
+        if not bytes.is_empty() {
+          file.grow_to(offset + bytes.size, 0)
+          file[offset..offset + bytes.size].copy_from(bytes)
+        }
+      }
+    }
+  }
+
+  model
+}

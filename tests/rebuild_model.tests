@@ -1,0 +1,227 @@
+// Compares rebuilds with the ticket's rules, after random batches that finish or fail.
+
+import random { Rng }
+import ../drive { DiskError, Drive, Operator }
+import ../floppyset { Change, Read, Refusal }
+import ../helpers { FlakyDrive, Remains, named, pattern }
+import ../index
+import ../plan
+import ../simulator { Floppy }
+import ./plain { Model, after, random_change }
+import ./shack { Shack }
+
+const labels: List<Text> = ["D1", "D2", "D3"]
+
+// Each batch replaces an empty file with one that's named for it, so a set says which it's after.
+// `disks` are those that it writes to, and `index_write` is the last to write pieces to D0.
+data Batch { files: Model, disks: List<Text>, index_write: Int, is_finished: Bool }
+
+data Backup { floppy: Floppy, index_write: Int }
+
+data Story {
+  shack: Shack,
+  batches: List<Batch>,
+  backups: List<Backup> = [],
+  has_lost_pieces: Bool = false,
+  has_gone_back: Bool = false,
+  has_rivals: Bool = false,
+}
+
+fn Story.new() -> Story {
+  var shack = Shack.new(0, disks: 4, blocks: 56)
+  shack.apply([:append("#0", "")])
+  first = Batch { files: Map.of_pairs([("#0", [])]), disks: [], index_write: 0, is_finished: true }
+  Story { shack, batches: [first] }
+}
+
+fn batch_shown(shack: Shack) -> Size {
+  var numbers = List<Int>()
+  shack.set.each_file((name, _) => {
+    if name.text().strip_prefix("#")?.to_int() is some(number) { numbers.push(number) }
+  })
+
+  [number] = numbers else panic("a set is after just one batch")
+  number
+}
+
+fn Story.try_batch(edit self, edit rng: Rng) {
+  shown = batch_shown(@shack)
+  (was, number) = (@batches[shown], @batches.size)
+  (data, old_name, new_name) = (pattern(32 * 1024), "#{shown}", "#{number}")
+  var changes: List<Change> = [:remove(old_name), :append(new_name, "")]
+  for _ in 0..=rng.below(3) { changes.push(random_change(edit rng, data)) }
+
+  // A rehearsal with no trouble shows that nothing blocks the batch.
+  var rehearsal = @shack.duplicate()
+  var draft = with Drive, Operator = edit rehearsal.desk { index.load(named("D0"), none) }
+  rehearsal.apply(changes) catch error {
+    if error is Refusal(_) { return }
+    expect error is DiskError { reason: :too_many_rewrites | :lost | :damaged, .. }
+      or (@has_rivals and error is DiskError { reason: :newer, .. })
+  }
+
+  var disks = List<Text>()
+  plan.run(edit draft, changes, write => { _ = disks.push_unique("D{write.disk}") })
+  files = after(was.files, changes) else panic("it wasn't refused")
+  @apply_with_trouble(edit rng, changes)
+  @batches.push(Batch {
+    files,
+    disks,
+    index_write: if disks.has("D0") { number } else { was.index_write },
+    is_finished: batch_shown(@shack) == number,
+  })
+}
+
+fn Story.apply_with_trouble(edit self, edit rng: Rng, changes: [Change]) {
+  var flaky = FlakyDrive { failing: [], remains: Remains.all[rng.below(3)] }
+  (mislaid, start) = (rng.below(4), rng.below(90))
+  @shack.desk.insert(0)
+  match rng.below(6) {
+    0 => @shack.desk.plan(:power_cut, after: start)
+    1 => flaky.failing = List.filled_by(1 + rng.below(20), n => start + n)
+    2 | 3 => @shack.desk.floppies[mislaid].sticker = "lost"
+    else => {}
+  }
+
+  with Drive, Operator = edit @shack.desk, Drive = edit flaky {
+    @shack.set.apply(changes) catch DiskError(_) {}
+  }
+
+  @shack.desk.floppies[mislaid].sticker = "D{mislaid}"
+  @shack.desk.restart()
+  @shack.reopen()
+}
+
+// Returns the batches that a rebuild may bring back, and whether it may find none.
+fn Story.allowed(self, listed: [Text]) -> (List<Int>, Bool) {
+  var numbers = List<Int>()
+  for number, batch in reverse @batches {
+    if not batch.disks.any(label => listed.has(label)) { continue }
+    numbers.push(number)
+    if batch.is_finished { return (numbers, false) }
+  }
+
+  (numbers, true)
+}
+
+// Rebuilds on a copy of the box, and returns that if it succeeds.
+fn Story.try_rebuild(self, listed: [Text], backup: Backup?) -> Shack? {
+  (numbers, may_find_none) = @allowed(listed)
+  var shack = @shack.duplicate()
+  target = backup?.floppy else Floppy.blank("D0", 56)
+  shack.replace_index(target)
+  shack.rebuild(
+    listed.map(label => label[..]),
+    if backup is none { :blank } else { :old_copy },
+  ) catch DiskError(error) {
+    expect shack.desk.floppies == [target] + @shack.desk.floppies[1..]
+    expect if error.reason is :other_pieces {
+      numbers.any(number => @batches[number].index_write != backup?.index_write)
+    } else {
+      error.reason is :no_batch and may_find_none
+    }
+
+    return none
+  }
+
+  asked = shack.desk.requests
+  expect asked.starts_with(listed) and asked.size <= listed.size + 2 and asked.last() == "D0"
+  expect shack.desk.floppies[1..] == @shack.desk.floppies[1..]
+
+  number = batch_shown(shack)
+  expect numbers.has(number)
+  expect backup is none or backup?.index_write == @batches[number].index_write
+  @check_files(edit shack, number, listed, @has_lost_pieces or backup is none)
+  shack
+}
+
+fn Story.check_files(self, edit shack: Shack, number: Size, listed: [Text], may_be_lost: Bool) {
+  (batch, later) = (@batches[number], @batches[number + 1..])
+  var count = 0
+  shack.set.each_file((_, _) => { count += 1 })
+  expect count == batch.files.size
+
+  for name, bytes in batch.files {
+    expect shack.set.size_of(name) == bytes.size
+    with Drive, Operator = edit shack.desk {
+      shack.set.read_batch([Read { name, offset: 0, size: bytes.size }], part => {
+        match part.content {
+          :bytes(found) => expect bytes[part.at..].starts_with(found)
+          :empty(size) => expect bytes[part.at..][..size].all(byte => byte == 0)
+          :missing(_, piece) => {
+            disk = piece.disk.text()
+            is_unknown = disk != "D0"
+              and not listed.has(disk)
+              and (not batch.is_finished or later.any(next => next.disks.has(disk)))
+
+            // A batch that's been lost may have freed blocks, which another then wrote to.
+            is_reused = @has_gone_back or later.any(next => next.is_finished)
+            expect is_unknown
+              or (piece.reason is :lost and disk == "D0" and may_be_lost)
+              or (piece.reason is :damaged and is_reused)
+              or (piece.reason is :newer | :outdated | :damaged and disk != "D0" and @has_rivals)
+          }
+        }
+      })
+    }
+  }
+}
+
+test "a rebuild brings back one whole batch, and the last finished one is never left out" (
+  seed: u32,
+) {
+  set_time_limit(120s)
+  var story = Story.new(), rng = random.new(seed)
+  for _ in 0..30 {
+    story.try_batch(edit rng)
+    index_write = story.batches[batch_shown(story.shack)].index_write
+    if rng.chance(0.4) {
+      story.backups.push(Backup { floppy: story.shack.desk.floppies[0], index_write })
+    }
+
+    listed = rng.sample(labels, if rng.chance(0.6) { 3 } else { 1 + rng.below(2) })
+    backup = if rng.chance(0.5) { rng.choice(story.backups.last_items(3)) } else { none }
+    rebuilt = story.try_rebuild(listed, backup) else continue
+
+    // Now and then, the story goes on with the rebuilt set.
+    if listed.size == 3 and rng.chance(0.2) {
+      number = batch_shown(rebuilt)
+      if story.batches[number + 1..].any(batch => batch.is_finished) { story.has_gone_back = true }
+      if backup is none { story.has_lost_pieces = true }
+      story.batches[number].is_finished = true
+      story.shack = rebuilt
+    }
+  }
+}
+
+test "a rebuild never mixes two index disks, and the order of the list makes no difference" (
+  seed: u32,
+) {
+  set_time_limit(120s)
+  var story = Story.new(), rng = random.new(seed)
+  for _ in 0..=rng.below(8) { story.try_batch(edit rng) }
+  var other_index = copy story.shack.desk.floppies[0]
+  story.has_rivals = true
+  for _ in 0..8 {
+    if rng.chance(0.5) {
+      swap(edit story.shack.desk.floppies[0], edit other_index)
+      story.shack.reopen()
+    }
+
+    story.try_batch(edit rng)
+    var shown = Set<Int?>()
+    for listed in [copy labels, labels.reversed(), rng.sample(labels, 3)] {
+      var shack = story.shack.duplicate()
+      shack.rebuild_on_blank(listed.map(label => label[..])) catch DiskError(error) {
+        expect error.reason is :no_batch and story.allowed(labels).1
+        shown.add(none)
+        continue
+      }
+
+      shown.add(batch_shown(shack))
+      story.check_files(edit shack, batch_shown(shack), listed, true)
+    }
+
+    expect shown.size == 1
+  }
+}

@@ -1,7 +1,7 @@
 // Times the file system on the largest set that there can be, and checks what it reads back. The
 // simulated drive takes almost no time, so on a real one it's the swaps and transfers that matter.
 
-import floppyset { Change, DiskSet, Read }
+import floppyset { Change, DiskSet, Read, Replacement }
 import random
 import floppyset/drive { Drive, Operator }
 import floppyset/simulator { Desk, Floppy }
@@ -84,4 +84,27 @@ fn main() {
   buffer.fill(0)
   with Drive, Operator = edit desk { set.read("LOG", 0, edit buffer) }
   if buffer != log { panic("the log didn't read back from among the bad blocks") }
+
+  // The index disk is copied, every other disk is then changed, and the index disk is lost.
+  for edit floppy in desk.floppies { floppy.bad_blocks = [] }
+  backup = desk.floppies[0]
+  share = log_size / disks
+  rewrites = List.filled_by(disks - 1, n => {
+    Change.write("LOG", (n + 1) * share, log[(n + 1) * share..][..16 * 1024])
+  })
+
+  with Drive, Operator = edit desk { set.apply(rewrites) }
+  labels = List.filled_by(disks - 1, n => "LOG-{n + 1}")
+  for onto in Replacement.all {
+    desk.floppies[0] = if onto is :blank { Floppy.blank("LOG-0", blocks) } else { backup }
+    desk.insert(0)
+    since = start(edit desk)
+    set = with Drive, Operator = edit desk { DiskSet.rebuild(labels.map(label => label[..]), onto) }
+    report("rebuild onto {onto.name}", desk, since)
+
+    lost = if onto is :blank { share } else { 0 }
+    buffer.fill(0)
+    with Drive, Operator = edit desk { set.read("LOG", lost, edit buffer[lost..]) }
+    if buffer[lost..] != log[lost..] { panic("the log didn't read back after a rebuild") }
+  }
 }

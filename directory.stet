@@ -139,11 +139,11 @@ pub fn Directory.load(edit self, disk: Mounted, version: Version, is_live: fn(Fi
 }
 
 // If the next batch fails, a rebuild needs the record of this one.
-fn Directory.reserve_record(edit self, seal: Entry) fails Reason {
+fn Directory.reserve_record(edit self, entry: Entry) fails Reason {
   proved require @count == 0
 
   for part in 0..catalog_blocks {
-    block = @block_at(seal, part)
+    block = @block_at(entry, part)
     if block != unwritten and not @space.reserve(block) { fail :damaged }
     @record[part] = block
   }
@@ -248,14 +248,8 @@ pub fn Directory.save(edit self, disk: Mounted, loaded: Version, stamp: u32) -> 
     every index in 0..blocks_per_piece { @listed(entry, index) == (old self).listed(entry, index) }
   }
 
-  is_sealed = loaded.attempt != no_attempt
-  stored = EntryCount.of(@count + Int(is_sealed)) else fail :damaged
-  @bytes.store_le32(0, stamp)
-  @bytes.store_le32(4, loaded.attempt)
-  @bytes.store_le32(8, u32(stored))
-  @bytes.store_le32(12, crc.crc32(0, @bytes[..12]))
-  @bytes[entry_start(@count)..].fill(0)
-  if is_sealed { @seal(loaded.attempt) }
+  stored = EntryCount.of(@count + Int(loaded.attempt != no_attempt)) else fail :damaged
+  @complete(Header { stamp, attempt: loaded.attempt, count: stored })
 
   // The header goes last, so a rebuild that finds it knows that the other blocks were written.
   end = entry_start(stored)
@@ -267,18 +261,36 @@ pub fn Directory.save(edit self, disk: Mounted, loaded: Version, stamp: u32) -> 
   Version { stamp, slot, checksum: crc.crc32(0, @bytes[..end]) }
 }
 
-// Adds the seal after the entries. Its last four bytes make the whole directory's checksum come to
-// `sealed_checksum(mark)`, since a CRC that's fed its own value forgets all that came before.
-fn Directory.seal(edit self, mark: u32) {
-  require @count < max_entries
+// Adds the header, and the seal if the header counts one. The seal's last four bytes make the whole
+// checksum come to `sealed_checksum`, since a CRC that's fed its own value forgets what came
+// before.
+fn Directory.complete(edit self, header: Header) {
   claim every entry in 0..@count {
     every index in 0..blocks_per_piece { @listed(entry, index) == (old self).listed(entry, index) }
   }
 
-  @bytes[entry_start(@count)] = seal_tag
-  for part, block in @record { @bytes.store_le16(pointer_start(@count, part), u16(block)) }
-  at = entry_start(@count + 1) - 4
-  @bytes.store_le32(at, crc.crc32(0, @bytes[..at]) ^ mark)
+  @bytes.store_le32(0, header.stamp)
+  @bytes.store_le32(4, header.attempt)
+  @bytes.store_le32(8, u32(header.count))
+  @bytes.store_le32(12, crc.crc32(0, @bytes[..12]))
+  @bytes[entry_start(@count)..].fill(0)
+  if header.count > @count { seal(edit @bytes, @count, @record, header.attempt) }
+
+  prove every entry in 0..@count {
+    every index in 0..blocks_per_piece {
+      @bytes.load_le16(pointer_start(entry, index)) == (old self).listed(entry, index)
+    }
+  }
+}
+
+fn seal(edit bytes: [u8; directory_size], entry: Entry, record: [Block], mark: u32) {
+  require record.size == catalog_blocks
+  claim every at in 0..entry_start(entry) { bytes[at] == (old bytes)[at] }
+
+  bytes[entry_start(entry)] = seal_tag
+  for part, block in record { bytes.store_le16(pointer_start(entry, part), u16(block)) }
+  at = entry_start(entry + 1) - 4
+  bytes.store_le32(at, crc.crc32(0, bytes[..at]) ^ mark)
 }
 
 // The checksum of each directory of the batch with this mark. A record is written before some of
@@ -291,7 +303,15 @@ pub fn Directory.write_record(edit self, disk: Mounted, bytes: [u8; catalog_size
     insertion == disk.insertion and (old @space).is_free(target)
   }
 
+  claim every block: Block {
+    if (old @space).is_taken(block) { @space.is_taken(block) }
+  }
+
   for part in 0..catalog_blocks {
+    invariant every other: Block {
+      if @space.is_free(other) { (old @space).is_free(other) }
+    }
+
     block = bytes[part * block_size..][..block_size]
     first = allocate(edit @space, hash_of(block))
     @record[part] = write_past_bad_blocks(disk, edit @space, first, block)
@@ -455,6 +475,10 @@ fn write_past_bad_blocks(disk: Mounted, edit space: FreeSpace, first: Block, byt
     if was.is_taken(block) { space.is_taken(block) }
   }
 
+  claim every block: Block {
+    if space.is_free(block) { was.is_free(block) }
+  }
+
   // Only a failed write is tried again, and the 17th on a disk never is.
   claim before Drive.write {
     was.passed_over + Drive.write.calls.size <= 16
@@ -475,6 +499,10 @@ fn write_past_bad_blocks(disk: Mounted, edit space: FreeSpace, first: Block, byt
   var block = first
   loop {
     decreases 16 - space.passed_over
+    invariant block == first or was.is_free(block)
+    invariant every other: Block {
+      if space.is_free(other) { was.is_free(other) }
+    }
 
     disk.write(block, bytes) catch :drive_error {
       if not space.pass_over() { fail :drive_error }

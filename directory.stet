@@ -129,6 +129,10 @@ pub fn Directory.new(own_mark: u32 = no_attempt) -> Directory {
 // are left out, which is how a removed file's blocks are freed without a swap.
 pub fn Directory.load(edit self, disk: Mounted, version: Version, is_live: fn(FileId, u16) -> Bool)
     fails Reason {
+  claim if succeeds {
+    every block in @record { block == unwritten or @space.is_reserved(block) }
+  }
+
   @count = 0
   @space = FreeSpace.new(data_start(disk.label), disk.label.blocks)
   stored = @read_version(disk, version)
@@ -156,6 +160,10 @@ fn Directory.keep_live(edit self, stored: EntryCount, is_live: fn(FileId, u16) -
 
   proved require @count == 0
   claim if fails { fails :damaged }
+  claim every block: Block {
+    if read.space.is_reserved(block) { @space.is_reserved(block) }
+  }
+
   claim if succeeds {
     every entry in 0..stored {
       if read.file_of(entry) is some(file) and is_live(file, read.piece_of(entry)) {
@@ -305,6 +313,14 @@ pub fn Directory.write_record(edit self, disk: Mounted, bytes: [u8; catalog_size
 
   claim every block: Block {
     if (old @space).is_taken(block) { @space.is_taken(block) }
+  }
+
+  claim if succeeds {
+    every part in 0..catalog_blocks {
+      any Drive.write(_, target, sent) returned :done {
+        target == @record[part] and sent == bytes[part * block_size..][..block_size]
+      }
+    }
   }
 
   for part in 0..catalog_blocks {
@@ -556,6 +572,16 @@ fn Directory.read_version(edit self, disk: Mounted, version: Version) -> EntryCo
 fn Directory.has_unknown_batch(edit self, disk: Mounted, version: Version) -> Bool fails Reason {
   proved require @count == 0
   claim if succeeds and not result { was_not_newer(disk.insertion, version) }
+
+  // A disk that has this very batch already isn't let through.
+  claim if succeeds and not result and @own_mark != no_attempt {
+    every Drive.read(_, _, bytes) returned answer {
+      answer is not :done
+        or Header.decode(bytes) is not some(other)
+        or other.stamp <= version.stamp
+        or other.attempt != @own_mark
+    }
+  }
 
   // One failed read isn't enough to let a disk through.
   claim if succeeds and not result {

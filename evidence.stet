@@ -60,6 +60,35 @@ fn Listed.refutes(self, share: Share, turn: Turn) -> Bool {
   not is_old
 }
 
+spec fn holds(disk: Listed, batch: Share) -> Bool {
+  any trace in disk.traces {
+    trace is :share(own) and own.is_whole and (own.stamp, own.mark) == (batch.stamp, batch.mark)
+  }
+}
+
+spec fn shows_nothing_from(disk: Listed, stamp: u32) -> Bool {
+  stamp > 0 and every trace in disk.traces {
+    trace is :blank | :spoiled or (trace is :share(own) and own.stamp < stamp)
+  }
+}
+
+spec fn is_complete(disks: [Listed], batch: Share) -> Bool {
+  not batch.is_abandoned
+    and batch.turns is some(turns)
+    and every position in 0..min(disks.size, max_listed) {
+      turns[position] is :unneeded or holds(disks[position], batch)
+    }
+}
+
+// Whether the choice is as late as any complete batch in this slot.
+spec fn is_covered(disks: [Listed], disk: Listed, slot: Slot, best: Choice?) -> Bool {
+  if disk.share_in(slot) is some(share) and is_complete(disks, share) {
+    best is some(choice) and choice.share.stamp >= share.stamp
+  } else {
+    true
+  }
+}
+
 // A share, and the position in the list of the disk that has it.
 pub data Choice { position: Size, slot: Slot, share: Share }
 
@@ -68,9 +97,38 @@ pub data Choice { position: Size, slot: Slot, share: Share }
 pub fn choose(disks: [Listed]) -> Choice? {
   require disks.size <= max_listed
 
+  // Half a batch never comes back.
+  claim if result is some(choice) {
+    choice.position < disks.size
+      and disks[choice.position].traces[Int(choice.slot)] == :share(choice.share)
+      and choice.share.turns is some(turns)
+      and every position, disk in disks {
+        turns[position] is :unneeded
+          or holds(disk, choice.share)
+          or shows_nothing_from(disk, disk.expected)
+          or (turns[position] is :earlier and shows_nothing_from(disk, choice.share.stamp))
+      }
+  }
+
+  // A batch that did all its work on the listed disks never gives way to an earlier one, or to
+  // none.
+  claim every disk in disks {
+    every slot: Slot { is_covered(disks, disk, slot, result) }
+  }
+
   var best: Choice? = none
   for position, disk in disks {
-    for slot in Slot.all {
+    invariant every done in disks[..position] {
+      every slot: Slot { is_covered(disks, done, slot, best) }
+    }
+
+    for tried, slot in Slot.all {
+      invariant every done in disks[..position] {
+        every other: Slot { is_covered(disks, done, other, best) }
+      }
+
+      invariant every other in Slot.all[..tried] { is_covered(disks, disk, other, best) }
+
       share = disk.share_in(slot) else continue
       if not counts(disks, share) { continue }
       if best is not some(rival)
@@ -89,6 +147,7 @@ pub fn outranks(stamp: u32, holder: Name, rival_stamp: u32, rival_holder: Name) 
 
 fn counts(disks: [Listed], share: Share) -> Bool {
   require disks.size <= max_listed
+  claim if is_complete(disks, share) { result }
 
   if share.is_abandoned { return false }
   turns = share.turns else return false

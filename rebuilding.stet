@@ -4,10 +4,13 @@ must only panic explicitly
 
 import ./catalog { Catalog, index_disk }
 import ./directory { Directory }
-import ./drive { DiskError, Insertion, Reason }
+import ./drive { DiskError, Drive, Insertion, Operator, Reason }
 import ./evidence { max_listed }
 import ./index
+import ./layout { is_in_catalog }
 import ./mount
+import ./name { Name }
+import ./record
 import ./refusal { Refusal, checked_name }
 import ./survey
 
@@ -16,6 +19,33 @@ pub type Replacement = blank | old_copy
 
 pub fn rebuild(labels: [Str], onto: Replacement, serial: u64?) -> Catalog
     fails Refusal | DiskError {
+  // A bad list is refused before any disk is asked for, and no other is.
+  spec is_bad = not 1 <= labels.size <= 15 or any i in 0..labels.size {
+    Name.parse(labels[i]) is none
+      or any j in 0..i { Name.parse(labels[j]) == Name.parse(labels[i]) }
+  }
+
+  claim (fails Refusal(_)) == is_bad
+  claim before survey.recover { not is_bad }
+  claim before Operator.ask_for { not is_bad }
+
+  // Each listed disk is asked for once, with one more visit at most, and then the new index disk.
+  claim Operator.ask_for.calls.size <= labels.size + 2
+
+  // The files and the places of their pieces are all from one record, so a lost piece isn't empty.
+  claim if succeeds {
+    any survey.recover returned found { record.has_same_files(result, found) }
+  }
+
+  // It writes only to a floppy that was found to be blank, or to the catalog of a copy that passed.
+  claim before Drive.write(insertion, block, _) {
+    survey.recover returned _ and match onto {
+      :blank => any mount.find_blank(label) returned found { found == insertion and label.is_index }
+      :old_copy => (is_in_catalog(block, :first) or is_in_catalog(block, :second))
+        and any check_copy returned passed { passed.1 == insertion }
+    }
+  }
+
   if labels.is_empty() { fail Refusal.no_labels }
   var names = [checked_name(labels[0]); max_listed]
   for position, label in labels {
@@ -52,6 +82,12 @@ fn update_copy(edit rebuilt: Catalog) fails DiskError {
 // Fails unless the disk in the drive is a copy of the index disk with the pieces that the rebuilt
 // catalog expects. Returns the copy's own catalog.
 fn check_copy(rebuilt: Catalog) -> (Catalog, Insertion) fails Reason {
+  claim if succeeds {
+    mount.was_identified(result.1, rebuilt.label_of(index_disk))
+      and index.had_revision(result.1, result.0.revision)
+      and result.0.last_index_write() == rebuilt.last_index_write()
+  }
+
   label = rebuilt.label_of(index_disk)
   own = index.load(label.name, label.serial)
   if own.label_of(index_disk) != label { fail :other_disk(label.name) }

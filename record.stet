@@ -37,6 +37,11 @@ pub fn Record.version_before(self, name: Name) -> Version? {
   @catalog.disks[try @catalog.find_disk(name)].version
 }
 
+// Whether two catalogs have the same files and sizes, with each piece on the same disk.
+pub spec fn has_same_files(a: Catalog, b: Catalog) -> Bool {
+  identical(a.files, b.files) and identical(a.pieces, b.pieces)
+}
+
 // Returns the catalog that the batch saved, or would have.
 pub fn Record.finished(self) -> Catalog {
   var saved = Catalog { ..@catalog, revision: @stamp }

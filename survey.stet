@@ -4,25 +4,37 @@ must only panic explicitly
 
 import ./catalog { Catalog, Version, no_attempt }
 import ./directory { Directory, Header, sealed_checksum }
-import ./drive { DiskError, Reason, block_size }
+import ./drive { DiskError, Drive, Operator, Reason, block_size }
 import ./evidence { Choice, Listed, Share, Trace, Turn, max_listed }
 import ./layout { Slot, directory_start }
 import ./mount { Mounted, is_blank }
 import ./name { Name }
-import ./record { Record }
+import ./record { Record, has_same_files }
 
 // What one visit to a disk found.
 data Findings { serial: u64, traces: [Trace; 2], newest: Record? }
+
+spec fn was_read(kept: Record?) -> Bool {
+  kept is not some(own)
+    or any record.read returned found { has_same_files(own.catalog, found.catalog) }
+}
 
 // Returns the catalog from after the batch that comes back, in a form that lets later ones go
 // ahead.
 pub fn recover(names: [Name], serial: u64?) -> Catalog fails DiskError {
   require 1 <= names.size <= max_listed
+  claim never uses Drive.write
+  claim Operator.ask_for.calls.size <= names.size + 1
+  claim if succeeds {
+    any record.read returned found { has_same_files(result, found.catalog) }
+  }
 
   // There's memory for only one record, and the newest is usually the one that's needed.
   var listed = [Listed { name: names[0], traces: [:blank; 2] }; max_listed]
   var known_serial = serial, kept: Record? = none
   for position, name in names {
+    invariant was_read(kept)
+
     findings = mount.obtain(name, () => inspect(names, name, known_serial))
     known_serial = findings.serial
     listed[position] = Listed { name, traces: findings.traces }
@@ -68,6 +80,7 @@ fn learn_from(newest: Record, edit disk: Listed) {
 
 fn inspect(names: [Name], name: Name, serial: u64?) -> Findings fails Reason {
   require names.size <= max_listed
+  claim if succeeds { was_read(result.newest) }
 
   disk = mount.mount_named(name, serial)
   if disk.label.is_index { fail :is_index }
@@ -76,6 +89,8 @@ fn inspect(names: [Name], name: Name, serial: u64?) -> Findings fails Reason {
   var findings = Findings { serial: disk.label.serial, traces: listed.traces, newest: none }
   var directory = Directory.new()
   for slot in Slot.all {
+    invariant was_read(findings.newest)
+
     :share(share) = edit findings.traces[Int(slot)] else continue
     found = {
       directory.load(disk, version_of(listed, slot, share), (_, _) => false)

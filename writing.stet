@@ -102,6 +102,7 @@ spec fn was_room_made(catalog: Catalog, is_needed: [Bool; max_disks]) -> Bool {
 
 fn make_room_for_attempt(catalog: Catalog, is_needed: [Bool; max_disks]) fails DiskError {
   claim if succeeds { was_room_made(catalog, is_needed) }
+  claim every visit.begin(_, id, _) returned _ { id != index_disk }
 
   var is_index_checked = false
   for id in 1..catalog.disk_count {
@@ -315,9 +316,7 @@ fn Writer.put(edit self, edit directory: Directory, write: PieceWrite) fails Rea
   // It fails if a block that it changes part of is damaged or can't be read.
   claim if succeeds { Directory.read_block never failed }
 
-  is_restored =
-    @absence is :lost and write.is_whole and directory.find(write.file, write.piece) is none
-  entry = if write.is_new or is_restored {
+  entry = if starts_afresh(directory, write, @absence) {
     // The held block may belong to a removed file, whose entry is about to be used again.
     @flush(edit directory)
     directory.start_piece(write.file, write.piece)
@@ -337,6 +336,18 @@ fn Writer.put(edit self, edit directory: Directory, write: PieceWrite) fails Rea
       @buffer[part.start..part.start + part.size].copy_from(bytes)
     }
   }
+}
+
+fn starts_afresh(directory: Directory, write: PieceWrite, absence: Reason) -> Bool {
+  // A piece that was written before starts afresh just if it's lost and all of it is replaced.
+  claim result
+    == (write.is_new
+      or (absence is :lost and write.is_whole and every entry in 0..directory.count {
+        directory.file_of(entry) != write.file or directory.piece_of(entry) != write.piece
+      }))
+
+  if write.is_new { return true }
+  absence is :lost and write.is_whole and directory.find(write.file, write.piece) is none
 }
 
 fn Writer.hold(edit self, edit directory: Directory, entry: Entry, block: BlockOfPiece)

@@ -153,6 +153,26 @@ test "a repeat stays refused if the operator tried another floppy before giving 
   expect station.read_tail() fails MissingPiece { reason: :newer, .. }
 }
 
+test "a refused repeat keeps the marks of what this copy's own batches have left" {
+  var station = Station.new()
+  station.apply([:append("LOG", pattern(40_000))])
+  station.give_up_at(0)
+  backups = copy station.desk.floppies
+  both: List<Change> = [:write("LOG", tail_at, "0123456789"), :append("LOG", "x")]
+  station.reboot(backups[0])
+  station.apply(both)
+
+  // The repeat gets as far as D1, since it's given an old copy of D2.
+  station.desk.floppies[2] = backups[2]
+  station.reboot(backups[0])
+  expect station.apply(both) fails DiskError { reason: :newer, .. }
+  expect station.desk.requests == ["D2", "D1", "D0"]
+
+  station.desk.floppies[1] = backups[1]
+  station.apply(both)
+  expect station.read_tail() == "0123456789".bytes
+}
+
 test "a repeat at another count of the door does no harm, even if it's given up" {
   var station = Station.new()
   backup = station.desk.floppies[0]

@@ -203,6 +203,15 @@ test "an old copy is rejected, untouched, if a batch has since written to the in
   expect shack.log() == if is_alone { "500576 good" } else { "500640 good" }
 }
 
+test "an old copy is rejected even if later writes have put every byte back where it was" {
+  var shack = Shack.new(40_000)
+  shack.apply([:write("LOG", 0, [1])])
+  backup = shack.desk.floppies[0]
+  for _ in 0..2 { shack.apply([:write("LOG", 0, [1])]) }
+  shack.append(64)
+  expect shack.rebuild_on(backup, ["D1"]) fails DiskError { reason: :other_pieces, .. }
+}
+
 test "a copy from after the batch is accepted too, unless it has later pieces" {
   var shack = Shack.new(40_000)
   shack.apply([:append("NEW", "")])
@@ -212,7 +221,9 @@ test "a copy from after the batch is accepted too, unless it has later pieces" {
   latest = shack.desk.floppies[0]
   expect shack.rebuild_on(latest, ["D1"]) fails DiskError { reason: :other_pieces, .. }
 
+  // The revision never goes back, so no other copy can pass for a newer one.
   shack.rebuild_on(later, ["D1"])
+  expect shack.desk.floppies[0].bytes.load_le32(9 * 1024) > later.bytes.load_le32(9 * 1024)
   shack.maybe_reopen()
   expect shack.log() == "40000 good" and shack.set.size_of("NEW") is none
 }

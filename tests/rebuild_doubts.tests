@@ -68,6 +68,19 @@ test "a batch after a rebuild outranks one that was left out, however late that 
   expect shack.log() == "32768 lost, 37232 good"
 }
 
+test "a batch that was left out stays out, even if the disk that it missed is no longer listed" {
+  var shack = Shack.new(100_000, disks: 4)
+  for _ in 0..5 { shack.apply([:append("EMPTY", "")]) }
+  shack.give_up_at(1, (edit it) => it.apply([
+    :write("LOG", 40_000, "x"),
+    :write("LOG", 70_000, "x"),
+  ]))
+  shack.rebuild_on_blank(["D1", "D2", "D3"])
+  shack.append(64)
+  shack.rebuild_on_blank(["D2", "D3"])
+  expect shack.log() == "32768 lost, 67296 good"
+}
+
 test "a batch that's left out doesn't block an unlisted disk that it reached" {
   var shack = Shack.new(100_000, disks: 4)
   changes: List<Change> = [
@@ -79,6 +92,51 @@ test "a batch that's left out doesn't block an unlisted disk that it reached" {
   shack.rebuild_on_blank(["D1", "D2"])
   shack.append(64)
   expect shack.log() == "32768 lost, 67296 good"
+}
+
+test "two failed batches in a row don't block an unlisted disk that only the first reached" {
+  var shack = Shack.new(100_000, disks: 4)
+  changes: List<Change> = [
+    :write("LOG", 40_000, "x"),
+    :write("LOG", 70_000, "x"),
+    :append("LOG", "x"),
+  ]
+  shack.give_up_at(0, (edit it) => it.apply(changes[..1]))
+  shack.give_up_at(2, (edit it) => it.apply(changes))
+  shack.rebuild_on_blank(["D2", "D3"])
+  expect shack.log() == "32768 lost, 67232 good"
+}
+
+test "a batch that failed at a bad block of the spare directory doesn't stop a rebuild" {
+  var shack = Shack.new(600_000, blocks: 360)
+  shack.desk.floppies[1].bad_blocks = [each(5, 6)]
+  expect shack.append(64) fails DiskError { reason: :drive_error, .. }
+  shack.rebuild_on_blank(["D1", "D2"])
+  expect shack.log() == "335872 lost, 264128 good"
+}
+
+test "a disk whose directory can't be read isn't taken for an old copy" {
+  var shack = Shack.new(70_000)
+  shack.append(64)
+  shack.give_up_at(1, (edit it) => it.change_both())
+  shack.desk.floppies[1].bad_blocks = [1]
+  shack.rebuild_on_blank(["D1", "D2"])
+  shack.desk.floppies[1].bad_blocks = []
+  expect shack.log() == "32768 lost, 37296 good"
+}
+
+test "an earlier directory isn't given the record that a failed batch put in its record's blocks" {
+  var shack = Shack.new(70_000)
+  for _ in 0..3 { shack.append(1) }
+  backup = shack.desk.floppies[1]
+  shack.change_both()
+  shack.desk.floppies[2].bad_blocks = [5]
+  expect shack.append(1) fails DiskError { reason: :drive_error, .. }
+  shack.desk.floppies[2].bad_blocks = []
+
+  // With this copy, the last finished batch looks unfinished.
+  shack.desk.floppies[1] = backup
+  expect shack.rebuild_on_blank(["D1", "D2"]) fails DiskError { reason: :no_batch, .. }
 }
 
 test "a failed batch doesn't come back once another has begun to write over it" {

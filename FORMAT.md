@@ -6,7 +6,7 @@ A disk has 40 to 800 blocks of 1,024 bytes. Numbers are little-endian, names are
 | 0 | The label |
 | 1–4 and 5–8 | Two slots for the directory. The catalog says which is current |
 | 9–11 and 12–14 | On the index disk only, two copies of the catalog |
-| The rest | Data. A block is free unless a live entry lists it |
+| The rest | Data. A block is free unless a live entry or a seal lists it |
 
 Piece n of a file is its 8 blocks from byte n × 8,192. A disk takes as many pieces as would fit whole, with 16 blocks to spare for rewrites. Records take up to 6 of the blocks that this leaves.
 
@@ -22,7 +22,7 @@ If a block's bit is set, its checksum is an XXH64 with seed 0. If not, it's a CR
 
 An entry is live only if the catalog puts that piece on this disk.
 
-If a batch has an attempt number, each of its directories ends in a *seal*, which counts as an entry and is always live. Its file number is 255, and it lists the 3 blocks of the batch's record, without checksums, or none on the index disk. Its last 4 bytes are the attempt, XORed with the checksum of the directory up to there. So the whole directory has the same checksum as the attempt's 4 bytes, which can be worked out before it's written. Earlier versions of the package wrote no seals, and report a disk with one as damaged.
+If a batch has an attempt number, each of its directories ends in a *seal*, which the header counts as an entry. Its file number is 255, and it lists the 3 blocks of the batch's record, without checksums, or none on the index disk. Its last 4 bytes are the attempt, XORed with the checksum of the directory up to there. So the whole directory has the same checksum as the attempt's 4 bytes, which can be worked out before it's written. Earlier versions of the package wrote no seals, and report a disk with one as damaged.
 
 The block with the header is written last.
 
@@ -53,3 +53,5 @@ If a disk has both already, the batch first fills the first block of its other s
 Before it saves a directory on any disk but the index disk, a batch puts a record in 3 free blocks there. That has the form of a catalog. Its files and runs are from after the batch, and all else is from just after the batch gave out its attempt number. If the batch writes pieces to the index disk, that has the number too.
 
 To get the catalog that the batch would save, add 1 to the revision. Then give each disk that has the number its other slot, the new revision as its stamp, and the checksum of a sealed directory.
+
+A rebuild then gives each disk the number of any later directory that it's leaving out, as an attempt. Its revision is higher than every stamp that it saw.

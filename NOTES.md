@@ -37,6 +37,7 @@
 - A rebuild brings back the last finished batch that wrote to a listed disk. A failed batch counts as finished, whole, if every listed disk that it needed still has its share, and no later batch there shows that it failed. A listed disk that the others show to be an old copy counts as unlisted.
 - Of two index disks that were both used, a rebuild follows the one whose last such batch has the higher revision. In a tie, it's the one that wrote to the listed disk whose label sorts first.
 - A rebuild refuses more than 15 labels, and rejects an index disk that's listed. Without a serial number, the first listed disk says which set it is. A listed disk that joined the set after the batch that comes back isn't in the rebuilt set.
-- A rebuild fails with `:drive_error` if it finds a later batch than the one that would come back, and can't read its record. A batch whose record or directory is damaged looks unfinished.
+- A rebuild fails with `:drive_error` if it finds a later batch than the one that would come back, and can't read its record or the rest of its directory. A batch looks unfinished if its directory or all its records are damaged, or if that directory's first block can't be read.
 - An old copy can be the new index disk just if no piece was written to the index disk between the copying and the end of the batch that comes back, whichever was first. That also brings back pieces that an earlier rebuild onto a blank floppy lost.
 - A piece that was lost with the index disk keeps its room, and is missing as `:lost`. One write restores it if it covers the piece from its start to its end, or to the file's end. Any other write to it fails.
+- A batch keeps new bytes out of a removed or moved piece's block that had the same 16-bit checksum, if any other free block will do. Beyond that, it's the checksum that keeps overwritten blocks out of a file that returns.

@@ -31,6 +31,7 @@ demo/main.stet goes further, with prompts, a batch of reads, an old backup and a
 |-|-|-|
 | `DiskSet.create(label, blocks, serial)` | Starts a set. Its first disk is the *index disk*, which also keeps the catalog of files | A blank one |
 | `DiskSet.open(label)` | Opens a set by the label of its index disk | The index disk |
+| `DiskSet.rebuild(labels, onto)` | Makes a new index disk from the other disks, and opens the set | Each listed one, one of those again at most, and then the new index disk |
 | `add_disk(label, blocks)` | Labels another disk | A blank one, then the index disk |
 | `retire_disk(label)` | Keeps new pieces off a lost or failing disk | The index disk |
 | `apply(changes)` | Makes a batch of `:write(name, offset, bytes)`, `:append(name, bytes)` and `:remove(name)`, all or nothing | The index disk first and last, and once each other that it writes to |
@@ -42,32 +43,60 @@ A `Refusal` means that the request itself can't be met, and comes before any dis
 
 A batch of changes costs the same swaps however many records it has, so gather them. If two batches in a row were left unfinished on a disk, the next one starts with an extra visit to that disk, and then to the index disk.
 
-**Copy the index disk after each session, and never during a batch.** A set can't be opened without it, and an older copy can't read the disks that have changed since. An older copy is noticed only when it meets one of those, and if it writes to another, the true index disk refuses that one.
+**Copy the index disk after each session, and never during a batch.** A rebuild can't bring back the pieces that were on it without a copy, and until it's rebuilt, an older copy can't read the disks that have changed since. An older copy is noticed only when it meets one of those, and if it writes to another, the true index disk refuses that one.
 
 For real hardware, provide the two ports in drive.stet: `Drive` moves blocks and notices the door opening, and `Operator` shows prompts. The simulator's `Desk` provides both, and can cut the power, swap disks, and fail blocks or single transfers.
+
+## Rebuilding the index disk
+Each batch leaves a record on the other disks that it writes to. List the ones that you still have, in any order, and say whether the new index disk is `:blank` or an `:old_copy`. It keeps the lost one's label and size, and is the only disk that's written to. Add `serial:` to be sure of the set.
+
+```stet
+// This goes on from the example above, where LOG-1 was the index disk.
+desk.floppies[0] = Floppy.blank("LOG-1", 360)
+with Drive, Operator = edit desk {
+  var set = DiskSet.rebuild(["LOG-2"], onto: :blank)
+  set.apply([:append("CONTACTS.LOG", "JA7ABC 14.074 MHz 57")])
+}
+```
+
+The set is as it stood after the last finished batch that wrote to a listed disk. Later changes are lost, so a removed file may return. If the listed disks show no such batch, it fails with `:no_batch`, as a set from an earlier version does until a new batch has written to one of them. If a rebuild fails, try it again, after wiping the blank floppy if need be.
+
+- **An old copy keeps its pieces.** It's rejected as `:other_pieces` if any were written to the index disk between the copying and the end of that batch.
+- **On a blank floppy they're missing, as `:lost`,** and keep their room. One write restores a piece if it covers all 8 KB, or all up to the file's end. Changing part of one fails.
+- **A disk that isn't listed stays in the set,** and its pieces are missing until it turns up. So are those of a listed disk that the others show to be an old copy.
+- **If two index disks were both used, it follows the one that had been saved more often** by its last batch on a listed disk. In a tie, it follows the one whose last batch wrote to the label that sorts first. The other's changes are dropped, and a disk that it changed twice is missing, as `:newer`.
+
+**What a rebuild can't know**
+- **What only the index disk or an unlisted disk was told.** An unlisted disk that turns up with a later batch is refused as `:newer`. Rebuild again and list it, before you change anything.
+- **Whether the last batch finished.** One that failed may come back, whole, if it left nothing undone on the listed disks. An unlisted disk that it never reached is then `:outdated`, until you rebuild again and list it. If it had pieces for the index disk, no old copy has them.
+- **That a listed disk is an old copy, unless another shows it.** A copy from just before the last batch can look like a batch that was given up, and then the batch before comes back. So list only your latest disks.
+- **Damage from an unfinished batch.** If the last batch's directory or its only record is damaged, or that directory's first block can't be read, the batch before comes back. If the rest can't be read, the rebuild fails with `:drive_error`, and you can try again or copy that floppy to a good one.
 
 ## Limits, memory and speed
 A set has up to 16 disks of 40 to 800 KB, which hold 12 MB of data, and up to 64 files. Their pieces can be in up to 200 separate runs, and a new run begins at each change of disk and after each empty piece. A name or a label is 1 to 16 printable ASCII characters.
 
 - **A batch passes over up to 16 bad blocks on each disk,** and puts their data in other free blocks there. At the 17th, or if they leave it no free block, it fails with `:drive_error`. Bad blocks aren't recorded, so each batch tries them again.
+- **A full disk has 16 blocks for a batch's rewrites.** Records take 6 blocks of each disk but the index disk, which leaves as few as 10 if its size isn't a multiple of 8.
 - **A bad block where a disk's spare directory has to go stops changes to that disk, and one in either copy of the catalog stops them all,** since a single copy couldn't survive a power cut. The files can still be read, and the cure is to copy that floppy to a good one.
 - **Appending fails if a log's end is on a lost disk or in a damaged block.** To go on, retire the disk if it's lost, and `:write` the next record at `size.round_up(8192)`, after which appending works again.
 - **The gap that this leaves** is `:missing` as far as the end of the damaged 1,024-byte block, and `:empty` from there. On a lost disk all of it is `:missing`, and it reads as zeros if the disk turns up.
-- **An old index disk goes unnoticed in two cases:** it was copied in the middle of a disk's last batch or repeats that very batch, or the first block of that disk's newer directory is damaged. It then reads the old bytes and may write over the new ones.
+- **An old index disk goes unnoticed in two cases:** it was copied in the middle of a disk's last batch, or the first block of that disk's newer directory is damaged. It then reads the old bytes and may write over the new ones. NOTES.md has two rare ways to come to the first. A copy that repeats the batch it missed is refused as `:newer`, so rebuild onto it instead.
 - **A rewrite of more than 16 blocks may be refused as `:set_full` in a nearly full set.** Make it as smaller writes, in separate batches.
 - **"Asked for once" leaves out rejections.** A wrong or outdated disk is rejected, with the reason, until the operator finds the right one or gives up.
 - **An empty range is one that was never written,** because a write began past the file's end. It reads as zeros, and zeros that you wrote come back as `:bytes`.
 
-An open set takes about 3.3 KB, and a call about 24 KB of stack on x86-64, whatever the size of the files or the batch. The package keeps nothing on the heap.
+An open set takes about 3.3 KB, and a call about 27 KB of stack on x86-64, or up to 35 KB for a rebuild, whatever the size of the files or the batch. The package keeps nothing on the heap.
 
 test/largest.stet times a full set on the simulator:
 
 | Job | Time | Swaps | Blocks moved |
 |-|-:|-:|-:|
-| Write 12 MB | 6 ms | 16 | 12,447 |
-| Append it as 196,608 records in one batch | 0.4 s | 16 | 12,495 |
+| Write 12 MB | 6 ms | 16 | 12,492 |
+| Append it as 196,608 records in one batch | 0.4 s | 16 | 12,540 |
 | Read 12 MB | 7 ms | 15 | 12,405 |
 | Read 100,000 scattered records in one batch | 0.3 s | 15 | 100,009 |
+| Rebuild the index disk on a blank floppy | 1 ms | 16 | 1,107 |
+| Rebuild it on an old copy | 1 ms | 16 | 332 |
 
 ## What's proved
 These take it that the drive refuses a transfer once the door has opened, and that your own providers and closures don't use the drive or the operator behind the package's back.
@@ -76,6 +105,7 @@ These take it that the drive refuses a transfer once the door has opened, and th
 - Each write goes to a disk whose label was read since it was inserted, and was the requested one. A label reads back as it was written.
 - That disk was also found not to be an old copy. A catalog is written only to a disk that has the open set's revision, and data only to one whose directory has the stamp that the catalog names. Telling apart two copies with the same number, by their checksums, isn't proved.
 - A data disk is never written to if its other directory can be read in two tries, and is from a later batch that the catalog has no mark for. That different batches get different marks is only tested. They're 31-bit hashes, so two can match by chance.
+- The check of that other directory also refuses one that has the mark of the batch that's about to write. That it's given the mark, and that a second try is refused too, is only tested.
 - A new disk is the exception. It's written only after it was asked for, and each block that it's to have was read and held a single byte throughout, or for the first block, began with this very label.
 
 **Reading**
@@ -95,6 +125,13 @@ These take it that the drive refuses a transfer once the door has opened, and th
 - The catalog forgets a disk's unfinished batches, to make room for another, only after the drive has erased the header of the directory that they left.
 - A batch's new catalog is saved after each disk's turn, and not if a turn failed. Each new directory that it names had every one of its blocks written by the drive. A catalog counts as saved only if the drive did each write of it. A batch that fails leaves the open set's files, their sizes and the places of their pieces as they were.
 
+**Rebuilding**
+- A list is refused just if it's empty, or has a bad name, a repeated label or more than 15, and then no disk is asked for. Otherwise a rebuild asks for at most two more disks than were listed.
+- It writes only after it has chosen a batch, and only to a floppy that it found to be blank, or to the catalog of a copy. That copy has the index disk's label, and its catalog names the same last write of pieces as the record does.
+- The files, their sizes and the places of their pieces all come from one record.
+- The batch that's chosen has a whole share on each listed disk that it needed, apart from a disk that looks like an old copy. It's at least as late as any other that has all those shares and a sound record, and that isn't known to have failed. Reading those facts from the disks is only tested, and so is that the record is the chosen batch's.
+- A record goes only to free blocks, and counts as written only if the drive wrote all of it. The blocks that are taken to be the current record's are reserved.
+
 **Any call**
 - No disk's contents and no request can put an index or a sum out of range. The simulator isn't covered.
 - Planning a batch of changes always ends, and uses no heap.
@@ -106,8 +143,11 @@ These take it that the drive refuses a transfer once the door has opened, and th
 - A batch that meets bad blocks succeeds just when the limits allow, with the same swaps and room, for random bad blocks on two disks.
 - Backups of any disk and any age, anywhere in the box, do no harm to a set that stays open.
 - An old copy of the index disk, made between batches, is refused a disk that has changed since, even after batches that were given up or cut short.
+- A rebuilt set has the files of one batch, no earlier than the last finished one on a listed disk, and later batches go ahead. That's compared with plain lists over random batches, mishaps, lists and copies. With two index disks, it's tested that the files are one batch's, whatever the order of the list.
+- A rebuild changes no other floppy and can be tried again, with a power cut, a swapped disk or a run of failures at every transfer.
+- Lost pieces are reported and restored, and full sets from the earlier version take changes and can then be rebuilt.
 - A read that fails once makes no difference to what's found or asked for.
-- Damage is checked for at run time, by comparing checksums on every read. A data block's has 16 bits, so it misses one damaged or replaced block in 65,536. A block that an earlier version gave a CRC (FORMAT.md) keeps it until it's rewritten, and that can't tell apart records which end in their own CRC-32.
+- Damage is checked for at run time, by comparing checksums on every read. A data block's has 16 bits, so it misses one damaged or replaced block in 65,536. Since a removed file may return, a batch keeps new bytes out of such a file's block if they have the same checksum, unless every free block has it. That doesn't cover a torn write, or a disk that another index disk has used twice. A block that an earlier version gave a CRC (FORMAT.md) keeps it until it's rewritten, and that can't tell apart records which end in their own CRC-32.
 - The swaps that a batch of changes takes, and where new pieces go.
 - No call uses the heap, apart from what your providers and closures do. test/no_heap.sh has the compiler check that on every path, in a copy of the package whose ports don't wait.
 

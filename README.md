@@ -130,7 +130,7 @@ These take it that the drive refuses a transfer once the door has opened, and th
 - It writes only after it has chosen a batch, and only to a floppy that it found to be blank, or to the catalog of a copy. That copy has the index disk's label, and its catalog names the same last write of pieces as the record does.
 - The files, their sizes and the places of their pieces all come from one record.
 - The batch that's chosen has a whole share on each listed disk that it needed, apart from a disk that looks like an old copy. It's at least as late as any other that has all those shares and a sound record, and that isn't known to have failed. Reading those facts from the disks is only tested, and so is that the record is the chosen batch's.
-- A record goes only to free blocks, and counts as written only if the drive wrote all of it. The blocks that are taken to be the current record's are reserved.
+- A record goes only to free blocks, and the drive has written all of it before its directory is saved. After an unfinished batch, no data is written to a disk until that batch's directory has been erased. The blocks that are taken to be the current record's are reserved.
 
 **Any call**
 - No disk's contents and no request can put an index or a sum out of range. The simulator isn't covered.

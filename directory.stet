@@ -130,6 +130,16 @@ pub fn Directory.new(own_mark: u32 = no_attempt) -> Directory {
 pub fn Directory.load(edit self, disk: Mounted, version: Version, is_live: fn(FileId, u16) -> Bool)
     fails Reason {
   claim if succeeds {
+    any Directory.read_version(read, source, _) returned stored {
+      source.insertion == disk.insertion and every entry in 0..stored {
+        if read.file_of(entry) is some(file) and is_live(file, read.piece_of(entry)) {
+          read.is_reserved_in(entry, @space)
+        }
+      }
+    }
+  }
+
+  claim if succeeds {
     every block in @record { block == unwritten or @space.is_reserved(block) }
   }
 
@@ -238,6 +248,10 @@ fn Directory.keep_entry(edit self, entry: Entry) {
 // catalog names the one that's returned.
 pub fn Directory.save(edit self, disk: Mounted, loaded: Version, stamp: u32) -> Version
     fails Reason {
+  claim before Drive.write(insertion, block, _) {
+    insertion == disk.insertion and layout.is_in_directory(block, loaded.slot.other())
+  }
+
   // The drive wrote each block that the version's checksum covers, to the version's slot.
   claim if succeeds {
     end = header_size + (@count + Int(loaded.attempt != no_attempt)) * entry_size

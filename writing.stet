@@ -227,6 +227,15 @@ fn write_disk(catalog: Catalog, id: DiskId, changes: [Change], mark: u32) -> Wri
 
   claim if succeeds { Directory.save returned result.version }
 
+  // A directory is saved only after its record, and data only once an unfinished one is erased.
+  claim before Directory.save { id == index_disk or Directory.write_record returned _ }
+  claim before Drive.write(_, block, _) {
+    version = catalog.disks[id].version
+    version.earlier_attempt == no_attempt
+      or is_in_directory(block, version.slot.other())
+      or erase_unfinished returned _
+  }
+
   // Nothing that the current version needs is written over.
   claim before Drive.write(_, block, _) {
     is_in_directory(block, catalog.disks[id].version.slot.other())
@@ -250,6 +259,7 @@ fn write_disk(catalog: Catalog, id: DiskId, changes: [Change], mark: u32) -> Wri
 
     plan.run(edit draft, changes, write => {
       invariant writer.holds_within(directory)
+      invariant identical(writer.disk, disk)
 
       if write.disk == index_disk { needs_index = true }
       if write.disk == id { writer.put(edit directory, write) }

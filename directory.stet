@@ -215,10 +215,6 @@ fn Directory.reserve_blocks(edit self, entry: Entry) fails Reason {
   }
 
   for index in 0..blocks_per_piece {
-    invariant every block: Block {
-      if (old @space).is_reserved(block) { @space.is_reserved(block) }
-    }
-
     invariant @shares_no_block(entry, index)
     invariant every earlier in 0..index {
       block = @listed(entry, earlier)

@@ -118,10 +118,6 @@ pub fn choose(disks: [Listed]) -> Choice? {
 
   var best: Choice? = none
   for position, disk in disks {
-    invariant every done in disks[..position] {
-      every slot: Slot { is_covered(disks, done, slot, best) }
-    }
-
     for tried, slot in Slot.all {
       invariant every done in disks[..position] {
         every other: Slot { is_covered(disks, done, other, best) }

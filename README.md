@@ -70,7 +70,7 @@ The set is as it stood after the last finished batch that wrote to a listed disk
 - **What only the index disk or an unlisted disk was told.** An unlisted disk that turns up with a later batch is refused as `:newer`. Rebuild again and list it, before you change anything.
 - **Whether the last batch finished.** One that failed may come back, whole, if it left nothing undone on the listed disks. An unlisted disk that it never reached is then `:outdated`, until you rebuild again and list it. If it had pieces for the index disk, no old copy has them.
 - **That a listed disk is an old copy, unless another shows it.** A copy from just before the last batch can look like a batch that was given up, and then the batch before comes back. So list only your latest disks.
-- **Damage from an unfinished batch.** If the last batch's directory or its only record is damaged, or that directory's first block can't be read, the batch before comes back. If the rest can't be read, the rebuild fails with `:drive_error`, and you can try again or copy that floppy to a good one.
+- **Whether a batch is damaged or was never finished.** If the last batch's directory or its only record is damaged, or that directory's first block can't be read, the batch before comes back. If the rest can't be read, the rebuild fails with `:drive_error`, and you can try again or copy that floppy to a good one.
 
 ## Limits, memory and speed
 A set has up to 16 disks of 40 to 800 KB, which hold 12 MB of data, and up to 64 files. Their pieces can be in up to 200 separate runs, and a new run begins at each change of disk and after each empty piece. A name or a label is 1 to 16 printable ASCII characters.

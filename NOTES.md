@@ -1,7 +1,7 @@
 # Notes
 
 ## Open questions
-- **Should a rebuilt set take a disk that wasn't listed, and has changed since the batch that came back?** The ticket has an unlisted disk's pieces missing "until it turns up", and a failed batch blocking nothing. But a rebuild can't tell whether a batch that only that disk shows was finished, and taking the disk would write over it. So rule 4 wins: the disk is refused as `:newer`, until a rebuild lists it.
+None.
 
 ## Rules that must always hold
 1. Nothing is written to a disk other than the one requested, even if someone changes disks partway through.
@@ -15,6 +15,7 @@
 7. The memory that's used doesn't grow with my files, my disks or my batches.
 8. A rebuilt set shows my files as they stood after one batch. What it can't find is reported as missing, and never as empty or as another batch's bytes.
 9. A rebuild writes only to the new index disk. One that fails or is cut short costs me nothing, and I can try again, after wiping the blank floppy if need be.
+10. A disk that a rebuild didn't list, and that turns up with a later batch than the one that came back, is refused as `:newer` until a rebuild lists it. That batch may have finished, and taking the disk would write over it.
 
 ## Other rules
 - Names and labels are compared exactly, so `LOG` and `log` are two files.

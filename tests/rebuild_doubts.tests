@@ -265,13 +265,17 @@ test "a disk that the other index disk changed twice is missing, and never mixed
   expect shack.log() == "32768 good, 32768 newer, 4656 good"
 }
 
-// NOTES.md has this as an open question.
 test "an unlisted disk with a later batch is refused, until a rebuild lists it" {
   var shack = Shack.new(70_000)
   shack.append(64)
   shack.rebuild_on_blank(["D1"])
+  shack.maybe_reopen()
   expect shack.log() == "32768 lost, 32768 good, 4464 newer"
+
+  unlisted = shack.desk.floppies[2]
   expect shack.append(1) fails DiskError { reason: :newer, .. }
+  expect shack.desk.floppies[2] == unlisted
+
   shack.rebuild_on_blank(["D1", "D2"])
   expect shack.log() == "32768 lost, 37296 good"
 }

@@ -243,39 +243,70 @@ fn write_disk(catalog: Catalog, id: DiskId, changes: [Change], mark: u32) -> Wri
         and any visit.begin(_, _, loaded) returned _ { not loaded.space.is_reserved(block) })
   }
 
-  var directory = Directory.new(mark), draft = copy catalog
+  var directory = Directory.new(mark)
   disk = visit.begin(catalog, id, edit directory) catch error {
     if directory.is_repeat { fail Repeat { error } }
     fail error
   }
 
-  var writer = Writer { disk, absence: catalog.absence_on(id) }, needs_index = false
-  {
-    stamp = index.next_revision(catalog)
-
-    // A rebuild may count an unfinished batch, so its directory has to go before its blocks do.
-    current = catalog.disks[id].version
-    if current.earlier_attempt != no_attempt { erase_unfinished(disk, current) }
-
-    plan.run(edit draft, changes, write => {
-      invariant writer.holds_within(directory)
-      invariant identical(writer.disk, disk)
-
-      if write.disk == index_disk { needs_index = true }
-      if write.disk == id { writer.put(edit directory, write) }
-    })
-
-    writer.flush(edit directory)
-    if id != index_disk {
-      if needs_index { draft.disks[index_disk].version.attempt = mark }
-      record.write(disk, edit directory, draft)
-    }
-
-    version = directory.save(disk, Version { ..current, attempt: mark }, stamp)
-    Written { version, insertion: disk.insertion }
-  } catch Reason(reason) {
+  version = write_share(disk, edit directory, catalog, id, changes, mark) catch Reason(reason) {
     fail DiskError { label: catalog.disks[id].name, reason }
   }
+
+  Written { version, insertion: disk.insertion }
+}
+
+// Does the writing, once the disk is in the drive and its directory is loaded.
+//
+// write_disk's proof goes by these claims, even the ones that it repeats. Without them it has to
+// follow this body too, and can take a longer search than `stet add` allows.
+fn write_share(
+  disk: Mounted,
+  edit directory: Directory,
+  catalog: Catalog,
+  id: DiskId,
+  changes: [Change],
+  mark: u32,
+) -> Version fails Refusal | Reason {
+  claim before Drive.write(insertion, block, _) {
+    space = old directory.space
+    insertion == disk.insertion
+      and (is_in_directory(block, catalog.disks[id].version.slot.other())
+        or (space.start <= block < space.end and not space.is_reserved(block)))
+  }
+
+  claim if succeeds { Directory.save returned result }
+  claim before Directory.save { id == index_disk or Directory.write_record returned _ }
+  claim before Drive.write(_, block, _) {
+    version = catalog.disks[id].version
+    version.earlier_attempt == no_attempt
+      or is_in_directory(block, version.slot.other())
+      or erase_unfinished returned _
+  }
+
+  stamp = index.next_revision(catalog)
+
+  // A rebuild may count an unfinished batch, so its directory has to go before its blocks do.
+  current = catalog.disks[id].version
+  if current.earlier_attempt != no_attempt { erase_unfinished(disk, current) }
+
+  var draft = copy catalog, needs_index = false
+  var writer = Writer { disk, absence: catalog.absence_on(id) }
+  plan.run(edit draft, changes, write => {
+    invariant writer.holds_within(directory)
+    invariant identical(writer.disk, disk)
+
+    if write.disk == index_disk { needs_index = true }
+    if write.disk == id { writer.put(edit directory, write) }
+  })
+
+  writer.flush(edit directory)
+  if id != index_disk {
+    if needs_index { draft.disks[index_disk].version.attempt = mark }
+    record.write(disk, edit directory, draft)
+  }
+
+  directory.save(disk, Version { ..current, attempt: mark }, stamp)
 }
 
 fn commit(edit catalog: Catalog, changes: [Change], written: [Written?; max_disks])

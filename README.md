@@ -1,7 +1,7 @@
 # floppyset
 A floppy file system for logs that outgrow one disk. It spreads files over a labeled set of disks, asks for them by label, notices wrong and outdated ones, and orders each batch of work to keep swaps few. Each directory entry lists the blocks of one 8 KB piece of a file, and free space is worked out from the entries when a disk is inserted. FORMAT.md has the bytes.
 
-Add it to a program with `stet add DIR radio/floppyset`, where DIR is this folder.
+Add it to a program with `stet add DIR radio/floppyset`, where DIR is this folder. That takes a few minutes, since Stet checks the package's proofs on your machine.
 
 ```stet
 import radio/floppyset { DiskSet }
@@ -150,5 +150,6 @@ These take it that the drive refuses a transfer once the door has opened, and th
 - Damage is checked for at run time, by comparing checksums on every read. A data block's has 16 bits, so it misses one damaged or replaced block in 65,536. Since a removed file may return, a batch keeps new bytes out of such a file's block if they have the same checksum, unless every free block has it. That doesn't cover a torn write, or a disk that another index disk has used twice. A block that an earlier version gave a CRC (FORMAT.md) keeps it until it's rewritten, and that can't tell apart records which end in their own CRC-32.
 - The swaps that a batch of changes takes, and where new pieces go.
 - No call uses the heap, apart from what your providers and closures do. test/no_heap.sh has the compiler check that on every path, in a copy of the package whose ports don't wait.
+- The package can be added to a new program, or in place of the version from before rebuilds, with no proofs kept from earlier runs. slow/add.sh checks that, and in the new program it runs the two examples above and proves all the claims.
 
 The size of an open set and the stack were measured by hand.

@@ -1,7 +1,9 @@
-// Says which disk holds each piece of each file. A piece that isn't in the map was never written,
-// and that's the only thing that makes a range empty.
+// Says which disk holds each piece of each file, and how much of it is kept. A piece that isn't in
+// the map was never written, or was cut off.
 
 must not panic
+
+import ./layout { Offset, piece_size }
 
 pub const max_disks = 16
 pub const max_files = 64
@@ -10,9 +12,14 @@ pub const max_runs = 200
 pub type DiskId = u8 where it < max_disks
 pub type FileId = u8 where it < max_files
 
+// How many of a piece's bytes count. Shortening a file doesn't visit the disk with its new end, so
+// that disk still has the rest, until a write to the piece clears them.
+pub type Kept = u16 where 1 <= it <= piece_size
+
 // The pieces of a file from `first` to `last`, which are all on one disk. Large files mostly fill
-// one disk after another, so a run stands for many pieces.
-pub data Run { file: FileId, disk: DiskId, first: u16, last: u16 }
+// one disk after another, so a run stands for many pieces. `kept` is for the last of them, and the
+// others are kept whole.
+pub data Run { file: FileId, disk: DiskId, first: u16, last: u16, kept: Kept = piece_size }
 
 pub type PieceMap { slots: [Run; max_runs], count: Size } where count <= max_runs
   // The runs are in order of file and piece, and don't overlap.
@@ -42,12 +49,18 @@ pub fn PieceMap.disk_of(self, file: FileId, piece: u16) -> DiskId? {
   if run.holds(file, piece) { run.disk } else { none }
 }
 
+// Returns a piece's whole size, unless it's in the map and its end was cut off.
+pub fn PieceMap.kept_of(self, file: FileId, piece: u16) -> Kept {
+  run = @runs().get(@position_of(file, piece)) else return piece_size
+  if run.file == file and run.last == piece { run.kept } else { piece_size }
+}
+
 pub fn PieceMap.pieces_on(self, disk: DiskId) -> Int {
   @runs().sum(run => if run.disk == disk { Int(run.last) - run.first + 1 } else { 0 })
 }
 
-// Records that a piece is on this disk, wherever it was before. If that fails, some pieces may have
-// been forgotten, so only call it on a draft.
+// Records that a piece is on this disk and kept whole, whatever it was before. If that fails, some
+// pieces may have been forgotten, so only call it on a draft.
 pub fn PieceMap.place(edit self, file: FileId, piece: u16, disk: DiskId) fails MapFull {
   claim if succeeds { @disk_of(file, piece) == disk }
   claim if succeeds {
@@ -66,6 +79,22 @@ pub fn PieceMap.forget_file(edit self, file: FileId) {
   }
 
   start = @position_of(file, 0)
+  @remove(start, start + @runs()[start..].partition_point(run => run.file == file))
+}
+
+// Forgets all of a file from this byte on. That never takes another run, so it can't fail.
+pub fn PieceMap.shorten(edit self, file: FileId, size: Offset) {
+  if size == 0 { return @forget_file(file) }
+  piece = u16((size - 1) / piece_size)
+  kept = Kept(size - Int(piece) * piece_size)
+
+  var start = @position_of(file, piece)
+  if start < @count and @slots[start].holds(file, piece) {
+    run = @slots[start]
+    @slots[start] = Run { ..run, last: piece, kept: min(kept, @kept_of(file, piece)) }
+    start += 1
+  }
+
   @remove(start, start + @runs()[start..].partition_point(run => run.file == file))
 }
 
@@ -92,9 +121,9 @@ fn PieceMap.add_piece(edit self, file: FileId, piece: u16, disk: DiskId) fails M
   joins_next = at < @count and run.is_continued_by(@slots[at])
 
   if joins_previous and joins_next {
-    last = @slots[at].last
+    next = @slots[at]
     @remove(at, at + 1)
-    @slots[at - 1].last = last
+    @slots[at - 1] = Run { ..next, first: @slots[at - 1].first }
   } else if joins_previous {
     @slots[at - 1].last = piece
   } else if joins_next {
@@ -120,9 +149,9 @@ fn PieceMap.forget_piece(edit self, file: FileId, piece: u16) fails MapFull {
   } else if piece == run.first {
     @slots[at].first += 1
   } else if piece == run.last {
-    @slots[at].last -= 1
+    @slots[at] = Run { ..run, last: piece - 1, kept: piece_size }
   } else {
-    @slots[at].last = piece - 1
+    @slots[at] = Run { ..run, last: piece - 1, kept: piece_size }
     @insert(at + 1, Run { ..run, first: piece + 1 })
   }
 }
@@ -161,5 +190,5 @@ fn Run.is_before(self, file: FileId, piece: u16) -> Bool {
 }
 
 fn Run.is_continued_by(self, next: Run) -> Bool {
-  @file == next.file and @disk == next.disk and Int(@last) + 1 == next.first
+  @file == next.file and @disk == next.disk and Int(@last) + 1 == next.first and @kept == piece_size
 }

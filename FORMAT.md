@@ -37,6 +37,8 @@ The block with the header is written last.
 | 3064 | The stamp of the index disk's directory when it was last rebuilt on a blank floppy, or else 0 (4) |
 | 3068 | A checksum of all that comes before (4) |
 
+A run is *cut short* if a file was shortened to end inside its last piece. Only the first k bytes of that piece count, from 1 to 8,191, whatever its entry lists. Such a run has 128 added to its file number, and 16 × (k div 512) to its disk number. In place of its last piece, it has last − first + 128 × (k mod 512). Earlier versions of the package report a catalog with one as damaged.
+
 The whole copy with the higher revision counts. A directory's stamp is the revision that made it current, and a stamp of 0 in the catalog means that the disk has no directory yet.
 
 A rebuild onto a blank floppy moves the index disk's stamp to byte 3064, and leaves it with no directory but the lost one's checksum. From then on, a piece that the catalog puts there and that has no entry is a lost one.

@@ -7,7 +7,9 @@ import ./drive { Reason, block_size }
 import ./label { BlockCount, Label }
 import ./layout { Slot, capacity, catalog_blocks, max_file_size, piece_size }
 import ./name { Name }
-import ./piece_map { DiskId, FileId, PieceMap, Run, max_disks, max_files, max_runs }
+import ./piece_map {
+  DiskId, FileId, Kept, PieceMap, Run, max_disks, max_files, max_run_size, max_runs,
+}
 import ./refusal { Refusal, checked_name }
 
 pub const index_disk: DiskId = 0
@@ -22,6 +24,9 @@ const runs_at = files_at + max_files * file_size
 const run_size = 6
 const earlier_attempts_at = runs_at + max_runs * run_size
 const lost_stamp_at = earlier_attempts_at + max_disks * 4
+
+// This is added to the file number of a run whose last piece isn't kept whole.
+const cut_short = 128
 
 // The checksum is written last, so a copy that was cut short is never taken for a whole one.
 const checksum_at = catalog_size - 4
@@ -144,10 +149,14 @@ spec fn lists_runs(bytes: [u8; catalog_size], runs: [Run]) -> Bool {
 spec fn lists_run(bytes: [u8; catalog_size], position: Int, run: Run) -> Bool {
   at = runs_at + position * run_size
   0 <= position < max_runs
-    and bytes[at] == run.file
-    and bytes[at + 1] == run.disk
     and bytes.load_le16(at + 2) == run.first
-    and bytes.load_le16(at + 4) == run.last
+    and if run.kept == piece_size {
+      bytes[at] == run.file and bytes[at + 1] == run.disk and bytes.load_le16(at + 4) == run.last
+    } else {
+      bytes[at] == 128 + run.file
+        and bytes[at + 1] == run.disk + 16 * (run.kept / 512)
+        and bytes.load_le16(at + 4) == run.last - run.first + 128 * (run.kept % 512)
+    }
 }
 
 // Whether a catalog's bytes have this file under this number.
@@ -217,10 +226,17 @@ fn Catalog.encode_runs(self, edit bytes: [u8; catalog_size]) {
   bytes.store_le16(6, u16(@pieces.runs().size))
   for position, run in @pieces.runs() {
     at = runs_at + position * run_size
-    bytes[at] = run.file
-    bytes[at + 1] = run.disk
     bytes.store_le16(at + 2, run.first)
-    bytes.store_le16(at + 4, run.last)
+    if run.kept == piece_size {
+      bytes[at] = run.file
+      bytes[at + 1] = run.disk
+      bytes.store_le16(at + 4, run.last)
+    } else {
+      // The catalog has no bytes to spare, so what's kept goes in the bits that a run doesn't need.
+      bytes[at] = cut_short + run.file
+      bytes[at + 1] = run.disk + max_disks * u8(run.kept / 512)
+      bytes.store_le16(at + 4, run.last - run.first + max_run_size * (run.kept % 512))
+    }
   }
 }
 
@@ -262,14 +278,7 @@ pub fn Catalog.decode(bytes: [u8; catalog_size], index: Label) -> Catalog? {
     invariant catalog.pieces.runs().size == position
     invariant every earlier, kept in catalog.pieces.runs() { lists_run(bytes, earlier, kept) }
 
-    at = runs_at + position * run_size
-    run = Run {
-      file: try FileId.of(bytes[at]),
-      disk: try DiskId.of(bytes[at + 1]),
-      first: bytes.load_le16(at + 2),
-      last: bytes.load_le16(at + 4),
-    }
-
+    run = try decode_run(bytes, position)
     file = try catalog.files[run.file]
     if run.disk >= catalog.disk_count or Int(run.last) * piece_size >= file.size { return none }
     if not catalog.pieces.restore(run) { return none }
@@ -286,6 +295,27 @@ pub fn Catalog.decode(bytes: [u8; catalog_size], index: Label) -> Catalog? {
 pub fn Catalog.decode_record(bytes: [u8; catalog_size], serial: u64) -> Catalog? {
   index = try decode_disk(bytes, index_disk)
   Catalog.decode(bytes, Label { serial, name: index.name, blocks: index.blocks, is_index: true })
+}
+
+fn decode_run(bytes: [u8; catalog_size], position: Size) -> Run? {
+  require position < max_runs
+  claim if result is some(run) { lists_run(bytes, position, run) }
+
+  at = runs_at + position * run_size
+  (file, disk) = (bytes[at], bytes[at + 1])
+  (first, last) = (bytes.load_le16(at + 2), bytes.load_le16(at + 4))
+  if file < cut_short {
+    if Int(last) - first >= max_run_size { return none }
+    return Run { file: try FileId.of(file), disk: try DiskId.of(disk), first, last }
+  }
+
+  Run {
+    file: try FileId.of(file - cut_short),
+    disk: disk % max_disks,
+    first,
+    last: try first.checked_add(last % max_run_size),
+    kept: try Kept.of(Int(disk / max_disks) * 512 + last / max_run_size),
+  }
 }
 
 fn decode_disk(bytes: [u8; catalog_size], id: DiskId) -> Disk? {

@@ -44,6 +44,35 @@ test "the emptiest and the fullest catalog read back as they were written" {
   }
 }
 
+test "a run that's cut short reads back, whatever its size and wherever it's cut" {
+  var catalog = fullest()
+  catalog.pieces = PieceMap.new()
+  (first, count) = (each(0, 0xffff - 95), each(1, 65, 96))
+  for piece in first..first + count { catalog.pieces.place(63, u16(piece), 15) }
+  catalog.disks[15].blocks = 800
+  for kept in [8191, 4096, 1024, 513, 512, 511, 1] {
+    catalog.pieces.shorten(63, (first + count - 1) * piece_size + kept)
+    expect Catalog.decode(encoded(catalog), index_label()) == catalog
+  }
+}
+
+test "a run that keeps nothing, is longer than any disk or ends past the last piece is refused" {
+  var bytes = encoded(fullest())
+  bytes.store_le16(6, 1)
+  sound: [u8; 6] = [128, 0, 0, 0, 128, 0]
+  run: [u8; 6] = each(
+    sound,
+    [128, 0, 0, 0, 0, 0],
+    [0, 0, 0, 0, 128, 0],
+    [128, 0, 0xff, 0xff, 129, 0],
+    [192, 0, 0, 0, 128, 0],
+  )
+
+  bytes[runs_at..][..run_size].copy_from(run)
+  bytes.store_le32(checksum_at, crc.crc32(0, bytes[..checksum_at]))
+  expect (Catalog.decode(bytes, index_label()) is none) == (run != sound)
+}
+
 test "a catalog with a changed byte, a blank one and another disk's are refused" {
   var bytes = encoded(fullest())
   expect Catalog.decode(bytes, Label { ..index_label(), name: named("D1") }) is none

@@ -9,6 +9,9 @@ pub const max_disks = 16
 pub const max_files = 64
 pub const max_runs = 200
 
+// The catalog has 7 bits for the size of a run that's cut short. No disk holds that many pieces.
+pub const max_run_size = 128
+
 pub type DiskId = u8 where it < max_disks
 pub type FileId = u8 where it < max_files
 
@@ -20,6 +23,7 @@ pub type Kept = u16 where 1 <= it <= piece_size
 // one disk after another, so a run stands for many pieces. `kept` is for the last of them, and the
 // others are kept whole.
 pub data Run { file: FileId, disk: DiskId, first: u16, last: u16, kept: Kept = piece_size }
+  where Int(last) - first < max_run_size
 
 pub type PieceMap { slots: [Run; max_runs], count: Size } where count <= max_runs
   // The runs are in order of file and piece, and don't overlap.
@@ -118,12 +122,13 @@ fn PieceMap.add_piece(edit self, file: FileId, piece: u16, disk: DiskId) fails M
   at = @position_of(file, piece)
   run = Run { file, disk, first: piece, last: piece }
   joins_previous = at > 0 and @slots[at - 1].is_continued_by(run)
-  joins_next = at < @count and run.is_continued_by(@slots[at])
+  joined = if joins_previous { Run { ..run, first: @slots[at - 1].first } } else { run }
+  joins_next = at < @count and joined.is_continued_by(@slots[at])
 
   if joins_previous and joins_next {
     next = @slots[at]
     @remove(at, at + 1)
-    @slots[at - 1] = Run { ..next, first: @slots[at - 1].first }
+    @slots[at - 1] = Run { ..next, first: joined.first }
   } else if joins_previous {
     @slots[at - 1].last = piece
   } else if joins_next {
@@ -190,5 +195,9 @@ fn Run.is_before(self, file: FileId, piece: u16) -> Bool {
 }
 
 fn Run.is_continued_by(self, next: Run) -> Bool {
-  @file == next.file and @disk == next.disk and Int(@last) + 1 == next.first and @kept == piece_size
+  @file == next.file
+    and @disk == next.disk
+    and Int(@last) + 1 == next.first
+    and @kept == piece_size
+    and Int(next.last) - @first < max_run_size
 }

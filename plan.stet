@@ -12,8 +12,8 @@ import ./piece_map { DiskId, FileId, max_disks }
 import ./refusal { Refusal, checked_name }
 
 // Each case starts with a file's name, and `write` then has an offset. Writing or appending creates
-// the file if there isn't one.
-pub type Change = write(Str, Size, [u8]) | append(Str, [u8]) | remove(Str)
+// the file if there isn't one. `shorten` has the file's new size, which can't be a larger one.
+pub type Change = write(Str, Size, [u8]) | append(Str, [u8]) | remove(Str) | shorten(Str, Size)
 
 // The bytes go at `start` within the piece. A piece that's new to its disk starts with no blocks.
 // A write that's whole leaves nothing of what the piece had, since it runs from the piece's start
@@ -54,8 +54,17 @@ pub fn run<E>(edit draft: Catalog, changes: [Change], emit: fn(PieceWrite) fails
         draft.files[file] = none
         draft.pieces.forget_file(file)
       }
+      :shorten(name, size) => shorten(edit draft, checked_name(name), size)
     }
   }
+}
+
+fn shorten(edit draft: Catalog, name: Name, size: Size) fails Refusal {
+  (file, old_size) = draft.find_file(name) else fail :no_such_file(name)
+  if size > old_size { fail :past_the_end(name) }
+  if size == old_size { return }
+  draft.files[file] = File { name, size: u32(size) }
+  draft.pieces.shorten(file, size)
 }
 
 fn find_or_create(edit draft: Catalog, name: Name) -> (FileId, FileSize) fails Refusal {

@@ -27,7 +27,7 @@ pub Refusal is Shown {
       :no_labels => "a rebuild needs at least one of the set's other disks"
       :repeated_label(label) => "disk {label} is listed twice"
       :no_such_file(name) => "there's no file {name}"
-      :past_the_end(name) => "a read goes past the end of {name}"
+      :past_the_end(name) => "a read or a new size goes past the end of {name}"
       :too_many_files => "a set can have only {max_files} files"
       :file_too_large => "a file can't be longer than 512 MB"
       :set_full => "the set needs another disk"

@@ -200,6 +200,7 @@ fn fingerprint(catalog: Catalog, changes: [Change]) -> u32 {
         xxh64(bytes, xxh64(u64(offset).le_bytes(), xxh64(name, hash +% 1)))
       :append(name, bytes) => xxh64(bytes, xxh64(name, hash +% 2))
       :remove(name) => xxh64(name, hash +% 3)
+      :shorten(name, size) => xxh64(u64(size).le_bytes(), xxh64(name, hash +% 4))
     }
   }
 

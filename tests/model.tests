@@ -36,7 +36,7 @@ fn contents(set: DiskSet) -> Model {
 fn most_touched(changes: [Change], unit: Size) -> Int {
   changes.sum(change => match change {
     :write(_, _, bytes) | :append(_, bytes) => bytes.size.ceil_div(unit) + 1
-    :remove(_) => 0
+    :remove(_) | :shorten(_, _) => 0
   })
 }
 

@@ -22,12 +22,17 @@ pub fn random_change(edit rng: Rng, data: [u8]) -> Change {
   }
 }
 
-// Returns none if the batch removes a file that isn't there.
+// Returns none if the batch removes or shortens a file that isn't there, or shortens one to a
+// larger size.
 pub fn after(before: Model, changes: [Change]) -> Model? {
   var model = before
   for change in changes {
     match change {
       :remove(name) => _ = try model.swap_remove(name)
+      :shorten(name, size) => {
+        if size > (try model.get(name)).size { return none }
+        model[name].truncate(size)
+      }
       :append(name, bytes) => model.get_or_insert(name, []).extend(bytes)
       :write(name, offset, bytes) => {
         edit file = model.get_or_insert(name, [])

@@ -389,6 +389,10 @@ pub fn Directory.start_piece(edit self, file: FileId, piece: u16) -> Entry fails
   entry
 }
 
+pub fn Directory.is_written(self, entry: Entry, index: BlockOfPiece) -> Bool {
+  @bytes.load_le16(pointer_start(entry, index)) != unwritten
+}
+
 // Returns false, and leaves the bytes alone, if that block of the piece was never written.
 pub fn Directory.read_block(
   self,
@@ -453,7 +457,15 @@ pub fn Directory.write_block(
   @list_block(entry, index, block, hash)
 }
 
-// Frees a block that this batch has written to.
+// Makes a block of a piece one that was never written.
+pub fn Directory.drop_block(edit self, entry: Entry, index: BlockOfPiece) fails Reason {
+  proved require entry < @count
+
+  block = @block_at(entry, index)
+  if block != unwritten { @give_back(entry, index, block) }
+}
+
+// Takes a block off its entry. That frees it only if it's one that this batch has written to.
 fn Directory.give_back(edit self, entry: Entry, index: BlockOfPiece, block: Block) {
   proved require entry < @count and block == @listed(entry, index) and block != unwritten
   claim every e: Entry, i: BlockOfPiece {

@@ -8,7 +8,7 @@ import ./catalog { Catalog, File, FileSize, index_disk }
 import ./drive { block_size }
 import ./layout { Cut, max_file_size, piece_size, spare_blocks }
 import ./name { Name }
-import ./piece_map { DiskId, FileId, max_disks }
+import ./piece_map { DiskId, FileId, Kept, max_disks }
 import ./refusal { Refusal, checked_name }
 
 // Each case starts with a file's name, and `write` then has an offset. Writing or appending creates
@@ -17,13 +17,15 @@ pub type Change = write(Str, Size, [u8]) | append(Str, [u8]) | remove(Str) | sho
 
 // The bytes go at `start` within the piece. A piece that's new to its disk starts with no blocks.
 // A write that's whole leaves nothing of what the piece had, since it runs from the piece's start
-// to its end or the file's.
+// to its end or the file's. If it goes past where the piece was cut off, `clear_from` is that
+// place, and the old bytes from there on have to go first.
 pub data PieceWrite {
   disk: DiskId,
   file: FileId,
   piece: u16,
   is_new: Bool,
   is_whole: Bool,
+  clear_from: Kept?,
   start: Size,
   bytes: [u8],
 } where start + bytes.size <= piece_size
@@ -103,7 +105,9 @@ fn write<E>(
       placement.take_room(home, previous, pieces_left) else home else fail Refusal.set_full
     }
 
-    if disk != home {
+    kept = draft.pieces.kept_of(file, u16(piece))
+    passes_cut = part.start + part.size > kept
+    if disk != home or passes_cut {
       draft.pieces.place(file, u16(piece), disk) catch _ { fail Refusal.too_scattered }
     }
 
@@ -114,6 +118,7 @@ fn write<E>(
       piece: u16(piece),
       is_new: disk != home,
       is_whole: part.start == 0 and (part.size == piece_size or reaches_end),
+      clear_from: if passes_cut { kept } else { none },
       start: part.start,
       bytes: bytes[part.before..part.before + part.size],
     })

@@ -9,14 +9,14 @@ import ./drive { Drive, Operator, Reason, block_size }
 import ./layout { Cut, Offset, piece_size }
 import ./mount { Mounted }
 import ./name { Name }
-import ./piece_map { DiskId, FileId, max_disks }
+import ./piece_map { DiskId, FileId, Kept, max_disks }
 import ./refusal { Refusal, checked_name }
 import ./visit
 
 pub data Read { name: Str, offset: Size, size: Size }
 
-// An empty range was never written, and stands for that many zeros. A missing one was written, or
-// may have been, and can't be read.
+// An empty range was never written, or not since it was cut off, and stands for that many zeros. A
+// missing one was written, or may have been, and can't be read.
 pub type Content = bytes([u8]) | empty(Size) | missing(Size, MissingPiece)
 
 // Part of the answer to the read that has this position in the batch. It begins `at` bytes into the
@@ -32,7 +32,7 @@ pub MissingPiece is Shown {
 }
 
 // The part of one read that falls in one piece.
-data Span { read: Size, name: Name, file: FileId, piece: u16, cut: Cut }
+data Span { read: Size, name: Name, file: FileId, piece: u16, kept: Kept, cut: Cut }
 
 // For proofs only, the bytes that each part so far has stood for.
 pub type Answers = ProofOnly<List<Answer>>
@@ -80,10 +80,11 @@ pub fn read_batch<E>(catalog: Catalog, reads: [Read], deliver: fn(Part) fails E)
   }
 
   // A range is called empty only if the catalog has no such piece, or if the piece's entry was
-  // found and lists no such block.
-  claim before Span.part(span, _, content) {
+  // found and lists no such block, or if the catalog says that the range was cut off.
+  claim before Span.part(span, skipped, content) {
     if content is :empty(_) {
       catalog.pieces.disk_of(span.file, span.piece) is none
+        or span.cut.start + skipped >= catalog.pieces.kept_of(span.file, span.piece)
         or (last Directory.find(_, span.file, span.piece) returned some(entry)
           and last Directory.read_block(entry: entry) returned false)
     }
@@ -264,7 +265,8 @@ fn answer_spans<E>(
       piece = u16(number)
       if catalog.pieces.disk_of(file, piece) != disk { continue }
       cut = Cut.of(next.offset, end, number * piece_size, piece_size)
-      answer(Span { read: position, name, file, piece, cut }, edit answers)
+      kept = catalog.pieces.kept_of(file, piece)
+      answer(Span { read: position, name, file, piece, kept, cut }, edit answers)
     }
   }
 }
@@ -332,7 +334,7 @@ fn Reader.read<E>(
     }
 
     cut = Cut.of(span.cut.start, end, block * block_size, block_size)
-    is_written = @hold(directory, entry, block) catch reason {
+    is_written = @hold(directory, entry, block, span.kept) catch reason {
       hand_over(span.part(cut.before, span.missing(cut.size, label, reason)), edit answers, deliver)
       continue
     }
@@ -346,12 +348,21 @@ fn Reader.read<E>(
   }
 }
 
-// Gets a block into the buffer. Returns false if it was never written.
-fn Reader.hold(edit self, directory: Directory, entry: Entry, block: BlockOfPiece) -> Bool
-    fails Reason {
+// Gets a block into the buffer, with zeros for any bytes that were cut off. Returns false if it was
+// never written, or was all cut off.
+fn Reader.hold(
+  edit self,
+  directory: Directory,
+  entry: Entry,
+  block: BlockOfPiece,
+  kept: Kept,
+) -> Bool fails Reason {
+  size = min(kept - block * block_size, block_size)
+  if size <= 0 { return false }
   if @held == (entry, block) { return true }
   @held = none
   if not directory.read_block(@disk, entry, block, edit @buffer) { return false }
+  @buffer[size..].fill(0)
   @held = (entry, block)
   true
 }

@@ -18,7 +18,7 @@ import ./catalog { Catalog, Version, catalog_size, index_disk, no_attempt }
 import ./directory { BlockOfPiece, Directory, Entry, erase_unfinished }
 import ./drive { DiskError, Drive, Insertion, Reason, block_size }
 import ./index
-import ./layout { Cut, directory_start, is_for_data, is_in_directory }
+import ./layout { Cut, blocks_per_piece, directory_start, is_for_data, is_in_directory }
 import ./mount { Mounted }
 import ./piece_map { DiskId, max_disks }
 import ./plan { Change, PieceWrite }
@@ -367,6 +367,15 @@ fn Writer.put(edit self, edit directory: Directory, write: PieceWrite) fails Rea
   }
 
   end = write.start + write.bytes.size
+  if write.clear_from is some(kept) {
+    @drop_blocks(edit directory, entry, kept.ceil_div(block_size))
+
+    // A block that's replaced whole isn't read, so it may be a damaged one.
+    block = kept / block_size
+    is_replaced = write.start <= block * block_size and end >= (block + 1) * block_size
+    if not is_replaced { @clear_rest(edit directory, entry, block, kept % block_size) }
+  }
+
   for block in write.start / block_size..end.ceil_div(block_size) {
     part = Cut.of(write.start, end, block * block_size, block_size)
     bytes = write.bytes[part.before..part.before + part.size]
@@ -378,6 +387,34 @@ fn Writer.put(edit self, edit directory: Directory, write: PieceWrite) fails Rea
       @buffer[part.start..part.start + part.size].copy_from(bytes)
     }
   }
+}
+
+// Makes a piece's blocks, from this one on, ones that were never written.
+fn Writer.drop_blocks(edit self, edit directory: Directory, entry: Entry, first: Size)
+    fails Reason {
+  proved require entry < directory.count
+
+  for block in first..blocks_per_piece {
+    if @held == (entry, block) { @held = none }
+    directory.drop_block(entry, block)
+  }
+}
+
+// Puts zeros in a block from this byte on, unless it was never written.
+fn Writer.clear_rest(
+  edit self,
+  edit directory: Directory,
+  entry: Entry,
+  block: BlockOfPiece,
+  from: Size,
+) fails Reason {
+  require from <= block_size
+  proved require entry < directory.count
+  proved require @holds_within(directory)
+
+  if @held != (entry, block) and not directory.is_written(entry, block) { return }
+  @hold(edit directory, entry, block)
+  @buffer[from..].fill(0)
 }
 
 fn starts_afresh(directory: Directory, write: PieceWrite, absence: Reason) -> Bool {

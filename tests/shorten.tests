@@ -2,7 +2,7 @@
 // D1, and the rest on D2.
 
 import ../drive { DiskError, Drive, Operator }
-import ../floppyset { Refusal }
+import ../floppyset { Change, Refusal }
 import ../helpers { pattern }
 import ../simulator { Floppy }
 import ./shack { Shack }
@@ -150,4 +150,132 @@ test "batches that differ only in a new size get different marks" {
   })
 
   expect marks[0] != marks[1]
+}
+
+// Returns a file that has `head`, then a gap, and then `record` at this offset.
+fn with_gap(head: [u8], offset: Size, record: [u8]) -> List<u8> {
+  concat([head, List.filled(offset - head.size, u8(0)), record])
+}
+
+test "a write to a later piece leaves zeros after the new end, and doesn't need that end's disk" {
+  var shack = with_log()
+  shack.shorten(60_000)
+  with Drive, Operator = edit shack.desk { shack.set.retire_disk("D1") }
+  shack.desk.floppies[1].sticker = "lost"
+  shack.maybe_reopen()
+  shack.apply([:write("LOG", 65_536, "next")])
+  shack.apply([:append("LOG", "more")])
+  shack.maybe_reopen()
+  log = with_gap(pattern(60_000), 65_536, "nextmore")
+  expect shack.describe("LOG", log) == "32768 good, 32768 unavailable, 8 good"
+
+  shack.desk.floppies[1].sticker = "D1"
+  expect shack.describe("LOG", log) == "60416 good, 5120 empty, 8 good"
+
+  // D2's record knows of the cut, though D1 doesn't.
+  shack.rebuild_on_blank(["D2"])
+  shack.maybe_reopen()
+  expect shack.describe("LOG", log) == "32768 lost, 27648 good, 5120 empty, 8 good"
+}
+
+test "shortening into a gap doesn't bring back what an earlier shortening cut off" {
+  var shack = Shack.new(8000)
+  shack.apply([:shorten("LOG", 100), :write("LOG", 20_000, "next"), :shorten("LOG", 5000)])
+  shack.maybe_reopen()
+  expect shack.describe("LOG", with_gap(pattern(100), 5000, "")) == "1024 good, 3976 empty"
+}
+
+// Describes LOG, and then says which disks have room.
+fn Shack.summary(edit self, expected: [u8]) -> Text { "{@describe("LOG", expected)}; {@disks()}" }
+
+test "a write past the new end leaves the same gap as in a file that was never longer" {
+  (size, gap) = (each(0, 1, 1023, 1024, 1025, 8191, 8192, 8300), each(0, 1, 1000, 3000, 9000))
+  record = pattern(each(10, 2048), 1)
+  log = with_gap(pattern(size), size + gap, record)
+  write = Change.write("LOG", size + gap, record)
+  var plain = Shack.new(size, disks: 2)
+  plain.apply([write])
+  expected = plain.summary(log)
+  expect not expected.contains("WRONG")
+
+  // The last block of the append is still held back when the rest of its batch comes.
+  changes: List<Change> = [:append("LOG", pattern(size + 2500)), :shorten("LOG", size), write]
+  for split in 0..3 {
+    var shack = Shack.new(0, disks: 2)
+    shack.apply(changes[..split])
+    shack.apply(changes[split..])
+    shack.reopen()
+    expect shack.summary(log) == expected
+  }
+}
+
+test "a rewrite before the new end leaves the cut where it is" {
+  var shack = Shack.new(8000)
+  shack.shorten(3000)
+  shack.apply([:write("LOG", 2900, pattern(3000)[2900..]), :write("LOG", 8192, "next")])
+  shack.maybe_reopen()
+  expect shack.describe("LOG", with_gap(pattern(3000), 8192, "next"))
+    == "3072 good, 5120 empty, 4 good"
+}
+
+test "a log whose end is in a damaged block can be shortened to before it, and then goes on" {
+  var shack = Shack.new(3500)
+  shack.desk.floppies[0].bytes[(15 + 3) * 1024] ^= 1
+  expect shack.append(64) fails DiskError { reason: :damaged, .. }
+
+  // The new end is still in that block.
+  shack.shorten(3100)
+  expect shack.append(64) fails DiskError { reason: :damaged, .. }
+  expect shack.apply([:write("LOG", 5000, "73")]) fails DiskError { reason: :damaged, .. }
+  expect shack.log() == "3072 good, 28 damaged"
+
+  size = each(3000, 3072, 3100)
+  shack.shorten(size)
+  if size == 3100 {
+    shack.apply([:write("LOG", 3072, pattern(4096)[3072..])])
+  } else {
+    shack.append(100)
+    shack.append(4096 - 100 - size)
+  }
+
+  shack.maybe_reopen()
+  expect shack.log() == "4096 good"
+}
+
+test "a lost piece that's shortened stays missing, until a write covers what's left of it" {
+  var shack = Shack.new(40_000, disks: 2)
+  shack.rebuild_on_blank(["D1"])
+  shack.shorten(8300)
+  shack.maybe_reopen()
+  expect shack.summary([]) == "8300 lost; D0 16K, D1 32K"
+  expect shack.append(64) fails DiskError { reason: :lost, .. }
+
+  size = each(8300, 8301)
+  shack.apply([:write("LOG", 8192, pattern(size)[8192..])])
+  shack.append(64)
+  shack.maybe_reopen()
+  expect shack.log() == "8192 lost, {size + 64 - 8192} good"
+}
+
+test "a batch can cut off and write the same blocks again and again, on a full disk" {
+  var shack = Shack.new(32_768, disks: 1)
+  var changes = List<Change>()
+  log = pattern(32_768)
+  for _ in 0..50 {
+    changes.extend([:shorten("LOG", 25_000), :append("LOG", log[25_000..])])
+  }
+
+  shack.apply(changes)
+  expect shack.log() == "32768 good"
+}
+
+test "a file of the greatest size can be shortened, and grow again" {
+  var shack = Shack.new(0)
+  end = 512 << 20
+  shack.apply([:write("LOG", end - 4, "last"), :shorten("LOG", end), :shorten("LOG", end - 3)])
+  shack.reopen()
+  shack.apply([:write("LOG", end - 1, "!")])
+  var bytes = [u8(0); 4]
+  with Drive, Operator = edit shack.desk { shack.set.read("LOG", end - 4, edit bytes) }
+  expect bytes == ['l', 0, 0, '!']
 }

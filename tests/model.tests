@@ -1,12 +1,13 @@
 // Compares a set with a Map of plain lists, while the power or the drive fails and disks are
 // swapped.
 
+import crc
 import random
 import ../drive { DiskError, Drive, Operator }
 import ../floppyset { Change, DiskSet, Read, Refusal }
 import ../helpers { FlakyDrive, Remains, new_set, pattern }
 import ../simulator { Desk, Mishap }
-import ./plain { Model, after, random_change }
+import ./plain { Model, Pieces, after, pieces_after, random_change }
 
 with Drive, Operator = Desk.new([])
 
@@ -40,8 +41,17 @@ fn most_touched(changes: [Change], unit: Size) -> Int {
   })
 }
 
-fn pieces_in(model: Model) -> Int {
-  model.values().sum(file => file.chunks(8192).list().count(piece => piece.any(byte => byte != 0)))
+fn room_in(set: DiskSet) -> Int {
+  var pieces = 0
+  set.each_disk((_, room) => { pieces += room / 8192 })
+  pieces
+}
+
+// A write that passes a cut also rewrites the block which that cut is in.
+fn most_rewritten(changes: [Change], shortened: Set<Text>) -> Int {
+  most_touched(changes, 1024) + changes.count(change => {
+    change is :write(name, _, _) | :append(name, _) and shortened.has(name)
+  })
 }
 
 // This takes a seed and not a list of steps, since generated lists are too short to fill a disk.
@@ -50,22 +60,28 @@ test "a set agrees with plain lists, and each batch is all or nothing" (seed: u3
   Drive.floppies = new_set(5).1.floppies
   data = pattern(32 * 1024)
   var set = DiskSet.open("D0"), model = Model(), rng = random.new(seed)
+  var pieces = Pieces(), shortened = Set<Text>()
   for _ in 0..25 {
     var changes = List<Change>()
-    for _ in 0..=rng.below(5) { changes.push(random_change(edit rng, data)) }
+    for _ in 0..=rng.below(5) { changes.push(random_change(edit rng, data, model)) }
+    for change in changes {
+      if change is :shorten(name, _) { shortened.add(name) }
+    }
+
     has_mishap = rng.chance(0.3)
     mishap: Mishap = if rng.chance(0.5) { :power_cut } else { :swap(rng.below(5)) }
     if has_mishap { Drive.plan(mishap, after: rng.below(80)) }
 
     wanted = after(model, changes)
-    var allowed: List<Model?> = [wanted]
+    var allowed: List<Model?> = [wanted], has_failed = false
     set.apply(changes) catch error {
-      allowed = [some(model)]
+      (allowed, has_failed) = ([some(model)], true)
       match error {
-        Refusal(:no_such_file(_)) => expect wanted is none
-        Refusal(:set_full) => expect pieces_in(model) + most_touched(changes, 8192) > 20
+        Refusal(:no_such_file(_) | :past_the_end(_)) => expect wanted is none
+        Refusal(:set_full) => expect pieces.size + most_touched(changes, 8192) > 20
         Refusal(other) => panic("{other}")
-        DiskError { reason: :too_many_rewrites, .. } => expect most_touched(changes, 1024) > 16
+        DiskError { reason: :too_many_rewrites, .. } =>
+          expect most_rewritten(changes, shortened) > 16
         DiskError { reason, .. } => {
           expect has_mishap
           if reason is :in_doubt { allowed = [some(model), wanted] }
@@ -78,8 +94,16 @@ test "a set agrees with plain lists, and each batch is all or nothing" (seed: u3
     inserted = rng.below(5)
     Drive.insert(inserted)
     Drive.clear_history()
-    model = contents(set)
-    expect allowed.has(model)
+    found = contents(set)
+    expect allowed.has(found)
+
+    // A batch that was in doubt may be there, even if it only changed the room.
+    is_there =
+      not has_failed or (allowed.size == 2 and (found != model or room_in(set) != 20 - pieces.size))
+    if is_there { pieces = pieces_after(pieces, model, changes) }
+
+    model = found
+    expect room_in(set) == 20 - pieces.size
     expect Set.of(Drive.requests).size == Drive.requests.size and Drive.rejections == []
     expect not Drive.requests.has("D{inserted}")
   }
@@ -175,14 +199,27 @@ test "a batch is all or nothing, whenever a disk is swapped for its fresh backup
   panic("the batch never finished")
 }
 
-// Returns the position of the index disk that has been saved most often.
+// Returns the position of the index disk that has been saved most often. A torn copy doesn't count.
 fn newest_index() -> Size {
   position = Drive.floppies.find_max_by(floppy => {
-    revisions = [9, 12].map(block => floppy.bytes.load_le32(block * 1024))
+    revisions = [9, 12].map(block => {
+      bytes = floppy.bytes[block * 1024..][..3072]
+      if bytes.load_le32(3068) == crc.crc32(0, bytes[..3068]) { bytes.load_le32(0) } else { 0 }
+    })
+
     if floppy.sticker == "D0" { max(revisions[0], revisions[1]) } else { 0 }
   })
 
   position else panic("there's an index disk")
+}
+
+test "a backup whose catalog is torn isn't the newest index disk, whatever revision it shows" {
+  Drive.floppies = new_set(1).1.floppies
+  var set = DiskSet.open("D0"), torn = copy Drive.floppies[0]
+  set.apply([:append("a", "73")])
+  torn.bytes[9 * 1024..][..512].copy_from(Drive.floppies[0].bytes[9 * 1024..][..512])
+  Drive.floppies.insert(0, torn)
+  expect newest_index() == 1
 }
 
 test "backups of any age, anywhere in the box, do no harm to a set that's left open" (seed: u32) {
@@ -197,7 +234,7 @@ test "backups of any age, anywhere in the box, do no harm to a set that's left o
     Drive.insert(rng.below(Drive.floppies.size))
 
     var changes = List<Change>()
-    for _ in 0..=rng.below(3) { changes.push(random_change(edit rng, data)) }
+    for _ in 0..=rng.below(3) { changes.push(random_change(edit rng, data, model)) }
     mishaps: List<Mishap> = [:power_cut, :glitch, :swap(rng.below(Drive.floppies.size))]
     Drive.plan(mishaps[rng.below(3)], after: rng.below(120))
 
@@ -227,7 +264,7 @@ test "a batch is all or nothing, whichever of its transfers fail, and whatever t
   var set = DiskSet.open("D0"), model = Model(), rng = random.new(seed)
   for _ in 0..25 {
     var changes = List<Change>()
-    for _ in 0..=rng.below(3) { changes.push(random_change(edit rng, data)) }
+    for _ in 0..=rng.below(3) { changes.push(random_change(edit rng, data, model)) }
 
     // The drive has a few bad spells, most of which are short.
     var flaky = FlakyDrive { failing: [], remains: Remains.all[rng.below(3)] }

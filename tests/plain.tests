@@ -12,12 +12,17 @@ fn amount(edit rng: Rng) -> Size {
   max(unit * rng.below(min(30, 32_768 / unit)) + rng.below(3) - 1, 0)
 }
 
-pub fn random_change(edit rng: Rng, data: [u8]) -> Change {
+// `files` are as they were before the batch, and only guide the choice of a new size.
+pub fn random_change(edit rng: Rng, data: [u8], files: Model) -> Change {
   name = "abc"[rng.below(3)..][..1]
   bytes = data[rng.below(251)..][..amount(edit rng)]
-  match rng.below(8) {
+  match rng.below(10) {
     0 => :remove(name)
     1 | 2 => :append(name, bytes)
+    3 | 4 if files.get(name) is some(file) => {
+      some_bytes = amount(edit rng) % (file.size + 2)
+      :shorten(name, if rng.chance(0.5) { some_bytes } else { max(file.size - some_bytes, 0) })
+    }
     else => :write(name, amount(edit rng), bytes)
   }
 }
@@ -45,4 +50,24 @@ pub fn after(before: Model, changes: [Change]) -> Model? {
   }
 
   model
+}
+
+// The pieces that take up room, each as a file's name and a number. A Model can't say which they
+// are, since shortening may leave a piece with none of its written bytes.
+pub type Pieces = Set<(Text, Int)>
+
+// The batch has to be one that isn't refused.
+pub fn pieces_after(before: Pieces, files: Model, changes: [Change]) -> Pieces {
+  var pieces = before, model = files
+  for change in changes {
+    model = after(model, [change]) else panic("it isn't refused")
+    pieces.retain(((name, number)) => number * 8192 < (model.get(name)?.size else 0))
+    for name, file in model {
+      for number, piece in file.chunks(8192).list() {
+        if piece.any(byte => byte != 0) { pieces.add((name, number)) }
+      }
+    }
+  }
+
+  pieces
 }

@@ -49,7 +49,7 @@ fn Story.try_batch(edit self, edit rng: Rng) {
   (was, number) = (@batches[shown], @batches.size)
   (data, old_name, new_name) = (pattern(32 * 1024), "#{shown}", "#{number}")
   var changes: List<Change> = [:remove(old_name), :append(new_name, "")]
-  for _ in 0..=rng.below(3) { changes.push(random_change(edit rng, data)) }
+  for _ in 0..=rng.below(3) { changes.push(random_change(edit rng, data, was.files)) }
 
   // A rehearsal with no trouble shows that nothing blocks the batch.
   var rehearsal = @shack.duplicate()

@@ -75,6 +75,30 @@ fn main() {
 
   report("read {reads.size} scattered records in one batch", desk, since)
 
+  // Each change cuts one more record off, until only the first is left.
+  cuts = List.filled_by(records - 1, n => Change.shorten("LOG", log_size - (n + 1) * record_size))
+  since = start(edit desk)
+  with Drive, Operator = edit desk { set.apply(cuts) }
+  report("shorten it by {cuts.size} records in one batch", desk, since)
+  if set.size_of("LOG") != record_size { panic("the log wasn't shortened") }
+
+  // Each record is logged twice, and the second is cut off again. One that would begin a new piece
+  // is left out, since that piece's room would be used up until the next batch.
+  var doubled = List<Change>()
+  for n in 1..records {
+    record = log[n * record_size..][..record_size]
+    doubled.push(:append("LOG", record))
+    if (n + 1) * record_size % 8192 == 0 { continue }
+    doubled.extend([:append("LOG", record), :shorten("LOG", (n + 1) * record_size)])
+  }
+
+  since = start(edit desk)
+  with Drive, Operator = edit desk { set.apply(doubled) }
+  report("append and shorten {doubled.size} times in one batch", desk, since)
+  buffer.fill(0)
+  with Drive, Operator = edit desk { set.read("LOG", 0, edit buffer) }
+  if buffer != log { panic("the log didn't read back after it was shortened") }
+
   // With the most bad blocks that a batch passes over, every disk still takes all its pieces.
   with Drive, Operator = edit desk { set.apply([:remove("LOG")]) }
   for edit floppy in desk.floppies { floppy.bad_blocks = List.filled_by(16, n => 20 + 48 * n) }

@@ -457,12 +457,21 @@ pub fn Directory.write_block(
   @list_block(entry, index, block, hash)
 }
 
-// Makes a block of a piece one that was never written.
-pub fn Directory.drop_block(edit self, entry: Entry, index: BlockOfPiece) fails Reason {
+// Makes a piece's blocks, from this one on, ones that were never written.
+pub fn Directory.drop_blocks(edit self, entry: Entry, first: Size) fails Reason {
   proved require entry < @count
+  claim if succeeds {
+    every index in first..blocks_per_piece { @listed(entry, index) == unwritten }
+  }
 
-  block = @block_at(entry, index)
-  if block != unwritten { @give_back(entry, index, block) }
+  claim every e: Entry, i: BlockOfPiece {
+    (e == entry and i >= first) or @listed(e, i) == (old self).listed(e, i)
+  }
+
+  for index in first..blocks_per_piece {
+    block = @block_at(entry, index)
+    if block != unwritten { @give_back(entry, index, block) }
+  }
 }
 
 // Takes a block off its entry. That frees it only if it's one that this batch has written to.

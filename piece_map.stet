@@ -55,8 +55,20 @@ pub fn PieceMap.disk_of(self, file: FileId, piece: u16) -> DiskId? {
 
 // Returns a piece's whole size, unless it's in the map and its end was cut off.
 pub fn PieceMap.kept_of(self, file: FileId, piece: u16) -> Kept {
+  claim every i in 0..@count {
+    if @slots[i].file == file and @slots[i].last == piece { result == @slots[i].kept }
+  }
+
+  claim result == piece_size
+    or any i in 0..@count { @slots[i].file == file and @slots[i].last == piece }
+
   run = @runs().get(@position_of(file, piece)) else return piece_size
   if run.file == file and run.last == piece { run.kept } else { piece_size }
+}
+
+// The disk that has this byte of a file, or none if it was cut off or its piece isn't in the map.
+pub spec fn PieceMap.disk_with(self, file: FileId, piece: u16, at: Int) -> DiskId? {
+  if at < @kept_of(file, piece) { @disk_of(file, piece) } else { none }
 }
 
 pub fn PieceMap.pieces_on(self, disk: DiskId) -> Int {
@@ -73,8 +85,17 @@ pub fn PieceMap.place(edit self, file: FileId, piece: u16, disk: DiskId) fails M
     }
   }
 
+  claim if succeeds { @is_whole_at(old self, file, piece) }
+
   @forget_piece(file, piece)
   @add_piece(file, piece, disk)
+}
+
+// Whether this piece is kept whole, and each other as it was before.
+spec fn PieceMap.is_whole_at(self, before: PieceMap, file: FileId, piece: u16) -> Bool {
+  every f: FileId, p: u16 {
+    @kept_of(f, p) == if f == file and p == piece { piece_size } else { before.kept_of(f, p) }
+  }
 }
 
 pub fn PieceMap.forget_file(edit self, file: FileId) {
@@ -82,12 +103,26 @@ pub fn PieceMap.forget_file(edit self, file: FileId) {
     @disk_of(f, p) == if f == file { none } else { (old self).disk_of(f, p) }
   }
 
+  claim every f: FileId, p: u16 { f == file or @kept_of(f, p) == (old self).kept_of(f, p) }
+
   start = @position_of(file, 0)
   @remove(start, start + @runs()[start..].partition_point(run => run.file == file))
 }
 
 // Forgets all of a file from this byte on. That never takes another run, so it can't fail.
 pub fn PieceMap.shorten(edit self, file: FileId, size: Offset) {
+  claim every f: FileId, p: u16 {
+    is_past = f == file and p * piece_size >= size
+    @disk_of(f, p) == if is_past { none } else { (old self).disk_of(f, p) }
+  }
+
+  claim every f: FileId, p: u16 {
+    if @disk_of(f, p) is not none {
+      was = (old self).kept_of(f, p)
+      @kept_of(f, p) == if f == file { min(Int(was), size - p * piece_size) } else { was }
+    }
+  }
+
   if size == 0 { return @forget_file(file) }
   piece = u16((size - 1) / piece_size)
   kept = Kept(size - Int(piece) * piece_size)
@@ -119,6 +154,8 @@ fn PieceMap.add_piece(edit self, file: FileId, piece: u16, disk: DiskId) fails M
     }
   }
 
+  claim if succeeds { @is_whole_at(old self, file, piece) }
+
   at = @position_of(file, piece)
   run = Run { file, disk, first: piece, last: piece }
   joins_previous = at > 0 and @slots[at - 1].is_continued_by(run)
@@ -144,6 +181,8 @@ fn PieceMap.forget_piece(edit self, file: FileId, piece: u16) fails MapFull {
       @disk_of(f, p) == if f == file and p == piece { none } else { (old self).disk_of(f, p) }
     }
   }
+
+  claim if succeeds { @is_whole_at(old self, file, piece) }
 
   at = @position_of(file, piece)
   if at == @count or not @slots[at].holds(file, piece) { return }

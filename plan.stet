@@ -28,7 +28,7 @@ pub data PieceWrite {
   clear_from: Kept?,
   start: Size,
   bytes: [u8],
-} where start + bytes.size <= piece_size
+} where start + bytes.size <= piece_size and clear_from != piece_size
 
 // Room is only ever used up, since what a batch removes has to stay on the disk until it's
 // finished.
@@ -62,6 +62,35 @@ pub fn run<E>(edit draft: Catalog, changes: [Change], emit: fn(PieceWrite) fails
 }
 
 fn shorten(edit draft: Catalog, name: Name, size: Size) fails Refusal {
+  spec was = old draft
+
+  claim match was.find_file(name) {
+    none => fails :no_such_file(_)
+    some((_, old_size)) => if size > old_size { fails :past_the_end(_) } else { succeeds }
+  }
+
+  // The file has exactly that size, and every other is as it was.
+  claim if succeeds and was.find_file(name) is some((file, _)) {
+    draft.files[file]?.name == name
+      and draft.files[file]?.size == u32.of(size)
+      and every other: FileId { other == file or draft.files[other] == was.files[other] }
+  }
+
+  // Each byte before the new end, and each of another file, is still kept on the same disk.
+  claim every f: FileId, p: u16, at: Size {
+    if at < piece_size and (was.files[f]?.name != name or p * piece_size + at < size) {
+      draft.pieces.disk_with(f, p, at) == was.pieces.disk_with(f, p, at)
+    }
+  }
+
+  // No byte past the new end is kept, and no piece that's wholly past it takes up room.
+  claim if was.find_file(name) is some((file, old_size)) and size < old_size {
+    every p: u16, at: Size {
+      (p * piece_size + at < size or draft.pieces.disk_with(file, p, at) is none)
+        and (p * piece_size < size or draft.pieces.disk_of(file, p) is none)
+    }
+  }
+
   (file, old_size) = draft.find_file(name) else fail :no_such_file(name)
   if size > old_size { fail :past_the_end(name) }
   if size == old_size { return }

@@ -16,6 +16,7 @@ pub fn saved_and_loaded(catalog: Catalog) -> Catalog? {
   claim if result is some(loaded) {
     every file: FileId, piece: u16 {
       loaded.pieces.disk_of(file, piece) == catalog.pieces.disk_of(file, piece)
+        and loaded.pieces.kept_of(file, piece) == catalog.pieces.kept_of(file, piece)
     }
   }
 

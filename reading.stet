@@ -357,6 +357,16 @@ fn Reader.hold(
   block: BlockOfPiece,
   kept: Kept,
 ) -> Bool fails Reason {
+  // No block that's past the cut is read, and one that's read now has only zeros past it.
+  claim if succeeds and result { block * block_size < kept }
+  claim if succeeds and result and old @held != (entry, block) {
+    any Drive.read(_, _, bytes) returned :done {
+      every at in 0..block_size {
+        @buffer[at] == if block * block_size + at < kept { bytes[at] } else { 0 }
+      }
+    }
+  }
+
   size = min(kept - block * block_size, block_size)
   if size <= 0 { return false }
   if @held == (entry, block) { return true }

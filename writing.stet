@@ -18,7 +18,7 @@ import ./catalog { Catalog, Version, catalog_size, index_disk, no_attempt }
 import ./directory { BlockOfPiece, Directory, Entry, erase_unfinished }
 import ./drive { DiskError, Drive, Insertion, Reason, block_size }
 import ./index
-import ./layout { Cut, blocks_per_piece, directory_start, is_for_data, is_in_directory }
+import ./layout { Cut, directory_start, is_for_data, is_in_directory }
 import ./mount { Mounted }
 import ./piece_map { DiskId, max_disks }
 import ./plan { Change, PieceWrite }
@@ -366,16 +366,9 @@ fn Writer.put(edit self, edit directory: Directory, write: PieceWrite) fails Rea
     directory.find(write.file, write.piece) else fail @absence
   }
 
+  @clear_cut_off(edit directory, entry, write)
+
   end = write.start + write.bytes.size
-  if write.clear_from is some(kept) {
-    @drop_blocks(edit directory, entry, kept.ceil_div(block_size))
-
-    // A block that's replaced whole isn't read, so it may be a damaged one.
-    block = kept / block_size
-    is_replaced = write.start <= block * block_size and end >= (block + 1) * block_size
-    if not is_replaced { @clear_rest(edit directory, entry, block, kept % block_size) }
-  }
-
   for block in write.start / block_size..end.ceil_div(block_size) {
     part = Cut.of(write.start, end, block * block_size, block_size)
     bytes = write.bytes[part.before..part.before + part.size]
@@ -389,32 +382,36 @@ fn Writer.put(edit self, edit directory: Directory, write: PieceWrite) fails Rea
   }
 }
 
-// Makes a piece's blocks, from this one on, ones that were never written.
-fn Writer.drop_blocks(edit self, edit directory: Directory, entry: Entry, first: Size)
+// Before a write that goes past where its piece was cut off, makes the rest of that piece as if it
+// had never been written.
+//
+// Writer.put's proof goes by these claims, as write_disk's does by write_share's.
+fn Writer.clear_cut_off(edit self, edit directory: Directory, entry: Entry, write: PieceWrite)
     fails Reason {
   proved require entry < directory.count
-
-  for block in first..blocks_per_piece {
-    if @held == (entry, block) { @held = none }
-    directory.drop_block(entry, block)
-  }
-}
-
-// Puts zeros in a block from this byte on, unless it was never written.
-fn Writer.clear_rest(
-  edit self,
-  edit directory: Directory,
-  entry: Entry,
-  block: BlockOfPiece,
-  from: Size,
-) fails Reason {
-  require from <= block_size
-  proved require entry < directory.count
   proved require @holds_within(directory)
+  claim before Drive.write(insertion, block, _) {
+    space = old directory.space
+    insertion == (old @disk).insertion
+      and space.start <= block < space.end
+      and not space.is_reserved(block)
+  }
 
-  if @held != (entry, block) and not directory.is_written(entry, block) { return }
+  claim @holds_within(directory)
+  claim if succeeds { Directory.read_block never failed }
+
+  kept = write.clear_from else return
+  first_dropped = kept.ceil_div(block_size)
+  if @held is some((owner, index)) and owner == entry and index >= first_dropped { @held = none }
+  directory.drop_blocks(entry, first_dropped)
+
+  // The block that the cut is in isn't read if the write replaces it, so it may be a damaged one.
+  block = kept / block_size
+  is_replaced =
+    write.start <= block * block_size and write.start + write.bytes.size >= (block + 1) * block_size
+  if is_replaced or (@held != (entry, block) and not directory.is_written(entry, block)) { return }
   @hold(edit directory, entry, block)
-  @buffer[from..].fill(0)
+  @buffer[kept % block_size..].fill(0)
 }
 
 fn starts_afresh(directory: Directory, write: PieceWrite, absence: Reason) -> Bool {
@@ -433,6 +430,7 @@ fn Writer.hold(edit self, edit directory: Directory, entry: Entry, block: BlockO
     fails Reason {
   proved require entry < directory.count
   proved require @holds_within(directory)
+  claim @holds_within(directory)
 
   // The buffer gets the bytes that the drive read, or zeros only if the block was never written.
   claim if succeeds and old @held != (entry, block) {

@@ -16,7 +16,7 @@ Piece n of a file is its 8 blocks from byte n × 8,192. A disk takes as many pie
 ## A directory
 The header has a stamp (4), an attempt (4), the number of entries (4), and a checksum of those (4).
 
-Each entry has a file number (1), a bit for each of the piece's 8 blocks, from the lowest (1), and a piece number (2). Then, for each block, it has the block's number (2) and the low 16 bits of its checksum (2). Block number 0 means that it was never written.
+Each entry has a file number (1), a bit for each of the piece's 8 blocks, from the lowest (1), and a piece number (2). Then, for each block, it has the block's number (2) and the low 16 bits of its checksum (2). Block number 0 means that it was never written, or was cut off.
 
 If a block's bit is set, its checksum is an XXH64 with seed 0. If not, it's a CRC-32, which only earlier versions of the package wrote. Those report a piece as missing if any of its bits is set.
 
@@ -37,7 +37,7 @@ The block with the header is written last.
 | 3064 | The stamp of the index disk's directory when it was last rebuilt on a blank floppy, or else 0 (4) |
 | 3068 | A checksum of all that comes before (4) |
 
-A run is *cut short* if a file was shortened to end inside its last piece. Only the first k bytes of that piece count, from 1 to 8,191, whatever its entry lists. Such a run has 128 added to its file number, and 16 × (k div 512) to its disk number. In place of its last piece, it has last − first + 128 × (k mod 512). Earlier versions of the package report a catalog with one as damaged.
+A run is *cut short* if a file was shortened to end inside its last piece. Only the first k bytes of that piece count, from 1 to 8,191, whatever its entry lists. Such a run has 128 added to its file number, and 16 × (k div 512) to its disk number. In place of its last piece, it has last − first + 128 × (k mod 512). Earlier versions of the package report a catalog with one as damaged. The first write that goes past byte k takes the later blocks off the entry, fills the rest of k's own block with zeros, and makes the run an ordinary one again.
 
 The whole copy with the higher revision counts. A directory's stamp is the revision that made it current, and a stamp of 0 in the catalog means that the disk has no directory yet.
 

@@ -34,7 +34,7 @@ demo/main.stet goes further, with prompts, a batch of reads, an old backup and a
 | `DiskSet.rebuild(labels, onto)` | Makes a new index disk from the other disks, and opens the set | Each listed one, one of those again at most, and then the new index disk |
 | `add_disk(label, blocks)` | Labels another disk | A blank one, then the index disk |
 | `retire_disk(label)` | Keeps new pieces off a lost or failing disk | The index disk |
-| `apply(changes)` | Makes a batch of `:write(name, offset, bytes)`, `:append(name, bytes)` and `:remove(name)`, all or nothing | The index disk first and last, and once each other that it writes to |
+| `apply(changes)` | Makes a batch of `:write(name, offset, bytes)`, `:append(name, bytes)`, `:shorten(name, size)` and `:remove(name)`, in order and all or nothing | The index disk first and last, and once each other that it writes to |
 | `read_batch(reads, deliver)` | Hands over each part of each read as `:bytes`, `:empty` or `:missing`, in the order of the disks | Each at most once, starting with the inserted one |
 | `read(name, offset, edit buffer)` | Fills a buffer, with zeros for an empty range, or fails with `MissingPiece` | The same |
 | `size_of(name)`, `each_file(visit)`, `each_disk(visit)`, `serial()` | Say what the set holds | None |
@@ -42,6 +42,8 @@ demo/main.stet goes further, with prompts, a batch of reads, an old backup and a
 A `Refusal` means that the request itself can't be met, and comes before any disk is asked for. A `DiskError` names a disk and the reason. If that's `:in_doubt`, saving the catalog broke off, so open the set again to see whether the batch is there. After any other failure, it isn't.
 
 A batch of changes costs the same swaps however many records it has, so gather them. If two batches in a row were left unfinished on a disk, the next one starts with an extra visit to that disk, and then to the index disk.
+
+`:shorten` cuts a file to any size from 0 to the one that it has, and an append goes on from there. A larger size is refused as `:past_the_end`. Like `:remove`, it needs only the index disk, and later batches get the room of each piece that's wholly past the new end. The bytes that were cut off aren't erased from their disks, but the file doesn't show them again unless a rebuild undoes the shortening.
 
 **Copy the index disk after each session, and never during a batch.** A rebuild can't bring back the pieces that were on it without a copy, and until it's rebuilt, an older copy can't read the disks that have changed since. An older copy is noticed only when it meets one of those, and if it writes to another, the true index disk refuses that one.
 
@@ -59,7 +61,7 @@ with Drive, Operator = edit desk {
 }
 ```
 
-The set is as it stood after the last finished batch that wrote to a listed disk. Later changes are lost, so a removed file may return. If the listed disks show no such batch, it fails with `:no_batch`, as a set from an earlier version does until a new batch has written to one of them. If a rebuild fails, try it again, after wiping the blank floppy if need be.
+The set is as it stood after the last finished batch that wrote to a listed disk. Later changes are lost, so a removed file may return, or a shortened one get its end back. If the listed disks show no such batch, it fails with `:no_batch`, as a set from an earlier version does until a new batch has written to one of them. If a rebuild fails, try it again, after wiping the blank floppy if need be.
 
 - **An old copy keeps its pieces.** It's rejected as `:other_pieces` if any were written to the index disk between the copying and the end of that batch.
 - **On a blank floppy they're missing, as `:lost`,** and keep their room. One write restores a piece if it covers all 8 KB, or all up to the file's end. Changing part of one fails.
@@ -73,19 +75,20 @@ The set is as it stood after the last finished batch that wrote to a listed disk
 - **Whether a batch is damaged or was never finished.** If the last batch's directory or its only record is damaged, or that directory's first block can't be read, the batch before comes back. If the rest can't be read, the rebuild fails with `:drive_error`, and you can try again or copy that floppy to a good one.
 
 ## Limits, memory and speed
-A set has up to 16 disks of 40 to 800 KB, which hold 12 MB of data, and up to 64 files. Their pieces can be in up to 200 separate runs, and a new run begins at each change of disk and after each empty piece. A name or a label is 1 to 16 printable ASCII characters.
+A set has up to 16 disks of 40 to 800 KB, which hold 12 MB of data, and up to 64 files. Their pieces can be in up to 200 separate runs, and a new run begins at each change of disk, after each empty piece, and after a piece whose end was cut off and not written again. A name or a label is 1 to 16 printable ASCII characters.
 
 - **A batch passes over up to 16 bad blocks on each disk,** and puts their data in other free blocks there. At the 17th, or if they leave it no free block, it fails with `:drive_error`. Bad blocks aren't recorded, so each batch tries them again.
 - **A full disk has 16 blocks for a batch's rewrites.** Records take 6 blocks of each disk but the index disk, which leaves as few as 10 if its size isn't a multiple of 8.
 - **A bad block where a disk's spare directory has to go stops changes to that disk, and one in either copy of the catalog stops them all,** since a single copy couldn't survive a power cut. The files can still be read, and the cure is to copy that floppy to a good one.
-- **Appending fails if a log's end is on a lost disk or in a damaged block.** To go on, retire the disk if it's lost, and `:write` the next record at `size.round_up(8192)`, after which appending works again.
-- **The gap that this leaves** is `:missing` as far as the end of the damaged 1,024-byte block, and `:empty` from there. On a lost disk all of it is `:missing`, and it reads as zeros if the disk turns up.
+- **Appending fails if a log's end is on a lost disk or in a damaged block.** To go on, retire the disk if it's lost. Then `:shorten` the log to where its missing end begins, which `read_batch` shows, and append in a later batch. Or, to keep that end in case it turns up, `:write` the next record at `size.round_up(8192)`, after which appending works again.
+- **The gap that such a write leaves** is `:missing` as far as the end of the damaged 1,024-byte block, and `:empty` from there. On a lost disk all of it is `:missing`, and it reads as zeros if the disk turns up.
+- **A piece that a new end falls inside keeps its blocks until a write goes past that end.** That write counts as rewriting the ones that it replaces, and the block that the end is in. Until then, earlier versions of the package report the index disk as damaged.
 - **An old index disk goes unnoticed in two cases:** it was copied in the middle of a disk's last batch, or the first block of that disk's newer directory is damaged. It then reads the old bytes and may write over the new ones. NOTES.md has two rare ways to come to the first. A copy that repeats the batch it missed is refused as `:newer`, so rebuild onto it instead.
 - **A rewrite of more than 16 blocks may be refused as `:set_full` in a nearly full set.** Make it as smaller writes, in separate batches.
 - **"Asked for once" leaves out rejections.** A wrong or outdated disk is rejected, with the reason, until the operator finds the right one or gives up.
-- **An empty range is one that was never written,** because a write began past the file's end. It reads as zeros, and zeros that you wrote come back as `:bytes`.
+- **An empty range is one that was never written,** because a write began past the file's end. That includes what was cut off before such a write. It reads as zeros, and zeros that you wrote come back as `:bytes`.
 
-An open set takes about 3.3 KB, and a call about 27 KB of stack on x86-64, or up to 35 KB for a rebuild, whatever the size of the files or the batch. The package keeps nothing on the heap.
+An open set takes about 3.7 KB, and a call about 27 KB of stack on x86-64, or up to 37 KB for a rebuild, whatever the size of the files or the batch. The package keeps nothing on the heap.
 
 test/largest.stet times a full set on the simulator:
 
@@ -95,6 +98,7 @@ test/largest.stet times a full set on the simulator:
 | Append it as 196,608 records in one batch | 0.4 s | 16 | 12,540 |
 | Read 12 MB | 7 ms | 15 | 12,405 |
 | Read 100,000 scattered records in one batch | 0.3 s | 15 | 100,009 |
+| Shorten it by 196,607 records, one at a time, in one batch | 50 ms | 0 | 13 |
 | Rebuild the index disk on a blank floppy | 1 ms | 16 | 1,107 |
 | Rebuild it on an old copy | 1 ms | 16 | 332 |
 
@@ -111,19 +115,24 @@ These take it that the drive refuses a transfer once the door has opened, and th
 **Reading**
 - A batch of reads gives each disk at most one turn, and asks for that disk at most once in it. If the disk whose label it found in the drive has a turn, it's the first. In its turn, a disk that's in the drive isn't asked for unless a read of it has failed. The batch never writes.
 - If a batch returns, each byte of each read was in exactly one part, and no part lay outside its read. The proof counts the parts in `hand_over`, the one function that passes them to your closure.
-- A range is called empty only if the catalog has no such piece, or if the piece's entry was found and lists no block there. That's an entry for this very file and piece.
+- A range is called empty only if the catalog has no such piece, or says that it was cut off, or if the piece's entry was found and lists no block there. That's an entry for this very file and piece.
 - `read` fails if any part is missing, and fills in zeros only for an empty part.
-- Placing a piece or removing a file never changes where the catalog says that any other piece is. If a saved catalog's bytes load, they give the same files and sizes, with each piece on the same disk. That they do load, and give the same list of disks, is only tested.
+- Placing a piece or removing a file never changes where the catalog says that any other piece is, or how much of it is kept. If a saved catalog's bytes load, they give the same files and sizes, with each piece on the same disk and cut at the same byte. That they do load, and give the same list of disks, is only tested.
 
 **Keeping what's there**
 - A batch writes data only to blocks that are for data, so never over the label, a directory or the catalog. It writes a directory only to the slot that isn't current.
 - When a disk is inserted, every block is reserved that its directory lists for a piece which the catalog puts there. No reserved block is written over, and nor is one that's listed for any other part of a file. The directory that's used has the checksum that the catalog names, so a failed read can't shorten it. That those are the bytes on the disk is only tested.
 - Passing over a bad block keeps to those rules, and the entry then lists the block that the drive took the bytes for.
 - A block of data is tried elsewhere only if the drive answered `:failed`. It's given up just when 16 blocks have been passed over already, or no free one is left. That the count starts afresh for each batch and each disk is only tested.
-- A block that's loaded to be partly changed has the bytes that the drive read there, or zeros only if it was never written. If it can't be read, or is found to be damaged, that write fails. That the rest of the block is then kept, and that a failed write fails its batch, is only tested.
+- A block that's loaded to be partly changed has the bytes that the drive read there, or zeros only if its entry lists no block there. If it can't be read, or is found to be damaged, that write fails. That the rest of the block is then kept, and that a failed write fails its batch, is only tested.
 - If a batch puts pieces on the index disk, its catalog goes to that same floppy, without the door having opened, and so never to a backup.
 - The catalog forgets a disk's unfinished batches, to make room for another, only after the drive has erased the header of the directory that they left.
 - A batch's new catalog is saved after each disk's turn, and not if a turn failed. Each new directory that it names had every one of its blocks written by the drive. A catalog counts as saved only if the drive did each write of it. A batch that fails leaves the open set's files, their sizes and the places of their pieces as they were.
+
+**Shortening**
+- It's refused just if the catalog finds no file of that name, or the size is larger than the file's. Otherwise the catalog gives the file exactly that size, and every other file the name and the size that it had.
+- The catalog still has each byte before the new end, and each byte of every other file, on the same disk. If the file got shorter, it has no byte past the new end, and no piece that's wholly past it.
+- That's all about the catalog. That those bytes then read back, and that the others read as zeros once the file has grown again, is only tested.
 
 **Rebuilding**
 - A list is refused just if it's empty, or has a bad name, a repeated label or more than 15, and then no disk is asked for. Otherwise a rebuild asks for at most two more disks than were listed.
@@ -146,6 +155,7 @@ These take it that the drive refuses a transfer once the door has opened, and th
 - A rebuilt set has the files of one batch, no earlier than the last finished one on a listed disk, and later batches go ahead. That's compared with plain lists over random batches, mishaps, lists and copies. With two index disks, it's tested that the files are one batch's, whatever the order of the list.
 - A rebuild changes no other floppy and can be tried again, with a power cut, a swapped disk or a run of failures at every transfer.
 - Lost pieces are reported and restored, and full sets from the earlier version take changes and can then be rebuilt.
+- Shortening needs only the index disk, and is among the changes in the random batches that are compared with plain lists, where the set's room is checked too. A write past a new end leaves the same bytes, empty ranges and room as in a file that was never longer, for ends and gaps around the edges of blocks and pieces.
 - A read that fails once makes no difference to what's found or asked for.
 - Damage is checked for at run time, by comparing checksums on every read. A data block's has 16 bits, so it misses one damaged or replaced block in 65,536. Since a removed file may return, a batch keeps new bytes out of such a file's block if they have the same checksum, unless every free block has it. That doesn't cover a torn write, or a disk that another index disk has used twice. A block that an earlier version gave a CRC (FORMAT.md) keeps it until it's rewritten, and that can't tell apart records which end in their own CRC-32.
 - The swaps that a batch of changes takes, and where new pieces go.

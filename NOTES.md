@@ -24,7 +24,7 @@ None.
 - A read has to lie wholly inside its file. One read that doesn't, or that names no file, refuses the whole batch.
 - Writing no bytes creates the file, and never lengthens it. With empty ranges, a file can be up to 512 MB long.
 - Shortening gives a file exactly the new size, in its order in the batch, and needs only the index disk. A size of 0 keeps the file, and the size that it has changes nothing. A larger size, or a name that's no file's, refuses the whole batch.
-- Bytes that were cut off don't come back when the file grows again, only when a rebuild undoes the shortening. A write past the new end leaves the same gap as in a file that was never longer, and needs only the disks of the pieces that it writes to.
+- Bytes that were cut off don't come back when the file grows again, only when a rebuild undoes the shortening. A write past the new end leaves a gap that reads as zeros, and needs only the disks of the pieces that it writes to.
 - The first write past a new end, in the same piece, also changes the block that this end is in, so it fails if that's damaged, unless it replaces the whole block. The piece's later blocks aren't read, but writing to them counts as rewriting. Until that write, the piece ends its run, and earlier versions of the package can't open the set.
 - A piece takes up 8 KB of a disk's room, however little of it is written. Shortening gives back the room of each piece that lies wholly past the new end.
 - Room that a batch frees can be used only by later batches, so replacing a file in one batch needs room for both.

@@ -105,41 +105,48 @@ test/largest.stet times a full set on the simulator:
 ## What's proved
 These take it that the drive refuses a transfer once the door has opened, and that your own providers and closures don't use the drive or the operator behind the package's back.
 
+Most are about one step of a call, such as one write, or one change to the catalog in memory. **That a batch makes each of your changes in order, visits every disk that they need, and saves the result is only tested. So is that your bytes read back.**
+
+A disk's *turn* is a batch's visit to it. A disk has two places for its directory, the current one and a *spare*. A batch's *mark* is a number that it leaves in the catalog and in its directories, so that what it left unfinished can be recognized.
+
 **Writing to the right disk**
 - Each write goes to a disk whose label was read since it was inserted, and was the requested one. A label reads back as it was written.
-- That disk was also found not to be an old copy. A catalog is written only to a disk that has the open set's revision, and data only to one whose directory has the stamp that the catalog names. Telling apart two copies with the same number, by their checksums, isn't proved.
-- A data disk is never written to if its other directory can be read in two tries, and is from a later batch that the catalog has no mark for. That different batches get different marks is only tested. They're 31-bit hashes, so two can match by chance.
-- The check of that other directory also refuses one that has the mark of the batch that's about to write. That it's given the mark, and that a second try is refused too, is only tested.
-- A new disk is the exception. It's written only after it was asked for, and each block that it's to have was read and held a single byte throughout, or for the first block, began with this very label.
+- That disk was also found not to be an old copy: its catalog or its directory has the revision number that the open set expects. Telling apart two copies with the same number, by their checksums, isn't proved.
+- A disk other than the index disk is never written to if its spare directory can be read in two tries, and is from a later batch whose mark the catalog doesn't have. That different batches get different marks is only tested. They're 31-bit hashes, so two can match by chance.
+- That check also refuses a disk that already has the mark of the batch that's about to write. That the check is given the right mark, and that a second try is refused too, is only tested.
+- There are two exceptions. One is the floppy that a rebuild writes to, as below. The other is a new disk, which is written only after it was asked for and each of its blocks was found to be blank. Its first block may have this very label already.
 
 **Reading**
-- A batch of reads gives each disk at most one turn, and asks for that disk at most once in it. If the disk whose label it found in the drive has a turn, it's the first. In its turn, a disk that's in the drive isn't asked for unless a read of it has failed. The batch never writes.
+- A batch of reads gives each disk at most one turn, and asks for that disk at most once in it. If the disk that it found in the drive has a turn, that's the first. In its turn, a disk that's in the drive isn't asked for unless a read of it has failed. The batch never writes.
 - If a batch returns, each byte of each read was in exactly one part, and no part lay outside its read. The proof counts the parts in `hand_over`, the one function that passes them to your closure.
-- A range is called empty only if the catalog has no such piece, or says that it was cut off, or if the piece's entry was found and lists no block there. That's an entry for this very file and piece.
+- A range is called empty only if the catalog has no such piece, or says that it was cut off, or if this very piece's entry was found and shows an unwritten block. So your bytes are never called empty because their disk or their entry can't be had. That the unwritten block is the one that you asked for is only tested.
 - `read` fails if any part is missing, and fills in zeros only for an empty part.
-- Placing a piece or removing a file never changes where the catalog says that any other piece is, or how much of it is kept. If a saved catalog's bytes load, they give the same files and sizes, with each piece on the same disk and cut at the same byte. That they do load, and give the same list of disks, is only tested.
+- Placing a piece in the catalog, or dropping one file's pieces, never changes where any other piece is, or how much of it is kept.
+- If a saved catalog's bytes load, they give the same files and sizes, with each piece on the same disk and cut at the same byte. That they do load, and give the same list of disks, is only tested.
 
 **Keeping what's there**
-- A batch writes data only to blocks that are for data, so never over the label, a directory or the catalog. It writes a directory only to the slot that isn't current.
-- When a disk is inserted, every block is reserved that its directory lists for a piece which the catalog puts there. No reserved block is written over, and nor is one that's listed for any other part of a file. The directory that's used has the checksum that the catalog names, so a failed read can't shorten it. That those are the bytes on the disk is only tested.
+- A batch writes data only to blocks that are for data, so never over the label, a directory or the catalog. It writes a directory only in the spare's place.
+- A batch never writes over a block that held part of a file when it began, going by the catalog and the disk's directory. Nor does it write over one that it has filled itself, while that's listed for another part of a file.
+- The directory that's used has the checksum that the catalog names, so a failed read can't shorten it. That those are the bytes on the disk is only tested.
 - Passing over a bad block keeps to those rules, and the entry then lists the block that the drive took the bytes for.
 - A block of data is tried elsewhere only if the drive answered `:failed`. It's given up just when 16 blocks have been passed over already, or no free one is left. That the count starts afresh for each batch and each disk is only tested.
 - A block that's loaded to be partly changed has the bytes that the drive read there, or zeros only if its entry lists no block there. If it can't be read, or is found to be damaged, that write fails. That the rest of the block is then kept, and that a failed write fails its batch, is only tested.
 - If a batch puts pieces on the index disk, its catalog goes to that same floppy, without the door having opened, and so never to a backup.
 - The catalog forgets a disk's unfinished batches, to make room for another, only after the drive has erased the header of the directory that they left.
-- A batch's new catalog is saved after each disk's turn, and not if a turn failed. Each new directory that it names had every one of its blocks written by the drive. A catalog counts as saved only if the drive did each write of it. A batch that fails leaves the open set's files, their sizes and the places of their pieces as they were.
+- A batch's new catalog is saved only after its last turn, and not if any turn failed. The drive has written every block of each new directory that it names. A catalog counts as saved only if the drive did each write of it.
+- A batch that fails leaves the open set's files, their sizes and the places of their pieces as they were.
 
 **Shortening**
-- It's refused just if the catalog finds no file of that name, or the size is larger than the file's. Otherwise the catalog gives the file exactly that size, and every other file the name and the size that it had.
+- A shortening with a valid name is refused just if the catalog finds no such file, or the size is larger than the file's. Otherwise the catalog gives the file exactly that size, and every other file the name and the size that it had.
 - The catalog still has each byte before the new end, and each byte of every other file, on the same disk. If the file got shorter, it has no byte past the new end, and no piece that's wholly past it.
-- That's all about the catalog. That those bytes then read back, and that the others read as zeros once the file has grown again, is only tested.
+- That's all about the catalog. That a later write past the new end keeps the bytes before it, and that what was cut off then reads as zeros, is only tested.
 
 **Rebuilding**
 - A list is refused just if it's empty, or has a bad name, a repeated label or more than 15, and then no disk is asked for. Otherwise a rebuild asks for at most two more disks than were listed.
 - It writes only after it has chosen a batch, and only to a floppy that it found to be blank, or to the catalog of a copy. That copy has the index disk's label, and its catalog names the same last write of pieces as the record does.
 - The files, their sizes and the places of their pieces all come from one record.
-- The batch that's chosen has a whole share on each listed disk that it needed, apart from a disk that looks like an old copy. It's at least as late as any other that has all those shares and a sound record, and that isn't known to have failed. Reading those facts from the disks is only tested, and so is that the record is the chosen batch's.
-- A record goes only to free blocks, and the drive has written all of it before its directory is saved. After an unfinished batch, no data is written to a disk until that batch's directory has been erased. The blocks that are taken to be the current record's are reserved.
+- The batch that's chosen left a whole directory on each listed disk that it needed, apart from a disk that looks like an old copy. No later batch is passed over if it left all of those and a sound record, unless it's known to have failed. Reading those facts from the disks is only tested, and so is that the record is the chosen batch's.
+- A record goes only to free blocks, and the drive has written all of it before its directory is saved. After an unfinished batch, no data is written to a disk until that batch's directory has been erased. No batch writes over the blocks that it takes to be the current record's.
 
 **Any call**
 - No disk's contents and no request can put an index or a sum out of range. The simulator isn't covered.

@@ -2,7 +2,7 @@
 
 import xxh { xxh64 }
 import ../drive { DiskError }
-import ../floppyset { Change, Refusal }
+import ../floppyset { Change }
 import ../helpers { pattern }
 import ../simulator { Floppy }
 import ./shack { Shack }
@@ -17,14 +17,6 @@ fn changed_log() -> List<u8> {
   var log = pattern(70_064)
   log[40_000..40_010].copy_from("0123456789")
   log
-}
-
-// The operator can't find this disk while the work is done.
-fn Shack.give_up_at(edit self, disk: Size, work: fn(edit Shack) fails Refusal | DiskError) {
-  @desk.insert(0)
-  @desk.floppies[disk].sticker = "lost"
-  expect work(edit self) fails DiskError { reason: :unavailable, .. }
-  @desk.floppies[disk].sticker = "D{disk}"
 }
 
 test "a batch that was given up between two listed disks is left out, and blocks nothing" {

@@ -1,7 +1,7 @@
 // An open set and its box of floppies, for the tests of rebuilds.
 
-import ../drive { Drive, Operator, Reason }
-import ../floppyset { BlockCount, Change, DiskSet, Read, Replacement }
+import ../drive { DiskError, Drive, Operator, Reason }
+import ../floppyset { BlockCount, Change, DiskSet, Read, Refusal, Replacement }
 import ../helpers { new_set, pattern }
 import ../simulator { Desk, Floppy }
 
@@ -31,6 +31,14 @@ pub fn Shack.apply(edit self, changes: [Change]) {
 pub fn Shack.append(edit self, count: Size) {
   size = @set.size_of("LOG") else 0
   @apply([:append("LOG", pattern(size + count)[size..])])
+}
+
+// The operator can't find this disk while the work is done.
+pub fn Shack.give_up_at(edit self, disk: Size, work: fn(edit Shack) fails Refusal | DiskError) {
+  @desk.insert(0)
+  @desk.floppies[disk].sticker = "lost"
+  expect work(edit self) fails DiskError { reason: :unavailable, .. }
+  @desk.floppies[disk].sticker = "D{disk}"
 }
 
 // Puts a floppy in the index disk's place, and empties the drive.

@@ -158,6 +158,11 @@ fn revisit(listed: Listed, choice: Choice, serial: u64?) -> Catalog fails DiskEr
 
 // Notes each later batch as unfinished, so that it neither blocks its disks nor outranks new ones.
 fn leave_out_others(edit catalog: Catalog, listed: [Listed], newest: Record) {
+  // What's on a disk that wasn't listed may have finished, so none of it is called unfinished.
+  claim every id, disk in catalog.disks {
+    disk == (old catalog).disks[id] or any seen in listed { seen.name == disk.name }
+  }
+
   for edit disk in catalog.disks[1..catalog.disk_count] {
     // The newest record knows of batches that may have reached a disk which isn't listed.
     if newest.version_before(disk.name) is some(known) {

@@ -1,8 +1,9 @@
 // Compares rebuilds with the ticket's rules, after random batches that finish or fail.
 
+import crc
 import random { Rng }
 import ../drive { DiskError, Drive, Operator }
-import ../floppyset { Change, Read, Refusal }
+import ../floppyset { Change, Read, Refusal, Replacement }
 import ../helpers { FlakyDrive, Remains, named, pattern }
 import ../index
 import ../plan
@@ -22,6 +23,9 @@ data Story {
   shack: Shack,
   batches: List<Batch>,
   backups: List<Backup> = [],
+
+  // The number of the batch that wrote each directory, by its header.
+  authors: Map<List<u8>, Int> = Map(),
   has_lost_pieces: Bool = false,
   has_gone_back: Bool = false,
   has_rivals: Bool = false,
@@ -44,6 +48,16 @@ fn batch_shown(shack: Shack) -> Size {
   number
 }
 
+fn headers_on(floppy: Floppy) -> List<List<u8>> {
+  both = [1, 5].map(block => copy floppy.bytes[block * 1024..][..16])
+  both.filter(header => header.load_le32(12) == crc.crc32(0, header[..12]))
+}
+
+// The batches that have a directory on a floppy.
+fn Story.batches_on(self, floppy: Floppy) -> List<Int> {
+  headers_on(floppy).map(header => @authors[header])
+}
+
 fn Story.try_batch(edit self, edit rng: Rng) {
   shown = batch_shown(@shack)
   (was, number) = (@batches[shown], @batches.size)
@@ -64,6 +78,10 @@ fn Story.try_batch(edit self, edit rng: Rng) {
   plan.run(edit draft, changes, write => { _ = disks.push_unique("D{write.disk}") })
   files = after(was.files, changes) else panic("it wasn't refused")
   @apply_with_trouble(edit rng, changes)
+  for floppy in @shack.desk.floppies {
+    for header in headers_on(floppy) { _ = @authors.get_or_insert(header, number) }
+  }
+
   @batches.push(Batch {
     files,
     disks,
@@ -223,5 +241,61 @@ test "a rebuild never mixes two index disks, and the order of the list makes no 
     }
 
     expect shown.size == 1
+  }
+}
+
+// Rewrites a byte of some piece on this disk. Returns false if it has none.
+fn Shack.write_to(edit self, disk: Size) -> Bool {
+  @desk.insert(0)
+  catalog = with Drive, Operator = edit @desk { index.load(named("D0"), none) }
+  run = catalog.pieces.runs().first_where(run => run.disk == disk) else return false
+  file = catalog.files[run.file] else panic("each piece is a file's")
+  @apply([:write(file.name.text(), Int(run.first) * 8192, [1])])
+  true
+}
+
+test "after a rebuild, no batch writes over a later one on a floppy that it didn't see" (
+  seed: u32,
+) {
+  set_time_limit(120s)
+  var story = Story.new(), rng = random.new(seed)
+  var boxes: List<List<Floppy>> = [story.shack.desk.floppies]
+  for _ in 0..30 {
+    story.try_batch(edit rng)
+    latest = story.shack.desk.floppies
+    boxes.push(latest)
+    earlier = rng.choice(boxes.last_items(3)) else panic("there's a box")
+
+    // Some disks aren't listed, and old copies are listed in the place of others.
+    var shack = story.shack.duplicate()
+    listed = rng.sample(labels, 1 + rng.below(3))
+    for disk in 1..4 {
+      if rng.chance(0.2) { shack.desk.floppies[disk] = earlier[disk] }
+    }
+
+    onto = Replacement.all[rng.below(2)]
+    shack.replace_index(if onto is :blank { Floppy.blank("D0", 56) } else { earlier[0] })
+    shack.rebuild(listed.map(label => label[..]), onto) catch DiskError(error) {
+      expect error.reason is :no_batch | :other_pieces
+      continue
+    }
+
+    for disk in 1..4 {
+      was_seen = listed.has("D{disk}") and shack.desk.floppies[disk] == latest[disk]
+      is_later = story.batches_on(latest[disk]).any(number => number > batch_shown(shack))
+      if was_seen or not is_later { continue }
+
+      // The third try would erase what the catalog takes for two unfinished batches.
+      var trial = shack.duplicate()
+      trial.desk.floppies[disk] = latest[disk]
+      for _ in 0..3 {
+        _ = trial.write_to(disk) catch error {
+          expect error is DiskError { reason: :newer, .. }
+          continue
+        }
+      }
+
+      expect trial.desk.floppies[disk] == latest[disk]
+    }
   }
 }

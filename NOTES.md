@@ -15,7 +15,7 @@ None.
 7. The memory that's used doesn't grow with my files, my disks or my batches.
 8. A rebuilt set shows my files as they stood after one batch. What it can't find is reported as missing, and never as empty or as another batch's bytes.
 9. A rebuild writes only to the new index disk. One that fails or is cut short costs me nothing, and I can try again, after wiping the blank floppy if need be.
-10. A disk that a rebuild didn't list, and that turns up with a later batch than the one that came back, is refused as `:newer` until a rebuild lists it. That batch may have finished, and taking the disk would write over it.
+10. A disk that a rebuild didn't list, and that turns up with a later batch than the one that came back, is refused as `:newer` until a rebuild lists it, even if the listed disks suggest that the batch failed. It may have finished, and taking the disk would write over it. The same goes for the true disk, if an old copy was listed in its place.
 11. Shortening a file changes no byte before its new end, and no other file.
 12. The package can be added to a program with no report of an unproved claim.
 

@@ -69,7 +69,7 @@ The set is as it stood after the last finished batch that wrote to a listed disk
 - **If two index disks were both used, it follows the one that had been saved more often** by its last batch on a listed disk. In a tie, it follows the one whose last batch wrote to the label that sorts first. The other's changes are dropped, and a disk that it changed twice is missing, as `:newer`.
 
 **What a rebuild can't know**
-- **What only the index disk or an unlisted disk was told.** An unlisted disk that turns up with a later batch is refused as `:newer`. Rebuild again and list it, before you change anything.
+- **What only the index disk or an unlisted disk was told.** An unlisted disk that turns up with a later batch is refused as `:newer`, for reads too, even if the listed disks suggest that the batch failed. So is the true disk, if you listed an old copy in its place. Rebuild again and list it before you change anything, since a new batch may outrank that one or write over its other disks.
 - **Whether the last batch finished.** One that failed may come back, whole, if it left nothing undone on the listed disks. An unlisted disk that it never reached is then `:outdated`, until you rebuild again and list it. If it had pieces for the index disk, no old copy has them.
 - **That a listed disk is an old copy, unless another shows it.** A copy from just before the last batch can look like a batch that was given up, and then the batch before comes back. So list only your latest disks.
 - **Whether a batch is damaged or was never finished.** If the last batch's directory or its only record is damaged, or that directory's first block can't be read, the batch before comes back. If the rest can't be read, the rebuild fails with `:drive_error`, and you can try again or copy that floppy to a good one.

@@ -156,7 +156,8 @@ fn revisit(listed: Listed, choice: Choice, serial: u64?) -> Catalog fails DiskEr
   })
 }
 
-// Notes each later batch as unfinished, so that it neither blocks its disks nor outranks new ones.
+// Notes each later batch on a listed disk as unfinished, so that it neither blocks that disk nor
+// outranks new ones.
 fn leave_out_others(edit catalog: Catalog, listed: [Listed], newest: Record) {
   // What's on a disk that wasn't listed may have finished, so none of it is called unfinished.
   claim every id, disk in catalog.disks {
@@ -164,17 +165,18 @@ fn leave_out_others(edit catalog: Catalog, listed: [Listed], newest: Record) {
   }
 
   for edit disk in catalog.disks[1..catalog.disk_count] {
-    // The newest record knows of batches that may have reached a disk which isn't listed.
-    if newest.version_before(disk.name) is some(known) {
-      if known.stamp == disk.version.stamp and known.checksum == disk.version.checksum {
+    seen = listed.first_where(other => other.name == disk.name) else continue
+    match seen.traces[Int(disk.version.slot.other())] {
+      :share(share) if share.stamp > disk.version.stamp => disk.version.add_attempt(share.mark)
+      :unreadable => {
+        // The newest record knows which batches may have left a directory there.
+        known = newest.version_before(disk.name) else continue
+        if known.stamp != disk.version.stamp or known.checksum != disk.version.checksum { continue }
         disk.version.add_attempt(known.earlier_attempt)
         disk.version.add_attempt(known.attempt)
       }
+      else => {}
     }
-
-    seen = listed.first_where(other => other.name == disk.name) else continue
-    share = seen.share_in(disk.version.slot.other()) else continue
-    if share.stamp > disk.version.stamp { disk.version.add_attempt(share.mark) }
   }
 
   for disk in listed {

@@ -73,7 +73,7 @@ test "a batch that was left out stays out, even if the disk that it missed is no
   expect shack.log() == "32768 lost, 67296 good"
 }
 
-test "a batch that's left out doesn't block an unlisted disk that it reached" {
+test "a batch that's left out blocks a disk that it reached, until a rebuild lists that" {
   var shack = Shack.new(100_000, disks: 4)
   changes: List<Change> = [
     :write("LOG", 40_000, "x"),
@@ -82,11 +82,24 @@ test "a batch that's left out doesn't block an unlisted disk that it reached" {
   ]
   shack.give_up_at(1, (edit it) => it.apply(changes))
   shack.rebuild_on_blank(["D1", "D2"])
+  expect shack.append(64) fails DiskError { reason: :newer, .. }
+
+  shack.rebuild_on_blank(["D1", "D2", "D3"])
   shack.append(64)
   expect shack.log() == "32768 lost, 67296 good"
 }
 
-test "two failed batches in a row don't block an unlisted disk that only the first reached" {
+test "a batch that's left out doesn't block a listed disk where it couldn't be read" {
+  var shack = Shack.new(100_000, disks: 4)
+  changes: List<Change> = [:write("LOG", 70_000, "x"), :append("LOG", "x")]
+  shack.give_up_at(0, (edit it) => it.apply(changes))
+  shack.desk.floppies[2].bad_blocks = [5]
+  shack.rebuild_on_blank(["D1", "D2", "D3"])
+  shack.desk.floppies[2].bad_blocks = []
+  expect shack.log() == "32768 lost, 67232 good"
+}
+
+test "the first of two failed batches blocks a disk that only it reached, until that's listed" {
   var shack = Shack.new(100_000, disks: 4)
   changes: List<Change> = [
     :write("LOG", 40_000, "x"),
@@ -96,6 +109,9 @@ test "two failed batches in a row don't block an unlisted disk that only the fir
   shack.give_up_at(0, (edit it) => it.apply(changes[..1]))
   shack.give_up_at(2, (edit it) => it.apply(changes))
   shack.rebuild_on_blank(["D2", "D3"])
+  expect shack.log() == "32768 lost, 32768 newer, 34464 good"
+
+  shack.rebuild_on_blank(["D1", "D2", "D3"])
   expect shack.log() == "32768 lost, 67232 good"
 }
 

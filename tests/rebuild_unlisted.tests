@@ -1,8 +1,9 @@
 // Going on after a rebuild that didn't see every disk.
 
-import ../drive { DiskError }
-import ../floppyset { Change }
+import ../drive { DiskError, Drive, Operator }
+import ../floppyset { Change, Refusal }
 import ../helpers { named, pattern }
+import ../simulator { Floppy }
 import ./shack { Shack }
 
 test "an unlisted disk with a later batch is refused, even if the listed ones say that it failed" {
@@ -40,4 +41,93 @@ test "an unlisted disk with a later batch is refused, even if the listed ones sa
   expect shack.describe("LOG", log) == "{log.size} good"
   shack.apply([:append("LOG", "73")])
   expect shack.describe("LOG", concat([log, "73"])) == "{log.size + 2} good"
+}
+
+// LOG has 70,000 bytes at first, so this writes to D2 and then to D1.
+fn Shack.change_d2_and_d1(edit self) {
+  @apply([:write("LOG", 40_000, "x"), :append("LOG", pattern(70_064)[70_000..])])
+}
+
+// Returns the set after a rebuild has brought back a batch that never reached D1, which is still
+// mislaid. Also returns the copy of D0, as it was before the rebuild.
+fn rebuilt_without_d1() -> (Shack, Floppy) {
+  var shack = Shack.new(70_000)
+  backup = shack.desk.floppies[0]
+  shack.give_up_at(1, (edit it) => it.change_d2_and_d1())
+  shack.desk.floppies[1].sticker = "lost"
+  shack.rebuild_on(backup, ["D2"])
+  shack.maybe_reopen()
+  (shack, backup)
+}
+
+// The batch is refused, naming this disk, and no disk is asked for or touched.
+fn Shack.expect_stopped(edit self, label: Str, changes: [Change] = [:append("LOG", "73")]) {
+  @desk.clear_history()
+  transfers = @desk.transfers
+  @apply(changes) catch Refusal(refusal) {
+    expect "{refusal}".contains(label)
+    expect @desk.requests == [] and @desk.rejections == [] and @desk.transfers == transfers
+    return
+  }
+
+  panic("the batch wasn't refused")
+}
+
+fn Shack.retire(edit self, label: Str) {
+  with Drive, Operator = edit @desk { @set.retire_disk(label) }
+}
+
+test "changes are refused until a rebuild lists the disk that the last batch may have missed" {
+  var (shack, backup) = rebuilt_without_d1()
+  expect shack.log() == "32768 good, 32768 unavailable, 4528 good"
+  shack.expect_stopped("D1")
+
+  // Neither finding the disk nor rebuilding without it is enough.
+  shack.desk.floppies[1].sticker = "D1"
+  shack.expect_stopped("D1")
+  shack.rebuild_on(shack.desk.floppies[0], ["D2"])
+  shack.expect_stopped("D1")
+
+  shack.rebuild_on(each(backup, shack.desk.floppies[0]), each(["D1", "D2"], ["D2", "D1"]))
+  shack.maybe_reopen()
+  expect shack.log() == "70000 good"
+  shack.append(64)
+  expect shack.log() == "70064 good"
+}
+
+test "retiring that disk lets changes go on, and a rebuild from it alone gets its files out" {
+  var (shack, _) = rebuilt_without_d1()
+  shack.expect_stopped("D1")
+  shack.retire("D1")
+  shack.maybe_reopen()
+  shack.append(64)
+  shack.desk.floppies[1].sticker = "D1"
+  expect shack.log() == "32768 good, 32768 outdated, 4592 good"
+
+  before = copy shack.desk.floppies
+  shack.desk.floppies.push(Floppy.blank("D0", 64))
+  shack.rebuild(["D1"])
+  expect shack.desk.floppies[..3] == before
+  expect shack.log() == "32768 lost, 32768 good, 4464 newer"
+}
+
+test "a finished batch stops changes too, unless a listed disk had its turn after the others" {
+  var shack = Shack.new(70_000), log = pattern(70_128)
+  log[40_000] = 'x'
+  backup = shack.desk.floppies[0]
+  shack.desk.clear_history()
+  shack.change_d2_and_d1()
+  expect shack.desk.requests == ["D2", "D1", "D0"]
+
+  listed = each("D1", "D2")
+  shack.rebuild_on(backup, [listed])
+  shack.maybe_reopen()
+  if listed == "D2" {
+    shack.expect_stopped("D1")
+    shack.rebuild_on(backup, ["D1", "D2"])
+  }
+
+  expect shack.describe("LOG", log) == "70064 good"
+  shack.append(64)
+  expect shack.describe("LOG", log) == "70128 good"
 }

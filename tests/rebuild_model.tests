@@ -15,7 +15,14 @@ const labels: List<Text> = ["D1", "D2", "D3"]
 
 // Each batch replaces an empty file with one that's named for it, so a set says which it's after.
 // `disks` are those that it writes to, and `index_write` is the last to write pieces to D0.
-data Batch { files: Model, disks: List<Text>, index_write: Int, is_finished: Bool }
+// `reached` are those where it saved a directory.
+data Batch {
+  files: Model,
+  disks: List<Text>,
+  reached: List<Text> = [],
+  index_write: Int,
+  is_finished: Bool,
+}
 
 data Backup { floppy: Floppy, index_write: Int }
 
@@ -82,9 +89,11 @@ fn Story.try_batch(edit self, edit rng: Rng) {
     for header in headers_on(floppy) { _ = @authors.get_or_insert(header, number) }
   }
 
+  reached = @shack.desk.floppies.filter(floppy => @batches_on(floppy).has(number))
   @batches.push(Batch {
     files,
     disks,
+    reached: reached.map(floppy => floppy.sticker),
     index_write: if disks.has("D0") { number } else { was.index_write },
     is_finished: batch_shown(@shack) == number,
   })
@@ -244,29 +253,25 @@ test "a rebuild never mixes two index disks, and the order of the list makes no 
   }
 }
 
-// Rewrites a byte of some piece on this disk. Returns false if it has none.
-fn Shack.write_to(edit self, disk: Size) -> Bool {
+// Rewrites a byte of some piece on this disk, if it has any.
+fn Shack.write_to(edit self, disk: Size) {
   @desk.insert(0)
   catalog = with Drive, Operator = edit @desk { index.load(named("D0"), none) }
-  run = catalog.pieces.runs().first_where(run => run.disk == disk) else return false
+  run = catalog.pieces.runs().first_where(run => run.disk == disk) else return
   file = catalog.files[run.file] else panic("each piece is a file's")
   @apply([:write(file.name.text(), Int(run.first) * 8192, [1])])
-  true
 }
 
-test "after a rebuild, no batch writes over a later one on a floppy that it didn't see" (
-  seed: u32,
-) {
-  set_time_limit(120s)
+// Tells a story, and after each batch rebuilds a copy of the box from some of its disks, or from
+// old copies of them. `check` gets the rebuilt set, with the floppies that were listed.
+fn try_partial_rebuilds(seed: u32, check: fn(Story, Shack, [Floppy]) fails Refusal | DiskError) {
   var story = Story.new(), rng = random.new(seed)
   var boxes: List<List<Floppy>> = [story.shack.desk.floppies]
   for _ in 0..30 {
     story.try_batch(edit rng)
-    latest = story.shack.desk.floppies
-    boxes.push(latest)
+    boxes.push(story.shack.desk.floppies)
     earlier = rng.choice(boxes.last_items(3)) else panic("there's a box")
 
-    // Some disks aren't listed, and old copies are listed in the place of others.
     var shack = story.shack.duplicate()
     listed = rng.sample(labels, 1 + rng.below(3))
     for disk in 1..4 {
@@ -280,22 +285,66 @@ test "after a rebuild, no batch writes over a later one on a floppy that it didn
       continue
     }
 
+    // The true disks then turn up.
+    seen = shack.desk.floppies.filter(floppy => listed.has(floppy.sticker))
+    for disk in 1..4 { shack.desk.floppies[disk] = story.shack.desk.floppies[disk] }
+    check(story, shack, seen)
+  }
+}
+
+test "after a rebuild, no batch writes over a later one on a floppy that it didn't see" (
+  seed: u32,
+) {
+  set_time_limit(120s)
+  try_partial_rebuilds(seed, (story, rebuilt, seen) => {
     for disk in 1..4 {
-      was_seen = listed.has("D{disk}") and shack.desk.floppies[disk] == latest[disk]
-      is_later = story.batches_on(latest[disk]).any(number => number > batch_shown(shack))
-      if was_seen or not is_later { continue }
+      floppy = rebuilt.desk.floppies[disk]
+      is_later = story.batches_on(floppy).any(number => number > batch_shown(rebuilt))
+      if seen.has(floppy) or not is_later { continue }
+
+      // Retiring ends any refusal of all changes, and a disk's own pieces can still be rewritten.
+      var shack = rebuilt.duplicate()
+      for label in labels { shack.retire(label) }
 
       // The third try would erase what the catalog takes for two unfinished batches.
-      var trial = shack.duplicate()
-      trial.desk.floppies[disk] = latest[disk]
       for _ in 0..3 {
-        _ = trial.write_to(disk) catch error {
-          expect error is DiskError { reason: :newer, .. }
-          continue
-        }
+        shack.write_to(disk) catch error { expect error is DiskError { reason: :newer, .. } }
       }
 
-      expect trial.desk.floppies[disk] == latest[disk]
+      expect shack.desk.floppies[disk] == floppy
     }
-  }
+  })
+}
+
+test "after a rebuild, changes go ahead just if the last batch is seen to have reached each disk" (
+  seed: u32,
+) {
+  set_time_limit(120s)
+  try_partial_rebuilds(seed, (story, rebuilt, seen) => {
+    number = batch_shown(rebuilt)
+    batch = story.batches[number]
+
+    // A batch takes the disks in the reverse order of their labels.
+    in_doubt = labels.filter(label => {
+      batch.disks.has(label)
+        and not seen.any(floppy => floppy.sticker <= label and story.batches_on(floppy).has(number))
+    })
+
+    // Each refusal names one more of them, which is then retired.
+    var shack = rebuilt.duplicate(), retired = List<Text>()
+    loop {
+      shack.apply([:append("NEW", "")]) catch Refusal(refusal) {
+        label = in_doubt.first_where(label => "{refusal}".contains(label)) else panic("{refusal}")
+        expect not retired.has(label)
+        retired.push(label)
+        shack.retire(label)
+        continue
+      }
+
+      break
+    }
+
+    expect batch.disks.all(label => label == "D0" or batch.reached.has(label) or retired.has(label))
+    expect retired.sorted() == in_doubt
+  })
 }

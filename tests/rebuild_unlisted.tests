@@ -1,6 +1,6 @@
 // Going on after a rebuild that didn't see every disk.
 
-import ../drive { DiskError, Drive, Operator }
+import ../drive { DiskError }
 import ../floppyset { Change, Refusal }
 import ../helpers { named, pattern }
 import ../simulator { Floppy }
@@ -71,10 +71,6 @@ fn Shack.expect_stopped(edit self, label: Str, changes: [Change] = [:append("LOG
   }
 
   panic("the batch wasn't refused")
-}
-
-fn Shack.retire(edit self, label: Str) {
-  with Drive, Operator = edit @desk { @set.retire_disk(label) }
 }
 
 test "changes are refused until a rebuild lists the disk that the last batch may have missed" {

@@ -33,6 +33,10 @@ pub fn Shack.append(edit self, count: Size) {
   @apply([:append("LOG", pattern(size + count)[size..])])
 }
 
+pub fn Shack.retire(edit self, label: Str) {
+  with Drive, Operator = edit @desk { @set.retire_disk(label) }
+}
+
 // The operator can't find this disk while the work is done.
 pub fn Shack.give_up_at(edit self, disk: Size, work: fn(edit Shack) fails Refusal | DiskError) {
   @desk.insert(0)

@@ -30,12 +30,14 @@ The block with the header is written last.
 | At byte | What |
 |-|-|
 | 0 | The revision (4), the number of disks (2) and the number of runs (2) |
-| 8 | 16 disks, the index disk first. Each has a name (16), its number of blocks (2), whether it's retired (1), and its current directory's slot (1), stamp (4) and checksum (4). Then comes its attempt (4) |
+| 8 | 16 disks, the index disk first. Each has a name (16), its number of blocks (2), its flags (1), and its current directory's slot (1), stamp (4) and checksum (4). Then comes its attempt (4) |
 | 520 | 64 files, each a name (16) and a size (4). An unused one is all zeros |
 | 1800 | 200 runs of pieces, in order. Each has a file number (1), a disk number (1), and a first (2) and last (2) piece |
 | 3000 | Each of the 16 disks' earlier attempt (4) |
 | 3064 | The stamp of the index disk's directory when it was last rebuilt on a blank floppy, or else 0 (4) |
 | 3068 | A checksum of all that comes before (4) |
+
+A disk's flags are 1 if it's retired, plus 2 if it's *unconfirmed*, because a rebuild brought back a batch that may not have reached it. No batch is made while a disk is unconfirmed, so no record has that flag. Earlier versions of the package open a set that has it, but then refuse the index disk as an old copy.
 
 A run is *cut short* if a file was shortened to end inside its last piece. Only the first k bytes of that piece count, from 1 to 8,191, whatever its entry lists. Such a run has 128 added to its file number, and 16 × (k div 512) to its disk number. In place of its last piece, it has last − first + 128 × (k mod 512). Earlier versions of the package report a catalog with one as damaged. The first write that goes past byte k takes the later blocks off the entry, fills the rest of k's own block with zeros, and makes the run an ordinary one again.
 
@@ -56,4 +58,4 @@ Before it saves a directory on any disk but the index disk, a batch puts a recor
 
 To get the catalog that the batch would save, add 1 to the revision. Then give each disk that has the number its other slot, the new revision as its stamp, and the checksum of a sealed directory.
 
-A rebuild then gives each disk the number of any later directory that it's leaving out, as an attempt. Its revision is higher than every stamp that it saw.
+A rebuild then gives each listed disk the number of any later directory there that it's leaving out, as an attempt. Its revision is higher than every stamp that it saw.

@@ -16,8 +16,9 @@ None.
 8. A rebuilt set shows my files as they stood after one batch. What it can't find is reported as missing, and never as empty or as another batch's bytes.
 9. A rebuild writes only to the new index disk. One that fails or is cut short costs me nothing, and I can try again, after wiping the blank floppy if need be.
 10. A disk that a rebuild didn't list, and that turns up with a later batch than the one that came back, is refused as `:newer` until a rebuild lists it, even if the listed disks suggest that the batch failed. It may have finished, and taking the disk would write over it. The same goes for the true disk, if an old copy was listed in its place.
-11. Shortening a file changes no byte before its new end, and no other file.
-12. The package can be added to a program with no report of an unproved claim.
+11. After a rebuild, no batch of changes leaves an unlisted disk outdated for good because the last batch never reached it, unless I've retired that disk.
+12. Shortening a file changes no byte before its new end, and no other file.
+13. The package can be added to a program with no report of an unproved claim.
 
 ## Other rules
 - Names and labels are compared exactly, so `LOG` and `log` are two files.
@@ -41,6 +42,8 @@ None.
 - Retiring a disk can't be undone.
 - A copy of the index disk that repeats the batch it missed is refused that disk as `:newer`, before it writes there. It may then ask for the index disk, to save that, so that a second try is refused too.
 - A rebuild brings back the last finished batch that wrote to a listed disk, so it undoes any later removing or shortening. A failed batch counts as finished, whole, if every listed disk that it needed still has its share, and no later batch there shows that it failed. A listed disk that the others show to be an old copy counts as unlisted.
+- While a disk is unconfirmed, even an empty batch is refused, and that refusal comes before any other. It names the first such disk in the set, and the disk keeps its room.
+- Each rebuild decides afresh which disks are unconfirmed, from the batch that comes back. A disk is unconfirmed even if it had been retired before, or if a copy or a later record shows that the batch finished.
 - Of two index disks that were both used, a rebuild follows the one whose last such batch has the higher revision. In a tie, it's the one that wrote to the listed disk whose label sorts first.
 - A rebuild refuses more than 15 labels, and rejects an index disk that's listed. Without a serial number, the first listed disk says which set it is. A listed disk that joined the set after the batch that comes back isn't in the rebuilt set.
 - A rebuild fails with `:drive_error` if it finds a later batch than the one that would come back, and can't read its record or the rest of its directory. A batch looks unfinished if its directory or all its records are damaged, or if that directory's first block can't be read.

@@ -33,7 +33,7 @@ demo/main.stet goes further, with prompts, a batch of reads, an old backup and a
 | `DiskSet.open(label)` | Opens a set by the label of its index disk | The index disk |
 | `DiskSet.rebuild(labels, onto)` | Makes a new index disk from the other disks, and opens the set | Each listed one, one of those again at most, and then the new index disk |
 | `add_disk(label, blocks)` | Labels another disk | A blank one, then the index disk |
-| `retire_disk(label)` | Keeps new pieces off a lost or failing disk | The index disk |
+| `retire_disk(label)` | Keeps new pieces off a lost or failing disk, and stops refusing changes for its sake | The index disk |
 | `apply(changes)` | Makes a batch of `:write(name, offset, bytes)`, `:append(name, bytes)`, `:shorten(name, size)` and `:remove(name)`, in order and all or nothing | The index disk first and last, and once each other that it writes to |
 | `read_batch(reads, deliver)` | Hands over each part of each read as `:bytes`, `:empty` or `:missing`, in the order of the disks | Each at most once, starting with the inserted one |
 | `read(name, offset, edit buffer)` | Fills a buffer, with zeros for an empty range, or fails with `MissingPiece` | The same |
@@ -68,9 +68,14 @@ The set is as it stood after the last finished batch that wrote to a listed disk
 - **A disk that isn't listed stays in the set,** and its pieces are missing until it turns up. So are those of a listed disk that the others show to be an old copy.
 - **If two index disks were both used, it follows the one that had been saved more often** by its last batch on a listed disk. In a tie, it follows the one whose last batch wrote to the label that sorts first. The other's changes are dropped, and a disk that it changed twice is missing, as `:newer`.
 
+**Changes are refused if the last batch may have missed a disk.** A batch takes its disks from the last that was added to the first. If the one that comes back needed an unlisted disk, and left nothing on a listed disk after that one's turn, every batch of changes is refused as `:unconfirmed_disk`, which names such a disk. A listed disk that the others show to be an old copy counts as unlisted. That lasts when the set is opened again, and happens even if the batch had in fact finished. You can still read, add a disk and retire one. To go on, do one of these for each such disk:
+
+- **Find it, and rebuild again with it on the list.** If the batch never reached it, the one before comes back.
+- **Retire it,** even if you had before the rebuild. If the batch never reached it, your next changes may leave it `:outdated` for good, with every file on it. To get those out if it turns up, rebuild onto a spare blank floppy and list that disk alone, which changes no other floppy. That set has the files as they were after the disk's own last batch. Read what you need, make no changes there, and wipe the spare.
+
 **What a rebuild can't know**
 - **What only the index disk or an unlisted disk was told.** An unlisted disk that turns up with a later batch is refused as `:newer`, for reads too, even if the listed disks suggest that the batch failed. So is the true disk, if you listed an old copy in its place. Rebuild again and list it before you change anything, since a new batch may outrank that one or write over its other disks.
-- **Whether the last batch finished.** One that failed may come back, whole, if it left nothing undone on the listed disks. An unlisted disk that it never reached is then `:outdated`, until you rebuild again and list it. If it had pieces for the index disk, no old copy has them.
+- **Whether the last batch finished.** One that failed may come back, whole, if it left nothing undone on the listed disks. An unlisted disk that it never reached is then `:outdated`, and changes are refused as above. If it had pieces for the index disk, no old copy has them.
 - **That a listed disk is an old copy, unless another shows it.** A copy from just before the last batch can look like a batch that was given up, and then the batch before comes back. So list only your latest disks.
 - **Whether a batch is damaged or was never finished.** If the last batch's directory or its only record is damaged, or that directory's first block can't be read, the batch before comes back. If the rest can't be read, the rebuild fails with `:drive_error`, and you can try again or copy that floppy to a good one.
 

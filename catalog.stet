@@ -57,12 +57,14 @@ pub fn Version.add_attempt(edit self, mark: u32) {
   (@attempt, @earlier_attempt) = (mark, @attempt)
 }
 
-// A retired disk is given no new pieces.
+// A retired disk is given no new pieces. One is unconfirmed if a rebuild brought back a batch that
+// may never have reached it. Another batch would then leave it outdated for good.
 pub data Disk {
   name: Name,
   blocks: BlockCount,
   version: Version = Version {},
   is_retired: Bool = false,
+  is_unconfirmed: Bool = false,
 }
 
 pub data File { name: Name, size: FileSize }
@@ -196,7 +198,7 @@ fn Catalog.encode_disks(self, edit bytes: [u8; catalog_size]) {
     at = disks_at + id * disk_size
     disk.name.store(edit bytes, at)
     bytes.store_le16(at + 16, u16(disk.blocks))
-    bytes[at + 18] = u8(Int(disk.is_retired))
+    bytes[at + 18] = u8(Int(disk.is_retired) + 2 * Int(disk.is_unconfirmed))
     bytes[at + 19] = u8(Int(disk.version.slot))
     bytes.store_le32(at + 20, disk.version.stamp)
     bytes.store_le32(at + 24, disk.version.checksum)
@@ -323,7 +325,8 @@ fn decode_disk(bytes: [u8; catalog_size], id: DiskId) -> Disk? {
   Disk {
     name: try Name.load(bytes, at),
     blocks: try BlockCount.of(bytes.load_le16(at + 16)),
-    is_retired: bytes[at + 18] != 0,
+    is_retired: bytes[at + 18] & 1 != 0,
+    is_unconfirmed: bytes[at + 18] & 2 != 0,
     version: Version {
       slot: if bytes[at + 19] == 0 { :first } else { :second },
       stamp: bytes.load_le32(at + 20),

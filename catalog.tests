@@ -17,7 +17,8 @@ fn fullest() -> Catalog {
     }
 
     name = named("DISK{id.zero_pad(12)}")
-    catalog.disks[id] = Disk { name, blocks: 800 - id, version, is_retired: id == 3 }
+    (is_retired, is_unconfirmed) = (id is 3 | 4, id is 4 | 5)
+    catalog.disks[id] = Disk { name, blocks: 800 - id, version, is_retired, is_unconfirmed }
   }
 
   catalog.lost_stamp = 0x1234_5678

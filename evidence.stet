@@ -36,7 +36,7 @@ pub fn Listed.share_in(self, slot: Slot) -> Share? {
   if @traces[Int(slot)] is :share(share) { share } else { none }
 }
 
-fn Listed.has(self, wanted: Share) -> Bool {
+pub fn Listed.has(self, wanted: Share) -> Bool {
   @traces.any(trace => {
     trace is :share(own) and own.is_whole and own.stamp == wanted.stamp and own.mark == wanted.mark
   })
@@ -60,7 +60,7 @@ fn Listed.refutes(self, share: Share, turn: Turn) -> Bool {
   not is_old
 }
 
-spec fn holds(disk: Listed, batch: Share) -> Bool {
+pub spec fn holds(disk: Listed, batch: Share) -> Bool {
   any trace in disk.traces {
     trace is :share(own) and own.is_whole and (own.stamp, own.mark) == (batch.stamp, batch.mark)
   }

@@ -88,12 +88,14 @@ pub fn DiskSet.add_disk(edit self, label: Str, blocks: BlockCount) fails Refusal
 
 // Stops giving new pieces to a disk that's lost or failing. It needs only the index disk. The
 // pieces that are on that disk stay there, until a large write moves them or they're removed.
+// Changes are no longer refused for that disk's sake, so it may be left outdated for good.
 pub fn DiskSet.retire_disk(edit self, label: Str) fails Refusal | DiskError
     uses drive.Drive, drive.Operator {
   name = checked_name(label)
   id = @catalog.find_disk(name) else fail Refusal.no_such_disk(name)
   var draft = copy @catalog
   draft.disks[id].is_retired = true
+  draft.disks[id].is_unconfirmed = false
   index.replace_catalog(edit @catalog, edit draft)
 }
 
@@ -121,8 +123,18 @@ pub fn DiskSet.size_of(self, name: Str) -> Size? {
 // A disk on which two batches in a row were left unfinished takes an extra visit.
 // On each disk, it passes over up to 16 blocks that the drive fails to write data to.
 // If it fails, none of them was made, unless the reason is `:in_doubt`. Then it's all or none.
+// After a rebuild, it's refused if the last batch may not have reached a disk that wasn't listed.
 pub fn DiskSet.apply(edit self, changes: [Change]) fails Refusal | DiskError
     uses drive.Drive, drive.Operator {
+  // While a disk is unconfirmed, every batch is refused, and no disk is asked for or written to.
+  claim if any disk in (old @catalog).disks[..old @catalog.disk_count] { disk.is_unconfirmed } {
+    fails Refusal(:unconfirmed_disk(_)) and writing.apply never called
+  }
+
+  if @catalog.disks[..@catalog.disk_count].first_where(disk => disk.is_unconfirmed) is some(disk) {
+    fail Refusal.unconfirmed_disk(disk.name)
+  }
+
   writing.apply(edit @catalog, changes)
 }
 

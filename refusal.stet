@@ -16,6 +16,7 @@ pub type Refusal =
   | file_too_large
   | set_full
   | too_scattered
+  | unconfirmed_disk(Name)
 
 pub Refusal is Shown {
   fn text(self) -> Text {
@@ -32,6 +33,8 @@ pub Refusal is Shown {
       :file_too_large => "a file can't be longer than 512 MB"
       :set_full => "the set needs another disk"
       :too_scattered => "a set's files can be in only {max_runs} separate runs of pieces"
+      :unconfirmed_disk(label) =>
+        "the last batch may not have reached disk {label}, so list it in a rebuild or retire it"
     }
   }
 }

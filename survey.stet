@@ -5,10 +5,11 @@ must only panic explicitly
 import ./catalog { Catalog, Version, no_attempt }
 import ./directory { Directory, Header, sealed_checksum }
 import ./drive { DiskError, Drive, Operator, Reason, block_size }
-import ./evidence { Choice, Listed, Share, Trace, Turn, max_listed }
+import ./evidence { Choice, Listed, Share, Trace, Turn, holds, max_listed }
 import ./layout { Slot, directory_start }
 import ./mount { Mounted, is_blank }
 import ./name { Name }
+import ./piece_map { max_disks }
 import ./record { Record, has_same_files }
 
 // What one visit to a disk found.
@@ -60,6 +61,7 @@ pub fn recover(names: [Name], serial: u64?) -> Catalog fails DiskError {
     revisit(disks[choice.position], choice, known_serial)
   }
 
+  note_unconfirmed(edit catalog, disks, choice.share)
   leave_out_others(edit catalog, disks, newest)
   catalog
 }
@@ -154,6 +156,45 @@ fn revisit(listed: Listed, choice: Choice, serial: u64?) -> Catalog fails DiskEr
     directory.load(disk, version_of(listed, choice.slot, choice.share), (_, _) => false)
     record.read(disk, directory, choice.share.stamp, choice.share.mark).finished()
   })
+}
+
+// A batch visits its disks from the last in the set to the first, and stops at any that fails.
+fn note_unconfirmed(edit catalog: Catalog, listed: [Listed], batch: Share) {
+  spec was = old catalog
+
+  // A disk that it needed is confirmed just if that one, or one with a later turn, has its share.
+  claim every id in 1..catalog.disk_count {
+    catalog.disks[id].is_unconfirmed
+      == (was.disks[id].version.stamp == batch.stamp and not was_reached(was, id, listed, batch))
+  }
+
+  var is_reached = false
+  for id in 1..catalog.disk_count {
+    invariant every other in 0..max_disks {
+      catalog.disks[other].name == was.disks[other].name
+        and catalog.disks[other].version == was.disks[other].version
+    }
+
+    invariant is_reached == was_reached(was, id - 1, listed, batch)
+    invariant every done in 1..id {
+      catalog.disks[done].is_unconfirmed
+        == (was.disks[done].version.stamp == batch.stamp
+          and not was_reached(was, done, listed, batch))
+    }
+
+    name = catalog.disks[id].name
+    if listed.any(seen => seen.name == name and seen.has(batch)) { is_reached = true }
+    is_needed = catalog.disks[id].version.stamp == batch.stamp
+    catalog.disks[id].is_unconfirmed = is_needed and not is_reached
+  }
+}
+
+spec fn was_reached(catalog: Catalog, id: Int, listed: [Listed], batch: Share) -> Bool {
+  any later in 1..min(id + 1, max_disks) {
+    any seen in listed {
+      seen.name == catalog.disks[later].name and holds(seen, batch)
+    }
+  }
 }
 
 // Notes each later batch on a listed disk as unfinished, so that it neither blocks that disk nor

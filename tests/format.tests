@@ -68,6 +68,15 @@ test "a seal and a record, worked by hand" {
   }
 }
 
+test "a disk's flags, worked by hand" {
+  Drive.floppies = new_set(3).1.floppies
+  var set = DiskSet.open("D0")
+  set.retire_disk("D0")
+  set.apply([:append("LOG", pattern(4 * 8192 + 2))])
+  set = DiskSet.rebuild(["D2"], :old_copy)
+  expect [0, 1, 2].map(id => Drive.floppies[0].bytes[9 * 1024 + 26 + 32 * id]) == [1, 2, 0]
+}
+
 // Gives the second block of the first entry a CRC, and mends the checksums that cover that.
 fn as_earlier_version_wrote(edit disk: [u8]) {
   block = disk[15 * 1024..16 * 1024]

@@ -63,9 +63,15 @@ test "the set comes back as it was after the last batch that wrote to a listed d
 
 test "an unlisted disk reads back when it turns up, even if the last batch wrote to it" {
   var shack = Shack.new(70_000)
-  shack.rebuild_on_blank([each("D1", "D2")])
+  listed = each("D1", "D2")
+  shack.rebuild_on_blank([listed])
   shack.maybe_reopen()
   expect shack.log() == "32768 lost, 37232 good"
+  if listed == "D2" {
+    expect shack.append(1) fails Refusal.unconfirmed_disk(named("D1"))
+    shack.retire("D1")
+  }
+
   log = pattern(70_010)
   shack.apply([:write("LOG", 40_000, log[40_000..40_010]), :append("LOG", log[70_000..])])
   expect shack.log() == "32768 lost, 37242 good"

@@ -1,6 +1,6 @@
 // Going on after a rebuild that didn't see every disk.
 
-import ../drive { DiskError }
+import ../drive { DiskError, Drive, Operator }
 import ../floppyset { Change, Refusal }
 import ../helpers { named, pattern }
 import ../simulator { Floppy }
@@ -65,7 +65,7 @@ fn Shack.expect_stopped(edit self, label: Str, changes: [Change] = [:append("LOG
   @desk.clear_history()
   transfers = @desk.transfers
   @apply(changes) catch Refusal(refusal) {
-    expect "{refusal}".contains(label)
+    expect refusal == :unconfirmed_disk(named(label)) and "{refusal}".contains(label)
     expect @desk.requests == [] and @desk.rejections == [] and @desk.transfers == transfers
     return
   }
@@ -126,4 +126,49 @@ test "a finished batch stops changes too, unless a listed disk had its turn afte
   expect shack.describe("LOG", log) == "70064 good"
   shack.append(64)
   expect shack.describe("LOG", log) == "70128 good"
+}
+
+test "while changes of every kind are refused, a disk can be added or retired" {
+  var (shack, _) = rebuilt_without_d1()
+  expect shack.disks() == "D0 0K, D1 0K, D2 24K"
+  shack.desk.floppies.push(Floppy.blank("D3", 64))
+  with Drive, Operator = edit shack.desk { shack.set.add_disk("D3", 64) }
+  shack.retire("D2")
+  shack.maybe_reopen()
+  expect shack.disks() == "D0 0K, D1 0K, D2 0K, D3 32K"
+
+  changes: List<Change> = [
+    :write("LOG", 0, "x"),
+    :append("NEW", ""),
+    :shorten("LOG", 1),
+    :remove("LOG"),
+  ]
+  for change in changes { shack.expect_stopped("D1", [change]) }
+  shack.expect_stopped("D1", [])
+}
+
+test "a disk that was retired before the rebuild has to be retired again" {
+  var shack = Shack.new(70_000)
+  shack.retire("D1")
+  shack.give_up_at(1, (edit it) => it.change_d2_and_d1())
+  shack.rebuild_on_blank(["D2"])
+  shack.maybe_reopen()
+  shack.expect_stopped("D1")
+  shack.retire("D1")
+  shack.append(64)
+}
+
+test "a listed disk that the others show to be an old copy stops changes as an unlisted one does" {
+  var shack = Shack.new(70_000)
+  backup = shack.desk.floppies[1]
+  shack.apply([:write("LOG", 40_000, pattern(40_001)[40_000..])])
+  shack.give_up_at(1, (edit it) => it.change_d2_and_d1())
+  current = replace(edit shack.desk.floppies[1], backup)
+  shack.rebuild_on_blank(["D1", "D2"])
+  shack.expect_stopped("D1")
+
+  shack.desk.floppies[1] = current
+  shack.rebuild_on_blank(["D1", "D2"])
+  shack.append(64)
+  expect shack.log() == "32768 lost, 37296 good"
 }

@@ -2,7 +2,7 @@
 
 import crc
 import random { Rng }
-import ../drive { DiskError, Drive, Operator }
+import ../drive { DiskError, Drive, Operator, Reason }
 import ../floppyset { Change, Read, Refusal, Replacement }
 import ../helpers { FlakyDrive, Remains, named, pattern }
 import ../index
@@ -15,16 +15,19 @@ const labels: List<Text> = ["D1", "D2", "D3"]
 
 // Each batch replaces an empty file with one that's named for it, so a set says which it's after.
 // `disks` are those that it writes to, and `index_write` is the last to write pieces to D0.
-// `reached` are those where it saved a directory.
+// `reached` are those where it saved a directory. `writers` are the batches whose pieces a set has
+// had, if it's after this one.
 data Batch {
   files: Model,
   disks: List<Text>,
   reached: List<Text> = [],
   index_write: Int,
+  writers: Set<Int> = Set(),
   is_finished: Bool,
 }
 
-data Backup { floppy: Floppy, index_write: Int }
+// A copy of D0, and the batch that it shows.
+data Backup { floppy: Floppy, number: Size }
 
 data Story {
   shack: Shack,
@@ -33,6 +36,7 @@ data Story {
 
   // The number of the batch that wrote each directory, by its header.
   authors: Map<List<u8>, Int> = Map(),
+  has_been_rebuilt: Bool = false,
   has_lost_pieces: Bool = false,
   has_gone_back: Bool = false,
   has_rivals: Bool = false,
@@ -95,6 +99,7 @@ fn Story.try_batch(edit self, edit rng: Rng) {
     disks,
     reached: reached.map(floppy => floppy.sticker),
     index_write: if disks.has("D0") { number } else { was.index_write },
+    writers: if disks.is_empty() { was.writers } else { was.writers.union(Set.of([number])) },
     is_finished: batch_shown(@shack) == number,
   })
 }
@@ -132,8 +137,7 @@ fn Story.allowed(self, listed: [Text]) -> (List<Int>, Bool) {
 }
 
 // Rebuilds on a copy of the box, and returns that if it succeeds.
-fn Story.try_rebuild(self, listed: [Text], backup: Backup?) -> Shack? {
-  (numbers, may_find_none) = @allowed(listed)
+fn Story.rebuilt_on(self, listed: [Text], backup: Backup?) -> Shack? {
   var shack = @shack.duplicate()
   target = backup?.floppy else Floppy.blank("D0", 56)
   shack.replace_index(target)
@@ -142,24 +146,44 @@ fn Story.try_rebuild(self, listed: [Text], backup: Backup?) -> Shack? {
     if backup is none { :blank } else { :old_copy },
   ) catch DiskError(error) {
     expect shack.desk.floppies == [target] + @shack.desk.floppies[1..]
-    expect if error.reason is :other_pieces {
-      numbers.any(number => @batches[number].index_write != backup?.index_write)
-    } else {
-      error.reason is :no_batch and may_find_none
-    }
-
+    expect error.reason == if backup is none { Reason.no_batch } else { :other_pieces }
     return none
   }
 
   asked = shack.desk.requests
   expect asked.starts_with(listed) and asked.size <= listed.size + 2 and asked.last() == "D0"
   expect shack.desk.floppies[1..] == @shack.desk.floppies[1..]
-
-  number = batch_shown(shack)
-  expect numbers.has(number)
-  expect backup is none or backup?.index_write == @batches[number].index_write
-  @check_files(edit shack, number, listed, @has_lost_pieces or backup is none)
+  @check_files(edit shack, batch_shown(shack), listed, @has_lost_pieces or backup is none)
   shack
+}
+
+// Rebuilds on a blank floppy, which shows which batch would come back, and then on any copy.
+fn Story.try_rebuild(self, listed: [Text], backup: Backup?) -> Shack? {
+  (numbers, may_find_none) = @allowed(listed)
+  on_blank = @rebuilt_on(listed, none) else {
+    expect may_find_none
+    return none
+  }
+
+  number = batch_shown(on_blank)
+  expect numbers.has(number)
+  own_number = backup?.number else return on_blank
+  (batch, own) = (@batches[number], @batches[own_number])
+  rebuilt = @rebuilt_on(listed, backup)
+  shown = rebuilt.map(shack => batch_shown(shack))
+
+  if own.index_write == batch.index_write {
+    expect shown == number
+  } else if batch.disks.has("D0") and batch.writers.difference(own.writers).keys() == [number] {
+    // A later batch may have replaced a directory that the copy needs, or show that it missed more.
+    is_in_doubt = @batches[number + 1..].any(next => next.reached.any(disk => listed.has(disk)))
+      or (@has_been_rebuilt and not batch.writers.has_all(own.writers))
+    expect shown == own_number or (shown is none and is_in_doubt)
+  } else {
+    expect shown is none
+  }
+
+  rebuilt
 }
 
 fn Story.check_files(self, edit shack: Shack, number: Size, listed: [Text], may_be_lost: Bool) {
@@ -201,9 +225,11 @@ test "a rebuild brings back one whole batch, and the last finished one is never 
   var story = Story.new(), rng = random.new(seed)
   for _ in 0..30 {
     story.try_batch(edit rng)
-    index_write = story.batches[batch_shown(story.shack)].index_write
     if rng.chance(0.4) {
-      story.backups.push(Backup { floppy: story.shack.desk.floppies[0], index_write })
+      story.backups.push(Backup {
+        floppy: story.shack.desk.floppies[0],
+        number: batch_shown(story.shack),
+      })
     }
 
     listed = rng.sample(labels, if rng.chance(0.6) { 3 } else { 1 + rng.below(2) })
@@ -216,6 +242,8 @@ test "a rebuild brings back one whole batch, and the last finished one is never 
       if story.batches[number + 1..].any(batch => batch.is_finished) { story.has_gone_back = true }
       if backup is none { story.has_lost_pieces = true }
       story.batches[number].is_finished = true
+      for edit later in story.batches[number + 1..] { later.is_finished = false }
+      story.has_been_rebuilt = true
       story.shack = rebuilt
     }
   }

@@ -58,4 +58,6 @@ Before it saves a directory on any disk but the index disk, a batch puts a recor
 
 To get the catalog that the batch would save, add 1 to the revision. Then give each disk that has the number its other slot, the new revision as its stamp, and the checksum of a sealed directory.
 
+A copy that leaves the batch out keeps its own catalog instead, and drops its attempts unless its revision is one of its disks' stamps.
+
 A rebuild then gives each listed disk the number of any later directory there that it's leaving out, as an attempt. Its revision is higher than every stamp that it saw.

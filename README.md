@@ -63,7 +63,9 @@ with Drive, Operator = edit desk {
 
 The set is as it stood after the last finished batch that wrote to a listed disk. Later changes are lost, so a removed file may return, or a shortened one get its end back. If the listed disks show no such batch, it fails with `:no_batch`, as a set from an earlier version does until a new batch has written to one of them. If a rebuild fails, try it again, after wiping the blank floppy if need be.
 
-- **An old copy keeps its pieces.** It's rejected as `:other_pieces` if any were written to the index disk between the copying and the end of that batch.
+- **An old copy keeps its pieces.** It's rejected as `:other_pieces` if any were written to the index disk between the copying and the end of that batch, apart from the next case.
+- **A copy that missed only that batch is accepted, if the batch had pieces for the index disk.** It must have missed no other finished batch's pieces, on any disk. The set is then as the copy shows it, and the batch blocks no listed disk. **So a rebuild onto a copy may drop one finished batch, which a blank floppy would keep.** It gives no warning, and the first copy that fits is used, so offer your newest first.
+- **That needs the disks as they were before the batch.** If it finished and a later one then failed, that may have replaced a listed disk's earlier directory, and the copy is rejected. Or it may have reused blocks that the finished batch had freed. Those read as `:damaged`, and if they held a record, that disk is no help to a rebuild until another batch finishes there.
 - **On a blank floppy they're missing, as `:lost`,** and keep their room. One write restores a piece if it covers all 8 KB, or all up to the file's end. Changing part of one fails.
 - **A disk that isn't listed stays in the set,** and its pieces are missing until it turns up. So are those of a listed disk that the others show to be an old copy.
 - **If two index disks were both used, it follows the one that had been saved more often** by its last batch on a listed disk. In a tie, it follows the one whose last batch wrote to the label that sorts first. The other's changes are dropped, and a disk that it changed twice is missing, as `:newer`.
@@ -75,7 +77,7 @@ The set is as it stood after the last finished batch that wrote to a listed disk
 
 **What a rebuild can't know**
 - **What only the index disk or an unlisted disk was told.** An unlisted disk that turns up with a later batch is refused as `:newer`, for reads too, even if the listed disks suggest that the batch failed. So is the true disk, if you listed an old copy in its place. Rebuild again and list it before you change anything, since a new batch may outrank that one or write over its other disks.
-- **Whether the last batch finished.** One that failed may come back, whole, if it left nothing undone on the listed disks. An unlisted disk that it never reached is then `:outdated`, and changes are refused as above. If it had pieces for the index disk, no old copy has them.
+- **Whether the last batch finished.** One that failed may come back, whole, if it left nothing undone on the listed disks. An unlisted disk that it never reached is then `:outdated`, and changes are refused as above. If it had pieces for the index disk, no old copy has them, so only a blank floppy brings it back.
 - **That a listed disk is an old copy, unless another shows it.** A copy from just before the last batch can look like a batch that was given up, and then the batch before comes back. So list only your latest disks.
 - **Whether a batch is damaged or was never finished.** If the last batch's directory or its only record is damaged, or that directory's first block can't be read, the batch before comes back. If the rest can't be read, the rebuild fails with `:drive_error`, and you can try again or copy that floppy to a good one.
 

@@ -57,6 +57,8 @@ pub fn Version.add_attempt(edit self, mark: u32) {
   (@attempt, @earlier_attempt) = (mark, @attempt)
 }
 
+pub fn Version.drop_attempts(edit self) { (@attempt, @earlier_attempt) = (no_attempt, no_attempt) }
+
 // A retired disk is given no new pieces. One is unconfirmed if a rebuild brought back a batch that
 // may never have reached it. Another batch would then leave it outdated for good.
 pub data Disk {
@@ -134,6 +136,13 @@ pub fn Catalog.lose_index_pieces(edit self) {
 pub fn Catalog.last_index_write(self) -> (u32, u32) {
   version = @disks[index_disk].version
   (if version.stamp == 0 { @lost_stamp } else { version.stamp }, version.checksum)
+}
+
+// The same for any disk. They're zeros if it has never had a piece, or isn't in the set.
+pub fn Catalog.last_write_to(self, name: Name) -> (u32, u32) {
+  id = @find_disk(name) else return (0, 0)
+  if id == index_disk { return @last_index_write() }
+  (@disks[id].version.stamp, @disks[id].version.checksum)
 }
 
 // Why a piece that's placed on this disk would have no entry there.

@@ -5,6 +5,7 @@
 
 must not panic
 
+import ./catalog { Version }
 import ./layout { Slot }
 import ./name { Name }
 import ./piece_map { max_disks }
@@ -29,8 +30,8 @@ pub data Share {
 // What's in one of a disk's two slots. One that's spoiled was erased, torn or damaged.
 pub type Trace = blank | spoiled | unreadable | share(Share)
 
-// `expected` is the stamp that the newest record says this disk had reached.
-pub data Listed { name: Name, traces: [Trace; 2], expected: u32 = 0 }
+// `expected` is the version that the newest record says this disk had reached.
+pub data Listed { name: Name, traces: [Trace; 2], expected: Version = Version {} }
 
 pub fn Listed.share_in(self, slot: Slot) -> Share? {
   if @traces[Int(slot)] is :share(share) { share } else { none }
@@ -53,7 +54,7 @@ fn Listed.predates(self, stamp: u32) -> Bool {
 
 // Whether the batch left something undone on this disk. An old copy is no sign of that.
 fn Listed.refutes(self, share: Share, turn: Turn) -> Bool {
-  if turn is :unneeded or @has(share) or @predates(@expected) { return false }
+  if turn is :unneeded or @has(share) or @predates(@expected.stamp) { return false }
 
   // The batch got past this disk, so this is an old copy, unless a later batch spoiled the share.
   is_old = turn is :earlier and @predates(share.stamp) and not @traces.has(:spoiled)
@@ -105,7 +106,7 @@ pub fn choose(disks: [Listed]) -> Choice? {
       and every position, disk in disks {
         turns[position] is :unneeded
           or holds(disk, choice.share)
-          or shows_nothing_from(disk, disk.expected)
+          or shows_nothing_from(disk, disk.expected.stamp)
           or (turns[position] is :earlier and shows_nothing_from(disk, choice.share.stamp))
       }
   }

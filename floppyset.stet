@@ -64,7 +64,8 @@ pub fn DiskSet.open(label: Str, serial: u64? = none) -> DiskSet fails Refusal | 
 // which set it is.
 //
 // On a `:blank` floppy, the index disk's own pieces are lost. An `:old_copy` keeps them, and is
-// rejected if any were written between the copying and the end of that batch.
+// rejected if any were written between the copying and the end of that batch. But if that batch had
+// some, and the copy has missed no other's pieces on any disk, the set is as the copy shows it.
 pub fn DiskSet.rebuild(labels: [Str], onto: Replacement, serial: u64? = none) -> DiskSet
     fails Refusal | DiskError uses drive.Drive, drive.Operator {
   DiskSet { catalog: rebuilding.rebuild(labels, onto, serial) }

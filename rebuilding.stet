@@ -12,7 +12,7 @@ import ./mount
 import ./name { Name }
 import ./record
 import ./refusal { Refusal, checked_name }
-import ./survey
+import ./survey { Survey }
 
 // The floppy that's to be the new index disk.
 pub type Replacement = blank | old_copy
@@ -32,9 +32,14 @@ pub fn rebuild(labels: [Str], onto: Replacement, serial: u64?) -> Catalog
   // Each listed disk is asked for once, with one more visit at most, and then the new index disk.
   claim Operator.ask_for.calls.size <= labels.size + 2
 
-  // The files and the places of their pieces are all from one record, so a lost piece isn't empty.
+  // The files and the places of their pieces are all from one record, or all from the copy, so a
+  // lost piece isn't empty.
   claim if succeeds {
-    any survey.recover returned found { record.has_same_files(result, found) }
+    any survey.recover returned found {
+      record.has_same_files(result, found.batch.catalog) or any check_copy returned passed {
+        found.batch.is_all_that_was_missed(passed.0) and record.has_same_files(result, passed.0)
+      }
+    }
   }
 
   // It writes only to a floppy that was found to be blank, or to the catalog of a copy that passed.
@@ -55,21 +60,24 @@ pub fn rebuild(labels: [Str], onto: Replacement, serial: u64?) -> Catalog
     names[position] = name
   }
 
-  var catalog = survey.recover(names[..labels.size], serial)
+  surveyed = survey.recover(names[..labels.size], serial)
+  var catalog = surveyed.with_batch()
   match onto {
     :blank => {
       catalog.lose_index_pieces()
       index.create(edit catalog)
     }
-    :old_copy => update_copy(edit catalog)
+    :old_copy => update_copy(edit catalog, surveyed)
   }
 
   catalog
 }
 
 // Only the copy's catalog is replaced, so if that's cut short, the copy is accepted again.
-fn update_copy(edit rebuilt: Catalog) fails DiskError {
-  var (own, insertion) = mount.obtain(rebuilt.disks[index_disk].name, () => check_copy(rebuilt))
+fn update_copy(edit rebuilt: Catalog, surveyed: Survey) fails DiskError {
+  var (own, insertion) =
+    mount.obtain(rebuilt.disks[index_disk].name, () => check_copy(rebuilt, surveyed))
+  if own.last_index_write() != rebuilt.last_index_write() { rebuilt = surveyed.without_batch(own) }
 
   // This floppy, or the one that the records describe, may itself have been rebuilt on a blank one.
   rebuilt.disks[index_disk].version = own.disks[index_disk].version
@@ -80,23 +88,29 @@ fn update_copy(edit rebuilt: Catalog) fails DiskError {
 }
 
 // Fails unless the disk in the drive is a copy of the index disk with the pieces that the rebuilt
-// catalog expects. Returns the copy's own catalog.
-fn check_copy(rebuilt: Catalog) -> (Catalog, Insertion) fails Reason {
+// catalog expects, or one that can leave its batch out. Returns the copy's own catalog.
+fn check_copy(rebuilt: Catalog, surveyed: Survey) -> (Catalog, Insertion) fails Reason {
   claim if succeeds {
     mount.was_identified(result.1, rebuilt.label_of(index_disk))
       and index.had_revision(result.1, result.0.revision)
-      and result.0.last_index_write() == rebuilt.last_index_write()
+      and (result.0.last_index_write() == rebuilt.last_index_write()
+        or (surveyed.can_be_left_out and surveyed.batch.is_all_that_was_missed(result.0)))
   }
 
   label = rebuilt.label_of(index_disk)
   own = index.load(label.name, label.serial)
   if own.label_of(index_disk) != label { fail :other_disk(label.name) }
-  if own.last_index_write() != rebuilt.last_index_write() { fail :other_pieces }
+  keeps_batch = own.last_index_write() == rebuilt.last_index_write()
+  if not keeps_batch
+      and not (surveyed.can_be_left_out and surveyed.batch.is_all_that_was_missed(own)) {
+    fail :other_pieces
+  }
 
   disk = index.verify(own).disk
   var directory = Directory.new()
+  pieces = if keeps_batch { rebuilt.pieces } else { own.pieces }
   directory.load(disk, own.disks[index_disk].version, (file, piece) => {
-    rebuilt.pieces.disk_of(file, piece) == index_disk
+    pieces.disk_of(file, piece) == index_disk
   })
 
   (own, disk.insertion)

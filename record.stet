@@ -2,9 +2,10 @@
 
 must only panic explicitly
 
-import ./catalog { Catalog, Version, catalog_size }
+import ./catalog { Catalog, Version, catalog_size, index_disk }
 import ./directory { Directory, sealed_checksum }
 import ./drive { Reason }
+import ./evidence { Share }
 import ./mount { Mounted }
 import ./name { Name }
 
@@ -35,6 +36,30 @@ pub fn read(disk: Mounted, directory: Directory, stamp: u32, mark: u32) -> Recor
 // The version that a disk had before the batch, if it was in the set.
 pub fn Record.version_before(self, name: Name) -> Version? {
   @catalog.disks[try @catalog.find_disk(name)].version
+}
+
+// Whether the batch had pieces for the index disk, and a copy with this catalog lacks them but has
+// missed no earlier batch's, on any disk.
+pub fn Record.is_all_that_was_missed(self, own: Catalog) -> Bool {
+  // A copy that knows the batch as unfinished was made after it began, and may have later pieces.
+  // Any other copy with later pieces has this batch's, or has gone its own way from who knows when.
+  is_later = own.disks[..own.disk_count].any(disk => disk.version.has_attempt(@mark))
+  @catalog.disks[index_disk].version.attempt == @mark
+    and @catalog.disks[..@catalog.disk_count].all(disk => {
+      (before, kept) = (@catalog.last_write_to(disk.name), own.last_write_to(disk.name))
+      kept == before or (is_later and kept.0 > before.0)
+    })
+}
+
+// What the batch leaves on each of its disks.
+pub fn Record.share(self) -> Share { Share { stamp: @stamp, mark: @mark } }
+
+// Whether another record shows that a batch besides this one has finished since this one began.
+pub fn Record.is_overtaken_in(self, other: Record) -> Bool {
+  other.catalog.disks[..other.catalog.disk_count].any(disk => {
+    written = other.catalog.last_write_to(disk.name)
+    written != @catalog.last_write_to(disk.name) and written != (@stamp, sealed_checksum(@mark))
+  })
 }
 
 // Whether two catalogs have the same files and sizes, with each piece on the same disk.

@@ -20,14 +20,16 @@ spec fn was_read(kept: Record?) -> Bool {
     or any record.read returned found { has_same_files(own.catalog, found.catalog) }
 }
 
-// Returns the catalog from after the batch that comes back, in a form that lets later ones go
-// ahead.
-pub fn recover(names: [Name], serial: u64?) -> Catalog fails DiskError {
+// `batch` is the one that comes back, unless a copy of the index disk leaves it out.
+pub data Survey { batch: Record, can_be_left_out: Bool, listed: [Listed; max_listed], count: Size }
+  where count <= max_listed
+
+pub fn recover(names: [Name], serial: u64?) -> Survey fails DiskError {
   require 1 <= names.size <= max_listed
   claim never uses Drive.write
   claim Operator.ask_for.calls.size <= names.size + 1
   claim if succeeds {
-    any record.read returned found { has_same_files(result, found.catalog) }
+    any record.read returned found { has_same_files(result.batch.catalog, found.catalog) }
   }
 
   // There's memory for only one record, and the newest is usually the one that's needed.
@@ -55,15 +57,53 @@ pub fn recover(names: [Name], serial: u64?) -> Catalog fails DiskError {
   choice = best else fail DiskError { label: names[0], reason: :no_batch }
   newest = kept else panic("a batch that counts has a record")
   is_kept = newest.stamp == choice.share.stamp and newest.mark == choice.share.mark
-  var catalog = if is_kept {
-    newest.finished()
-  } else {
-    revisit(disks[choice.position], choice, known_serial)
+  batch = if is_kept { newest } else { revisit(disks[choice.position], choice, known_serial) }
+  can_be_left_out =
+    not batch.is_overtaken_in(newest) and disks.all(disk => can_go_back(disk, batch))
+  Survey { batch, can_be_left_out, listed, count: names.size }
+}
+
+// Returns the catalog from after the batch, in a form that lets later ones go ahead.
+pub fn Survey.with_batch(self) -> Catalog {
+  claim has_same_files(result, @batch.catalog)
+
+  var catalog = @batch.finished()
+  note_unconfirmed(edit catalog, @listed[..@count], @batch.share())
+  leave_out_others(edit catalog, @listed[..@count])
+  catalog
+}
+
+// Returns a copy's own catalog, in a form that lets the listed disks be used as it knew them.
+pub fn Survey.without_batch(self, own: Catalog) -> Catalog {
+  claim has_same_files(result, own)
+
+  // Unless a batch's pieces were the last thing that it saved, its marks may be later batches'. One
+  // of those may have finished since, on a disk that isn't listed.
+  has_only_earlier_marks =
+    own.disks[..own.disk_count].any(disk => disk.version.stamp == own.revision)
+  var catalog = own
+  for edit disk in catalog.disks {
+    if not has_only_earlier_marks { disk.version.drop_attempts() }
+    if @listed[..@count].any(seen => seen.name == disk.name) { disk.is_unconfirmed = false }
   }
 
-  note_unconfirmed(edit catalog, disks, choice.share)
-  leave_out_others(edit catalog, disks, newest)
+  leave_out_others(edit catalog, @listed[..@count])
   catalog
+}
+
+// Whether the disk still has its directory from before the batch. If that batch finished, the next
+// one puts its own in that place, even if it then fails.
+fn can_go_back(disk: Listed, batch: Record) -> Bool {
+  if not disk.has(batch.share()) { return true }
+  before = batch.version_before(disk.name) else return true
+  match disk.traces[Int(before.slot)] {
+    :blank | :spoiled => before.stamp == 0
+    :unreadable => false
+
+    // Only a sealed directory is ever found to be whole, and earlier versions wrote no seals.
+    :share(share) => share.stamp == before.stamp
+      and (share.is_whole or before.checksum != sealed_checksum(share.mark))
+  }
 }
 
 fn is_newer(found: Record, kept: Record?) -> Bool {
@@ -73,7 +113,7 @@ fn is_newer(found: Record, kept: Record?) -> Bool {
 // Notes what the index disk knew of a disk when the newest batch began.
 fn learn_from(newest: Record, edit disk: Listed) {
   known = newest.version_before(disk.name) else return
-  disk.expected = known.stamp
+  disk.expected = known
   for edit trace in disk.traces {
     :share(share) = edit trace else continue
     share.is_abandoned = share.mark != newest.mark and known.has_attempt(share.mark)
@@ -149,12 +189,12 @@ fn turns_of(found: Record, names: [Name]) -> [Turn; max_listed] {
 }
 
 // Goes back for a record that wasn't kept.
-fn revisit(listed: Listed, choice: Choice, serial: u64?) -> Catalog fails DiskError {
+fn revisit(listed: Listed, choice: Choice, serial: u64?) -> Record fails DiskError {
   mount.obtain(listed.name, () => {
     disk = mount.mount_named(listed.name, serial)
     var directory = Directory.new()
     directory.load(disk, version_of(listed, choice.slot, choice.share), (_, _) => false)
-    record.read(disk, directory, choice.share.stamp, choice.share.mark).finished()
+    record.read(disk, directory, choice.share.stamp, choice.share.mark)
   })
 }
 
@@ -199,7 +239,7 @@ spec fn was_reached(catalog: Catalog, id: Int, listed: [Listed], batch: Share) -
 
 // Notes each later batch on a listed disk as unfinished, so that it neither blocks that disk nor
 // outranks new ones.
-fn leave_out_others(edit catalog: Catalog, listed: [Listed], newest: Record) {
+fn leave_out_others(edit catalog: Catalog, listed: [Listed]) {
   // What's on a disk that wasn't listed may have finished, so none of it is called unfinished.
   claim every id, disk in catalog.disks {
     disk == (old catalog).disks[id] or any seen in listed { seen.name == disk.name }
@@ -211,7 +251,7 @@ fn leave_out_others(edit catalog: Catalog, listed: [Listed], newest: Record) {
       :share(share) if share.stamp > disk.version.stamp => disk.version.add_attempt(share.mark)
       :unreadable => {
         // The newest record knows which batches may have left a directory there.
-        known = newest.version_before(disk.name) else continue
+        known = seen.expected
         if known.stamp != disk.version.stamp or known.checksum != disk.version.checksum { continue }
         disk.version.add_attempt(known.earlier_attempt)
         disk.version.add_attempt(known.attempt)

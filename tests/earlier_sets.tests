@@ -80,3 +80,11 @@ test "a full set from then takes changes, and can be rebuilt once a batch has wr
   shack.rebuild_on(before[0], ["D1"])
   expect shack.describe("LOG", log) == "65536 good"
 }
+
+test "a copy from then is accepted if it missed only the first batch that left a record" {
+  var shack = earlier_set(blocks_from(9))
+  backup = shack.desk.floppies[0]
+  shack.apply([:write("LOG", 32_760, "on both disks")])
+  shack.rebuild_on(backup, ["D1"])
+  expect shack.log() == "65536 good"
+}

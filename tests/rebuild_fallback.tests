@@ -1,6 +1,7 @@
 // Rebuilding onto a copy that lacks only the last batch's pieces.
 
-import ../drive { DiskError }
+import ../drive { DiskError, Drive, Operator }
+import ../floppyset { Change, Refusal }
 import ../helpers { pattern }
 import ../simulator { Floppy }
 import ./shack { Shack }
@@ -84,4 +85,125 @@ test "a copy that also missed an earlier batch's pieces, on any disk, is rejecte
   shack.apply([:write("LOG", each(0, 40_000, 70_000), pattern(64))])
   shack.maybe_finish()
   shack.expect_rejected(backup, ["D1", "D2"][each(0, 1)..])
+}
+
+test "a copy is rejected if a later record shows that it missed a batch after that one" {
+  var shack = Shack.new(130_000, disks: 4)
+  backup = shack.desk.floppies[0]
+  shack.apply([:write("LOG", 0, "x"), :write("LOG", 40_000, "x")])
+  shack.apply([:write("LOG", 10, "x")])
+  shack.give_up_at(2, (edit it) => it.apply([:write("LOG", 70_000, "x"), :append("LOG", "x")]))
+  shack.expect_rejected(backup, ["D1", "D2", "D3"])
+}
+
+test "a copy is rejected if a failed batch has since replaced a directory that it needs" {
+  var shack = Shack.new(70_000)
+  backup = shack.desk.floppies[0]
+  shack.change_both_ends()
+  shack.give_up_at(1, (edit it) => it.apply([:write("LOG", 40_000, "x"), :append("LOG", "x")]))
+  shack.expect_rejected(backup, ["D1", "D2"])
+  shack.rebuild_on_blank(["D1", "D2"])
+  expect shack.log() == "32768 lost, 37296 good"
+}
+
+test "a copy is accepted however often that batch was given up, before the copying or after" {
+  var shack = Shack.new(70_000)
+  for _ in 0..each(0..=3) { shack.give_up_at(0, (edit it) => it.change_both_ends()) }
+  backup = shack.desk.floppies[0]
+  for _ in 0..each(0..=2) { shack.give_up_at(0, (edit it) => it.change_both_ends()) }
+  shack.rebuild_on(backup, ["D1", "D2"])
+  shack.append(64)
+  expect shack.log() == "70064 good"
+}
+
+test "a copy from after that batch failed keeps its later pieces, at a second rebuild too" {
+  var shack = Shack.new(70_000), log = pattern(70_000)
+  shack.give_up_at(0, (edit it) => it.change_both_ends())
+  for at in [100, 200] {
+    shack.apply([:write("LOG", at, "later")])
+    log[at..at + 5].copy_from("later")
+    shack.rebuild_on(shack.desk.floppies[0], ["D1", "D2"])
+    expect shack.describe("LOG", log) == "70000 good"
+  }
+}
+
+test "the copy's own files, disks and retirements come back" {
+  var shack = Shack.new(70_000)
+  shack.apply([:append("OLD", ""), :shorten("LOG", 69_000)])
+  shack.retire("D1")
+  backup = shack.desk.floppies[0]
+  shack.apply([:remove("OLD")])
+  shack.retire("D2")
+  shack.desk.floppies.push(Floppy.blank("D3", 64))
+  with Drive, Operator = edit shack.desk { shack.set.add_disk("D3", 64) }
+  shack.apply([:write("LOG", 0, "x"), :append("NEW", "x")])
+
+  shack.rebuild_on(backup, ["D1", "D2", "D3"])
+  expect shack.log() == "69000 good" and shack.disks() == "D0 0K, D1 0K, D2 24K"
+  expect shack.set.size_of("OLD") == 0 and shack.set.size_of("NEW") is none
+}
+
+test "the batch that's left out is refused on an unlisted disk, even by a copy that has its mark" {
+  var shack = Shack.new(70_000), backup = copy shack.desk.floppies[0]
+  changes: List<Change> = [:write("LOG", 0, "x"), :write("LOG", 40_000, "x"), :append("LOG", "x")]
+  shack.give_up_at(0, (edit it) => it.apply(changes))
+
+  // That's the same as a copy from the middle of a batch that then finished.
+  if each(false, true) { backup = shack.desk.floppies[0] }
+  unlisted = shack.desk.floppies[1]
+  shack.rebuild_on(backup, ["D2"])
+  expect shack.apply([:write("LOG", 40_000, "x")]) fails DiskError { reason: :newer, .. }
+  expect shack.desk.floppies[1] == unlisted
+
+  shack.append(64)
+  shack.rebuild_on(shack.desk.floppies[0], ["D1", "D2"])
+  expect shack.log() == "70064 good"
+}
+
+test "an unlisted disk isn't blocked by a batch that failed before the copy's last one" {
+  var shack = Shack.new(70_000)
+  shack.give_up_at(0, (edit it) => it.apply([:write("LOG", 40_000, "x")]))
+  shack.append(64)
+  backup = shack.desk.floppies[0]
+  shack.maybe_finish()
+  shack.rebuild_on(backup, ["D2"])
+  expect shack.log() == "70064 good"
+}
+
+test "a copy that refuses changes goes on doing so, unless that disk is listed" {
+  var shack = Shack.new(70_000)
+  shack.rebuild_on(shack.desk.floppies[0], ["D2"])
+  backup = shack.desk.floppies[0]
+  shack.retire("D1")
+  shack.maybe_finish()
+
+  shack.rebuild_on(backup, ["D2"])
+  expect shack.append(64) fails Refusal.unconfirmed_disk(_)
+  shack.rebuild_on(backup, ["D1", "D2"])
+  shack.append(64)
+  expect shack.log() == "70064 good"
+}
+
+test "a block that a failed batch wrote over, once that batch had freed it, is reported as damaged" {
+  set_time_limit(120s)
+  var start = Shack.new(70_000), outcomes = List<Text>()
+  backup = start.desk.floppies[0]
+  start.change_both_ends()
+  for transfers in 0..1000 {
+    var shack = start.duplicate(), is_finished = true
+    shack.desk.plan(:power_cut, after: transfers)
+    shack.apply([:append("LOG", "x")]) catch DiskError(_) { is_finished = false }
+    if is_finished { break }
+    shack.desk.restart()
+
+    // Once it has saved a directory, it's the batch that comes back.
+    shack.rebuild_on(backup, ["D1", "D2"]) catch DiskError { reason: :other_pieces, .. } {
+      outcomes.push_unique("rejected")
+      continue
+    }
+
+    outcomes.push_unique(shack.log())
+  }
+
+  expect outcomes == ["70000 good", "69632 good, 368 damaged", "rejected"]
 }

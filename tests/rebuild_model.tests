@@ -153,40 +153,74 @@ fn Story.rebuilt_on(self, listed: [Text], backup: Backup?) -> Shack? {
   asked = shack.desk.requests
   expect asked.starts_with(listed) and asked.size <= listed.size + 2 and asked.last() == "D0"
   expect shack.desk.floppies[1..] == @shack.desk.floppies[1..]
-  @check_files(edit shack, batch_shown(shack), listed, @has_lost_pieces or backup is none)
   shack
 }
 
 // Rebuilds on a blank floppy, which shows which batch would come back, and then on any copy.
 fn Story.try_rebuild(self, listed: [Text], backup: Backup?) -> Shack? {
   (numbers, may_find_none) = @allowed(listed)
-  on_blank = @rebuilt_on(listed, none) else {
+  var on_blank = @rebuilt_on(listed, none) else {
     expect may_find_none
     return none
   }
 
   number = batch_shown(on_blank)
   expect numbers.has(number)
+  @check_files(edit on_blank, number, listed, true)
   own_number = backup?.number else return on_blank
   (batch, own) = (@batches[number], @batches[own_number])
-  rebuilt = @rebuilt_on(listed, backup)
+  var rebuilt = @rebuilt_on(listed, backup)
   shown = rebuilt.map(shack => batch_shown(shack))
 
   if own.index_write == batch.index_write {
     expect shown == number
   } else if batch.disks.has("D0") and batch.writers.difference(own.writers).keys() == [number] {
-    // A later batch may have replaced a directory that the copy needs, or show that it missed more.
+    // A later batch may show that the copy missed more, or have taken a directory that it needs.
     is_in_doubt = @batches[number + 1..].any(next => next.reached.any(disk => listed.has(disk)))
       or (@has_been_rebuilt and not batch.writers.has_all(own.writers))
-    expect shown == own_number or (shown is none and is_in_doubt)
+    lacks_directory = @shack.desk.floppies.any(floppy => {
+      needed = own.writers.keys().filter(n => @batches[n].disks.has(floppy.sticker)).max()
+      listed.has(floppy.sticker)
+        and batch.disks.has(floppy.sticker)
+        and needed is some(n)
+        and not @batches_on(floppy).has(n)
+    })
+
+    expect (shown == own_number and not lacks_directory)
+      or (shown is none and (lacks_directory or is_in_doubt))
   } else {
-    expect shown is none
+    // A copy hasn't missed what an earlier rebuild had dropped before that copy was made.
+    is_after_going_back = @has_gone_back
+      and batch.disks.has("D0")
+      and own_number > number
+      and not own.writers.has(number)
+    expect shown is none or (shown == own_number and is_after_going_back)
+  }
+
+  if edit rebuilt is some(shack) {
+    @check_files(edit shack, batch_shown(shack), listed, @has_lost_pieces, shown != number)
   }
 
   rebuilt
 }
 
-fn Story.check_files(self, edit shack: Shack, number: Size, listed: [Text], may_be_lost: Bool) {
+// Whether a finished batch freed the blocks of this one's record, and another then needed that
+// disk. A rebuild can't find this batch again after that, as with any damaged record.
+fn Story.may_lack_record(self, number: Size) -> Bool {
+  later = @batches[number + 1..]
+  freed = later.find_where(batch => batch.is_finished and batch.disks.any(disk => labels.has(disk)))
+    else return false
+  later[freed + 1..].any(next => next.disks.any(disk => later[freed].disks.has(disk)))
+}
+
+fn Story.check_files(
+  self,
+  edit shack: Shack,
+  number: Size,
+  listed: [Text],
+  may_be_lost: Bool,
+  is_copys_own: Bool = false,
+) {
   (batch, later) = (@batches[number], @batches[number + 1..])
   var count = 0
   shack.set.each_file((_, _) => { count += 1 })
@@ -205,9 +239,18 @@ fn Story.check_files(self, edit shack: Shack, number: Size, listed: [Text], may_
               and not listed.has(disk)
               and (not batch.is_finished or later.any(next => next.disks.has(disk)))
 
+            // A copy that leaves the last batch out may not know that an unfinished one was
+            // earlier.
+            is_blocked = is_copys_own
+              and not listed.has(disk)
+              and @shack.desk.floppies.any(floppy => {
+                floppy.sticker == disk and @batches_on(floppy).any(n => not @batches[n].is_finished)
+              })
+
             // A batch that's been lost may have freed blocks, which another then wrote to.
             is_reused = @has_gone_back or later.any(next => next.is_finished)
             expect is_unknown
+              or (piece.reason is :newer and disk != "D0" and is_blocked)
               or (piece.reason is :lost and disk == "D0" and may_be_lost)
               or (piece.reason is :damaged and is_reused)
               or (piece.reason is :newer | :outdated | :damaged and disk != "D0" and @has_rivals)
@@ -237,8 +280,8 @@ test "a rebuild brings back one whole batch, and the last finished one is never 
     rebuilt = story.try_rebuild(listed, backup) else continue
 
     // Now and then, the story goes on with the rebuilt set.
-    if listed.size == 3 and rng.chance(0.2) {
-      number = batch_shown(rebuilt)
+    number = batch_shown(rebuilt)
+    if listed.size == 3 and rng.chance(0.2) and not story.may_lack_record(number) {
       if story.batches[number + 1..].any(batch => batch.is_finished) { story.has_gone_back = true }
       if backup is none { story.has_lost_pieces = true }
       story.batches[number].is_finished = true
@@ -291,8 +334,12 @@ fn Shack.write_to(edit self, disk: Size) {
 }
 
 // Tells a story, and after each batch rebuilds a copy of the box from some of its disks, or from
-// old copies of them. `check` gets the rebuilt set, with the floppies that were listed.
-fn try_partial_rebuilds(seed: u32, check: fn(Story, Shack, [Floppy]) fails Refusal | DiskError) {
+// old copies of them. `check` gets the rebuilt set, the floppies that were listed, and the batch
+// that a blank floppy would get.
+fn try_partial_rebuilds(
+  seed: u32,
+  check: fn(Story, Shack, [Floppy], Size) fails Refusal | DiskError,
+) {
   var story = Story.new(), rng = random.new(seed)
   var boxes: List<List<Floppy>> = [story.shack.desk.floppies]
   for _ in 0..30 {
@@ -313,10 +360,13 @@ fn try_partial_rebuilds(seed: u32, check: fn(Story, Shack, [Floppy]) fails Refus
       continue
     }
 
+    var on_blank = shack.duplicate()
+    on_blank.rebuild_on_blank(listed.map(label => label[..]))
+
     // The true disks then turn up.
     seen = shack.desk.floppies.filter(floppy => listed.has(floppy.sticker))
     for disk in 1..4 { shack.desk.floppies[disk] = story.shack.desk.floppies[disk] }
-    check(story, shack, seen)
+    check(story, shack, seen, batch_shown(on_blank))
   }
 }
 
@@ -324,7 +374,7 @@ test "after a rebuild, no batch writes over a later one on a floppy that it didn
   seed: u32,
 ) {
   set_time_limit(120s)
-  try_partial_rebuilds(seed, (story, rebuilt, seen) => {
+  try_partial_rebuilds(seed, (story, rebuilt, seen, _) => {
     for disk in 1..4 {
       floppy = rebuilt.desk.floppies[disk]
       is_later = story.batches_on(floppy).any(number => number > batch_shown(rebuilt))
@@ -348,13 +398,15 @@ test "after a rebuild, changes go ahead just if the last batch is seen to have r
   seed: u32,
 ) {
   set_time_limit(120s)
-  try_partial_rebuilds(seed, (story, rebuilt, seen) => {
+  try_partial_rebuilds(seed, (story, rebuilt, seen, on_blank) => {
     number = batch_shown(rebuilt)
     batch = story.batches[number]
 
-    // A batch takes the disks in the reverse order of their labels.
+    // A batch takes the disks in the reverse order of their labels. A copy that leaves the last one
+    // out knows that its own finished.
     in_doubt = labels.filter(label => {
-      batch.disks.has(label)
+      number == on_blank
+        and batch.disks.has(label)
         and not seen.any(floppy => floppy.sticker <= label and story.batches_on(floppy).has(number))
     })
 

@@ -205,3 +205,20 @@ test "a removed file's room takes the same bytes again, even as rewrites" {
   reopened().read("LOG", 0, edit buffer)
   expect buffer == log
 }
+
+test "a new piece goes on a disk that a later change needs, so the order costs no swap" {
+  Drive.floppies = new_set(3).1.floppies
+  var set = reopened()
+  set.apply([:append("A", pattern(4 * piece_size))])
+  set.apply([:append("OLD", pattern(4 * piece_size))])
+  set.apply([:append("LOG", "x")])
+  set.apply([:remove("OLD")])
+
+  Drive.clear_history()
+  if each(false, true) { Drive.floppies[1].sticker = "lost" }
+  (first, second) = each(("NEW", "LOG"), ("LOG", "NEW"))
+  set.apply([:append(first, "x"), :append(second, "x")])
+  var rooms = List<Int>()
+  set.each_disk((_, room) => rooms.push(room))
+  expect Drive.requests == ["D2", "D0"] and rooms == [0, 32_768, 16_384]
+}

@@ -1,6 +1,8 @@
+import random
 import ./catalog { Disk }
 import ./helpers { named, small_label }
 import ./label { Label }
+import ./tests/plain { Model, after, random_change }
 
 // Each disk has room for the given number of pieces.
 fn set_with(rooms: [Int]) -> Catalog {
@@ -82,4 +84,58 @@ test "the format's limits are refused" {
   }
 
   expect disks_for(edit catalog, [:write("A", 0, "x")]) fails Refusal.too_scattered
+}
+
+data Placed { disk: DiskId, file: FileId, piece: u16, is_new: Bool }
+
+test "no new piece costs a swap while a disk that the batch needs anyway has room" (seed: u32) {
+  set_time_limit(120s)
+  var rng = random.new(seed), files = Model()
+  var catalog = set_with(List.filled_by(6, _ => 1 + rng.below(8)))
+  data = pieces(5)
+  for _ in 0..40 {
+    var changes = List<Change>(), writes = List<Placed>(), draft = copy catalog
+    for _ in 0..=rng.below(5) { changes.push(random_change(edit rng, data, files)) }
+    run(edit draft, changes, write => {
+      writes.push(Placed {
+        disk: write.disk,
+        file: write.file,
+        piece: write.piece,
+        is_new: write.is_new,
+      })
+    }) catch _ {
+      continue
+    }
+
+    // A disk is needed anyway if any write, early or late, is to a piece that it already had.
+    var needed = Set.of([index_disk]), placed = Set<(FileId, u16)>()
+    for write in writes {
+      if write.is_new { placed.add((write.file, write.piece)) }
+      if not placed.has((write.file, write.piece)) { needed.add(write.disk) }
+    }
+
+    var room = List.filled_by(6, id => catalog.room_on(DiskId(id)))
+    for write in writes.filter(write => write.is_new) {
+      // Keeping a file together comes first, and may be worth a swap.
+      is_together = [0, 1].any(back => {
+        write.piece >= back
+          and catalog.pieces.disk_of(write.file, write.piece - u16(back)) == write.disk
+      })
+
+      // A large rewrite needs its piece's own disk, as long as that has room.
+      is_rewritten_later = writes.any(other => {
+        other.disk == write.disk and catalog.pieces.disk_of(other.file, other.piece) == write.disk
+      })
+
+      expect needed.has(write.disk)
+        or is_together
+        or is_rewritten_later
+        or needed.all(disk => room[disk] <= 0)
+      needed.add(write.disk)
+      room[write.disk] -= 1
+    }
+
+    catalog = draft
+    files = after(files, changes) else panic("it wasn't refused")
+  }
 }

@@ -29,7 +29,7 @@
 - The first write past a new end, in the same piece, also changes the block that this end is in, so it fails if that's damaged, unless it replaces the whole block. The piece's later blocks aren't read, but writing to them counts as rewriting. Until that write, the piece ends its run, and earlier versions of the package can't open the set.
 - A piece takes up 8 KB of a disk's room, however little of it is written. Shortening gives back the room of each piece that lies wholly past the new end.
 - Room that a batch frees can be used only by later batches, so replacing a file in one batch needs room for both.
-- A new piece goes on the disk of the piece before it, or else on one that the batch needs anyway, or else on the first that holds the rest of the write, or else on the one with most room.
+- A new piece goes on the disk of the piece before it, or else on one that the batch needs anyway, or else on the first that holds the rest of the write, or else on the one with most room. A disk is needed anyway if the batch has already written to it, or if a later change, or the rest of this one, writes to a piece that's on it. Of those, it takes the first with room.
 - A full disk has 16 blocks for rewrites, or as few as 10 if it isn't the index disk and its size isn't a multiple of 8. A batch that needs more fails with `:too_many_rewrites`, and has to be split. A write of more than 16 blocks moves the pieces that it replaces whole to another disk, if their own has no room and another has. It uses up room for them either way, so it can be refused as `:set_full` where two smaller writes would fit. A smaller write always needs the piece's own disk, even a retired one.
 - A read that fails is tried once more. A failed write of a file's data, or of a batch's record for rebuilds, goes to the disk's next free block, and any other failed write ends the batch.
 - A batch passes over up to 16 blocks on each disk. At the 17th failed write, or if it has passed over any and no free block is left, it fails with `:drive_error`. A swap, write protection or an interrupted wait ends it at once.

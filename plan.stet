@@ -4,11 +4,12 @@
 
 must only panic explicitly
 
+import arrays
 import ./catalog { Catalog, File, FileSize, index_disk }
 import ./drive { block_size }
-import ./layout { Cut, max_file_size, piece_size, spare_blocks }
+import ./layout { Cut, Offset, max_file_size, piece_size, spare_blocks }
 import ./name { Name }
-import ./piece_map { DiskId, FileId, Kept, max_disks }
+import ./piece_map { DiskId, FileId, Kept, max_disks, max_files }
 import ./refusal { Refusal, checked_name }
 
 // Each case starts with a file's name, and `write` then has an offset. Writing or appending creates
@@ -32,14 +33,15 @@ pub data PieceWrite {
 
 // Room is only ever used up, since what a batch removes has to stay on the disk until it's
 // finished.
-type Placement { room: [Int; max_disks], is_visited: [Bool; max_disks] }
+type Placement { room: [Int; max_disks], is_needed: [Bool; max_disks] }
 
 // Makes the changes to a draft in order, and passes on each write.
 pub fn run<E>(edit draft: Catalog, changes: [Change], emit: fn(PieceWrite) fails E)
     fails Refusal | E {
-  var placement = Placement { room: [0; max_disks], is_visited: [false; max_disks] }
-  placement.is_visited[index_disk] = true
+  var placement = Placement { room: [0; max_disks], is_needed: [false; max_disks] }
+  placement.is_needed[index_disk] = true
   for disk in 0..draft.disk_count { placement.room[disk] = draft.room_on(DiskId(disk)) }
+  placement.look_ahead(draft, changes)
 
   for change in changes {
     match change {
@@ -140,7 +142,7 @@ fn write<E>(
       draft.pieces.place(file, u16(piece), disk) catch _ { fail Refusal.too_scattered }
     }
 
-    placement.is_visited[disk] = true
+    placement.is_needed[disk] = true
     emit(PieceWrite {
       disk,
       file,
@@ -151,6 +153,43 @@ fn write<E>(
       start: part.start,
       bytes: bytes[part.before..part.before + part.size],
     })
+  }
+}
+
+// Notes each disk where the batch writes to a piece that's already there, so that a new piece can
+// go there even if it comes first. It leaves refusing a bad change to `run`.
+fn Placement.look_ahead(edit self, before: Catalog, changes: [Change]) {
+  // A disk makes a difference only if it has both pieces and room, so there's often little to do.
+  var undecided = 0
+  for disk in 1..before.disk_count {
+    if @room[disk] > 0 and before.pieces.pieces_on(DiskId(disk)) > 0 { undecided += 1 }
+  }
+
+  // A file keeps the pieces that begin before the shortest size that it has had.
+  var sizes: [Offset; max_files] = arrays.map(before.files, file => Offset(file?.size else 0))
+  var shortest = copy sizes
+  for change in changes {
+    if undecided <= 0 { return }
+    (:write(name, _, _) | :append(name, _) | :remove(name) | :shorten(name, _)) = change
+    (file, _) = before.find_file(Name.parse(name) else return) else continue
+    (offset, count) = match change {
+      :write(_, offset, bytes) => (offset, bytes.size)
+      :append(_, bytes) => (sizes[file], bytes.size)
+      :remove(_) | :shorten(_, _) => {
+        sizes[file] = if change is :shorten(_, size) { min(size, sizes[file]) } else { 0 }
+        shortest[file] = min(shortest[file], sizes[file])
+        continue
+      }
+    }
+
+    if count == 0 { continue }
+    end = Offset.of(offset + count) else return
+    sizes[file] = max(sizes[file], end)
+    for piece in offset / piece_size..min(end, shortest[file]).ceil_div(piece_size) {
+      disk = before.pieces.disk_of(file, u16(piece)) else continue
+      if @room[disk] > 0 and not @is_needed[disk] { undecided -= 1 }
+      @is_needed[disk] = true
+    }
   }
 }
 
@@ -166,7 +205,7 @@ fn Placement.choose(self, home: DiskId?, previous: DiskId?, pieces_left: Int) ->
   if previous is some(disk) and @room[disk] > 0 { return disk }
 
   for disk, room in @room {
-    if room > 0 and @is_visited[disk] { return DiskId(disk) }
+    if room > 0 and @is_needed[disk] { return DiskId(disk) }
   }
 
   // This costs a swap, so take the first disk that holds all the rest, or else the one that holds

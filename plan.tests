@@ -46,6 +46,43 @@ test "a file goes on where it ended, and a new one on a disk that's needed anywa
   expect disks_for(edit catalog, [:append("A", "x"), :append("B", "x")]) == [2, 2]
 }
 
+test "a later change counts only if it writes to a piece that's still there by then" {
+  // LOG has a piece on D2, an empty one and one on D3, and D1 is free again.
+  var catalog = set_with([1, 1, 2, 3])
+  _ = disks_for(edit catalog, [:append("A", "x"), :append("OLD", "x"), :append("LOG", "x")])
+  catalog.disks[2].is_retired = true
+  _ = disks_for(edit catalog, [:remove("OLD"), :write("LOG", 2 * piece_size, pieces(2)[1..])])
+  catalog.disks[2].is_retired = false
+
+  cases: List<(List<Change>, u8)> = [
+    ([:append("LOG", "x")], 3),
+    ([:write("LOG", 0, "x")], 2),
+    ([:append("LOG", "x"), :write("LOG", 0, "x")], 2),
+    ([:shorten("LOG", 1), :append("LOG", "x")], 2),
+    ([:shorten("LOG", 1), :write("LOG", 5, "xyz"), :shorten("LOG", 7), :append("LOG", "x")], 2),
+    ([:append("LOG", "")], 1),
+    ([:shorten("LOG", 1)], 1),
+    ([:write("LOG", piece_size, "x")], 1),
+    ([:write("LOG", 9 * piece_size, "x"), :append("LOG", "x")], 1),
+    ([:shorten("LOG", 2 * piece_size), :append("LOG", "x")], 1),
+    ([:remove("LOG"), :append("LOG", "x")], 1),
+  ]
+
+  (later, disk) = cases[each(0..cases.size)]
+  expect disks_for(edit catalog, [Change.append("NEW", "x")] + later)[0] == disk
+}
+
+test "a write that fills a gap takes the disk of the piece that it goes on into" {
+  var catalog = set_with([1, 1, 2])
+  _ = disks_for(edit catalog, [
+    :append("A", "x"),
+    :append("OLD", "x"),
+    :write("LOG", piece_size, "x"),
+  ])
+  _ = disks_for(edit catalog, [:remove("OLD")])
+  expect disks_for(edit catalog, [:write("LOG", piece_size - 1, "xy")]) == [2, 2]
+}
+
 test "a small rewrite stays on a full disk, and a large one moves its whole pieces" {
   var catalog = set_with([4, 4])
   _ = disks_for(edit catalog, [:append("LOG", pieces(4))])
@@ -86,7 +123,7 @@ test "the format's limits are refused" {
   expect disks_for(edit catalog, [:write("A", 0, "x")]) fails Refusal.too_scattered
 }
 
-data Placed { disk: DiskId, file: FileId, piece: u16, is_new: Bool }
+data Placed { disk: DiskId, file: FileId, piece: u16, is_new: Bool, size: Size }
 
 test "no new piece costs a swap while a disk that the batch needs anyway has room" (seed: u32) {
   set_time_limit(120s)
@@ -102,6 +139,7 @@ test "no new piece costs a swap while a disk that the batch needs anyway has roo
         file: write.file,
         piece: write.piece,
         is_new: write.is_new,
+        size: write.bytes.size,
       })
     }) catch _ {
       continue
@@ -115,21 +153,24 @@ test "no new piece costs a swap while a disk that the batch needs anyway has roo
     }
 
     var room = List.filled_by(6, id => catalog.room_on(DiskId(id)))
-    for write in writes.filter(write => write.is_new) {
-      // Keeping a file together comes first, and may be worth a swap.
-      is_together = [0, 1].any(back => {
-        write.piece >= back
-          and catalog.pieces.disk_of(write.file, write.piece - u16(back)) == write.disk
-      })
+    for write in writes {
+      // A piece that's replaced whole may use up room too, even if it stays where it is.
+      if not write.is_new {
+        if write.size == piece_size { room[write.disk] -= 1 }
+        continue
+      }
 
-      // A large rewrite needs its piece's own disk, as long as that has room.
-      is_rewritten_later = writes.any(other => {
-        other.disk == write.disk and catalog.pieces.disk_of(other.file, other.piece) == write.disk
-      })
+      // Keeping a file together comes first, and may be worth a swap.
+      is_together =
+        write.piece > 0 and catalog.pieces.disk_of(write.file, write.piece - 1) == write.disk
+
+      // A large rewrite would need its piece's own disk, if that weren't filled first.
+      is_rewritten =
+        writes.any(other => catalog.pieces.disk_of(other.file, other.piece) == write.disk)
 
       expect needed.has(write.disk)
         or is_together
-        or is_rewritten_later
+        or is_rewritten
         or needed.all(disk => room[disk] <= 0)
       needed.add(write.disk)
       room[write.disk] -= 1

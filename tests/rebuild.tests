@@ -1,7 +1,7 @@
 // Rebuilding an index disk after batches that all finished.
 
 import ../drive { DiskError, Drive, Operator }
-import ../floppyset { Change, Refusal }
+import ../floppyset { Change, DiskSet, Refusal }
 import ../helpers { named, new_set, pattern }
 import ../simulator { Floppy }
 import ./shack { Shack }
@@ -274,4 +274,16 @@ test "a floppy that isn't a sound copy of this index disk is rejected, untouched
   ]
 
   expect shack.desk.floppies[3..7] == unfit and shack.log() == "40000 good"
+}
+
+test "after a rebuild onto a spare, the operator fetches the first index disk for an open set" {
+  var shack = Shack.new(70_000)
+  shack.desk.floppies.push(Floppy.blank("D0", 64))
+  _ = with Drive, Operator = edit shack.desk { DiskSet.rebuild(["D1", "D2"], :blank) }
+  expect shack.desk.rejections == [:not_blank]
+
+  shack.append(64)
+  expect shack.desk.rejections == [:not_blank, :newer] and shack.desk.inserted == 0
+  shack.reopen()
+  expect shack.log() == "70064 good"
 }

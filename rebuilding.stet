@@ -98,15 +98,16 @@ fn check_copy(rebuilt: Catalog, surveyed: Survey) -> (Catalog, Insertion) fails 
   }
 
   label = rebuilt.label_of(index_disk)
-  own = index.load(label.name, label.serial)
-  if own.label_of(index_disk) != label { fail :other_disk(label.name) }
+  disk = mount.mount_named(label.name, label.serial)
+  own = index.load_from(disk)
+  if disk.label != label { fail :other_disk(label.name) }
   keeps_batch = own.last_index_write() == rebuilt.last_index_write()
   if not keeps_batch
       and not (surveyed.can_be_left_out and surveyed.batch.is_all_that_was_missed(own)) {
     fail :other_pieces
   }
 
-  disk = index.verify(own).disk
+  _ = index.verify_on(disk, own)
   var directory = Directory.new()
   pieces = if keeps_batch { rebuilt.pieces } else { own.pieces }
   directory.load(disk, own.disks[index_disk].version, (file, piece) => {

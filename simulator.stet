@@ -28,15 +28,20 @@ fn Floppy.can_transfer(self, block: Block) -> Bool {
 // harms nothing.
 pub type Mishap = power_cut | swap(Size) | glitch
 
-// Provides both Drive and Operator. The operator tries each floppy with the right sticker in turn,
-// and then gives up.
+// Provides both Drive and Operator. For each request, the operator tries each floppy with the right
+// sticker in turn, and then gives up.
+//
+// Nobody tells the operator that a floppy was accepted, and the next request may begin by rejecting
+// it. So a request also counts as over when a floppy's label is read again after its other blocks.
 pub type Desk {
   pub floppies: List<Floppy>,
   pub readonly inserted: Size? = none,
   pub readonly requests: List<Text> = [],
   pub readonly rejections: List<Reason> = [],
   pub readonly transfers: Int = 0,
+  request: Request? = none,
   tried: List<Size> = [],
+  is_past_label: Bool = false,
   door_count: u64 = 0,
   is_dead: Bool = false,
   planned: (Int, Mishap)? = none,
@@ -73,6 +78,8 @@ pub Desk is Drive {
     floppy = @floppies[@inserted_during(insertion) else return :swapped]
     if @is_dead or not floppy.can_transfer(block) { return :failed }
     bytes.copy_from(floppy.bytes[block * block_size..(block + 1) * block_size])
+    if block == 0 and @is_past_label { @tried.clear() }
+    @is_past_label = block != 0
     :done
   }
 
@@ -98,6 +105,7 @@ pub Desk is Operator {
 
   fn reject(edit self, request: Request, reason: Reason) -> Operator.reject {
     @rejections.push(reason)
+    if @request != request { @tried.clear() }
     if @inserted is some(floppy) { @tried.push(floppy) }
     if @fetch(request) { :inserted } else { :gave_up }
   }
@@ -105,6 +113,7 @@ pub Desk is Operator {
 
 // Puts in the first floppy with the right sticker that hasn't been tried for this request.
 fn Desk.fetch(edit self, request: Request) -> Bool {
+  @request = request
   sticker = request.label().text()
   for position, floppy in @floppies {
     if floppy.sticker == sticker and not @tried.has(position) {
@@ -119,6 +128,7 @@ fn Desk.fetch(edit self, request: Request) -> Bool {
 
 fn Desk.put_in(edit self, floppy: Size) {
   @inserted = floppy
+  @is_past_label = false
   @door_count += 1
 }
 

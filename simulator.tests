@@ -40,6 +40,13 @@ test "whatever was in the drive, the operator gives up only after trying each su
   }
 }
 
+test "a floppy that was rejected for one request is tried for another" {
+  Drive.insert(0)
+  expect Operator.reject(:blank(disk("A").label()), :not_blank) == :inserted and Drive.inserted == 2
+  expect Operator.reject(disk("A"), :newer) == :inserted and Drive.inserted == 0
+  expect Operator.reject(disk("A"), :newer) == :gave_up
+}
+
 test "a block reads back as it was written, if the floppy has it" {
   Drive.insert(0)
   insertion = current_insertion()

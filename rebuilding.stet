@@ -74,7 +74,21 @@ pub fn rebuild(labels: [Str], onto: Replacement, serial: u64?) -> Catalog
 }
 
 // Only the copy's catalog is replaced, so if that's cut short, the copy is accepted again.
+//
+// rebuild's proof goes by these claims. Without them its search may be too long for `stet add`.
 fn update_copy(edit rebuilt: Catalog, surveyed: Survey) fails DiskError {
+  claim Operator.ask_for.calls.size <= 1
+  claim if succeeds {
+    record.has_same_files(rebuilt, old rebuilt) or any check_copy returned passed {
+      surveyed.batch.is_all_that_was_missed(passed.0) and record.has_same_files(rebuilt, passed.0)
+    }
+  }
+
+  claim before Drive.write(insertion, block, _) {
+    (is_in_catalog(block, :first) or is_in_catalog(block, :second))
+      and any check_copy returned passed { passed.1 == insertion }
+  }
+
   var (own, insertion) =
     mount.obtain(rebuilt.disks[index_disk].name, () => check_copy(rebuilt, surveyed))
   if own.last_index_write() != rebuilt.last_index_write() { rebuilt = surveyed.without_batch(own) }

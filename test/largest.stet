@@ -1,7 +1,7 @@
 // Times the file system on the largest set that there can be, and checks what it reads back. The
 // simulated drive takes almost no time, so on a real one it's the swaps and transfers that matter.
 
-import floppyset { Change, DiskSet, Read, Replacement }
+import floppyset { Change, DiskSet, Read, Refusal, Replacement }
 import random
 import floppyset/drive { Drive, Operator }
 import floppyset/simulator { Desk, Floppy }
@@ -131,4 +131,40 @@ fn main() {
     with Drive, Operator = edit desk { set.read("LOG", lost, edit buffer[lost..]) }
     if buffer[lost..] != log[lost..] { panic("the log didn't read back after a rebuild") }
   }
+
+  // This batch changes every disk, so a copy from just before it leaves it out.
+  fresh = copy desk.floppies[0]
+  with Drive, Operator = edit desk {
+    set.apply(List.filled_by(disks, n => Change.write("LOG", n * share, "left out")))
+  }
+
+  desk.floppies[0] = fresh
+  desk.insert(0)
+  since = start(edit desk)
+  set = with Drive, Operator = edit desk {
+    DiskSet.rebuild(labels.map(label => label[..]), :old_copy)
+  }
+
+  report("rebuild onto a copy that missed the last batch", desk, since)
+  buffer.fill(0)
+  with Drive, Operator = edit desk { set.read("LOG", 0, edit buffer) }
+  if buffer != log { panic("the log didn't read back as the copy knew it") }
+
+  // The disk with the first turn can't show that the batch reached any other.
+  desk.floppies[0] = Floppy.blank("LOG-0", blocks)
+  var retired = 0
+  with Drive, Operator = edit desk {
+    set = DiskSet.rebuild(["LOG-{disks - 1}"], :blank)
+    loop {
+      set.apply([:remove("LOG")]) catch Refusal(:unconfirmed_disk(label)) {
+        set.retire_disk(label.text())
+        retired += 1
+        continue
+      }
+
+      break
+    }
+  }
+
+  if retired != disks - 2 { panic("changes weren't refused for each unlisted disk") }
 }

@@ -47,7 +47,7 @@ A batch of changes costs the same swaps however many records it has, so gather t
 
 **Copy the index disk after each session, and never during a batch.** A rebuild can't bring back the pieces that were on it without a copy, and until it's rebuilt, an older copy can't read the disks that have changed since. An older copy is noticed only when it meets one of those, and if it writes to another, the true index disk refuses that one.
 
-For real hardware, provide the two ports in drive.stet: `Drive` moves blocks and notices the door opening, and `Operator` shows prompts. The simulator's `Desk` provides both, and can cut the power, swap disks, and fail blocks or single transfers.
+For real hardware, provide the two ports in drive.stet: `Drive` moves blocks and notices the door opening, and `Operator` shows prompts. The simulator's `Desk` provides both, and can cut the power, swap disks, and fail blocks or single transfers. For each request, its operator tries every floppy with the right sticker.
 
 ## Rebuilding the index disk
 Each batch leaves a record on the other disks that it writes to. List the ones that you still have, in any order, and say whether the new index disk is `:blank` or an `:old_copy`. It keeps the lost one's label and size, and is the only disk that's written to. Add `serial:` to be sure of the set.
@@ -66,18 +66,19 @@ The set is as it stood after the last finished batch that wrote to a listed disk
 - **An old copy keeps its pieces.** It's rejected as `:other_pieces` if any were written to the index disk between the copying and the end of that batch, apart from the next case.
 - **A copy that missed only that batch is accepted, if the batch had pieces for the index disk.** It must have missed no other finished batch's pieces, on any disk. The set is then as the copy shows it, and the batch blocks no listed disk. **So a rebuild onto a copy may drop one finished batch, which a blank floppy would keep.** It gives no warning, and the first copy that fits is used, so offer your newest first.
 - **That needs the disks as they were before the batch.** If it finished and a later one then failed, that may have replaced a listed disk's earlier directory, and the copy is rejected. Or it may have reused blocks that the finished batch had freed. Those read as `:damaged`, and if they held a record, that disk is no help to a rebuild until another batch finishes there.
-- **On a blank floppy they're missing, as `:lost`,** and keep their room. One write restores a piece if it covers all 8 KB, or all up to the file's end. Changing part of one fails.
+- **On a blank floppy the index disk's pieces are missing, as `:lost`,** and keep their room. One write restores a piece if it covers all 8 KB, or all up to the file's end. Changing part of one fails.
 - **A disk that isn't listed stays in the set,** and its pieces are missing until it turns up. So are those of a listed disk that the others show to be an old copy.
 - **If two index disks were both used, it follows the one that had been saved more often** by its last batch on a listed disk. In a tie, it follows the one whose last batch wrote to the label that sorts first. The other's changes are dropped, and a disk that it changed twice is missing, as `:newer`.
 
 **Changes are refused if the last batch may have missed a disk.** A batch takes its disks from the last that was added to the first. If the one that comes back needed an unlisted disk, and left nothing on a listed disk after that one's turn, every batch of changes is refused as `:unconfirmed_disk`, which names such a disk. A listed disk that the others show to be an old copy counts as unlisted. That lasts when the set is opened again, and happens even if the batch had in fact finished. You can still read, add a disk and retire one. To go on, do one of these for each such disk:
 
-- **Find it, and rebuild again with it on the list.** If the batch never reached it, the one before comes back.
+- **Find it, and rebuild again with it on the list.** If the batch never reached it, the one before comes back, and a copy has to fit that one.
 - **Retire it,** even if you had before the rebuild. If the batch never reached it, your next changes may leave it `:outdated` for good, with every file on it. To get those out if it turns up, rebuild onto a spare blank floppy and list that disk alone, which changes no other floppy. That set has the files as they were after the disk's own last batch. Read what you need, make no changes there, and wipe the spare.
 
 **What a rebuild can't know**
 - **What only the index disk or an unlisted disk was told.** An unlisted disk that turns up with a later batch is refused as `:newer`, for reads too, even if the listed disks suggest that the batch failed. So is the true disk, if you listed an old copy in its place. Rebuild again and list it before you change anything, since a new batch may outrank that one or write over its other disks.
 - **Whether the last batch finished.** One that failed may come back, whole, if it left nothing undone on the listed disks. An unlisted disk that it never reached is then `:outdated`, and changes are refused as above. If it had pieces for the index disk, no old copy has them, so only a blank floppy brings it back.
+- **Whether a later try erased a failed batch from an unlisted disk that it had reached.** That disk is `:outdated` too, but changes aren't refused. It stays so unless you rebuild and list it before you change anything.
 - **That a listed disk is an old copy, unless another shows it.** A copy from just before the last batch can look like a batch that was given up, and then the batch before comes back. So list only your latest disks.
 - **Whether a batch is damaged or was never finished.** If the last batch's directory or its only record is damaged, or that directory's first block can't be read, the batch before comes back. If the rest can't be read, the rebuild fails with `:drive_error`, and you can try again or copy that floppy to a good one.
 
@@ -107,7 +108,7 @@ test/largest.stet times a full set on the simulator:
 | Read 100,000 scattered records in one batch | 0.3 s | 15 | 100,009 |
 | Shorten it by 196,607 records, one at a time, in one batch | 50 ms | 0 | 13 |
 | Rebuild the index disk on a blank floppy | 1 ms | 16 | 1,107 |
-| Rebuild it on an old copy | 1 ms | 16 | 332 |
+| Rebuild it on an old copy | 1 ms | 16 | 331 |
 
 ## What's proved
 These take it that the drive refuses a transfer once the door has opened, and that your own providers and closures don't use the drive or the operator behind the package's back.
@@ -150,9 +151,11 @@ A disk's *turn* is a batch's visit to it. A disk has two places for its director
 
 **Rebuilding**
 - A list is refused just if it's empty, or has a bad name, a repeated label or more than 15, and then no disk is asked for. Otherwise a rebuild asks for at most two more disks than were listed.
-- It writes only after it has chosen a batch, and only to a floppy that it found to be blank, or to the catalog of a copy. That copy has the index disk's label, and its catalog names the same last write of pieces as the record does.
-- The files, their sizes and the places of their pieces all come from one record.
+- It writes only after it has chosen a batch, and only to a floppy that it found to be blank, or to the catalog of a copy. That copy has the index disk's label, and its catalog either names the same last write of pieces as the record does, or passed the check that it missed only that batch. What that check accepts is only tested.
+- The files, their sizes and the places of their pieces all come from one record, or all from a copy that passed that check.
 - The batch that's chosen left a whole directory on each listed disk that it needed, apart from a disk that looks like an old copy. No later batch is passed over if it left all of those and a sound record, unless it's known to have failed. Reading those facts from the disks is only tested, and so is that the record is the chosen batch's.
+- When a batch comes back, a disk that it needed is marked unconfirmed just if neither that disk nor one with a later turn was listed and had the batch's directory. While an open set has a disk so marked, every batch of changes is refused, and asks for no disk and writes nothing. Finding which disks it needed is only tested, and so is that the mark is saved, and lasts until a rebuild or retiring that disk.
+- The step that notes later batches as unfinished changes nothing about an unlisted disk. That such a disk is then refused, also by a copy that leaves a batch out, is only tested.
 - A record goes only to free blocks, and the drive has written all of it before its directory is saved. After an unfinished batch, no data is written to a disk until that batch's directory has been erased. No batch writes over the blocks that it takes to be the current record's.
 
 **Any call**
@@ -166,13 +169,15 @@ A disk's *turn* is a batch's visit to it. A disk has two places for its director
 - A batch that meets bad blocks succeeds just when the limits allow, with the same swaps and room, for random bad blocks on two disks.
 - Backups of any disk and any age, anywhere in the box, do no harm to a set that stays open.
 - An old copy of the index disk, made between batches, is refused a disk that has changed since, even after batches that were given up or cut short.
-- A rebuilt set has the files of one batch, no earlier than the last finished one on a listed disk, and later batches go ahead. That's compared with plain lists over random batches, mishaps, lists and copies. With two index disks, it's tested that the files are one batch's, whatever the order of the list.
+- A rebuilt set has the files of one batch, no earlier than the last finished one on a listed disk unless a copy leaves that out, and later batches go ahead after a full list. That's compared with plain lists over random batches, mishaps, lists and copies. With two index disks, it's tested that the files are one batch's, whatever the order of the list.
+- A copy gives the batch that comes back, gives its own files, or is rejected, according to the batches whose pieces it missed. That's tried over the same random batches.
+- After rebuilds from random partial lists, with old copies among them, no batch writes over a later one on a floppy that wasn't seen. Changes are refused for just the disks that the last batch isn't seen to have reached.
 - A rebuild changes no other floppy and can be tried again, with a power cut, a swapped disk or a run of failures at every transfer.
 - Lost pieces are reported and restored, and full sets from the earlier version take changes and can then be rebuilt.
 - Shortening needs only the index disk, and is among the changes in the random batches that are compared with plain lists, where the set's room is checked too. A write past a new end leaves the same bytes, empty ranges and room as in a file that was never longer, for ends and gaps around the edges of blocks and pieces.
 - A read that fails once makes no difference to what's found or asked for.
-- Damage is checked for at run time, by comparing checksums on every read. A data block's has 16 bits, so it misses one damaged or replaced block in 65,536. Since a removed file may return, a batch keeps new bytes out of such a file's block if they have the same checksum, unless every free block has it. That doesn't cover a torn write, or a disk that another index disk has used twice. A block that an earlier version gave a CRC (FORMAT.md) keeps it until it's rewritten, and that can't tell apart records which end in their own CRC-32.
-- The swaps that a batch of changes takes, and where new pieces go.
+- Damage is checked for at run time, by comparing checksums on every read. A data block's has 16 bits, so it misses one damaged or replaced block in 65,536. Since a removed file may return, a batch keeps new bytes out of such a file's block if they have the same checksum, unless every free block has it. That doesn't cover a torn write, a block that a batch rewrote before a copy left it out, or a disk that another index disk has used twice. A block that an earlier version gave a CRC (FORMAT.md) keeps it until it's rewritten, and that can't tell apart records which end in their own CRC-32.
+- The swaps that a batch of changes takes, and where new pieces go. In random batches, no new piece costs a swap while a disk that's needed anyway has room, unless it stays with its file.
 - No call uses the heap, apart from what your providers and closures do. test/no_heap.sh has the compiler check that on every path, in a copy of the package whose ports don't wait.
 - The package can be added to a new program, or in place of the version from before rebuilds, with no proofs kept from earlier runs. slow/add.sh checks that, and in the new program it runs the two examples above and proves all the claims.
 

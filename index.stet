@@ -48,24 +48,26 @@ pub fn load_from(disk: Mounted) -> Catalog fails Reason {
 
 // Fails unless the disk in the drive is the index disk, and holds this very catalog.
 pub fn verify(catalog: Catalog) -> Index fails Reason {
+  claim if succeeds { had_revision(result.disk.insertion, catalog.revision) }
+
+  // Both copies were read, and neither was a whole one of a later revision.
+  claim if succeeds {
+    every slot: Slot {
+      any read_copy(disk, source, _) returned found {
+        disk.insertion == result.disk.insertion
+          and source == slot
+          and (found else 0) <= catalog.revision
+      }
+    }
+  }
+
   verify_on(mount.mount(catalog.label_of(index_disk)), catalog)
 }
 
 // The same, for a disk that has been found to have the index disk's label.
 pub fn verify_on(disk: Mounted, catalog: Catalog) -> Index fails Reason {
   claim if succeeds { identical(result.disk, disk) }
-  claim if succeeds { had_revision(result.disk.insertion, catalog.revision) }
-
-  // Both copies were read, and neither was a whole one of a later revision.
-  claim if succeeds {
-    every slot: Slot {
-      any read_copy(read, source, _) returned found {
-        read.insertion == result.disk.insertion
-          and source == slot
-          and (found else 0) <= catalog.revision
-      }
-    }
-  }
+  claim if succeeds { had_revision(disk.insertion, catalog.revision) }
 
   var bytes = [u8(0); catalog_size]
   (current, revision) = read_newest(disk, edit bytes)

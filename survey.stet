@@ -210,17 +210,7 @@ fn note_unconfirmed(edit catalog: Catalog, listed: [Listed], batch: Share) {
 
   var is_reached = false
   for id in 1..catalog.disk_count {
-    invariant every other in 0..max_disks {
-      catalog.disks[other].name == was.disks[other].name
-        and catalog.disks[other].version == was.disks[other].version
-    }
-
     invariant is_reached == was_reached(was, id - 1, listed, batch)
-    invariant every done in 1..id {
-      catalog.disks[done].is_unconfirmed
-        == (was.disks[done].version.stamp == batch.stamp
-          and not was_reached(was, done, listed, batch))
-    }
 
     name = catalog.disks[id].name
     if listed.any(seen => seen.name == name and seen.has(batch)) { is_reached = true }

@@ -4,7 +4,6 @@
 
 must only panic explicitly
 
-import arrays
 import ./catalog { Catalog, File, FileSize, index_disk }
 import ./drive { block_size }
 import ./layout { Cut, Offset, max_file_size, piece_size, spare_blocks }
@@ -166,7 +165,8 @@ fn Placement.look_ahead(edit self, before: Catalog, changes: [Change]) {
   }
 
   // A file keeps the pieces that begin before the shortest size that it has had.
-  var sizes: [Offset; max_files] = arrays.map(before.files, file => Offset(file?.size else 0))
+  var sizes: [Offset; max_files] = [0; max_files]
+  for id, file in before.files { sizes[id] = file?.size else 0 }
   var shortest = copy sizes
   for change in changes {
     if undecided <= 0 { return }

@@ -1,8 +1,5 @@
 # Notes
 
-## Open questions
-- **Should a copy that missed only the last batch be accepted if a listed disk can't go back with it?** A failed batch after a finished one takes the place of the directory that the copy needs. Accepting would leave that whole disk refused, against rule 6, so the copy is rejected as `:other_pieces`. A blank floppy still works.
-
 ## Rules that must always hold
 1. Nothing is written to a disk other than the one requested, even if someone changes disks partway through.
 2. A missing piece is reported, and never mistaken for an empty range. An empty range is one that was never written, and reads as zeros. What was cut off a file counts as never written.
@@ -49,7 +46,7 @@
 - A rebuild fails with `:drive_error` if it finds a later batch than the one that would come back, and can't read its record or the rest of its directory. A batch looks unfinished if its directory or all its records are damaged, or if that directory's first block can't be read.
 - An old copy can be the new index disk just if no piece was written to the index disk between the copying and the end of the batch that comes back, whichever was first. That also brings back pieces that an earlier rebuild onto a blank floppy lost. The one exception is next.
 - If that batch had pieces for the index disk, a copy that lacks them and has missed no other finished batch's pieces is accepted too. The set is then as the copy shows it, with its files, disks, retirements and unconfirmed disks, apart from confirming those that are listed. A disk that was added since has to be wiped before it's added again.
-- Such a copy may have later pieces only if it knows that batch as unfinished. One that was used on its own and wrote pieces can't show what it missed, and is rejected. So is one whose directory on a listed disk of that batch has been replaced, erased or damaged, or can't be read.
+- Such a copy may have later pieces only if it knows that batch as unfinished. One that was used on its own and wrote pieces can't show what it missed, and is rejected. So is one whose directory on a listed disk of that batch has been replaced, erased or damaged, or can't be read, since accepting it would leave that whole disk refused, against rule 6.
 - After a rebuild that leaves that batch out, an unlisted disk with any unfinished batch is refused as `:newer`, unless a batch with pieces was the last thing that the copy saved. Otherwise the copy can't tell an earlier batch from a later one.
 - A piece that was lost with the index disk keeps its room, and is missing as `:lost`. One write restores it if it covers the piece from its start to its end, or to the file's end. Any other write to it fails.
 - A batch keeps new bytes out of a removed, cut-off or moved piece's block that had the same 16-bit checksum, if any other free block will do. Beyond that, it's the checksum that keeps overwritten blocks out of a file that returns.

@@ -1,6 +1,7 @@
 import ./drive { Drive, Operator, block_size }
-import ./helpers { new_set, pattern }
+import ./helpers { named, new_set, pattern }
 import ./simulator { Desk, Floppy }
+import ./tests/shack { Shack }
 
 with Drive, Operator = Desk.new([])
 
@@ -117,4 +118,30 @@ test "a disk can still be added if the power failed as its label was written" {
   Drive.restart()
   set.add_disk("D1", 40)
   expect reopened().disks() == ["D0 32K", "D1 8K"]
+}
+
+test "a serial number keeps another set with the same label from being opened" {
+  var shack = Shack.new(70_000)
+  shack.desk.floppies.insert(0, new_set(3, serial: 88).1.floppies[0])
+  shack.desk.insert(shack.desk.floppies.size)
+  shack.set = with Drive, Operator = edit shack.desk { DiskSet.open("D0", serial: 73) }
+  expect shack.desk.rejections == [:other_set(named("D0"))]
+  expect shack.set.serial() == 73 and shack.log() == "70000 good"
+
+  shack.desk.insert(shack.desk.floppies.size)
+  shack.reopen()
+  expect shack.set.serial() == 88 and shack.log() == "no file"
+}
+
+test "a floppy with a bad block can't join a set" {
+  var shack = Shack.new(70_000)
+  shack.desk.floppies.push(Floppy { ..Floppy.blank("D3", 64), bad_blocks: [60] })
+  before = copy shack.desk.floppies
+  with Drive, Operator = edit shack.desk {
+    expect shack.set.add_disk("D3", 64) fails DiskError { label: named("D3"), reason: :drive_error }
+  }
+
+  expect shack.desk.floppies == before
+  shack.maybe_reopen()
+  expect shack.disks() == "D0 0K, D1 0K, D2 24K"
 }

@@ -287,3 +287,15 @@ test "after a rebuild onto a spare, the operator fetches the first index disk fo
   shack.reopen()
   expect shack.log() == "70064 good"
 }
+
+test "a copy that's later than the last record is rejected, and opens as it is" {
+  var shack = Shack.new(70_000)
+  shack.apply([:shorten("LOG", 1000)])
+  shack.append(20_000)
+  before = copy shack.desk.floppies
+  expect shack.rebuild_on(before[0], ["D1", "D2"]) fails DiskError { reason: :other_pieces, .. }
+  expect shack.desk.floppies == before
+
+  shack.reopen()
+  expect shack.log() == "21000 good"
+}

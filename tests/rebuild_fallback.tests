@@ -207,3 +207,24 @@ test "a block that a failed batch wrote over, once that batch had freed it, is r
 
   expect outcomes == ["70000 good", "69632 good, 368 damaged", "rejected"]
 }
+
+test "a copy is rejected for as long as a directory that it needs can't be read" {
+  var shack = Shack.new(70_000)
+  backup = shack.desk.floppies[0]
+  shack.change_both_ends()
+  shack.desk.floppies[2].bad_blocks = [1]
+  shack.expect_rejected(backup, ["D1", "D2"])
+
+  shack.desk.floppies[2].bad_blocks = []
+  shack.rebuild_on(backup, ["D1", "D2"])
+  expect shack.log() == "70000 good"
+}
+
+test "an end that comes back is damaged where the batch that's left out had reused its blocks" {
+  var shack = Shack.new(70_000)
+  backup = shack.desk.floppies[0]
+  shack.apply([:shorten("LOG", 65_536)])
+  shack.apply([:write("LOG", 0, "x"), :append("NEW", pattern(1024, 1))])
+  shack.rebuild_on(backup, ["D1", "D2"])
+  expect shack.set.size_of("NEW") is none and shack.log() == "65536 good, 4096 damaged, 368 good"
+}

@@ -1,6 +1,6 @@
 // Going on after a rebuild that didn't see every disk.
 
-import ../drive { DiskError, Drive, Operator }
+import ../drive { Block, DiskError, Drive, Operator }
 import ../floppyset { Change, Refusal }
 import ../helpers { named, pattern }
 import ../simulator { Floppy }
@@ -171,4 +171,23 @@ test "a listed disk that the others show to be an old copy stops changes as an u
   shack.rebuild_on_blank(["D1", "D2"])
   shack.append(64)
   expect shack.log() == "32768 lost, 37296 good"
+}
+
+test "an unlisted disk from which a later try erased a failed batch is outdated, until it's listed" {
+  var shack = Shack.new(70_000), log = pattern(70_064)
+  log[40_000] = 'x'
+  backup = shack.desk.floppies[0]
+  shack.give_up_at(0, (edit it) => it.change_d2_and_d1())
+  shack.desk.floppies[2].bad_blocks = List.filled_by(47, n => Block(17 + n))
+  expect shack.append(64) fails DiskError { reason: :drive_error, .. }
+  shack.desk.floppies[2].bad_blocks = []
+
+  shack.rebuild_on(backup, ["D1"])
+  expect shack.describe("LOG", log) == "65536 good, 4528 outdated"
+  shack.apply([])
+
+  shack.rebuild_on(each(backup, shack.desk.floppies[0]), ["D1", "D2"])
+  expect shack.log() == "70000 good"
+  shack.append(64)
+  expect shack.log() == "70064 good"
 }

@@ -2,8 +2,8 @@
 // D1, and the rest on D2.
 
 import ../drive { DiskError, Drive, Operator }
-import ../floppyset { Change, Refusal }
-import ../helpers { pattern }
+import ../floppyset { BlockCount, Change, Refusal }
+import ../helpers { named, pattern }
 import ../simulator { Floppy }
 import ./shack { Shack }
 
@@ -15,12 +15,12 @@ fn with_log() -> Shack {
 
 fn Shack.shorten(edit self, size: Size) { @apply([:shorten("LOG", size)]) }
 
-fn Shack.lose_d2(edit self) {
+fn Shack.lose_d2(edit self, replacement_blocks: BlockCount = 64) {
   @desk.floppies[2].sticker = "lost"
-  @desk.floppies.push(Floppy.blank("D3", 64))
+  @desk.floppies.push(Floppy.blank("D3", replacement_blocks))
   with Drive, Operator = edit @desk {
     @set.retire_disk("D2")
-    @set.add_disk("D3", 64)
+    @set.add_disk("D3", replacement_blocks)
   }
 }
 
@@ -278,4 +278,25 @@ test "a file of the greatest size can be shortened, and grow again" {
   var bytes = [u8(0); 4]
   with Drive, Operator = edit shack.desk { shack.set.read("LOG", end - 4, edit bytes) }
   expect bytes == ['l', 0, 0, '!']
+}
+
+test "a rebuild can bring back a shortening that was given up" {
+  var shack = with_log()
+  backup = shack.desk.floppies[0]
+  shack.give_up_at(0, (edit it) => it.apply([:append("NEW", "73"), :shorten("LOG", 100)]))
+  expect shack.log() == "70000 good"
+
+  shack.rebuild_on(backup, ["D1", "D2"])
+  expect shack.log() == "100 good" and shack.describe("NEW", "73") == "2 good"
+}
+
+test "a log can be written back over a lost disk only once it's shortened to 0" {
+  var shack = with_log()
+  shack.lose_d2(replacement_blocks: 360)
+  write = Change.write("LOG", 0, pattern(70_000))
+  expect shack.apply([write]) fails DiskError { label: named("D2"), reason: :unavailable }
+
+  shack.desk.clear_history()
+  shack.apply([:shorten("LOG", 0), write])
+  expect shack.log() == "70000 good" and not shack.desk.requests.has("D2")
 }

@@ -39,7 +39,7 @@ The block with the header is written last.
 
 A disk's flags are 1 if it's retired, plus 2 if it's *unconfirmed*, because a rebuild brought back a batch that may not have reached it. No batch is made while a disk is unconfirmed, so no record has that flag. Earlier versions of the package open a set that has it, but then refuse the index disk as an old copy.
 
-A run is *cut short* if a file was shortened to end inside its last piece. Only the first k bytes of that piece count, from 1 to 8,191, whatever its entry lists. Such a run has 128 added to its file number, and 16 × (k div 512) to its disk number. In place of its last piece, it has last − first + 128 × (k mod 512). Earlier versions of the package report a catalog with one as damaged. The first write that goes past byte k takes the later blocks off the entry, fills the rest of k's own block with zeros, and makes the run an ordinary one again.
+A run has a *cut* if a file was shortened to end inside its last piece. Only the first k bytes of that piece count, from 1 to 8,191, whatever its entry lists. Such a run has 128 added to its file number, and 16 × (k div 512) to its disk number. In place of its last piece, it has last − first + 128 × (k mod 512). Earlier versions of the package report a catalog with one as damaged. The first write that goes past byte k takes the later blocks off the entry, fills the rest of k's own block with zeros, and makes the run an ordinary one again.
 
 The whole copy with the higher revision counts. A directory's stamp is the revision that made it current, and a stamp of 0 in the catalog means that the disk has no directory yet.
 

@@ -25,10 +25,10 @@ const run_size = 6
 const earlier_attempts_at = runs_at + max_runs * run_size
 const lost_stamp_at = earlier_attempts_at + max_disks * 4
 
-// This is added to the file number of a run whose last piece isn't kept whole.
-const cut_short = 128
+// This is added to the file number of a run that has a cut in its last piece.
+const cut_flag = 128
 
-// The checksum is written last, so a copy that was cut short is never taken for a whole one.
+// The checksum is written last, so a copy whose writing broke off is never taken for a whole one.
 const checksum_at = catalog_size - 4
 
 pub type FileSize = u32 where it <= max_file_size
@@ -244,7 +244,7 @@ fn Catalog.encode_runs(self, edit bytes: [u8; catalog_size]) {
       bytes.store_le16(at + 4, run.last)
     } else {
       // The catalog has no bytes to spare, so what's kept goes in the bits that a run doesn't need.
-      bytes[at] = cut_short + run.file
+      bytes[at] = cut_flag + run.file
       bytes[at + 1] = run.disk + max_disks * u8(run.kept / 512)
       bytes.store_le16(at + 4, run.last - run.first + max_run_size * (run.kept % 512))
     }
@@ -315,13 +315,13 @@ fn decode_run(bytes: [u8; catalog_size], position: Size) -> Run? {
   at = runs_at + position * run_size
   (file, disk) = (bytes[at], bytes[at + 1])
   (first, last) = (bytes.load_le16(at + 2), bytes.load_le16(at + 4))
-  if file < cut_short {
+  if file < cut_flag {
     if Int(last) - first >= max_run_size { return none }
     return Run { file: try FileId.of(file), disk: try DiskId.of(disk), first, last }
   }
 
   Run {
-    file: try FileId.of(file - cut_short),
+    file: try FileId.of(file - cut_flag),
     disk: disk % max_disks,
     first,
     last: try first.checked_add(last % max_run_size),

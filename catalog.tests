@@ -45,7 +45,7 @@ test "the emptiest and the fullest catalog read back as they were written" {
   }
 }
 
-test "a run that's cut short reads back, whatever its size and wherever it's cut" {
+test "a run that has a cut reads back, whatever its size and wherever it's cut" {
   var catalog = fullest()
   catalog.pieces = PieceMap.new()
   (first, count) = (each(0, 0xffff - 95), each(1, 65, 96))

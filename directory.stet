@@ -598,7 +598,7 @@ fn Directory.read_version(edit self, disk: Mounted, version: Version) -> EntryCo
   header.count
 }
 
-// The other slot may hold what's left of a batch that was cut short. But if the catalog has no note
+// The other slot may hold what's left of a batch that broke off. But if the catalog has no note
 // of that batch, it's the catalog that is out of date.
 fn Directory.has_unknown_batch(edit self, disk: Mounted, version: Version) -> Bool fails Reason {
   proved require @count == 0

@@ -97,16 +97,16 @@ test "a changed byte in a header, an entry or a block is noticed" {
   expect first_byte(disk, version, 0) fails :damaged
 }
 
-// Each kind of seal would defeat a checksum of the same kind.
-fn sealed(kind: Int, body: [u8]) -> List<u8> {
-  seal = match kind {
+// Each kind would defeat a checksum of the same kind.
+fn with_checksum(kind: Int, body: [u8]) -> List<u8> {
+  checksum = match kind {
     0 => crc.crc32(0, body)
     1 => crc.crc32c(0, body)
     2 => u32.wrap(-body.sum(byte => Int(byte)))
     else => u32.wrap(xxh.xxh64(body))
   }
 
-  concat([body, seal.le_bytes()])
+  concat([body, checksum.le_bytes()])
 }
 
 // The seed is fixed, since one pair of blocks in 65,536 does match.
@@ -116,7 +116,10 @@ test "a block isn't taken for another, whatever checksums their records have" {
   var rng = random.new(73), directory = loaded(disk, Version {})
   entry = directory.start_piece(1, 0)
   var block = List<u8>()
-  while block.size < block_size { block.extend(sealed(kind, rng.bytes(record_size - 4))) }
+  while block.size < block_size {
+    block.extend(with_checksum(kind, rng.bytes(record_size - 4)))
+  }
+
   block.truncate(block_size)
   directory.write_block(disk, entry, 0, block)
 
@@ -124,7 +127,7 @@ test "a block isn't taken for another, whatever checksums their records have" {
   expect directory.read_block(disk, entry, 0, edit bytes) and bytes == block
   for _ in 0..8 {
     at = rng.below(block_size / record_size) * record_size
-    block[at..at + record_size].copy_from(sealed(kind, rng.bytes(record_size - 4)))
+    block[at..at + record_size].copy_from(with_checksum(kind, rng.bytes(record_size - 4)))
     disk.write(directory.block_at(entry, 0), block)
     expect directory.read_block(disk, entry, 0, edit bytes) fails :damaged
   }

@@ -12,11 +12,10 @@ import ./piece_map { max_disks }
 
 pub const max_listed = max_disks - 1
 
-// Whether a batch writes to a listed disk, and if so, whether that's before the one with its
-// record.
-pub type Turn = unneeded | earlier | later
+// Whether a batch visits a listed disk, and if so, whether that's before the one with its record.
+pub type VisitOrder = unneeded | earlier | later
 
-// What one batch left on one disk. It's whole if its directory is. `turns` is from its record, and
+// What one batch left on one disk. It's whole if its directory is. `visits` is from its record, and
 // is none if that's damaged or can't be read. It's abandoned if a later record calls it unfinished.
 pub data Share {
   stamp: u32,
@@ -24,7 +23,7 @@ pub data Share {
   is_whole: Bool = false,
   has_read_failed: Bool = false,
   is_abandoned: Bool = false,
-  turns: [Turn; max_listed]? = none,
+  visits: [VisitOrder; max_listed]? = none,
 }
 
 // What's in one of a disk's two slots. One that's spoiled was erased, torn or damaged.
@@ -53,11 +52,11 @@ fn Listed.predates(self, stamp: u32) -> Bool {
 }
 
 // Whether the batch left something undone on this disk. An old copy is no sign of that.
-fn Listed.refutes(self, share: Share, turn: Turn) -> Bool {
-  if turn is :unneeded or @has(share) or @predates(@expected.stamp) { return false }
+fn Listed.refutes(self, share: Share, order: VisitOrder) -> Bool {
+  if order is :unneeded or @has(share) or @predates(@expected.stamp) { return false }
 
   // The batch got past this disk, so this is an old copy, unless a later batch spoiled the share.
-  is_old = turn is :earlier and @predates(share.stamp) and not @traces.has(:spoiled)
+  is_old = order is :earlier and @predates(share.stamp) and not @traces.has(:spoiled)
   not is_old
 }
 
@@ -75,9 +74,9 @@ spec fn shows_nothing_from(disk: Listed, stamp: u32) -> Bool {
 
 spec fn is_complete(disks: [Listed], batch: Share) -> Bool {
   not batch.is_abandoned
-    and batch.turns is some(turns)
+    and batch.visits is some(visits)
     and every position in 0..min(disks.size, max_listed) {
-      turns[position] is :unneeded or holds(disks[position], batch)
+      visits[position] is :unneeded or holds(disks[position], batch)
     }
 }
 
@@ -102,12 +101,12 @@ pub fn choose(disks: [Listed]) -> Choice? {
   claim if result is some(choice) {
     choice.position < disks.size
       and disks[choice.position].traces[Int(choice.slot)] == :share(choice.share)
-      and choice.share.turns is some(turns)
+      and choice.share.visits is some(visits)
       and every position, disk in disks {
-        turns[position] is :unneeded
+        visits[position] is :unneeded
           or holds(disk, choice.share)
           or shows_nothing_from(disk, disk.expected.stamp)
-          or (turns[position] is :earlier and shows_nothing_from(disk, choice.share.stamp))
+          or (visits[position] is :earlier and shows_nothing_from(disk, choice.share.stamp))
       }
   }
 
@@ -147,9 +146,9 @@ fn counts(disks: [Listed], share: Share) -> Bool {
   claim if is_complete(disks, share) { result }
 
   if share.is_abandoned { return false }
-  turns = share.turns else return false
+  visits = share.visits else return false
   for position, disk in disks {
-    if disk.refutes(share, turns[position]) { return false }
+    if disk.refutes(share, visits[position]) { return false }
   }
 
   true

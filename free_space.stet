@@ -12,7 +12,7 @@ type Boundary = Int where 1 <= it <= max_blocks
 type PassedOver = Int where 0 <= it <= 16
 
 // No block that the directory listed is handed out before the disk's next insertion. So what was
-// there before a batch is still there if the batch is cut short.
+// there before a batch is still there if the batch breaks off.
 pub type FreeSpace {
   reserved: [u8; max_blocks / 8],
   handed_out: [u8; max_blocks / 8],

@@ -73,12 +73,12 @@ pub fn capacity(label: Label) -> Int {
 
 // The part of a range of bytes that falls in one piece or one block. It begins `before` bytes into
 // the range, and `start` bytes into the piece or the block.
-pub data Cut { before: Offset, start: Offset, size: Offset }
+pub data Overlap { before: Offset, start: Offset, size: Offset }
 
-// Cuts the range from `offset` to `end` down to the piece or the block that begins at `base`.
-pub fn Cut.of(offset: Offset, end: Offset, base: Offset, unit: Offset) -> Cut {
+// Returns how the range from `offset` to `end` overlaps the piece or block that begins at `base`.
+pub fn Overlap.of(offset: Offset, end: Offset, base: Offset, unit: Offset) -> Overlap {
   require offset <= end, base <= end, offset <= base + unit
 
   from = max(offset, base)
-  Cut { before: from - offset, start: from - base, size: min(end, base + unit) - from }
+  Overlap { before: from - offset, start: from - base, size: min(end, base + unit) - from }
 }

@@ -108,7 +108,7 @@ pub fn format(label: Label) -> Mounted fails DiskError {
 }
 
 // Checks every block, so that another system's disk is never overwritten. A disk that has this
-// label and nothing else counts as blank, since an earlier try may have been cut short.
+// label and nothing else counts as blank, since an earlier try may have broken off.
 fn find_blank(label: Label) -> Insertion fails Reason {
   claim if succeeds {
     every block in 0..label.blocks { was_unused(result, block, label) }

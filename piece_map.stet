@@ -9,14 +9,15 @@ pub const max_disks = 16
 pub const max_files = 64
 pub const max_runs = 200
 
-// The catalog has 7 bits for the size of a run that's cut short. No disk holds that many pieces.
+// The catalog has 7 bits for the size of a run that has a cut. No disk holds that many pieces.
 pub const max_run_size = 128
 
 pub type DiskId = u8 where it < max_disks
 pub type FileId = u8 where it < max_files
 
-// How many of a piece's bytes count. Shortening a file doesn't visit the disk with its new end, so
-// that disk still has the rest, until a write to the piece clears them.
+// How many of a piece's bytes count. If that's not all of them, the piece has a cut there.
+// Shortening a file doesn't visit the disk with its new end, so that disk still has the rest, until
+// a write to the piece clears them.
 pub type Kept = u16 where 1 <= it <= piece_size
 
 // The pieces of a file from `first` to `last`, which are all on one disk. Large files mostly fill

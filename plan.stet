@@ -6,7 +6,7 @@ must only panic explicitly
 
 import ./catalog { Catalog, File, FileSize, index_disk }
 import ./drive { block_size }
-import ./layout { Cut, Offset, max_file_size, piece_size, spare_blocks }
+import ./layout { Overlap, Offset, max_file_size, piece_size, spare_blocks }
 import ./name { Name }
 import ./piece_map { DiskId, FileId, Kept, max_disks, max_files }
 import ./refusal { Refusal, checked_name }
@@ -125,7 +125,7 @@ fn write<E>(
   is_large = end.ceil_div(block_size) - offset / block_size > spare_blocks
 
   for piece in offset / piece_size..end.ceil_div(piece_size) {
-    part = Cut.of(offset, end, piece * piece_size, piece_size)
+    part = Overlap.of(offset, end, piece * piece_size, piece_size)
     home = draft.pieces.disk_of(file, u16(piece))
     disk = if home is some(same) and not (is_large and part.size == piece_size) {
       same

@@ -25,7 +25,7 @@ fn disks_for(edit catalog: Catalog, changes: [Change]) -> List<u8> {
   disks
 }
 
-test "a write is cut at the edges of pieces, and an append follows it" {
+test "a write is split at the edges of pieces, and an append follows it" {
   var catalog = set_with([9]), writes = List<Text>()
   run(edit catalog, [:write("LOG", 2 * piece_size - 2, "abcde"), :append("LOG", "f")], write => {
     writes.push("{write.piece} {write.is_new} {write.start} {write.bytes.utf8_lossy()}")

@@ -6,7 +6,7 @@ must only panic explicitly
 import ./catalog { Catalog }
 import ./directory { BlockOfPiece, Directory, Entry }
 import ./drive { Drive, Operator, Reason, block_size }
-import ./layout { Cut, Offset, piece_size }
+import ./layout { Overlap, Offset, piece_size }
 import ./mount { Mounted }
 import ./name { Name }
 import ./piece_map { DiskId, FileId, Kept, max_disks }
@@ -32,7 +32,7 @@ pub MissingPiece is Shown {
 }
 
 // The part of one read that falls in one piece.
-data Span { read: Size, name: Name, file: FileId, piece: u16, kept: Kept, cut: Cut }
+data Span { read: Size, name: Name, file: FileId, piece: u16, kept: Kept, in_piece: Overlap }
 
 // For proofs only, the bytes that each part so far has stood for.
 pub type Answers = ProofOnly<List<Answer>>
@@ -73,7 +73,7 @@ pub fn read_batch<E>(catalog: Catalog, reads: [Read], deliver: fn(Part) fails E)
     part.read < reads.size and part.at + size_of(part.content) <= reads[part.read].size
   }
 
-  // No disk has a second turn, and the one that was in the drive never has to wait for its turn.
+  // No disk has a second visit, and the one that was in the drive never has to wait for its visit.
   claim before read_disk(_, id, _, _, _) { read_disk(id: id) never called }
   claim before read_disk(_, id, _, _, _) {
     inserted_disk called and (read_disk never called or inserted_disk never returned some(id))
@@ -84,7 +84,7 @@ pub fn read_batch<E>(catalog: Catalog, reads: [Read], deliver: fn(Part) fails E)
   claim before Span.part(span, skipped, content) {
     if content is :empty(_) {
       catalog.pieces.disk_of(span.file, span.piece) is none
-        or span.cut.start + skipped >= catalog.pieces.kept_of(span.file, span.piece)
+        or span.in_piece.start + skipped >= catalog.pieces.kept_of(span.file, span.piece)
         or (last Directory.find(_, span.file, span.piece) returned some(entry)
           and last Directory.read_block(entry: entry) returned false)
     }
@@ -116,7 +116,7 @@ pub fn read_batch<E>(catalog: Catalog, reads: [Read], deliver: fn(Part) fails E)
   }
 
   answer_spans(catalog, reads, none, edit answers, (span, edit so_far) => {
-    hand_over(span.part(0, :empty(span.cut.size)), edit so_far, deliver)
+    hand_over(span.part(0, :empty(span.in_piece.size)), edit so_far, deliver)
   })
 
   answers
@@ -219,7 +219,7 @@ fn read_disk<E>(
   disk = visit.begin(catalog, id, edit directory) catch error {
     answer_spans(catalog, reads, id, edit answers, (span, edit so_far) => {
       hand_over(
-        span.part(0, span.missing(span.cut.size, label, error.reason)),
+        span.part(0, span.missing(span.in_piece.size, label, error.reason)),
         edit so_far,
         deliver,
       )
@@ -264,9 +264,9 @@ fn answer_spans<E>(
 
       piece = u16(number)
       if catalog.pieces.disk_of(file, piece) != disk { continue }
-      cut = Cut.of(next.offset, end, number * piece_size, piece_size)
+      in_piece = Overlap.of(next.offset, end, number * piece_size, piece_size)
       kept = catalog.pieces.kept_of(file, piece)
-      answer(Span { read: position, name, file, piece, kept, cut }, edit answers)
+      answer(Span { read: position, name, file, piece, kept, in_piece }, edit answers)
     }
   }
 }
@@ -285,7 +285,7 @@ fn hand_over<E>(part: Part, edit answers: Answers, deliver: fn(Part) fails E) fa
 }
 
 fn Span.part(self, skipped: Offset, content: Content) -> Part {
-  Part { read: @read, at: @cut.before + skipped, content }
+  Part { read: @read, at: @in_piece.before + skipped, content }
 }
 
 fn Span.missing(self, size: Size, disk: Name, reason: Reason) -> Content {
@@ -311,7 +311,7 @@ fn Reader.read<E>(
     every read: Size, at: Size {
       times_answered(answers, read, at)
         == times_answered(old answers, read, at)
-          + Int(read == span.read and 0 <= at - span.cut.before < span.cut.size)
+          + Int(read == span.read and 0 <= at - span.in_piece.before < span.in_piece.size)
     }
   }
 
@@ -319,29 +319,33 @@ fn Reader.read<E>(
 
   // The catalog says that this piece was written here, so having no entry doesn't make it empty.
   entry = directory.find(span.file, span.piece) else return hand_over(
-    span.part(0, span.missing(span.cut.size, label, @absence)),
+    span.part(0, span.missing(span.in_piece.size, label, @absence)),
     edit answers,
     deliver,
   )
 
-  end = span.cut.start + span.cut.size
-  for block in span.cut.start / block_size..end.ceil_div(block_size) {
+  end = span.in_piece.start + span.in_piece.size
+  for block in span.in_piece.start / block_size..end.ceil_div(block_size) {
     invariant every read: Size, at: Size {
-      done = min(span.cut.size, block * block_size - span.cut.start)
+      done = min(span.in_piece.size, block * block_size - span.in_piece.start)
       times_answered(answers, read, at)
         == times_answered(old answers, read, at)
-          + Int(read == span.read and 0 <= at - span.cut.before < done)
+          + Int(read == span.read and 0 <= at - span.in_piece.before < done)
     }
 
-    cut = Cut.of(span.cut.start, end, block * block_size, block_size)
+    in_block = Overlap.of(span.in_piece.start, end, block * block_size, block_size)
     is_written = @hold(directory, entry, block, span.kept) catch reason {
-      hand_over(span.part(cut.before, span.missing(cut.size, label, reason)), edit answers, deliver)
+      hand_over(
+        span.part(in_block.before, span.missing(in_block.size, label, reason)),
+        edit answers,
+        deliver,
+      )
       continue
     }
 
-    bytes = @buffer[cut.start..cut.start + cut.size]
+    bytes = @buffer[in_block.start..in_block.start + in_block.size]
     hand_over(
-      span.part(cut.before, if is_written { :bytes(bytes) } else { :empty(cut.size) }),
+      span.part(in_block.before, if is_written { :bytes(bytes) } else { :empty(in_block.size) }),
       edit answers,
       deliver,
     )

@@ -73,7 +73,7 @@ pub fn rebuild(labels: [Str], onto: Replacement, serial: u64?) -> Catalog
   catalog
 }
 
-// Only the copy's catalog is replaced, so if that's cut short, the copy is accepted again.
+// Only the copy's catalog is replaced, so if that breaks off, the copy is accepted again.
 //
 // rebuild's proof goes by these claims. Without them its search may be too long for `stet add`.
 fn update_copy(edit rebuilt: Catalog, surveyed: Survey) fails DiskError {

@@ -5,7 +5,7 @@ must only panic explicitly
 import ./catalog { Catalog, Version, no_attempt }
 import ./directory { Directory, Header, sealed_checksum }
 import ./drive { DiskError, Drive, Operator, Reason, block_size }
-import ./evidence { Choice, Listed, Share, Trace, Turn, holds, max_listed }
+import ./evidence { Choice, Listed, Share, Trace, VisitOrder, holds, max_listed }
 import ./layout { Slot, directory_start }
 import ./mount { Mounted, is_blank }
 import ./name { Name }
@@ -144,7 +144,7 @@ fn inspect(names: [Name], name: Name, serial: u64?) -> Findings fails Reason {
       continue
     }
 
-    share.turns = turns_of(found, names)
+    share.visits = visits_of(found, names)
     if is_newer(found, findings.newest) { findings.newest = found }
   }
 
@@ -175,17 +175,17 @@ fn version_of(disk: Listed, slot: Slot, share: Share) -> Version {
 }
 
 // A batch visits its disks from the last in the set to the first.
-fn turns_of(found: Record, names: [Name]) -> [Turn; max_listed] {
+fn visits_of(found: Record, names: [Name]) -> [VisitOrder; max_listed] {
   require names.size <= max_listed
 
-  var turns = [Turn.unneeded; max_listed], turn = Turn.later
+  var visits = [VisitOrder.unneeded; max_listed], order = VisitOrder.later
   for disk in found.catalog.disks[..found.catalog.disk_count] {
     if disk.version.attempt != found.mark { continue }
-    if names.find(disk.name) is some(position) { turns[position] = turn }
-    if disk.name == found.holder { turn = :earlier }
+    if names.find(disk.name) is some(position) { visits[position] = order }
+    if disk.name == found.holder { order = :earlier }
   }
 
-  turns
+  visits
 }
 
 // Goes back for a record that wasn't kept.
@@ -202,7 +202,8 @@ fn revisit(listed: Listed, choice: Choice, serial: u64?) -> Record fails DiskErr
 fn note_unconfirmed(edit catalog: Catalog, listed: [Listed], batch: Share) {
   spec was = old catalog
 
-  // A disk that it needed is confirmed just if that one, or one with a later turn, has its share.
+  // A disk that it needed is confirmed just if that one, or one that it visits later, has its
+  // share.
   claim every id in 1..catalog.disk_count {
     catalog.disks[id].is_unconfirmed
       == (was.disks[id].version.stamp == batch.stamp and not was_reached(was, id, listed, batch))

@@ -18,7 +18,7 @@ import ./catalog { Catalog, Version, catalog_size, index_disk, no_attempt }
 import ./directory { BlockOfPiece, Directory, Entry, erase_unfinished }
 import ./drive { DiskError, Drive, Insertion, Reason, block_size }
 import ./index
-import ./layout { Cut, directory_start, is_for_data, is_in_directory }
+import ./layout { Overlap, directory_start, is_for_data, is_in_directory }
 import ./mount { Mounted }
 import ./piece_map { DiskId, max_disks }
 import ./plan { Change, PieceWrite }
@@ -43,10 +43,10 @@ pub fn apply(edit catalog: Catalog, changes: [Change]) fails Refusal | DiskError
   // The catalog drops a disk's marks only once what their batches left there has been erased.
   claim before note_attempt(noted, needed, _) { was_room_made(noted, needed) }
 
-  // Each new directory that the catalog names is the one that its disk's turn saved.
-  claim before commit(_, _, shares) {
+  // Each new directory that the catalog names is the one that was saved on the visit to its disk.
+  claim before commit(_, _, written) {
     every id in 0..max_disks {
-      if shares[id] is some(share) { write_disk(_, DiskId(id), _, _) returned share }
+      if written[id] is some(on_disk) { write_disk(_, DiskId(id), _, _) returned on_disk }
     }
   }
 
@@ -207,7 +207,7 @@ fn fingerprint(catalog: Catalog, changes: [Change]) -> u32 {
   u32.wrap(hash) | 1  // That keeps it from being no_attempt.
 }
 
-// Writes one disk's share of the batch, as a version that the catalog doesn't name yet.
+// Writes the batch's changes to one disk, as a version that the catalog doesn't name yet.
 fn write_disk(catalog: Catalog, id: DiskId, changes: [Change], mark: u32) -> Written
     fails Refusal | DiskError | Repeat {
   claim before Drive.write(insertion, block, _) {
@@ -250,7 +250,7 @@ fn write_disk(catalog: Catalog, id: DiskId, changes: [Change], mark: u32) -> Wri
     fail error
   }
 
-  version = write_share(disk, edit directory, catalog, id, changes, mark) catch Reason(reason) {
+  version = write_version(disk, edit directory, catalog, id, changes, mark) catch Reason(reason) {
     fail DiskError { label: catalog.disks[id].name, reason }
   }
 
@@ -261,7 +261,7 @@ fn write_disk(catalog: Catalog, id: DiskId, changes: [Change], mark: u32) -> Wri
 //
 // write_disk's proof goes by these claims, even the ones that it repeats. Without them it has to
 // follow this body too, and can take a longer search than `stet add` allows.
-fn write_share(
+fn write_version(
   disk: Mounted,
   edit directory: Directory,
   catalog: Catalog,
@@ -313,7 +313,7 @@ fn write_share(
 fn commit(edit catalog: Catalog, changes: [Change], written: [Written?; max_disks])
     fails Refusal | DiskError {
   claim before Drive.write(insertion, _, _) {
-    if written[index_disk] is some(share) { insertion == share.insertion }
+    if written[index_disk] is some(on_disk) { insertion == on_disk.insertion }
   }
 
   claim before index.replace_catalog(_, next, _) {
@@ -325,7 +325,7 @@ fn commit(edit catalog: Catalog, changes: [Change], written: [Written?; max_disk
   var draft = copy catalog
   plan.run(edit draft, changes, _ => {})
   for id in 0..max_disks {
-    if written[id] is some(share) { draft.disks[id].version = share.version }
+    if written[id] is some(on_disk) { draft.disks[id].version = on_disk.version }
   }
 
   // A backup of the index disk has the same catalog, but lacks the pieces that were just written.
@@ -370,7 +370,7 @@ fn Writer.put(edit self, edit directory: Directory, write: PieceWrite) fails Rea
 
   end = write.start + write.bytes.size
   for block in write.start / block_size..end.ceil_div(block_size) {
-    part = Cut.of(write.start, end, block * block_size, block_size)
+    part = Overlap.of(write.start, end, block * block_size, block_size)
     bytes = write.bytes[part.before..part.before + part.size]
     if part.size == block_size {
       if @held == (entry, block) { @held = none }
@@ -385,7 +385,7 @@ fn Writer.put(edit self, edit directory: Directory, write: PieceWrite) fails Rea
 // Before a write that goes past where its piece was cut off, makes the rest of that piece as if it
 // had never been written.
 //
-// Writer.put's proof goes by these claims, as write_disk's does by write_share's.
+// Writer.put's proof goes by these claims, as write_disk's does by write_version's.
 fn Writer.clear_cut_off(edit self, edit directory: Directory, entry: Entry, write: PieceWrite)
     fails Reason {
   proved require entry < directory.count

@@ -107,7 +107,7 @@ test "retiring that disk lets changes go on, and a rebuild from it alone gets it
   expect shack.log() == "32768 lost, 32768 good, 4464 newer"
 }
 
-test "a finished batch stops changes too, unless a listed disk had its turn after the others" {
+test "a finished batch stops changes too, unless a listed disk was visited after the others" {
   var shack = Shack.new(70_000), log = pattern(70_128)
   log[40_000] = 'x'
   backup = shack.desk.floppies[0]

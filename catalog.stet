@@ -13,7 +13,7 @@ import ./piece_map {
 import ./refusal { Refusal, checked_name }
 
 pub const index_disk: DiskId = 0
-pub const no_attempt: u32 = 0
+pub const no_mark: u32 = 0
 pub const catalog_size = catalog_blocks * block_size
 
 const disks_at = 8
@@ -22,8 +22,8 @@ const files_at = disks_at + max_disks * disk_size
 const file_size = 20
 const runs_at = files_at + max_files * file_size
 const run_size = 6
-const earlier_attempts_at = runs_at + max_runs * run_size
-const lost_stamp_at = earlier_attempts_at + max_disks * 4
+const earlier_marks_at = runs_at + max_runs * run_size
+const lost_stamp_at = earlier_marks_at + max_disks * 4
 
 // This is added to the file number of a run that has a cut in its last piece.
 const cut_flag = 128
@@ -35,29 +35,29 @@ pub type FileSize = u32 where it <= max_file_size
 type DiskCount = Int where 1 <= it <= max_disks
 
 // Names a disk's current directory. The stamp is the catalog's revision when that was written, or 0
-// if none has been. The attempts are the marks of batches that have begun since then and haven't
+// if none has been. The marks are those of batches that have begun since then and haven't
 // finished, either of which may have left a directory on the disk.
 pub data Version {
   stamp: u32 = 0,
   slot: Slot = :second,
   checksum: u32 = 0,
-  attempt: u32 = no_attempt,
-  earlier_attempt: u32 = no_attempt,
+  mark: u32 = no_mark,
+  earlier_mark: u32 = no_mark,
 }
 
-pub fn Version.has_attempt(self, mark: u32) -> Bool {
-  mark != no_attempt and (mark == @attempt or mark == @earlier_attempt)
+pub fn Version.has_mark(self, mark: u32) -> Bool {
+  mark != no_mark and (mark == @mark or mark == @earlier_mark)
 }
 
-pub fn Version.has_room_for_attempt(self) -> Bool { @earlier_attempt == no_attempt }
+pub fn Version.has_room_for_mark(self) -> Bool { @earlier_mark == no_mark }
 
 // If there are two already, the earlier one is dropped.
-pub fn Version.add_attempt(edit self, mark: u32) {
-  if mark == no_attempt or @has_attempt(mark) { return }
-  (@attempt, @earlier_attempt) = (mark, @attempt)
+pub fn Version.add_mark(edit self, mark: u32) {
+  if mark == no_mark or @has_mark(mark) { return }
+  (@mark, @earlier_mark) = (mark, @mark)
 }
 
-pub fn Version.drop_attempts(edit self) { (@attempt, @earlier_attempt) = (no_attempt, no_attempt) }
+pub fn Version.drop_marks(edit self) { (@mark, @earlier_mark) = (no_mark, no_mark) }
 
 // A retired disk is given no new pieces. One is unconfirmed if a rebuild brought back a batch that
 // may never have reached it. Another batch would then leave it outdated for good.
@@ -211,8 +211,8 @@ fn Catalog.encode_disks(self, edit bytes: [u8; catalog_size]) {
     bytes[at + 19] = u8(Int(disk.version.slot))
     bytes.store_le32(at + 20, disk.version.stamp)
     bytes.store_le32(at + 24, disk.version.checksum)
-    bytes.store_le32(at + 28, disk.version.attempt)
-    bytes.store_le32(earlier_attempts_at + 4 * id, disk.version.earlier_attempt)
+    bytes.store_le32(at + 28, disk.version.mark)
+    bytes.store_le32(earlier_marks_at + 4 * id, disk.version.earlier_mark)
   }
 }
 
@@ -340,8 +340,8 @@ fn decode_disk(bytes: [u8; catalog_size], id: DiskId) -> Disk? {
       slot: if bytes[at + 19] == 0 { :first } else { :second },
       stamp: bytes.load_le32(at + 20),
       checksum: bytes.load_le32(at + 24),
-      attempt: bytes.load_le32(at + 28),
-      earlier_attempt: bytes.load_le32(earlier_attempts_at + 4 * Int(id)),
+      mark: bytes.load_le32(at + 28),
+      earlier_mark: bytes.load_le32(earlier_marks_at + 4 * Int(id)),
     },
   }
 }

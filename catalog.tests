@@ -12,8 +12,8 @@ fn fullest() -> Catalog {
       stamp: u32(id),
       slot: :first,
       checksum: 0xfedc_ba98,
-      attempt: 0x8765_4321,
-      earlier_attempt: 0x9abc_def0 + u32(id),
+      mark: 0x8765_4321,
+      earlier_mark: 0x9abc_def0 + u32(id),
     }
 
     name = named("DISK{id.zero_pad(12)}")

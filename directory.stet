@@ -5,7 +5,7 @@ must only panic explicitly
 
 import crc
 import xxh { xxh64 }
-import ./catalog { Version, catalog_size, no_attempt }
+import ./catalog { Version, catalog_size, no_mark }
 import ./drive { Block, Drive, Insertion, Reason, block_size }
 import ./free_space { FreeSpace }
 import ./layout { blocks_per_piece, catalog_blocks, data_start, directory_blocks, directory_start }
@@ -28,7 +28,7 @@ pub type EntryCount = Int where 0 <= it <= max_entries
 pub type Entry = Int where 0 <= it < max_entries
 pub type BlockOfPiece = Int where 0 <= it < blocks_per_piece
 
-pub data Header { stamp: u32, attempt: u32, count: EntryCount }
+pub data Header { stamp: u32, mark: u32, count: EntryCount }
 
 // Whether the disk was found, during this insertion, to have this version's stamp. If the stamp is
 // 0, there's no older copy that it could be.
@@ -56,8 +56,8 @@ spec fn shows_unknown_batch(bytes: [u8], version: Version) -> Bool {
     and bytes.load_le32(12) == crc.crc32_of(0, bytes[..12])
     and bytes.load_le32(8) <= max_entries
     and bytes.load_le32(0) > version.stamp
-    and bytes.load_le32(4) != version.attempt
-    and bytes.load_le32(4) != version.earlier_attempt
+    and bytes.load_le32(4) != version.mark
+    and bytes.load_le32(4) != version.earlier_mark
 }
 
 // The entries stay in the form that they have on the disk, so that no second buffer is needed.
@@ -121,7 +121,7 @@ pub spec fn Directory.is_reserved_in(self, entry: Entry, space: FreeSpace) -> Bo
   }
 }
 
-pub fn Directory.new(own_mark: u32 = no_attempt) -> Directory {
+pub fn Directory.new(own_mark: u32 = no_mark) -> Directory {
   Directory { bytes: [0; directory_size], count: 0, space: FreeSpace.new(1, 1), own_mark }
 }
 
@@ -250,7 +250,7 @@ pub fn Directory.save(edit self, disk: Mounted, loaded: Version, stamp: u32) -> 
 
   // The drive wrote each block that the version's checksum covers, to the version's slot.
   claim if succeeds {
-    end = header_size + (@count + Int(loaded.attempt != no_attempt)) * entry_size
+    end = header_size + (@count + Int(loaded.mark != no_mark)) * entry_size
     result.checksum == crc.crc32_of(0, @bytes[..end])
       and every index in 0..end.ceil_div(block_size) {
         any Drive.write(insertion, block, sent) returned :done {
@@ -266,8 +266,8 @@ pub fn Directory.save(edit self, disk: Mounted, loaded: Version, stamp: u32) -> 
     every index in 0..blocks_per_piece { @listed(entry, index) == (old self).listed(entry, index) }
   }
 
-  stored = EntryCount.of(@count + Int(loaded.attempt != no_attempt)) else fail :damaged
-  @complete(Header { stamp, attempt: loaded.attempt, count: stored })
+  stored = EntryCount.of(@count + Int(loaded.mark != no_mark)) else fail :damaged
+  @complete(Header { stamp, mark: loaded.mark, count: stored })
 
   // The header goes last, so a rebuild that finds it knows that the other blocks were written.
   end = entry_start(stored)
@@ -288,11 +288,11 @@ fn Directory.complete(edit self, header: Header) {
   }
 
   @bytes.store_le32(0, header.stamp)
-  @bytes.store_le32(4, header.attempt)
+  @bytes.store_le32(4, header.mark)
   @bytes.store_le32(8, u32(header.count))
   @bytes.store_le32(12, crc.crc32(0, @bytes[..12]))
   @bytes[entry_start(@count)..].fill(0)
-  if header.count > @count { seal(edit @bytes, @count, @record, header.attempt) }
+  if header.count > @count { seal(edit @bytes, @count, @record, header.mark) }
 
   prove every entry in 0..@count {
     every index in 0..blocks_per_piece {
@@ -605,12 +605,12 @@ fn Directory.has_unknown_batch(edit self, disk: Mounted, version: Version) -> Bo
   claim if succeeds and not result { was_not_newer(disk.insertion, version) }
 
   // A disk that has this very batch already isn't let through.
-  claim if succeeds and not result and @own_mark != no_attempt {
+  claim if succeeds and not result and @own_mark != no_mark {
     every Drive.read(_, _, bytes) returned answer {
       answer is not :done
         or Header.decode(bytes) is not some(other)
         or other.stamp <= version.stamp
-        or other.attempt != @own_mark
+        or other.mark != @own_mark
     }
   }
 
@@ -629,9 +629,9 @@ fn Directory.has_unknown_batch(edit self, disk: Mounted, version: Version) -> Bo
 
   other = Header.decode(@bytes[..block_size]) else return false
   if other.stamp <= version.stamp { return false }
-  if not version.has_attempt(other.attempt) { return true }
-  if other.attempt == @own_mark { @is_repeat = true }
-  other.attempt == @own_mark
+  if not version.has_mark(other.mark) { return true }
+  if other.mark == @own_mark { @is_repeat = true }
+  other.mark == @own_mark
 }
 
 pub fn Header.decode(bytes: [u8]) -> Header? {
@@ -639,7 +639,7 @@ pub fn Header.decode(bytes: [u8]) -> Header? {
 
   if bytes.load_le32(12) != crc.crc32(0, bytes[..12]) { return none }
   count = try EntryCount.of(bytes.load_le32(8))
-  Header { stamp: bytes.load_le32(0), attempt: bytes.load_le32(4), count }
+  Header { stamp: bytes.load_le32(0), mark: bytes.load_le32(4), count }
 }
 
 fn Directory.block_at(self, entry: Entry, index: BlockOfPiece) -> Block fails Reason {

@@ -20,7 +20,7 @@ fn rewrite(disk: Mounted, version: Version, piece: u16, byte: u8) -> Version {
   var directory = loaded(disk, version)
   entry = directory.find(1, piece) else { directory.start_piece(1, piece) }
   directory.write_block(disk, entry, 0, [byte; block_size])
-  directory.save(disk, Version { ..version, attempt: 5 }, version.stamp + 1)
+  directory.save(disk, Version { ..version, mark: 5 }, version.stamp + 1)
 }
 
 fn first_byte(disk: Mounted, version: Version, piece: u16) -> u8? {
@@ -55,7 +55,7 @@ test "an unfinished batch leaves the last version as it was" {
   disk = formatted()
   version = rewrite(disk, Version {}, 0, 'a')
   _ = rewrite(disk, version, 0, 'b')
-  expect first_byte(disk, Version { ..version, attempt: 5 }, 0) == 'a'
+  expect first_byte(disk, Version { ..version, mark: 5 }, 0) == 'a'
 }
 
 test "a disk with a batch that the catalog never heard of is newer" {
@@ -64,9 +64,9 @@ test "a disk with a batch that the catalog never heard of is newer" {
   expect loaded(disk, Version {}) fails :newer
   second = rewrite(disk, first, 0, 'b')
   expect loaded(disk, first) fails :newer
-  expect loaded(disk, Version { ..first, attempt: 7 }) fails :newer
+  expect loaded(disk, Version { ..first, mark: 7 }) fails :newer
   _ = rewrite(disk, second, 0, 'c')
-  expect loaded(disk, Version { ..first, attempt: 5 }) fails :newer
+  expect loaded(disk, Version { ..first, mark: 5 }) fails :newer
 }
 
 test "a copy from before the last batch is outdated" {

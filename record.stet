@@ -28,7 +28,7 @@ pub fn read(disk: Mounted, directory: Directory, stamp: u32, mark: u32) -> Recor
 
   // Once a directory isn't current, a later batch may put its own record in the same blocks.
   id = catalog.find_disk(disk.label.name) else fail :damaged
-  is_own = Int(catalog.revision) + 1 == stamp and catalog.disks[id].version.attempt == mark
+  is_own = Int(catalog.revision) + 1 == stamp and catalog.disks[id].version.mark == mark
   if not is_own { fail :damaged }
   Record { catalog, stamp, mark, holder: disk.label.name }
 }
@@ -43,8 +43,8 @@ pub fn Record.version_before(self, name: Name) -> Version? {
 pub fn Record.is_all_that_was_missed(self, own: Catalog) -> Bool {
   // A copy that knows the batch as unfinished was made after it began, and may have later pieces.
   // Any other copy with later pieces has this batch's, or has gone its own way from who knows when.
-  is_later = own.disks[..own.disk_count].any(disk => disk.version.has_attempt(@mark))
-  @catalog.disks[index_disk].version.attempt == @mark
+  is_later = own.disks[..own.disk_count].any(disk => disk.version.has_mark(@mark))
+  @catalog.disks[index_disk].version.mark == @mark
     and @catalog.disks[..@catalog.disk_count].all(disk => {
       (before, kept) = (@catalog.last_write_to(disk.name), own.last_write_to(disk.name))
       kept == before or (is_later and kept.0 > before.0)
@@ -71,7 +71,7 @@ pub spec fn has_same_files(a: Catalog, b: Catalog) -> Bool {
 pub fn Record.finished(self) -> Catalog {
   var saved = Catalog { ..@catalog, revision: @stamp }
   for edit disk in saved.disks {
-    if disk.version.attempt != @mark { continue }
+    if disk.version.mark != @mark { continue }
     disk.version = Version {
       stamp: @stamp,
       slot: disk.version.slot.other(),

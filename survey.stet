@@ -2,7 +2,7 @@
 
 must only panic explicitly
 
-import ./catalog { Catalog, Version, no_attempt }
+import ./catalog { Catalog, Version, no_mark }
 import ./directory { Directory, Header, sealed_checksum }
 import ./drive { DiskError, Drive, Operator, Reason, block_size }
 import ./evidence { Choice, Listed, Share, Trace, VisitOrder, holds, max_listed }
@@ -83,7 +83,7 @@ pub fn Survey.without_batch(self, own: Catalog) -> Catalog {
     own.disks[..own.disk_count].any(disk => disk.version.stamp == own.revision)
   var catalog = own
   for edit disk in catalog.disks {
-    if not has_only_earlier_marks { disk.version.drop_attempts() }
+    if not has_only_earlier_marks { disk.version.drop_marks() }
     if @listed[..@count].any(seen => seen.name == disk.name) { disk.is_unconfirmed = false }
   }
 
@@ -116,7 +116,7 @@ fn learn_from(newest: Record, edit disk: Listed) {
   disk.expected = known
   for edit trace in disk.traces {
     :share(share) = edit trace else continue
-    share.is_abandoned = share.mark != newest.mark and known.has_attempt(share.mark)
+    share.is_abandoned = share.mark != newest.mark and known.has_mark(share.mark)
   }
 }
 
@@ -162,7 +162,7 @@ fn read_trace(disk: Mounted, slot: Slot) -> Trace fails Reason {
   }
 
   if Header.decode(bytes) is some(header) {
-    return :share(Share { stamp: header.stamp, mark: header.attempt })
+    return :share(Share { stamp: header.stamp, mark: header.mark })
   }
 
   if is_blank(bytes) and bytes[0] != 0 { :blank } else { :spoiled }
@@ -170,8 +170,8 @@ fn read_trace(disk: Mounted, slot: Slot) -> Trace fails Reason {
 
 // How a catalog would name the directory in this slot, whatever is in the other.
 fn version_of(disk: Listed, slot: Slot, share: Share) -> Version {
-  attempt = disk.share_in(slot.other())?.mark else no_attempt
-  Version { stamp: share.stamp, slot, checksum: sealed_checksum(share.mark), attempt }
+  mark = disk.share_in(slot.other())?.mark else no_mark
+  Version { stamp: share.stamp, slot, checksum: sealed_checksum(share.mark), mark }
 }
 
 // A batch visits its disks from the last in the set to the first.
@@ -180,7 +180,7 @@ fn visits_of(found: Record, names: [Name]) -> [VisitOrder; max_listed] {
 
   var visits = [VisitOrder.unneeded; max_listed], order = VisitOrder.later
   for disk in found.catalog.disks[..found.catalog.disk_count] {
-    if disk.version.attempt != found.mark { continue }
+    if disk.version.mark != found.mark { continue }
     if names.find(disk.name) is some(position) { visits[position] = order }
     if disk.name == found.holder { order = :earlier }
   }
@@ -239,13 +239,13 @@ fn leave_out_others(edit catalog: Catalog, listed: [Listed]) {
   for edit disk in catalog.disks[1..catalog.disk_count] {
     seen = listed.first_where(other => other.name == disk.name) else continue
     match seen.traces[Int(disk.version.slot.other())] {
-      :share(share) if share.stamp > disk.version.stamp => disk.version.add_attempt(share.mark)
+      :share(share) if share.stamp > disk.version.stamp => disk.version.add_mark(share.mark)
       :unreadable => {
         // The newest record knows which batches may have left a directory there.
         known = seen.expected
         if known.stamp != disk.version.stamp or known.checksum != disk.version.checksum { continue }
-        disk.version.add_attempt(known.earlier_attempt)
-        disk.version.add_attempt(known.attempt)
+        disk.version.add_mark(known.earlier_mark)
+        disk.version.add_mark(known.mark)
       }
       else => {}
     }

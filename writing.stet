@@ -14,7 +14,7 @@
 must only panic explicitly
 
 import xxh { xxh64 }
-import ./catalog { Catalog, Version, catalog_size, index_disk, no_attempt }
+import ./catalog { Catalog, Version, catalog_size, index_disk, no_mark }
 import ./directory { BlockOfPiece, Directory, Entry, erase_unfinished }
 import ./drive { DiskError, Drive, Insertion, Reason, block_size }
 import ./index
@@ -41,7 +41,7 @@ pub fn apply(edit catalog: Catalog, changes: [Change]) fails Refusal | DiskError
   }
 
   // The catalog drops a disk's marks only once what their batches left there has been erased.
-  claim before note_attempt(noted, needed, _) { was_room_made(noted, needed) }
+  claim before note_mark(noted, needed, _) { was_room_made(noted, needed) }
 
   // Each new directory that the catalog names is the one that was saved on the visit to its disk.
   claim before commit(_, _, written) {
@@ -57,10 +57,10 @@ pub fn apply(edit catalog: Catalog, changes: [Change]) fails Refusal | DiskError
 
   if changes.is_empty() { return }
   is_needed = disks_needed(catalog, changes)
-  var mark = no_attempt
+  var mark = no_mark
   if is_needed[1..].has(true) {
-    make_room_for_attempt(catalog, is_needed)
-    mark = note_attempt(edit catalog, is_needed, changes)
+    make_room_for_mark(catalog, is_needed)
+    mark = note_mark(edit catalog, is_needed, changes)
   }
 
   // Going backward ends on the index disk.
@@ -74,7 +74,7 @@ pub fn apply(edit catalog: Catalog, changes: [Change]) fails Refusal | DiskError
     if not is_needed[id] { continue }
     written[id] = write_disk(catalog, DiskId(id), changes, mark) catch Repeat(repeat) {
       // The refusal is what the caller has to hear of, even if it can't be saved.
-      withdraw_attempt(edit catalog, DiskId(id), mark) catch _ {}
+      withdraw_mark(edit catalog, DiskId(id), mark) catch _ {}
       fail repeat.error
     }
   }
@@ -95,18 +95,18 @@ fn disks_needed(catalog: Catalog, changes: [Change]) -> [Bool; max_disks] fails 
 spec fn was_room_made(catalog: Catalog, is_needed: [Bool; max_disks]) -> Bool {
   every id in 1..catalog.disk_count {
     not is_needed[id]
-      or catalog.disks[id].version.has_room_for_attempt()
+      or catalog.disks[id].version.has_room_for_mark()
       or clear_disk(_, DiskId(id)) returned _
   }
 }
 
-fn make_room_for_attempt(catalog: Catalog, is_needed: [Bool; max_disks]) fails DiskError {
+fn make_room_for_mark(catalog: Catalog, is_needed: [Bool; max_disks]) fails DiskError {
   claim if succeeds { was_room_made(catalog, is_needed) }
   claim every visit.begin(_, id, _) returned _ { id != index_disk }
 
   var is_index_checked = false
   for id in 1..catalog.disk_count {
-    if not is_needed[id] or catalog.disks[id].version.has_room_for_attempt() { continue }
+    if not is_needed[id] or catalog.disks[id].version.has_room_for_mark() { continue }
 
     // A batch that was in doubt may have finished, and only the index disk can say so.
     if not is_index_checked { _ = index.obtain(catalog) }
@@ -140,47 +140,47 @@ fn clear_disk(catalog: Catalog, id: DiskId) fails DiskError {
 }
 
 // Returns the batch's mark.
-fn note_attempt(edit catalog: Catalog, is_needed: [Bool; max_disks], changes: [Change]) -> u32
+fn note_mark(edit catalog: Catalog, is_needed: [Bool; max_disks], changes: [Change]) -> u32
     fails DiskError {
   // Each disk gets this batch's own mark, and keeps the last one's if there's room.
   claim if succeeds {
     every id in 1..old catalog.disk_count {
       (was, now) = ((old catalog).disks[id].version, catalog.disks[id].version)
       if is_needed[id] {
-        fingerprint returned now.attempt
-          and now.attempt == result
-          and (not was.has_room_for_attempt() or now.earlier_attempt == was.attempt)
+        fingerprint returned now.mark
+          and now.mark == result
+          and (not was.has_room_for_mark() or now.earlier_mark == was.mark)
       } else {
         now == was
       }
     }
   }
 
-  attempt = fingerprint(catalog, changes)
+  mark = fingerprint(catalog, changes)
   var draft = copy catalog
   for id in 1..draft.disk_count {
     if not is_needed[id] { continue }
 
     // Each batch needs a mark of its own, since a copy of the index disk may have the last one.
     edit version = draft.disks[id].version
-    was_cleared = not version.has_room_for_attempt()
-    version.earlier_attempt = if was_cleared { no_attempt } else { version.attempt }
-    version.attempt = attempt
+    was_cleared = not version.has_room_for_mark()
+    version.earlier_mark = if was_cleared { no_mark } else { version.mark }
+    version.mark = mark
   }
 
   index.replace_catalog(edit catalog, edit draft)
-  attempt
+  mark
 }
 
 // Takes a repeated batch's mark off the disk that refused it, and those that it had yet to reach.
 // Otherwise the next batch would take what's there for this one's remains, and write over it.
-fn withdraw_attempt(edit catalog: Catalog, refused: DiskId, mark: u32) fails DiskError {
+fn withdraw_mark(edit catalog: Catalog, refused: DiskId, mark: u32) fails DiskError {
   var draft = copy catalog
   for id in 1..=Int(refused) {
     edit version = draft.disks[id].version
-    if version.attempt != mark { continue }
-    version.attempt = version.earlier_attempt
-    version.earlier_attempt = no_attempt
+    if version.mark != mark { continue }
+    version.mark = version.earlier_mark
+    version.earlier_mark = no_mark
   }
 
   index.replace_catalog(edit catalog, edit draft)
@@ -204,7 +204,7 @@ fn fingerprint(catalog: Catalog, changes: [Change]) -> u32 {
     }
   }
 
-  u32.wrap(hash) | 1  // That keeps it from being no_attempt.
+  u32.wrap(hash) | 1  // That keeps it from being no_mark.
 }
 
 // Writes the batch's changes to one disk, as a version that the catalog doesn't name yet.
@@ -232,7 +232,7 @@ fn write_disk(catalog: Catalog, id: DiskId, changes: [Change], mark: u32) -> Wri
   claim before Directory.save { id == index_disk or Directory.write_record returned _ }
   claim before Drive.write(_, block, _) {
     version = catalog.disks[id].version
-    version.earlier_attempt == no_attempt
+    version.earlier_mark == no_mark
       or is_in_directory(block, version.slot.other())
       or erase_unfinished returned _
   }
@@ -280,7 +280,7 @@ fn write_version(
   claim before Directory.save { id == index_disk or Directory.write_record returned _ }
   claim before Drive.write(_, block, _) {
     version = catalog.disks[id].version
-    version.earlier_attempt == no_attempt
+    version.earlier_mark == no_mark
       or is_in_directory(block, version.slot.other())
       or erase_unfinished returned _
   }
@@ -289,7 +289,7 @@ fn write_version(
 
   // A rebuild may count an unfinished batch, so its directory has to go before its blocks do.
   current = catalog.disks[id].version
-  if current.earlier_attempt != no_attempt { erase_unfinished(disk, current) }
+  if current.earlier_mark != no_mark { erase_unfinished(disk, current) }
 
   var draft = copy catalog, needs_index = false
   var writer = Writer { disk, absence: catalog.absence_on(id) }
@@ -303,11 +303,11 @@ fn write_version(
 
   writer.flush(edit directory)
   if id != index_disk {
-    if needs_index { draft.disks[index_disk].version.attempt = mark }
+    if needs_index { draft.disks[index_disk].version.mark = mark }
     record.write(disk, edit directory, draft)
   }
 
-  directory.save(disk, Version { ..current, attempt: mark }, stamp)
+  directory.save(disk, Version { ..current, mark: mark }, stamp)
 }
 
 fn commit(edit catalog: Catalog, changes: [Change], written: [Written?; max_disks])

@@ -7,9 +7,9 @@ import ../helpers { pattern }
 import ./shack { Shack }
 
 // Puts four pieces of LOG in these blocks, and returns the checksum of their directory.
-fn store_pieces(edit disk: [u8], first_piece: Int, blocks: [Int], attempt: u32) -> u32 {
+fn store_pieces(edit disk: [u8], first_piece: Int, blocks: [Int], mark: u32) -> u32 {
   log = pattern(65_536)
-  header = concat([u32(4).le_bytes(), attempt.le_bytes(), u32(4).le_bytes()])
+  header = concat([u32(4).le_bytes(), mark.le_bytes(), u32(4).le_bytes()])
   var directory = concat([header, crc.crc32(0, header).le_bytes()])
   for n, block in blocks {
     if n % 8 == 0 { directory.extend([0, 0xff, u8(first_piece + n / 8), 0]) }

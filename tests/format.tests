@@ -51,20 +51,20 @@ test "a seal and a record, worked by hand" {
   set.apply([:append("LOG", pattern(4 * 8192 + 2))])
   (index, disk) = (Drive.floppies[0].bytes, Drive.floppies[1].bytes)
 
-  attempt = disk[1028..1032]
-  expect disk[1024..].starts_with(concat([[4, 0, 0, 0], attempt, [2, 0, 0, 0]]))
+  mark = disk[1028..1032]
+  expect disk[1024..].starts_with(concat([[4, 0, 0, 0], mark, [2, 0, 0, 0]]))
   expect disk[1076..1108] == concat([[255, 0, 0, 0, 10, 0, 0, 0, 12, 0, 0, 0, 13, 0], [0; 18]])
-  expect checksum(disk[1024..1112]) == checksum(attempt)
+  expect checksum(disk[1024..1112]) == checksum(mark)
   expect index[1184..1216] == concat([[255], [0; 31]])
-  expect checksum(index[1024..1220]) == checksum(attempt)
+  expect checksum(index[1024..1220]) == checksum(mark)
 
   catalog = index[9 * 1024..12 * 1024]
   record = concat([disk[10 * 1024..11 * 1024], disk[12 * 1024..14 * 1024]])
   expect record.starts_with([3, 0, 0, 0, 2, 0, 2, 0]) and record[520..3068] == catalog[520..3068]
   expect record.ends_with(checksum(record[..3068]))
   for (at, name) in [(8, "D0"), (40, "D1")] {
-    expect record[at..at + 32] == concat([padded(name), [64, 0, 0, 1], [0; 8], attempt])
-    expect catalog[at + 19..at + 32] == concat([[0, 4, 0, 0, 0], checksum(attempt), [0; 4]])
+    expect record[at..at + 32] == concat([padded(name), [64, 0, 0, 1], [0; 8], mark])
+    expect catalog[at + 19..at + 32] == concat([[0, 4, 0, 0, 0], checksum(mark), [0; 4]])
   }
 }
 

@@ -11,9 +11,9 @@ import ./piece_map {
   DiskId, FileId, Kept, PieceMap, Run, max_disks, max_files, max_run_size, max_runs,
 }
 import ./refusal { Refusal, checked_name }
+import ./version { Version }
 
 pub const index_disk: DiskId = 0
-pub const no_mark: u32 = 0
 pub const catalog_size = catalog_blocks * block_size
 
 const disks_at = 8
@@ -33,31 +33,6 @@ const checksum_at = catalog_size - 4
 
 pub type FileSize = u32 where it <= max_file_size
 type DiskCount = Int where 1 <= it <= max_disks
-
-// Names a disk's current directory. The stamp is the catalog's revision when that was written, or 0
-// if none has been. The marks are those of batches that have begun since then and haven't
-// finished, either of which may have left a directory on the disk.
-pub data Version {
-  stamp: u32 = 0,
-  slot: Slot = :second,
-  checksum: u32 = 0,
-  mark: u32 = no_mark,
-  earlier_mark: u32 = no_mark,
-}
-
-pub fn Version.has_mark(self, mark: u32) -> Bool {
-  mark != no_mark and (mark == @mark or mark == @earlier_mark)
-}
-
-pub fn Version.has_room_for_mark(self) -> Bool { @earlier_mark == no_mark }
-
-// If there are two already, the earlier one is dropped.
-pub fn Version.add_mark(edit self, mark: u32) {
-  if mark == no_mark or @has_mark(mark) { return }
-  (@mark, @earlier_mark) = (mark, @mark)
-}
-
-pub fn Version.drop_marks(edit self) { (@mark, @earlier_mark) = (no_mark, no_mark) }
 
 // A retired disk is given no new pieces. One is unconfirmed if a rebuild brought back a batch that
 // may never have reached it. Another batch would then leave it outdated for good.

@@ -5,12 +5,15 @@ must only panic explicitly
 
 import crc
 import xxh { xxh64 }
-import ./catalog { Version, catalog_size, no_mark }
+import ./catalog { catalog_size }
 import ./drive { Block, Drive, Insertion, Reason, block_size }
 import ./free_space { FreeSpace }
-import ./layout { blocks_per_piece, catalog_blocks, data_start, directory_blocks, directory_start }
+import ./layout {
+  Slot, blocks_per_piece, catalog_blocks, data_start, directory_blocks, directory_start,
+}
 import ./mount { Mounted, has_read_failed, is_blank }
 import ./piece_map { FileId }
+import ./version { BatchId, Version, no_mark }
 
 const header_size = 16
 const entry_size = 4 + 4 * blocks_per_piece
@@ -28,7 +31,7 @@ pub type EntryCount = Int where 0 <= it <= max_entries
 pub type Entry = Int where 0 <= it < max_entries
 pub type BlockOfPiece = Int where 0 <= it < blocks_per_piece
 
-pub data Header { stamp: u32, mark: u32, count: EntryCount }
+pub data Header { batch: BatchId, count: EntryCount }
 
 // Whether the disk was found, during this insertion, to have this version's stamp. If the stamp is
 // 0, there's no older copy that it could be.
@@ -240,17 +243,17 @@ fn Directory.keep_entry(edit self, entry: Entry) {
   @count += 1
 }
 
-// Writes the directory beside the version that it was loaded from, which stays current until the
-// catalog names the one that's returned.
-pub fn Directory.save(edit self, disk: Mounted, loaded: Version, stamp: u32) -> Version
+// Writes the directory in the spare slot. The version that it was loaded from stays current until
+// the catalog names the one that's returned.
+pub fn Directory.save(edit self, disk: Mounted, spare: Slot, batch: BatchId) -> Version
     fails Reason {
   claim before Drive.write(insertion, block, _) {
-    insertion == disk.insertion and layout.is_in_directory(block, loaded.slot.other())
+    insertion == disk.insertion and layout.is_in_directory(block, spare)
   }
 
   // The drive wrote each block that the version's checksum covers, to the version's slot.
   claim if succeeds {
-    end = header_size + (@count + Int(loaded.mark != no_mark)) * entry_size
+    end = header_size + (@count + Int(batch.mark != no_mark)) * entry_size
     result.checksum == crc.crc32_of(0, @bytes[..end])
       and every index in 0..end.ceil_div(block_size) {
         any Drive.write(insertion, block, sent) returned :done {
@@ -266,17 +269,16 @@ pub fn Directory.save(edit self, disk: Mounted, loaded: Version, stamp: u32) -> 
     every index in 0..blocks_per_piece { @listed(entry, index) == (old self).listed(entry, index) }
   }
 
-  stored = EntryCount.of(@count + Int(loaded.mark != no_mark)) else fail :damaged
-  @complete(Header { stamp, mark: loaded.mark, count: stored })
+  stored = EntryCount.of(@count + Int(batch.mark != no_mark)) else fail :damaged
+  @complete(Header { batch, count: stored })
 
   // The header goes last, so a rebuild that finds it knows that the other blocks were written.
   end = entry_start(stored)
-  slot = loaded.slot.other()
   for index in reverse 0..end.ceil_div(block_size) {
-    disk.write(directory_start(slot) + index, @bytes[index * block_size..(index + 1) * block_size])
+    disk.write(directory_start(spare) + index, @bytes[index * block_size..(index + 1) * block_size])
   }
 
-  Version { stamp, slot, checksum: crc.crc32(0, @bytes[..end]) }
+  Version { stamp: batch.stamp, slot: spare, checksum: crc.crc32(0, @bytes[..end]) }
 }
 
 // Adds the header, and the seal if the header counts one. The seal's last four bytes make the whole
@@ -287,12 +289,12 @@ fn Directory.complete(edit self, header: Header) {
     every index in 0..blocks_per_piece { @listed(entry, index) == (old self).listed(entry, index) }
   }
 
-  @bytes.store_le32(0, header.stamp)
-  @bytes.store_le32(4, header.mark)
+  @bytes.store_le32(0, header.batch.stamp)
+  @bytes.store_le32(4, header.batch.mark)
   @bytes.store_le32(8, u32(header.count))
   @bytes.store_le32(12, crc.crc32(0, @bytes[..12]))
   @bytes[entry_start(@count)..].fill(0)
-  if header.count > @count { seal(edit @bytes, @count, @record, header.mark) }
+  if header.count > @count { seal(edit @bytes, @count, @record, header.batch.mark) }
 
   prove every entry in 0..@count {
     every index in 0..blocks_per_piece {
@@ -584,10 +586,10 @@ fn Directory.read_version(edit self, disk: Mounted, version: Version) -> EntryCo
   start = directory_start(version.slot)
   disk.read(start, edit @bytes[..block_size])
   found = Header.decode(@bytes[..block_size])
-  if found is some(later) and later.stamp > version.stamp { fail :newer }
+  if found is some(later) and later.batch.stamp > version.stamp { fail :newer }
   if version.stamp == 0 { return 0 }
   header = found else fail if is_blank(@bytes[..block_size]) { Reason.outdated } else { :damaged }
-  if header.stamp < version.stamp { fail :outdated }
+  if header.batch.stamp < version.stamp { fail :outdated }
 
   end = entry_start(header.count)
   for index in 1..end.ceil_div(block_size) {
@@ -609,8 +611,8 @@ fn Directory.has_unknown_batch(edit self, disk: Mounted, version: Version) -> Bo
     every Drive.read(_, _, bytes) returned answer {
       answer is not :done
         or Header.decode(bytes) is not some(other)
-        or other.stamp <= version.stamp
-        or other.mark != @own_mark
+        or other.batch.stamp <= version.stamp
+        or other.batch.mark != @own_mark
     }
   }
 
@@ -628,10 +630,10 @@ fn Directory.has_unknown_batch(edit self, disk: Mounted, version: Version) -> Bo
   }
 
   other = Header.decode(@bytes[..block_size]) else return false
-  if other.stamp <= version.stamp { return false }
-  if not version.has_mark(other.mark) { return true }
-  if other.mark == @own_mark { @is_repeat = true }
-  other.mark == @own_mark
+  if other.batch.stamp <= version.stamp { return false }
+  if not version.has_mark(other.batch.mark) { return true }
+  if other.batch.mark == @own_mark { @is_repeat = true }
+  other.batch.mark == @own_mark
 }
 
 pub fn Header.decode(bytes: [u8]) -> Header? {
@@ -639,7 +641,7 @@ pub fn Header.decode(bytes: [u8]) -> Header? {
 
   if bytes.load_le32(12) != crc.crc32(0, bytes[..12]) { return none }
   count = try EntryCount.of(bytes.load_le32(8))
-  Header { stamp: bytes.load_le32(0), mark: bytes.load_le32(4), count }
+  Header { batch: BatchId { stamp: bytes.load_le32(0), mark: bytes.load_le32(4) }, count }
 }
 
 fn Directory.block_at(self, entry: Entry, index: BlockOfPiece) -> Block fails Reason {

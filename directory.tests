@@ -20,7 +20,7 @@ fn rewrite(disk: Mounted, version: Version, piece: u16, byte: u8) -> Version {
   var directory = loaded(disk, version)
   entry = directory.find(1, piece) else { directory.start_piece(1, piece) }
   directory.write_block(disk, entry, 0, [byte; block_size])
-  directory.save(disk, Version { ..version, mark: 5 }, version.stamp + 1)
+  directory.save(disk, version.slot.other(), BatchId { stamp: version.stamp + 1, mark: 5 })
 }
 
 fn first_byte(disk: Mounted, version: Version, piece: u16) -> u8? {
@@ -138,5 +138,6 @@ test "an entry can't list the directory, another entry's block or one past the e
   var directory = loaded(disk, rewrite(disk, Version {}, 0, 'a'))
   entry = directory.start_piece(2, 0)
   directory.bytes.store_le16(pointer_start(entry, 0), each(8, 9, 64, 800))
-  expect loaded(disk, directory.save(disk, Version {}, 1)) fails :damaged
+  version = directory.save(disk, :first, BatchId { stamp: 1, mark: no_mark })
+  expect loaded(disk, version) fails :damaged
 }

@@ -5,10 +5,10 @@
 
 must not panic
 
-import ./catalog { Version }
 import ./layout { Slot }
 import ./name { Name }
 import ./piece_map { max_disks }
+import ./version { BatchId, Version }
 
 pub const max_listed = max_disks - 1
 
@@ -18,8 +18,7 @@ pub type VisitOrder = unneeded | earlier | later
 // What one batch left on one disk. It's whole if its directory is. `visits` is from its record, and
 // is none if that's damaged or can't be read. It's abandoned if a later record calls it unfinished.
 pub data Share {
-  stamp: u32,
-  mark: u32,
+  batch: BatchId,
   is_whole: Bool = false,
   has_read_failed: Bool = false,
   is_abandoned: Bool = false,
@@ -36,10 +35,8 @@ pub fn Listed.share_in(self, slot: Slot) -> Share? {
   if @traces[Int(slot)] is :share(share) { share } else { none }
 }
 
-pub fn Listed.has(self, wanted: Share) -> Bool {
-  @traces.any(trace => {
-    trace is :share(own) and own.is_whole and own.stamp == wanted.stamp and own.mark == wanted.mark
-  })
+pub fn Listed.has(self, batch: BatchId) -> Bool {
+  @traces.any(trace => trace is :share(own) and own.is_whole and own.batch == batch)
 }
 
 // Whether the disk shows nothing as late as this stamp.
@@ -47,43 +44,45 @@ fn Listed.predates(self, stamp: u32) -> Bool {
   stamp > 0 and @traces.all(trace => match trace {
     :blank | :spoiled => true
     :unreadable => false
-    :share(share) => share.stamp < stamp
+    :share(share) => share.batch.stamp < stamp
   })
 }
 
 // Whether the batch left something undone on this disk. An old copy is no sign of that.
 fn Listed.refutes(self, share: Share, order: VisitOrder) -> Bool {
-  if order is :unneeded or @has(share) or @predates(@expected.stamp) { return false }
+  if order is :unneeded or @has(share.batch) or @predates(@expected.stamp) { return false }
 
   // The batch got past this disk, so this is an old copy, unless a later batch spoiled the share.
-  is_old = order is :earlier and @predates(share.stamp) and not @traces.has(:spoiled)
+  is_old = order is :earlier and @predates(share.batch.stamp) and not @traces.has(:spoiled)
   not is_old
 }
 
-pub spec fn holds(disk: Listed, batch: Share) -> Bool {
+pub spec fn holds(disk: Listed, batch: BatchId) -> Bool {
   any trace in disk.traces {
-    trace is :share(own) and own.is_whole and (own.stamp, own.mark) == (batch.stamp, batch.mark)
+    trace is :share(own)
+      and own.is_whole
+      and (own.batch.stamp, own.batch.mark) == (batch.stamp, batch.mark)
   }
 }
 
 spec fn shows_nothing_from(disk: Listed, stamp: u32) -> Bool {
   stamp > 0 and every trace in disk.traces {
-    trace is :blank | :spoiled or (trace is :share(own) and own.stamp < stamp)
+    trace is :blank | :spoiled or (trace is :share(own) and own.batch.stamp < stamp)
   }
 }
 
-spec fn is_complete(disks: [Listed], batch: Share) -> Bool {
-  not batch.is_abandoned
-    and batch.visits is some(visits)
+spec fn is_complete(disks: [Listed], share: Share) -> Bool {
+  not share.is_abandoned
+    and share.visits is some(visits)
     and every position in 0..min(disks.size, max_listed) {
-      visits[position] is :unneeded or holds(disks[position], batch)
+      visits[position] is :unneeded or holds(disks[position], share.batch)
     }
 }
 
 // Whether the choice is as late as any complete batch in this slot.
 spec fn is_covered(disks: [Listed], disk: Listed, slot: Slot, best: Choice?) -> Bool {
   if disk.share_in(slot) is some(share) and is_complete(disks, share) {
-    best is some(choice) and choice.share.stamp >= share.stamp
+    best is some(choice) and choice.share.batch.stamp >= share.batch.stamp
   } else {
     true
   }
@@ -104,9 +103,9 @@ pub fn choose(disks: [Listed]) -> Choice? {
       and choice.share.visits is some(visits)
       and every position, disk in disks {
         visits[position] is :unneeded
-          or holds(disk, choice.share)
+          or holds(disk, choice.share.batch)
           or shows_nothing_from(disk, disk.expected.stamp)
-          or (visits[position] is :earlier and shows_nothing_from(disk, choice.share.stamp))
+          or (visits[position] is :earlier and shows_nothing_from(disk, choice.share.batch.stamp))
       }
   }
 
@@ -128,7 +127,12 @@ pub fn choose(disks: [Listed]) -> Choice? {
       share = disk.share_in(slot) else continue
       if not counts(disks, share) { continue }
       if best is not some(rival)
-          or outranks(share.stamp, disk.name, rival.share.stamp, disks[rival.position].name) {
+          or outranks(
+            share.batch.stamp,
+            disk.name,
+            rival.share.batch.stamp,
+            disks[rival.position].name,
+          ) {
         best = Choice { position, slot, share }
       }
     }
@@ -158,7 +162,7 @@ fn counts(disks: [Listed], share: Share) -> Bool {
 pub fn find_doubt(disks: [Listed], stamp: u32) -> Name? {
   disk = try disks.first_where(disk => {
     disk.traces.any(
-      trace => trace is :share(share) and share.has_read_failed and share.stamp > stamp
+      trace => trace is :share(share) and share.has_read_failed and share.batch.stamp > stamp
     )
   })
 

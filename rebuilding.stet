@@ -36,8 +36,8 @@ pub fn rebuild(labels: [Str], onto: Replacement, serial: u64?) -> Catalog
   // lost piece isn't empty.
   claim if succeeds {
     any survey.recover returned found {
-      record.has_same_files(result, found.batch.catalog) or any check_copy returned passed {
-        found.batch.is_all_that_was_missed(passed.0) and record.has_same_files(result, passed.0)
+      record.has_same_files(result, found.chosen.catalog) or any check_copy returned passed {
+        found.chosen.is_all_that_was_missed(passed.0) and record.has_same_files(result, passed.0)
       }
     }
   }
@@ -80,7 +80,7 @@ fn update_copy(edit rebuilt: Catalog, surveyed: Survey) fails DiskError {
   claim Operator.ask_for.calls.size <= 1
   claim if succeeds {
     record.has_same_files(rebuilt, old rebuilt) or any check_copy returned passed {
-      surveyed.batch.is_all_that_was_missed(passed.0) and record.has_same_files(rebuilt, passed.0)
+      surveyed.chosen.is_all_that_was_missed(passed.0) and record.has_same_files(rebuilt, passed.0)
     }
   }
 
@@ -108,7 +108,7 @@ fn check_copy(rebuilt: Catalog, surveyed: Survey) -> (Catalog, Insertion) fails 
     mount.was_identified(result.1, rebuilt.label_of(index_disk))
       and index.had_revision(result.1, result.0.revision)
       and (result.0.last_index_write() == rebuilt.last_index_write()
-        or (surveyed.can_be_left_out and surveyed.batch.is_all_that_was_missed(result.0)))
+        or (surveyed.can_be_left_out and surveyed.chosen.is_all_that_was_missed(result.0)))
   }
 
   label = rebuilt.label_of(index_disk)
@@ -117,7 +117,7 @@ fn check_copy(rebuilt: Catalog, surveyed: Survey) -> (Catalog, Insertion) fails 
   if disk.label != label { fail :other_disk(label.name) }
   keeps_batch = own.last_index_write() == rebuilt.last_index_write()
   if not keeps_batch
-      and not (surveyed.can_be_left_out and surveyed.batch.is_all_that_was_missed(own)) {
+      and not (surveyed.can_be_left_out and surveyed.chosen.is_all_that_was_missed(own)) {
     fail :other_pieces
   }
 

@@ -2,17 +2,29 @@
 
 must only panic explicitly
 
-import ./catalog { Catalog, Version, catalog_size, index_disk }
+import ./catalog { Catalog, catalog_size, index_disk }
 import ./directory { Directory, sealed_checksum }
 import ./drive { Reason }
-import ./evidence { Share }
 import ./mount { Mounted }
 import ./name { Name }
+import ./piece_map { DiskId, max_disks }
+import ./version { BatchId, Version }
 
 // The catalog has the files and the pieces from after the batch, and the disks' versions from
 // before it. The disks that the batch writes to have its mark. The holder is the one that this
 // was read from.
-pub data Record { catalog: Catalog, stamp: u32, mark: u32, holder: Name }
+pub data Record { catalog: Catalog, batch: BatchId, holder: Name }
+
+// A rebuild has to know which disks a batch wrote to, and the catalog's form has no spare field for
+// that. The others have the batch's mark already, so in a record the index disk gets it too.
+pub fn note_index_pieces(edit draft: Catalog, mark: u32) {
+  draft.disks[index_disk].version.push_mark(mark)
+}
+
+// Whether the batch has pieces for this disk of its catalog.
+pub fn Record.writes_to(self, id: DiskId) -> Bool {
+  @catalog.disks[id].version.has_latest_mark(@batch.mark)
+}
 
 pub fn write(disk: Mounted, edit directory: Directory, catalog: Catalog) fails Reason {
   var bytes = [u8(0); catalog_size]
@@ -20,17 +32,18 @@ pub fn write(disk: Mounted, edit directory: Directory, catalog: Catalog) fails R
   directory.write_record(disk, bytes)
 }
 
-// Reads the record of the directory that's loaded, which has this stamp and this mark.
-pub fn read(disk: Mounted, directory: Directory, stamp: u32, mark: u32) -> Record fails Reason {
+// Reads the record of the directory that's loaded, which is from this batch.
+pub fn read(disk: Mounted, directory: Directory, batch: BatchId) -> Record fails Reason {
   var bytes = [u8(0); catalog_size]
   directory.read_record(disk, edit bytes)
   catalog = Catalog.decode_record(bytes, disk.label.serial) else fail :damaged
 
   // Once a directory isn't current, a later batch may put its own record in the same blocks.
   id = catalog.find_disk(disk.label.name) else fail :damaged
-  is_own = Int(catalog.revision) + 1 == stamp and catalog.disks[id].version.mark == mark
+  is_own = Int(catalog.revision) + 1 == batch.stamp
+    and catalog.disks[id].version.has_latest_mark(batch.mark)
   if not is_own { fail :damaged }
-  Record { catalog, stamp, mark, holder: disk.label.name }
+  Record { catalog, batch, holder: disk.label.name }
 }
 
 // The version that a disk had before the batch, if it was in the set.
@@ -43,22 +56,19 @@ pub fn Record.version_before(self, name: Name) -> Version? {
 pub fn Record.is_all_that_was_missed(self, own: Catalog) -> Bool {
   // A copy that knows the batch as unfinished was made after it began, and may have later pieces.
   // Any other copy with later pieces has this batch's, or has gone its own way from who knows when.
-  is_later = own.disks[..own.disk_count].any(disk => disk.version.has_mark(@mark))
-  @catalog.disks[index_disk].version.mark == @mark
-    and @catalog.disks[..@catalog.disk_count].all(disk => {
-      (before, kept) = (@catalog.last_write_to(disk.name), own.last_write_to(disk.name))
-      kept == before or (is_later and kept.0 > before.0)
-    })
+  is_later = own.disks[..own.disk_count].any(disk => disk.version.has_mark(@batch.mark))
+  @writes_to(index_disk) and @catalog.disks[..@catalog.disk_count].all(disk => {
+    (before, kept) = (@catalog.last_write_to(disk.name), own.last_write_to(disk.name))
+    kept == before or (is_later and kept.0 > before.0)
+  })
 }
-
-// What the batch leaves on each of its disks.
-pub fn Record.share(self) -> Share { Share { stamp: @stamp, mark: @mark } }
 
 // Whether another record shows that a batch besides this one has finished since this one began.
 pub fn Record.is_overtaken_in(self, other: Record) -> Bool {
   other.catalog.disks[..other.catalog.disk_count].any(disk => {
     written = other.catalog.last_write_to(disk.name)
-    written != @catalog.last_write_to(disk.name) and written != (@stamp, sealed_checksum(@mark))
+    written != @catalog.last_write_to(disk.name)
+      and written != (@batch.stamp, sealed_checksum(@batch.mark))
   })
 }
 
@@ -69,13 +79,13 @@ pub spec fn has_same_files(a: Catalog, b: Catalog) -> Bool {
 
 // Returns the catalog that the batch saved, or would have.
 pub fn Record.finished(self) -> Catalog {
-  var saved = Catalog { ..@catalog, revision: @stamp }
-  for edit disk in saved.disks {
-    if disk.version.mark != @mark { continue }
+  var saved = Catalog { ..@catalog, revision: @batch.stamp }
+  for id, edit disk in saved.disks {
+    if not @writes_to(DiskId(id)) { continue }
     disk.version = Version {
-      stamp: @stamp,
+      stamp: @batch.stamp,
       slot: disk.version.slot.other(),
-      checksum: sealed_checksum(@mark),
+      checksum: sealed_checksum(@batch.mark),
     }
   }
 

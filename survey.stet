@@ -2,15 +2,16 @@
 
 must only panic explicitly
 
-import ./catalog { Catalog, Version, no_mark }
+import ./catalog { Catalog }
 import ./directory { Directory, Header, sealed_checksum }
 import ./drive { DiskError, Drive, Operator, Reason, block_size }
 import ./evidence { Choice, Listed, Share, Trace, VisitOrder, holds, max_listed }
 import ./layout { Slot, directory_start }
 import ./mount { Mounted, is_blank }
 import ./name { Name }
-import ./piece_map { max_disks }
+import ./piece_map { DiskId, max_disks }
 import ./record { Record, has_same_files }
+import ./version { BatchId, Version, no_mark }
 
 // What one visit to a disk found.
 data Findings { serial: u64, traces: [Trace; 2], newest: Record? }
@@ -20,8 +21,9 @@ spec fn was_read(kept: Record?) -> Bool {
     or any record.read returned found { has_same_files(own.catalog, found.catalog) }
 }
 
-// `batch` is the one that comes back, unless a copy of the index disk leaves it out.
-pub data Survey { batch: Record, can_be_left_out: Bool, listed: [Listed; max_listed], count: Size }
+// `chosen` is the record of the batch that comes back, unless a copy of the index disk leaves it
+// out.
+pub data Survey { chosen: Record, can_be_left_out: Bool, listed: [Listed; max_listed], count: Size }
   where count <= max_listed
 
 pub fn recover(names: [Name], serial: u64?) -> Survey fails DiskError {
@@ -29,7 +31,7 @@ pub fn recover(names: [Name], serial: u64?) -> Survey fails DiskError {
   claim never uses Drive.write
   claim Operator.ask_for.calls.size <= names.size + 1
   claim if succeeds {
-    any record.read returned found { has_same_files(result.batch.catalog, found.catalog) }
+    any record.read returned found { has_same_files(result.chosen.catalog, found.catalog) }
   }
 
   // There's memory for only one record, and the newest is usually the one that's needed.
@@ -50,25 +52,25 @@ pub fn recover(names: [Name], serial: u64?) -> Survey fails DiskError {
 
   disks = listed[..names.size]
   best = evidence.choose(disks)
-  if evidence.find_doubt(disks, best?.share.stamp else 0) is some(label) {
+  if evidence.find_doubt(disks, best?.share.batch.stamp else 0) is some(label) {
     fail DiskError { label, reason: :drive_error }
   }
 
   choice = best else fail DiskError { label: names[0], reason: :no_batch }
   newest = kept else panic("a batch that counts has a record")
-  is_kept = newest.stamp == choice.share.stamp and newest.mark == choice.share.mark
-  batch = if is_kept { newest } else { revisit(disks[choice.position], choice, known_serial) }
+  is_kept = newest.batch == choice.share.batch
+  chosen = if is_kept { newest } else { revisit(disks[choice.position], choice, known_serial) }
   can_be_left_out =
-    not batch.is_overtaken_in(newest) and disks.all(disk => can_go_back(disk, batch))
-  Survey { batch, can_be_left_out, listed, count: names.size }
+    not chosen.is_overtaken_in(newest) and disks.all(disk => can_go_back(disk, chosen))
+  Survey { chosen, can_be_left_out, listed, count: names.size }
 }
 
 // Returns the catalog from after the batch, in a form that lets later ones go ahead.
 pub fn Survey.with_batch(self) -> Catalog {
-  claim has_same_files(result, @batch.catalog)
+  claim has_same_files(result, @chosen.catalog)
 
-  var catalog = @batch.finished()
-  note_unconfirmed(edit catalog, @listed[..@count], @batch.share())
+  var catalog = @chosen.finished()
+  note_unconfirmed(edit catalog, @listed[..@count], @chosen.batch)
   leave_out_others(edit catalog, @listed[..@count])
   catalog
 }
@@ -93,21 +95,22 @@ pub fn Survey.without_batch(self, own: Catalog) -> Catalog {
 
 // Whether the disk still has its directory from before the batch. If that batch finished, the next
 // one puts its own in that place, even if it then fails.
-fn can_go_back(disk: Listed, batch: Record) -> Bool {
-  if not disk.has(batch.share()) { return true }
-  before = batch.version_before(disk.name) else return true
+fn can_go_back(disk: Listed, chosen: Record) -> Bool {
+  if not disk.has(chosen.batch) { return true }
+  before = chosen.version_before(disk.name) else return true
   match disk.traces[Int(before.slot)] {
     :blank | :spoiled => before.stamp == 0
     :unreadable => false
 
     // Only a sealed directory is ever found to be whole, and earlier versions wrote no seals.
-    :share(share) => share.stamp == before.stamp
-      and (share.is_whole or before.checksum != sealed_checksum(share.mark))
+    :share(share) => share.batch.stamp == before.stamp
+      and (share.is_whole or before.checksum != sealed_checksum(share.batch.mark))
   }
 }
 
 fn is_newer(found: Record, kept: Record?) -> Bool {
-  kept is not some(rival) or evidence.outranks(found.stamp, found.holder, rival.stamp, rival.holder)
+  kept is not some(rival)
+    or evidence.outranks(found.batch.stamp, found.holder, rival.batch.stamp, rival.holder)
 }
 
 // Notes what the index disk knew of a disk when the newest batch began.
@@ -116,7 +119,7 @@ fn learn_from(newest: Record, edit disk: Listed) {
   disk.expected = known
   for edit trace in disk.traces {
     :share(share) = edit trace else continue
-    share.is_abandoned = share.mark != newest.mark and known.has_mark(share.mark)
+    share.is_abandoned = share.batch.mark != newest.batch.mark and known.has_mark(share.batch.mark)
   }
 }
 
@@ -137,7 +140,7 @@ fn inspect(names: [Name], name: Name, serial: u64?) -> Findings fails Reason {
     found = {
       directory.load(disk, version_of(listed, slot, share), (_, _) => false)
       share.is_whole = true
-      record.read(disk, directory, share.stamp, share.mark)
+      record.read(disk, directory, share.batch)
     } catch reason {
       if reason is :swapped | :interrupted { fail reason }
       share.has_read_failed = reason is :drive_error
@@ -161,17 +164,15 @@ fn read_trace(disk: Mounted, slot: Slot) -> Trace fails Reason {
     disk.read(directory_start(slot), edit bytes) catch :drive_error { return :unreadable }
   }
 
-  if Header.decode(bytes) is some(header) {
-    return :share(Share { stamp: header.stamp, mark: header.mark })
-  }
+  if Header.decode(bytes) is some(header) { return :share(Share { batch: header.batch }) }
 
   if is_blank(bytes) and bytes[0] != 0 { :blank } else { :spoiled }
 }
 
 // How a catalog would name the directory in this slot, whatever is in the other.
 fn version_of(disk: Listed, slot: Slot, share: Share) -> Version {
-  mark = disk.share_in(slot.other())?.mark else no_mark
-  Version { stamp: share.stamp, slot, checksum: sealed_checksum(share.mark), mark }
+  mark = disk.share_in(slot.other())?.batch.mark else no_mark
+  Version { stamp: share.batch.stamp, slot, checksum: sealed_checksum(share.batch.mark), mark }
 }
 
 // A batch visits its disks from the last in the set to the first.
@@ -179,8 +180,8 @@ fn visits_of(found: Record, names: [Name]) -> [VisitOrder; max_listed] {
   require names.size <= max_listed
 
   var visits = [VisitOrder.unneeded; max_listed], order = VisitOrder.later
-  for disk in found.catalog.disks[..found.catalog.disk_count] {
-    if disk.version.mark != found.mark { continue }
+  for id, disk in found.catalog.disks[..found.catalog.disk_count] {
+    if not found.writes_to(DiskId(id)) { continue }
     if names.find(disk.name) is some(position) { visits[position] = order }
     if disk.name == found.holder { order = :earlier }
   }
@@ -194,12 +195,12 @@ fn revisit(listed: Listed, choice: Choice, serial: u64?) -> Record fails DiskErr
     disk = mount.mount_named(listed.name, serial)
     var directory = Directory.new()
     directory.load(disk, version_of(listed, choice.slot, choice.share), (_, _) => false)
-    record.read(disk, directory, choice.share.stamp, choice.share.mark)
+    record.read(disk, directory, choice.share.batch)
   })
 }
 
 // A batch visits its disks from the last in the set to the first, and stops at any that fails.
-fn note_unconfirmed(edit catalog: Catalog, listed: [Listed], batch: Share) {
+fn note_unconfirmed(edit catalog: Catalog, listed: [Listed], batch: BatchId) {
   spec was = old catalog
 
   // A disk that it needed is confirmed just if that one, or one that it visits later, has its
@@ -220,7 +221,7 @@ fn note_unconfirmed(edit catalog: Catalog, listed: [Listed], batch: Share) {
   }
 }
 
-spec fn was_reached(catalog: Catalog, id: Int, listed: [Listed], batch: Share) -> Bool {
+spec fn was_reached(catalog: Catalog, id: Int, listed: [Listed], batch: BatchId) -> Bool {
   any later in 1..min(id + 1, max_disks) {
     any seen in listed {
       seen.name == catalog.disks[later].name and holds(seen, batch)
@@ -239,7 +240,8 @@ fn leave_out_others(edit catalog: Catalog, listed: [Listed]) {
   for edit disk in catalog.disks[1..catalog.disk_count] {
     seen = listed.first_where(other => other.name == disk.name) else continue
     match seen.traces[Int(disk.version.slot.other())] {
-      :share(share) if share.stamp > disk.version.stamp => disk.version.add_mark(share.mark)
+      :share(share) if share.batch.stamp > disk.version.stamp =>
+        disk.version.add_mark(share.batch.mark)
       :unreadable => {
         // The newest record knows which batches may have left a directory there.
         known = seen.expected
@@ -253,7 +255,7 @@ fn leave_out_others(edit catalog: Catalog, listed: [Listed]) {
 
   for disk in listed {
     for trace in disk.traces {
-      if trace is :share(share) { catalog.revision = max(catalog.revision, share.stamp) }
+      if trace is :share(share) { catalog.revision = max(catalog.revision, share.batch.stamp) }
     }
   }
 }

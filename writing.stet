@@ -14,7 +14,7 @@
 must only panic explicitly
 
 import xxh { xxh64 }
-import ./catalog { Catalog, Version, catalog_size, index_disk, no_mark }
+import ./catalog { Catalog, catalog_size, index_disk }
 import ./directory { BlockOfPiece, Directory, Entry, erase_unfinished }
 import ./drive { DiskError, Drive, Insertion, Reason, block_size }
 import ./index
@@ -24,6 +24,7 @@ import ./piece_map { DiskId, max_disks }
 import ./plan { Change, PieceWrite }
 import ./record
 import ./refusal { Refusal }
+import ./version { BatchId, Version, no_mark }
 import ./visit
 
 // The version that a batch left on a disk, and that disk's stay in the drive.
@@ -95,7 +96,7 @@ fn disks_needed(catalog: Catalog, changes: [Change]) -> [Bool; max_disks] fails 
 spec fn was_room_made(catalog: Catalog, is_needed: [Bool; max_disks]) -> Bool {
   every id in 1..catalog.disk_count {
     not is_needed[id]
-      or catalog.disks[id].version.has_room_for_mark()
+      or not catalog.disks[id].version.has_two_marks()
       or clear_disk(_, DiskId(id)) returned _
   }
 }
@@ -106,7 +107,7 @@ fn make_room_for_mark(catalog: Catalog, is_needed: [Bool; max_disks]) fails Disk
 
   var is_index_checked = false
   for id in 1..catalog.disk_count {
-    if not is_needed[id] or catalog.disks[id].version.has_room_for_mark() { continue }
+    if not (is_needed[id] and catalog.disks[id].version.has_two_marks()) { continue }
 
     // A batch that was in doubt may have finished, and only the index disk can say so.
     if not is_index_checked { _ = index.obtain(catalog) }
@@ -139,7 +140,8 @@ fn clear_disk(catalog: Catalog, id: DiskId) fails DiskError {
   }
 }
 
-// Returns the batch's mark.
+// Returns the batch's mark. It needs one of its own, since a copy of the index disk may have the
+// last batch's.
 fn note_mark(edit catalog: Catalog, is_needed: [Bool; max_disks], changes: [Change]) -> u32
     fails DiskError {
   // Each disk gets this batch's own mark, and keeps the last one's if there's room.
@@ -149,7 +151,7 @@ fn note_mark(edit catalog: Catalog, is_needed: [Bool; max_disks], changes: [Chan
       if is_needed[id] {
         fingerprint returned now.mark
           and now.mark == result
-          and (not was.has_room_for_mark() or now.earlier_mark == was.mark)
+          and (was.has_two_marks() or now.earlier_mark == was.mark)
       } else {
         now == was
       }
@@ -161,11 +163,10 @@ fn note_mark(edit catalog: Catalog, is_needed: [Bool; max_disks], changes: [Chan
   for id in 1..draft.disk_count {
     if not is_needed[id] { continue }
 
-    // Each batch needs a mark of its own, since a copy of the index disk may have the last one.
+    // A disk with two marks has just been cleared of what their batches left.
     edit version = draft.disks[id].version
-    was_cleared = not version.has_room_for_mark()
-    version.earlier_mark = if was_cleared { no_mark } else { version.mark }
-    version.mark = mark
+    if version.has_two_marks() { version.drop_marks() }
+    version.push_mark(mark)
   }
 
   index.replace_catalog(edit catalog, edit draft)
@@ -176,13 +177,7 @@ fn note_mark(edit catalog: Catalog, is_needed: [Bool; max_disks], changes: [Chan
 // Otherwise the next batch would take what's there for this one's remains, and write over it.
 fn withdraw_mark(edit catalog: Catalog, refused: DiskId, mark: u32) fails DiskError {
   var draft = copy catalog
-  for id in 1..=Int(refused) {
-    edit version = draft.disks[id].version
-    if version.mark != mark { continue }
-    version.mark = version.earlier_mark
-    version.earlier_mark = no_mark
-  }
-
+  for id in 1..=Int(refused) { draft.disks[id].version.withdraw_mark(mark) }
   index.replace_catalog(edit catalog, edit draft)
 }
 
@@ -285,11 +280,12 @@ fn write_version(
       or erase_unfinished returned _
   }
 
-  stamp = index.next_revision(catalog)
+  batch = BatchId { stamp: index.next_revision(catalog), mark }
 
-  // A rebuild may count an unfinished batch, so its directory has to go before its blocks do.
+  // One mark is this batch's, and any other is an unfinished one's. A rebuild may count that batch,
+  // so its directory has to go before its blocks do.
   current = catalog.disks[id].version
-  if current.earlier_mark != no_mark { erase_unfinished(disk, current) }
+  if current.has_two_marks() { erase_unfinished(disk, current) }
 
   var draft = copy catalog, needs_index = false
   var writer = Writer { disk, absence: catalog.absence_on(id) }
@@ -303,11 +299,11 @@ fn write_version(
 
   writer.flush(edit directory)
   if id != index_disk {
-    if needs_index { draft.disks[index_disk].version.mark = mark }
+    if needs_index { record.note_index_pieces(edit draft, mark) }
     record.write(disk, edit directory, draft)
   }
 
-  directory.save(disk, Version { ..current, mark: mark }, stamp)
+  directory.save(disk, current.slot.other(), batch)
 }
 
 fn commit(edit catalog: Catalog, changes: [Change], written: [Written?; max_disks])

@@ -8,30 +8,16 @@ import xxh { xxh64 }
 import ./catalog { catalog_size }
 import ./drive { Block, Drive, Insertion, Reason, block_size }
 import ./free_space { FreeSpace }
+import ./header { Header }
 import ./layout {
-  Slot, blocks_per_piece, catalog_blocks, data_start, directory_blocks, directory_start,
+  BlockOfPiece, Entry, EntryCount, Slot, blocks_per_piece, catalog_blocks, data_start,
+  directory_size, directory_start, entry_size, entry_start, header_size, max_entries, pointer_start,
+  unwritten,
 }
 import ./mount { Mounted, has_read_failed, is_blank }
 import ./piece_map { FileId }
+import ./seal { RecordBlocks, no_record }
 import ./version { BatchId, Version, no_mark }
-
-const header_size = 16
-const entry_size = 4 + 4 * blocks_per_piece
-const directory_size = directory_blocks * block_size
-const max_entries = (directory_size - header_size) / entry_size
-
-// Block 0 holds the label, so in an entry it can stand for a block that was never written.
-const unwritten = 0
-
-// The seal has this in place of a file number. It's the last entry of a directory whose batch had a
-// mark, and lists the blocks of that batch's record.
-const seal_tag = 0xff
-
-pub type EntryCount = Int where 0 <= it <= max_entries
-pub type Entry = Int where 0 <= it < max_entries
-pub type BlockOfPiece = Int where 0 <= it < blocks_per_piece
-
-pub data Header { batch: BatchId, count: EntryCount }
 
 // Whether the disk was found, during this insertion, to have this version's stamp. If the stamp is
 // 0, there's no older copy that it could be.
@@ -68,7 +54,7 @@ pub type Directory {
   bytes: [u8; directory_size],
   pub readonly count: EntryCount,
   pub readonly space: FreeSpace,
-  record: [Block; catalog_blocks] = [unwritten; catalog_blocks],
+  record: RecordBlocks = no_record,
 
   // The mark of the batch that's about to write to the disk, and whether any floppy that was tried
   // had it already. Only another index disk can have put it there, by making the same batch.
@@ -149,8 +135,8 @@ pub fn Directory.load(edit self, disk: Mounted, version: Version, is_live: fn(Fi
   @count = 0
   @space = FreeSpace.new(data_start(disk.label), disk.label.blocks)
   stored = @read_version(disk, version)
-  @record = [unwritten; catalog_blocks]
-  is_sealed = stored > 0 and @bytes[entry_start(stored - 1)] == seal_tag
+  @record = no_record
+  is_sealed = stored > 0 and seal.is_at(@bytes, stored - 1)
   if is_sealed { @reserve_record(stored - 1) }
   @keep_live(if is_sealed { stored - 1 } else { stored }, is_live)
 }
@@ -281,20 +267,15 @@ pub fn Directory.save(edit self, disk: Mounted, spare: Slot, batch: BatchId) -> 
   Version { stamp: batch.stamp, slot: spare, checksum: crc.crc32(0, @bytes[..end]) }
 }
 
-// Adds the header, and the seal if the header counts one. The seal's last four bytes make the whole
-// checksum come to `sealed_checksum`, since a CRC that's fed its own value forgets what came
-// before.
+// Adds the header, and the seal if the header counts one.
 fn Directory.complete(edit self, header: Header) {
   claim every entry in 0..@count {
     every index in 0..blocks_per_piece { @listed(entry, index) == (old self).listed(entry, index) }
   }
 
-  @bytes.store_le32(0, header.batch.stamp)
-  @bytes.store_le32(4, header.batch.mark)
-  @bytes.store_le32(8, u32(header.count))
-  @bytes.store_le32(12, crc.crc32(0, @bytes[..12]))
+  header.store(edit @bytes)
   @bytes[entry_start(@count)..].fill(0)
-  if header.count > @count { seal(edit @bytes, @count, @record, header.batch.mark) }
+  if header.count > @count { seal.store(edit @bytes, @count, @record, header.batch.mark) }
 
   prove every entry in 0..@count {
     every index in 0..blocks_per_piece {
@@ -302,20 +283,6 @@ fn Directory.complete(edit self, header: Header) {
     }
   }
 }
-
-fn seal(edit bytes: [u8; directory_size], entry: Entry, record: [Block], mark: u32) {
-  require record.size == catalog_blocks
-  claim every at in 0..entry_start(entry) { bytes[at] == (old bytes)[at] }
-
-  bytes[entry_start(entry)] = seal_tag
-  for part, block in record { bytes.store_le16(pointer_start(entry, part), u16(block)) }
-  at = entry_start(entry + 1) - 4
-  bytes.store_le32(at, crc.crc32(0, bytes[..at]) ^ mark)
-}
-
-// The checksum of each directory of the batch with this mark. A record is written before some of
-// those directories are, and this is how it can still name them.
-pub fn sealed_checksum(mark: u32) -> u32 { crc.crc32(0, mark.le_bytes()) }
 
 // Puts a batch's record in free blocks, which the directory that's saved next will list.
 pub fn Directory.write_record(edit self, disk: Mounted, bytes: [u8; catalog_size]) fails Reason {
@@ -636,21 +603,9 @@ fn Directory.has_unknown_batch(edit self, disk: Mounted, version: Version) -> Bo
   other.batch.mark == @own_mark
 }
 
-pub fn Header.decode(bytes: [u8]) -> Header? {
-  require bytes.size == block_size
-
-  if bytes.load_le32(12) != crc.crc32(0, bytes[..12]) { return none }
-  count = try EntryCount.of(bytes.load_le32(8))
-  Header { batch: BatchId { stamp: bytes.load_le32(0), mark: bytes.load_le32(4) }, count }
-}
-
 fn Directory.block_at(self, entry: Entry, index: BlockOfPiece) -> Block fails Reason {
   Block.of(@bytes.load_le16(pointer_start(entry, index))) else fail :damaged
 }
-
-fn entry_start(entry: EntryCount) -> Size { header_size + entry * entry_size }
-
-fn pointer_start(entry: Entry, index: BlockOfPiece) -> Size { entry_start(entry) + 4 + 4 * index }
 
 // Each block has a bit here, which is clear if an earlier version gave it a CRC and not a hash.
 fn hashed_bits_at(entry: Entry) -> Size { entry_start(entry) + 1 }

@@ -21,6 +21,19 @@ pub const catalog_blocks = 3
 // take 6 more, which may come out of these unless the disk's size is a multiple of 8.
 pub const spare_blocks = 2 * blocks_per_piece
 
+// A directory is a header and then its entries. Each entry lists the blocks of one piece.
+pub const header_size = 16
+pub const entry_size = 4 + 4 * blocks_per_piece
+pub const directory_size = directory_blocks * block_size
+pub const max_entries = (directory_size - header_size) / entry_size
+
+// Block 0 holds the label, so in an entry it can stand for a block that was never written.
+pub const unwritten = 0
+
+pub type EntryCount = Int where 0 <= it <= max_entries
+pub type Entry = Int where 0 <= it < max_entries
+pub type BlockOfPiece = Int where 0 <= it < blocks_per_piece
+
 // A disk has two places for its directory and, if it's the index disk, two for the catalog.
 pub type Slot = first | second
 
@@ -36,6 +49,13 @@ pub fn catalog_start(slot: Slot) -> Block { 1 + 2 * directory_blocks + Int(slot)
 
 pub fn data_start(label: Label) -> Block {
   catalog_start(:first) + if label.is_index { 2 * catalog_blocks } else { 0 }
+}
+
+pub fn entry_start(entry: EntryCount) -> Size { header_size + entry * entry_size }
+
+// Where an entry has the number of one of its blocks, which that block's checksum follows.
+pub fn pointer_start(entry: Entry, index: BlockOfPiece) -> Size {
+  entry_start(entry) + 4 + 4 * index
 }
 
 pub spec fn is_in_directory(block: Int, slot: Slot) -> Bool {

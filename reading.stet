@@ -4,9 +4,9 @@
 must only panic explicitly
 
 import ./catalog { Catalog }
-import ./directory { BlockOfPiece, Directory, Entry }
+import ./directory { Directory }
 import ./drive { Drive, Operator, Reason, block_size }
-import ./layout { Overlap, Offset, piece_size }
+import ./layout { BlockOfPiece, Entry, Overlap, Offset, piece_size }
 import ./mount { Mounted }
 import ./name { Name }
 import ./piece_map { DiskId, FileId, Kept, max_disks }

@@ -3,11 +3,12 @@
 must only panic explicitly
 
 import ./catalog { Catalog, catalog_size, index_disk }
-import ./directory { Directory, sealed_checksum }
+import ./directory { Directory }
 import ./drive { Reason }
 import ./mount { Mounted }
 import ./name { Name }
 import ./piece_map { DiskId, max_disks }
+import ./seal { sealed_checksum, sealed_version }
 import ./version { BatchId, Version }
 
 // The catalog has the files and the pieces from after the batch, and the disks' versions from
@@ -81,11 +82,8 @@ pub spec fn has_same_files(a: Catalog, b: Catalog) -> Bool {
 pub fn Record.finished(self) -> Catalog {
   var saved = Catalog { ..@catalog, revision: @batch.stamp }
   for id, edit disk in saved.disks {
-    if not @writes_to(DiskId(id)) { continue }
-    disk.version = Version {
-      stamp: @batch.stamp,
-      slot: disk.version.slot.other(),
-      checksum: sealed_checksum(@batch.mark),
+    if @writes_to(DiskId(id)) {
+      disk.version = sealed_version(@batch, disk.version.slot.other())
     }
   }
 

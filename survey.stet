@@ -3,14 +3,16 @@
 must only panic explicitly
 
 import ./catalog { Catalog }
-import ./directory { Directory, Header, sealed_checksum }
+import ./directory { Directory }
 import ./drive { DiskError, Drive, Operator, Reason, block_size }
 import ./evidence { Choice, Listed, Share, Trace, VisitOrder, holds, max_listed }
+import ./header { Header }
 import ./layout { Slot, directory_start }
 import ./mount { Mounted, is_blank }
 import ./name { Name }
 import ./piece_map { DiskId, max_disks }
 import ./record { Record, has_same_files }
+import ./seal { sealed_checksum, sealed_version }
 import ./version { BatchId, Version, no_mark }
 
 // What one visit to a disk found.
@@ -171,8 +173,9 @@ fn read_trace(disk: Mounted, slot: Slot) -> Trace fails Reason {
 
 // How a catalog would name the directory in this slot, whatever is in the other.
 fn version_of(disk: Listed, slot: Slot, share: Share) -> Version {
-  mark = disk.share_in(slot.other())?.batch.mark else no_mark
-  Version { stamp: share.batch.stamp, slot, checksum: sealed_checksum(share.batch.mark), mark }
+  var version = sealed_version(share.batch, slot)
+  if disk.share_in(slot.other()) is some(other) { version.add_mark(other.batch.mark) }
+  version
 }
 
 // A batch visits its disks from the last in the set to the first.

@@ -15,10 +15,10 @@ must only panic explicitly
 
 import xxh { xxh64 }
 import ./catalog { Catalog, catalog_size, index_disk }
-import ./directory { BlockOfPiece, Directory, Entry, erase_unfinished }
+import ./directory { Directory, erase_unfinished }
 import ./drive { DiskError, Drive, Insertion, Reason, block_size }
 import ./index
-import ./layout { Overlap, directory_start, is_for_data, is_in_directory }
+import ./layout { BlockOfPiece, Entry, Overlap, directory_start, is_for_data, is_in_directory }
 import ./mount { Mounted }
 import ./piece_map { DiskId, max_disks }
 import ./plan { Change, PieceWrite }

@@ -1,0 +1,29 @@
+// The start of a directory, which says which batch wrote it and how long it is.
+
+must only panic explicitly
+
+import crc
+import ./drive { block_size }
+import ./layout { EntryCount, directory_size, header_size }
+import ./version { BatchId }
+
+// The count includes any seal.
+pub data Header { batch: BatchId, count: EntryCount }
+
+pub fn Header.store(self, edit bytes: [u8; directory_size]) {
+  claim every at in header_size..directory_size { bytes[at] == (old bytes)[at] }
+
+  bytes.store_le32(0, @batch.stamp)
+  bytes.store_le32(4, @batch.mark)
+  bytes.store_le32(8, u32(@count))
+  bytes.store_le32(12, crc.crc32(0, bytes[..12]))
+}
+
+// Takes the first block of a directory, and returns none unless it has a whole header.
+pub fn Header.decode(bytes: [u8]) -> Header? {
+  require bytes.size == block_size
+
+  if bytes.load_le32(12) != crc.crc32(0, bytes[..12]) { return none }
+  count = try EntryCount.of(bytes.load_le32(8))
+  Header { batch: BatchId { stamp: bytes.load_le32(0), mark: bytes.load_le32(4) }, count }
+}

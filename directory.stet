@@ -8,6 +8,7 @@ import xxh { xxh64 }
 import ./catalog { catalog_size }
 import ./drive { Block, Drive, Insertion, Reason, block_size }
 import ./free_space { FreeSpace }
+import ./freshness { was_not_outdated }
 import ./header { Header }
 import ./layout {
   BlockOfPiece, Entry, EntryCount, Slot, blocks_per_piece, catalog_blocks, data_start,
@@ -19,47 +20,12 @@ import ./piece_map { FileId }
 import ./seal { RecordBlocks, no_record }
 import ./version { BatchId, Version, no_mark }
 
-// Whether the disk was found, during this insertion, to have this version's stamp. If the stamp is
-// 0, there's no older copy that it could be.
-pub spec fn was_not_outdated(insertion: Insertion, version: Version) -> Bool {
-  version.stamp == 0
-    or any Drive.read(during, block, bytes) returned :done {
-      during == insertion
-        and block == directory_start(version.slot)
-        and bytes.le32(0) == version.stamp
-    }
-}
-
-// Whether the other slot was looked at during this insertion, and showed no later batch but one
-// that this version knows to be unfinished.
-pub spec fn was_not_newer(insertion: Insertion, version: Version) -> Bool {
-  any Drive.read(during, block, bytes) returned answer {
-    during == insertion
-      and block == directory_start(version.slot.other())
-      and (answer is :failed or (answer is :done and not shows_unknown_batch(bytes, version)))
-  }
-}
-
-spec fn shows_unknown_batch(bytes: [u8], version: Version) -> Bool {
-  bytes.size == block_size
-    and bytes.load_le32(12) == crc.crc32_of(0, bytes[..12])
-    and bytes.load_le32(8) <= max_entries
-    and bytes.load_le32(0) > version.stamp
-    and bytes.load_le32(4) != version.mark
-    and bytes.load_le32(4) != version.earlier_mark
-}
-
 // The entries stay in the form that they have on the disk, so that no second buffer is needed.
 pub type Directory {
   bytes: [u8; directory_size],
   pub readonly count: EntryCount,
   pub readonly space: FreeSpace,
   record: RecordBlocks = no_record,
-
-  // The mark of the batch that's about to write to the disk, and whether any floppy that was tried
-  // had it already. Only another index disk can have put it there, by making the same batch.
-  own_mark: u32,
-  pub readonly is_repeat: Bool = false,
 }
   // An entry lists only blocks for data, and none that's free.
   claim every entry in 0..@count {
@@ -110,12 +76,14 @@ pub spec fn Directory.is_reserved_in(self, entry: Entry, space: FreeSpace) -> Bo
   }
 }
 
-pub fn Directory.new(own_mark: u32 = no_mark) -> Directory {
-  Directory { bytes: [0; directory_size], count: 0, space: FreeSpace.new(1, 1), own_mark }
+pub fn Directory.new() -> Directory {
+  Directory { bytes: [0; directory_size], count: 0, space: FreeSpace.new(1, 1) }
 }
 
 // Reads the version that the catalog names, and works out the free space. Entries that aren't live
 // are left out, which is how a removed file's blocks are freed without a swap.
+//
+// On any disk but the index disk, `freshness.look_at_spare` has to come first.
 pub fn Directory.load(edit self, disk: Mounted, version: Version, is_live: fn(FileId, u16) -> Bool)
     fails Reason {
   claim if succeeds {
@@ -541,66 +509,23 @@ fn Directory.read_version(edit self, disk: Mounted, version: Version) -> EntryCo
   proved require @count == 0
   claim if fails reason { reason is :outdated | :newer | :damaged or has_read_failed() }
   claim if succeeds { was_not_outdated(disk.insertion, version) }
-  claim if succeeds and not disk.label.is_index { was_not_newer(disk.insertion, version) }
 
   // A directory that can't be read whole is never taken for a shorter or an empty one.
   claim if succeeds and version.stamp != 0 {
     crc.crc32_of(0, @bytes[..entry_start(result)]) == version.checksum
   }
 
-  if not disk.label.is_index and @has_unknown_batch(disk, version) { fail :newer }
-
-  start = directory_start(version.slot)
-  disk.read(start, edit @bytes[..block_size])
-  found = Header.decode(@bytes[..block_size])
-  if found is some(later) and later.batch.stamp > version.stamp { fail :newer }
-  if version.stamp == 0 { return 0 }
-  header = found else fail if is_blank(@bytes[..block_size]) { Reason.outdated } else { :damaged }
-  if header.batch.stamp < version.stamp { fail :outdated }
-
-  end = entry_start(header.count)
+  count = freshness.check_current(disk, version, edit @bytes[..block_size]) else return 0
+  end = entry_start(count)
   for index in 1..end.ceil_div(block_size) {
-    disk.read(start + index, edit @bytes[index * block_size..(index + 1) * block_size])
+    disk.read(
+      directory_start(version.slot) + index,
+      edit @bytes[index * block_size..(index + 1) * block_size],
+    )
   }
 
   if crc.crc32(0, @bytes[..end]) != version.checksum { fail :damaged }
-  header.count
-}
-
-// The other slot may hold what's left of a batch that broke off. But if the catalog has no note
-// of that batch, it's the catalog that is out of date.
-fn Directory.has_unknown_batch(edit self, disk: Mounted, version: Version) -> Bool fails Reason {
-  proved require @count == 0
-  claim if succeeds and not result { was_not_newer(disk.insertion, version) }
-
-  // A disk that has this very batch already isn't let through.
-  claim if succeeds and not result and @own_mark != no_mark {
-    every Drive.read(_, _, bytes) returned answer {
-      answer is not :done
-        or Header.decode(bytes) is not some(other)
-        or other.batch.stamp <= version.stamp
-        or other.batch.mark != @own_mark
-    }
-  }
-
-  // One failed read isn't enough to let a disk through.
-  claim if succeeds and not result {
-    (Drive.read returned :done or Drive.read.calls.size >= 2)
-      and every Drive.read(_, _, bytes) returned answer {
-        answer is not :done or not shows_unknown_batch(bytes, version)
-      }
-  }
-
-  // A torn write can leave this block unreadable, which does the current version no harm.
-  disk.read(directory_start(version.slot.other()), edit @bytes[..block_size]) catch :drive_error {
-    return false
-  }
-
-  other = Header.decode(@bytes[..block_size]) else return false
-  if other.batch.stamp <= version.stamp { return false }
-  if not version.has_mark(other.batch.mark) { return true }
-  if other.batch.mark == @own_mark { @is_repeat = true }
-  other.batch.mark == @own_mark
+  count
 }
 
 fn Directory.block_at(self, entry: Entry, index: BlockOfPiece) -> Block fails Reason {

@@ -10,6 +10,7 @@ with Drive, Operator = Desk.new([Floppy.blank("A", 800)])
 fn formatted() -> Mounted { mount.format(small_label("A")) }
 
 fn loaded(disk: Mounted, version: Version) -> Directory {
+  if freshness.look_at_spare(disk, version) is not :harmless { fail Reason.newer }
   var directory = Directory.new()
   directory.load(disk, version, (_, _) => true)
   directory
@@ -67,6 +68,15 @@ test "a disk with a batch that the catalog never heard of is newer" {
   expect loaded(disk, Version { ..first, mark: 7 }) fails :newer
   _ = rewrite(disk, second, 0, 'c')
   expect loaded(disk, Version { ..first, mark: 5 }) fails :newer
+}
+
+test "a later directory is a repeat just if it has the mark of the batch that's about to write" {
+  disk = formatted()
+  _ = rewrite(disk, Version {}, 0, 'a')
+  expect freshness.look_at_spare(disk, Version { mark: 5 }, own_mark: 5) == :repeat
+  expect freshness.look_at_spare(disk, Version { mark: 7, earlier_mark: 5 }, own_mark: 7)
+    == :harmless
+  expect freshness.look_at_spare(disk, Version { mark: 7 }, own_mark: 7) == :unknown_batch
 }
 
 test "a copy from before the last batch is outdated" {

@@ -216,7 +216,7 @@ fn read_disk<E>(
 
   label = catalog.disks[id].name
   var directory = Directory.new()
-  disk = visit.begin(catalog, id, edit directory) catch error {
+  disk = visit.begin_without_mark(catalog, id, edit directory) catch error {
     answer_spans(catalog, reads, id, edit answers, (span, edit so_far) => {
       hand_over(
         span.part(0, span.missing(span.in_piece.size, label, error.reason)),

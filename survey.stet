@@ -6,6 +6,7 @@ import ./catalog { Catalog }
 import ./directory { Directory }
 import ./drive { DiskError, Drive, Operator, Reason, block_size }
 import ./evidence { Choice, Listed, Share, Trace, VisitOrder, holds, max_listed }
+import ./freshness
 import ./header { Header }
 import ./layout { Slot, directory_start }
 import ./mount { Mounted, is_blank }
@@ -134,16 +135,11 @@ fn inspect(names: [Name], name: Name, serial: u64?) -> Findings fails Reason {
 
   listed = Listed { name, traces: [read_trace(disk, :first), read_trace(disk, :second)] }
   var findings = Findings { serial: disk.label.serial, traces: listed.traces, newest: none }
-  var directory = Directory.new()
   for slot in Slot.all {
     invariant was_read(findings.newest)
 
     :share(share) = edit findings.traces[Int(slot)] else continue
-    found = {
-      directory.load(disk, version_of(listed, slot, share), (_, _) => false)
-      share.is_whole = true
-      record.read(disk, directory, share.batch)
-    } catch reason {
+    found = load_record(disk, listed, slot, edit share) catch reason {
       if reason is :swapped | :interrupted { fail reason }
       share.has_read_failed = reason is :drive_error
       continue
@@ -171,11 +167,19 @@ fn read_trace(disk: Mounted, slot: Slot) -> Trace fails Reason {
   if is_blank(bytes) and bytes[0] != 0 { :blank } else { :spoiled }
 }
 
-// How a catalog would name the directory in this slot, whatever is in the other.
-fn version_of(disk: Listed, slot: Slot, share: Share) -> Version {
+// Reads the directory in this slot, and then its record. If the directory is whole, that's noted in
+// the share, whatever becomes of the record.
+fn load_record(disk: Mounted, listed: Listed, slot: Slot, edit share: Share) -> Record
+    fails Reason {
+  // This is how a catalog would name the directory, if it knew of whatever is in the other slot.
   var version = sealed_version(share.batch, slot)
-  if disk.share_in(slot.other()) is some(other) { version.add_mark(other.batch.mark) }
-  version
+  if listed.share_in(slot.other()) is some(other) { version.add_mark(other.batch.mark) }
+  if freshness.look_at_spare(disk, version) is not :harmless { fail :newer }
+
+  var directory = Directory.new()
+  directory.load(disk, version, (_, _) => false)
+  share.is_whole = true
+  record.read(disk, directory, share.batch)
 }
 
 // A batch visits its disks from the last in the set to the first.
@@ -196,9 +200,8 @@ fn visits_of(found: Record, names: [Name]) -> [VisitOrder; max_listed] {
 fn revisit(listed: Listed, choice: Choice, serial: u64?) -> Record fails DiskError {
   mount.obtain(listed.name, () => {
     disk = mount.mount_named(listed.name, serial)
-    var directory = Directory.new()
-    directory.load(disk, version_of(listed, choice.slot, choice.share), (_, _) => false)
-    record.read(disk, directory, choice.share.batch)
+    var share = choice.share
+    load_record(disk, listed, choice.slot, edit share)
   })
 }
 

@@ -3,12 +3,18 @@
 must only panic explicitly
 
 import ./catalog { Catalog, index_disk }
-import ./directory { Directory, was_not_newer, was_not_outdated }
-import ./drive { DiskError, Insertion }
+import ./directory { Directory }
+import ./drive { DiskError, Insertion, Reason }
+import ./freshness { was_not_newer, was_not_outdated }
 import ./index
 import ./layout { data_start }
 import ./mount { Mounted }
 import ./piece_map { DiskId }
+import ./version { no_mark }
+
+// The visit failed, and one of the floppies that were tried had this very batch already. So the
+// index disk is an old copy.
+pub data Repeat { error: DiskError }
 
 // Whether the disk that's in the drive during this insertion was found to be the version of this
 // one that the catalog names.
@@ -22,7 +28,9 @@ pub spec fn was_current(insertion: Insertion, catalog: Catalog, id: DiskId) -> B
     }
 }
 
-pub fn begin(catalog: Catalog, id: DiskId, edit directory: Directory) -> Mounted fails DiskError {
+// Begins a visit for the batch that has this mark.
+pub fn begin(catalog: Catalog, id: DiskId, edit directory: Directory, mark: u32) -> Mounted
+    fails DiskError | Repeat {
   claim if succeeds { result.label == catalog.label_of(id) }
   claim if succeeds { was_current(result.insertion, catalog, id) }
   claim if succeeds {
@@ -41,13 +49,26 @@ pub fn begin(catalog: Catalog, id: DiskId, edit directory: Directory) -> Mounted
     }
   }
 
-  label = catalog.label_of(id)
+  (label, version) = (catalog.label_of(id), catalog.disks[id].version)
+  var has_seen_repeat = false
   mount.obtain(label.name, () => {
     disk = if id == index_disk { index.verify(catalog).disk } else { mount.mount(label) }
-    directory.load(disk, catalog.disks[id].version, (file, piece) => {
-      catalog.pieces.disk_of(file, piece) == id
-    })
+    if id != index_disk {
+      spare = freshness.look_at_spare(disk, version, mark)
+      if spare is :repeat { has_seen_repeat = true }
+      if spare is not :harmless { fail Reason.newer }
+    }
 
+    directory.load(disk, version, (file, piece) => catalog.pieces.disk_of(file, piece) == id)
     disk
-  })
+  }) catch error {
+    if has_seen_repeat { fail Repeat { error } }
+    fail error
+  }
+}
+
+// The same, for reads and for a batch that has no mark yet. Neither can be a repeat.
+pub fn begin_without_mark(catalog: Catalog, id: DiskId, edit directory: Directory) -> Mounted
+    fails DiskError {
+  begin(catalog, id, edit directory, no_mark) catch Repeat(repeat) { fail repeat.error }
 }

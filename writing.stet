@@ -25,13 +25,10 @@ import ./plan { Change, PieceWrite }
 import ./record
 import ./refusal { Refusal }
 import ./version { BatchId, Version, no_mark }
-import ./visit
+import ./visit { Repeat }
 
 // The version that a batch left on a disk, and that disk's stay in the drive.
 data Written { version: Version, insertion: Insertion }
-
-// A disk was refused because it has this very batch already, so the index disk is an old copy.
-data Repeat { error: DiskError }
 
 pub fn apply(edit catalog: Catalog, changes: [Change]) fails Refusal | DiskError {
   // The catalog is saved after the disks, and only if none failed. Until then no file changes.
@@ -53,7 +50,7 @@ pub fn apply(edit catalog: Catalog, changes: [Change]) fails Refusal | DiskError
 
   // Once the index disk has been visited for its pieces, no other floppy is written to.
   claim before Drive.write(insertion, _, _) {
-    every visit.begin(_, id, _) returned disk { id != index_disk or disk.insertion == insertion }
+    every visit.begin(_, id, _, _) returned disk { id != index_disk or disk.insertion == insertion }
   }
 
   if changes.is_empty() { return }
@@ -67,7 +64,7 @@ pub fn apply(edit catalog: Catalog, changes: [Change]) fails Refusal | DiskError
   // Going backward ends on the index disk.
   var written: [Written?; max_disks] = [none; max_disks]
   for id in reverse 0..catalog.disk_count {
-    invariant every visit.begin(_, visited, _) returned disk {
+    invariant every visit.begin(_, visited, _, _) returned disk {
       visited != index_disk
         or (id == index_disk and written[index_disk]?.insertion == disk.insertion)
     }
@@ -103,7 +100,7 @@ spec fn was_room_made(catalog: Catalog, is_needed: [Bool; max_disks]) -> Bool {
 
 fn make_room_for_mark(catalog: Catalog, is_needed: [Bool; max_disks]) fails DiskError {
   claim if succeeds { was_room_made(catalog, is_needed) }
-  claim every visit.begin(_, id, _) returned _ { id != index_disk }
+  claim every visit.begin(_, id, _, _) returned _ { id != index_disk }
 
   var is_index_checked = false
   for id in 1..catalog.disk_count {
@@ -134,7 +131,7 @@ fn clear_disk(catalog: Catalog, id: DiskId) fails DiskError {
   }
 
   var directory = Directory.new()
-  disk = visit.begin(catalog, id, edit directory)
+  disk = visit.begin_without_mark(catalog, id, edit directory)
   erase_unfinished(disk, catalog.disks[id].version) catch reason {
     fail DiskError { label: catalog.disks[id].name, reason }
   }
@@ -216,7 +213,7 @@ fn write_disk(catalog: Catalog, id: DiskId, changes: [Change], mark: u32) -> Wri
   }
 
   claim if succeeds {
-    every visit.begin(_, visited, _) returned disk {
+    every visit.begin(_, visited, _, _) returned disk {
       visited == id and disk.insertion == result.insertion
     }
   }
@@ -236,15 +233,11 @@ fn write_disk(catalog: Catalog, id: DiskId, changes: [Change], mark: u32) -> Wri
   claim before Drive.write(_, block, _) {
     is_in_directory(block, catalog.disks[id].version.slot.other())
       or (is_for_data(block, catalog.label_of(id))
-        and any visit.begin(_, _, loaded) returned _ { not loaded.space.is_reserved(block) })
+        and any visit.begin(_, _, loaded, _) returned _ { not loaded.space.is_reserved(block) })
   }
 
-  var directory = Directory.new(mark)
-  disk = visit.begin(catalog, id, edit directory) catch error {
-    if directory.is_repeat { fail Repeat { error } }
-    fail error
-  }
-
+  var directory = Directory.new()
+  disk = visit.begin(catalog, id, edit directory, mark)
   version = write_version(disk, edit directory, catalog, id, changes, mark) catch Reason(reason) {
     fail DiskError { label: catalog.disks[id].name, reason }
   }

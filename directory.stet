@@ -4,16 +4,14 @@
 must only panic explicitly
 
 import crc
-import xxh { xxh64 }
-import ./catalog { catalog_size }
+import ./bad_blocks { allocate, write_past_bad_blocks }
 import ./drive { Block, Drive, Insertion, Reason, block_size }
-import ./free_space { FreeSpace }
+import ./free_space { FreeSpace, hash_of }
 import ./freshness { was_not_outdated }
 import ./header { Header }
 import ./layout {
   BlockOfPiece, Entry, EntryCount, Slot, blocks_per_piece, catalog_blocks, data_start,
-  directory_size, directory_start, entry_size, entry_start, header_size, max_entries, pointer_start,
-  unwritten,
+  directory_size, directory_start, entry_size, entry_start, header_size, pointer_start, unwritten,
 }
 import ./mount { Mounted, has_read_failed, is_blank }
 import ./piece_map { FileId }
@@ -25,7 +23,9 @@ pub type Directory {
   bytes: [u8; directory_size],
   pub readonly count: EntryCount,
   pub readonly space: FreeSpace,
-  record: RecordBlocks = no_record,
+
+  // The blocks that the seal listed when the directory was loaded.
+  pub readonly record: RecordBlocks = no_record,
 }
   // An entry lists only blocks for data, and none that's free.
   claim every entry in 0..@count {
@@ -199,8 +199,13 @@ fn Directory.keep_entry(edit self, entry: Entry) {
 
 // Writes the directory in the spare slot. The version that it was loaded from stays current until
 // the catalog names the one that's returned.
-pub fn Directory.save(edit self, disk: Mounted, spare: Slot, batch: BatchId) -> Version
-    fails Reason {
+pub fn Directory.save(
+  edit self,
+  disk: Mounted,
+  spare: Slot,
+  batch: BatchId,
+  record: RecordBlocks = no_record,
+) -> Version fails Reason {
   claim before Drive.write(insertion, block, _) {
     insertion == disk.insertion and layout.is_in_directory(block, spare)
   }
@@ -224,7 +229,7 @@ pub fn Directory.save(edit self, disk: Mounted, spare: Slot, batch: BatchId) -> 
   }
 
   stored = EntryCount.of(@count + Int(batch.mark != no_mark)) else fail :damaged
-  @complete(Header { batch, count: stored })
+  @complete(Header { batch, count: stored }, record)
 
   // The header goes last, so a rebuild that finds it knows that the other blocks were written.
   end = entry_start(stored)
@@ -236,14 +241,14 @@ pub fn Directory.save(edit self, disk: Mounted, spare: Slot, batch: BatchId) -> 
 }
 
 // Adds the header, and the seal if the header counts one.
-fn Directory.complete(edit self, header: Header) {
+fn Directory.complete(edit self, header: Header, record: RecordBlocks) {
   claim every entry in 0..@count {
     every index in 0..blocks_per_piece { @listed(entry, index) == (old self).listed(entry, index) }
   }
 
   header.store(edit @bytes)
   @bytes[entry_start(@count)..].fill(0)
-  if header.count > @count { seal.store(edit @bytes, @count, @record, header.batch.mark) }
+  if header.count > @count { seal.store(edit @bytes, @count, record, header.batch.mark) }
 
   prove every entry in 0..@count {
     every index in 0..blocks_per_piece {
@@ -252,46 +257,16 @@ fn Directory.complete(edit self, header: Header) {
   }
 }
 
-// Puts a batch's record in free blocks, which the directory that's saved next will list.
-pub fn Directory.write_record(edit self, disk: Mounted, bytes: [u8; catalog_size]) fails Reason {
-  claim before Drive.write(insertion, target, _) {
-    insertion == disk.insertion and (old @space).is_free(target)
-  }
+// Puts bytes in a free block that no entry will list, and returns which.
+//
+// Without `inline`, `write_version` is just small enough to be inlined itself. Its buffers then
+// stay on the stack for the whole batch, which takes 7 KB more.
+pub inline fn Directory.write_unlisted(edit self, disk: Mounted, bytes: [u8]) -> Block
+    fails Reason {
+  require bytes.size == block_size
 
-  claim every block: Block {
-    if (old @space).is_taken(block) { @space.is_taken(block) }
-  }
-
-  claim if succeeds {
-    every part in 0..catalog_blocks {
-      any Drive.write(_, target, sent) returned :done {
-        target == @record[part] and sent == bytes[part * block_size..][..block_size]
-      }
-    }
-  }
-
-  for part in 0..catalog_blocks {
-    invariant every other: Block {
-      if @space.is_free(other) { (old @space).is_free(other) }
-    }
-
-    block = bytes[part * block_size..][..block_size]
-    first = allocate(edit @space, hash_of(block))
-    @record[part] = write_past_bad_blocks(disk, edit @space, first, block)
-  }
-}
-
-// Fails if the directory that was loaded has no record.
-pub fn Directory.read_record(self, disk: Mounted, edit bytes: [u8; catalog_size]) fails Reason {
-  for part, block in @record {
-    if block == unwritten { fail :damaged }
-    disk.read(block, edit bytes[part * block_size..][..block_size])
-  }
-}
-
-// Erases the header of whatever an unfinished batch left beside the current version.
-pub fn erase_unfinished(disk: Mounted, current: Version) fails Reason {
-  disk.write(directory_start(current.slot.other()), [u8(0); block_size])
+  first = allocate(edit @space, hash_of(bytes))
+  write_past_bad_blocks(disk, edit @space, first, bytes)
 }
 
 pub fn Directory.find(self, file: FileId, piece: u16) -> Entry? {
@@ -437,73 +412,6 @@ fn Directory.list_block(edit self, entry: Entry, index: BlockOfPiece, block: Blo
   }
 }
 
-// Tries the first block and then each that's free, and returns the one that took the bytes.
-fn write_past_bad_blocks(disk: Mounted, edit space: FreeSpace, first: Block, bytes: [u8]) -> Block
-    fails Reason {
-  spec was = old space
-
-  require bytes.size == block_size
-  claim before Drive.write(insertion, target, _) {
-    insertion == disk.insertion and (target == first or was.is_free(target))
-  }
-
-  claim if succeeds {
-    any Drive.write(_, target, sent) returned :done { target == result and sent == bytes }
-  }
-
-  claim if succeeds {
-    result == first or (was.is_free(result) and space.is_taken(result))
-  }
-
-  claim every block: Block {
-    if was.is_taken(block) { space.is_taken(block) }
-  }
-
-  claim every block: Block {
-    if space.is_free(block) { was.is_free(block) }
-  }
-
-  // Only a failed write is tried again, and the 17th on a disk never is.
-  claim before Drive.write {
-    was.passed_over + Drive.write.calls.size <= 16
-      and every Drive.write returned answer { answer is :failed }
-  }
-
-  claim if succeeds {
-    space.passed_over == was.passed_over + Drive.write.calls.size - 1
-  }
-
-  // It gives up no sooner, unless no free block is left.
-  claim if fails and every Drive.write returned answer { answer is :failed } {
-    fails :drive_error
-      and (was.passed_over + Drive.write.calls.size == 17
-        or every block: Block { not space.is_free(block) })
-  }
-
-  var block = first
-  loop {
-    decreases 16 - space.passed_over
-    invariant block == first or was.is_free(block)
-    invariant every other: Block {
-      if space.is_free(other) { was.is_free(other) }
-    }
-
-    disk.write(block, bytes) catch :drive_error {
-      if not space.pass_over() { fail :drive_error }
-      block = allocate(edit space, hash_of(bytes))
-      continue
-    }
-
-    return block
-  }
-}
-
-// After a bad block, running out is the drive's fault, and not the batch's.
-fn allocate(edit space: FreeSpace, hash: u16) -> Block fails Reason {
-  space.allocate(hash)
-    else fail if space.passed_over > 0 { Reason.drive_error } else { :too_many_rewrites }
-}
-
 // Reads a version into the buffer, and returns how many entries it has.
 fn Directory.read_version(edit self, disk: Mounted, version: Version) -> EntryCount fails Reason {
   proved require @count == 0
@@ -534,6 +442,3 @@ fn Directory.block_at(self, entry: Entry, index: BlockOfPiece) -> Block fails Re
 
 // Each block has a bit here, which is clear if an earlier version gave it a CRC and not a hash.
 fn hashed_bits_at(entry: Entry) -> Size { entry_start(entry) + 1 }
-
-// A CRC wouldn't do, since it stays the same when a record that ends in its own CRC is replaced.
-fn hash_of(block: [u8]) -> u16 { u16.wrap(xxh64(block)) }

@@ -1,5 +1,6 @@
 import random
 import xxh
+import ./freshness
 import ./drive { Drive, Operator }
 import ./helpers { small_label }
 import ./label { Label }

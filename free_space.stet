@@ -3,6 +3,7 @@
 
 must not panic
 
+import xxh { xxh64 }
 import ./drive { Block, max_blocks }
 
 // Block 0 holds the label, so it's never free.
@@ -38,6 +39,10 @@ pub fn FreeSpace.new(start: Boundary, end: Boundary) -> FreeSpace {
     passed_over: 0,
   }
 }
+
+// A data block's checksum. A CRC wouldn't do, since it stays the same when a record that ends in
+// its own CRC is replaced.
+pub fn hash_of(block: [u8]) -> u16 { u16.wrap(xxh64(block)) }
 
 pub fn FreeSpace.is_reserved(self, block: Block) -> Bool {
   @reserved[block / 8] & bit_of(block) != 0

@@ -3,9 +3,10 @@
 must only panic explicitly
 
 import crc
-import ./drive { block_size }
-import ./layout { EntryCount, directory_size, header_size }
-import ./version { BatchId }
+import ./drive { Reason, block_size }
+import ./layout { EntryCount, directory_size, directory_start, header_size }
+import ./mount { Mounted }
+import ./version { BatchId, Version }
 
 // The count includes any seal.
 pub data Header { batch: BatchId, count: EntryCount }
@@ -26,4 +27,9 @@ pub fn Header.decode(bytes: [u8]) -> Header? {
   if bytes.load_le32(12) != crc.crc32(0, bytes[..12]) { return none }
   count = try EntryCount.of(bytes.load_le32(8))
   Header { batch: BatchId { stamp: bytes.load_le32(0), mark: bytes.load_le32(4) }, count }
+}
+
+// Erases the header of whatever an unfinished batch left beside the current version.
+pub fn erase_unfinished(disk: Mounted, current: Version) fails Reason {
+  disk.write(directory_start(current.slot.other()), [u8(0); block_size])
 }

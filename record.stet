@@ -4,11 +4,12 @@ must only panic explicitly
 
 import ./catalog { Catalog, catalog_size, index_disk }
 import ./directory { Directory }
-import ./drive { Reason }
+import ./drive { Block, Drive, Reason, block_size }
+import ./layout { catalog_blocks, unwritten }
 import ./mount { Mounted }
 import ./name { Name }
 import ./piece_map { DiskId, max_disks }
-import ./seal { sealed_checksum, sealed_version }
+import ./seal { RecordBlocks, no_record, sealed_checksum, sealed_version }
 import ./version { BatchId, Version }
 
 // The catalog has the files and the pieces from after the batch, and the disks' versions from
@@ -27,16 +28,52 @@ pub fn Record.writes_to(self, id: DiskId) -> Bool {
   @catalog.disks[id].version.has_latest_mark(@batch.mark)
 }
 
-pub fn write(disk: Mounted, edit directory: Directory, catalog: Catalog) fails Reason {
+// Returns the blocks that the directory's seal has to list.
+pub fn write(disk: Mounted, edit directory: Directory, catalog: Catalog) -> RecordBlocks
+    fails Reason {
   var bytes = [u8(0); catalog_size]
   catalog.encode(edit bytes)
-  directory.write_record(disk, bytes)
+  write_blocks(disk, edit directory, bytes)
+}
+
+fn write_blocks(disk: Mounted, edit directory: Directory, bytes: [u8; catalog_size]) -> RecordBlocks
+    fails Reason {
+  claim before Drive.write(insertion, target, _) {
+    insertion == disk.insertion and (old directory.space).is_free(target)
+  }
+
+  claim every block: Block {
+    if (old directory.space).is_taken(block) { directory.space.is_taken(block) }
+  }
+
+  claim if succeeds {
+    every part in 0..catalog_blocks {
+      any Drive.write(_, target, sent) returned :done {
+        target == result[part] and sent == bytes[part * block_size..][..block_size]
+      }
+    }
+  }
+
+  var blocks = no_record
+  for part in 0..catalog_blocks {
+    invariant every other: Block {
+      if directory.space.is_free(other) { (old directory.space).is_free(other) }
+    }
+
+    blocks[part] = directory.write_unlisted(disk, bytes[part * block_size..][..block_size])
+  }
+
+  blocks
 }
 
 // Reads the record of the directory that's loaded, which is from this batch.
 pub fn read(disk: Mounted, directory: Directory, batch: BatchId) -> Record fails Reason {
   var bytes = [u8(0); catalog_size]
-  directory.read_record(disk, edit bytes)
+  for part, block in directory.record {
+    if block == unwritten { fail :damaged }
+    disk.read(block, edit bytes[part * block_size..][..block_size])
+  }
+
   catalog = Catalog.decode_record(bytes, disk.label.serial) else fail :damaged
 
   // Once a directory isn't current, a later batch may put its own record in the same blocks.

@@ -15,8 +15,9 @@ must only panic explicitly
 
 import xxh { xxh64 }
 import ./catalog { Catalog, catalog_size, index_disk }
-import ./directory { Directory, erase_unfinished }
+import ./directory { Directory }
 import ./drive { DiskError, Drive, Insertion, Reason, block_size }
+import ./header { erase_unfinished }
 import ./index
 import ./layout { BlockOfPiece, Entry, Overlap, directory_start, is_for_data, is_in_directory }
 import ./mount { Mounted }
@@ -24,6 +25,7 @@ import ./piece_map { DiskId, max_disks }
 import ./plan { Change, PieceWrite }
 import ./record
 import ./refusal { Refusal }
+import ./seal { no_record }
 import ./version { BatchId, Version, no_mark }
 import ./visit { Repeat }
 
@@ -221,7 +223,10 @@ fn write_disk(catalog: Catalog, id: DiskId, changes: [Change], mark: u32) -> Wri
   claim if succeeds { Directory.save returned result.version }
 
   // A directory is saved only after its record, and data only once an unfinished one is erased.
-  claim before Directory.save { id == index_disk or Directory.write_record returned _ }
+  claim before Directory.save(record: listed) {
+    id == index_disk or record.write_blocks returned listed
+  }
+
   claim before Drive.write(_, block, _) {
     version = catalog.disks[id].version
     version.earlier_mark == no_mark
@@ -265,7 +270,10 @@ fn write_version(
   }
 
   claim if succeeds { Directory.save returned result }
-  claim before Directory.save { id == index_disk or Directory.write_record returned _ }
+  claim before Directory.save(record: listed) {
+    id == index_disk or record.write_blocks returned listed
+  }
+
   claim before Drive.write(_, block, _) {
     version = catalog.disks[id].version
     version.earlier_mark == no_mark
@@ -291,12 +299,13 @@ fn write_version(
   })
 
   writer.flush(edit directory)
+  var record_blocks = no_record
   if id != index_disk {
     if needs_index { record.note_index_pieces(edit draft, mark) }
-    record.write(disk, edit directory, draft)
+    record_blocks = record.write(disk, edit directory, draft)
   }
 
-  directory.save(disk, current.slot.other(), batch)
+  directory.save(disk, current.slot.other(), batch, record_blocks)
 }
 
 fn commit(edit catalog: Catalog, changes: [Change], written: [Written?; max_disks])

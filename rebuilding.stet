@@ -11,6 +11,7 @@ import ./layout { is_in_catalog }
 import ./mount
 import ./name { Name }
 import ./record
+import ./recovery
 import ./refusal { Refusal, checked_name }
 import ./survey { Survey }
 
@@ -26,7 +27,7 @@ pub fn rebuild(labels: [Str], onto: Replacement, serial: u64?) -> Catalog
   }
 
   claim (fails Refusal(_)) == is_bad
-  claim before survey.recover { not is_bad }
+  claim before survey.run { not is_bad }
   claim before Operator.ask_for { not is_bad }
 
   // Each listed disk is asked for once, with one more visit at most, and then the new index disk.
@@ -35,7 +36,7 @@ pub fn rebuild(labels: [Str], onto: Replacement, serial: u64?) -> Catalog
   // The files and the places of their pieces are all from one record, or all from the copy, so a
   // lost piece isn't empty.
   claim if succeeds {
-    any survey.recover returned found {
+    any survey.run returned found {
       record.has_same_files(result, found.chosen.catalog) or any check_copy returned passed {
         found.chosen.is_all_that_was_missed(passed.0) and record.has_same_files(result, passed.0)
       }
@@ -44,7 +45,7 @@ pub fn rebuild(labels: [Str], onto: Replacement, serial: u64?) -> Catalog
 
   // It writes only to a floppy that was found to be blank, or to the catalog of a copy that passed.
   claim before Drive.write(insertion, block, _) {
-    survey.recover returned _ and match onto {
+    survey.run returned _ and match onto {
       :blank => any mount.find_blank(label) returned found { found == insertion and label.is_index }
       :old_copy => (is_in_catalog(block, :first) or is_in_catalog(block, :second))
         and any check_copy returned passed { passed.1 == insertion }
@@ -60,8 +61,8 @@ pub fn rebuild(labels: [Str], onto: Replacement, serial: u64?) -> Catalog
     names[position] = name
   }
 
-  surveyed = survey.recover(names[..labels.size], serial)
-  var catalog = surveyed.with_batch()
+  surveyed = survey.run(names[..labels.size], serial)
+  var catalog = recovery.with_batch(surveyed)
   match onto {
     :blank => {
       catalog.lose_index_pieces()
@@ -91,7 +92,9 @@ fn update_copy(edit rebuilt: Catalog, surveyed: Survey) fails DiskError {
 
   var (own, insertion) =
     mount.obtain(rebuilt.disks[index_disk].name, () => check_copy(rebuilt, surveyed))
-  if own.last_index_write() != rebuilt.last_index_write() { rebuilt = surveyed.without_batch(own) }
+  if own.last_index_write() != rebuilt.last_index_write() {
+    rebuilt = recovery.without_batch(surveyed, own)
+  }
 
   // This floppy, or the one that the records describe, may itself have been rebuilt on a blank one.
   rebuilt.disks[index_disk].version = own.disks[index_disk].version

@@ -1,8 +1,13 @@
-// Makes a new index disk from the records on a set's other disks.
+// Makes a new index disk from the records on a set's other disks, in three stages:
+//
+//   1. survey.stet reads the listed disks, and evidence.stet chooses a batch from what they show.
+//   2. If the new index disk is an old copy, copy_fit.stet decides whether that batch comes back.
+//   3. recovery.stet builds the catalog, which is then saved.
 
 must only panic explicitly
 
 import ./catalog { Catalog, index_disk }
+import ./copy_fit { Fit, may_leave_out }
 import ./directory { Directory }
 import ./drive { DiskError, Drive, Insertion, Operator, Reason }
 import ./evidence { max_listed }
@@ -17,6 +22,9 @@ import ./survey { Survey }
 
 // The floppy that's to be the new index disk.
 pub type Replacement = blank | old_copy
+
+// An old copy that was accepted, with the catalog that it had and its stay in the drive.
+data Accepted { own: Catalog, fit: Fit, insertion: Insertion }
 
 pub fn rebuild(labels: [Str], onto: Replacement, serial: u64?) -> Catalog
     fails Refusal | DiskError {
@@ -38,7 +46,7 @@ pub fn rebuild(labels: [Str], onto: Replacement, serial: u64?) -> Catalog
   claim if succeeds {
     any survey.run returned found {
       record.has_same_files(result, found.chosen.catalog) or any check_copy returned passed {
-        found.chosen.is_all_that_was_missed(passed.0) and record.has_same_files(result, passed.0)
+        may_leave_out(found, passed.own) and record.has_same_files(result, passed.own)
       }
     }
   }
@@ -48,7 +56,7 @@ pub fn rebuild(labels: [Str], onto: Replacement, serial: u64?) -> Catalog
     survey.run returned _ and match onto {
       :blank => any mount.find_blank(label) returned found { found == insertion and label.is_index }
       :old_copy => (is_in_catalog(block, :first) or is_in_catalog(block, :second))
-        and any check_copy returned passed { passed.1 == insertion }
+        and any check_copy returned passed { passed.insertion == insertion }
     }
   }
 
@@ -62,74 +70,74 @@ pub fn rebuild(labels: [Str], onto: Replacement, serial: u64?) -> Catalog
   }
 
   surveyed = survey.run(names[..labels.size], serial)
-  var catalog = recovery.with_batch(surveyed)
   match onto {
-    :blank => {
-      catalog.lose_index_pieces()
-      index.create(edit catalog)
-    }
-    :old_copy => update_copy(edit catalog, surveyed)
+    :blank => format_blank(surveyed)
+    :old_copy => update_copy(surveyed)
   }
+}
 
-  catalog
+fn format_blank(surveyed: Survey) -> Catalog fails DiskError {
+  var rebuilt = recovery.with_batch(surveyed)
+  rebuilt.lose_index_pieces()
+  index.create(edit rebuilt)
+  rebuilt
 }
 
 // Only the copy's catalog is replaced, so if that breaks off, the copy is accepted again.
 //
 // rebuild's proof goes by these claims. Without them its search may be too long for `stet add`.
-fn update_copy(edit rebuilt: Catalog, surveyed: Survey) fails DiskError {
+fn update_copy(surveyed: Survey) -> Catalog fails DiskError {
   claim Operator.ask_for.calls.size <= 1
   claim if succeeds {
-    record.has_same_files(rebuilt, old rebuilt) or any check_copy returned passed {
-      surveyed.chosen.is_all_that_was_missed(passed.0) and record.has_same_files(rebuilt, passed.0)
+    record.has_same_files(result, surveyed.chosen.catalog) or any check_copy returned passed {
+      may_leave_out(surveyed, passed.own) and record.has_same_files(result, passed.own)
     }
   }
 
   claim before Drive.write(insertion, block, _) {
     (is_in_catalog(block, :first) or is_in_catalog(block, :second))
-      and any check_copy returned passed { passed.1 == insertion }
+      and any check_copy returned passed { passed.insertion == insertion }
   }
 
-  var (own, insertion) =
-    mount.obtain(rebuilt.disks[index_disk].name, () => check_copy(rebuilt, surveyed))
-  if own.last_index_write() != rebuilt.last_index_write() {
-    rebuilt = recovery.without_batch(surveyed, own)
+  name = surveyed.chosen.catalog.disks[index_disk].name
+  var accepted = mount.obtain(name, () => check_copy(surveyed))
+  var rebuilt = match accepted.fit {
+    :keeps_batch => recovery.with_batch(surveyed)
+    :leaves_batch_out => recovery.without_batch(surveyed, accepted.own)
   }
 
   // This floppy, or the one that the records describe, may itself have been rebuilt on a blank one.
-  rebuilt.disks[index_disk].version = own.disks[index_disk].version
-  rebuilt.lost_stamp = own.lost_stamp
+  rebuilt.disks[index_disk].version = accepted.own.disks[index_disk].version
+  rebuilt.lost_stamp = accepted.own.lost_stamp
 
-  rebuilt.revision = max(rebuilt.revision, own.revision)
-  index.replace_catalog(edit own, edit rebuilt, during: insertion)
+  rebuilt.revision = max(rebuilt.revision, accepted.own.revision)
+  index.replace_catalog(edit accepted.own, edit rebuilt, during: accepted.insertion)
+  rebuilt
 }
 
-// Fails unless the disk in the drive is a copy of the index disk with the pieces that the rebuilt
-// catalog expects, or one that can leave its batch out. Returns the copy's own catalog.
-fn check_copy(rebuilt: Catalog, surveyed: Survey) -> (Catalog, Insertion) fails Reason {
+// Fails unless the disk in the drive is a sound copy of the index disk, and fits.
+fn check_copy(surveyed: Survey) -> Accepted fails Reason {
   claim if succeeds {
-    mount.was_identified(result.1, rebuilt.label_of(index_disk))
-      and index.had_revision(result.1, result.0.revision)
-      and (result.0.last_index_write() == rebuilt.last_index_write()
-        or (surveyed.can_be_left_out and surveyed.chosen.is_all_that_was_missed(result.0)))
+    mount.was_identified(result.insertion, surveyed.chosen.catalog.label_of(index_disk))
+      and index.had_revision(result.insertion, result.own.revision)
+      and match result.fit {
+        :keeps_batch => result.own.last_index_write() == surveyed.chosen.last_index_write()
+        :leaves_batch_out => may_leave_out(surveyed, result.own)
+      }
   }
 
-  label = rebuilt.label_of(index_disk)
+  label = surveyed.chosen.catalog.label_of(index_disk)
   disk = mount.mount_named(label.name, label.serial)
   own = index.load_from(disk)
   if disk.label != label { fail :other_disk(label.name) }
-  keeps_batch = own.last_index_write() == rebuilt.last_index_write()
-  if not keeps_batch
-      and not (surveyed.can_be_left_out and surveyed.chosen.is_all_that_was_missed(own)) {
-    fail :other_pieces
-  }
+  fit = copy_fit.judge(surveyed, own) else fail :other_pieces
 
   _ = index.verify_on(disk, own)
   var directory = Directory.new()
-  pieces = if keeps_batch { rebuilt.pieces } else { own.pieces }
+  pieces = if fit is :keeps_batch { surveyed.chosen.catalog.pieces } else { own.pieces }
   directory.load(disk, own.disks[index_disk].version, (file, piece) => {
     pieces.disk_of(file, piece) == index_disk
   })
 
-  (own, disk.insertion)
+  Accepted { own, fit, insertion: disk.insertion }
 }

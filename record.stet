@@ -8,7 +8,7 @@ import ./drive { Block, Drive, Reason, block_size }
 import ./layout { catalog_blocks, unwritten }
 import ./mount { Mounted }
 import ./name { Name }
-import ./piece_map { DiskId, max_disks }
+import ./piece_map { DiskId }
 import ./seal { RecordBlocks, no_record, sealed_checksum, sealed_version }
 import ./version { BatchId, Version }
 
@@ -66,10 +66,10 @@ fn write_blocks(disk: Mounted, edit directory: Directory, bytes: [u8; catalog_si
   blocks
 }
 
-// Reads the record of the directory that's loaded, which is from this batch.
-pub fn read(disk: Mounted, directory: Directory, batch: BatchId) -> Record fails Reason {
+// Reads the record that this batch's seal lists.
+pub fn read(disk: Mounted, blocks: RecordBlocks, batch: BatchId) -> Record fails Reason {
   var bytes = [u8(0); catalog_size]
-  for part, block in directory.record {
+  for part, block in blocks {
     if block == unwritten { fail :damaged }
     disk.read(block, edit bytes[part * block_size..][..block_size])
   }
@@ -89,27 +89,6 @@ pub fn Record.version_before(self, name: Name) -> Version? {
   @catalog.disks[try @catalog.find_disk(name)].version
 }
 
-// Whether the batch had pieces for the index disk, and a copy with this catalog lacks them but has
-// missed no earlier batch's, on any disk.
-pub fn Record.is_all_that_was_missed(self, own: Catalog) -> Bool {
-  // A copy that knows the batch as unfinished was made after it began, and may have later pieces.
-  // Any other copy with later pieces has this batch's, or has gone its own way from who knows when.
-  is_later = own.disks[..own.disk_count].any(disk => disk.version.has_mark(@batch.mark))
-  @writes_to(index_disk) and @catalog.disks[..@catalog.disk_count].all(disk => {
-    (before, kept) = (@catalog.last_write_to(disk.name), own.last_write_to(disk.name))
-    kept == before or (is_later and kept.0 > before.0)
-  })
-}
-
-// Whether another record shows that a batch besides this one has finished since this one began.
-pub fn Record.is_overtaken_in(self, other: Record) -> Bool {
-  other.catalog.disks[..other.catalog.disk_count].any(disk => {
-    written = other.catalog.last_write_to(disk.name)
-    written != @catalog.last_write_to(disk.name)
-      and written != (@batch.stamp, sealed_checksum(@batch.mark))
-  })
-}
-
 // Whether two catalogs have the same files and sizes, with each piece on the same disk.
 pub spec fn has_same_files(a: Catalog, b: Catalog) -> Bool {
   identical(a.files, b.files) and identical(a.pieces, b.pieces)
@@ -126,3 +105,13 @@ pub fn Record.finished(self) -> Catalog {
 
   saved
 }
+
+// What the finished catalog would say was the last write of pieces to the index disk.
+pub fn Record.last_index_write(self) -> (u32, u32) {
+  claim @batch.stamp == 0 or result == @finished().last_index_write()
+
+  if @writes_to(index_disk) { @own_write() } else { @catalog.last_index_write() }
+}
+
+// The stamp and the checksum that the batch leaves on each of its disks.
+pub fn Record.own_write(self) -> (u32, u32) { (@batch.stamp, sealed_checksum(@batch.mark)) }

@@ -13,7 +13,8 @@ import ./mount { Mounted, is_blank }
 import ./name { Name }
 import ./piece_map { DiskId }
 import ./record { Record, has_same_files }
-import ./seal { sealed_checksum, sealed_version }
+import ./seal { RecordBlocks, sealed_version }
+import ./version { BatchId }
 
 // What one visit to a disk found.
 data Findings { serial: u64, traces: [Trace; 2], newest: Record? }
@@ -23,10 +24,15 @@ spec fn was_read(kept: Record?) -> Bool {
     or any record.read returned found { has_same_files(own.catalog, found.catalog) }
 }
 
-// `chosen` is the record of the batch that comes back, unless a copy of the index disk leaves it
-// out.
-pub data Survey { chosen: Record, can_be_left_out: Bool, listed: [Listed; max_listed], count: Size }
-  where count <= max_listed
+pub data Survey {
+  // The record of the batch that comes back, unless a copy of the index disk leaves it out.
+  chosen: Record,
+
+  // Whether a newer record shows that another batch has finished since that one began.
+  shows_later_batch: Bool,
+  listed: [Listed; max_listed],
+  count: Size,
+} where count <= max_listed
 
 pub fn Survey.disks(self) -> [Listed] { @listed[..@count] }
 
@@ -64,24 +70,14 @@ pub fn run(names: [Name], serial: u64?) -> Survey fails DiskError {
   newest = kept else panic("a batch that counts has a record")
   is_kept = newest.batch == choice.share.batch
   chosen = if is_kept { newest } else { revisit(disks[choice.position], choice, known_serial) }
-  can_be_left_out =
-    not chosen.is_overtaken_in(newest) and disks.all(disk => can_go_back(disk, chosen))
-  Survey { chosen, can_be_left_out, listed, count: names.size }
+  Survey { chosen, shows_later_batch: shows_later_batch(newest, chosen), listed, count: names.size }
 }
 
-// Whether the disk still has its directory from before the batch. If that batch finished, the next
-// one puts its own in that place, even if it then fails.
-fn can_go_back(disk: Listed, chosen: Record) -> Bool {
-  if not disk.has(chosen.batch) { return true }
-  before = chosen.version_before(disk.name) else return true
-  match disk.traces[Int(before.slot)] {
-    :blank | :spoiled => before.stamp == 0
-    :unreadable => false
-
-    // Only a sealed directory is ever found to be whole, and earlier versions wrote no seals.
-    :share(share) => share.batch.stamp == before.stamp
-      and (share.is_whole or before.checksum != sealed_checksum(share.batch.mark))
-  }
+fn shows_later_batch(newest: Record, chosen: Record) -> Bool {
+  newest.catalog.disks[..newest.catalog.disk_count].any(disk => {
+    written = newest.catalog.last_write_to(disk.name)
+    written != chosen.catalog.last_write_to(disk.name) and written != chosen.own_write()
+  })
 }
 
 fn is_newer(found: Record, kept: Record?) -> Bool {
@@ -112,14 +108,14 @@ fn inspect(names: [Name], name: Name, serial: u64?) -> Findings fails Reason {
     invariant was_read(findings.newest)
 
     :share(share) = edit findings.traces[Int(slot)] else continue
-    found = load_record(disk, listed, slot, edit share) catch reason {
+    {
+      blocks = find_record(disk, listed, slot, share.batch)
+      share.is_whole = true
+      share.visits = read_visits(disk, blocks, share.batch, names, edit findings.newest)
+    } catch reason {
       if reason is :swapped | :interrupted { fail reason }
       share.has_read_failed = reason is :drive_error
-      continue
     }
-
-    share.visits = visits_of(found, names)
-    if is_newer(found, findings.newest) { findings.newest = found }
   }
 
   findings
@@ -140,19 +136,33 @@ fn read_trace(disk: Mounted, slot: Slot) -> Trace fails Reason {
   if is_blank(bytes) and bytes[0] != 0 { :blank } else { :spoiled }
 }
 
-// Reads the directory in this slot, and then its record. If the directory is whole, that's noted in
-// the share, whatever becomes of the record.
-fn load_record(disk: Mounted, listed: Listed, slot: Slot, edit share: Share) -> Record
+// Returns the blocks of a batch's record, and fails unless its directory in this slot is whole.
+fn find_record(disk: Mounted, listed: Listed, slot: Slot, batch: BatchId) -> RecordBlocks
     fails Reason {
   // This is how a catalog would name the directory, if it knew of whatever is in the other slot.
-  var version = sealed_version(share.batch, slot)
+  var version = sealed_version(batch, slot)
   if listed.share_in(slot.other()) is some(other) { version.add_mark(other.batch.mark) }
   if freshness.look_at_spare(disk, version) is not :harmless { fail :newer }
 
   var directory = Directory.new()
   directory.load(disk, version, (_, _) => false)
-  share.is_whole = true
-  record.read(disk, directory, share.batch)
+  directory.record
+}
+
+// Reads a batch's record for its visits to the listed disks, and keeps it if it's the newest. This
+// is a function of its own so that the record is never on the stack beside a directory.
+fn read_visits(
+  disk: Mounted,
+  blocks: RecordBlocks,
+  batch: BatchId,
+  names: [Name],
+  edit newest: Record?,
+) -> [VisitOrder; max_listed] fails Reason {
+  require names.size <= max_listed
+
+  found = record.read(disk, blocks, batch)
+  if is_newer(found, newest) { newest = found }
+  visits_of(found, names)
 }
 
 // A batch visits its disks from the last in the set to the first.
@@ -173,7 +183,7 @@ fn visits_of(found: Record, names: [Name]) -> [VisitOrder; max_listed] {
 fn revisit(listed: Listed, choice: Choice, serial: u64?) -> Record fails DiskError {
   mount.obtain(listed.name, () => {
     disk = mount.mount_named(listed.name, serial)
-    var share = choice.share
-    load_record(disk, listed, choice.slot, edit share)
+    batch = choice.share.batch
+    record.read(disk, find_record(disk, listed, choice.slot, batch), batch)
   })
 }

@@ -96,6 +96,11 @@ pub fn Directory.load(edit self, disk: Mounted, version: Version, is_live: fn(Fi
     }
   }
 
+  claim if fails reason { reason is :outdated | :newer | :damaged or has_read_failed() }
+  claim if succeeds {
+    @space.start == data_start(disk.label) and @space.end == disk.label.blocks
+  }
+
   claim if succeeds {
     every block in @record { block == unwritten or @space.is_reserved(block) }
   }

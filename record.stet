@@ -96,6 +96,14 @@ pub spec fn has_same_files(a: Catalog, b: Catalog) -> Bool {
 
 // Returns the catalog that the batch saved, or would have.
 pub fn Record.finished(self) -> Catalog {
+  claim has_same_files(result, @catalog) and result.lost_stamp == @catalog.lost_stamp
+  claim result.disks[index_disk].version
+    == if @writes_to(index_disk) {
+      sealed_version(@batch, @catalog.disks[index_disk].version.slot.other())
+    } else {
+      @catalog.disks[index_disk].version
+    }
+
   var saved = Catalog { ..@catalog, revision: @batch.stamp }
   for id, edit disk in saved.disks {
     if @writes_to(DiskId(id)) {

@@ -139,6 +139,8 @@ fn read_trace(disk: Mounted, slot: Slot) -> Trace fails Reason {
 // Returns the blocks of a batch's record, and fails unless its directory in this slot is whole.
 fn find_record(disk: Mounted, listed: Listed, slot: Slot, batch: BatchId) -> RecordBlocks
     fails Reason {
+  claim before Directory.load { freshness.look_at_spare returned :harmless }
+
   // This is how a catalog would name the directory, if it knew of whatever is in the other slot.
   var version = sealed_version(batch, slot)
   if listed.share_in(slot.other()) is some(other) { version.add_mark(other.batch.mark) }

@@ -37,6 +37,11 @@ pub fn begin(catalog: Catalog, id: DiskId, edit directory: Directory, mark: u32)
     directory.space.start == data_start(result.label) and directory.space.end == result.label.blocks
   }
 
+  // A disk that has this very batch already isn't let through.
+  claim if succeeds and id != index_disk {
+    last freshness.look_at_spare(result, _, mark) returned :harmless
+  }
+
   // Each block is reserved that the disk's directory lists for a piece which the catalog puts here.
   claim if succeeds {
     any Directory.read_version(read, disk, _) returned stored {

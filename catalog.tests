@@ -1,4 +1,4 @@
-import ./helpers { named }
+import ./test/helpers { named }
 
 fn index_label() -> Label {
   Label { serial: 73, name: named("D0"), blocks: 800, is_index: true }

@@ -2,7 +2,7 @@ import random
 import xxh
 import ./freshness
 import ./drive { Drive, Operator }
-import ./helpers { small_label }
+import ./test/helpers { small_label }
 import ./label { Label }
 import ./simulator { Desk, Floppy }
 

@@ -1,7 +1,7 @@
 import ./drive { Drive, Operator, block_size }
-import ./helpers { named, new_set, pattern }
+import ./test/helpers { named, new_set, pattern }
 import ./simulator { Desk, Floppy }
-import ./tests/shack { Shack }
+import ./test/shack { Shack }
 
 with Drive, Operator = Desk.new([])
 

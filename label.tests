@@ -1,4 +1,4 @@
-import ./helpers { named, small_label }
+import ./test/helpers { named, small_label }
 
 test "a label reads back as it was written" (serial: u64, blocks: BlockCount, is_index: Bool) {
   label = Label { serial, name: named("LOG-1"), blocks, is_index }

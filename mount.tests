@@ -1,4 +1,4 @@
-import ./helpers { named, small_label }
+import ./test/helpers { named, small_label }
 import ./simulator { Desk, Floppy }
 
 with Drive, Operator = Desk.new([])

@@ -1,8 +1,8 @@
 import random
 import ./catalog { Disk }
-import ./helpers { named, small_label }
+import ./test/helpers { named, small_label }
 import ./label { Label }
-import ./tests/plain { Model, after, random_change }
+import ./test/plain { Model, after, random_change }
 
 // Each disk has room for the given number of pieces.
 fn set_with(rooms: [Int]) -> Catalog {

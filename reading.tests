@@ -1,7 +1,7 @@
 import random
 import ./drive { Drive, Operator }
 import ./floppyset { DiskSet }
-import ./helpers { named, new_set, pattern }
+import ./test/helpers { named, new_set, pattern }
 import ./index
 import ./simulator { Desk, Floppy }
 

@@ -1,6 +1,6 @@
 import ./drive { Drive, Operator }
 import ./floppyset { DiskSet }
-import ./helpers { named, new_set, pattern }
+import ./test/helpers { named, new_set, pattern }
 import ./layout { piece_size }
 import ./simulator { Desk }
 

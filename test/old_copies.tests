@@ -4,7 +4,7 @@ import crc
 import random
 import ../drive { Block, DiskError, Drive, Operator }
 import ../floppyset { Change, DiskSet, MissingPiece }
-import ../helpers { new_set, pattern }
+import ./helpers { new_set, pattern }
 import ../simulator { Desk, Floppy }
 
 // LOG fills D0, and its last ten bytes are on D1.

@@ -2,7 +2,7 @@
 
 import ../drive { DiskError, Drive, Operator }
 import ../floppyset { DiskSet }
-import ../helpers { pattern }
+import ./helpers { pattern }
 import ./shack { Shack }
 
 type Age = Int where 0 <= it < 3

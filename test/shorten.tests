@@ -3,7 +3,7 @@
 
 import ../drive { DiskError, Drive, Operator }
 import ../floppyset { BlockCount, Change, Refusal }
-import ../helpers { named, pattern }
+import ./helpers { named, pattern }
 import ../simulator { Floppy }
 import ./shack { Shack }
 

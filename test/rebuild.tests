@@ -2,7 +2,7 @@
 
 import ../drive { DiskError, Drive, Operator }
 import ../floppyset { Change, DiskSet, Refusal }
-import ../helpers { named, new_set, pattern }
+import ./helpers { named, new_set, pattern }
 import ../simulator { Floppy }
 import ./shack { Shack }
 

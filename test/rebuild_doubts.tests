@@ -3,7 +3,7 @@
 import xxh { xxh64 }
 import ../drive { DiskError }
 import ../floppyset { Change }
-import ../helpers { pattern }
+import ./helpers { pattern }
 import ../simulator { Floppy }
 import ./shack { Shack }
 

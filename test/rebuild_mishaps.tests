@@ -2,7 +2,7 @@
 
 import ../drive { DiskError, Drive, Operator }
 import ../floppyset { DiskSet, Replacement }
-import ../helpers { FlakyDrive, Remains, pattern }
+import ./helpers { FlakyDrive, Remains, pattern }
 import ../simulator { Floppy, Mishap }
 import ./shack { Shack }
 

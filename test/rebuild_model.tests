@@ -4,7 +4,7 @@ import crc
 import random { Rng }
 import ../drive { DiskError, Drive, Operator, Reason }
 import ../floppyset { Change, Read, Refusal, Replacement }
-import ../helpers { FlakyDrive, Remains, named, pattern }
+import ./helpers { FlakyDrive, Remains, named, pattern }
 import ../index
 import ../plan
 import ../simulator { Floppy }

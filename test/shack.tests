@@ -2,7 +2,7 @@
 
 import ../drive { DiskError, Drive, Operator, Reason }
 import ../floppyset { BlockCount, Change, DiskSet, Read, Refusal, Replacement }
-import ../helpers { new_set, pattern }
+import ./helpers { new_set, pattern }
 import ../simulator { Desk, Floppy }
 
 // The index disk is first in the box.

@@ -3,7 +3,7 @@
 import crc
 import xxh { xxh64 }
 import ../drive { DiskError }
-import ../helpers { pattern }
+import ./helpers { pattern }
 import ./shack { Shack }
 
 // Puts four pieces of LOG in these blocks, and returns the checksum of their directory.

@@ -4,7 +4,7 @@ import crc
 import xxh { xxh64 }
 import ../drive { Drive, Operator }
 import ../floppyset { DiskSet, MissingPiece }
-import ../helpers { new_set, pattern }
+import ./helpers { new_set, pattern }
 import ../simulator { Desk }
 
 with Drive, Operator = Desk.new([])

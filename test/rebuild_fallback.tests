@@ -2,7 +2,7 @@
 
 import ../drive { DiskError, Drive, Operator }
 import ../floppyset { Change, Refusal }
-import ../helpers { pattern }
+import ./helpers { pattern }
 import ../simulator { Floppy }
 import ./shack { Shack }
 

@@ -1,10 +1,10 @@
 // Helpers that the tests share.
 
-import ./drive { Block, Drive, Insertion, Operator, block_size }
-import ./floppyset { BlockCount, DiskSet }
-import ./label { Label }
-import ./name { Name }
-import ./simulator { Desk, Floppy }
+import ../drive { Block, Drive, Insertion, Operator, block_size }
+import ../floppyset { BlockCount, DiskSet }
+import ../label { Label }
+import ../name { Name }
+import ../simulator { Desk, Floppy }
 
 pub fn named(text: Str) -> Name { Name.parse(text) else panic("{text} isn't a valid name") }
 

@@ -2,7 +2,7 @@
 
 import ../drive { Block, DiskError, Drive, Operator }
 import ../floppyset { Change, Refusal }
-import ../helpers { named, pattern }
+import ./helpers { named, pattern }
 import ../simulator { Floppy }
 import ./shack { Shack }
 

@@ -3,7 +3,7 @@
 import random
 import ../drive { Block, DiskError, Drive, Operator, Reason }
 import ../floppyset { BlockCount, Change, DiskSet, Read }
-import ../helpers { FlakyDrive, Remains, new_set, pattern }
+import ./helpers { FlakyDrive, Remains, new_set, pattern }
 import ../simulator { Desk, Floppy }
 
 with Drive, Operator = Desk.new([])

@@ -2,9 +2,9 @@
 
 import ../drive { DiskError, Drive, Operator }
 import ../floppyset { Change, DiskSet, Refusal }
-import ./helpers { named, new_set, pattern }
+import ./helpers { named, pattern }
 import ../simulator { Floppy }
-import ./shack { Shack }
+import ./shack { Shack, foreign_floppy }
 
 // Returns the set after ten appends, and a copy of D0 from before them.
 fn large_log() -> (Shack, Floppy) {
@@ -41,8 +41,7 @@ test "on a blank floppy, the index disk's own pieces are lost and keep their roo
 
 test "the set comes back as it was after the last batch that wrote to a listed disk" {
   var shack = Shack.new(65_536, disks: 2)
-  shack.desk.floppies.push(Floppy.blank("D2", 64))
-  with Drive, Operator = edit shack.desk { shack.set.add_disk("D2", 64) }
+  shack.add_blank("D2")
   shack.append(100)
 
   shack.rebuild_on_blank(each(["D1", "D2"], ["D2", "D1"]))
@@ -91,18 +90,15 @@ test "a removed file returns, and an empty range stays empty" {
 
 test "disks and retirements are as they were after that batch" {
   var shack = Shack.new(40_000)
-  shack.desk.floppies.push(Floppy.blank("D3", 64))
-  with Drive, Operator = edit shack.desk {
-    shack.set.retire_disk("D2")
-    shack.set.apply([:append("LOG", "73")])
-    shack.set.retire_disk("D1")
-    shack.set.add_disk("D3", 64)
-  }
+  shack.retire("D2")
+  shack.apply([:append("LOG", "73")])
+  shack.retire("D1")
+  shack.add_blank("D3")
 
   shack.rebuild_on_blank(["D3", "D2", "D1"])
   shack.maybe_reopen()
   expect shack.disks() == "D0 0K, D1 24K, D2 0K"
-  with Drive, Operator = edit shack.desk { shack.set.add_disk("D3", 64) }
+  shack.add_disk("D3")
 }
 
 test "wrong disks are rejected, and giving up on any fails the rebuild" {
@@ -115,7 +111,7 @@ test "wrong disks are rejected, and giving up on any fails the rebuild" {
   expect shack.desk.floppies == before
 
   shack.desk.floppies.insert(1, Floppy { ..before[1], sticker: "D2" })
-  shack.desk.floppies.insert(1, new_set(3, serial: 88).1.floppies[2])
+  shack.desk.floppies.insert(1, foreign_floppy(2))
   shack.rebuild_on_blank(["D1", "D2"])
   expect shack.desk.rejections == [:other_set(named("D2")), :other_disk(named("D1"))]
   expect shack.log() == "32768 lost, 37232 good"
@@ -257,8 +253,8 @@ test "a floppy that isn't a sound copy of this index disk is rejected, untouched
   damaged.bytes[1024 + 20] ^= 1
   unfit = [
     Floppy.blank("D0", 64),
-    new_set(1, serial: 88).1.floppies[0],
-    new_set(1, blocks: 72).1.floppies[0],
+    foreign_floppy(0),
+    Shack.new(0, disks: 1, blocks: 72).desk.floppies[0],
     damaged,
   ]
 

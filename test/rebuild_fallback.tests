@@ -134,8 +134,7 @@ test "the copy's own files, disks and retirements come back" {
   backup = shack.desk.floppies[0]
   shack.apply([:remove("OLD")])
   shack.retire("D2")
-  shack.desk.floppies.push(Floppy.blank("D3", 64))
-  with Drive, Operator = edit shack.desk { shack.set.add_disk("D3", 64) }
+  shack.add_blank("D3")
   shack.apply([:write("LOG", 0, "x"), :append("NEW", "x")])
 
   shack.rebuild_on(backup, ["D1", "D2", "D3"])

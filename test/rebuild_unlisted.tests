@@ -131,8 +131,7 @@ test "a finished batch stops changes too, unless a listed disk was visited after
 test "while changes of every kind are refused, a disk can be added or retired" {
   var (shack, _) = rebuilt_without_d1()
   expect shack.disks() == "D0 0K, D1 0K, D2 24K"
-  shack.desk.floppies.push(Floppy.blank("D3", 64))
-  with Drive, Operator = edit shack.desk { shack.set.add_disk("D3", 64) }
+  shack.add_blank("D3")
   shack.retire("D2")
   shack.maybe_reopen()
   expect shack.disks() == "D0 0K, D1 0K, D2 0K, D3 32K"

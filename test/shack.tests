@@ -1,24 +1,44 @@
-// An open set and its box of floppies, for the tests of rebuilds.
+// An open set and its box of floppies. Every test that runs a set does it through this.
 
 import ../drive { DiskError, Drive, Operator, Reason }
 import ../floppyset { BlockCount, Change, DiskSet, Read, Refusal, Replacement }
-import ./helpers { new_set, pattern }
+import ./helpers { pattern }
 import ../simulator { Desk, Floppy }
 
 // The index disk is first in the box.
 pub data Shack { set: DiskSet, desk: Desk }
 
-// LOG is filled with the pattern by one append.
-pub fn Shack.new(log_size: Size, disks: Size = 3, blocks: BlockCount = 64) -> Shack {
-  (set, desk) = new_set(disks, blocks)
-  var shack = Shack { set, desk }
+// Starts a set on the floppy with the sticker D0.
+pub fn Shack.create(take box: List<Floppy>, blocks: BlockCount = 64, serial: u64 = 73) -> Shack {
+  var desk = Desk.new(box)
+  set = with Drive, Operator = edit desk { DiskSet.create("D0", blocks, serial) }
+  Shack { set, desk }
+}
+
+// Makes a set of disks D0, D1 and so on, and leaves D0 in the drive. With 64 blocks, each disk
+// holds four pieces. Unless its size is 0, LOG is filled with the pattern by one append.
+pub fn Shack.new(
+  log_size: Size,
+  disks: Size = 3,
+  blocks: BlockCount = 64,
+  serial: u64 = 73,
+) -> Shack {
+  var shack = Shack.create([Floppy.blank("D0", blocks)], blocks, serial)
+  for n in 1..disks { shack.add_blank("D{n}", blocks) }
   if log_size > 0 { shack.append(log_size) }
+  shack.desk.clear_history()
   shack
 }
 
-// Returns a copy of the box, with its set opened afresh.
+// The disk with this number in another set, whose serial number is 88.
+pub fn foreign_floppy(disk: Size) -> Floppy {
+  Shack.new(0, disks: disk + 1, serial: 88).desk.floppies[disk]
+}
+
+// Returns a copy of the box, with its set opened afresh on a computer that's just been switched on.
 pub fn Shack.duplicate(self) -> Shack {
   var desk = Desk.new(@desk.floppies)
+  desk.insert(0)
   set = with Drive, Operator = edit desk { DiskSet.open("D0") }
   Shack { set, desk }
 }
@@ -31,6 +51,23 @@ pub fn Shack.apply(edit self, changes: [Change]) {
 pub fn Shack.append(edit self, count: Size) {
   size = @set.size_of("LOG") else 0
   @apply([:append("LOG", pattern(size + count)[size..])])
+}
+
+pub fn Shack.read(edit self, name: Str, offset: Size, size: Size) -> List<u8> {
+  // No pattern has this byte, so it shows if any was left out.
+  var bytes = List.filled(size, u8(0xff))
+  with Drive, Operator = edit @desk { @set.read(name, offset, edit bytes) }
+  bytes
+}
+
+pub fn Shack.add_disk(edit self, label: Str, blocks: BlockCount = 64) {
+  with Drive, Operator = edit @desk { @set.add_disk(label, blocks) }
+}
+
+// Puts a new floppy in the box first.
+pub fn Shack.add_blank(edit self, label: Str, blocks: BlockCount = 64) {
+  @desk.floppies.push(Floppy.blank(label, blocks))
+  @add_disk(label, blocks)
 }
 
 pub fn Shack.retire(edit self, label: Str) {
@@ -52,8 +89,15 @@ pub fn Shack.replace_index(edit self, take floppy: Floppy) {
   @desk.clear_history()
 }
 
-pub fn Shack.reopen(edit self) {
-  @set = with Drive, Operator = edit @desk { DiskSet.open("D0") }
+pub fn Shack.reopen(edit self, label: Str = "D0", serial: u64? = none) {
+  @set = with Drive, Operator = edit @desk { DiskSet.open(label, serial) }
+}
+
+// Puts a floppy in the index disk's place, and opens the set from that.
+pub fn Shack.open_from(edit self, take floppy: Floppy) {
+  @desk.floppies[0] = floppy
+  @desk.insert(0)
+  @reopen()
 }
 
 pub fn Shack.rebuild(edit self, labels: [Str], onto: Replacement = :blank, serial: u64? = none) {
@@ -70,7 +114,7 @@ pub fn Shack.rebuild_on(edit self, take backup: Floppy, labels: [Str]) {
   @rebuild(labels, :old_copy)
 }
 
-// A rebuild's results have to be the same once the set is opened again, so this tries both.
+// A set has to be the same once it's opened again, so this tries both.
 pub fn Shack.maybe_reopen(edit self) {
   if each(false, true) { @reopen() }
 }

@@ -7,35 +7,23 @@ import ./helpers { named, pattern }
 import ../simulator { Floppy }
 import ./shack { Shack }
 
-fn with_log() -> Shack {
-  var shack = Shack.new(70_000)
-  shack.desk.clear_history()
-  shack
-}
-
 fn Shack.shorten(edit self, size: Size) { @apply([:shorten("LOG", size)]) }
 
 fn Shack.lose_d2(edit self, replacement_blocks: BlockCount = 64) {
   @desk.floppies[2].sticker = "lost"
-  @desk.floppies.push(Floppy.blank("D3", replacement_blocks))
-  with Drive, Operator = edit @desk {
-    @set.retire_disk("D2")
-    @set.add_disk("D3", replacement_blocks)
-  }
+  @retire("D2")
+  @add_blank("D3", replacement_blocks)
 }
 
 test "shortening changes only the index disk, and an append goes on from the new end" {
-  var shack = with_log()
+  var shack = Shack.new(70_000)
   before = copy shack.desk.floppies
   shack.shorten(69_936)
   expect shack.desk.requests == [] and shack.desk.floppies[1..] == before[1..]
 
   shack.maybe_reopen()
   expect shack.log() == "69936 good"
-  var byte = [u8(0)]
-  with Drive, Operator = edit shack.desk {
-    expect shack.set.read("LOG", 69_936, edit byte) fails Refusal.past_the_end(_)
-  }
+  expect shack.read("LOG", 69_936, 1) fails Refusal.past_the_end(_)
 
   record = pattern(64, 1)
   shack.apply([:append("LOG", record)])
@@ -44,7 +32,7 @@ test "shortening changes only the index disk, and an append goes on from the new
 }
 
 test "each piece that's wholly past the new end gives back its room" {
-  var shack = with_log()
+  var shack = Shack.new(70_000)
   for (size, rooms) in [
     (40_961, "D0 0K, D1 16K, D2 32K"),
     (40_960, "D0 0K, D1 24K, D2 32K"),
@@ -59,14 +47,14 @@ test "each piece that's wholly past the new end gives back its room" {
 }
 
 test "the size that a file has already leaves it as it is" {
-  var shack = with_log()
+  var shack = Shack.new(70_000)
   shack.shorten(70_000)
   shack.maybe_reopen()
   expect shack.log() == "70000 good"
 }
 
 test "a larger size or an unknown name refuses the whole batch, before any disk is asked for" {
-  var shack = with_log()
+  var shack = Shack.new(70_000)
   shack.desk.insert(each(0, 1))
   (before, transfers) = (copy shack.desk.floppies, shack.desk.transfers)
   for size in [70_001, 1 << 32, 1 << 56] {
@@ -88,7 +76,7 @@ test "a larger size or an unknown name refuses the whole batch, before any disk 
 }
 
 test "shortening takes effect in its order in the batch" {
-  var shack = with_log()
+  var shack = Shack.new(70_000)
   (first, second) = (pattern(100, 1), pattern(10, 2))
   shack.apply([:append("LOG", first), :shorten("LOG", 70_050), :append("LOG", second)])
   expect shack.desk.requests == ["D2", "D0"]
@@ -98,7 +86,7 @@ test "shortening takes effect in its order in the batch" {
 }
 
 test "a log whose end is on a lost disk can be shortened, and then goes on" {
-  var shack = with_log()
+  var shack = Shack.new(70_000)
   shack.lose_d2()
   expect shack.append(64) fails DiskError { reason: :unavailable, .. }
 
@@ -122,7 +110,7 @@ test "the room that shortening frees can be used in the next batch, and not in t
 }
 
 test "a rebuild undoes a shortening, unless that batch or a later one wrote to a listed disk" {
-  var shack = with_log()
+  var shack = Shack.new(70_000)
   (record, expected) = (pattern(64, 1), pattern(40_960) + pattern(64, 1))
   appended = each("never", "later", "in the same batch")
   if appended == "in the same batch" {
@@ -142,7 +130,7 @@ test "a rebuild undoes a shortening, unless that batch or a later one wrote to a
 }
 
 test "batches that differ only in a new size get different marks" {
-  var shack = with_log()
+  var shack = Shack.new(70_000)
   marks = [100, 101].map(size => {
     var other = shack.duplicate()
     other.apply([:append("LOG", "73"), :shorten("LOG", size)])
@@ -158,9 +146,9 @@ fn with_gap(head: [u8], offset: Size, record: [u8]) -> List<u8> {
 }
 
 test "a write to a later piece leaves zeros after the new end, and doesn't need that end's disk" {
-  var shack = with_log()
+  var shack = Shack.new(70_000)
   shack.shorten(60_000)
-  with Drive, Operator = edit shack.desk { shack.set.retire_disk("D1") }
+  shack.retire("D1")
   shack.desk.floppies[1].sticker = "lost"
   shack.maybe_reopen()
   shack.apply([:write("LOG", 65_536, "next")])
@@ -275,13 +263,11 @@ test "a file of the greatest size can be shortened, and grow again" {
   shack.apply([:write("LOG", end - 4, "last"), :shorten("LOG", end), :shorten("LOG", end - 3)])
   shack.reopen()
   shack.apply([:write("LOG", end - 1, "!")])
-  var bytes = [u8(0); 4]
-  with Drive, Operator = edit shack.desk { shack.set.read("LOG", end - 4, edit bytes) }
-  expect bytes == ['l', 0, 0, '!']
+  expect shack.read("LOG", end - 4, 4) == ['l', 0, 0, '!']
 }
 
 test "a rebuild can bring back a shortening that was given up" {
-  var shack = with_log()
+  var shack = Shack.new(70_000)
   backup = shack.desk.floppies[0]
   shack.give_up_at(0, (edit it) => it.apply([:append("NEW", "73"), :shorten("LOG", 100)]))
   expect shack.log() == "70000 good"
@@ -291,7 +277,7 @@ test "a rebuild can bring back a shortening that was given up" {
 }
 
 test "a log can be written back over a lost disk only once it's shortened to 0" {
-  var shack = with_log()
+  var shack = Shack.new(70_000)
   shack.lose_d2(replacement_blocks: 360)
   write = Change.write("LOG", 0, pattern(70_000))
   expect shack.apply([write]) fails DiskError { label: named("D2"), reason: :unavailable }

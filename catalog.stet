@@ -5,7 +5,7 @@ must not panic
 import crc
 import ./drive { Reason, block_size }
 import ./label { BlockCount, Label }
-import ./layout { Slot, capacity, catalog_blocks, max_file_size, piece_size }
+import ./layout { capacity, catalog_blocks, max_file_size, piece_size }
 import ./name { Name }
 import ./piece_map {
   DiskId, FileId, Kept, PieceMap, Run, max_disks, max_files, max_run_size, max_runs,

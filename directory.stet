@@ -5,7 +5,7 @@ must only panic explicitly
 
 import crc
 import ./bad_blocks { allocate, write_past_bad_blocks }
-import ./drive { Block, Drive, Insertion, Reason, block_size }
+import ./drive { Block, Drive, Reason, block_size }
 import ./free_space { FreeSpace, hash_of }
 import ./freshness { was_not_outdated }
 import ./header { Header }
@@ -13,7 +13,7 @@ import ./layout {
   BlockOfPiece, Entry, EntryCount, Slot, blocks_per_piece, catalog_blocks, data_start,
   directory_size, directory_start, entry_size, entry_start, header_size, pointer_start, unwritten,
 }
-import ./mount { Mounted, has_read_failed, is_blank }
+import ./mount { Mounted, has_read_failed }
 import ./piece_map { FileId }
 import ./seal { RecordBlocks, no_record }
 import ./version { BatchId, Version, no_mark }

@@ -1,10 +1,10 @@
 import random
 import xxh
-import ./freshness
 import ./drive { Drive, Operator }
-import ./test/helpers { small_label }
+import ./freshness
 import ./label { Label }
 import ./simulator { Desk, Floppy }
+import ./test/helpers { small_label }
 
 with Drive, Operator = Desk.new([Floppy.blank("A", 800)])
 

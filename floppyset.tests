@@ -1,6 +1,6 @@
 import ./drive { Drive, Operator, block_size }
-import ./test/helpers { named, new_set, pattern }
 import ./simulator { Desk, Floppy }
+import ./test/helpers { named, new_set, pattern }
 import ./test/shack { Shack }
 
 with Drive, Operator = Desk.new([])

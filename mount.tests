@@ -1,5 +1,5 @@
-import ./test/helpers { named, small_label }
 import ./simulator { Desk, Floppy }
+import ./test/helpers { named, small_label }
 
 with Drive, Operator = Desk.new([])
 

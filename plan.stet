@@ -6,7 +6,7 @@ must only panic explicitly
 
 import ./catalog { Catalog, File, FileSize, index_disk }
 import ./drive { block_size }
-import ./layout { Overlap, Offset, max_file_size, piece_size, spare_blocks }
+import ./layout { Offset, Overlap, max_file_size, piece_size, spare_blocks }
 import ./name { Name }
 import ./piece_map { DiskId, FileId, Kept, max_disks, max_files }
 import ./refusal { Refusal, checked_name }

@@ -1,7 +1,7 @@
 import random
 import ./catalog { Disk }
-import ./test/helpers { named, small_label }
 import ./label { Label }
+import ./test/helpers { named, small_label }
 import ./test/plain { Model, after, random_change }
 
 // Each disk has room for the given number of pieces.

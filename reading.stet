@@ -6,7 +6,7 @@ must only panic explicitly
 import ./catalog { Catalog }
 import ./directory { Directory }
 import ./drive { Drive, Operator, Reason, block_size }
-import ./layout { BlockOfPiece, Entry, Overlap, Offset, piece_size }
+import ./layout { BlockOfPiece, Entry, Offset, Overlap, piece_size }
 import ./mount { Mounted }
 import ./name { Name }
 import ./piece_map { DiskId, FileId, Kept, max_disks }

@@ -1,9 +1,9 @@
 import random
 import ./drive { Drive, Operator }
 import ./floppyset { DiskSet }
-import ./test/helpers { named, new_set, pattern }
 import ./index
 import ./simulator { Desk, Floppy }
+import ./test/helpers { named, new_set, pattern }
 
 with Drive, Operator = Desk.new([])
 

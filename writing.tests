@@ -1,8 +1,8 @@
 import ./drive { Drive, Operator }
 import ./floppyset { DiskSet }
-import ./test/helpers { named, new_set, pattern }
 import ./layout { piece_size }
 import ./simulator { Desk }
+import ./test/helpers { named, new_set, pattern }
 
 with Drive, Operator = Desk.new([])
 

@@ -3,8 +3,8 @@
 import random
 import ../drive { Block, DiskError, Drive, Operator, Reason }
 import ../floppyset { BlockCount, Change, DiskSet, Read }
-import ./helpers { FlakyDrive, Remains, new_set, pattern }
 import ../simulator { Desk, Floppy }
+import ./helpers { FlakyDrive, Remains, new_set, pattern }
 
 with Drive, Operator = Desk.new([])
 

@@ -4,8 +4,8 @@ import crc
 import xxh { xxh64 }
 import ../drive { Drive, Operator }
 import ../floppyset { DiskSet, MissingPiece }
-import ./helpers { new_set, pattern }
 import ../simulator { Desk }
+import ./helpers { new_set, pattern }
 
 with Drive, Operator = Desk.new([])
 

@@ -36,7 +36,7 @@ pub type Remains = old_bytes | new_bytes | junk
 
 // Stands in front of a drive, and fails the transfers that have these numbers, counting from 0. It
 // takes two in a row to fail a read, which is tried again.
-pub data FlakyDrive { failing: List<Int>, remains: Remains, transfers: Int = 0 }
+pub data FlakyDrive { failing: List<Int> = [], remains: Remains = :old_bytes, transfers: Int = 0 }
 
 pub FlakyDrive is Drive {
   forward insertion

@@ -5,8 +5,8 @@ import crc
 import random
 import ../drive { DiskError, Drive, Operator }
 import ../floppyset { Change, DiskSet, Read, Refusal }
-import ./helpers { FlakyDrive, Remains, new_set, pattern }
 import ../simulator { Desk, Mishap }
+import ./helpers { FlakyDrive, Remains, new_set, pattern }
 import ./plain { Model, Pieces, after, pieces_after, random_change }
 
 with Drive, Operator = Desk.new([])

@@ -3,10 +3,11 @@
 import crc
 import random
 import ../drive { Block, DiskError, Drive, Operator }
-import ../floppyset { Change, DiskSet, MissingPiece }
-import ./helpers { pattern }
+import ../floppyset { Change, MissingPiece }
 import ../simulator { Desk, Floppy }
+import ./helpers { pattern }
 import ./shack { Shack }
+import ./trouble { at_each_transfer }
 
 // LOG fills D0, and its last ten bytes are on D1.
 const tail_at = 39_990
@@ -303,19 +304,19 @@ test "one failed read doesn't let an old index disk return old bytes" {
   expect shack.read_tail() fails MissingPiece { reason: :newer, .. }
 }
 
-// Opens a set, reads from D0 and D1 and writes to D1. Returns what the user and the operator saw,
+// Opens the set, reads from D0 and D1 and writes to D1. Returns what the user and the operator saw,
 // or none if a write failed.
-fn session(edit desk: Desk) -> List<Text>? {
+fn Shack.session(edit self) -> List<Text>? {
   var seen = List<Text>(), bytes = [u8(0); 10_000]
-  with Drive, Operator = edit desk {
+  @reopen()
+  with Drive, Operator = edit @desk {
     earlier = Drive.write.calls.size
-    var set = DiskSet.open("D0")
-    set.read("LOG", tail_at + 10 - bytes.size, edit bytes) catch error { seen.push("{error}") }
-    set.apply([:write("LOG", tail_at, "again")]) catch error { seen.push("{error}") }
+    @set.read("LOG", tail_at + 10 - bytes.size, edit bytes) catch error { seen.push("{error}") }
+    @set.apply([:write("LOG", tail_at, "again")]) catch error { seen.push("{error}") }
     if Drive.write.calls[earlier..].any(call => call.result is some(:failed)) { return none }
   }
 
-  seen + ["{crc.crc32(0, bytes)}"] + desk.requests
+  seen + ["{crc.crc32(0, bytes)}"] + @desk.requests
 }
 
 test "a read that fails once makes no difference, whichever it is" {
@@ -333,16 +334,16 @@ test "a read that fails once makes no difference, whichever it is" {
   shack.write_tail("0123456789") catch DiskError(error) { expect error.reason == :in_doubt }
   if state == "old" { shack.desk.floppies[0] = backup }
 
-  var calm = Desk.new(shack.desk.floppies)
-  calm.insert(0)
-  expected = session(edit calm) else panic("nothing fails")
-
-  for transfer in 0..calm.transfers {
-    var desk = Desk.new(shack.desk.floppies)
-    desk.insert(0)
-    desk.plan(:glitch, after: transfer)
-    if session(edit desk) is some(seen) {
-      expect seen == expected and desk.floppies == calm.floppies
-    }
-  }
+  var calm = shack.duplicate()
+  expected = calm.session() else panic("nothing fails")
+  _ = at_each_transfer(
+    shack,
+    :mishap(:glitch),
+    (edit disturbed) => {
+      if disturbed.session() is some(seen) {
+        expect seen == expected and disturbed.desk.floppies == calm.desk.floppies
+      }
+    },
+    (edit _, _) => {},
+  )
 }

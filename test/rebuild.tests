@@ -2,8 +2,8 @@
 
 import ../drive { DiskError, Drive, Operator }
 import ../floppyset { Change, DiskSet, Refusal }
-import ./helpers { named, pattern }
 import ../simulator { Floppy }
+import ./helpers { named, pattern }
 import ./shack { Shack, foreign_floppy }
 
 // Returns the set after ten appends, and a copy of D0 from before them.

@@ -3,9 +3,10 @@
 import xxh { xxh64 }
 import ../drive { DiskError }
 import ../floppyset { Change }
-import ./helpers { pattern }
 import ../simulator { Floppy }
+import ./helpers { pattern }
 import ./shack { Shack }
+import ./trouble { at_each_transfer }
 
 // LOG has 70,000 bytes at first, so this writes to D2 and then to D1.
 fn Shack.change_both(edit self) {
@@ -155,25 +156,19 @@ test "a failed batch doesn't come back once another has begun to write over it" 
   var overwritten = pattern(70_000)
   overwritten[offset..offset + 5].copy_from("later")
 
-  for transfers in 0..1000 {
-    var shack = start.duplicate()
-    shack.desk.plan(:power_cut, after: transfers)
-    var is_finished = true
-    shack.apply([:write("LOG", offset, "later")]) catch DiskError(_) { is_finished = false }
-    shack.desk.restart()
-
-    shack.rebuild_on_blank(["D1", "D2"])
-    allowed: List<List<u8>> = if is_finished {
-      [overwritten]
-    } else {
-      [overwritten, pattern(70_000), changed_log()]
-    }
-
-    expect allowed.any(log => shack.describe("LOG", log) == "32768 lost, {log.size - 32_768} good")
-    if is_finished { return }
-  }
-
-  panic("the batch never finished")
+  _ = at_each_transfer(
+    start,
+    :mishap(:power_cut),
+    (edit shack) => { shack.apply([:write("LOG", offset, "later")]) },
+    (edit shack, reason) => {
+      shack.rebuild_on_blank(["D1", "D2"])
+      var allowed: List<List<u8>> = [overwritten]
+      if reason is not none { allowed.extend([pattern(70_000), changed_log()]) }
+      expect allowed.any(
+        log => shack.describe("LOG", log) == "32768 lost, {log.size - 32_768} good"
+      )
+    },
+  )
 }
 
 test "a last record that can't be read fails the rebuild, and a damaged one looks unfinished" {

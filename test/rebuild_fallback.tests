@@ -1,10 +1,11 @@
 // Rebuilding onto a copy that lacks only the last batch's pieces.
 
-import ../drive { DiskError, Drive, Operator }
+import ../drive { DiskError }
 import ../floppyset { Change, Refusal }
-import ./helpers { pattern }
 import ../simulator { Floppy }
+import ./helpers { pattern }
 import ./shack { Shack }
+import ./trouble { at_each_transfer }
 
 // LOG has 70,000 bytes or more, so this writes to D2 and then to D0.
 fn Shack.change_both_ends(edit self) {
@@ -60,23 +61,19 @@ test "a second try has the same result, after a power cut at any transfer of tha
   var start = Shack.new(70_000)
   backup = start.desk.floppies[0]
   start.maybe_finish()
-  for transfers in 0..1000 {
-    var shack = start.duplicate(), has_failed = false
-    shack.desk.plan(:power_cut, after: transfers)
-    shack.rebuild_on(backup, ["D1", "D2"]) catch DiskError(_) { has_failed = true }
-    shack.desk.restart()
+  transfers = at_each_transfer(
+    start,
+    :mishap(:power_cut),
+    (edit shack) => { shack.rebuild_on(backup, ["D1", "D2"]) },
+    (edit shack, _) => {
+      shack.rebuild(["D1", "D2"], :old_copy)
+      expect shack.desk.floppies[1..] == start.desk.floppies[1..] and shack.log() == "70000 good"
+      shack.append(64)
+      expect shack.log() == "70064 good"
+    },
+  )
 
-    shack.rebuild(["D1", "D2"], :old_copy)
-    expect shack.desk.floppies[1..] == start.desk.floppies[1..] and shack.log() == "70000 good"
-    shack.append(64)
-    expect shack.log() == "70064 good"
-    if not has_failed {
-      expect transfers > 30
-      return
-    }
-  }
-
-  panic("the rebuild never finished")
+  expect transfers > 30
 }
 
 test "a copy that also missed an earlier batch's pieces, on any disk, is rejected" {
@@ -188,21 +185,22 @@ test "a block that a failed batch wrote over, once that batch had freed it, is r
   var start = Shack.new(70_000), outcomes = List<Text>()
   backup = start.desk.floppies[0]
   start.change_both_ends()
-  for transfers in 0..1000 {
-    var shack = start.duplicate(), is_finished = true
-    shack.desk.plan(:power_cut, after: transfers)
-    shack.apply([:append("LOG", "x")]) catch DiskError(_) { is_finished = false }
-    if is_finished { break }
-    shack.desk.restart()
+  _ = at_each_transfer(
+    start,
+    :mishap(:power_cut),
+    (edit shack) => { shack.apply([:append("LOG", "x")]) },
+    (edit shack, reason) => {
+      if reason is none { return }
 
-    // Once it has saved a directory, it's the batch that comes back.
-    shack.rebuild_on(backup, ["D1", "D2"]) catch DiskError { reason: :other_pieces, .. } {
-      outcomes.push_unique("rejected")
-      continue
-    }
+      // Once it has saved a directory, it's the batch that comes back.
+      shack.rebuild_on(backup, ["D1", "D2"]) catch DiskError { reason: :other_pieces, .. } {
+        outcomes.push_unique("rejected")
+        return
+      }
 
-    outcomes.push_unique(shack.log())
-  }
+      outcomes.push_unique(shack.log())
+    },
+  )
 
   expect outcomes == ["70000 good", "69632 good, 368 damaged", "rejected"]
 }

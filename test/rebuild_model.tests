@@ -4,10 +4,10 @@ import crc
 import random { Rng }
 import ../drive { DiskError, Drive, Operator, Reason }
 import ../floppyset { Change, Read, Refusal, Replacement }
-import ./helpers { FlakyDrive, Remains, named, pattern }
 import ../index
 import ../plan
 import ../simulator { Floppy }
+import ./helpers { FlakyDrive, Remains, named, pattern }
 import ./plain { Model, after, random_change }
 import ./shack { Shack }
 
@@ -105,22 +105,19 @@ fn Story.try_batch(edit self, edit rng: Rng) {
 }
 
 fn Story.apply_with_trouble(edit self, edit rng: Rng, changes: [Change]) {
-  var flaky = FlakyDrive { failing: [], remains: Remains.all[rng.below(3)] }
+  @shack.flaky = FlakyDrive { remains: Remains.all[rng.below(3)] }
   (mislaid, start) = (rng.below(4), rng.below(90))
   @shack.desk.insert(0)
   match rng.below(6) {
     0 => @shack.desk.plan(:power_cut, after: start)
-    1 => flaky.failing = List.filled_by(1 + rng.below(20), n => start + n)
+    1 => @shack.flaky.failing = List.filled_by(1 + rng.below(20), n => start + n)
     2 | 3 => @shack.desk.floppies[mislaid].sticker = "lost"
     else => {}
   }
 
-  with Drive, Operator = edit @shack.desk, Drive = edit flaky {
-    @shack.set.apply(changes) catch DiskError(_) {}
-  }
-
+  @shack.apply(changes) catch DiskError(_) {}
   @shack.desk.floppies[mislaid].sticker = "D{mislaid}"
-  @shack.desk.restart()
+  @shack.restart()
   @shack.reopen()
 }
 

@@ -1,9 +1,9 @@
 // Going on after a rebuild that didn't see every disk.
 
-import ../drive { Block, DiskError, Drive, Operator }
+import ../drive { Block, DiskError }
 import ../floppyset { Change, Refusal }
-import ./helpers { named, pattern }
 import ../simulator { Floppy }
+import ./helpers { named, pattern }
 import ./shack { Shack }
 
 test "an unlisted disk with a later batch is refused, even if the listed ones say that it failed" {

@@ -2,11 +2,11 @@
 
 import ../drive { DiskError, Drive, Operator, Reason }
 import ../floppyset { BlockCount, Change, DiskSet, Read, Refusal, Replacement }
-import ./helpers { pattern }
 import ../simulator { Desk, Floppy }
+import ./helpers { FlakyDrive, pattern }
 
-// The index disk is first in the box.
-pub data Shack { set: DiskSet, desk: Desk }
+// The index disk is first in the box. Batches of changes and rebuilds go through the flaky drive.
+pub data Shack { set: DiskSet, desk: Desk, flaky: FlakyDrive = FlakyDrive {} }
 
 // Starts a set on the floppy with the sticker D0.
 pub fn Shack.create(take box: List<Floppy>, blocks: BlockCount = 64, serial: u64 = 73) -> Shack {
@@ -44,7 +44,7 @@ pub fn Shack.duplicate(self) -> Shack {
 }
 
 pub fn Shack.apply(edit self, changes: [Change]) {
-  with Drive, Operator = edit @desk { @set.apply(changes) }
+  with Drive, Operator = edit @desk, Drive = edit @flaky { @set.apply(changes) }
 }
 
 // Goes on with LOG's pattern.
@@ -82,6 +82,12 @@ pub fn Shack.give_up_at(edit self, disk: Size, work: fn(edit Shack) fails Refusa
   @desk.floppies[disk].sticker = "D{disk}"
 }
 
+// Brings the power back, and calls off any trouble that's still to come.
+pub fn Shack.restart(edit self) {
+  @desk.restart()
+  @flaky = FlakyDrive {}
+}
+
 // Puts a floppy in the index disk's place, and empties the drive.
 pub fn Shack.replace_index(edit self, take floppy: Floppy) {
   @desk.floppies[0] = floppy
@@ -101,7 +107,9 @@ pub fn Shack.open_from(edit self, take floppy: Floppy) {
 }
 
 pub fn Shack.rebuild(edit self, labels: [Str], onto: Replacement = :blank, serial: u64? = none) {
-  @set = with Drive, Operator = edit @desk { DiskSet.rebuild(labels, onto, serial) }
+  @set = with Drive, Operator = edit @desk, Drive = edit @flaky {
+    DiskSet.rebuild(labels, onto, serial)
+  }
 }
 
 pub fn Shack.rebuild_on_blank(edit self, labels: [Str]) {

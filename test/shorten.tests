@@ -1,10 +1,9 @@
 // Shortening a file. Unless a test says otherwise, LOG has 70,000 bytes: 32,768 on D0, as many on
 // D1, and the rest on D2.
 
-import ../drive { DiskError, Drive, Operator }
+import ../drive { DiskError }
 import ../floppyset { BlockCount, Change, Refusal }
 import ./helpers { named, pattern }
-import ../simulator { Floppy }
 import ./shack { Shack }
 
 fn Shack.shorten(edit self, size: Size) { @apply([:shorten("LOG", size)]) }

@@ -3,7 +3,7 @@
 import crc
 import xxh { xxh64 }
 import ../drive { DiskError }
-import ./helpers { pattern }
+import ./helpers { blocks_between, pattern }
 import ./shack { Shack }
 
 // Puts four pieces of LOG in these blocks, and returns the checksum of their directory.
@@ -29,7 +29,7 @@ fn earlier_set(on_d1: [Int]) -> Shack {
   var shack = Shack.new(0, disks: 2)
   edit floppies = shack.desk.floppies
   checksums = [
-    store_pieces(edit floppies[0].bytes, 0, blocks_from(15), 0),
+    store_pieces(edit floppies[0].bytes, 0, blocks_between(15, 46), 0),
     store_pieces(edit floppies[1].bytes, 4, on_d1, 0x47ee_353d),
   ]
 
@@ -50,17 +50,15 @@ fn earlier_set(on_d1: [Int]) -> Shack {
   shack
 }
 
-fn blocks_from(first: Int) -> List<Int> { List.filled_by(32, n => first + n) }
-
 // The numbers are from running that version.
 test "these floppies are the very ones that the earlier package wrote" {
-  expect earlier_set(blocks_from(9)).desk.floppies.map(floppy => crc.crc32(0, floppy.bytes))
+  expect earlier_set(blocks_between(9, 40)).desk.floppies.map(floppy => crc.crc32(0, floppy.bytes))
     == [0xdb48_4d05, 0xfee7_5450]
 }
 
 test "a full set from then takes changes, and can be rebuilt once a batch has written to D1" {
-  scattered = blocks_from(0).map(n => 63 - n * 7 / 4)
-  var shack = earlier_set(each(blocks_from(9), blocks_from(32), scattered))
+  scattered = blocks_between(0, 31).map(n => 63 - n * 7 / 4)
+  var shack = earlier_set(each(blocks_between(9, 40), blocks_between(32, 63), scattered))
   before = copy shack.desk.floppies
   expect shack.rebuild_on_blank(["D1"]) fails DiskError { reason: :no_batch, .. }
   expect shack.desk.floppies[0].bytes.all(byte => byte == 0xe5)
@@ -82,7 +80,7 @@ test "a full set from then takes changes, and can be rebuilt once a batch has wr
 }
 
 test "a copy from then is accepted if it missed only the first batch that left a record" {
-  var shack = earlier_set(blocks_from(9))
+  var shack = earlier_set(blocks_between(9, 40))
   backup = shack.desk.floppies[0]
   shack.apply([:write("LOG", 32_760, "on both disks")])
   shack.rebuild_on(backup, ["D1"])

@@ -31,6 +31,11 @@ pub fn pattern(size: Size, seed: Int = 0) -> List<u8> {
   List.filled_by(size, at => u8(1 + (at + seed * 7) % 251))
 }
 
+// Both ends are included.
+pub fn blocks_between(first: Block, last: Block) -> List<Block> {
+  List.filled_by(last + 1 - first, n => Block(first + n))
+}
+
 // What a failed write leaves in its block. The port allows any of these.
 pub type Remains = old_bytes | new_bytes | junk
 

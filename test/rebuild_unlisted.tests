@@ -1,9 +1,9 @@
 // Going on after a rebuild that didn't see every disk.
 
-import ../drive { Block, DiskError }
+import ../drive { DiskError }
 import ../floppyset { Change, Refusal }
 import ../simulator { Floppy }
-import ./helpers { named, pattern }
+import ./helpers { blocks_between, named, pattern }
 import ./shack { Shack }
 
 test "an unlisted disk with a later batch is refused, even if the listed ones say that it failed" {
@@ -177,7 +177,7 @@ test "an unlisted disk from which a later try erased a failed batch is outdated,
   log[40_000] = 'x'
   backup = shack.desk.floppies[0]
   shack.give_up_at(0, (edit it) => it.change_d2_and_d1())
-  shack.desk.floppies[2].bad_blocks = List.filled_by(47, n => Block(17 + n))
+  shack.desk.floppies[2].bad_blocks = blocks_between(17, 63)
   expect shack.append(64) fails DiskError { reason: :drive_error, .. }
   shack.desk.floppies[2].bad_blocks = []
 

@@ -1,7 +1,7 @@
 // An open set and its box of floppies. Every test that runs a set does it through this.
 
 import ../drive { DiskError, Drive, Operator, Reason }
-import ../floppyset { BlockCount, Change, DiskSet, Read, Refusal, Replacement }
+import ../floppyset { BlockCount, Change, DiskSet, Part, Read, Refusal, Replacement }
 import ../simulator { Desk, Floppy }
 import ./helpers { FlakyDrive, pattern }
 
@@ -47,6 +47,12 @@ pub fn Shack.apply(edit self, changes: [Change]) {
   with Drive, Operator = edit @desk, Drive = edit @flaky { @set.apply(changes) }
 }
 
+// Returns why a disk failed the batch, or none if it succeeded.
+pub fn Shack.outcome(edit self, changes: [Change]) -> Reason? {
+  @apply(changes) catch DiskError(error) { return error.reason }
+  none
+}
+
 // Goes on with LOG's pattern.
 pub fn Shack.append(edit self, count: Size) {
   size = @set.size_of("LOG") else 0
@@ -58,6 +64,16 @@ pub fn Shack.read(edit self, name: Str, offset: Size, size: Size) -> List<u8> {
   var bytes = List.filled(size, u8(0xff))
   with Drive, Operator = edit @desk { @set.read(name, offset, edit bytes) }
   bytes
+}
+
+pub fn Shack.read_batch<E>(edit self, reads: [Read], deliver: fn(Part) fails E) {
+  with Drive, Operator = edit @desk { @set.read_batch(reads, deliver) }
+}
+
+// Opens the set again on a copy of the box, and reads all of LOG.
+pub fn Shack.saved_log(self) -> List<u8> {
+  var other = @duplicate()
+  other.read("LOG", 0, other.set.size_of("LOG") else panic("there's a log"))
 }
 
 pub fn Shack.add_disk(edit self, label: Str, blocks: BlockCount = 64) {
@@ -131,18 +147,16 @@ pub fn Shack.maybe_reopen(edit self) {
 pub fn Shack.describe(edit self, name: Str, expected: [u8]) -> Text {
   size = @set.size_of(name) else return "no file"
   var parts = List<(Int, Int, Text)>()
-  with Drive, Operator = edit @desk {
-    @set.read_batch([Read { name, offset: 0, size }], part => {
-      parts.push(match part.content {
-        :bytes(bytes) => {
-          is_good = expected.slice(part.at, part.at + bytes.size) == bytes
-          (part.at, bytes.size, if is_good { "good" } else { "WRONG" })
-        }
-        :empty(length) => (part.at, length, "empty")
-        :missing(length, piece) => (part.at, length, word_for(piece.reason))
-      })
+  @read_batch([Read { name, offset: 0, size }], part => {
+    parts.push(match part.content {
+      :bytes(bytes) => {
+        is_good = expected.slice(part.at, part.at + bytes.size) == bytes
+        (part.at, bytes.size, if is_good { "good" } else { "WRONG" })
+      }
+      :empty(length) => (part.at, length, "empty")
+      :missing(length, piece) => (part.at, length, word_for(piece.reason))
     })
-  }
+  })
 
   var runs = List<(Int, Text)>()
   for (_, length, kind) in parts.sorted() {

@@ -2,24 +2,20 @@
 
 import crc
 import xxh { xxh64 }
-import ../drive { Drive, Operator }
-import ../floppyset { DiskSet, MissingPiece }
-import ../simulator { Desk }
-import ./helpers { new_set, pattern }
-
-with Drive, Operator = Desk.new([])
+import ../floppyset { MissingPiece }
+import ./helpers { pattern }
+import ./shack { Shack }
 
 fn padded(name: Str) -> List<u8> { concat([name, List.filled(16 - name.size, u8(0))]) }
 
 fn checksum(bytes: [u8]) -> [u8; 4] { crc.crc32(0, bytes).le_bytes() }
 
 test "the format, worked by hand" {
-  Drive.floppies = new_set(1).1.floppies
-  var set = DiskSet.open("D0")
+  var shack = Shack.new(0, disks: 1)
 
   // That's the second block of piece 2.
-  set.apply([:write("LOG", 2 * 8192 + 1024, "73")])
-  disk = Drive.floppies[0].bytes
+  shack.apply([:write("LOG", 2 * 8192 + 1024, "73")])
+  disk = shack.desk.floppies[0].bytes
 
   label = concat(["FLOPSET1", u64(73).le_bytes(), padded("D0"), [64, 0, 1]])
   expect disk.starts_with(concat([label, checksum(label)]))
@@ -43,13 +39,12 @@ test "the format, worked by hand" {
 }
 
 test "a seal and a record, worked by hand" {
-  Drive.floppies = new_set(2).1.floppies
-  var set = DiskSet.open("D0")
+  var shack = Shack.new(0, disks: 2)
 
   // That fills D0, and takes block 9 of D1. The record then passes over block 11.
-  Drive.floppies[1].bad_blocks = [11]
-  set.apply([:append("LOG", pattern(4 * 8192 + 2))])
-  (index, disk) = (Drive.floppies[0].bytes, Drive.floppies[1].bytes)
+  shack.desk.floppies[1].bad_blocks = [11]
+  shack.apply([:append("LOG", pattern(4 * 8192 + 2))])
+  (index, disk) = (shack.desk.floppies[0].bytes, shack.desk.floppies[1].bytes)
 
   mark = disk[1028..1032]
   expect disk[1024..].starts_with(concat([[4, 0, 0, 0], mark, [2, 0, 0, 0]]))
@@ -69,12 +64,11 @@ test "a seal and a record, worked by hand" {
 }
 
 test "a disk's flags, worked by hand" {
-  Drive.floppies = new_set(3).1.floppies
-  var set = DiskSet.open("D0")
-  set.retire_disk("D0")
-  set.apply([:append("LOG", pattern(4 * 8192 + 2))])
-  set = DiskSet.rebuild(["D2"], :old_copy)
-  expect [0, 1, 2].map(id => Drive.floppies[0].bytes[9 * 1024 + 26 + 32 * id]) == [1, 2, 0]
+  var shack = Shack.new(0, disks: 3)
+  shack.retire("D0")
+  shack.apply([:append("LOG", pattern(4 * 8192 + 2))])
+  shack.rebuild(["D2"], :old_copy)
+  expect [0, 1, 2].map(id => shack.desk.floppies[0].bytes[9 * 1024 + 26 + 32 * id]) == [1, 2, 0]
 }
 
 // Gives the second block of the first entry a CRC, and mends the checksums that cover that.
@@ -89,21 +83,18 @@ fn as_earlier_version_wrote(edit disk: [u8]) {
 }
 
 test "a block that an earlier version gave a CRC is still checked, read and rewritten" {
-  Drive.floppies = new_set(1).1.floppies
-  var set = DiskSet.open("D0"), bytes = [u8(0); 3]
-  set.apply([:write("LOG", 1024, "73")])
-  as_earlier_version_wrote(edit Drive.floppies[0].bytes)
+  var shack = Shack.new(0, disks: 1)
+  shack.apply([:write("LOG", 1024, "73")])
+  as_earlier_version_wrote(edit shack.desk.floppies[0].bytes)
 
-  set = DiskSet.open("D0")
-  set.apply([:write("LOG", 1023, "a")])
-  set.read("LOG", 1023, edit bytes)
-  expect bytes == "a73".bytes
+  shack.reopen()
+  shack.apply([:write("LOG", 1023, "a")])
+  expect shack.read("LOG", 1023, 3) == "a73".bytes
 
-  Drive.floppies[0].bytes[15 * 1024] ^= 1
-  expect set.read("LOG", 1023, edit bytes) fails MissingPiece { reason: :damaged, .. }
-  Drive.floppies[0].bytes[15 * 1024] ^= 1
+  shack.desk.floppies[0].bytes[15 * 1024] ^= 1
+  expect shack.read("LOG", 1023, 3) fails MissingPiece { reason: :damaged, .. }
+  shack.desk.floppies[0].bytes[15 * 1024] ^= 1
 
-  set.apply([:write("LOG", 1024, "8")])
-  set.read("LOG", 1023, edit bytes)
-  expect bytes == "a83".bytes
+  shack.apply([:write("LOG", 1024, "8")])
+  expect shack.read("LOG", 1023, 3) == "a83".bytes
 }

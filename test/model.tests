@@ -3,22 +3,22 @@
 
 import crc
 import random
-import ../drive { DiskError, Drive, Operator }
+import ../drive { DiskError, Reason }
 import ../floppyset { Change, DiskSet, Read, Refusal }
-import ../simulator { Desk, Mishap }
-import ./helpers { FlakyDrive, Remains, new_set, pattern }
+import ../simulator { Mishap }
+import ./helpers { FlakyDrive, Remains, pattern }
 import ./plain { Model, Pieces, after, pieces_after, random_change }
-
-with Drive, Operator = Desk.new([])
+import ./shack { Shack, foreign_floppy }
+import ./trouble { at_each_transfer }
 
 // Reads every file in one batch, and checks that each byte arrives just once.
-fn contents(set: DiskSet) -> Model {
+fn Shack.contents(edit self) -> Model {
   var model = Model()
-  set.each_file((name, size) => { model[name.text()] = List.filled(size, u8(0xff)) })
+  @set.each_file((name, size) => { model[name.text()] = List.filled(size, u8(0xff)) })
   names = model.keys()
   reads =
     List.filled_by(names.size, n => Read { name: names[n], offset: 0, size: model[names[n]].size })
-  set.read_batch(reads, part => {
+  @read_batch(reads, part => {
     bytes = match part.content {
       :bytes(found) => copy found
       :empty(size) => List.filled(size, u8(0))
@@ -54,12 +54,9 @@ fn most_rewritten(changes: [Change], shortened: Set<Text>) -> Int {
   })
 }
 
-// This takes a seed and not a list of steps, since generated lists are too short to fill a disk.
-test "a set agrees with plain lists, and each batch is all or nothing" (seed: u32) {
-  set_time_limit(120s)
-  Drive.floppies = new_set(5).1.floppies
+fn compare_with_plain_lists(seed: u32) {
   data = pattern(32 * 1024)
-  var set = DiskSet.open("D0"), model = Model(), rng = random.new(seed)
+  var shack = Shack.new(0, disks: 5), model = Model(), rng = random.new(seed)
   var pieces = Pieces(), shortened = Set<Text>()
   for _ in 0..25 {
     var changes = List<Change>()
@@ -70,11 +67,11 @@ test "a set agrees with plain lists, and each batch is all or nothing" (seed: u3
 
     has_mishap = rng.chance(0.3)
     mishap: Mishap = if rng.chance(0.5) { :power_cut } else { :swap(rng.below(5)) }
-    if has_mishap { Drive.plan(mishap, after: rng.below(80)) }
+    if has_mishap { shack.desk.plan(mishap, after: rng.below(80)) }
 
     wanted = after(model, changes)
     var allowed: List<Model?> = [wanted], has_failed = false
-    set.apply(changes) catch error {
+    shack.apply(changes) catch error {
       (allowed, has_failed) = ([some(model)], true)
       match error {
         Refusal(:no_such_file(_) | :past_the_end(_)) => expect wanted is none
@@ -89,35 +86,55 @@ test "a set agrees with plain lists, and each batch is all or nothing" (seed: u3
       }
     }
 
-    Drive.restart()
-    if has_mishap { set = DiskSet.open("D0") }
+    shack.restart()
+    if has_mishap { shack.reopen() }
     inserted = rng.below(5)
-    Drive.insert(inserted)
-    Drive.clear_history()
-    found = contents(set)
+    shack.desk.insert(inserted)
+    shack.desk.clear_history()
+    found = shack.contents()
     expect allowed.has(found)
 
     // A batch that was in doubt may be there, even if it only changed the room.
-    is_there =
-      not has_failed or (allowed.size == 2 and (found != model or room_in(set) != 20 - pieces.size))
+    is_there = not has_failed
+      or (allowed.size == 2 and (found != model or room_in(shack.set) != 20 - pieces.size))
     if is_there { pieces = pieces_after(pieces, model, changes) }
 
     model = found
-    expect room_in(set) == 20 - pieces.size
-    expect Set.of(Drive.requests).size == Drive.requests.size and Drive.rejections == []
-    expect not Drive.requests.has("D{inserted}")
+    expect room_in(shack.set) == 20 - pieces.size
+    expect Set.of(shack.desk.requests).size == shack.desk.requests.size
+      and shack.desk.rejections == []
+    expect not shack.desk.requests.has("D{inserted}")
+  }
+}
+
+// This takes a seed and not a list of steps, since generated lists are too short to fill a disk.
+test "a set agrees with plain lists, and each batch is all or nothing" (seed: u32) {
+  set_time_limit(120s)
+  compare_with_plain_lists(seed)
+}
+
+// Only about one seed in 60 comes to that, so a run may have none.
+test "a set agrees with plain lists after a batch with too many rewrites" {
+  compare_with_plain_lists(each(30, 94, 523))
+}
+
+// The files that a batch may leave, going by why it failed, if it did.
+fn allowed_after(before: Model, changes: [Change], reason: Reason?) -> List<Model?> {
+  match reason {
+    none => [after(before, changes)]
+    some(:in_doubt) => [after(before, changes), some(before)]
+    some(_) => [some(before)]
   }
 }
 
 // Generated steps would seldom hit each moment of one large batch.
 test "a batch is all or nothing, whenever the power or a transfer fails or the disk is swapped" {
   set_time_limit(120s)
-  Drive.floppies = new_set(4).1.floppies + new_set(1, serial: 88).1.floppies
+  var start = Shack.new(0, disks: 4)
+  start.desk.floppies.push(foreign_floppy(0))
   data = pattern(48 * 1024)
-  var set = DiskSet.open("D0")
-  set.apply([:append("a", data[..9000]), :append("b", data[..30_000]), :append("c", "73")])
-  before = contents(set)
-  floppies = copy Drive.floppies
+  start.apply([:append("a", data[..9000]), :append("b", data[..30_000]), :append("c", "73")])
+  before = start.contents()
 
   changes: List<Change> = [
     :write("b", 500, data[1..25_000]),
@@ -128,80 +145,61 @@ test "a batch is all or nothing, whenever the power or a transfer fails or the d
 
   // The fifth floppy belongs to another set.
   mishap: Mishap = each(:power_cut, :swap(4), :glitch)
-  for transfers in 0..1000 {
-    Drive.floppies = copy floppies
-    Drive.insert(0)
-    set = DiskSet.open("D0")
-    start = Drive.transfers
-    Drive.plan(mishap, after: transfers)
-    var allowed: List<Model?> = [after(before, changes)]
-    set.apply(changes) catch DiskError(error) {
-      allowed = if error.reason is :in_doubt { allowed + [some(before)] } else { [some(before)] }
-    }
+  transfers = at_each_transfer(
+    start,
+    :mishap(mishap),
+    (edit shack) => shack.apply(changes),
+    (edit shack, reason) => {
+      expect shack.desk.floppies[4] == start.desk.floppies[4]
+      shack.desk.insert(0)
+      shack.reopen()
+      found = shack.contents()
+      expect allowed_after(before, changes, reason).has(found)
 
-    was_disturbed = Drive.transfers - start > transfers
-    Drive.restart()
-    expect Drive.floppies[4] == floppies[4]
-    Drive.insert(0)
-    set = DiskSet.open("D0")
-    found = contents(set)
-    expect allowed.has(found)
+      // Whatever was left behind, the set still takes changes.
+      shack.apply([:write("b", 29_000, "next")])
+      expect some(shack.contents()) == after(found, [:write("b", 29_000, "next")])
+    },
+  )
 
-    // Whatever was left behind, the set still takes changes.
-    set.apply([:write("b", 29_000, "next")])
-    expect some(contents(set)) == after(found, [:write("b", 29_000, "next")])
-    if not was_disturbed {
-      expect transfers > 90 and found != before
-      return
-    }
-  }
-
-  panic("the batch never finished")
+  expect transfers > 90 and after(before, changes) != before
 }
 
 test "a batch is all or nothing, whenever a disk is swapped for its fresh backup" {
   set_time_limit(120s)
-  Drive.floppies = new_set(2).1.floppies
-  var set = DiskSet.open("D0")
-  set.apply([:append("a", pattern(33 * 1024))])
-  before = contents(set)
+  var start = Shack.new(0, disks: 2)
+  start.apply([:append("a", pattern(33 * 1024))])
+  before = start.contents()
 
   // The backups come first in the box, so they're what the operator fetches.
-  floppies = Drive.floppies + Drive.floppies
+  floppies = start.desk.floppies + start.desk.floppies
+  start.desk.floppies = copy floppies
   changes: List<Change> = each(
     [Change.write("a", 0, "index disk")],
     [Change.append("a", "other disk")],
     [Change.write("a", 32 * 1024 - 4, "both disks")],
   )
 
-  mishap = Mishap.swap(each(0..4))
-  for transfers in 0..1000 {
-    Drive.floppies = copy floppies
-    Drive.insert(2)
-    set = DiskSet.open("D0")
-    start = Drive.transfers
-    Drive.plan(mishap, after: transfers)
-    var allowed: List<Model?> = [after(before, changes)]
-    set.apply(changes) catch DiskError(error) {
-      allowed = if error.reason is :in_doubt { allowed + [some(before)] } else { [some(before)] }
-    }
-
-    was_disturbed = Drive.transfers - start > transfers
-    Drive.restart()
-
-    // Only one of the two index disks may have changed, and that one has the whole set.
-    changed = [0, 2].filter(position => Drive.floppies[position] != floppies[position])
-    Drive.insert(changed.first() else 2)
-    expect allowed.has(contents(DiskSet.open("D0"))) and changed.size <= 1
-    if not was_disturbed { return }
-  }
-
-  panic("the batch never finished")
+  _ = at_each_transfer(
+    start,
+    :mishap(:swap(each(0..4))),
+    (edit shack) => {
+      shack.desk.insert(2)
+      shack.apply(changes)
+    },
+    (edit shack, reason) => {
+      // Only one of the two index disks may have changed, and that one has the whole set.
+      changed = [0, 2].filter(position => shack.desk.floppies[position] != floppies[position])
+      shack.desk.insert(changed.first() else 2)
+      shack.reopen()
+      expect allowed_after(before, changes, reason).has(shack.contents()) and changed.size <= 1
+    },
+  )
 }
 
 // Returns the position of the index disk that has been saved most often. A torn copy doesn't count.
-fn newest_index() -> Size {
-  position = Drive.floppies.find_max_by(floppy => {
+fn Shack.newest_index(self) -> Size {
+  position = @desk.floppies.find_max_by(floppy => {
     revisions = [9, 12].map(block => {
       bytes = floppy.bytes[block * 1024..][..3072]
       if bytes.load_le32(3068) == crc.crc32(0, bytes[..3068]) { bytes.load_le32(0) } else { 0 }
@@ -214,43 +212,42 @@ fn newest_index() -> Size {
 }
 
 test "a backup whose catalog is torn isn't the newest index disk, whatever revision it shows" {
-  Drive.floppies = new_set(1).1.floppies
-  var set = DiskSet.open("D0"), torn = copy Drive.floppies[0]
-  set.apply([:append("a", "73")])
-  torn.bytes[9 * 1024..][..512].copy_from(Drive.floppies[0].bytes[9 * 1024..][..512])
-  Drive.floppies.insert(0, torn)
-  expect newest_index() == 1
+  var shack = Shack.new(0, disks: 1), torn = copy shack.desk.floppies[0]
+  shack.apply([:append("a", "73")])
+  torn.bytes[9 * 1024..][..512].copy_from(shack.desk.floppies[0].bytes[9 * 1024..][..512])
+  shack.desk.floppies.insert(0, torn)
+  expect shack.newest_index() == 1
 }
 
 test "backups of any age, anywhere in the box, do no harm to a set that's left open" (seed: u32) {
   set_time_limit(120s)
-  Drive.floppies = new_set(4).1.floppies
   data = pattern(32 * 1024)
-  var set = DiskSet.open("D0"), model = Model(), rng = random.new(seed)
+  var shack = Shack.new(0, disks: 4), model = Model(), rng = random.new(seed)
   for _ in 0..20 {
-    backup =
-      Drive.floppies[if rng.chance(0.3) { newest_index() } else { rng.below(Drive.floppies.size) }]
-    Drive.floppies.insert(rng.below(Drive.floppies.size + 1), backup)
-    Drive.insert(rng.below(Drive.floppies.size))
+    backup = shack.desk.floppies[
+      if rng.chance(0.3) { shack.newest_index() } else { rng.below(shack.desk.floppies.size) }
+    ]
+    shack.desk.floppies.insert(rng.below(shack.desk.floppies.size + 1), backup)
+    shack.desk.insert(rng.below(shack.desk.floppies.size))
 
     var changes = List<Change>()
     for _ in 0..=rng.below(3) { changes.push(random_change(edit rng, data, model)) }
-    mishaps: List<Mishap> = [:power_cut, :glitch, :swap(rng.below(Drive.floppies.size))]
-    Drive.plan(mishaps[rng.below(3)], after: rng.below(120))
+    mishaps: List<Mishap> = [:power_cut, :glitch, :swap(rng.below(shack.desk.floppies.size))]
+    shack.desk.plan(mishaps[rng.below(3)], after: rng.below(120))
 
     var allowed: List<Model?> = [after(model, changes)], is_in_doubt = false
-    set.apply(changes) catch error {
+    shack.apply(changes) catch error {
       is_in_doubt = error is DiskError { reason: :in_doubt, .. }
       allowed = if is_in_doubt { allowed + [some(model)] } else { [some(model)] }
     }
 
-    Drive.restart()
+    shack.restart()
     if is_in_doubt {
-      Drive.insert(newest_index())
-      set = DiskSet.open("D0")
+      shack.desk.insert(shack.newest_index())
+      shack.reopen()
     }
 
-    model = contents(set)
+    model = shack.contents()
     expect allowed.has(model)
   }
 }
@@ -259,32 +256,29 @@ test "a batch is all or nothing, whichever of its transfers fail, and whatever t
   seed: u32,
 ) {
   set_time_limit(120s)
-  Drive.floppies = new_set(5).1.floppies
   data = pattern(32 * 1024)
-  var set = DiskSet.open("D0"), model = Model(), rng = random.new(seed)
+  var shack = Shack.new(0, disks: 5), model = Model(), rng = random.new(seed)
   for _ in 0..25 {
     var changes = List<Change>()
     for _ in 0..=rng.below(3) { changes.push(random_change(edit rng, data, model)) }
 
     // The drive has a few bad spells, most of which are short.
-    var flaky = FlakyDrive { failing: [], remains: Remains.all[rng.below(3)] }
+    shack.flaky = FlakyDrive { remains: Remains.all[rng.below(3)] }
     for _ in 0..=rng.below(4) {
       start = rng.below(80)
       for later in 0..=rng.below(if rng.chance(0.1) { 20 } else { 3 }) {
-        flaky.failing.push(start + later)
+        shack.flaky.failing.push(start + later)
       }
     }
 
     var allowed: List<Model?> = [after(model, changes)]
-    with Drive = edit flaky {
-      set.apply(changes) catch error {
-        is_in_doubt = error is DiskError { reason: :in_doubt, .. }
-        allowed = if is_in_doubt { allowed + [some(model)] } else { [some(model)] }
-      }
+    shack.apply(changes) catch error {
+      is_in_doubt = error is DiskError { reason: :in_doubt, .. }
+      allowed = if is_in_doubt { allowed + [some(model)] } else { [some(model)] }
     }
 
-    set = DiskSet.open("D0")
-    model = contents(set)
+    shack.reopen()
+    model = shack.contents()
     expect allowed.has(model)
   }
 }

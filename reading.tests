@@ -1,27 +1,21 @@
 import random
 import ./drive { Drive, Operator }
-import ./floppyset { DiskSet }
 import ./index
-import ./simulator { Desk, Floppy }
-import ./test/helpers { named, new_set, pattern }
-
-with Drive, Operator = Desk.new([])
+import ./simulator { Floppy }
+import ./test/helpers { named, pattern }
+import ./test/shack { Shack, foreign_floppy }
 
 const log_size = 16 * piece_size
 
 // LOG fills four disks in order, with four pieces on each.
-fn floppies_with_log() -> List<Floppy> {
-  var (set, desk) = new_set(4)
-  with Drive, Operator = edit desk { set.apply([:append("LOG", pattern(log_size))]) }
-  desk.floppies
-}
+fn full_set() -> Shack { Shack.new(log_size, disks: 4) }
 
 fn piece(number: Size) -> Read { Read { name: "LOG", offset: number * piece_size, size: 10 } }
 
 // Describes each part of the answers, in the order that they came.
-fn parts(set: DiskSet, reads: [Read]) -> List<Text> {
+fn Shack.parts(edit self, reads: [Read]) -> List<Text> {
   var lines = List<Text>()
-  set.read_batch(reads, part => {
+  @read_batch(reads, part => {
     content = match part.content {
       :bytes(bytes) => "{bytes.size} bytes"
       :empty(size) => "{size} empty"
@@ -35,39 +29,37 @@ fn parts(set: DiskSet, reads: [Read]) -> List<Text> {
 }
 
 test "a file that spans four disks reads back" {
-  Drive.floppies = floppies_with_log()
-  var buffer = List.filled(log_size - 3, u8(0))
-  DiskSet.open("D0").read("LOG", 3, edit buffer)
-  expect buffer == pattern(log_size)[3..]
+  var shack = full_set()
+  shack.reopen()
+  expect shack.read("LOG", 3, log_size - 3) == pattern(log_size)[3..]
 }
 
 test "a batch starts with the inserted disk, and asks for each other that it needs once" {
-  Drive.floppies = floppies_with_log()
-  set = DiskSet.open("D0")
+  var shack = full_set()
   inserted = each(0..4)
   wanted = each(0..16)
-  Drive.insert(inserted)
-  Drive.clear_history()
+  shack.desk.insert(inserted)
+  shack.desk.clear_history()
 
   disks = [0, 1, 2, 3].filter(disk => (wanted >> disk) & 1 == 1)
   reads = disks.map(disk => piece(4 * disk)) + disks.map(disk => piece(4 * disk + 3))
-  expect parts(set, reads).count(line => line.ends_with("10 bytes")) == reads.size
-  expect Drive.requests == disks.reversed().filter(disk => disk != inserted).map(disk => "D{disk}")
+  expect shack.parts(reads).count(line => line.ends_with("10 bytes")) == reads.size
+  expect shack.desk.requests
+    == disks.reversed().filter(disk => disk != inserted).map(disk => "D{disk}")
 }
 
 test "a disk that's lost, outdated or swapped is missing, and the other reads go on" {
-  Drive.floppies = floppies_with_log()
-  backup = Drive.floppies[2]
-  var set = DiskSet.open("D0")
-  set.apply([:write("LOG", 8 * piece_size, "x")])
-  Drive.floppies[2] = backup
-  Drive.floppies[3].sticker = "lost"
-  Drive.insert(1)
-  Drive.clear_history()
+  var shack = full_set()
+  backup = shack.desk.floppies[2]
+  shack.apply([:write("LOG", 8 * piece_size, "x")])
+  shack.desk.floppies[2] = backup
+  shack.desk.floppies[3].sticker = "lost"
+  shack.desk.insert(1)
+  shack.desk.clear_history()
 
   // That's two reads of the label, two of the directory, and one block.
-  Drive.plan(:swap(0), after: 5)
-  expect parts(set, [piece(0), piece(4), piece(5), piece(8), piece(12)]) == [
+  shack.desk.plan(:swap(0), after: 5)
+  expect shack.parts([piece(0), piece(4), piece(5), piece(8), piece(12)]) == [
     "1+0: 10 bytes",
     "2+0: 10 missing from D1: it was taken out while it was in use",
     "4+0: 10 missing from D3: the operator couldn't find it",
@@ -75,48 +67,47 @@ test "a disk that's lost, outdated or swapped is missing, and the other reads go
     "0+0: 10 bytes",
   ]
 
-  expect Drive.requests == ["D3", "D2", "D0"]
+  expect shack.desk.requests == ["D3", "D2", "D0"]
 }
 
 test "a range that was never written is empty, and a whole empty piece needs no disk" {
-  Drive.floppies = new_set(1).1.floppies
-  var set = DiskSet.open("D0")
-  set.apply([:write("LOG", piece_size + block_size + 1, "x")])
-  var buffer = [u8(9); piece_size + block_size + 2]
-  set.read("LOG", 0, edit buffer)
+  var shack = Shack.new(0, disks: 1)
+  shack.apply([:write("LOG", piece_size + block_size + 1, "x")])
+  buffer = shack.read("LOG", 0, piece_size + block_size + 2)
   expect buffer.count(byte => byte == 0) == buffer.size - 1 and buffer.last() == 'x'
 
   all = Read { name: "LOG", offset: 0, size: buffer.size }
-  expect parts(set, [all]) == ["0+8192: 1024 empty", "0+9216: 2 bytes", "0+0: 8192 empty"]
+  expect shack.parts([all]) == ["0+8192: 1024 empty", "0+9216: 2 bytes", "0+0: 8192 empty"]
 
-  Drive.floppies[0] = Floppy.blank("D0", 64)
-  expect parts(set, [piece(0)]) == ["0+0: 10 empty"]
-  expect set.read("LOG", piece_size, edit buffer[..1]) fails MissingPiece { piece: 1, .. }
+  shack.desk.floppies[0] = Floppy.blank("D0", 64)
+  expect shack.parts([piece(0)]) == ["0+0: 10 empty"]
+  expect shack.read("LOG", piece_size, 1) fails MissingPiece { piece: 1, .. }
 }
 
 test "a piece that has no entry is missing, for reading and for writing" {
-  Drive.floppies = new_set(1).1.floppies
-  var set = DiskSet.open("D0")
-  set.apply([:write("LOG", piece_size, "x")])
+  var shack = Shack.new(0, disks: 1)
+  shack.apply([:write("LOG", piece_size, "x")])
 
   // No batch leaves a disk like this, so the catalog is changed by hand.
-  var catalog = index.load(named("D0"), none)
-  var draft = copy catalog
-  draft.pieces.place(0, 0, 0)
-  index.replace_catalog(edit catalog, edit draft)
+  with Drive, Operator = edit shack.desk {
+    var catalog = index.load(named("D0"), none)
+    var draft = copy catalog
+    draft.pieces.place(0, 0, 0)
+    index.replace_catalog(edit catalog, edit draft)
+  }
 
-  set = DiskSet.open("D0")
-  expect parts(set, [piece(0)])
+  shack.reopen()
+  expect shack.parts([piece(0)])
     == ["0+0: 10 missing from D0: its directory lacks a piece that it should have"]
-  expect set.apply([:write("LOG", 0, "x")]) fails drive.DiskError { reason: :no_entry, .. }
+  expect shack.apply([:write("LOG", 0, "x")]) fails drive.DiskError { reason: :no_entry, .. }
 }
 
 test "a bad block costs only its own bytes" {
-  Drive.floppies = floppies_with_log()
-  Drive.floppies[1].bytes[10 * block_size] ^= 1
-  Drive.floppies[1].bad_blocks = [11]
+  var shack = full_set()
+  shack.desk.floppies[1].bytes[10 * block_size] ^= 1
+  shack.desk.floppies[1].bad_blocks = [11]
   read = Read { name: "LOG", offset: 4 * piece_size + 24, size: 4000 }
-  expect parts(DiskSet.open("D0"), [read]) == [
+  expect shack.parts([read]) == [
     "0+0: 1000 bytes",
     "0+1000: 1024 missing from D1: it's damaged",
     "0+2024: 1024 missing from D1: the drive couldn't read or write it",
@@ -125,38 +116,34 @@ test "a bad block costs only its own bytes" {
 }
 
 test "a read of no such file, or past the end, is refused before any disk is asked for" {
-  Drive.floppies = floppies_with_log()
-  set = DiskSet.open("D0")
-  Drive.clear_history()
-  expect parts(set, [piece(4), Read { ..piece(0), name: "GOL" }]) fails Refusal.no_such_file(_)
-  expect parts(set, [piece(4), piece(16)]) fails Refusal.past_the_end(_)
-  expect parts(set, [
+  var shack = full_set()
+  shack.desk.clear_history()
+  expect shack.parts([piece(4), Read { ..piece(0), name: "GOL" }]) fails Refusal.no_such_file(_)
+  expect shack.parts([piece(4), piece(16)]) fails Refusal.past_the_end(_)
+  expect shack.parts([
     Read { name: "LOG", offset: 1 << 56, size: 1 << 56 },
   ]) fails Refusal.past_the_end(_)
-  expect parts(set, [Read { name: "LOG", offset: log_size - 1, size: 0 }]) == []
-  expect Drive.requests == []
+  expect shack.parts([Read { name: "LOG", offset: log_size - 1, size: 0 }]) == []
+  expect shack.desk.requests == []
 }
 
 test "another set's disk in the drive is never read as this one's" {
-  var foreign = new_set(2, serial: 88).1.floppies[1]
-  foreign.sticker = "other"
-  Drive.floppies = floppies_with_log() + [foreign]
-  set = DiskSet.open("D0")
-  Drive.insert(4)
-  Drive.clear_history()
-  expect parts(set, [piece(4), piece(8)]) == ["1+0: 10 bytes", "0+0: 10 bytes"]
-  expect Drive.requests == ["D2", "D1"]
+  var shack = full_set()
+  shack.desk.floppies.push(Floppy { ..foreign_floppy(1), sticker: "other" })
+  shack.desk.insert(4)
+  shack.desk.clear_history()
+  expect shack.parts([piece(4), piece(8)]) == ["1+0: 10 bytes", "0+0: 10 bytes"]
+  expect shack.desk.requests == ["D2", "D1"]
 }
 
 test "short reads of one block take one transfer" {
-  Drive.floppies = floppies_with_log()
-  set = DiskSet.open("D0")
+  var shack = full_set()
   var transfers = List<Int>()
   for count in [1, 50] {
-    before = Drive.transfers
-    expect parts(set, List.filled(count, piece(0))).count(line => line.ends_with("10 bytes"))
+    before = shack.desk.transfers
+    expect shack.parts(List.filled(count, piece(0))).count(line => line.ends_with("10 bytes"))
       == count
-    transfers.push(Drive.transfers - before)
+    transfers.push(shack.desk.transfers - before)
   }
 
   expect transfers[0] == transfers[1]
@@ -167,29 +154,28 @@ const lost_byte = -2
 
 test "scattered reads get each byte once, as written, empty or missing" (seed: u32) {
   set_time_limit(120s)
-  Drive.floppies = new_set(3).1.floppies
-  var set = DiskSet.open("D0"), rng = random.new(seed)
+  var shack = Shack.new(0), rng = random.new(seed)
 
   // Every other piece has three blocks written, so each disk has a stretch of eight pieces.
   var log = List<u8>()
   for number in 0..24 by 2 {
     log.grow_to(number * piece_size + block_size, 0)
     bytes = pattern(3 * block_size, number)
-    set.apply([:write("LOG", log.size, bytes)])
+    shack.apply([:write("LOG", log.size, bytes)])
     log.extend(bytes)
   }
 
   (lost, inserted) = (rng.below(4), rng.below(3))
-  if lost < 3 { Drive.floppies[lost] = Floppy.blank("lost", 64) }
-  Drive.insert(inserted)
-  Drive.clear_history()
+  if lost < 3 { shack.desk.floppies[lost] = Floppy.blank("lost", 64) }
+  shack.desk.insert(inserted)
+  shack.desk.clear_history()
   reads = List.filled_by(6, _ => {
     offset = rng.below(log.size)
     Read { name: "LOG", offset, size: rng.below(min(20_000, log.size - offset + 1)) }
   })
 
   var found = reads.map(read => List.filled(read.size, unanswered))
-  set.read_batch(reads, part => {
+  shack.read_batch(reads, part => {
     values = match part.content {
       :bytes(bytes) => bytes.map(byte => Int(byte))
       :empty(size) => List.filled(size, 0)
@@ -209,15 +195,14 @@ test "scattered reads get each byte once, as written, empty or missing" (seed: u
     })
   }
 
-  expect Set.of(Drive.requests).size == Drive.requests.size
-  expect inserted == lost or not Drive.requests.has("D{inserted}")
+  expect Set.of(shack.desk.requests).size == shack.desk.requests.size
+  expect inserted == lost or not shack.desk.requests.has("D{inserted}")
 }
 
 test "an old copy in the drive is replaced by the current disk, from earlier in the box" {
-  Drive.floppies = floppies_with_log()
-  Drive.floppies.push(Drive.floppies[1])
-  var set = DiskSet.open("D0")
-  set.apply([:write("LOG", 4 * piece_size, "x")])
-  Drive.insert(4)
-  expect parts(set, [piece(4)]) == ["0+0: 10 bytes"] and Drive.rejections == [:outdated]
+  var shack = full_set()
+  shack.desk.floppies.push(shack.desk.floppies[1])
+  shack.apply([:write("LOG", 4 * piece_size, "x")])
+  shack.desk.insert(4)
+  expect shack.parts([piece(4)]) == ["0+0: 10 bytes"] and shack.desk.rejections == [:outdated]
 }

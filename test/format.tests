@@ -64,7 +64,7 @@ test "a seal and a record, worked by hand" {
 }
 
 test "a disk's flags, worked by hand" {
-  var shack = Shack.new(0, disks: 3)
+  var shack = Shack.new(0)
   shack.retire("D0")
   shack.apply([:append("LOG", pattern(4 * 8192 + 2))])
   shack.rebuild(["D2"], :old_copy)

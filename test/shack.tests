@@ -186,3 +186,9 @@ pub fn Shack.disks(self) -> Text {
   @set.each_disk((label, room) => disks.push("{label} {room / 1024}K"))
   disks.join(", ")
 }
+
+pub fn Shack.files(self) -> List<Text> {
+  var files = List<Text>()
+  @set.each_file((name, size) => files.push("{name} {size}"))
+  files
+}

@@ -39,9 +39,7 @@ test "each piece that's wholly past the new end gives back its room" {
   ] {
     shack.shorten(size)
     shack.maybe_reopen()
-    var listed = List<Text>()
-    shack.set.each_file((name, bytes) => listed.push("{name} {bytes}"))
-    expect listed == ["LOG {size}"] and shack.disks() == rooms
+    expect shack.files() == ["LOG {size}"] and shack.disks() == rooms
   }
 }
 

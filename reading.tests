@@ -8,7 +8,7 @@ import ./test/shack { Shack, foreign_floppy }
 const log_size = 16 * piece_size
 
 // LOG fills four disks in order, with four pieces on each.
-fn full_set() -> Shack { Shack.new(log_size, disks: 4) }
+fn full_set() -> Shack { Shack.new(log_size, disks: 4).duplicate() }
 
 fn piece(number: Size) -> Read { Read { name: "LOG", offset: number * piece_size, size: 10 } }
 
@@ -30,7 +30,6 @@ fn Shack.parts(edit self, reads: [Read]) -> List<Text> {
 
 test "a file that spans four disks reads back" {
   var shack = full_set()
-  shack.reopen()
   expect shack.read("LOG", 3, log_size - 3) == pattern(log_size)[3..]
 }
 

@@ -1,8 +1,10 @@
 // Helpers that the tests share.
 
+import crc
 import ../drive { Block, Drive, Insertion, block_size }
 import ../label { Label }
 import ../name { Name }
+import ../simulator { Floppy }
 
 pub fn named(text: Str) -> Name { Name.parse(text) else panic("{text} isn't a valid name") }
 
@@ -18,6 +20,12 @@ pub fn pattern(size: Size, seed: Int = 0) -> List<u8> {
 // Both ends are included.
 pub fn blocks_between(first: Block, last: Block) -> List<Block> {
   List.filled_by(last + 1 - first, n => Block(first + n))
+}
+
+// The headers of a disk's two directories, leaving out any that's blank or has been erased.
+pub fn headers_on(floppy: Floppy) -> List<List<u8>> {
+  both = [1, 5].map(block => copy floppy.bytes[block * 1024..][..16])
+  both.filter(header => header.load_le32(12) == crc.crc32(0, header[..12]))
 }
 
 // What a failed write leaves in its block. The port allows any of these.

@@ -5,7 +5,7 @@ import random
 import ../drive { Block, DiskError, Drive, Operator }
 import ../floppyset { Change, MissingPiece }
 import ../simulator { Desk, Floppy }
-import ./helpers { pattern }
+import ./helpers { headers_on, pattern }
 import ./shack { Shack }
 import ./trouble { at_each_transfer }
 
@@ -195,12 +195,6 @@ test "a set that's left open after a batch in doubt can't erase that batch as un
   expect shack.read_tail() == "0123456789".bytes
 }
 
-// Returns the headers of a disk's two directories, leaving out one that's been erased.
-fn headers(floppy: Floppy) -> Set<List<u8>> {
-  both = [1, 5].map(block => copy floppy.bytes[block * 1024..][..16])
-  Set.of(both.filter(header => header.any(byte => byte != 0)))
-}
-
 // A copy can't know whether a batch that it missed was finished, so any new directory counts.
 test "after any power cuts, a copy may use a disk just if that hasn't changed since" (seed: u32) {
   set_time_limit(120s)
@@ -223,7 +217,7 @@ test "after any power cuts, a copy may use a disk just if that hasn't changed si
   for (backup, tail) in backups {
     shack.desk.floppies[1] = data_disk
     shack.open_from(backup[0])
-    if headers(backup[1]).has_all(headers(data_disk)) {
+    if headers_on(data_disk).all(header => headers_on(backup[1]).has(header)) {
       expect tail == latest and shack.read_tail() == latest
       shack.write_tail("x")
     } else {

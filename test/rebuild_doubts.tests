@@ -5,24 +5,12 @@ import ../drive { DiskError }
 import ../floppyset { Change }
 import ../simulator { Floppy }
 import ./helpers { pattern }
-import ./shack { Shack }
+import ./shack { Shack, changed_log }
 import ./trouble { at_each_transfer }
-
-// LOG has 70,000 bytes at first, so this writes to D2 and then to D1.
-fn Shack.change_both(edit self) {
-  @apply([:write("LOG", 40_000, "0123456789"), :append("LOG", pattern(70_064)[70_000..])])
-}
-
-// What LOG has after that batch.
-fn changed_log() -> List<u8> {
-  var log = pattern(70_064)
-  log[40_000..40_010].copy_from("0123456789")
-  log
-}
 
 test "a batch that was given up between two listed disks is left out, and blocks nothing" {
   var shack = Shack.new(70_000)
-  for _ in 0..each(1..=3) { shack.give_up_at(1, (edit it) => it.change_both()) }
+  for _ in 0..each(1..=3) { shack.give_up_at(1, (edit it) => it.change_d2_and_d1()) }
   shack.rebuild_on_blank(each(["D1", "D2"], ["D2", "D1"]))
   expect shack.desk.requests.size <= 4 and shack.desk.rejections == []
 
@@ -36,7 +24,7 @@ test "a batch that was given up between two listed disks is left out, and blocks
 
 test "a batch that was given up only at the index disk comes back whole" {
   var shack = Shack.new(70_000)
-  shack.give_up_at(0, (edit it) => it.change_both())
+  shack.give_up_at(0, (edit it) => it.change_d2_and_d1())
   shack.rebuild_on_blank(["D1", "D2"])
   shack.maybe_reopen()
   expect shack.describe("LOG", changed_log()) == "32768 lost, 37296 good"
@@ -53,7 +41,7 @@ test "a failed batch is left out if the next one's record shows that it failed" 
 test "a batch after a rebuild outranks one that was left out, however late that was" {
   var shack = Shack.new(70_000)
   for _ in 0..5 { shack.apply([:append("EMPTY", "")]) }
-  shack.give_up_at(1, (edit it) => it.change_both())
+  shack.give_up_at(1, (edit it) => it.change_d2_and_d1())
   shack.rebuild_on_blank(["D1", "D2"])
   shack.apply([:write("LOG", 40_000, pattern(40_010)[40_000..]), :append("NEW", "")])
   shack.rebuild_on_blank(["D1", "D2"])
@@ -127,7 +115,7 @@ test "a batch that failed at a bad block of the spare directory doesn't stop a r
 test "a disk whose directory can't be read isn't taken for an old copy" {
   var shack = Shack.new(70_000)
   shack.append(64)
-  shack.give_up_at(1, (edit it) => it.change_both())
+  shack.give_up_at(1, (edit it) => it.change_d2_and_d1())
   shack.desk.floppies[1].bad_blocks = [1]
   shack.rebuild_on_blank(["D1", "D2"])
   shack.desk.floppies[1].bad_blocks = []
@@ -138,7 +126,7 @@ test "an earlier directory isn't given the record that a failed batch put in its
   var shack = Shack.new(70_000)
   for _ in 0..3 { shack.append(1) }
   backup = shack.desk.floppies[1]
-  shack.change_both()
+  shack.change_d2_and_d1()
   shack.desk.floppies[2].bad_blocks = [5]
   expect shack.append(1) fails DiskError { reason: :drive_error, .. }
   shack.desk.floppies[2].bad_blocks = []
@@ -151,7 +139,7 @@ test "an earlier directory isn't given the record that a failed batch put in its
 test "a failed batch doesn't come back once another has begun to write over it" {
   set_time_limit(120s)
   var start = Shack.new(70_000)
-  start.give_up_at(0, (edit it) => it.change_both())
+  start.give_up_at(0, (edit it) => it.change_d2_and_d1())
   offset = each(40_000, 69_000)
   var overwritten = pattern(70_000)
   overwritten[offset..offset + 5].copy_from("later")
@@ -189,7 +177,7 @@ test "a last record that can't be read fails the rebuild, and a damaged one look
 
 test "one sound record of a batch is enough, and an earlier one needn't be readable" {
   var shack = Shack.new(70_000)
-  shack.change_both()
+  shack.change_d2_and_d1()
   shack.desk.floppies[2].bad_blocks = [each(1, 14, 18)]
   shack.rebuild_on_blank(["D1", "D2"])
   expect shack.describe("LOG", changed_log()) == "32768 lost, 37296 good"
@@ -201,7 +189,7 @@ test "a listed disk that the others show to be an old copy is missing until the 
   // The old copy missed the last batch, which reached D1 after it, or else the one before.
   (old_disk, rounds) = each((2, 1), (2, 2), (1, 2))
   backup = shack.desk.floppies[old_disk]
-  for _ in 0..rounds { shack.change_both() }
+  for _ in 0..rounds { shack.change_d2_and_d1() }
   var log = changed_log()
   if rounds == 2 { log.extend(pattern(70_064)[70_000..]) }
 
@@ -218,7 +206,7 @@ test "a listed disk that the others show to be an old copy is missing until the 
 test "a copy from just before the last batch's last disk looks like a batch that was given up" {
   var shack = Shack.new(70_000)
   backup = shack.desk.floppies[1]
-  shack.change_both()
+  shack.change_d2_and_d1()
   shack.desk.floppies[1] = backup
   shack.rebuild_on_blank(["D1", "D2"])
   expect shack.log() == "32768 lost, 37232 good"

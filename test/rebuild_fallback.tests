@@ -8,7 +8,7 @@ import ./shack { Shack }
 import ./trouble { at_each_transfer }
 
 // LOG has 70,000 bytes or more, so this writes to D2 and then to D0.
-fn Shack.change_both_ends(edit self) {
+fn Shack.change_d2_and_d0(edit self) {
   size = @set.size_of("LOG") else 0
   @apply([:write("LOG", 0, "x"), :append("LOG", pattern(size + 64)[size..])])
 }
@@ -16,9 +16,9 @@ fn Shack.change_both_ends(edit self) {
 // The batch succeeds, or is given up when D0 is asked for at the end.
 fn Shack.maybe_finish(edit self) {
   if each(false, true) {
-    @change_both_ends()
+    @change_d2_and_d0()
   } else {
-    @give_up_at(0, (edit it) => it.change_both_ends())
+    @give_up_at(0, (edit it) => it.change_d2_and_d0())
   }
 }
 
@@ -96,7 +96,7 @@ test "a copy is rejected if a later record shows that it missed a batch after th
 test "a copy is rejected if a failed batch has since replaced a directory that it needs" {
   var shack = Shack.new(70_000)
   backup = shack.desk.floppies[0]
-  shack.change_both_ends()
+  shack.change_d2_and_d0()
   shack.give_up_at(1, (edit it) => it.apply([:write("LOG", 40_000, "x"), :append("LOG", "x")]))
   shack.expect_rejected(backup, ["D1", "D2"])
   shack.rebuild_on_blank(["D1", "D2"])
@@ -105,9 +105,9 @@ test "a copy is rejected if a failed batch has since replaced a directory that i
 
 test "a copy is accepted however often that batch was given up, before the copying or after" {
   var shack = Shack.new(70_000)
-  for _ in 0..each(0..=3) { shack.give_up_at(0, (edit it) => it.change_both_ends()) }
+  for _ in 0..each(0..=3) { shack.give_up_at(0, (edit it) => it.change_d2_and_d0()) }
   backup = shack.desk.floppies[0]
-  for _ in 0..each(0..=2) { shack.give_up_at(0, (edit it) => it.change_both_ends()) }
+  for _ in 0..each(0..=2) { shack.give_up_at(0, (edit it) => it.change_d2_and_d0()) }
   shack.rebuild_on(backup, ["D1", "D2"])
   shack.append(64)
   expect shack.log() == "70064 good"
@@ -115,7 +115,7 @@ test "a copy is accepted however often that batch was given up, before the copyi
 
 test "a copy from after that batch failed keeps its later pieces, at a second rebuild too" {
   var shack = Shack.new(70_000), log = pattern(70_000)
-  shack.give_up_at(0, (edit it) => it.change_both_ends())
+  shack.give_up_at(0, (edit it) => it.change_d2_and_d0())
   for at in [100, 200] {
     shack.apply([:write("LOG", at, "later")])
     log[at..at + 5].copy_from("later")
@@ -184,7 +184,7 @@ test "a block that a failed batch wrote over, once that batch had freed it, is r
   set_time_limit(120s)
   var start = Shack.new(70_000), outcomes = List<Text>()
   backup = start.desk.floppies[0]
-  start.change_both_ends()
+  start.change_d2_and_d0()
   _ = at_each_transfer(
     start,
     :mishap(:power_cut),
@@ -208,7 +208,7 @@ test "a block that a failed batch wrote over, once that batch had freed it, is r
 test "a copy is rejected for as long as a directory that it needs can't be read" {
   var shack = Shack.new(70_000)
   backup = shack.desk.floppies[0]
-  shack.change_both_ends()
+  shack.change_d2_and_d0()
   shack.desk.floppies[2].bad_blocks = [1]
   shack.expect_rejected(backup, ["D1", "D2"])
 

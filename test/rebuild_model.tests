@@ -1,13 +1,12 @@
 // Compares rebuilds with the ticket's rules, after random batches that finish or fail.
 
-import crc
 import random { Rng }
 import ../drive { DiskError, Drive, Operator, Reason }
 import ../floppyset { Change, Read, Refusal, Replacement }
 import ../index
 import ../plan
 import ../simulator { Floppy }
-import ./helpers { FlakyDrive, Remains, named, pattern }
+import ./helpers { FlakyDrive, Remains, headers_on, named, pattern }
 import ./plain { Model, after, random_change }
 import ./shack { Shack }
 
@@ -57,11 +56,6 @@ fn batch_shown(shack: Shack) -> Size {
 
   [number] = numbers else panic("a set is after just one batch")
   number
-}
-
-fn headers_on(floppy: Floppy) -> List<List<u8>> {
-  both = [1, 5].map(block => copy floppy.bytes[block * 1024..][..16])
-  both.filter(header => header.load_le32(12) == crc.crc32(0, header[..12]))
 }
 
 // The batches that have a directory on a floppy.

@@ -4,7 +4,7 @@ import ../drive { DiskError }
 import ../floppyset { Change, Refusal }
 import ../simulator { Floppy }
 import ./helpers { blocks_between, named, pattern }
-import ./shack { Shack }
+import ./shack { Shack, changed_log }
 
 test "an unlisted disk with a later batch is refused, even if the listed ones say that it failed" {
   var shack = Shack.new(100_000, disks: 4), log = pattern(100_064)
@@ -41,11 +41,6 @@ test "an unlisted disk with a later batch is refused, even if the listed ones sa
   expect shack.describe("LOG", log) == "{log.size} good"
   shack.apply([:append("LOG", "73")])
   expect shack.describe("LOG", concat([log, "73"])) == "{log.size + 2} good"
-}
-
-// LOG has 70,000 bytes at first, so this writes to D2 and then to D1.
-fn Shack.change_d2_and_d1(edit self) {
-  @apply([:write("LOG", 40_000, "x"), :append("LOG", pattern(70_064)[70_000..])])
 }
 
 // Returns the set after a rebuild has brought back a batch that never reached D1, which is still
@@ -108,8 +103,8 @@ test "retiring that disk lets changes go on, and a rebuild from it alone gets it
 }
 
 test "a finished batch stops changes too, unless a listed disk was visited after the others" {
-  var shack = Shack.new(70_000), log = pattern(70_128)
-  log[40_000] = 'x'
+  var shack = Shack.new(70_000)
+  log = changed_log() + pattern(70_128)[70_064..]
   backup = shack.desk.floppies[0]
   shack.desk.clear_history()
   shack.change_d2_and_d1()
@@ -173,8 +168,7 @@ test "a listed disk that the others show to be an old copy stops changes as an u
 }
 
 test "an unlisted disk from which a later try erased a failed batch is outdated, until it's listed" {
-  var shack = Shack.new(70_000), log = pattern(70_064)
-  log[40_000] = 'x'
+  var shack = Shack.new(70_000)
   backup = shack.desk.floppies[0]
   shack.give_up_at(0, (edit it) => it.change_d2_and_d1())
   shack.desk.floppies[2].bad_blocks = blocks_between(17, 63)
@@ -182,7 +176,7 @@ test "an unlisted disk from which a later try erased a failed batch is outdated,
   shack.desk.floppies[2].bad_blocks = []
 
   shack.rebuild_on(backup, ["D1"])
-  expect shack.describe("LOG", log) == "65536 good, 4528 outdated"
+  expect shack.describe("LOG", changed_log()) == "65536 good, 4528 outdated"
   shack.apply([])
 
   shack.rebuild_on(each(backup, shack.desk.floppies[0]), ["D1", "D2"])

@@ -59,6 +59,18 @@ pub fn Shack.append(edit self, count: Size) {
   @apply([:append("LOG", pattern(size + count)[size..])])
 }
 
+// With three disks and a LOG of 70,000 bytes at first, this writes to D2 and then to D1.
+pub fn Shack.change_d2_and_d1(edit self) {
+  @apply([:write("LOG", 40_000, "0123456789"), :append("LOG", pattern(70_064)[70_000..])])
+}
+
+// What LOG has after that batch.
+pub fn changed_log() -> List<u8> {
+  var log = pattern(70_064)
+  log[40_000..40_010].copy_from("0123456789")
+  log
+}
+
 pub fn Shack.read(edit self, name: Str, offset: Size, size: Size) -> List<u8> {
   // No pattern has this byte, so it shows if any was left out.
   var bytes = List.filled(size, u8(0xff))

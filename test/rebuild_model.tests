@@ -1,122 +1,17 @@
-// Compares rebuilds with the ticket's rules, after random batches that finish or fail.
+// Compares rebuilds with a plain account of which batches finished or failed, and where they wrote.
 
-import random { Rng }
+import random
 import ../drive { DiskError, Drive, Operator, Reason }
-import ../floppyset { Change, Read, Refusal, Replacement }
+import ../floppyset { MissingPiece, Read, Refusal, Replacement }
 import ../index
-import ../plan
 import ../simulator { Floppy }
-import ./helpers { FlakyDrive, Remains, headers_on, named, pattern }
-import ./plain { Model, after, random_change }
+import ./helpers { named }
+import ./plain { after }
 import ./shack { Shack }
-
-const labels: List<Text> = ["D1", "D2", "D3"]
-
-// Each batch replaces an empty file with one that's named for it, so a set says which it's after.
-// `disks` are those that it writes to, and `index_write` is the last to write pieces to D0.
-// `reached` are those where it saved a directory. `writers` are the batches whose pieces a set has
-// had, if it's after this one.
-data Batch {
-  files: Model,
-  disks: List<Text>,
-  reached: List<Text> = [],
-  index_write: Int,
-  writers: Set<Int> = Set(),
-  is_finished: Bool,
-}
-
-// A copy of D0, and the batch that it shows.
-data Backup { floppy: Floppy, number: Size }
-
-data Story {
-  shack: Shack,
-  batches: List<Batch>,
-  backups: List<Backup> = [],
-
-  // The number of the batch that wrote each directory, by its header.
-  authors: Map<List<u8>, Int> = Map(),
-  has_been_rebuilt: Bool = false,
-  has_lost_pieces: Bool = false,
-  has_gone_back: Bool = false,
-  has_rivals: Bool = false,
-}
-
-fn Story.new() -> Story {
-  var shack = Shack.new(0, disks: 4, blocks: 56)
-  shack.apply([:append("#0", "")])
-  first = Batch { files: Map.of_pairs([("#0", [])]), disks: [], index_write: 0, is_finished: true }
-  Story { shack, batches: [first] }
-}
-
-fn batch_shown(shack: Shack) -> Size {
-  var numbers = List<Int>()
-  shack.set.each_file((name, _) => {
-    if name.text().strip_prefix("#")?.to_int() is some(number) { numbers.push(number) }
-  })
-
-  [number] = numbers else panic("a set is after just one batch")
-  number
-}
-
-// The batches that have a directory on a floppy.
-fn Story.batches_on(self, floppy: Floppy) -> List<Int> {
-  headers_on(floppy).map(header => @authors[header])
-}
-
-fn Story.try_batch(edit self, edit rng: Rng) {
-  shown = batch_shown(@shack)
-  (was, number) = (@batches[shown], @batches.size)
-  (data, old_name, new_name) = (pattern(32 * 1024), "#{shown}", "#{number}")
-  var changes: List<Change> = [:remove(old_name), :append(new_name, "")]
-  for _ in 0..=rng.below(3) { changes.push(random_change(edit rng, data, was.files)) }
-
-  // A rehearsal with no trouble shows that nothing blocks the batch.
-  var rehearsal = @shack.duplicate()
-  var draft = with Drive, Operator = edit rehearsal.desk { index.load(named("D0"), none) }
-  rehearsal.apply(changes) catch error {
-    if error is Refusal(_) { return }
-    expect error is DiskError { reason: :too_many_rewrites | :lost | :damaged, .. }
-      or (@has_rivals and error is DiskError { reason: :newer, .. })
-  }
-
-  var disks = List<Text>()
-  plan.run(edit draft, changes, write => { _ = disks.push_unique("D{write.disk}") })
-  files = after(was.files, changes) else panic("it wasn't refused")
-  @apply_with_trouble(edit rng, changes)
-  for floppy in @shack.desk.floppies {
-    for header in headers_on(floppy) { _ = @authors.get_or_insert(header, number) }
-  }
-
-  reached = @shack.desk.floppies.filter(floppy => @batches_on(floppy).has(number))
-  @batches.push(Batch {
-    files,
-    disks,
-    reached: reached.map(floppy => floppy.sticker),
-    index_write: if disks.has("D0") { number } else { was.index_write },
-    writers: if disks.is_empty() { was.writers } else { was.writers.union(Set.of([number])) },
-    is_finished: batch_shown(@shack) == number,
-  })
-}
-
-fn Story.apply_with_trouble(edit self, edit rng: Rng, changes: [Change]) {
-  @shack.flaky = FlakyDrive { remains: Remains.all[rng.below(3)] }
-  (mislaid, start) = (rng.below(4), rng.below(90))
-  @shack.desk.insert(0)
-  match rng.below(6) {
-    0 => @shack.desk.plan(:power_cut, after: start)
-    1 => @shack.flaky.failing = List.filled_by(1 + rng.below(20), n => start + n)
-    2 | 3 => @shack.desk.floppies[mislaid].sticker = "lost"
-    else => {}
-  }
-
-  @shack.apply(changes) catch DiskError(_) {}
-  @shack.desk.floppies[mislaid].sticker = "D{mislaid}"
-  @shack.restart()
-  @shack.reopen()
-}
+import ./story { Backup, Story, batch_shown, labels }
 
 // Returns the batches that a rebuild may bring back, and whether it may find none.
-fn Story.allowed(self, listed: [Text]) -> (List<Int>, Bool) {
+fn Story.allowed_on_blank(self, listed: [Text]) -> (List<Int>, Bool) {
   var numbers = List<Int>()
   for number, batch in reverse @batches {
     if not batch.disks.any(label => listed.has(label)) { continue }
@@ -149,50 +44,64 @@ fn Story.rebuilt_on(self, listed: [Text], backup: Backup?) -> Shack? {
 
 // Rebuilds on a blank floppy, which shows which batch would come back, and then on any copy.
 fn Story.try_rebuild(self, listed: [Text], backup: Backup?) -> Shack? {
-  (numbers, may_find_none) = @allowed(listed)
-  var on_blank = @rebuilt_on(listed, none) else {
+  on_blank = try @try_blank(listed)
+  if backup is some(own) { @try_copy(listed, own, batch_shown(on_blank)) } else { on_blank }
+}
+
+fn Story.try_blank(self, listed: [Text]) -> Shack? {
+  (numbers, may_find_none) = @allowed_on_blank(listed)
+  var shack = @rebuilt_on(listed, none) else {
     expect may_find_none
     return none
   }
 
-  number = batch_shown(on_blank)
-  expect numbers.has(number)
-  @check_files(edit on_blank, number, listed, true)
-  own_number = backup?.number else return on_blank
-  (batch, own) = (@batches[number], @batches[own_number])
-  var rebuilt = @rebuilt_on(listed, backup)
-  shown = rebuilt.map(shack => batch_shown(shack))
+  expect numbers.has(batch_shown(shack))
+  @check_files(edit shack, listed, :blank)
+  shack
+}
 
-  if own.index_write == batch.index_write {
-    expect shown == number
-  } else if batch.disks.has("D0") and batch.writers.difference(own.writers).keys() == [number] {
-    // A later batch may show that the copy missed more, or have taken a directory that it needs.
-    is_in_doubt = @batches[number + 1..].any(next => next.reached.any(disk => listed.has(disk)))
-      or (@has_been_rebuilt and not batch.writers.has_all(own.writers))
-    lacks_directory = @shack.desk.floppies.any(floppy => {
-      needed = own.writers.keys().filter(n => @batches[n].disks.has(floppy.sticker)).max()
-      listed.has(floppy.sticker)
-        and batch.disks.has(floppy.sticker)
-        and needed is some(n)
-        and not @batches_on(floppy).has(n)
-    })
+// `last` is the batch that came back on a blank floppy.
+fn Story.try_copy(self, listed: [Text], backup: Backup, last: Size) -> Shack? {
+  rebuilt = @rebuilt_on(listed, backup)
+  expect @allowed_on_copy(listed, backup.number, last).has(rebuilt.map(shack => batch_shown(shack)))
 
-    expect (shown == own_number and not lacks_directory)
-      or (shown is none and (lacks_directory or is_in_doubt))
-  } else {
-    // A copy hasn't missed what an earlier rebuild had dropped before that copy was made.
-    is_after_going_back = @has_gone_back
-      and batch.disks.has("D0")
-      and own_number > number
-      and not own.writers.has(number)
-    expect shown is none or (shown == own_number and is_after_going_back)
+  var shack = try rebuilt
+  @check_files(
+    edit shack,
+    listed,
+    if batch_shown(shack) == last { :copy_kept_batch } else { :copy_left_batch_out },
+  )
+  shack
+}
+
+// Returns the batches that may come back on a copy which shows its own batch. None stands for the
+// copy's being rejected.
+fn Story.allowed_on_copy(self, listed: [Text], own: Size, last: Size) -> List<Size?> {
+  (copied, batch) = (@batches[own], @batches[last])
+  if copied.index_write == batch.index_write { return [last] }
+  if not batch.disks.has("D0") { return [none] }
+
+  if batch.writers.difference(copied.writers).keys() != [last] {
+    // It has missed more, unless an earlier rebuild had dropped that before the copy was made.
+    is_after_going_back = @has_gone_back and own > last and not copied.writers.has(last)
+    return if is_after_going_back { [own, none] } else { [none] }
   }
 
-  if edit rebuilt is some(shack) {
-    @check_files(edit shack, batch_shown(shack), listed, @has_lost_pieces, shown != number)
-  }
+  if listed.any(disk => batch.disks.has(disk) and @lacks_directory(disk, own)) { return [none] }
+  if @may_seem_to_miss_more(listed, own, last) { [own, none] } else { [own] }
+}
 
-  rebuilt
+// Whether a disk no longer has the directory that it had after this batch.
+fn Story.lacks_directory(self, disk: Str, number: Size) -> Bool {
+  author = @batches[number].writers.keys().filter(n => @batches[n].disks.has(disk)).max()
+  author is some(n) and not @batches_on(@floppy(disk)).has(n)
+}
+
+// A copy that missed only the last batch can't always show it. A later batch's record may suggest
+// that it missed more, or it may have pieces from a batch that a rebuild has since dropped.
+fn Story.may_seem_to_miss_more(self, listed: [Text], own: Size, last: Size) -> Bool {
+  @batches[last + 1..].any(next => next.reached.any(disk => listed.has(disk)))
+    or (@has_been_rebuilt and not @batches[last].writers.has_all(@batches[own].writers))
 }
 
 // Whether a finished batch freed the blocks of this one's record, and another then needed that
@@ -204,52 +113,60 @@ fn Story.may_lack_record(self, number: Size) -> Bool {
   later[freed + 1..].any(next => next.disks.any(disk => later[freed].disks.has(disk)))
 }
 
-fn Story.check_files(
+// What the new index disk was, and what became of the last batch on a copy.
+type Basis = blank | copy_kept_batch | copy_left_batch_out
+
+// The set has just the files of the batch that it shows. No byte is wrong, and none is missing
+// without a cause.
+fn Story.check_files(self, edit shack: Shack, listed: [Text], basis: Basis) {
+  number = batch_shown(shack)
+  files = @batches[number].files
+  expect shack.files().size == files.size
+
+  for name, bytes in files {
+    expect shack.set.size_of(name) == bytes.size
+    shack.read_batch([Read { name, offset: 0, size: bytes.size }], part => {
+      match part.content {
+        :bytes(found) => expect bytes[part.at..].starts_with(found)
+        :empty(size) => expect bytes[part.at..][..size].all(byte => byte == 0)
+        :missing(_, piece) => expect @may_be_missing(piece, number, listed, basis)
+      }
+    })
+  }
+}
+
+// Whether there's a cause for this piece to be missing, in a set that came back after this batch.
+fn Story.may_be_missing(
   self,
-  edit shack: Shack,
+  piece: MissingPiece,
   number: Size,
   listed: [Text],
-  may_be_lost: Bool,
-  is_copys_own: Bool = false,
-) {
-  (batch, later) = (@batches[number], @batches[number + 1..])
-  var count = 0
-  shack.set.each_file((_, _) => { count += 1 })
-  expect count == batch.files.size
-
-  for name, bytes in batch.files {
-    expect shack.set.size_of(name) == bytes.size
-    with Drive, Operator = edit shack.desk {
-      shack.set.read_batch([Read { name, offset: 0, size: bytes.size }], part => {
-        match part.content {
-          :bytes(found) => expect bytes[part.at..].starts_with(found)
-          :empty(size) => expect bytes[part.at..][..size].all(byte => byte == 0)
-          :missing(_, piece) => {
-            disk = piece.disk.text()
-            is_unknown = disk != "D0"
-              and not listed.has(disk)
-              and (not batch.is_finished or later.any(next => next.disks.has(disk)))
-
-            // A copy that leaves the last batch out may not know that an unfinished one was
-            // earlier.
-            is_blocked = is_copys_own
-              and not listed.has(disk)
-              and @shack.desk.floppies.any(floppy => {
-                floppy.sticker == disk and @batches_on(floppy).any(n => not @batches[n].is_finished)
-              })
-
-            // A batch that's been lost may have freed blocks, which another then wrote to.
-            is_reused = @has_gone_back or later.any(next => next.is_finished)
-            expect is_unknown
-              or (piece.reason is :newer and disk != "D0" and is_blocked)
-              or (piece.reason is :lost and disk == "D0" and may_be_lost)
-              or (piece.reason is :damaged and is_reused)
-              or (piece.reason is :newer | :outdated | :damaged and disk != "D0" and @has_rivals)
-          }
-        }
-      })
-    }
+  basis: Basis,
+) -> Bool {
+  disk = piece.disk.text()
+  if piece.reason is :damaged and @may_have_reused_blocks(number) { return true }
+  if disk == "D0" {
+    return piece.reason is :lost and (basis is :blank or @has_lost_pieces)
   }
+
+  if @has_rivals and piece.reason is :newer | :outdated | :damaged { return true }
+  if listed.has(disk) { return false }
+
+  // A copy that leaves the last batch out may not know that an unfinished one was earlier.
+  is_blocked = basis is :copy_left_batch_out
+    and piece.reason is :newer
+    and @batches_on(@floppy(disk)).any(n => not @batches[n].is_finished)
+  is_blocked or @may_be_out_of_step(disk, number)
+}
+
+// A later batch that's been dropped may have freed this one's blocks, which another then wrote to.
+fn Story.may_have_reused_blocks(self, number: Size) -> Bool {
+  @has_gone_back or @batches[number + 1..].any(next => next.is_finished)
+}
+
+// An unlisted disk may never have had this batch, or may have had a later one.
+fn Story.may_be_out_of_step(self, disk: Str, number: Size) -> Bool {
+  not @batches[number].is_finished or @batches[number + 1..].any(next => next.disks.has(disk))
 }
 
 test "a rebuild brings back one whole batch, and the last finished one is never left out" (
@@ -302,13 +219,13 @@ test "a rebuild never mixes two index disks, and the order of the list makes no 
     for listed in [copy labels, labels.reversed(), rng.sample(labels, 3)] {
       var shack = story.shack.duplicate()
       shack.rebuild_on_blank(listed.map(label => label[..])) catch DiskError(error) {
-        expect error.reason is :no_batch and story.allowed(labels).1
+        expect error.reason is :no_batch and story.allowed_on_blank(labels).1
         shown.add(none)
         continue
       }
 
       shown.add(batch_shown(shack))
-      story.check_files(edit shack, batch_shown(shack), listed, true)
+      story.check_files(edit shack, listed, :blank)
     }
 
     expect shown.size == 1

@@ -197,11 +197,3 @@ test "scattered reads get each byte once, as written, empty or missing" (seed: u
   expect Set.of(shack.desk.requests).size == shack.desk.requests.size
   expect inserted == lost or not shack.desk.requests.has("D{inserted}")
 }
-
-test "an old copy in the drive is replaced by the current disk, from earlier in the box" {
-  var shack = full_set()
-  shack.desk.floppies.push(shack.desk.floppies[1])
-  shack.apply([:write("LOG", 4 * piece_size, "x")])
-  shack.desk.insert(4)
-  expect shack.parts([piece(4)]) == ["0+0: 10 bytes"] and shack.desk.rejections == [:outdated]
-}

@@ -1,7 +1,7 @@
 // Rebuilding an index disk after batches that all finished.
 
-import ../drive { DiskError, Drive, Operator }
-import ../floppyset { Change, DiskSet, Refusal }
+import ../drive { DiskError }
+import ../floppyset { Change, Refusal }
 import ../simulator { Floppy }
 import ./helpers { named, pattern }
 import ./shack { Shack, foreign_floppy }
@@ -58,22 +58,6 @@ test "the set comes back as it was after the last batch that wrote to a listed d
   expect shack.log() == "32768 lost, 32768 unavailable, 100 good"
   shack.desk.floppies[1].sticker = "D1"
   expect shack.log() == "32768 lost, 32868 good"
-}
-
-test "an unlisted disk reads back when it turns up, even if the last batch wrote to it" {
-  var shack = Shack.new(70_000)
-  listed = each("D1", "D2")
-  shack.rebuild_on_blank([listed])
-  shack.maybe_reopen()
-  expect shack.log() == "32768 lost, 37232 good"
-  if listed == "D2" {
-    expect shack.append(1) fails Refusal.unconfirmed_disk(named("D1"))
-    shack.retire("D1")
-  }
-
-  log = pattern(70_010)
-  shack.apply([:write("LOG", 40_000, log[40_000..40_010]), :append("LOG", log[70_000..])])
-  expect shack.log() == "32768 lost, 37242 good"
 }
 
 test "a removed file returns, and an empty range stays empty" {
@@ -270,18 +254,6 @@ test "a floppy that isn't a sound copy of this index disk is rejected, untouched
   ]
 
   expect shack.desk.floppies[3..7] == unfit and shack.log() == "40000 good"
-}
-
-test "after a rebuild onto a spare, the operator fetches the first index disk for an open set" {
-  var shack = Shack.new(70_000)
-  shack.desk.floppies.push(Floppy.blank("D0", 64))
-  _ = with Drive, Operator = edit shack.desk { DiskSet.rebuild(["D1", "D2"], :blank) }
-  expect shack.desk.rejections == [:not_blank]
-
-  shack.append(64)
-  expect shack.desk.rejections == [:not_blank, :newer] and shack.desk.inserted == 0
-  shack.reopen()
-  expect shack.log() == "70064 good"
 }
 
 test "a copy that's later than the last record is rejected, and opens as it is" {

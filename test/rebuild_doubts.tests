@@ -49,35 +49,6 @@ test "a batch after a rebuild outranks one that was left out, however late that 
   expect shack.log() == "32768 lost, 37232 good"
 }
 
-test "a batch that was left out stays out, even if the disk that it missed is no longer listed" {
-  var shack = Shack.new(100_000, disks: 4)
-  for _ in 0..5 { shack.apply([:append("EMPTY", "")]) }
-  shack.give_up_at(1, (edit it) => it.apply([
-    :write("LOG", 40_000, "x"),
-    :write("LOG", 70_000, "x"),
-  ]))
-  shack.rebuild_on_blank(["D1", "D2", "D3"])
-  shack.append(64)
-  shack.rebuild_on_blank(["D2", "D3"])
-  expect shack.log() == "32768 lost, 67296 good"
-}
-
-test "a batch that's left out blocks a disk that it reached, until a rebuild lists that" {
-  var shack = Shack.new(100_000, disks: 4)
-  changes: List<Change> = [
-    :write("LOG", 40_000, "x"),
-    :write("LOG", 70_000, "x"),
-    :append("LOG", "x"),
-  ]
-  shack.give_up_at(1, (edit it) => it.apply(changes))
-  shack.rebuild_on_blank(["D1", "D2"])
-  expect shack.append(64) fails DiskError { reason: :newer, .. }
-
-  shack.rebuild_on_blank(["D1", "D2", "D3"])
-  shack.append(64)
-  expect shack.log() == "32768 lost, 67296 good"
-}
-
 test "a batch that's left out doesn't block a listed disk where it couldn't be read" {
   var shack = Shack.new(100_000, disks: 4)
   changes: List<Change> = [:write("LOG", 70_000, "x"), :append("LOG", "x")]
@@ -85,22 +56,6 @@ test "a batch that's left out doesn't block a listed disk where it couldn't be r
   shack.desk.floppies[2].bad_blocks = [5]
   shack.rebuild_on_blank(["D1", "D2", "D3"])
   shack.desk.floppies[2].bad_blocks = []
-  expect shack.log() == "32768 lost, 67232 good"
-}
-
-test "the first of two failed batches blocks a disk that only it reached, until that's listed" {
-  var shack = Shack.new(100_000, disks: 4)
-  changes: List<Change> = [
-    :write("LOG", 40_000, "x"),
-    :write("LOG", 70_000, "x"),
-    :append("LOG", "x"),
-  ]
-  shack.give_up_at(0, (edit it) => it.apply(changes[..1]))
-  shack.give_up_at(2, (edit it) => it.apply(changes))
-  shack.rebuild_on_blank(["D2", "D3"])
-  expect shack.log() == "32768 lost, 32768 newer, 34464 good"
-
-  shack.rebuild_on_blank(["D1", "D2", "D3"])
   expect shack.log() == "32768 lost, 67232 good"
 }
 
@@ -254,21 +209,6 @@ test "a disk that the other index disk changed twice is missing, and never mixed
   var shack = Shack.new(70_000)
   shack.rebuild_on(shack.use_two_index_disks(3, 2)[each(0, 1)], ["D1", "D2"])
   expect shack.log() == "32768 good, 32768 newer, 4656 good"
-}
-
-test "an unlisted disk with a later batch is refused, until a rebuild lists it" {
-  var shack = Shack.new(70_000)
-  shack.append(64)
-  shack.rebuild_on_blank(["D1"])
-  shack.maybe_reopen()
-  expect shack.log() == "32768 lost, 32768 good, 4464 newer"
-
-  unlisted = shack.desk.floppies[2]
-  expect shack.append(1) fails DiskError { reason: :newer, .. }
-  expect shack.desk.floppies[2] == unlisted
-
-  shack.rebuild_on_blank(["D1", "D2"])
-  expect shack.log() == "32768 lost, 37296 good"
 }
 
 // Returns another block with the same 16-bit hash.

@@ -1,26 +1,10 @@
 // Rebuilding onto a copy that lacks only the last batch's pieces.
 
 import ../drive { DiskError }
-import ../floppyset { Change, Refusal }
 import ../simulator { Floppy }
 import ./helpers { pattern }
 import ./shack { Shack }
 import ./trouble { at_each_transfer }
-
-// LOG has 70,000 bytes or more, so this writes to D2 and then to D0.
-fn Shack.change_d2_and_d0(edit self) {
-  size = @set.size_of("LOG") else 0
-  @apply([:write("LOG", 0, "x"), :append("LOG", pattern(size + 64)[size..])])
-}
-
-// The batch succeeds, or is given up when D0 is asked for at the end.
-fn Shack.maybe_finish(edit self) {
-  if each(false, true) {
-    @change_d2_and_d0()
-  } else {
-    @give_up_at(0, (edit it) => it.change_d2_and_d0())
-  }
-}
 
 fn Shack.expect_rejected(edit self, backup: Floppy, labels: [Str]) {
   before = copy @desk.floppies
@@ -36,7 +20,7 @@ test "a copy that missed only the last batch is accepted, and that batch is left
   }
 
   backup = shack.desk.floppies[0]
-  shack.maybe_finish()
+  shack.change_d2_and_d0_or_give_up()
   before = copy shack.desk.floppies
   shack.rebuild_on(backup, ["D1", "D2"])
   expect shack.desk.requests == ["D1", "D2", "D0"] and shack.desk.floppies[1..] == before[1..]
@@ -51,7 +35,7 @@ test "a copy that missed only the last batch is accepted, and that batch is left
 
 test "on a blank floppy, that batch comes back without the index disk's pieces" {
   var shack = Shack.new(70_000)
-  shack.maybe_finish()
+  shack.change_d2_and_d0_or_give_up()
   shack.rebuild_on_blank(["D1", "D2"])
   expect shack.log() == "32768 lost, 37296 good"
 }
@@ -60,7 +44,7 @@ test "a second try has the same result, after a power cut at any transfer of tha
   set_time_limit(120s)
   var start = Shack.new(70_000)
   backup = start.desk.floppies[0]
-  start.maybe_finish()
+  start.change_d2_and_d0_or_give_up()
   transfers = at_each_transfer(
     start,
     :mishap(:power_cut),
@@ -80,7 +64,7 @@ test "a copy that also missed an earlier batch's pieces, on any disk, is rejecte
   var shack = Shack.new(70_000)
   backup = shack.desk.floppies[0]
   shack.apply([:write("LOG", each(0, 40_000, 70_000), pattern(64))])
-  shack.maybe_finish()
+  shack.change_d2_and_d0_or_give_up()
   shack.expect_rejected(backup, ["D1", "D2"][each(0, 1)..])
 }
 
@@ -137,47 +121,6 @@ test "the copy's own files, disks and retirements come back" {
   shack.rebuild_on(backup, ["D1", "D2", "D3"])
   expect shack.log() == "69000 good" and shack.disks() == "D0 0K, D1 0K, D2 24K"
   expect shack.set.size_of("OLD") == 0 and shack.set.size_of("NEW") is none
-}
-
-test "the batch that's left out is refused on an unlisted disk, even by a copy that has its mark" {
-  var shack = Shack.new(70_000), backup = copy shack.desk.floppies[0]
-  changes: List<Change> = [:write("LOG", 0, "x"), :write("LOG", 40_000, "x"), :append("LOG", "x")]
-  shack.give_up_at(0, (edit it) => it.apply(changes))
-
-  // That's the same as a copy from the middle of a batch that then finished.
-  if each(false, true) { backup = shack.desk.floppies[0] }
-  unlisted = shack.desk.floppies[1]
-  shack.rebuild_on(backup, ["D2"])
-  expect shack.apply([:write("LOG", 40_000, "x")]) fails DiskError { reason: :newer, .. }
-  expect shack.desk.floppies[1] == unlisted
-
-  shack.append(64)
-  shack.rebuild_on(shack.desk.floppies[0], ["D1", "D2"])
-  expect shack.log() == "70064 good"
-}
-
-test "an unlisted disk isn't blocked by a batch that failed before the copy's last one" {
-  var shack = Shack.new(70_000)
-  shack.give_up_at(0, (edit it) => it.apply([:write("LOG", 40_000, "x")]))
-  shack.append(64)
-  backup = shack.desk.floppies[0]
-  shack.maybe_finish()
-  shack.rebuild_on(backup, ["D2"])
-  expect shack.log() == "70064 good"
-}
-
-test "a copy that refuses changes goes on doing so, unless that disk is listed" {
-  var shack = Shack.new(70_000)
-  shack.rebuild_on(shack.desk.floppies[0], ["D2"])
-  backup = shack.desk.floppies[0]
-  shack.retire("D1")
-  shack.maybe_finish()
-
-  shack.rebuild_on(backup, ["D2"])
-  expect shack.append(64) fails Refusal.unconfirmed_disk(_)
-  shack.rebuild_on(backup, ["D1", "D2"])
-  shack.append(64)
-  expect shack.log() == "70064 good"
 }
 
 test "a block that a failed batch wrote over, once that batch had freed it, is reported as damaged" {

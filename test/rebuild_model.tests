@@ -1,12 +1,9 @@
 // Compares rebuilds with a plain account of which batches finished or failed, and where they wrote.
 
 import random
-import ../drive { DiskError, Drive, Operator, Reason }
-import ../floppyset { MissingPiece, Read, Refusal, Replacement }
-import ../index
+import ../drive { DiskError, Reason }
+import ../floppyset { MissingPiece, Read }
 import ../simulator { Floppy }
-import ./helpers { named }
-import ./plain { after }
 import ./shack { Shack }
 import ./story { Backup, Story, batch_shown, labels }
 
@@ -230,109 +227,4 @@ test "a rebuild never mixes two index disks, and the order of the list makes no 
 
     expect shown.size == 1
   }
-}
-
-// Rewrites a byte of some piece on this disk, if it has any.
-fn Shack.write_to(edit self, disk: Size) {
-  @desk.insert(0)
-  catalog = with Drive, Operator = edit @desk { index.load(named("D0"), none) }
-  run = catalog.pieces.runs().first_where(run => run.disk == disk) else return
-  file = catalog.files[run.file] else panic("each piece is a file's")
-  @apply([:write(file.name.text(), Int(run.first) * 8192, [1])])
-}
-
-// Tells a story, and after each batch rebuilds a copy of the box from some of its disks, or from
-// old copies of them. `check` gets the rebuilt set, the floppies that were listed, and the batch
-// that a blank floppy would get.
-fn try_partial_rebuilds(
-  seed: u32,
-  check: fn(Story, Shack, [Floppy], Size) fails Refusal | DiskError,
-) {
-  var story = Story.new(), rng = random.new(seed)
-  var boxes: List<List<Floppy>> = [story.shack.desk.floppies]
-  for _ in 0..30 {
-    story.try_batch(edit rng)
-    boxes.push(story.shack.desk.floppies)
-    earlier = rng.choice(boxes.last_items(3)) else panic("there's a box")
-
-    var shack = story.shack.duplicate()
-    listed = rng.sample(labels, 1 + rng.below(3))
-    for disk in 1..4 {
-      if rng.chance(0.2) { shack.desk.floppies[disk] = earlier[disk] }
-    }
-
-    onto = Replacement.all[rng.below(2)]
-    shack.replace_index(if onto is :blank { Floppy.blank("D0", 56) } else { earlier[0] })
-    shack.rebuild(listed.map(label => label[..]), onto) catch DiskError(error) {
-      expect error.reason is :no_batch | :other_pieces
-      continue
-    }
-
-    var on_blank = shack.duplicate()
-    on_blank.rebuild_on_blank(listed.map(label => label[..]))
-
-    // The true disks then turn up.
-    seen = shack.desk.floppies.filter(floppy => listed.has(floppy.sticker))
-    for disk in 1..4 { shack.desk.floppies[disk] = story.shack.desk.floppies[disk] }
-    check(story, shack, seen, batch_shown(on_blank))
-  }
-}
-
-test "after a rebuild, no batch writes over a later one on a floppy that it didn't see" (
-  seed: u32,
-) {
-  set_time_limit(120s)
-  try_partial_rebuilds(seed, (story, rebuilt, seen, _) => {
-    for disk in 1..4 {
-      floppy = rebuilt.desk.floppies[disk]
-      is_later = story.batches_on(floppy).any(number => number > batch_shown(rebuilt))
-      if seen.has(floppy) or not is_later { continue }
-
-      // Retiring ends any refusal of all changes, and a disk's own pieces can still be rewritten.
-      var shack = rebuilt.duplicate()
-      for label in labels { shack.retire(label) }
-
-      // The third try would erase what the catalog takes for two unfinished batches.
-      for _ in 0..3 {
-        shack.write_to(disk) catch error { expect error is DiskError { reason: :newer, .. } }
-      }
-
-      expect shack.desk.floppies[disk] == floppy
-    }
-  })
-}
-
-test "after a rebuild, changes go ahead just if the last batch is seen to have reached each disk" (
-  seed: u32,
-) {
-  set_time_limit(120s)
-  try_partial_rebuilds(seed, (story, rebuilt, seen, on_blank) => {
-    number = batch_shown(rebuilt)
-    batch = story.batches[number]
-
-    // A batch takes the disks in the reverse order of their labels. A copy that leaves the last one
-    // out knows that its own finished.
-    in_doubt = labels.filter(label => {
-      number == on_blank
-        and batch.disks.has(label)
-        and not seen.any(floppy => floppy.sticker <= label and story.batches_on(floppy).has(number))
-    })
-
-    // Each refusal names one more of them, which is then retired.
-    var shack = rebuilt.duplicate(), retired = List<Text>()
-    loop {
-      shack.apply([:append("NEW", "")]) catch Refusal(refusal) {
-        label = in_doubt.first_where(label => "{refusal}".contains(label)) else panic("{refusal}")
-        expect not retired.has(label)
-        retired.push(label)
-        shack.retire(label)
-        continue
-      }
-
-      break
-    }
-
-    expect batch.disks.all(label => label == "D0" or batch.reached.has(label) or retired.has(label))
-    expect retired.sorted() == in_doubt
-  })
 }

@@ -1,10 +1,44 @@
-// Going on after a rebuild that didn't see every disk.
+// Rebuilds that didn't see every disk, and going on after them.
 
-import ../drive { DiskError }
-import ../floppyset { Change, Refusal }
+import random
+import ../drive { DiskError, Drive, Operator }
+import ../floppyset { Change, Refusal, Replacement }
+import ../index
 import ../simulator { Floppy }
 import ./helpers { blocks_between, named, pattern }
 import ./shack { Shack, changed_log }
+import ./story { Story, batch_shown, labels }
+
+test "an unlisted disk reads back when it turns up, even if the last batch wrote to it" {
+  var shack = Shack.new(70_000)
+  listed = each("D1", "D2")
+  shack.rebuild_on_blank([listed])
+  shack.maybe_reopen()
+  expect shack.log() == "32768 lost, 37232 good"
+  if listed == "D2" {
+    expect shack.append(1) fails Refusal.unconfirmed_disk(named("D1"))
+    shack.retire("D1")
+  }
+
+  log = pattern(70_010)
+  shack.apply([:write("LOG", 40_000, log[40_000..40_010]), :append("LOG", log[70_000..])])
+  expect shack.log() == "32768 lost, 37242 good"
+}
+
+test "an unlisted disk with a later batch is refused, until a rebuild lists it" {
+  var shack = Shack.new(70_000)
+  shack.append(64)
+  shack.rebuild_on_blank(["D1"])
+  shack.maybe_reopen()
+  expect shack.log() == "32768 lost, 32768 good, 4464 newer"
+
+  unlisted = shack.desk.floppies[2]
+  expect shack.append(1) fails DiskError { reason: :newer, .. }
+  expect shack.desk.floppies[2] == unlisted
+
+  shack.rebuild_on_blank(["D1", "D2"])
+  expect shack.log() == "32768 lost, 37296 good"
+}
 
 test "an unlisted disk with a later batch is refused, even if the listed ones say that it failed" {
   var shack = Shack.new(100_000, disks: 4), log = pattern(100_064)
@@ -41,6 +75,51 @@ test "an unlisted disk with a later batch is refused, even if the listed ones sa
   expect shack.describe("LOG", log) == "{log.size} good"
   shack.apply([:append("LOG", "73")])
   expect shack.describe("LOG", concat([log, "73"])) == "{log.size + 2} good"
+}
+
+test "a batch that was left out stays out, even if the disk that it missed is no longer listed" {
+  var shack = Shack.new(100_000, disks: 4)
+  for _ in 0..5 { shack.apply([:append("EMPTY", "")]) }
+  shack.give_up_at(1, (edit it) => it.apply([
+    :write("LOG", 40_000, "x"),
+    :write("LOG", 70_000, "x"),
+  ]))
+  shack.rebuild_on_blank(["D1", "D2", "D3"])
+  shack.append(64)
+  shack.rebuild_on_blank(["D2", "D3"])
+  expect shack.log() == "32768 lost, 67296 good"
+}
+
+test "a batch that's left out blocks a disk that it reached, until a rebuild lists that" {
+  var shack = Shack.new(100_000, disks: 4)
+  changes: List<Change> = [
+    :write("LOG", 40_000, "x"),
+    :write("LOG", 70_000, "x"),
+    :append("LOG", "x"),
+  ]
+  shack.give_up_at(1, (edit it) => it.apply(changes))
+  shack.rebuild_on_blank(["D1", "D2"])
+  expect shack.append(64) fails DiskError { reason: :newer, .. }
+
+  shack.rebuild_on_blank(["D1", "D2", "D3"])
+  shack.append(64)
+  expect shack.log() == "32768 lost, 67296 good"
+}
+
+test "the first of two failed batches blocks a disk that only it reached, until that's listed" {
+  var shack = Shack.new(100_000, disks: 4)
+  changes: List<Change> = [
+    :write("LOG", 40_000, "x"),
+    :write("LOG", 70_000, "x"),
+    :append("LOG", "x"),
+  ]
+  shack.give_up_at(0, (edit it) => it.apply(changes[..1]))
+  shack.give_up_at(2, (edit it) => it.apply(changes))
+  shack.rebuild_on_blank(["D2", "D3"])
+  expect shack.log() == "32768 lost, 32768 newer, 34464 good"
+
+  shack.rebuild_on_blank(["D1", "D2", "D3"])
+  expect shack.log() == "32768 lost, 67232 good"
 }
 
 // Returns the set after a rebuild has brought back a batch that never reached D1, which is still
@@ -183,4 +262,150 @@ test "an unlisted disk from which a later try erased a failed batch is outdated,
   expect shack.log() == "70000 good"
   shack.append(64)
   expect shack.log() == "70064 good"
+}
+
+test "the batch that's left out is refused on an unlisted disk, even by a copy that has its mark" {
+  var shack = Shack.new(70_000), backup = copy shack.desk.floppies[0]
+  changes: List<Change> = [:write("LOG", 0, "x"), :write("LOG", 40_000, "x"), :append("LOG", "x")]
+  shack.give_up_at(0, (edit it) => it.apply(changes))
+
+  // That's the same as a copy from the middle of a batch that then finished.
+  if each(false, true) { backup = shack.desk.floppies[0] }
+  unlisted = shack.desk.floppies[1]
+  shack.rebuild_on(backup, ["D2"])
+  expect shack.apply([:write("LOG", 40_000, "x")]) fails DiskError { reason: :newer, .. }
+  expect shack.desk.floppies[1] == unlisted
+
+  shack.append(64)
+  shack.rebuild_on(shack.desk.floppies[0], ["D1", "D2"])
+  expect shack.log() == "70064 good"
+}
+
+test "an unlisted disk isn't blocked by a batch that failed before the copy's last one" {
+  var shack = Shack.new(70_000)
+  shack.give_up_at(0, (edit it) => it.apply([:write("LOG", 40_000, "x")]))
+  shack.append(64)
+  backup = shack.desk.floppies[0]
+  shack.change_d2_and_d0_or_give_up()
+  shack.rebuild_on(backup, ["D2"])
+  expect shack.log() == "70064 good"
+}
+
+test "a copy that refuses changes goes on doing so, unless that disk is listed" {
+  var shack = Shack.new(70_000)
+  shack.rebuild_on(shack.desk.floppies[0], ["D2"])
+  backup = shack.desk.floppies[0]
+  shack.retire("D1")
+  shack.change_d2_and_d0_or_give_up()
+
+  shack.rebuild_on(backup, ["D2"])
+  expect shack.append(64) fails Refusal.unconfirmed_disk(_)
+  shack.rebuild_on(backup, ["D1", "D2"])
+  shack.append(64)
+  expect shack.log() == "70064 good"
+}
+
+// Rewrites a byte of some piece on this disk, if it has any.
+fn Shack.write_to(edit self, disk: Size) {
+  @desk.insert(0)
+  catalog = with Drive, Operator = edit @desk { index.load(named("D0"), none) }
+  run = catalog.pieces.runs().first_where(run => run.disk == disk) else return
+  file = catalog.files[run.file] else panic("each piece is a file's")
+  @apply([:write(file.name.text(), Int(run.first) * 8192, [1])])
+}
+
+// Tells a story, and after each batch rebuilds a copy of the box from some of its disks, or from
+// old copies of them. `check` gets the rebuilt set, the floppies that were listed, and the batch
+// that a blank floppy would get.
+fn try_partial_rebuilds(
+  seed: u32,
+  check: fn(Story, Shack, [Floppy], Size) fails Refusal | DiskError,
+) {
+  var story = Story.new(), rng = random.new(seed)
+  var boxes: List<List<Floppy>> = [story.shack.desk.floppies]
+  for _ in 0..30 {
+    story.try_batch(edit rng)
+    boxes.push(story.shack.desk.floppies)
+    earlier = rng.choice(boxes.last_items(3)) else panic("there's a box")
+
+    var shack = story.shack.duplicate()
+    listed = rng.sample(labels, 1 + rng.below(3))
+    for disk in 1..4 {
+      if rng.chance(0.2) { shack.desk.floppies[disk] = earlier[disk] }
+    }
+
+    onto = Replacement.all[rng.below(2)]
+    shack.replace_index(if onto is :blank { Floppy.blank("D0", 56) } else { earlier[0] })
+    shack.rebuild(listed.map(label => label[..]), onto) catch DiskError(error) {
+      expect error.reason is :no_batch | :other_pieces
+      continue
+    }
+
+    var on_blank = shack.duplicate()
+    on_blank.rebuild_on_blank(listed.map(label => label[..]))
+
+    // The true disks then turn up.
+    seen = shack.desk.floppies.filter(floppy => listed.has(floppy.sticker))
+    for disk in 1..4 { shack.desk.floppies[disk] = story.shack.desk.floppies[disk] }
+    check(story, shack, seen, batch_shown(on_blank))
+  }
+}
+
+test "after a rebuild, no batch writes over a later one on a floppy that it didn't see" (
+  seed: u32,
+) {
+  set_time_limit(120s)
+  try_partial_rebuilds(seed, (story, rebuilt, seen, _) => {
+    for disk in 1..4 {
+      floppy = rebuilt.desk.floppies[disk]
+      is_later = story.batches_on(floppy).any(number => number > batch_shown(rebuilt))
+      if seen.has(floppy) or not is_later { continue }
+
+      // Retiring ends any refusal of all changes, and a disk's own pieces can still be rewritten.
+      var shack = rebuilt.duplicate()
+      for label in labels { shack.retire(label) }
+
+      // The third try would erase what the catalog takes for two unfinished batches.
+      for _ in 0..3 {
+        shack.write_to(disk) catch error { expect error is DiskError { reason: :newer, .. } }
+      }
+
+      expect shack.desk.floppies[disk] == floppy
+    }
+  })
+}
+
+test "after a rebuild, changes go ahead just if the last batch is seen to have reached each disk" (
+  seed: u32,
+) {
+  set_time_limit(120s)
+  try_partial_rebuilds(seed, (story, rebuilt, seen, on_blank) => {
+    number = batch_shown(rebuilt)
+    batch = story.batches[number]
+
+    // A batch takes the disks in the reverse order of their labels. A copy that leaves the last one
+    // out knows that its own finished.
+    in_doubt = labels.filter(label => {
+      number == on_blank
+        and batch.disks.has(label)
+        and not seen.any(floppy => floppy.sticker <= label and story.batches_on(floppy).has(number))
+    })
+
+    // Each refusal names one more of them, which is then retired.
+    var shack = rebuilt.duplicate(), retired = List<Text>()
+    loop {
+      shack.apply([:append("NEW", "")]) catch Refusal(refusal) {
+        label = in_doubt.first_where(label => "{refusal}".contains(label)) else panic("{refusal}")
+        expect not retired.has(label)
+        retired.push(label)
+        shack.retire(label)
+        continue
+      }
+
+      break
+    }
+
+    expect batch.disks.all(label => label == "D0" or batch.reached.has(label) or retired.has(label))
+    expect retired.sorted() == in_doubt
+  })
 }

@@ -71,6 +71,21 @@ pub fn changed_log() -> List<u8> {
   log
 }
 
+// With three disks and a LOG of 70,000 bytes or more, this writes to D2 and then to D0.
+pub fn Shack.change_d2_and_d0(edit self) {
+  size = @set.size_of("LOG") else 0
+  @apply([:write("LOG", 0, "x"), :append("LOG", pattern(size + 64)[size..])])
+}
+
+// That batch succeeds, or is given up when D0 is asked for at the end.
+pub fn Shack.change_d2_and_d0_or_give_up(edit self) {
+  if each(false, true) {
+    @change_d2_and_d0()
+  } else {
+    @give_up_at(0, (edit it) => it.change_d2_and_d0())
+  }
+}
+
 pub fn Shack.read(edit self, name: Str, offset: Size, size: Size) -> List<u8> {
   // No pattern has this byte, so it shows if any was left out.
   var bytes = List.filled(size, u8(0xff))

@@ -1,5 +1,5 @@
 # The format
-A disk has 40 to 800 blocks of 1,024 bytes. Numbers are little-endian, names are 16 bytes padded with zeros, and checksums are CRC-32, apart from a data block's.
+A disk has 40 to 800 blocks of 1,024 bytes. Numbers are little-endian, names are 16 bytes padded with zeros, and checksums are CRC-32, apart from a data block's. README.md says what each earlier version of the package lacks.
 
 | Blocks | What they hold |
 |-|-|
@@ -18,11 +18,11 @@ A *mark* is a number that identifies a batch, and the section on the catalog say
 
 Each entry has a file number (1), a bit for each of the piece's 8 blocks, from the lowest (1), and a piece number (2). Then, for each block, it has the block's number (2) and the low 16 bits of its checksum (2). Block number 0 means that it was never written, or was cut off.
 
-If a block's bit is set, its checksum is an XXH64 with seed 0. If not, it's a CRC-32, which only earlier versions of the package wrote. Those report a piece as missing if any of its bits is set.
+If a block's bit is set, its checksum is an XXH64 with seed 0. If not, it's a CRC-32, which only a version from before hashed blocks wrote.
 
 An entry is live only if the catalog puts that piece on this disk.
 
-If a batch has a mark, each of its directories ends in a *seal*, which the header counts as an entry. Its file number is 255, and it lists the 3 blocks of the batch's record, without checksums, or none on the index disk. Its last 4 bytes are the mark, XORed with the checksum of the directory up to there. So the whole directory has the same checksum as the mark's 4 bytes, which can be worked out before it's written. Earlier versions of the package wrote no seals, and report a disk with one as damaged.
+If a batch has a mark, each of its directories ends in a *seal*, which the header counts as an entry. Its file number is 255, and it lists the 3 blocks of the batch's record, without checksums, or none on the index disk. Its last 4 bytes are the mark, XORed with the checksum of the directory up to there. So the whole directory has the same checksum as the mark's 4 bytes, which can be worked out before it's written. A version from before rebuilds wrote no seals.
 
 The block with the header is written last.
 
@@ -37,9 +37,9 @@ The block with the header is written last.
 | 3064 | The stamp of the index disk's directory when it was last rebuilt on a blank floppy, or else 0 (4) |
 | 3068 | A checksum of all that comes before (4) |
 
-A disk's flags are 1 if it's retired, plus 2 if it's *unconfirmed*, because a rebuild brought back a batch that may not have reached it. No batch is made while a disk is unconfirmed, so no record has that flag. Earlier versions of the package open a set that has it, but then refuse the index disk as an old copy.
+A disk's flags are 1 if it's retired, plus 2 if it's *unconfirmed*, because a rebuild brought back a batch that may not have reached it. No batch is made while a disk is unconfirmed, so no record has that flag.
 
-A run has a *cut* if a file was shortened to end inside its last piece. Only the first k bytes of that piece count, from 1 to 8,191, whatever its entry lists. Such a run has 128 added to its file number, and 16 × (k div 512) to its disk number. In place of its last piece, it has last − first + 128 × (k mod 512). Earlier versions of the package report a catalog with one as damaged. The first write that goes past byte k takes the later blocks off the entry, fills the rest of k's own block with zeros, and makes the run an ordinary one again.
+A run has a *cut* if a file was shortened to end inside its last piece. Only the first k bytes of that piece count, from 1 to 8,191, whatever its entry lists. Such a run has 128 added to its file number, and 16 × (k div 512) to its disk number. In place of its last piece, it has last − first + 128 × (k mod 512). The first write that goes past byte k takes the later blocks off the entry, fills the rest of k's own block with zeros, and makes the run an ordinary one again.
 
 The whole copy with the higher revision counts. A directory's stamp is the revision that made it current, and a stamp of 0 in the catalog means that the disk has no directory yet.
 
@@ -54,7 +54,7 @@ A batch refuses a disk that has its own mark already, since only another index d
 If a disk has both already, the batch first fills the first block of its other slot with zeros, and then drops both. A mark is never used again, since a copy of the index disk may still have it.
 
 ## A record
-Before it saves a directory on any disk but the index disk, a batch puts a record in 3 free blocks there. That has the form of a catalog. Its files and runs are from after the batch, and all else is from just after the batch gave out its mark. If the batch writes pieces to the index disk, that has the mark too.
+Before it saves a directory on any disk but the index disk, a batch puts a record in 3 free blocks there. That has the form of a catalog. Its files and runs are from after the batch, and all else is from just after the batch gave out its mark. If the batch writes pieces to the index disk, that has the mark too, so the marks say which disks it writes to.
 
 To get the catalog that the batch would save, add 1 to the revision. Then give each disk that has the mark its other slot, the new revision as its stamp, and the checksum of a sealed directory.
 

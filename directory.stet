@@ -445,5 +445,5 @@ fn Directory.block_at(self, entry: Entry, index: BlockOfPiece) -> Block fails Re
   Block.of(@bytes.load_le16(pointer_start(entry, index))) else fail :damaged
 }
 
-// Each block has a bit here, which is clear if an earlier version gave it a CRC and not a hash.
+// Each block has a bit here, which is clear if it's from before hashed blocks, and so has a CRC.
 fn hashed_bits_at(entry: Entry) -> Size { entry_start(entry) + 1 }

@@ -28,19 +28,20 @@ expect_proved() {
   exit 1
 }
 
-readme_example() {
+readme_block() {
   awk -v wanted="$1" '/^```/ { fences++; next } fences == 2 * wanted - 1' "$package/README.md"
 }
 
 start_program new
 expect_proved add "$package" radio/floppyset
 
-# The second example goes at the end of the first one's main.
-{ readme_example 1 | sed '$d'; readme_example 2 | sed 's/^/  /'; echo '}'; } > src/main.stet
-grep -q DiskSet.rebuild src/main.stet
-stet build -o "$work/example"
-"$work/example" > "$work/printed"
-echo 'PA3XYZ 14.074 MHz 59' | diff - "$work/printed"
+# Each example is followed by what it prints.
+for block in 1 3; do
+  readme_block "$block" > src/main.stet
+  stet build -o "$work/example"
+  "$work/example" > "$work/printed"
+  readme_block $((block + 1)) | diff - "$work/printed"
+done
 
 expect_proved prove deps
 

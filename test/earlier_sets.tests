@@ -51,7 +51,7 @@ fn earlier_set(on_d1: [Int]) -> Shack {
 }
 
 // The numbers are from running that version.
-test "these floppies are the very ones that the earlier package wrote" {
+test "these floppies are the very ones that the package wrote before rebuilds" {
   expect earlier_set(blocks_between(9, 40)).desk.floppies.map(floppy => crc.crc32(0, floppy.bytes))
     == [0xdb48_4d05, 0xfee7_5450]
 }

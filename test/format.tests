@@ -72,7 +72,7 @@ test "a disk's flags, worked by hand" {
 }
 
 // Gives the second block of the first entry a CRC, and mends the checksums that cover that.
-fn as_earlier_version_wrote(edit disk: [u8]) {
+fn as_before_hashed_blocks(edit disk: [u8]) {
   block = disk[15 * 1024..16 * 1024]
   entry = concat([[0, 0, 0, 0], [0, 0, 0, 0], [15, 0], checksum(block)[..2], [0; 24]])
   disk[1040..1076].copy_from(entry)
@@ -82,10 +82,10 @@ fn as_earlier_version_wrote(edit disk: [u8]) {
   }
 }
 
-test "a block that an earlier version gave a CRC is still checked, read and rewritten" {
+test "a block with a CRC, from before hashed blocks, is still checked, read and rewritten" {
   var shack = Shack.new(0, disks: 1)
   shack.apply([:write("LOG", 1024, "73")])
-  as_earlier_version_wrote(edit shack.desk.floppies[0].bytes)
+  as_before_hashed_blocks(edit shack.desk.floppies[0].bytes)
 
   shack.reopen()
   shack.apply([:write("LOG", 1023, "a")])

@@ -160,7 +160,7 @@ test "a copy is rejected for as long as a directory that it needs can't be read"
   expect shack.log() == "70000 good"
 }
 
-test "an end that comes back is damaged where the batch that's left out had reused its blocks" {
+test "an end that comes back is damaged where the batch that's left out reused its blocks" {
   var shack = Shack.new(70_000)
   backup = shack.desk.floppies[0]
   shack.apply([:shorten("LOG", 65_536)])

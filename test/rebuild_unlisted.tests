@@ -246,7 +246,7 @@ test "a listed disk that the others show to be an old copy stops changes as an u
   expect shack.log() == "32768 lost, 37296 good"
 }
 
-test "an unlisted disk from which a later try erased a failed batch is outdated, until it's listed" {
+test "an unlisted disk where a later try erased a failed batch is outdated, until it's listed" {
   var shack = Shack.new(70_000)
   backup = shack.desk.floppies[0]
   shack.give_up_at(0, (edit it) => it.change_d2_and_d1())

@@ -78,7 +78,7 @@ fn main() {
   }
 
   // The index disk is copied, one more contact is logged, and then only the copy is left.
-  backup = desk.floppies[0]
+  backup = copy desk.floppies[0]
   with Drive, Operator = edit desk { set.apply([:append("CONTACTS.LOG", "JA7ABC 14.074 MHz 57")]) }
   desk.floppies[0] = backup
 
